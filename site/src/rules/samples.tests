@@ -1,0 +1,23 @@
+// Small charts for the tests to share.
+import ./chart { Chart, Dye, Rgb }
+import ./tally { Tally }
+
+pub fn three_dyes() -> List<Dye> {
+  [
+    Dye { name: "Red", rgb: Rgb { red: 200, green: 0, blue: 0 } },
+    Dye { name: "Blue", rgb: Rgb { red: 0, green: 0, blue: 200 } },
+    Dye { name: "Gold", rgb: Rgb { red: 200, green: 160, blue: 0 } },
+  ]
+}
+
+// Each word is a row, in which 0 is red, 1 is blue and 2 is gold.
+pub fn chart_of(words: Str) -> Chart {
+  rows = words.split(' ').list().map(word => word.bytes.map(digit => digit - '0'))
+  Chart(three_dyes(), rows) catch _ { panic("the sample isn't a chart") }
+}
+
+// Red's tally, in a chart ten knots wide that has this many red knots in each row.
+pub fn tally_of(counts: [Int]) -> Tally {
+  words = counts.map(count => "0".repeat(count) + "1".repeat(10 - count))
+  Tally(chart_of(words.join(" ")), 0)
+}
