@@ -1,5 +1,6 @@
 // Small charts for the tests to share.
 import ./chart { Chart, Dye, Rgb }
+import ./forecast { Batch, Supply }
 import ./tally { Tally }
 
 pub fn three_dyes() -> List<Dye> {
@@ -20,4 +21,9 @@ pub fn chart_of(words: Str) -> Chart {
 pub fn tally_of(counts: [Int]) -> Tally {
   words = counts.map(count => "0".repeat(count) + "1".repeat(10 - count))
   Tally(chart_of(words.join(" ")), 0)
+}
+
+// At a gram for each knot, a batch's weight is the number of knots that it ties.
+pub fn supply_of(weights: [Int]) -> Supply {
+  Supply { batches: weights.map(grams => Batch { grams }), per_knot: 1000 }
 }

@@ -1,0 +1,115 @@
+// Where each batch of one color ends, and whether the batches reach the end of the carpet.
+//
+// A color's knots are numbered in the order that they're tied. Each batch ties a stretch of those
+// numbers, and the next one takes over from there.
+import ./chart { max_rows }
+import ./tally { Tally }
+import ./yarn { Grams, PerKnot }
+
+pub type Row = Int where 0 <= it <= max_rows
+
+// A batch is tied to its last knot, unless it's to be put aside just before the row `change_at`.
+pub data Batch { grams: Grams, change_at: Row? = none }
+
+// One color's batches, in the order of their use, as they weighed after `weighed_at` rows.
+pub data Supply { batches: List<Batch>, per_knot: PerKnot, weighed_at: Row = 0 }
+
+// A batch runs out in the first row that it can't finish.
+pub type Ending = runs_out(row: Int) | changed(row: Int) | finishes | unused
+
+// The batch ties the knots `from..to`, and has the wool to go on until `limit`.
+pub data Stretch { from: Int, to: Int, limit: Int, ending: Ending }
+
+// The batches tie the knots `start..reach`. `shortfall` is the grams that the rest would take.
+pub data Forecast { stretches: List<Stretch>, start: Int, reach: Int, shortfall: Int }
+
+pub fn predict(tally: Tally, supply: Supply) -> Forecast {
+  require supply.weighed_at <= tally.rows()
+  spec stretches = result.stretches
+  claim result.start == tally.before[supply.weighed_at]
+  claim result.start <= result.reach <= tally.total()
+
+  // Each batch takes over at the very knot where the one before it stops.
+  claim stretches.size == supply.batches.size
+  claim every i, stretch in stretches {
+    stretch.from == (if i == 0 { result.start } else { stretches[i - 1].to })
+      and is_true_to(stretch, tally, supply.batches[i], supply.per_knot)
+  }
+
+  claim result.reach == (stretches.last()?.to else result.start)
+
+  // There's a shortfall just when knots are left over, and it's the least that would tie them.
+  spec missing = tally.total() - result.reach
+  claim (result.shortfall > 0) == (missing > 0)
+  claim yarn.is_enough(result.shortfall, missing, supply.per_knot)
+  claim not yarn.is_enough(result.shortfall - 1, missing, supply.per_knot)
+
+  // The harm would be to stop weaving for want of wool, with the shortfall already bought.
+  claim yarn.is_enough(
+    supply.batches.sum(batch => batch.grams) + result.shortfall,
+    tally.between(supply.weighed_at, tally.rows()),
+    supply.per_knot,
+  )
+
+  start = tally.before[supply.weighed_at]
+  var laid = List<Stretch>(), reach = start
+  for at, batch in supply.batches {
+    invariant yarn.is_enough(
+      supply.batches[..at].sum(it => it.grams),
+      reach - start,
+      supply.per_knot,
+    )
+
+    stretch = stretch_from(reach, tally, batch, supply.per_knot)
+    reach = stretch.to
+    laid.push(stretch)
+  }
+
+  shortfall = yarn.grams_for(tally.total() - reach, supply.per_knot)
+  Forecast { stretches: laid, start, reach, shortfall }
+}
+
+// What a stretch has to mean, in terms of the chart and the scales.
+pub spec fn is_true_to(stretch: Stretch, tally: Tally, batch: Batch, per_knot: PerKnot) -> Bool {
+  Stretch { from, to, limit, ending } = stretch
+  0 <= from <= to <= min(limit, tally.total())
+    and yarn.is_enough(batch.grams, limit - from, per_knot)
+    and not yarn.is_enough(batch.grams, limit - from + 1, per_knot)
+    and match ending {
+      :runs_out(row) =>
+        to == limit and 0 <= row < tally.rows() and tally.before[row] <= to < tally.before[row + 1]
+      :changed(row) =>
+        batch.change_at == row and 0 <= row < tally.rows() and to == tally.before[row]
+      :finishes => from < to == tally.total()
+      :unused => from == tally.total()
+    }
+}
+
+// A change that's set for a row outside the batch's reach is ignored. That happens when a weight
+// is corrected after the change was planned.
+fn stretch_from(from: Int, tally: Tally, batch: Batch, per_knot: PerKnot) -> Stretch {
+  total = tally.total()
+  limit = from + yarn.knots_from(batch.grams, per_knot)
+  if from == total { return Stretch { from, to: from, limit, ending: :unused } }
+  if batch.change_at is some(row) and row < tally.rows() {
+    to = tally.before[row]
+    if from <= to <= limit and to < total {
+      return Stretch { from, to, limit, ending: :changed(row) }
+    }
+  }
+
+  if limit >= total { return Stretch { from, to: total, limit, ending: :finishes } }
+  Stretch { from, to: limit, limit, ending: :runs_out(tally.row_after(limit)) }
+}
+
+// The row in which the color has no wool left, or none if it reaches the end.
+pub fn Forecast.dry_row(self, tally: Tally) -> Int? {
+  if @reach < tally.total() { tally.row_after(@reach) } else { none }
+}
+
+// The position of the batch that ties this knot of the color, if any does.
+pub fn Forecast.batch_of(self, knot: Int) -> Int? {
+  @stretches.find_where(stretch => stretch.from <= knot < stretch.to)
+}
+
+pub fn Stretch.knots(self) -> Int { @to - @from }

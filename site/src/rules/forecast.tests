@@ -1,0 +1,67 @@
+import ./samples { supply_of, tally_of }
+
+fn endings(forecast: Forecast) -> List<Ending> { forecast.stretches.map(it => it.ending) }
+
+test "each batch ends in the row where its wool does" {
+  forecast = predict(tally_of([4, 4, 0, 4, 4]), supply_of([5, 4, 20, 3]))
+  expect endings(forecast) == [:runs_out(1), :runs_out(3), :finishes, :unused]
+  expect forecast.stretches.map(it => it.knots()) == [5, 4, 7, 0]
+  expect [4, 5, 15, 16].map(knot => forecast.batch_of(knot)) == [some(0), some(1), some(2), none]
+  expect forecast.shortfall == 0
+}
+
+test "just enough wool finishes the carpet, and a gram less doesn't" {
+  tally = tally_of([4, 4, 0])
+  expect predict(tally, supply_of([8])).dry_row(tally) is none
+  short = predict(tally, supply_of([7]))
+  expect (short.shortfall, short.dry_row(tally)) == (1, some(1))
+}
+
+test "a color with no wool is short of all that it needs, which may be nothing" {
+  expect predict(tally_of([0, 4, 3]), supply_of([])).shortfall == 7
+  expect predict(tally_of([0, 0]), supply_of([])).shortfall == 0
+}
+
+test "scraps too short for a knot don't add up across batches" {
+  supply = Supply { ..supply_of([1, 1]), per_knot: 600 }
+  expect predict(tally_of([3]), supply).shortfall == 1
+}
+
+test "wool that was weighed part of the way isn't charged for the rows before" {
+  supply = Supply { ..supply_of([5]), weighed_at: 2 }
+  forecast = predict(tally_of([9, 9, 4, 4]), supply)
+  expect (endings(forecast), forecast.shortfall) == ([:runs_out(3)], 3)
+}
+
+test "an early change puts the rest of its batch aside" {
+  var supply = supply_of([7, 9])
+  supply.batches[0].change_at = 1
+  forecast = predict(tally_of([4, 4, 4, 4]), supply)
+  expect (endings(forecast), forecast.shortfall) == ([:changed(1), :runs_out(3)], 3)
+}
+
+test "a change that the batch can't reach is ignored" {
+  var supply = supply_of([5, 5, 9])
+  supply.batches[1].change_at = each(0, 3, 4, 900)
+  expect endings(predict(tally_of([4, 4, 4, 4]), supply)) == [:runs_out(1), :runs_out(2), :finishes]
+}
+
+type Count = Int where 0 <= it <= 10
+type Weight = Int where 1 <= it <= 12
+
+test "matches weaving one knot at a time" (first: Count, rest: List<Count>, weights: List<Weight>) {
+  counts = [Int(first)] + rest.map(count => Int(count))
+  supply = Supply { ..supply_of(weights.map(grams => Int(grams))), per_knot: 700 }
+
+  var milligrams = weights.map(grams => grams * 1000), emptied_in = List<Int>(), untied = 0
+  for row, count in counts {
+    for _ in 0..count {
+      while milligrams.get(emptied_in.size) is some(left) and left < 700 { emptied_in.push(row) }
+      if emptied_in.size < weights.size { milligrams[emptied_in.size] -= 700 } else { untied += 1 }
+    }
+  }
+
+  forecast = predict(tally_of(counts), supply)
+  expect endings(forecast).filter(it => it is :runs_out(_)) == emptied_in.map(Ending.runs_out)
+  expect forecast.shortfall == (untied * 700 + 999) / 1000
+}
