@@ -26,6 +26,7 @@ pub data Forecast { stretches: List<Stretch>, start: Int, reach: Int, shortfall:
 pub fn predict(tally: Tally, supply: Supply) -> Forecast {
   require supply.weighed_at <= tally.rows()
   spec stretches = result.stretches
+  claim never panics
   claim result.start == tally.before[supply.weighed_at]
   claim result.start <= result.reach <= tally.total()
 

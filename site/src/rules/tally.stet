@@ -1,6 +1,6 @@
 // Counting knots. A tally is one color's running count, from which the count between any two rows
 // is one subtraction.
-import ./chart { Chart }
+import ./chart { Chart, max_rows, max_width }
 
 // What a count means: look at every knot of those rows, one at a time.
 pub spec fn counted_by_hand(chart: Chart, color: Int, from: Int, to: Int) -> Int {
@@ -9,7 +9,8 @@ pub spec fn counted_by_hand(chart: Chart, color: Int, from: Int, to: Int) -> Int
 
 // `before[row]` is how many knots of the color come before that row. Its last item is the total.
 pub type Tally { pub readonly before: List<Int>, pub readonly width: Int }
-  claim @before.size >= 2 and @before[0] == 0
+  claim 2 <= @before.size <= max_rows + 1 and 1 <= @width <= max_width
+  claim @before[0] == 0 and @before[@before.size - 1] <= max_rows * max_width
   claim every later in 0..@before.size {
     every earlier in 0..=later { @before[earlier] <= @before[later] }
   }
@@ -21,7 +22,8 @@ pub fn Tally.new(chart: Chart, color: Int) -> Tally {
   }
 
   var before: List<Int> = [0], total = 0
-  for row in chart.rows {
+  for at, row in chart.rows {
+    invariant total <= at * max_width
     total += row.count(knot => knot == color)
     before.push(total)
   }

@@ -1,0 +1,66 @@
+import ./samples { supply_of, tally_of }
+
+fn dense(rows: Int) -> List<Int> { List.filled(rows, 10) }
+fn empty(rows: Int) -> List<Int> { List.filled(rows, 0) }
+
+// Red is absent from rows 10..18, and has one knot a row in 30..36. It has 466 knots, and a batch
+// of 300 runs out in row 43.
+fn striped() -> Tally {
+  tally_of(dense(10) + empty(8) + dense(12) + List.filled(6, 1) + dense(24))
+}
+
+fn rows_for(supply: Supply, woven: Int = 0, look_back: Int = 100, batch: Int = 0) -> List<Int> {
+  suggest(striped(), supply, Question { batch, woven, look_back }).map(it => Int(it.row))
+}
+
+test "the sparsest row comes first, and then one that wastes less" {
+  found = suggest(striped(), supply_of([300, 900]), Question { batch: 0, woven: 0, look_back: 100 })
+  expect found == [
+    Suggestion { row: 15, seam: Seam { of_color: 0, knots: 60 }, spare_knots: 200, shortfall: 0 },
+    Suggestion { row: 33, seam: Seam { of_color: 6, knots: 60 }, spare_knots: 77, shortfall: 0 },
+  ]
+  expect found.map(it => it.seam.grade()) == [:hidden, :faint]
+}
+
+test "the next row to weave can be suggested, but not the last one woven" {
+  expect rows_for(supply_of([300, 900]), woven: 33) == [33]
+  expect rows_for(supply_of([300, 900]), woven: 34) == [34]
+  expect rows_for(supply_of([300, 900]), woven: 43) == [43]
+  expect rows_for(supply_of([300, 900]), woven: 44) == []
+}
+
+test "the search goes back no further than it's asked to" {
+  expect rows_for(supply_of([300, 900]), look_back: 28) == [15, 33]
+  expect rows_for(supply_of([300, 900]), look_back: 10) == [33]
+  expect rows_for(supply_of([300, 900]), look_back: 0) == [43]
+}
+
+test "a change is only suggested if there's the wool to spare for it" {
+  expect rows_for(supply_of([300, 366])) == [15, 33]
+  expect rows_for(supply_of([300, 243])) == [33]
+  expect rows_for(supply_of([300, 166])) == []
+}
+
+test "a color that's short anyway is told what each change adds" {
+  found = suggest(striped(), supply_of([300]), Question { batch: 0, woven: 0, look_back: 100 })
+  expect found.map(it => it.shortfall) == [366, 243]
+}
+
+test "a change that's planned for a later batch stays within its reach" {
+  expect rows_for(with_change(supply_of([300, 150, 900]), 1, 50)) == [33]
+}
+
+test "a batch isn't changed before it has begun" {
+  expect rows_for(supply_of([150, 150, 900]), batch: 1) == [33]
+}
+
+test "a batch that finishes, or has its change planned, needs no advice" {
+  expect rows_for(supply_of([466])) == []
+  expect rows_for(with_change(supply_of([300, 900]), 0, 20)) == []
+}
+
+test "only the rows that exist are close to a change at either end" {
+  expect Seam.at(striped(), 1) == Seam { of_color: 40, knots: 40 }
+  expect Seam.at(striped(), 59) == Seam { of_color: 40, knots: 40 }
+  expect Seam { of_color: 7, knots: 60 }.grade() == :plain
+}
