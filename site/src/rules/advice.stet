@@ -68,10 +68,15 @@ spec fn is_open(tally: Tally, supply: Supply, question: Question, row: Row) -> B
 fn candidates(tally: Tally, supply: Supply, question: Question) -> List<Suggestion> {
   proved require supply.weighed_at <= tally.rows() and 0 <= question.batch < supply.batches.size
   claim every it in result {
-    it.row < tally.rows() and is_open(tally, supply, question, it.row) and it.seam == Seam.at(tally, it.row)
+    it.row < tally.rows()
+      and is_open(tally, supply, question, it.row)
+      and it.seam == Seam.at(tally, it.row)
   }
+
   claim every row in 0..tally.rows() {
-    if is_open(tally, supply, question, row) { any it in result { it.row == row } }
+    if is_open(tally, supply, question, row) {
+      any it in result { it.row == row }
+    }
   }
 
   now = predict(tally, supply)
@@ -109,7 +114,9 @@ fn planned_rows(forecast: Forecast) -> List<Int> {
 
 fn shortlist(candidates: [Suggestion]) -> List<Suggestion> {
   claim every i, it in result { candidates.has(it) and (i == 0 or it.seam.grade() != :plain) }
-  claim every it in candidates { result.size > 0 and result[0].seam.of_color <= it.seam.of_color }
+  claim every it in candidates {
+    result.size > 0 and result[0].seam.of_color <= it.seam.of_color
+  }
 
   var last = sparsest(candidates) else return []
   var picked: List<Suggestion> = [last]
