@@ -2,6 +2,7 @@
 //
 // A color's knots are numbered in the order that they're tied. Each batch ties a stretch of those
 // numbers, and the next one takes over from there.
+import json { Json }
 import ./chart { max_rows }
 import ./tally { Tally }
 import ./yarn { Grams, PerKnot }
@@ -10,6 +11,7 @@ pub type Row = Int where 0 <= it <= max_rows
 
 // A batch is tied to its last knot, unless it's to be put aside just before the row `change_at`.
 pub data Batch { grams: Grams, change_at: Row? = none }
+pub Batch is Json
 
 // One color's batches, in the order of their use, as they weighed after `weighed_at` rows.
 pub data Supply { batches: List<Batch>, per_knot: PerKnot, weighed_at: Row = 0 }
@@ -114,3 +116,8 @@ pub fn Forecast.batch_of(self, knot: Int) -> Int? {
 }
 
 pub fn Stretch.knots(self) -> Int { @to - @from }
+
+// The row in which the batch gives way to the next, if it does.
+pub fn Stretch.handover(self) -> Int? {
+  if @ending is :runs_out(row) | :changed(row) { row } else { none }
+}

@@ -1,0 +1,38 @@
+import ./samples { chart_of }
+
+// Red has 2, 0, 2 and 1 knots in the four rows. Blue has 2, 4, 1 and 0, and gold 0, 0, 1 and 3.
+fn order_with(red: [Int], blue: [Int], gold: [Int]) -> Order {
+  var order = Order("Sample", chart_of("0011 1111 0120 2220"), 1000)
+  for color, weights in [red, blue, gold] {
+    for grams in weights { order.add_batch(color, grams) }
+  }
+
+  order
+}
+
+test "the colors that are short are listed, with the first to run out first" {
+  expect shortages(review(order_with([4], [2, 2], [4])))
+    == [Shortage { color: 1, grams: 3, row: 1 }, Shortage { color: 0, grams: 1, row: 3 }]
+  expect shortages(review(order_with([5], [7], [4]))) == []
+}
+
+test "the stock runs down through each batch, and then goes short" {
+  blue = review(order_with([], [3, 3], []))[1]
+  expect [0, 1, 2, 3].map(row => blue.stock_after(row))
+    == [:left(0, 1), :left(1, 0), :short(1), :short(1)]
+}
+
+test "a planned change brings in the next batch, even in a row that has none of the color" {
+  var order = order_with([9, 20], [], [])
+  order.set_change(0, 0, 1)
+  red = review(order)[0]
+  expect [0, 1, 2].map(row => red.stock_after(row)) == [:left(0, 7), :left(1, 20), :left(1, 18)]
+}
+
+test "the stock isn't known for the rows before the weighing" {
+  var order = order_with([9], [], [])
+  order.set_woven(2)
+  order.set_weighed_at(2)
+  red = review(order)[0]
+  expect [1, 2].map(row => red.stock_after(row)) == [:not_yet_weighed, :left(0, 7)]
+}
