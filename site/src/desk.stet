@@ -1,0 +1,33 @@
+// The order that's on the desk. It's saved in the browser, and only this file changes it.
+
+import storage
+import widgets/toasts
+import ./design/sample { sample_order }
+import ./rules/order { Order, Refusal, max_batches }
+import ./rules/outlook { review }
+import ./rules/yarn { PerKnot }
+
+live store = storage.slot("order", sample_order(1))
+
+pub live current = @store.value
+pub live outlooks = review(@current)
+pub live shortages = outlook.shortages(@outlooks)
+pub live is_unreadable = @store.is_unreadable
+
+pub fn set_woven(rows: Int) { change(it => it.set_woven(rows)) }
+
+pub fn set_weighed_at(rows: Int) { change(it => it.set_weighed_at(rows)) }
+
+pub fn set_per_knot(weight: PerKnot) { change(it => it.per_knot = weight) }
+
+fn change(make_change: pure fn(edit Order) fails Refusal) {
+  @store.change(make_change) catch refusal { toasts.show(explain(refusal), kind: :error) }
+}
+
+fn explain(refusal: Refusal) -> Text {
+  match refusal {
+    :no_such_row => "That row isn't in the chart, which has {@current.rows().with_commas()}."
+    :woven_before_weighing => "The wool can't have been weighed after more rows than are woven."
+    :too_many_batches => "A color can have up to {max_batches} batches."
+  }
+}

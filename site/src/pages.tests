@@ -1,0 +1,42 @@
+// A small order for the page tests, whose figures can be worked out by hand.
+//
+// Its chart has 60 rows of 10 knots, and each knot takes half a gram. Numbered as the page does:
+//
+//     rows    1-10   11-18   19-30   31-36   37-60   in all
+//     red       10       0      10       1      10      466 knots, 233 g
+//     blue       0      10       0       9       0      134 knots,  67 g
+//
+// Gold is in the key, but has no knots. Red's batches of 150 g and 60 g run out in rows 44 and 56.
+import json
+import test_tabs { BrowserTab, open_blank_tab }
+import ./rules/order { Order }
+import ./rules/samples { chart_of }
+
+pub fn striped_order(red: [Int] = [150, 60], blue: [Int] = [80]) -> Order {
+  stripes = [(10, 10), (8, 0), (12, 10), (6, 1), (24, 10)]
+  rows = stripes.flat_map(
+    ((count, reds)) => List.filled(count, "0".repeat(reds) + "1".repeat(10 - reds))
+  )
+  var order = Order("Stripes", chart_of(rows.join(" ")), 500)
+  {
+    order.set_woven(5)
+    for grams in red { order.add_batch(0, grams) }
+    for grams in blue { order.add_batch(1, grams) }
+  } catch _ {
+    panic("the order is valid")
+  }
+
+  order
+}
+
+pub fn open_order(order: Order = striped_order()) -> BrowserTab {
+  tab = open_blank_tab()
+  tab.store(:local, "order", json.encode(order))
+  tab.visit("/")
+  tab
+}
+
+pub fn enter(tab: BrowserTab, field: Str, text: Str) {
+  tab.type(field, text)
+  tab.press("enter")
+}

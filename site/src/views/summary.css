@@ -1,0 +1,41 @@
+.summary {
+  display: flex;
+  flex-wrap: wrap;
+  gap: 0.75rem 2rem;
+  align-items: center;
+  justify-content: space-between;
+}
+
+.verdict {
+  --tone: var(--enough);
+  display: grid;
+  flex: 1 1 26rem;
+  gap: 0.35rem;
+  align-content: center;
+  min-height: 4.1rem;
+  padding-inline-start: 0.9rem;
+  border-inline-start: 4px solid var(--tone);
+
+  &.is-short { --tone: var(--short); }
+  h2 { display: flex; gap: 0.45rem; align-items: center; font-size: 1.3rem; color: var(--tone); }
+  strong { color: var(--short); }
+}
+
+.shortages {
+  display: flex;
+  flex-wrap: wrap;
+  gap: 0.4rem;
+  margin: 0;
+  padding: 0;
+  list-style: none;
+}
+
+.fields {
+  display: grid;
+  flex: 0 1 25rem;
+  grid-template-columns: repeat(3, minmax(0, 1fr));
+  gap: 0.75rem;
+  align-items: end;
+
+  label { font-size: 0.85rem; }
+}

@@ -1,0 +1,81 @@
+// The answer that the desk came for, and the figures that it rests on.
+
+import icons { Icon }
+import ../desk
+import ../rules/outlook { Shortage }
+import ./swatch { Swatch }
+import ./words { counted, grams, row_number }
+
+pub view Summary() {
+  <div class="summary">
+    <Verdict/>
+    <OrderFields/>
+  </div>
+}
+
+view Verdict() {
+  <section class="verdict" class.is-short={not desk.shortages.is_empty()} aria-label="Verdict">
+    <h2 aria-live="polite">
+      if desk.shortages.is_empty() {
+        <Icon name={icons.circle_check}/>
+        "The wool will finish this carpet"
+      } else {
+        <Icon name={icons.triangle_alert}/>
+        "{counted(desk.shortages.size, "color", "colors")} won't reach the end"
+      }
+    </h2>
+    if desk.shortages.is_empty() {
+      <p class="muted">
+        "Every color has enough for all {counted(desk.current.rows(), "row", "rows")}."
+      </p>
+    } else {
+      <ul class="shortages">
+        for shortage in desk.shortages { <ShortageItem shortage={shortage}/> }
+      </ul>
+    }
+  </section>
+}
+
+view ShortageItem(shortage: Shortage) {
+  dye = desk.outlooks.get(shortage.color)?.dye else return
+
+  <li>
+    <Swatch rgb={dye.rgb}/>
+    " {dye.name} "
+    <strong>"{grams(shortage.grams)} short"</strong>
+    <span class="muted">" from row {row_number(shortage.row)}"</span>
+  </li>
+}
+
+view OrderFields() {
+  <section class="fields" aria-label="Order">
+    <label>
+      "Rows woven"
+      <input
+        type="number"
+        min="0"
+        max={desk.current.rows()}
+        value={Int(desk.current.woven)}
+        on.change={desk.set_woven(value)}
+      />
+    </label>
+    <label>
+      "Yarn per knot, mg"
+      <input
+        inputmode="decimal"
+        value={desk.current.per_knot}
+        on.change={desk.set_per_knot(value)}
+      />
+    </label>
+    <label>
+      "Weighed after row"
+      <input
+        type="number"
+        min="0"
+        data-tip="How many rows had been woven when the batches were weighed. Leave it at 0 for their weights as dyed."
+        value={Int(desk.current.weighed_at)}
+        on.change={desk.set_weighed_at(value)}
+      />
+    </label>
+  </section>
+}
