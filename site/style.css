@@ -12,7 +12,7 @@
   --enough: light-dark(#24684a, #7fd1a5);
 }
 
-body { background: var(--paper); font-variant-numeric: tabular-nums; }
+html, body { background: var(--paper); font-variant-numeric: tabular-nums; }
 
 main {
   display: grid;

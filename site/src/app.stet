@@ -1,6 +1,7 @@
 import widgets/toasts
 import widgets/tooltips
 import ./desk
+import ./views/carpet { Carpet }
 import ./views/masthead { Masthead }
 import ./views/summary { Summary }
 
@@ -13,6 +14,7 @@ view Page() {
       </p>
     }
     <Summary/>
+    <Carpet/>
     <toasts.ToastList/>
     <tooltips.Tooltips/>
   </main>

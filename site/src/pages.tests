@@ -8,7 +8,7 @@
 //
 // Gold is in the key, but has no knots. Red's batches of 150 g and 60 g run out in rows 44 and 56.
 import json
-import test_tabs { BrowserTab, open_blank_tab }
+import test_tabs { BrowserTab, css, open_blank_tab, wait }
 import ./rules/order { Order }
 import ./rules/samples { chart_of }
 
@@ -39,4 +39,32 @@ pub fn open_order(order: Order = striped_order()) -> BrowserTab {
 pub fn enter(tab: BrowserTab, field: Str, text: Str) {
   tab.type(field, text)
   tab.press("enter")
+}
+
+pub fn carpet() -> Text { css("#carpet") }
+
+// Where the middle of a knot is drawn while the whole striped carpet is in view. Rows and knots are
+// numbered from 1.
+pub fn spot(tab: BrowserTab, row: Int, knot: Int = 5) -> (F64, F64) {
+  box = tab.bounding_box(carpet())
+  size = min(box.width / 63.0, box.height / 10.5)
+  (box.width / 2.0 + (F64(row) - 30.5) * size, box.height / 2.0 + (F64(knot) - 5.5) * size)
+}
+
+pub fn shade_at(tab: BrowserTab, x: F64, y: F64) -> Str {
+  wait(50ms)
+  color = tab.color_at(carpet(), x, y)
+  match (color.r, color.g, color.b) {
+    (200, 0, 0) => "red"
+    (176, 0, 0) => "darker red"
+    (0, 0, 200) => "blue"
+    (110, 110, 140) => "faded blue"
+    (240..=255, 80..=255, 140..=255) => "no wool"
+    else => "other"
+  }
+}
+
+pub fn shade_of(tab: BrowserTab, row: Int, knot: Int = 5) -> Str {
+  (x, y) = spot(tab, row, knot)
+  shade_at(tab, x, y)
 }

@@ -121,3 +121,8 @@ pub fn Stretch.knots(self) -> Int { @to - @from }
 pub fn Stretch.handover(self) -> Int? {
   if @ending is :runs_out(row) | :changed(row) { row } else { none }
 }
+
+// How many batches have left knots in the carpet before this one.
+pub fn Forecast.changes_before(self, batch: Int) -> Int {
+  @stretches[..batch].count(stretch => stretch.knots() > 0)
+}

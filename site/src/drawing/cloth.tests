@@ -1,0 +1,21 @@
+import ../rules/order { Order }
+import ../rules/outlook { review }
+import ../rules/samples { chart_of }
+
+// The pixels in the order of weaving. Red's two batches tie one knot and two, out of four.
+fn woven(look: Look) -> List<List<u8>> {
+  var order = Order("Sample", chart_of("001 100"), 1000)
+  for (color, grams) in [(0, 1), (0, 2), (1, 9)] { order.add_batch(color, grams) }
+  pixels = weave(order.chart.value, review(order), look)
+  [0, 2, 4, 1, 3, 5].map(at => pixels[at * 4..at * 4 + 4].list())
+}
+
+const red: List<u8> = [200, 0, 0, 255]
+const darker_red: List<u8> = [176, 0, 0, 255]
+const blue: List<u8> = [0, 0, 200, 255]
+const faded_blue: List<u8> = [110, 110, 140, 255]
+const clear: List<u8> = [0, 0, 0, 0]
+
+expect woven(Look {}) == [red, darker_red, blue, blue, darker_red, clear]
+expect woven(Look { shows_batches: false }) == [red, red, blue, blue, red, clear]
+expect woven(Look { only_color: 0 }) == [red, darker_red, faded_blue, faded_blue, darker_red, clear]

@@ -1,0 +1,64 @@
+// The carpet in its frame, to drag, pinch and zoom.
+
+import browser
+import extra/gestures { Motion }
+import extra/zoomable/buttons { Buttons }
+import ../desk
+import ../drawing/cloth { Look, weave }
+import ../drawing/painter
+import ../looking
+
+pub view Carpet() {
+  var picture: OffscreenCanvas? = none
+  var pointers = gestures.Pointers.new()
+  var taps = gestures.Taps.new()
+
+  task weave_picture {
+    restart on desk.current
+
+    chart = desk.current.chart.value
+    @picture =
+      painter.picture_of(weave(chart, desk.outlooks, Look {}), chart.rows.size, chart.width)
+  }
+
+  task paint {
+    restart on @picture, looking.camera
+
+    await next_draw()
+    canvas = document.element("canvas#carpet")
+    if @picture is some(picture) {
+      painter.paint(canvas, picture, looking.camera, desk.current.woven)
+    }
+  }
+
+  fn lift(event: PointerEvent) {
+    if @pointers.lift(event) and @taps.is_double(event) {
+      looking.move(Motion { x: event.x, y: event.y, scale: 3.0 })
+    }
+  }
+
+  <div class="frame" on.mount={measure(element)}>
+    <canvas
+      id="carpet"
+      role="img"
+      aria-label="The carpet, with its first row at the left"
+      on.pointerdown={if event.button == 0 { @pointers.press(event) }}
+      on.pointermove={if @pointers.move(event) is some(motion) { looking.move(motion) }}
+      on.pointerup={lift(event)}
+      on.pointercancel={@pointers.cancel(event)}
+      on.wheel.prevent={looking.move(gestures.wheel(event))}
+    ></canvas>
+    <Buttons
+      can_zoom_in={looking.camera.zoom.scale < looking.camera.most_scale()}
+      can_zoom_out={looking.camera.zoom.scale > 1.0}
+      on.zoom={looking.zoom_by(value)}
+    />
+  </div>
+}
+
+fn measure(frame: HTMLElement) {
+  ResizeObserver(_ => {
+    box = frame.get_bounding_client_rect()
+    looking.resize(box.width, box.height)
+  }).observe(frame)
+}

@@ -1,0 +1,40 @@
+import test_tabs
+import ../pages { carpet, enter, open_order, shade_at, shade_of, spot }
+
+with test_tabs
+
+test "each knot is drawn in its batch's shade, up to the very knot where the wool runs out" {
+  tab = open_order()
+  expect [10, 11, 18, 19].map(row => Text(shade_of(tab, row))) == ["red", "blue", "blue", "red"]
+  expect [shade_of(tab, 31, knot: 1), shade_of(tab, 31, knot: 2)] == ["red", "blue"]
+  expect [shade_of(tab, 44, knot: 4), shade_of(tab, 44, knot: 5)] == ["red", "darker red"]
+  expect [shade_of(tab, 56, knot: 4), shade_of(tab, 56, knot: 5)] == ["darker red", "no wool"]
+}
+
+test "the picture follows the order" {
+  tab = open_order()
+  enter(tab, "Yarn per knot, mg", "450")
+  expect [shade_of(tab, 46), shade_of(tab, 60)] == ["red", "darker red"]
+}
+
+test "a double click zooms in on its knot, and a drag then moves the carpet" {
+  tab = open_order()
+  (x, y) = spot(tab, 19)
+  expect shade_at(tab, x - 45.0, y) == "blue" and shade_at(tab, x - 36.0 * 8.0, y) != "blue"
+  tab.point_at(carpet(), x, y)
+  for _ in 0..2 {
+    tab.pointer_down()
+    tab.pointer_up()
+  }
+
+  // A knot is now 36 pixels wide, and the eight rows before this one are blue.
+  expect [0.0, 1.0, 8.0, 9.0].map(back => Text(shade_at(tab, x - 36.0 * back, y)))
+    == ["red", "blue", "blue", "red"]
+  tab.pointer_down()
+  tab.point_at(carpet(), x + 36.0, y)
+  tab.pointer_up()
+  expect shade_at(tab, x, y) == "blue"
+
+  tab.click("Show all")
+  expect shade_of(tab, 19) == "red" and tab.is_disabled("Zoom out")
+}
