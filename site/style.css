@@ -10,6 +10,7 @@
   --sheet: light-dark(#fffdf8, #241f1a);
   --short: light-dark(#b3261e, #ff9285);
   --enough: light-dark(#24684a, #7fd1a5);
+  --woven: light-dark(#a06a10, #e5b45a);
 }
 
 html, body { background: var(--paper); font-variant-numeric: tabular-nums; }

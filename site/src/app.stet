@@ -1,7 +1,7 @@
 import widgets/toasts
 import widgets/tooltips
 import ./desk
-import ./views/carpet { Carpet }
+import ./views/loom { Loom }
 import ./views/masthead { Masthead }
 import ./views/summary { Summary }
 
@@ -14,7 +14,7 @@ view Page() {
       </p>
     }
     <Summary/>
-    <Carpet/>
+    <Loom/>
     <toasts.ToastList/>
     <tooltips.Tooltips/>
   </main>

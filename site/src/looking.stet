@@ -5,8 +5,20 @@ import extra/zoomable/zoom { Zoom }
 import ./desk
 import ./drawing/camera { Camera, Frame }
 
+// However small the knots are drawn, the wheel has to turn this many pixels to pass a row.
+const least_wheel_step = 20.0
+const time_per_row = 50ms
+
 var zoom = Zoom.new()
 var frame = Frame { width: 900.0, height: 240.0 }
+var picked_row: Int? = none
+var unspent_scroll = 0.0
+pub var is_playing = false
+
+pub live last_row = desk.current.rows() - 1
+
+// The row that's being read. Until one is picked, it's the next to be woven.
+pub live row = (@picked_row else desk.current.woven).clamp(0, @last_row)
 
 pub live camera = Camera {
   zoom: @zoom,
@@ -17,11 +29,56 @@ pub live camera = Camera {
 
 pub fn resize(width: F64, height: F64) {
   @frame = Frame { width: max(width, 1.0), height: max(height, 1.0) }
-  move(Motion { x: 0.0, y: 0.0 })
+  @zoom = @camera.bringing_in(@row)
 }
 
-pub fn move(motion: Motion) { @zoom = @camera.moved(motion) }
+// The row that's being read stays in the frame, so the figures are always for something in view.
+pub fn move(motion: Motion) {
+  @is_playing = false
+  @zoom = @camera.moved(motion)
+  in_view = @row.clamp(@camera.nearest_row(0.0), @camera.nearest_row(@frame.width))
+  if in_view != @row { @picked_row = in_view }
+}
 
 pub fn zoom_by(scale: F64) {
-  move(Motion { x: @frame.width / 2.0, y: @frame.height / 2.0, scale })
+  @zoom = @camera.moved(Motion { x: @camera.x_of(F64(@row) + 0.5), y: @frame.height / 2.0, scale })
+  @zoom = @camera.bringing_in(@row)
+}
+
+pub fn pick_row_at(x: F64) {
+  @is_playing = false
+  @picked_row = @camera.nearest_row(x)
+}
+
+pub fn go_to(wanted: Int) {
+  @is_playing = false
+  read(wanted)
+}
+
+pub fn scroll(pixels: F64) {
+  @unspent_scroll += pixels / max(@camera.knot_size(), least_wheel_step)
+  rows = @unspent_scroll.round().to_int_clamped(-@last_row, @last_row)
+  @unspent_scroll -= @unspent_scroll.round()
+  go_to(@row + rows)
+}
+
+pub fn toggle_playing() {
+  if not @is_playing and @row == @last_row { read(0) }
+  @is_playing = not @is_playing
+}
+
+task play {
+  run while @is_playing
+
+  while @row < @last_row {
+    await sleep(time_per_row)
+    read(@row + 1)
+  }
+
+  @is_playing = false
+}
+
+fn read(wanted: Int) {
+  @picked_row = wanted.clamp(0, @last_row)
+  @zoom = @camera.bringing_in(@row)
 }

@@ -10,6 +10,9 @@ const largest_knot = 36.0
 // The room at each edge for the fringe, as a share of the carpet's size.
 const margin = 0.025
 
+const tick_steps = [1, 2, 5, 10, 20, 50, 100, 200, 500, 1_000, 2_000]
+const least_tick_gap = 56.0
+
 pub data Frame { width: F64, height: F64 }
 pub data Camera { zoom: Zoom = Zoom.new(), frame: Frame, rows: Int, columns: Int }
 
@@ -45,6 +48,20 @@ pub fn Camera.moved(self, motion: Motion) -> Zoom {
   var moved = @zoom
   moved.follow(motion, @along(), @across(), @most_scale())
   moved
+}
+
+// Slides the carpet just far enough that the row is well inside the frame.
+pub fn Camera.bringing_in(self, row: Int) -> Zoom {
+  x = @x_of(F64(row) + 0.5)
+  wanted = x.clamp(@frame.width * 0.2, @frame.width * 0.8)
+  @moved(Motion { x: wanted, y: 0.0, dx: wanted - x })
+}
+
+// The round row numbers that there's room to label.
+pub fn Camera.ticks(self) -> List<Int> {
+  step = tick_steps.first_where(it => F64(it) * @knot_size() >= least_tick_gap) else 5_000
+  (first, last) = (@nearest_row(0.0) + 1, @nearest_row(@frame.width) + 1)
+  List.filled_by(last / step - first.ceil_div(step) + 1, i => (first.ceil_div(step) + i) * step)
 }
 
 fn Camera.whole_knot_size(self) -> F64 {

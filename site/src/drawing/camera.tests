@@ -19,3 +19,14 @@ test "zooming keeps the knot under the pointer, and stops at the largest knot" {
   expect (close.nearest_row(330.0), close.nearest_column(155.0)) == (30, 10)
   expect close.knot_size().round() == largest_knot
 }
+
+test "a row that's out of view is brought in, and one that's in view stays put" {
+  close = after(whole(), Motion { x: 330.0, y: 155.0, scale: 100.0 })
+  expect Camera { ..close, zoom: close.bringing_in(70) }.nearest_row(840.0) == 70
+  expect Camera { ..close, zoom: close.bringing_in(31) }.nearest_row(330.0) == 30
+}
+
+test "the labels get finer as the camera closes in" {
+  expect whole().ticks() == [10, 20, 30, 40, 50, 60, 70, 80, 90, 100]
+  expect after(whole(), Motion { x: 330.0, y: 155.0, scale: 100.0 }).ticks()[..3] == [22, 24, 26]
+}

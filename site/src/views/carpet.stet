@@ -2,11 +2,11 @@
 
 import browser
 import extra/gestures { Motion }
-import extra/zoomable/buttons { Buttons }
 import ../desk
 import ../drawing/cloth { Look, weave }
 import ../drawing/painter
 import ../looking
+import ./marks { RowMarks }
 
 pub view Carpet() {
   var picture: OffscreenCanvas? = none
@@ -32,8 +32,16 @@ pub view Carpet() {
   }
 
   fn lift(event: PointerEvent) {
-    if @pointers.lift(event) and @taps.is_double(event) {
-      looking.move(Motion { x: event.x, y: event.y, scale: 3.0 })
+    if not @pointers.lift(event) { return }
+    looking.pick_row_at(event.x)
+    if @taps.is_double(event) { looking.move(Motion { x: event.x, y: event.y, scale: 3.0 }) }
+  }
+
+  fn turn_wheel(event: PointerEvent) {
+    if event.ctrl or event.meta {
+      looking.move(gestures.wheel(event))
+    } else {
+      looking.scroll(event.dx + event.dy)
     }
   }
 
@@ -46,13 +54,9 @@ pub view Carpet() {
       on.pointermove={if @pointers.move(event) is some(motion) { looking.move(motion) }}
       on.pointerup={lift(event)}
       on.pointercancel={@pointers.cancel(event)}
-      on.wheel.prevent={looking.move(gestures.wheel(event))}
+      on.wheel.prevent={turn_wheel(event)}
     ></canvas>
-    <Buttons
-      can_zoom_in={looking.camera.zoom.scale < looking.camera.most_scale()}
-      can_zoom_out={looking.camera.zoom.scale > 1.0}
-      on.zoom={looking.zoom_by(value)}
-    />
+    <RowMarks/>
   </div>
 }
 

@@ -1,0 +1,37 @@
+// The carpet with the lanes below it, all on the same rows.
+
+import extra/zoomable/buttons { Buttons }
+import ../looking
+import ./carpet { Carpet }
+import ./marks { Ruler }
+import ./reader { RowReader }
+
+pub view Loom() {
+  <section class="loom sheet" aria-label="Knot chart">
+    <Toolbar/>
+    <div class="chart">
+      <RowReader/>
+      <div><Ruler/><Carpet/></div>
+    </div>
+  </section>
+}
+
+view Toolbar() {
+  <div class="toolbar">
+    <input
+      type="range"
+      aria-label="Scroll through the rows"
+      min="1"
+      max={looking.last_row + 1}
+      value={looking.row + 1}
+      on.input={looking.go_to(value - 1)}
+    />
+    <div class="zoom">
+      <Buttons
+        can_zoom_in={looking.camera.zoom.scale < looking.camera.most_scale()}
+        can_zoom_out={looking.camera.zoom.scale > 1.0}
+        on.zoom={looking.zoom_by(value)}
+      />
+    </div>
+  </div>
+}

@@ -1,0 +1,31 @@
+// What's drawn across the carpet and every lane alike, and the ruler above them.
+
+import ../desk
+import ../looking
+import ./words { row_number }
+
+// Where the start of a row is drawn, in pixels from the left of the carpet's frame.
+pub fn x_of(row: Int) -> F64 { looking.camera.x_of(F64(row)) }
+
+pub view RowMarks() {
+  <div class="woven-edge" style.left="{x_of(desk.current.woven)}px"></div>
+  <Span class="reading" from={looking.row} to={looking.row + 1}/>
+}
+
+pub view Span(from: Int, to: Int, ...div) {
+  <div style.left="{x_of(from)}px" style.width="{x_of(to) - x_of(from)}px" ...></div>
+}
+
+pub view Ruler() {
+  <div class="ruler" aria-hidden="true">
+    <Span class="woven" from={0} to={desk.current.woven}/>
+    for number in looking.camera.ticks() {
+      <span class="tick" style.left="{looking.camera.x_of(F64(number) - 0.5)}px">
+        {number.with_commas()}
+      </span>
+    }
+    <span class="flag" style.left="{looking.camera.x_of(F64(looking.row) + 0.5)}px">
+      {row_number(looking.row)}
+    </span>
+  </div>
+}
