@@ -8,6 +8,7 @@
   --radius: 6px;
   --paper: light-dark(#f5efe3, #181411);
   --sheet: light-dark(#fffdf8, #241f1a);
+  --chosen: light-dark(#f3f1ea, #302a23);
   --short: light-dark(#b3261e, #ff9285);
   --enough: light-dark(#24684a, #7fd1a5);
   --woven: light-dark(#a06a10, #e5b45a);

@@ -12,6 +12,7 @@ const time_per_row = 50ms
 var zoom = Zoom.new()
 var frame = Frame { width: 900.0, height: 240.0 }
 var picked_row: Int? = none
+var chosen_color = 0
 var unspent_scroll = 0.0
 pub var is_playing = false
 
@@ -19,6 +20,8 @@ pub live last_row = desk.current.rows() - 1
 
 // The row that's being read. Until one is picked, it's the next to be woven.
 pub live row = (@picked_row else desk.current.woven).clamp(0, @last_row)
+
+pub live color = min(@chosen_color, desk.outlooks.size - 1)
 
 pub live camera = Camera {
   zoom: @zoom,
@@ -44,6 +47,8 @@ pub fn zoom_by(scale: F64) {
   @zoom = @camera.moved(Motion { x: @camera.x_of(F64(@row) + 0.5), y: @frame.height / 2.0, scale })
   @zoom = @camera.bringing_in(@row)
 }
+
+pub fn choose(wanted: Int) { @chosen_color = wanted }
 
 pub fn pick_row_at(x: F64) {
   @is_playing = false

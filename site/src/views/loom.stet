@@ -3,6 +3,7 @@
 import extra/zoomable/buttons { Buttons }
 import ../looking
 import ./carpet { Carpet }
+import ./lanes { Lanes }
 import ./marks { Ruler }
 import ./reader { RowReader }
 
@@ -13,6 +14,8 @@ pub view Loom() {
       <RowReader/>
       <div><Ruler/><Carpet/></div>
     </div>
+    <Lanes/>
+    <Legend/>
   </section>
 }
 
@@ -34,4 +37,13 @@ view Toolbar() {
       />
     </div>
   </div>
+}
+
+view Legend() {
+  <ul class="legend muted">
+    <li><i class="bars"></i>"Knots in each row"</li>
+    <li><i class="level"></i>"Wool left in the batch"</li>
+    <li><i class="no-wool"></i>"No wool"</li>
+    <li><i class="woven"></i>"Woven so far"</li>
+  </ul>
 }
