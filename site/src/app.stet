@@ -4,6 +4,7 @@ import ./desk
 import ./views/loom { Loom }
 import ./views/masthead { Masthead }
 import ./views/summary { Summary }
+import ./views/wool { WoolPanel }
 
 view Page() {
   <main>
@@ -14,7 +15,10 @@ view Page() {
       </p>
     }
     <Summary/>
-    <Loom/>
+    <div class="workbench">
+      <Loom/>
+      <WoolPanel/>
+    </div>
     <toasts.ToastList/>
     <tooltips.Tooltips/>
   </main>

@@ -5,7 +5,7 @@ import widgets/toasts
 import ./design/sample { sample_order }
 import ./rules/order { Order, Refusal, max_batches }
 import ./rules/outlook { review }
-import ./rules/yarn { PerKnot }
+import ./rules/yarn { Grams, PerKnot }
 
 live store = storage.slot("order", sample_order(1))
 
@@ -19,6 +19,14 @@ pub fn set_woven(rows: Int) { change(it => it.set_woven(rows)) }
 pub fn set_weighed_at(rows: Int) { change(it => it.set_weighed_at(rows)) }
 
 pub fn set_per_knot(weight: PerKnot) { change(it => it.per_knot = weight) }
+
+pub fn add_batch(color: Int, grams: Grams) { change(it => it.add_batch(color, grams)) }
+
+pub fn remove_batch(color: Int, batch: Int) { change(it => it.remove_batch(color, batch)) }
+
+pub fn set_weight(color: Int, batch: Int, grams: Grams) {
+  change(it => it.set_weight(color, batch, grams))
+}
 
 fn change(make_change: pure fn(edit Order) fails Refusal) {
   @store.change(make_change) catch refusal { toasts.show(explain(refusal), kind: :error) }

@@ -19,8 +19,9 @@ test "the picture follows the order" {
 
 test "a double click zooms in on its knot, and a drag then moves the carpet" {
   tab = open_order()
+  tab.resize(1900, 900)  // This leaves room for nine large knots to the left of row 19.
   (x, y) = spot(tab, 19)
-  expect shade_at(tab, x - 45.0, y) == "blue" and shade_at(tab, x - 36.0 * 8.0, y) != "blue"
+  expect shade_of(tab, 16) == "blue" and shade_at(tab, x - 36.0 * 8.0, y) != "blue"
   tab.point_at(carpet(), x, y)
   for _ in 0..2 {
     tab.pointer_down()

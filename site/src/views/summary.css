@@ -28,6 +28,10 @@
   margin: 0;
   padding: 0;
   list-style: none;
+
+  li { margin: 0; }
+  button { display: block; padding: 0.2rem 0.65rem 0.2rem 0.45rem; border-radius: 1rem; }
+  button:hover { border-color: var(--short); }
 }
 
 .fields {

@@ -2,6 +2,7 @@
 
 import icons { Icon }
 import ../desk
+import ../looking
 import ../rules/outlook { Shortage }
 import ./swatch { Swatch }
 import ./words { counted, grams, row_number }
@@ -40,11 +41,18 @@ view ShortageItem(shortage: Shortage) {
   dye = desk.outlooks.get(shortage.color)?.dye else return
 
   <li>
-    <Swatch rgb={dye.rgb}/>
-    " {dye.name} "
-    <strong>"{grams(shortage.grams)} short"</strong>
-    <span class="muted">" from row {row_number(shortage.row)}"</span>
+    <button class="plain sheet" on.click={show(shortage)}>
+      <Swatch rgb={dye.rgb}/>
+      " {dye.name} "
+      <strong>"{grams(shortage.grams)} short"</strong>
+      <span class="muted">" from row {row_number(shortage.row)}"</span>
+    </button>
   </li>
+}
+
+fn show(shortage: Shortage) {
+  looking.choose(shortage.color)
+  looking.go_to(shortage.row)
 }
 
 view OrderFields() {

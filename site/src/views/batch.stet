@@ -1,0 +1,47 @@
+// One dye batch, with its weight and where it ends.
+
+import icons { Icon }
+import ../desk
+import ../rules/outlook { Outlook }
+import ./words { grams, row_number }
+
+pub view BatchCard(outlook: Outlook, batch: Int) {
+  entry = outlook.supply.batches.get(batch) else return
+  number = batch + 1
+
+  <li>
+    <header>
+      <h3>"Batch {number}"</h3>
+      <span class="input">
+        <input
+          inputmode="numeric"
+          aria-label="Batch {number}, in grams"
+          value={entry.grams}
+          on.change={desk.set_weight(outlook.color, batch, value)}
+        />
+        "g"
+      </span>
+      <button
+        class="icon ghost"
+        aria-label="Remove batch {number}"
+        on.click={desk.remove_batch(outlook.color, batch)}
+      >
+        <Icon name={icons.trash_2}/>
+      </button>
+    </header>
+    <p class="ending">{describe_ending(outlook, batch, desk.current.woven)}</p>
+  </li>
+}
+
+fn describe_ending(outlook: Outlook, batch: Int, woven: Int) -> Text {
+  stretch = outlook.forecast.stretches[batch]
+  left = grams(outlook.grams_left(batch, stretch.knots()))
+  match stretch.ending {
+    :runs_out(row) if row < woven => "Ran out in row {row_number(row)}, which is already woven."
+    :runs_out(row) => "Runs out in row {row_number(row)}."
+    :changed(row) if row < woven => "Changed at row {row_number(row)}, with {left} put aside."
+    :changed(row) => "To be changed at row {row_number(row)}, with {left} put aside."
+    :finishes => "Reaches the end with {left} to spare."
+    :unused => "Isn't needed."
+  }
+}

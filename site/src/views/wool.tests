@@ -1,0 +1,60 @@
+import test_tabs { css }
+import ../pages { enter, open_order, striped_order }
+
+with test_tabs
+
+test "the panel says where each batch ends, and what's missing" {
+  tab = open_order()
+  expect tab.texts(css(".balance")) == ["Needs 233 g for 466 knots, and has 210 g."]
+  expect tab.texts(css(".ending")) == ["Runs out in row 44.", "Runs out in row 56."]
+  expect tab.texts(css(".shortfall p"))
+    == ["23 g short. There's no wool for 46 knots, from row 56."]
+  enter(tab, "Weighed after row", "4")
+  expect tab.texts(css(".balance")) == ["Needs 213 g for 426 knots after row 4, and has 210 g."]
+}
+
+test "adding the shortfall finishes the carpet, with nothing over" {
+  tab = open_order()
+  tab.click("Add a batch of 23 g")
+  expect tab.is_visible("The wool will finish this carpet")
+  expect tab.texts(css(".ending"))[2] == "Reaches the end with 0 g to spare."
+}
+
+test "batches are weighed again, added and removed" {
+  tab = open_order()
+  enter(tab, "Batch 1, in grams", "240")
+  enter(tab, "New batch, in grams", "35")
+  expect tab.texts(css(".ending"))
+    == ["Reaches the end with 7 g to spare.", "Isn't needed.", "Isn't needed."]
+  expect tab.value("New batch, in grams") == ""
+  tab.click("Remove batch 1")
+  expect (tab.value("Batch 1, in grams"), tab.value("Batch 2, in grams")) == ("60", "35")
+  expect tab.texts(css(".shortages li")) == ["Red 138 g short from row 28"]
+}
+
+test "a weight that isn't whole grams changes nothing" {
+  tab = open_order()
+  enter(tab, each("Batch 1, in grams", "New batch, in grams"), each("", "0", "12.5", "9999999"))
+  expect tab.texts(css(".balance")) == ["Needs 233 g for 466 knots, and has 210 g."]
+}
+
+test "a weight that's half typed stays with its own color" {
+  tab = open_order(striped_order(blue: [20]))
+  tab.type("New batch, in grams", "5")
+  tab.type("Batch 1, in grams", "151")
+  tab.click(css(".shortages li:first-child button"))
+  expect tab.texts(css("#wool h2")) == ["Blue"] and tab.value("Row") == "15"
+  expect (tab.value("Batch 1, in grams"), tab.value("New batch, in grams")) == ("20", "")
+  expect tab.texts(css(".shortages li"))[1] == "Red 22 g short from row 56"
+}
+
+test "wool that ran out in woven rows is questioned" {
+  tab = open_order()
+  warning = "That row is already woven, so a batch may be missing here, or a weight may be wrong."
+  enter(tab, "Rows woven", "55")
+  expect tab.texts(css(".ending"))
+    == ["Ran out in row 44, which is already woven.", "Runs out in row 56."]
+  expect not tab.is_visible(warning)
+  enter(tab, "Rows woven", "56")
+  expect tab.is_visible(warning)
+}
