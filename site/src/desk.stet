@@ -3,6 +3,8 @@
 import storage
 import widgets/toasts
 import ./design/sample { sample_order }
+import ./rules/chart { max_rows }
+import ./rules/forecast { Row }
 import ./rules/order { Order, Refusal, max_batches }
 import ./rules/outlook { review }
 import ./rules/yarn { Grams, PerKnot }
@@ -26,6 +28,15 @@ pub fn remove_batch(color: Int, batch: Int) { change(it => it.remove_batch(color
 
 pub fn set_weight(color: Int, batch: Int, grams: Grams) {
   change(it => it.set_weight(color, batch, grams))
+}
+
+pub fn set_change(color: Int, batch: Int, row: Int?) {
+  change(it => it.set_change(color, batch, row))
+}
+
+pub fn set_look_back(rows: Int) {
+  look_back = Row(rows.clamp(0, max_rows))
+  change(it => it.look_back = look_back)
 }
 
 fn change(make_change: pure fn(edit Order) fails Refusal) {

@@ -8,7 +8,7 @@ import ./runner
 const rows_woven = 212
 
 // Each color's batches, as percentages of what the whole runner takes. Two colors fall short.
-const percentages: List<List<Int>> = [[46, 43], [58, 68], [114], [70, 55], [47, 78], [72], [19, 95]]
+const percentages: List<List<Int>> = [[35, 54], [44, 76], [114], [70, 55], [47, 78], [72], [19, 95]]
 
 pub fn sample_order(seed: Int) -> Order {
   var order = Order("Sample runner no. {seed}", runner.generate(seed), 62.5)

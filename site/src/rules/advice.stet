@@ -44,7 +44,7 @@ pub fn suggest(tally: Tally, supply: Supply, question: Question) -> List<Suggest
   }
 
   claim every i, it in result {
-    it.seam == Seam.at(tally, it.row) and (i == 0 or it.seam.grade() != :plain)
+    it.seam == Seam.at(tally, it.row) and (i == 0 or it.seam.grade() != :visible)
   }
 
   shortlist(candidates(tally, supply, question))
@@ -113,7 +113,10 @@ fn planned_rows(forecast: Forecast) -> List<Int> {
 }
 
 fn shortlist(candidates: [Suggestion]) -> List<Suggestion> {
-  claim every i, it in result { candidates.has(it) and (i == 0 or it.seam.grade() != :plain) }
+  claim every i, it in result {
+    candidates.has(it) and (i == 0 or it.seam.grade() != :visible)
+  }
+
   claim every it in candidates {
     result.size > 0 and result[0].seam.of_color <= it.seam.of_color
   }
@@ -129,7 +132,7 @@ fn shortlist(candidates: [Suggestion]) -> List<Suggestion> {
 }
 
 fn is_alternative(later: Suggestion, earlier: Suggestion) -> Bool {
-  later.seam.grade() != :plain
+  later.seam.grade() != :visible
     and later.row >= earlier.row + least_rows_apart
     and later.spare_knots < earlier.spare_knots
 }

@@ -62,5 +62,5 @@ test "a batch that finishes, or has its change planned, needs no advice" {
 test "only the rows that exist are close to a change at either end" {
   expect Seam.at(striped(), 1) == Seam { of_color: 40, knots: 40 }
   expect Seam.at(striped(), 59) == Seam { of_color: 40, knots: 40 }
-  expect Seam { of_color: 7, knots: 60 }.grade() == :plain
+  expect Seam { of_color: 7, knots: 60 }.grade() == :visible
 }

@@ -12,7 +12,7 @@ pub const sparse_ratio = 10
 pub table Grade | label: Str {
   hidden        | "Hidden"
   faint         | "Faint"
-  plain         | "Will show"
+  visible       | "Visible"
 }
 
 // Of the `knots` that are close to a change, `of_color` are the color that changes.
@@ -29,5 +29,5 @@ pub fn Seam.at(tally: Tally, row: Int) -> Seam {
 
 pub fn Seam.grade(self) -> Grade {
   if @of_color == 0 { return :hidden }
-  if @of_color * sparse_ratio <= @knots { :faint } else { :plain }
+  if @of_color * sparse_ratio <= @knots { :faint } else { :visible }
 }

@@ -3,6 +3,7 @@
 import icons { Icon }
 import ../desk
 import ../rules/outlook { Outlook }
+import ./suggestions { ChangeField, Suggestions }
 import ./words { grams, row_number }
 
 pub view BatchCard(outlook: Outlook, batch: Int) {
@@ -30,6 +31,8 @@ pub view BatchCard(outlook: Outlook, batch: Int) {
       </button>
     </header>
     <p class="ending">{describe_ending(outlook, batch, desk.current.woven)}</p>
+    <Suggestions outlook={outlook} batch={batch}/>
+    <ChangeField outlook={outlook} batch={batch}/>
   </li>
 }
 

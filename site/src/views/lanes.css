@@ -67,6 +67,28 @@
   }
 }
 
+.suggested {
+  --tone: var(--enough);
+  position: absolute;
+  inset-block: 45% 0;
+  margin-left: -1px;
+  border-left: 2px solid var(--tone);
+  pointer-events: none;
+
+  &.shows { --tone: var(--woven); }
+
+  &::before {
+    content: "";
+    position: absolute;
+    inset: -5px auto auto -5.5px;
+    width: 9px;
+    height: 9px;
+    background: var(--tone);
+    box-shadow: 0 0 0 1.5px var(--sheet);
+    rotate: 45deg;
+  }
+}
+
 @media (width < 44rem) {
   .lane { grid-template-columns: minmax(0, 1fr); }
   .head { grid-template-columns: auto minmax(0, 1fr) auto auto; gap: 0.6rem; min-height: 2rem; }

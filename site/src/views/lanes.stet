@@ -5,7 +5,7 @@ import ../drawing/cloth { shade }
 import ../drawing/lane { Piece, end_of }
 import ../looking
 import ../rules/outlook { Outlook, Stock }
-import ./marks { RowMarks, Span }
+import ./marks { RowMarks, Span, x_of }
 import ./swatch { Swatch }
 import ./words { grams, row_number }
 
@@ -72,6 +72,13 @@ view Track(outlook: Outlook) {
     <Span class="behind" from={0} to={desk.current.woven}/>
     <RowMarks/>
     for batch in 0..outlook.forecast.stretches.size { <Pin outlook={outlook} batch={batch}/> }
+    for i, it in outlook.advice.flat_map(it => it) key i {
+      <div
+        class="suggested"
+        class.shows={it.seam.grade() == :visible}
+        style.left="{x_of(it.row)}px"
+      ></div>
+    }
   </div>
 }
 

@@ -43,6 +43,7 @@ view Legend() {
   <ul class="legend muted">
     <li><i class="bars"></i>"Knots in each row"</li>
     <li><i class="level"></i>"Wool left in the batch"</li>
+    <li><i class="suggested"></i>"Suggested change"</li>
     <li><i class="no-wool"></i>"No wool"</li>
     <li><i class="woven"></i>"Woven so far"</li>
   </ul>

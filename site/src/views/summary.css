@@ -36,8 +36,8 @@
 
 .fields {
   display: grid;
-  flex: 0 1 25rem;
-  grid-template-columns: repeat(3, minmax(0, 1fr));
+  flex: 0 1 34rem;
+  grid-template-columns: repeat(auto-fit, minmax(7.8rem, 1fr));
   gap: 0.75rem;
   align-items: end;
 

@@ -85,5 +85,15 @@ view OrderFields() {
         on.change={desk.set_weighed_at(value)}
       />
     </label>
+    <label>
+      "Look back, rows"
+      <input
+        type="number"
+        min="0"
+        data-tip="How far before the end of a batch to look for a place to change it."
+        value={Int(desk.current.look_back)}
+        on.change={desk.set_look_back(value)}
+      />
+    </label>
   </section>
 }

@@ -1,0 +1,116 @@
+// Where to change a batch: the rows that are suggested, and the row that has been settled on.
+
+import ../desk
+import ../looking
+import ../rules/advice { Suggestion }
+import ../rules/outlook { Outlook }
+import ../rules/seam { Seam, close_rows }
+import ./words { grams, row_number }
+
+pub view Suggestions(outlook: Outlook, batch: Int) {
+  :runs_out(last_row) = outlook.forecast.stretches.get(batch)?.ending else return
+
+  if last_row < desk.current.woven { return }
+
+  suggestions = outlook.advice[batch]
+
+  <p class="as-is muted"><SeamGrade seam={Seam.at(outlook.tally, last_row)}/></p>
+  if suggestions.is_empty() {
+    <p class="muted">"There's no wool to spare for an earlier change."</p>
+  } else {
+    <h4>
+      if suggestions[0].seam.grade() == :visible {
+        "No row is sparse enough. It would show least at"
+      } else {
+        "Where a change would show least"
+      }
+    </h4>
+    <ul>
+      for it in suggestions key it.row {
+        <Choice outlook={outlook} batch={batch} suggestion={it}/>
+      }
+    </ul>
+  }
+}
+
+view Choice(outlook: Outlook, batch: Int, suggestion: Suggestion) {
+  stretch = outlook.forecast.stretches.get(batch) else return
+  row = suggestion.row
+  put_aside = outlook.grams_left(batch, stretch.knots() - suggestion.spare_knots)
+
+  <li class="suggestion">
+    <button class="link" on.click={looking.go_to(row)}>"Row {row_number(row)}"</button>
+    <p class="muted"><SeamGrade seam={suggestion.seam}/></p>
+    <p class="cost">
+      "Puts {grams(put_aside)} aside"
+      if suggestion.shortfall > 0 { ", so {grams(suggestion.shortfall)} short" }
+    </p>
+    <button
+      class="small use"
+      aria-label="Plan the change at row {row_number(row)}"
+      on.click={plan(outlook.color, batch, row)}
+    >
+      "Plan"
+    </button>
+  </li>
+}
+
+// The button goes away once it's pressed, so the focus needs somewhere to be.
+fn plan(color: Int, batch: Int, row: Int) {
+  desk.set_change(color, batch, row)
+  looking.go_to(row)
+  Window.focus("wool")
+}
+
+view SeamGrade(seam: Seam) {
+  grade = seam.grade()
+
+  <span
+    class="badge"
+    class.success={grade == :hidden}
+    class.primary={grade == :faint}
+    class.warning={grade == :visible}
+  >
+    {grade.label}
+  </span>
+  <span data-tip="Of the {seam.knots.with_commas()} knots within {close_rows} rows, {seam.of_color.with_commas()} are this color.">
+    " {(seam.of_color * 100).ceil_div(seam.knots)}% of nearby knots"
+  </span>
+}
+
+// The row can also be typed, to overrule the advice or to record a change that has been made.
+pub view ChangeField(outlook: Outlook, batch: Int) {
+  stretch = outlook.forecast.stretches.get(batch) else return
+  planned = outlook.supply.batches[batch].change_at
+
+  if planned is none and stretch.ending is :finishes | :unused { return }
+
+  if stretch.ending is :changed(row) {
+    <p class="as-planned muted"><SeamGrade seam={Seam.at(outlook.tally, row)}/></p>
+  }
+  <div class="change">
+    <label>
+      "Change at row"
+      <input
+        inputmode="numeric"
+        aria-label="Change at row, for batch {batch + 1}"
+        value={planned.map(row => Int(row) + 1)}
+        on.change={desk.set_change(outlook.color, batch, value.map(number => max(number, 0) - 1))}
+      />
+    </label>
+    if planned is not none {
+      <button
+        class="small ghost"
+        aria-label="Clear the change for batch {batch + 1}"
+        on.click={desk.set_change(outlook.color, batch, none)}
+      >
+        "Clear"
+      </button>
+    }
+  </div>
+  if planned is some(row) and stretch.ending is not :changed(_) {
+    <p class="ignored">
+      "This batch can't be changed at row {row_number(row)}, so that's ignored."
+    </p>
+  }
+}

@@ -1,0 +1,75 @@
+import test_tabs { BrowserTab, css }
+import ../pages { carpet, enter, open_order, shade_of, spot, striped_order }
+
+with test_tabs
+
+fn suggested(tab: BrowserTab) -> List<Text> { tab.texts(css(".suggestion .link")) }
+
+test "each suggestion says how much it shows and what it costs, and is marked in the lane" {
+  tab = open_order(striped_order(red: [150, 200]))
+  expect tab.texts(css(".as-is")) == ["Visible 100% of nearby knots"]
+  expect suggested(tab) == ["Row 16", "Row 34"]
+  expect tab.texts(css(".suggestion .muted"))
+    == ["Hidden 0% of nearby knots", "Faint 10% of nearby knots"]
+  expect tab.texts(css(".cost")) == ["Puts 100 g aside", "Puts 38 g aside"]
+
+  marks = tab.bounding_boxes(css(".track .suggested"))
+  for i, row in [16, 34] {
+    start_of_row = (spot(tab, row - 1).0 + spot(tab, row).0) / 2.0
+    expect (marks[i].x + 1.0 - tab.bounding_box(carpet()).x - start_of_row).abs() < 1.0
+  }
+}
+
+test "planning a suggestion moves the change in the carpet, and clearing it moves it back" {
+  tab = open_order(striped_order(red: [150, 200]))
+  tab.click("Plan the change at row 34")
+  expect tab.texts(css(".ending"))
+    == ["To be changed at row 34, with 38 g put aside.", "Reaches the end with 78 g to spare."]
+  expect tab.texts(css(".pin span")) == ["change at 34"] and suggested(tab) == []
+  expect [shade_of(tab, 33, knot: 1), shade_of(tab, 34, knot: 1)] == ["red", "darker red"]
+
+  tab.click("Clear the change for batch 1")
+  expect suggested(tab) == ["Row 16", "Row 34"] and shade_of(tab, 34, knot: 1) == "red"
+}
+
+test "suggestions go as their rows are woven" {
+  tab = open_order(striped_order(red: [150, 200]))
+  enter(tab, "Rows woven", "33")
+  expect suggested(tab) == ["Row 34"] and tab.is_visible("Where a change would show least")
+  enter(tab, "Rows woven", "34")
+  expect suggested(tab) == ["Row 35"]
+  expect tab.is_visible("No row is sparse enough. It would show least at")
+  enter(tab, "Rows woven", "44")
+  expect suggested(tab) == []
+}
+
+test "suggestions keep to the look-back, and to the wool that can be spared" {
+  tab = open_order(striped_order(red: [150, 200]))
+  enter(tab, "Look back, rows", "10")
+  expect suggested(tab) == ["Row 34"]
+  enter(tab, "Batch 2, in grams", "83")
+  expect tab.is_visible("There's no wool to spare for an earlier change.")
+}
+
+test "a color that's short is told the shortfall that a change would leave" {
+  tab = open_order(striped_order(red: [150]))
+  expect tab.texts(css(".cost"))[1] == "Puts 38 g aside, so 122 g short"
+  tab.click("Plan the change at row 34")
+  expect tab.texts(css(".shortages li")) == ["Red 122 g short from row 34"]
+}
+
+test "a change can be typed, and is ignored while its batch can't reach it" {
+  tab = open_order(striped_order(red: [150, 200]))
+  field = "Change at row, for batch 1"
+  warning = "This batch can't be changed at row 40, so that's ignored."
+  enter(tab, field, "40")
+  enter(tab, "Rows woven", "40")
+  expect tab.texts(css(".ending"))[0] == "Changed at row 40, with 22 g put aside."
+  expect not tab.is_visible(warning)
+  enter(tab, "Batch 1, in grams", "100")
+  expect tab.is_visible(warning)
+  enter(tab, field, "61")
+  expect tab.value(field) == "40"
+  enter(tab, field, "")
+  expect not tab.is_visible(warning)
+}
