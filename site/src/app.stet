@@ -1,6 +1,7 @@
 import widgets/toasts
 import widgets/tooltips
 import ./desk
+import ./views/counts { Counts }
 import ./views/loom { Loom }
 import ./views/masthead { Masthead }
 import ./views/summary { Summary }
@@ -19,6 +20,7 @@ view Page() {
       <Loom/>
       <WoolPanel/>
     </div>
+    <Counts/>
     <toasts.ToastList/>
     <tooltips.Tooltips/>
   </main>

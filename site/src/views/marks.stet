@@ -1,5 +1,6 @@
 // What's drawn across the carpet and every lane alike, and the ruler above them.
 
+import ../counting
 import ../desk
 import ../looking
 import ./words { row_number }
@@ -8,6 +9,9 @@ import ./words { row_number }
 pub fn x_of(row: Int) -> F64 { looking.camera.x_of(F64(row)) }
 
 pub view RowMarks() {
+  if counting.is_picked {
+    <Span class="counted" from={counting.rows.first} to={counting.rows.last + 1}/>
+  }
   <div class="woven-edge" style.left="{x_of(desk.current.woven)}px"></div>
   <Span class="reading" from={looking.row} to={looking.row + 1}/>
 }

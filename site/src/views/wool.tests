@@ -34,8 +34,12 @@ test "batches are weighed again, added and removed" {
 
 test "a weight that isn't whole grams changes nothing" {
   tab = open_order()
-  enter(tab, each("Batch 1, in grams", "New batch, in grams"), each("", "0", "12.5", "9999999"))
-  expect tab.texts(css(".balance")) == ["Needs 233 g for 466 knots, and has 210 g."]
+  for field in ["Batch 1, in grams", "New batch, in grams"] {
+    for typed in ["", "0", "12.5", "9999999"] {
+      enter(tab, field, typed)
+      expect tab.texts(css(".balance")) == ["Needs 233 g for 466 knots, and has 210 g."]
+    }
+  }
 }
 
 test "a weight that's half typed stays with its own color" {

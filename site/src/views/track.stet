@@ -1,0 +1,108 @@
+// The drawing in one color's lane.
+
+import extra/gestures
+import ../counting
+import ../desk
+import ../drawing/cloth { shade }
+import ../drawing/lane { Piece, end_of }
+import ../looking
+import ../rules/outlook { Outlook }
+import ./marks { RowMarks, Span, x_of }
+import ./words { row_number }
+
+// A label this close to the right of the frame goes on the other side of its pin.
+const label_room = 120.0
+
+pub view Track(outlook: Outlook) {
+  live pieces = lane.pieces(outlook)
+  live level_line = lane.level_line(outlook)
+  live left = looking.camera.row_at(0.0)
+  live rows_in_view = looking.camera.row_at(looking.camera.frame.width) - @left
+  var pointers = gestures.Pointers.new()
+  var pressed_row = 0
+
+  fn press(event: PointerEvent) {
+    if event.button != 0 { return }
+    @pointers.press(event)
+    @pressed_row = looking.camera.nearest_row(event.x)
+  }
+
+  // A finger that drags is scrolling the page, so only a mouse or a pen picks rows to count.
+  fn drag(event: PointerEvent) {
+    if @pointers.move(event) is none or event.touch { return }
+    counting.pick(@pressed_row, looking.camera.nearest_row(event.x))
+  }
+
+  fn lift(event: PointerEvent) {
+    if not @pointers.lift(event) { return }
+    looking.choose(outlook.color)
+    looking.pick_row_at(event.x)
+  }
+
+  <div
+    class="track"
+    on.pointerdown={press(event)}
+    on.pointermove={drag(event)}
+    on.pointerup={lift(event)}
+    on.pointercancel={@pointers.cancel(event)}
+  >
+    <svg
+      viewBox="{@left} 0 {@rows_in_view} 100"
+      preserveAspectRatio="none"
+      role="img"
+      aria-label="{outlook.dye.name} in each row"
+    >
+      for i, piece in @pieces key i { <Bars outlook={outlook} piece={piece}/> }
+      <path class="level" d={@level_line}/>
+    </svg>
+    <Span class="behind" from={0} to={desk.current.woven}/>
+    <RowMarks/>
+    for batch in 0..outlook.forecast.stretches.size { <Pin outlook={outlook} batch={batch}/> }
+    for i, it in outlook.advice.flat_map(it => it) key i {
+      <div
+        class="suggested"
+        class.shows={it.seam.grade() == :visible}
+        style.left="{x_of(it.row)}px"
+      ></div>
+    }
+  </div>
+}
+
+view Bars(outlook: Outlook, piece: Piece) {
+  changes = if piece.source is :batch(batch) { outlook.forecast.changes_before(batch) } else { 0 }
+  rgb = shade(outlook.dye.rgb, changes)
+
+  <path
+    class="bars"
+    class.no-wool={piece.source == :no_wool}
+    d={piece.path}
+    fill="rgb({rgb.red} {rgb.green} {rgb.blue})"
+  />
+}
+
+view Pin(outlook: Outlook, batch: Int) {
+  stretch = outlook.forecast.stretches.get(batch) else return
+  row = stretch.handover() else return
+  x = looking.camera.x_of(end_of(stretch, outlook.tally))
+  is_planned = stretch.ending is :changed(_)
+  is_last = batch + 1 == outlook.forecast.stretches.size
+
+  <div
+    class="pin"
+    class.planned={is_planned}
+    class.last={is_last}
+    class.flipped={x > looking.camera.frame.width - label_room}
+    style.left="{x}px"
+  >
+    <span>
+      if is_planned {
+        "change at"
+      } else if is_last {
+        "runs out in"
+      } else {
+        "batch {batch + 1} ends in"
+      }
+      " {row_number(row)}"
+    </span>
+  </div>
+}
