@@ -1,14 +1,16 @@
 import widgets/toasts
 import widgets/tooltips
+import ./commands
 import ./desk
 import ./views/counts { Counts }
+import ./views/help { Help }
 import ./views/loom { Loom }
 import ./views/masthead { Masthead }
 import ./views/summary { Summary }
 import ./views/wool { WoolPanel }
 
 view Page() {
-  <main>
+  <main on.keydown={commands.press(event)}>
     <Masthead/>
     if desk.is_unreadable {
       <p class="alert warning" role="alert">
@@ -21,6 +23,7 @@ view Page() {
       <WoolPanel/>
     </div>
     <Counts/>
+    if commands.shows_help { <Help on.close={commands.close_help()}/> }
     <toasts.ToastList/>
     <tooltips.Tooltips/>
   </main>

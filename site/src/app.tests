@@ -42,8 +42,10 @@ test "rows that make no sense are turned down, with the reason" {
 
 test "a knot that weighs nothing isn't taken" {
   tab = open_order()
-  enter(tab, "Yarn per knot, mg", each("0", "-3", "", "wool"))
-  expect tab.texts(css(".shortages li")) == ["Red 23 g short from row 56"]
+  for typed in ["0", "-3", "", "wool"] {
+    enter(tab, "Yarn per knot, mg", typed)
+    expect tab.texts(css(".shortages li")) == ["Red 23 g short from row 56"]
+  }
 }
 
 test "the order outlasts a reload, and two tabs keep each other's changes" {

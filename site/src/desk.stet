@@ -1,5 +1,6 @@
 // The order that's on the desk. It's saved in the browser, and only this file changes it.
 
+import extra/undo { History }
 import storage
 import widgets/toasts
 import ./design/sample { sample_order }
@@ -9,12 +10,19 @@ import ./rules/order { Order, Refusal, max_batches }
 import ./rules/outlook { review }
 import ./rules/yarn { Grams, PerKnot }
 
-live store = storage.slot("order", sample_order(1))
+const undo_steps = 50
+
+var history = History<Order>.new(undo_steps)
+
+// Undoing past another tab's change would erase it.
+live store = storage.slot("order", sample_order(1), on.outside_change: @history.clear())
 
 pub live current = @store.value
 pub live outlooks = review(@current)
 pub live shortages = outlook.shortages(@outlooks)
 pub live is_unreadable = @store.is_unreadable
+pub live can_undo = @history.can_undo()
+pub live can_redo = @history.can_redo()
 
 pub fn set_woven(rows: Int) { change(it => it.set_woven(rows)) }
 
@@ -39,8 +47,24 @@ pub fn set_look_back(rows: Int) {
   change(it => it.look_back = look_back)
 }
 
+pub fn undo_change() {
+  var restored = copy @current
+  if @history.undo(edit restored) { @store.set(restored) }
+}
+
+pub fn redo_change() {
+  var restored = copy @current
+  if @history.redo(edit restored) { @store.set(restored) }
+}
+
 fn change(make_change: pure fn(edit Order) fails Refusal) {
-  @store.change(make_change) catch refusal { toasts.show(explain(refusal), kind: :error) }
+  before = @store.change(it => {
+    before = copy it
+    make_change(edit it)
+    before
+  }) catch refusal { return toasts.show(explain(refusal), kind: :error) }
+
+  if before != @current { @history.record(before) }
 }
 
 fn explain(refusal: Refusal) -> Text {

@@ -1,3 +1,5 @@
+import icons { Icon }
+import ../commands
 import ../desk
 import ./words { counted }
 
@@ -11,5 +13,14 @@ pub view Masthead() {
         "{desk.current.title} · {counted(chart.rows.size, "row", "rows")} of {counted(chart.width, "knot", "knots")}"
       </p>
     </hgroup>
+    <div class="row">
+      <button class="icon ghost" aria-label="Undo" data-tip="Undo" disabled={not desk.can_undo} on.click={desk.undo_change()}>
+        <Icon name={icons.undo_2}/>
+      </button>
+      <button class="icon ghost" aria-label="Redo" data-tip="Redo" disabled={not desk.can_redo} on.click={desk.redo_change()}>
+        <Icon name={icons.redo_2}/>
+      </button>
+      <button class="ghost" on.click={commands.run(:help)}><Icon name={icons.circle_question_mark}/>"Help"</button>
+    </div>
   </header>
 }
