@@ -47,6 +47,8 @@ pub fn set_look_back(rows: Int) {
   change(it => it.look_back = look_back)
 }
 
+pub fn replace_order(other: Order) { change(it => it = copy other) }
+
 pub fn undo_change() {
   var restored = copy @current
   if @history.undo(edit restored) { @store.set(restored) }

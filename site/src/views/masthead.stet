@@ -1,6 +1,9 @@
 import icons { Icon }
+import widgets/menus { Menu, MenuItem }
+import ../charts
 import ../commands
 import ../desk
+import ./opener { Opener }
 import ./words { counted }
 
 pub view Masthead() {
@@ -21,6 +24,19 @@ pub view Masthead() {
         <Icon name={icons.redo_2}/>
       </button>
       <button class="ghost" on.click={commands.run(:help)}><Icon name={icons.circle_question_mark}/>"Help"</button>
+      <ChartMenu/>
     </div>
   </header>
+}
+
+view ChartMenu() {
+  var is_opening = false
+
+  <Menu class="primary">
+    view label() { "Chart" <Icon name={icons.chevron_down}/> }
+    <MenuItem on.click={@is_opening = true}>"Open a chart…"</MenuItem>
+    <MenuItem on.click={charts.generate()}>"Generate another runner"</MenuItem>
+    <MenuItem on.click={charts.download()}>"Download this chart"</MenuItem>
+  </Menu>
+  if @is_opening { <Opener on.close={@is_opening = false}/> }
 }

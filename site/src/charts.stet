@@ -1,0 +1,41 @@
+// Getting charts onto the desk, and off it.
+
+import browser
+import widgets/toasts
+import ./counting
+import ./design/sample { sample_order }
+import ./desk
+import ./files/chart_text { Unreadable }
+import ./looking
+import ./rules/chart { Chart }
+import ./rules/order { Order }
+
+// This is well above the largest chart, even with a separator after every knot.
+const max_file_bytes = 20_000_000
+
+pub fn read_file(file: File) -> Chart {
+  if Files.size(file) > max_file_bytes { fail Unreadable { reason: chart_text.explain(:too_large) } }
+  text = await Files.read_text(file) else fail Unreadable { reason: "That file isn't UTF-8 text." }
+  chart_text.read(text)
+}
+
+// The wool that was entered belongs to the last carpet, so this one starts with none.
+pub fn open(title: Str, chart: Chart) {
+  start(Order(title, chart, desk.current.per_knot))
+  toasts.show("Now add each color's batches. Undo brings back the last order.")
+}
+
+pub fn generate() {
+  start(sample_order(2 + Random.below(998)))
+  toasts.show("This is a new sample. Undo brings back the last order.")
+}
+
+pub fn download() {
+  Files.download(File([chart_text.write(desk.current.chart.value)], "knot-chart.txt"))
+}
+
+fn start(order: Order) {
+  desk.replace_order(order)
+  looking.start_over()
+  counting.clear()
+}

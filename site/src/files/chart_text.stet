@@ -1,0 +1,112 @@
+// A chart as plain text. A line that has a color, such as `R #a32a26 Madder red`, gives a symbol
+// its meaning. Every other line is a row of those symbols, starting with the first to be woven.
+//
+// Spaces, commas, semicolons and tabs between symbols are skipped, so that a chart can come from a
+// spreadsheet that has a knot in each cell.
+
+import codec
+import ../rules/chart { Chart, Dye, Flaw, Rgb, max_colors, max_knots, max_rows, max_width }
+
+pub data Unreadable { reason: Text }
+
+const symbols_to_write = "ABCDEFGHIJKLMNOPQRSTUVWX"
+
+pub fn write(chart: Chart) -> Text {
+  var text = ""
+  for color, dye in chart.dyes {
+    text.add("{Char(symbols_to_write[color])} {dye.rgb.hex()} {dye.name}\n")
+  }
+
+  for row in chart.rows {
+    text.add("\n")
+    for color in row { text.push_char(Char(symbols_to_write[color])) }
+  }
+
+  text + "\n"
+}
+
+pub fn read(text: Str) -> Chart {
+  lines = text.lines()
+  key = read_key(lines)
+  symbols = key.keys()
+  var rows = List<List<u8>>()
+  for index, line in lines {
+    if line.has('#') { continue }
+    row = read_row(line, index + 1, symbols)
+    if row.is_empty() { continue }
+    if rows.first() is some(first) and row.size != first.size {
+      fail Unreadable {
+        reason: "Line {index + 1} has {row.size.with_noun("knot", "knots")}, but the first row has {first.size}.",
+      }
+    }
+
+    rows.push(row)
+  }
+
+  Chart(key.values(), rows) catch flaw { fail Unreadable { reason: explain(flaw) } }
+}
+
+fn read_key(lines: [Str]) -> Map<Char, Dye> {
+  var key = Map<Char, Dye>()
+  for index, line in lines {
+    if not line.has('#') { continue }
+    (symbol, dye) = read_dye(line) else fail Unreadable {
+      reason: "Line {index + 1} should be one symbol, a color and a name, such as R #a32a26 Madder red.",
+    }
+
+    if key.has(symbol) {
+      fail Unreadable { reason: "Line {index + 1} gives “{symbol}” a second color." }
+    }
+
+    if key.size == max_colors { fail Unreadable { reason: explain(:too_many_colors) } }
+    key[symbol] = dye
+  }
+
+  key
+}
+
+fn read_dye(line: Str) -> (Char, Dye)? {
+  (before, some(after)) = line.cut('#') else return none
+  [symbol] = symbols_in(before) else return none
+  (digits, name) = spaced(after).cut(' ')
+  [red, green, blue] = try codec.from_hex(digits) else return none
+  words = (name else "").split(' ').list().filter(word => not word.is_empty())
+  (
+    symbol,
+    Dye {
+      name: if words.is_empty() { "Color {symbol}" } else { words.join(" ") },
+      rgb: Rgb { red, green, blue },
+    },
+  )
+}
+
+fn read_row(line: Str, number: Int, symbols: [Char]) -> List<u8> {
+  symbols_in(line).map(symbol => {
+    color = symbols.find(symbol) else fail Unreadable {
+      reason: "Line {number} has “{symbol}”, which has no color. Add a line such as {symbol} #a32a26 Madder red.",
+    }
+
+    u8(color)
+  })
+}
+
+fn symbols_in(text: Str) -> List<Char> {
+  var symbols = List<Char>()
+  for symbol in spaced(text).chars {
+    if symbol != ' ' { symbols.push(symbol) }
+  }
+
+  symbols
+}
+
+fn spaced(text: Str) -> Text { text.replace(",", " ").replace(";", " ").replace("\t", " ") }
+
+pub fn explain(flaw: Flaw) -> Text {
+  match flaw {
+    :empty => "There are no knots in that chart."
+    :too_large => "A chart can have up to {max_rows.with_commas()} rows of {max_width.with_commas()} knots, and {max_knots.with_commas()} knots in all."
+    :too_many_colors => "A chart can have up to {max_colors} colors."
+    :uneven_row(row) => "Row {row + 1} isn't as wide as the first."
+    :unknown_color(row) => "Row {row + 1} has a color that isn't in the key."
+  }
+}

@@ -1,0 +1,49 @@
+import ../design/runner
+import ../rules/samples { chart_of }
+
+const key = "r #c80000 Red\nb #0000C8 Blue\nğ #c8a000 Gold\n"
+
+fn reason(text: Str) -> Text {
+  _ = read(text) catch problem { return problem.reason }
+  "It was read."
+}
+
+test "a chart is read from typed lines, or from a spreadsheet's cells" {
+  expected = chart_of("012 110")
+  expect read("{key}\nrbğ\n\nb b r") == expected
+  expect read("rbğ\nbbr\n{key}") == expected
+  expect read(
+    "r,#c80000,Red,\r\nb;#0000c8;Blue\r\nğ\t#c8a000\tGold\r\n,,,\r\nr,b,ğ,\r\nb\tb\tr\r\n"
+  ) == expected
+}
+
+test "a color that has no name is called by its symbol" {
+  expect read(". #ffffff\n..").dyes[0].name == "Color ."
+}
+
+test "a chart that's written reads back" {
+  expect write(chart_of("01 20")) == "A #c80000 Red\nB #0000c8 Blue\nC #c8a000 Gold\n\nAB\nCA\n"
+  chart = runner.generate(3)
+  expect read(write(chart)) == chart
+}
+
+test "a mistake is reported with its line" {
+  expect reason("{key}\nrbr\nrb") == "Line 6 has 2 knots, but the first row has 3."
+  expect reason("{key}rxr").starts_with("Line 4 has “x”, which has no color.")
+  expect reason("{key}r #000000 Black") == "Line 4 gives “r” a second color."
+  expect reason(each("r #c800 Red", "rr #c80000 Red", "#c80000", "r #c8000g"))
+    .starts_with("Line 1 should be")
+  expect reason(each("", key)) == "There are no knots in that chart."
+  expect reason(key + "r".repeat(1001)).starts_with("A chart can have up to 10,000 rows")
+}
+
+test "no more colors are read than a chart can have" {
+  lines = List.filled_by(25, i => "{Char(u8(65 + i))} #000000\n")
+  expect reason(lines[..24].join("") + "AX") == "It was read."
+  expect reason(lines.join("") + "AX") == "A chart can have up to 24 colors."
+}
+
+test "no text makes the reader panic" (text: Text) {
+  _ = reason(text)
+  _ = reason(key + text)
+}

@@ -1,0 +1,68 @@
+import test_tabs { BrowserTab, becomes_true, css }
+import ../pages { enter, open_order }
+
+with test_tabs
+
+const small_chart = "x #112233 Night\no #ffeedd Cream\nxxo\nxoo\n"
+
+fn choose(tab: BrowserTab, item: Str) {
+  tab.click("Chart")
+  tab.click(item)
+}
+
+fn drop(tab: BrowserTab, name: Str, content_type: Str, bytes: [u8]) {
+  tab.add_file(name, content_type, bytes)
+  tab.drop_files(css(".drop-zone"), [name])
+}
+
+test "a pasted chart starts with no wool, and Undo brings back the last order" {
+  tab = open_order()
+  enter(tab, "Row", "50")
+  enter(tab, "From row", "40")
+  choose(tab, "Open a chart…")
+  tab.type(css("textarea"), small_chart)
+  tab.click("Open")
+  expect tab.is_visible("Pasted chart · 2 rows of 3 knots")
+  expect tab.texts(css(".shortages li"))
+    == ["Night 2 g short from row 1", "Cream 2 g short from row 1"]
+  expect (tab.value("Row"), tab.value("From row"), tab.value("Rows woven")) == ("1", "1", "0")
+  tab.click("Undo")
+  expect tab.texts(css(".shortages li")) == ["Red 23 g short from row 56"]
+}
+
+test "a smaller chart that comes back by Redo brings the row and the color within it" {
+  tab = open_order()
+  choose(tab, "Open a chart…")
+  drop(tab, "small.txt", "text/plain", small_chart.bytes)
+  expect becomes_true(5s, () => tab.is_visible("small.txt · 2 rows of 3 knots"))
+  tab.click("Undo")
+  tab.click(css(".lane:nth-of-type(5) .head"))
+  enter(tab, "Row", "50")
+  enter(tab, "From row", "40")
+  tab.click("Redo")
+  expect tab.texts(css("#wool h2")) == ["Cream"] and tab.value("Row") == "2"
+  expect tab.texts(css(".total")) == ["Rows 2 to 2 have 3 knots, which take 2 g."]
+}
+
+test "a chart that can't be read is explained, and the order is kept" {
+  tab = open_order()
+  choose(tab, "Open a chart…")
+  tab.type(css("textarea"), small_chart + "xo")
+  tab.click("Open")
+  expect tab.is_visible("Line 5 has 2 knots, but the first row has 3.")
+  drop(tab, "chart.xls", "application/vnd.ms-excel", [0xd0, 0xcf, 0x11, 0xe0])
+  expect becomes_true(5s, () => tab.is_visible("That file isn't UTF-8 text."))
+  tab.click("Cancel")
+  expect tab.is_visible("Stripes · 60 rows of 10 knots") and tab.is_disabled("Undo")
+}
+
+test "the chart is downloaded, and another runner is generated" {
+  tab = open_order()
+  choose(tab, "Download this chart")
+  expect becomes_true(5s, () => tab.downloads().size == 1)
+  expect tab.downloads()[0]
+    .text()
+    .starts_with("A #c80000 Red\nB #0000c8 Blue\nC #c8a000 Gold\n\nAAAAAAAAAA\n")
+  choose(tab, "Generate another runner")
+  expect tab.count(css(".lane")) == 7 and tab.value("Rows woven") == "212"
+}
