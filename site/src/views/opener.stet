@@ -46,7 +46,9 @@ pub view Opener(on.close) {
     <h2>"Open a chart"</h2>
     <DropZone class="empty" on.files={open_file(value)}>
       <FileButton multiple={false} on.files={open_file(value)}>"Choose a file"</FileButton>
-      <p>"Or drop one here. It can be text or CSV, laid out as below."</p>
+      <p>
+        "Or drop one here. It can be a PNG, GIF or BMP with a pixel for each knot, or text or CSV that's laid out as below."
+      </p>
     </DropZone>
     <form on.submit={open_pasted()}>
       <label>

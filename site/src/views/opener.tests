@@ -66,3 +66,25 @@ test "the chart is downloaded, and another runner is generated" {
   choose(tab, "Generate another runner")
   expect tab.count(css(".lane")) == 7 and tab.value("Rows woven") == "212"
 }
+
+// A bitmap of two pixels by three, which lists them from its foot, each as blue, green and red.
+fn small_bitmap() -> List<u8> {
+  var bytes = concat(["BM"])
+  for field in [78, 0, 54, 40, 2, 3, (24 << 16) | 1, 0, 24, 0, 0, 0, 0] {
+    bytes.put_le32(u32(field))
+  }
+
+  bytes.extend([0, 0, 200, 0, 0, 200, 0, 0, 0, 0, 200, 0, 0, 200, 0, 0, 0, 0, 200, 200, 0, 0, 0, 0])
+  bytes
+}
+
+test "a picture is opened with a knot for each pixel, unless it's damaged" {
+  tab = open_order()
+  choose(tab, "Open a chart…")
+  drop(tab, "torn.bmp", "image/bmp", small_bitmap()[..10])
+  expect becomes_true(5s, () => tab.is_visible("This browser couldn't read that picture."))
+  drop(tab, "rug.bmp", "image/bmp", small_bitmap())
+  expect becomes_true(5s, () => tab.is_visible("rug.bmp · 3 rows of 2 knots"))
+  expect tab.texts(css(".shortages li"))
+    == ["Red 3 g short from row 1", "Blue 1 g short from row 3"]
+}
