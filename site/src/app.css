@@ -9,3 +9,9 @@
   .workbench { grid-template-columns: minmax(0, 1fr) 23rem; }
   .workbench > :global(aside) { contain: size; overflow-y: auto; }
 }
+
+.papers {
+  display: grid;
+  grid-template-columns: repeat(auto-fit, minmax(min(28rem, 100%), 1fr));
+  gap: 0.9rem;
+}

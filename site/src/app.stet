@@ -7,6 +7,7 @@ import ./views/help { Help }
 import ./views/loom { Loom }
 import ./views/masthead { Masthead }
 import ./views/summary { Summary }
+import ./views/ticket { Ticket }
 import ./views/wool { WoolPanel }
 
 view Page() {
@@ -22,7 +23,10 @@ view Page() {
       <Loom/>
       <WoolPanel/>
     </div>
-    <Counts/>
+    <div class="papers">
+      <Counts/>
+      <Ticket/>
+    </div>
     if commands.shows_help { <Help on.close={commands.close_help()}/> }
     <toasts.ToastList/>
     <tooltips.Tooltips/>

@@ -1,0 +1,61 @@
+// The list to hand to the weaver.
+
+import icons { Icon }
+import widgets/toasts
+import ../desk
+import ../rules/ticket { Handover, ahead }
+import ./swatch { Swatch }
+import ./words { grams, row_number }
+
+live handovers = ahead(desk.outlooks, desk.current.woven)
+
+pub view Ticket() {
+  <section class="sheet ticket">
+    <header>
+      <h2>"Ticket for the loom"</h2>
+      <button class="ghost" on.click={copy_ticket()}>
+        <Icon name={icons.clipboard_copy}/>"Copy"
+      </button>
+    </header>
+    if @handovers.is_empty() { <p class="muted">"No change of batch lies ahead."</p> }
+    <ol>
+      for it in @handovers key (it.color, it.batch) {
+        dye = desk.outlooks.get(it.color)?.dye else continue
+        <li class.is-last={it.is_last}>
+          <b>"Row {row_number(it.row)}"</b>
+          <Swatch rgb={dye.rgb}/>
+          <span>"{dye.name}: {instruction(it)}"</span>
+        </li>
+      }
+    </ol>
+  </section>
+}
+
+fn instruction(it: Handover) -> Text {
+  (this, next) = (it.batch + 1, it.batch + 2)
+  match (it.is_planned, it.is_last) {
+    (true, false) => "put batch {this} aside, and start this row with batch {next}."
+    (true, true) => "put batch {this} aside, and start this row with wool that's still to be dyed."
+    (false, false) => "batch {this} runs out. Go on with batch {next}."
+    (false, true) => "batch {this} runs out, and there's no more."
+  }
+}
+
+action copy_ticket() {
+  skip if running
+
+  var lines: List<Text> = ["{desk.current.title}, from row {row_number(desk.current.woven)}"]
+  for it in @handovers {
+    lines.push("Row {row_number(it.row)}. {desk.outlooks[it.color].dye.name}: {instruction(it)}")
+  }
+
+  for it in desk.shortages {
+    lines.push("To dye: {grams(it.grams)} of {desk.outlooks[it.color].dye.name}.")
+  }
+
+  if await Clipboard.write(lines.join("\n")) {
+    toasts.show("The ticket is copied.", kind: :success)
+  } else {
+    toasts.show("This browser wouldn't copy the ticket.", kind: :error)
+  }
+}

@@ -1,0 +1,32 @@
+import test_tabs { becomes_true, css }
+import ../pages { enter, open_order, striped_order }
+
+with test_tabs
+
+test "the ticket has every color's changes in order, until their rows are woven" {
+  tab = open_order(striped_order(blue: [20, 60]))
+  expect tab.texts(css(".ticket li b")) == ["Row 15", "Row 44", "Row 56"]
+  expect tab.texts(css(".ticket li span:last-child")) == [
+    "Blue: batch 1 runs out. Go on with batch 2.",
+    "Red: batch 1 runs out. Go on with batch 2.",
+    "Red: batch 2 runs out, and there's no more.",
+  ]
+  enter(tab, "Rows woven", "43")
+  expect tab.texts(css(".ticket li b")) == ["Row 44", "Row 56"]
+  enter(tab, "Rows woven", "56")
+  expect tab.is_visible("No change of batch lies ahead.")
+}
+
+test "the copy has the planned changes, and the wool to dye" {
+  tab = open_order()
+  tab.click("Plan the change at row 34")
+  enter(tab, "Change at row, for batch 2", "40")
+  tab.click("Copy")
+  expect becomes_true(2s, () => tab.is_visible("The ticket is copied."))
+  expect tab.copied() == """
+    Stripes, from row 6
+    Row 34. Red: put batch 1 aside, and start this row with batch 2.
+    Row 40. Red: put batch 2 aside, and start this row with wool that's still to be dyed.
+    To dye: 105 g of Red.
+    """
+}
