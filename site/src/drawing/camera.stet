@@ -42,6 +42,12 @@ pub fn Camera.nearest_column(self, y: F64) -> Int {
   @column_at(y).floor().to_int_clamped(0, @columns - 1)
 }
 
+// The row and column of the knot that's drawn here, if one is.
+pub fn Camera.knot_at(self, x: F64, y: F64) -> (Int, Int)? {
+  is_on_carpet = 0.0 <= @row_at(x) < F64(@rows) and 0.0 <= @column_at(y) < F64(@columns)
+  if is_on_carpet { (@nearest_row(x), @nearest_column(y)) } else { none }
+}
+
 pub fn Camera.most_scale(self) -> F64 { max(largest_knot / @whole_knot_size(), 1.0) }
 
 pub fn Camera.moved(self, motion: Motion) -> Zoom {

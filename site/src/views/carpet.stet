@@ -6,19 +6,20 @@ import ../desk
 import ../drawing/cloth { Look, weave }
 import ../drawing/painter
 import ../looking
+import ./caption { Caption }
 import ./marks { RowMarks }
 
-pub view Carpet() {
+pub view Carpet(look: Look) {
   var picture: OffscreenCanvas? = none
   var pointers = gestures.Pointers.new()
+  var pointer: (F64, F64)? = none
   var taps = gestures.Taps.new()
 
   task weave_picture {
-    restart on desk.current
+    restart on desk.current, look
 
     chart = desk.current.chart.value
-    @picture =
-      painter.picture_of(weave(chart, desk.outlooks, Look {}), chart.rows.size, chart.width)
+    @picture = painter.picture_of(weave(chart, desk.outlooks, look), chart.rows.size, chart.width)
   }
 
   task paint {
@@ -31,8 +32,14 @@ pub view Carpet() {
     }
   }
 
+  fn move(event: PointerEvent) {
+    @pointer = (event.x, event.y)
+    if @pointers.move(event) is some(motion) { looking.move(motion) }
+  }
+
   fn lift(event: PointerEvent) {
     if not @pointers.lift(event) { return }
+    @pointer = (event.x, event.y)
     looking.pick_row_at(event.x)
     if @taps.is_double(event) { looking.move(Motion { x: event.x, y: event.y, scale: 3.0 }) }
   }
@@ -51,12 +58,14 @@ pub view Carpet() {
       role="img"
       aria-label="The carpet, with its first row at the left"
       on.pointerdown={if event.button == 0 { @pointers.press(event) }}
-      on.pointermove={if @pointers.move(event) is some(motion) { looking.move(motion) }}
+      on.pointermove={move(event)}
+      on.pointerleave={if not event.touch { @pointer = none }}
       on.pointerup={lift(event)}
       on.pointercancel={@pointers.cancel(event)}
       on.wheel.prevent={turn_wheel(event)}
     ></canvas>
     <RowMarks/>
+    <Caption pointer={@pointer}/>
   </div>
 }
 

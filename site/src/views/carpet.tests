@@ -1,4 +1,4 @@
-import test_tabs
+import test_tabs { css }
 import ../pages { carpet, enter, open_order, shade_at, shade_of, spot }
 
 with test_tabs
@@ -38,4 +38,42 @@ test "a double click zooms in on its knot, and a drag then moves the carpet" {
 
   tab.click("Show all")
   expect shade_of(tab, 19) == "red" and tab.is_disabled("Zoom out")
+}
+
+test "the batches' tints can be turned off, and the other colors faded" {
+  tab = open_order()
+  tab.click("Tint the batches")
+  expect [shade_of(tab, 15), shade_of(tab, 50), shade_of(tab, 58)] == ["blue", "red", "no wool"]
+  tab.click("Fade other colors")
+  expect [shade_of(tab, 15), shade_of(tab, 50)] == ["faded blue", "red"]
+  tab.press("c")
+  expect shade_of(tab, 15) == "blue"
+}
+
+test "the knot under the pointer is named, with its batch" {
+  tab = open_order()
+  for (row, knot, expected) in [
+    (44, 4, "Row 44, knot 4: Red, batch 1"),
+    (44, 5, "Row 44, knot 5: Red, batch 2"),
+    (56, 5, "Row 56, knot 5: Red, no wool"),
+    (31, 2, "Row 31, knot 2: Blue, batch 1"),
+    (31, 0, "Scroll to go row by row. Double-click to zoom in, and drag to move."),
+  ] {
+    (x, y) = spot(tab, row, knot)
+    tab.point_at(carpet(), x, y)
+    expect tab.texts(css(".caption")) == [expected]
+  }
+}
+
+test "a pinch zooms, and a touch that's interrupted picks no row" {
+  tab = open_order()
+  tab.finger_down(carpet(), 300.0, 100.0)
+  tab.cancel_touch()
+  expect tab.value("Row") == "6"
+  tab.finger_down(carpet(), 300.0, 100.0)
+  tab.finger_down(carpet(), 340.0, 100.0, finger: 2)
+  tab.finger_move(carpet(), 420.0, 100.0, finger: 2)
+  tab.finger_up(finger: 2)
+  tab.finger_up()
+  expect tab.bounding_box(css(".frame .reading")).width > 25.0
 }

@@ -8,6 +8,7 @@
   padding: 0.4rem 0.8rem;
   border-bottom: 1px solid var(--border);
 
+  label { font-size: 0.9rem; }
   [type="range"] { flex: 1 1 9rem; width: auto; }
 }
 

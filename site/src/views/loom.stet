@@ -1,18 +1,27 @@
 // The carpet with the lanes below it, all on the same rows.
 
 import extra/zoomable/buttons { Buttons }
+import ../drawing/cloth { Look }
 import ../looking
 import ./carpet { Carpet }
 import ./lanes { Lanes }
 import ./marks { Ruler }
 import ./reader { RowReader }
 
+var shows_batches = true
+var fades_others = false
+
+live look = Look {
+  shows_batches: @shows_batches,
+  only_color: if @fades_others { looking.color } else { none },
+}
+
 pub view Loom() {
   <section class="loom sheet" aria-label="Knot chart">
     <Toolbar/>
     <div class="chart">
       <RowReader/>
-      <div><Ruler/><Carpet/></div>
+      <div><Ruler/><Carpet look={@look}/></div>
     </div>
     <Lanes/>
     <Legend/>
@@ -29,6 +38,8 @@ view Toolbar() {
       value={looking.row + 1}
       on.input={looking.go_to(value - 1)}
     />
+    <label><input type="checkbox" role="switch" checked={edit @shows_batches}/>"Tint the batches"</label>
+    <label><input type="checkbox" role="switch" checked={edit @fades_others}/>"Fade other colors"</label>
     <div class="zoom">
       <Buttons
         can_zoom_in={looking.camera.zoom.scale < looking.camera.most_scale()}

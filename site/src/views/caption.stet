@@ -1,0 +1,28 @@
+// The line at the foot of the carpet's frame, which names the knot under the pointer.
+
+import ../desk
+import ../looking
+import ./words { row_number }
+
+pub view Caption(pointer: (F64, F64)?) {
+  <p class="caption">
+    if pointer is some((x, y)) and looking.camera.knot_at(x, y) is some((row, column)) {
+      {describe_knot(row, column)}
+    } else {
+      <span class="wide-only">"Scroll to go row by row. Double-click to zoom in, and drag to move."</span>
+      <span class="narrow-only">"Tap a row to read it. Pinch to zoom in."</span>
+    }
+  </p>
+}
+
+fn describe_knot(row: Int, column: Int) -> Text {
+  knots = desk.current.chart.rows[row]
+  outlook = desk.outlooks[knots[column]]
+  number = outlook.tally.before[row] + knots[..column].count(knot => knot == knots[column])
+  source = match outlook.forecast.batch_of(number) {
+    some(batch) => "batch {batch + 1}"
+    none => if number < outlook.forecast.start { "before the weighing" } else { "no wool" }
+  }
+
+  "Row {row_number(row)}, knot {column + 1}: {outlook.dye.name}, {source}"
+}
