@@ -7,7 +7,7 @@
 /* Beside the loom, the panel takes its height from the loom and scrolls within that. */
 @media (width >= 68rem) {
   .workbench { grid-template-columns: minmax(0, 1fr) 23rem; }
-  .workbench > :global(aside) { contain: size; overflow-y: auto; }
+  .workbench > :global(aside) { contain: size; min-height: 34rem; overflow-y: auto; }
 }
 
 .papers {

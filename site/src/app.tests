@@ -63,3 +63,10 @@ test "a damaged order gives way to the sample, and the page says so" {
   tab.reload()
   expect tab.is_visible("The saved order couldn't be read, so this is the sample.")
 }
+
+test "the page fits a phone" {
+  tab = open_tab("/")
+  tab.resize(360, 740)
+  expect not tab.overflows_horizontally(css("html"))
+  expect tab.bounding_box(css(".counts table")).width <= tab.bounding_box(css(".counts")).width
+}

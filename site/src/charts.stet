@@ -15,7 +15,10 @@ import ./rules/order { Order }
 const max_file_bytes = 20_000_000
 
 pub fn read_file(file: File) -> Chart {
-  if Files.size(file) > max_file_bytes { fail Unreadable { reason: chart_text.explain(:too_large) } }
+  if Files.size(file) > max_file_bytes {
+    fail Unreadable { reason: chart_text.explain(:too_large) }
+  }
+
   if Files.content_type(file).starts_with("image/") { return await read_picture(file) }
   text = await Files.read_text(file) else fail Unreadable { reason: "That file isn't UTF-8 text." }
   chart_text.read(text)
@@ -24,8 +27,13 @@ pub fn read_file(file: File) -> Chart {
 fn read_picture(file: File) -> Chart {
   unreadable = Unreadable { reason: "This browser couldn't read that picture." }
   bytes = await Files.read_bytes(file) else fail unreadable
-  bitmap = await window.create_image_bitmap(Blob([Uint8Array(bytes)]), color_space_conversion: :none_value)
-    catch _ { fail unreadable }
+  bitmap = await window.create_image_bitmap(
+    Blob([Uint8Array(bytes)]),
+    color_space_conversion: :none_value,
+  ) catch _ {
+    fail unreadable
+  }
+
   (width, height) = (bitmap.width, bitmap.height)
   if not is_within_limits(min(width, height), max(width, height)) {
     fail Unreadable { reason: chart_text.explain(:too_large) }

@@ -1,7 +1,7 @@
 // The order that's on the desk. It's saved in the browser, and only this file changes it.
 
-import extra/undo { History }
 import storage
+import extra/undo { History }
 import widgets/toasts
 import ./design/sample { sample_order }
 import ./rules/chart { max_rows }
@@ -64,7 +64,9 @@ fn change(make_change: pure fn(edit Order) fails Refusal) {
     before = copy it
     make_change(edit it)
     before
-  }) catch refusal { return toasts.show(explain(refusal), kind: :error) }
+  }) catch refusal {
+    return toasts.show(explain(refusal), kind: :error)
+  }
 
   if before != @current { @history.record(before) }
 }

@@ -30,7 +30,9 @@ pub live camera = Camera {
   columns: desk.current.chart.width,
 }
 
-pub fn start_over() { (@zoom, @picked_row, @chosen_color, @is_playing) = (Zoom.new(), none, 0, false) }
+pub fn start_over() {
+  (@zoom, @picked_row, @chosen_color, @is_playing) = (Zoom.new(), none, 0, false)
+}
 
 pub fn resize(width: F64, height: F64) {
   @frame = Frame { width: max(width, 1.0), height: max(height, 1.0) }

@@ -58,7 +58,7 @@ pub fn shade_at(tab: BrowserTab, x: F64, y: F64) -> Str {
     (200, 0, 0) => "red"
     (176, 0, 0) => "darker red"
     (0, 0, 200) => "blue"
-    (110, 110, 140) => "faded blue"
+    (25, 25, 55) => "faded blue"
     (240..=255, 80..=255, 140..=255) => "no wool"
     else => "other"
   }

@@ -13,7 +13,8 @@ const no_wool: Pixel = [0, 0, 0, 0]
 // no wool for is left clear.
 pub fn weave(chart: Chart, outlooks: [Outlook], look: Look) -> List<u8> {
   var pixels = List.filled(chart.rows.size * chart.width * 4, u8(0))
-  var shuttles = outlooks.map(outlook => Shuttle(outlook, look))
+  picked = outlooks.first_where(outlook => look.only_color == outlook.color)
+  var shuttles = outlooks.map(outlook => Shuttle(outlook, look.shows_batches, picked))
   for row, knots in chart.rows {
     for column, color in knots {
       pixel = shuttles[color].tie()
@@ -30,20 +31,16 @@ data Run { to: Int, pixel: Pixel }
 
 type Shuttle { runs: List<Run>, run: Int = 0, tied: Int = 0 }
 
-fn Shuttle.new(outlook: Outlook, look: Look) -> Shuttle {
+fn Shuttle.new(outlook: Outlook, shows_batches: Bool, picked: read Outlook?) -> Shuttle {
   rgb = outlook.dye.rgb
   total = outlook.tally.total()
-  if look.only_color is some(color) and color != outlook.color {
-    return Shuttle { runs: [Run { to: total, pixel: pixel_of(faded(rgb)) }] }
+  if picked is some(other) and other.color != outlook.color {
+    return Shuttle { runs: [Run { to: total, pixel: pixel_of(faded(rgb, other.dye.rgb)) }] }
   }
 
   var runs: List<Run> = [Run { to: outlook.forecast.start, pixel: pixel_of(rgb) }]
   for batch, stretch in outlook.forecast.stretches {
-    shown = if look.shows_batches {
-      shade(rgb, outlook.forecast.changes_before(batch))
-    } else {
-      rgb
-    }
+    shown = if shows_batches { shade(rgb, outlook.forecast.changes_before(batch)) } else { rgb }
 
     runs.push(Run { to: stretch.to, pixel: pixel_of(shown) })
   }
@@ -62,11 +59,15 @@ fn Shuttle.tie(edit self) -> Pixel {
 // darker if the dye is light already. Real batches differ by less, but a screen has to exaggerate.
 pub fn shade(rgb: Rgb, changes: Int) -> Rgb {
   if changes % 2 == 0 { return rgb }
-  is_light = max(rgb.red, max(rgb.green, rgb.blue)) > 190
-  if is_light { adjusted(rgb, 88, 0) } else { adjusted(rgb, 118, 10) }
+  if is_light(rgb) { adjusted(rgb, 88, 0) } else { adjusted(rgb, 118, 10) }
 }
 
-fn faded(rgb: Rgb) -> Rgb { adjusted(rgb, 15, 110) }
+// The other colors fade to pale behind a dark dye, and to dark behind a light one.
+fn faded(rgb: Rgb, picked: Rgb) -> Rgb {
+  adjusted(rgb, 15, if is_light(picked) { 25 } else { 210 })
+}
+
+fn is_light(rgb: Rgb) -> Bool { max(rgb.red, max(rgb.green, rgb.blue)) > 180 }
 
 fn adjusted(rgb: Rgb, percent: Int, added: Int) -> Rgb {
   levels = [rgb.red, rgb.green, rgb.blue].map(level => u8(Int(level) * percent / 100 + added))

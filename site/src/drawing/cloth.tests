@@ -13,9 +13,14 @@ fn woven(look: Look) -> List<List<u8>> {
 const red: List<u8> = [200, 0, 0, 255]
 const darker_red: List<u8> = [176, 0, 0, 255]
 const blue: List<u8> = [0, 0, 200, 255]
-const faded_blue: List<u8> = [110, 110, 140, 255]
+const faded_blue: List<u8> = [25, 25, 55, 255]
 const clear: List<u8> = [0, 0, 0, 0]
 
 expect woven(Look {}) == [red, darker_red, blue, blue, darker_red, clear]
 expect woven(Look { shows_batches: false }) == [red, red, blue, blue, red, clear]
 expect woven(Look { only_color: 0 }) == [red, darker_red, faded_blue, faded_blue, darker_red, clear]
+
+const navy = Rgb { red: 0, green: 0, blue: 100 }
+
+expect shade(navy, 1) == Rgb { red: 10, green: 10, blue: 128 } and shade(navy, 2) == navy
+expect faded(navy, navy) == Rgb { red: 210, green: 210, blue: 225 }

@@ -13,7 +13,13 @@ pub fn ahead(outlooks: [Outlook], woven: Int) -> List<Handover> {
       row = stretch.handover() else continue
       if row < woven { continue }
       is_planned = stretch.ending is :changed(_)
-      found.push(Handover { row, color: outlook.color, batch, is_planned, is_last: batch + 1 == stretches.size })
+      found.push(Handover {
+        row,
+        color: outlook.color,
+        batch,
+        is_planned,
+        is_last: batch + 1 == stretches.size,
+      })
     }
   }
 

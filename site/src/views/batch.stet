@@ -20,7 +20,7 @@ pub view BatchCard(outlook: Outlook, batch: Int) {
           value={entry.grams}
           on.change={desk.set_weight(outlook.color, batch, value)}
         />
-        "g"
+        <span>"g"</span>
       </span>
       <button
         class="icon ghost"

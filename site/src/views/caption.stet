@@ -5,14 +5,16 @@ import ../looking
 import ./words { row_number }
 
 pub view Caption(pointer: (F64, F64)?) {
-  <p class="caption">
-    if pointer is some((x, y)) and looking.camera.knot_at(x, y) is some((row, column)) {
-      {describe_knot(row, column)}
-    } else {
-      <span class="wide-only">"Scroll to go row by row. Double-click to zoom in, and drag to move."</span>
+  if pointer is some((x, y)) and looking.camera.knot_at(x, y) is some((row, column)) {
+    <p class="caption">{describe_knot(row, column)}</p>
+  } else if looking.camera.zoom.scale == 1.0 {
+    <p class="caption">
+      <span class="wide-only">
+        "Scroll to go row by row. Double-click to zoom in, and drag to move."
+      </span>
       <span class="narrow-only">"Tap a row to read it. Pinch to zoom in."</span>
-    }
-  </p>
+    </p>
+  }
 }
 
 fn describe_knot(row: Int, column: Int) -> Text {

@@ -14,3 +14,7 @@ canvas {
 
   &:active { cursor: grabbing; }
 }
+
+@media (width < 44rem) {
+  .frame { height: 10.5rem; }
+}

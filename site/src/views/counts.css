@@ -1,6 +1,8 @@
 .counts { display: grid; grid-template-columns: minmax(0, 1fr); gap: 0.6rem; align-content: start; padding: 0.8rem 0.9rem; }
 h2 { font: 600 1.3rem var(--font-heading); }
 p { margin: 0; }
+.counts { --background: var(--sheet); }
+.counts :global(td) { height: auto; padding-block: 0.4rem; }
 .total { font-weight: 600; }
 
 .range {
@@ -9,5 +11,5 @@ p { margin: 0; }
   gap: 0.5rem;
   align-items: end;
 
-  label { width: 6.5rem; font-size: 0.85rem; }
+  label { width: 5.5rem; font-size: 0.85rem; }
 }

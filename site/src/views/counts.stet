@@ -19,9 +19,9 @@ pub view Counts() {
   })
 
   live columns = [
-    column("name", "Color"),
-    column("knots", "Knots", numeric: true),
-    column("grams", "Wool", numeric: true),
+    column("name", "Color", width: 130),
+    column("knots", "Knots", width: 95, numeric: true),
+    column("grams", "Wool", width: 95, numeric: true),
   ]
   live table = data_table.table(@lines, line => "{line.color}", @columns, is_paged: false)
 

@@ -19,7 +19,7 @@ test "each lane has its color's running use, to the end of the row that's being 
 test "a batch's pin and bars end under the row of the carpet where it does" {
   tab = open_order()
   left = tab.bounding_box(carpet()).x
-  expect tab.texts(css(".pin span")) == ["batch 1 ends in 44", "runs out in 56"]
+  expect tab.texts(css(".pin p")) == ["batch 1 ends in 44", "runs out in 56"]
 
   // Both run out after four of a row's ten knots, which is a little before its middle.
   row_width = spot(tab, 2).0 - spot(tab, 1).0

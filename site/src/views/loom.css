@@ -28,6 +28,8 @@
   list-style: none;
 
   li { display: flex; gap: 0.4rem; align-items: center; margin: 0; }
+  .end { margin-inline-start: auto; }
+  .link { font-size: inherit; }
   i { width: 1.1rem; height: 0.7rem; }
   .bars { background: currentColor; clip-path: polygon(0 100%, 0 50%, 33% 50%, 33% 0, 66% 0, 66% 70%, 100% 70%, 100% 100%); }
   .level { height: 0; border-top: 1.5px solid; rotate: 20deg; }

@@ -1,6 +1,7 @@
 // The carpet with the lanes below it, all on the same rows.
 
 import extra/zoomable/buttons { Buttons }
+import ../counting
 import ../drawing/cloth { Look }
 import ../looking
 import ./carpet { Carpet }
@@ -38,8 +39,12 @@ view Toolbar() {
       value={looking.row + 1}
       on.input={looking.go_to(value - 1)}
     />
-    <label><input type="checkbox" role="switch" checked={edit @shows_batches}/>"Tint the batches"</label>
-    <label><input type="checkbox" role="switch" checked={edit @fades_others}/>"Fade other colors"</label>
+    <label>
+      <input type="checkbox" role="switch" checked={edit @shows_batches}/>"Tint the batches"
+    </label>
+    <label>
+      <input type="checkbox" role="switch" checked={edit @fades_others}/>"Fade other colors"
+    </label>
     <div class="zoom">
       <Buttons
         can_zoom_in={looking.camera.zoom.scale < looking.camera.most_scale()}
@@ -57,5 +62,8 @@ view Legend() {
     <li><i class="suggested"></i>"Suggested change"</li>
     <li><i class="no-wool"></i>"No wool"</li>
     <li><i class="woven"></i>"Woven so far"</li>
+    if counting.is_picked {
+      <li class="end"><button class="link" on.click={counting.clear()}>"Stop counting"</button></li>
+    }
   </ul>
 }

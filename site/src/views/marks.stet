@@ -5,6 +5,9 @@ import ../desk
 import ../looking
 import ./words { row_number }
 
+// A label that's this many pixels from the flag would be half hidden by it.
+const flag_room = 36.0
+
 // Where the start of a row is drawn, in pixels from the left of the carpet's frame.
 pub fn x_of(row: Int) -> F64 { looking.camera.x_of(F64(row)) }
 
@@ -21,15 +24,16 @@ pub view Span(from: Int, to: Int, ...div) {
 }
 
 pub view Ruler() {
+  flag = looking.camera.x_of(F64(looking.row) + 0.5)
+
   <div class="ruler" aria-hidden="true">
     <Span class="woven" from={0} to={desk.current.woven}/>
     for number in looking.camera.ticks() {
-      <span class="tick" style.left="{looking.camera.x_of(F64(number) - 0.5)}px">
-        {number.with_commas()}
-      </span>
+      x = looking.camera.x_of(F64(number) - 0.5)
+      if (x - flag).abs() > flag_room {
+        <span class="tick" style.left="{x}px">{number.with_commas()}</span>
+      }
     }
-    <span class="flag" style.left="{looking.camera.x_of(F64(looking.row) + 0.5)}px">
-      {row_number(looking.row)}
-    </span>
+    <span class="flag" style.left="{flag}px">{row_number(looking.row)}</span>
   </div>
 }

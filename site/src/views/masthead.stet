@@ -17,13 +17,27 @@ pub view Masthead() {
       </p>
     </hgroup>
     <div class="row">
-      <button class="icon ghost" aria-label="Undo" data-tip="Undo" disabled={not desk.can_undo} on.click={desk.undo_change()}>
+      <button
+        class="icon ghost"
+        aria-label="Undo"
+        data-tip="Undo"
+        disabled={not desk.can_undo}
+        on.click={desk.undo_change()}
+      >
         <Icon name={icons.undo_2}/>
       </button>
-      <button class="icon ghost" aria-label="Redo" data-tip="Redo" disabled={not desk.can_redo} on.click={desk.redo_change()}>
+      <button
+        class="icon ghost"
+        aria-label="Redo"
+        data-tip="Redo"
+        disabled={not desk.can_redo}
+        on.click={desk.redo_change()}
+      >
         <Icon name={icons.redo_2}/>
       </button>
-      <button class="ghost" on.click={commands.run(:help)}><Icon name={icons.circle_question_mark}/>"Help"</button>
+      <button class="ghost" on.click={commands.run(:help)}>
+        <Icon name={icons.circle_question_mark}/>"Help"
+      </button>
       <ChartMenu/>
     </div>
   </header>

@@ -15,6 +15,7 @@ ul { display: grid; gap: 0.3rem; margin: 0; padding: 0; list-style: none; }
 
   .link { font-weight: 600; }
   .muted { grid-column: 2 / 4; justify-self: end; }
+  .use { border: 1px solid var(--input); background: var(--sheet); }
   .cost { grid-column: 1 / 3; }
 }
 

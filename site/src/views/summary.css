@@ -17,7 +17,7 @@
   border-inline-start: 4px solid var(--tone);
 
   &.is-short { --tone: var(--short); }
-  h2 { display: flex; gap: 0.45rem; align-items: center; font-size: 1.3rem; color: var(--tone); }
+  h2 { display: flex; gap: 0.45rem; align-items: center; font: 600 1.4rem var(--font-heading); color: var(--tone); }
   strong { color: var(--short); }
 }
 

@@ -2,6 +2,7 @@
   --reading-outer: transparent;
   --reading-inner: color-mix(in srgb, var(--foreground) 65%, transparent);
   position: relative;
+  container-type: inline-size;
   height: clamp(3.1rem, 6.2vh, 4.5rem);
   overflow: hidden;
   cursor: crosshair;
@@ -26,10 +27,11 @@
 
   &.planned { --tone: var(--enough); }
   &.last { --tone: var(--short); }
-  &.flipped span { right: 0; border-radius: 3px 0 0 3px; }
+  &.flipped p { right: 0; border-radius: 3px 0 0 3px; }
 
-  span {
+  p {
     position: absolute;
+    margin: 0;
     padding: 0 0.35rem 0 0.25rem;
     border-radius: 0 3px 3px 0;
     font-size: 0.75rem;
@@ -60,4 +62,22 @@
     box-shadow: 0 0 0 1.5px var(--sheet);
     rotate: 45deg;
   }
+}
+
+.knots {
+  position: absolute;
+  bottom: 3px;
+  margin: 0;
+  padding: 0 0.4rem;
+  border-radius: 3px;
+  font-size: 0.8rem;
+  white-space: nowrap;
+  color: white;
+  background: #1f62c9;
+  translate: -50%;
+  pointer-events: none;
+}
+
+@container (width < 32rem) {
+  .event { display: none; }
 }

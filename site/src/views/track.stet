@@ -6,9 +6,10 @@ import ../desk
 import ../drawing/cloth { shade }
 import ../drawing/lane { Piece, end_of }
 import ../looking
+import ../rules/count { knots_in }
 import ../rules/outlook { Outlook }
 import ./marks { RowMarks, Span, x_of }
-import ./words { row_number }
+import ./words { counted, row_number }
 
 // A label this close to the right of the frame goes on the other side of its pin.
 const label_room = 120.0
@@ -65,6 +66,7 @@ pub view Track(outlook: Outlook) {
         style.left="{x_of(it.row)}px"
       ></div>
     }
+    if counting.is_picked { <CountedKnots outlook={outlook}/> }
   </div>
 }
 
@@ -84,8 +86,18 @@ view Pin(outlook: Outlook, batch: Int) {
   stretch = outlook.forecast.stretches.get(batch) else return
   row = stretch.handover() else return
   x = looking.camera.x_of(end_of(stretch, outlook.tally))
+
+  if not (0.0 <= x <= looking.camera.frame.width) { return }
+
   is_planned = stretch.ending is :changed(_)
   is_last = batch + 1 == outlook.forecast.stretches.size
+  what = if is_planned {
+    "change at"
+  } else if is_last {
+    "runs out in"
+  } else {
+    "batch {batch + 1} ends in"
+  }
 
   <div
     class="pin"
@@ -94,15 +106,15 @@ view Pin(outlook: Outlook, batch: Int) {
     class.flipped={x > looking.camera.frame.width - label_room}
     style.left="{x}px"
   >
-    <span>
-      if is_planned {
-        "change at"
-      } else if is_last {
-        "runs out in"
-      } else {
-        "batch {batch + 1} ends in"
-      }
-      " {row_number(row)}"
-    </span>
+    <p><span class="event">"{what} "</span>{row_number(row)}</p>
   </div>
+}
+
+view CountedKnots(outlook: Outlook) {
+  middle = (x_of(counting.rows.first) + x_of(counting.rows.last + 1)) / 2.0
+  in_frame = max(min(middle, looking.camera.frame.width - label_room / 2.0), label_room / 2.0)
+
+  <p class="knots" style.left="{in_frame}px">
+    {counted(knots_in(outlook, counting.rows), "knot", "knots")}
+  </p>
 }

@@ -77,7 +77,7 @@ view NewBatch(color: Int) {
         required
         value={edit @weight}
       />
-      "g"
+      <span>"g"</span>
     </span>
     <button><Icon name={icons.plus}/>"Add"</button>
   </form>
