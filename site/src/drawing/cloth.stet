@@ -13,7 +13,7 @@ const no_wool: Pixel = [0, 0, 0, 0]
 // no wool for is left clear.
 pub fn weave(chart: Chart, outlooks: [Outlook], look: Look) -> List<u8> {
   var pixels = List.filled(chart.rows.size * chart.width * 4, u8(0))
-  picked = outlooks.first_where(outlook => look.only_color == outlook.color)
+  picked: read Outlook? = outlooks.first_where(outlook => look.only_color == outlook.color)
   var shuttles = outlooks.map(outlook => Shuttle(outlook, look.shows_batches, picked))
   for row, knots in chart.rows {
     for column, color in knots {

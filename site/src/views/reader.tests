@@ -58,3 +58,14 @@ test "the row that's being read can be marked as woven" {
   tab.click("Mark woven to here")
   expect tab.value("Rows woven") == "20" and tab.is_disabled("Mark woven to here")
 }
+
+test "the ruler's numbers, and the edge of the weaving, are over their own rows" {
+  tab = open_order()
+  enter(tab, "Rows woven", "25")
+  enter(tab, "Row", "1")
+  left = tab.bounding_box(carpet()).x
+  label = tab.bounding_box(css(".tick", text: "40"))
+  edge = tab.bounding_box(css(".frame .woven-edge"))
+  expect (label.x + label.width / 2.0 - left - spot(tab, 40).0).abs() < 1.0
+  expect (edge.x + 1.0 - left - (spot(tab, 25).0 + spot(tab, 26).0) / 2.0).abs() < 1.0
+}
