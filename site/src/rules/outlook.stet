@@ -97,3 +97,13 @@ pub fn Outlook.grams_for(self, knots: Int) -> Int { yarn.grams_for(knots, @suppl
 pub fn Outlook.grams_left(self, batch: Int, knots: Int) -> Int {
   yarn.grams_left(@supply.batches[batch].grams, knots, @supply.per_knot)
 }
+
+// The grams that are left in the batches that are changed early.
+pub fn Outlook.put_aside(self) -> Int {
+  var grams = 0
+  for batch, stretch in @forecast.stretches {
+    if stretch.ending is :changed(_) { grams += @grams_left(batch, stretch.knots()) }
+  }
+
+  grams
+}

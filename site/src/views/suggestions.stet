@@ -8,19 +8,22 @@ import ../rules/seam { Seam, close_rows }
 import ./words { grams, row_number }
 
 pub view Suggestions(outlook: Outlook, batch: Int) {
-  :runs_out(last_row) = outlook.forecast.stretches.get(batch)?.ending else return
+  stretch = outlook.forecast.stretches.get(batch) else return
+  :runs_out(last_row) = stretch.ending else return
 
   if last_row < desk.current.woven { return }
 
   suggestions = outlook.advice[batch]
 
   <p class="as-is muted"><SeamGrade seam={Seam.at(outlook.tally, last_row)}/></p>
-  if suggestions.is_empty() {
+  if outlook.tally.before[last_row] < stretch.from {
+    <p class="muted">"It begins in that row too, so there's no earlier one to change at."</p>
+  } else if suggestions.is_empty() {
     <p class="muted">"There's no wool to spare for an earlier change."</p>
   } else {
     <h4>
       if suggestions[0].seam.grade() == :visible {
-        "No row is sparse enough. It would show least at"
+        "No row within reach is sparse enough. It would show least at"
       } else {
         "Where a change would show least"
       }

@@ -38,7 +38,7 @@ test "suggestions go as their rows are woven" {
   expect suggested(tab) == ["Row 34"] and tab.is_visible("Where a change would show least")
   enter(tab, "Rows woven", "34")
   expect suggested(tab) == ["Row 35"]
-  expect tab.is_visible("No row is sparse enough. It would show least at")
+  expect tab.is_visible("No row within reach is sparse enough. It would show least at")
   enter(tab, "Rows woven", "44")
   expect suggested(tab) == []
 }
@@ -56,6 +56,7 @@ test "a color that's short is told the shortfall that a change would leave" {
   expect tab.texts(css(".cost"))[1] == "Puts 38 g aside, so 122 g short"
   tab.click("Plan the change at row 34")
   expect tab.texts(css(".shortages li")) == ["Red 122 g short from row 34"]
+  expect tab.is_visible("That doesn't count on the 38 g that early changes put aside.")
 }
 
 test "a change can be typed, and is ignored while its batch can't reach it" {
@@ -72,4 +73,9 @@ test "a change can be typed, and is ignored while its batch can't reach it" {
   expect tab.value(field) == "40"
   enter(tab, field, "")
   expect not tab.is_visible(warning)
+}
+
+test "a batch that begins and ends in one row has nothing to suggest" {
+  tab = open_order(striped_order(red: [150, 1, 200]))
+  expect tab.is_visible("It begins in that row too, so there's no earlier one to change at.")
 }

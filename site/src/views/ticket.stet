@@ -5,7 +5,7 @@ import widgets/toasts
 import ../desk
 import ../rules/ticket { Handover, ahead }
 import ./swatch { Swatch }
-import ./words { grams, row_number }
+import ./words { counted, grams, row_number }
 
 live handovers = ahead(desk.outlooks, desk.current.woven)
 
@@ -44,7 +44,9 @@ fn instruction(it: Handover) -> Text {
 action copy_ticket() {
   skip if running
 
-  var lines: List<Text> = ["{desk.current.title}, from row {row_number(desk.current.woven)}"]
+  var lines: List<Text> = [
+    "{desk.current.title}, with {counted(desk.current.woven, "row", "rows")} woven",
+  ]
   for it in @handovers {
     lines.push("Row {row_number(it.row)}. {desk.outlooks[it.color].dye.name}: {instruction(it)}")
   }

@@ -24,7 +24,7 @@ test "the copy has the planned changes, and the wool to dye" {
   tab.click("Copy")
   expect becomes_true(2s, () => tab.is_visible("The ticket is copied."))
   expect tab.copied() == """
-    Stripes, from row 6
+    Stripes, with 5 rows woven
     Row 34. Red: put batch 1 aside, and start this row with batch 2.
     Row 40. Red: put batch 2 aside, and start this row with wool that's still to be dyed.
     To dye: 105 g of Red.

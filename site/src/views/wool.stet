@@ -51,6 +51,9 @@ view Shortfall(outlook: Outlook, row: Int) {
       <strong>"{grams(missing)} short. "</strong>
       "There's no wool for {counted(outlook.tally.total() - outlook.forecast.reach, "knot", "knots")}, from row {row_number(row)}."
     </p>
+    if outlook.put_aside() > 0 {
+      <p>"That doesn't count on the {grams(outlook.put_aside())} that early changes put aside."</p>
+    }
     if row < desk.current.woven {
       <p>"That row is already woven, so a batch may be missing here, or a weight may be wrong."</p>
     }
