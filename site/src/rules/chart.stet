@@ -2,6 +2,7 @@
 //
 // The code counts rows from 0, and the page adds 1 to show them. A range `from..to` leaves out
 // `to`, so the same number names a row and says how many rows come before it.
+
 import json { Json }
 
 // These keep the largest chart within what a browser will store, and will draw on one canvas.

@@ -2,6 +2,7 @@
 //
 // A color's knots are numbered in the order that they're tied. Each batch ties a stretch of those
 // numbers, and the next one takes over from there.
+
 import json { Json }
 import ./chart { max_rows }
 import ./tally { Tally }
@@ -78,6 +79,7 @@ pub spec fn is_true_to(stretch: Stretch, tally: Tally, batch: Batch, per_knot: P
   0 <= from <= to <= min(limit, tally.total())
     and yarn.is_enough(batch.grams, limit - from, per_knot)
     and not yarn.is_enough(batch.grams, limit - from + 1, per_knot)
+    and (ending is :changed(_)) == can_keep_plan(stretch, tally, batch)
     and match ending {
       :runs_out(row) =>
         to == limit and 0 <= row < tally.rows() and tally.before[row] <= to < tally.before[row + 1]
@@ -86,6 +88,13 @@ pub spec fn is_true_to(stretch: Stretch, tally: Tally, batch: Batch, per_knot: P
       :finishes => from < to == tally.total()
       :unused => from == tally.total()
     }
+}
+
+// A planned change is kept if the batch is the one in use when its row begins.
+pub spec fn can_keep_plan(stretch: Stretch, tally: Tally, batch: Batch) -> Bool {
+  batch.change_at is some(row)
+    and row < tally.rows()
+    and stretch.from <= tally.before[row] <= min(stretch.limit, tally.total() - 1)
 }
 
 // A change that's set for a row outside the batch's reach is ignored. That happens when a weight
@@ -107,6 +116,8 @@ fn stretch_from(from: Int, tally: Tally, batch: Batch, per_knot: PerKnot) -> Str
 
 // The row in which the color has no wool left, or none if it reaches the end.
 pub fn Forecast.dry_row(self, tally: Tally) -> Int? {
+  claim if result is some(row) { tally.before[row] <= @reach < tally.before[row + 1] }
+
   if @reach < tally.total() { tally.row_after(@reach) } else { none }
 }
 

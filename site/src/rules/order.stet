@@ -1,6 +1,7 @@
 // Everything that the desk has entered about one carpet. This is what the page saves.
 
 import json { Json }
+import ./advice { with_change }
 import ./chart { Chart }
 import ./forecast { Batch, Row, Supply }
 import ./yarn { Grams, PerKnot }
@@ -70,6 +71,11 @@ pub fn Order.set_weight(edit self, color: Int, batch: Int, grams: Grams) {
 
 // A row that's already woven is allowed, so that the desk can record a change that has been made.
 pub fn Order.set_change(edit self, color: Int, batch: Int, row: Int?) {
+  // Planning a suggestion does just what the advice supposed that it would.
+  claim if succeeds and row is some(at) {
+    @supply(color) == with_change((old self).supply(color), batch, at)
+  }
+
   if row is some(at) and not (0 <= at < @rows()) { fail Refusal.no_such_row }
   @wool[color][batch].change_at = row.map(at => Row(at))
 }

@@ -29,12 +29,22 @@ fn outlook_for(order: Order, color: Int) -> Outlook {
   require 0 <= color < order.chart.dyes.size
   claim result.color == color and result.dye == order.chart.dyes[color]
   claim result.tally == Tally(order.chart.value, color)
-  claim result.forecast == predict(result.tally, order.supply(color))
+  claim result.supply
+    == Supply { batches: order.wool[color], per_knot: order.per_knot, weighed_at: order.weighed_at }
+  claim result.forecast == predict(result.tally, result.supply)
   claim result.advice.size == order.wool[color].size
   claim every batch, suggestions in result.advice {
     every it in suggestions {
       result.forecast.stretches[batch].ending is :runs_out(last) and order.woven <= it.row <= last
     }
+  }
+
+  claim every batch, suggestions in result.advice {
+    suggestions == suggest(result.tally, result.supply, Question {
+      batch,
+      woven: order.woven,
+      look_back: order.look_back,
+    })
   }
 
   tally = Tally(order.chart.value, color)
@@ -61,7 +71,9 @@ pub fn shortages(outlooks: [Outlook]) -> List<Shortage> {
   claim every it in outlooks {
     if it.forecast.reach < it.tally.total() {
       any listed in result {
-        listed.color == it.color and listed.grams == it.forecast.shortfall
+        listed.color == it.color
+          and listed.grams == it.forecast.shortfall
+          and it.forecast.dry_row(it.tally) == listed.row
       }
     }
   }

@@ -1,5 +1,6 @@
 // Counting knots. A tally is one color's running count, from which the count between any two rows
 // is one subtraction.
+
 import ./chart { Chart, max_rows, max_width }
 
 // What a count means: look at every knot of those rows, one at a time.
@@ -17,6 +18,7 @@ pub type Tally { pub readonly before: List<Int>, pub readonly width: Int }
 
 pub fn Tally.new(chart: Chart, color: Int) -> Tally {
   claim result.rows() == chart.rows.size and result.width == chart.width
+  claim result.total() == counted_by_hand(chart, color, 0, chart.rows.size)
   claim every row in 0..=chart.rows.size {
     result.before[row] == counted_by_hand(chart, color, 0, row)
   }
