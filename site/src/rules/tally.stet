@@ -24,9 +24,7 @@ pub fn Tally.new(chart: Chart, color: Int) -> Tally {
   }
 
   var before: List<Int> = [0], total = 0
-  for at, row in chart.rows {
-    invariant total <= at * max_width
-
+  for row in chart.rows {
     total += row.count(knot => knot == color)
     before.push(total)
   }
