@@ -87,6 +87,7 @@ test "the largest chart is opened, counted and saved" {
   tab.click("Zoom in")
   tab.click("Next row")
   tab.reload()
+  expect tab.count(css(".counts tbody tr")) == 24
   expect tab.texts(css(".total"))
     == ["Rows 1 to 10,000 have 2,000,000 knots, which take 1,000,000 g."]
   expect tab.value("Batch 1, in grams") == "20000"

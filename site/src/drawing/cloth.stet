@@ -45,7 +45,9 @@ fn Shuttle.new(outlook: Outlook, shows_batches: Bool, picked: read Outlook?) -> 
     runs.push(Run { to: stretch.to, pixel: pixel_of(shown) })
   }
 
-  runs.push(Run { to: total, pixel: no_wool })
+  // A color whose batches haven't been entered is drawn as it is, or a new chart would be blank.
+  rest = if outlook.supply.batches.is_empty() { pixel_of(rgb) } else { no_wool }
+  runs.push(Run { to: total, pixel: rest })
   Shuttle { runs }
 }
 

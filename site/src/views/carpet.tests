@@ -1,5 +1,5 @@
 import test_tabs { css }
-import ../pages { carpet, enter, open_order, shade_at, shade_of, spot }
+import ../pages { carpet, enter, open_order, shade_at, shade_of, spot, striped_order }
 
 with test_tabs
 
@@ -76,4 +76,9 @@ test "a pinch zooms, and a touch that's interrupted picks no row" {
   tab.finger_up(finger: 2)
   tab.finger_up()
   expect tab.bounding_box(css(".frame .reading")).width > 25.0
+}
+
+test "a color that has no batches yet can still be seen" {
+  tab = open_order(striped_order(red: [], blue: [1]))
+  expect [shade_of(tab, 15), shade_of(tab, 58)] == ["no wool", "red"]
 }

@@ -3,6 +3,7 @@ h2 { font: 600 1.3rem var(--font-heading); }
 p { margin: 0; }
 .counts { --background: var(--sheet); }
 .counts :global(td) { height: auto; padding-block: 0.4rem; }
+.counts :global(.swatch) { margin-inline: 1px 0.2rem; }
 .total { font-weight: 600; }
 
 .range {

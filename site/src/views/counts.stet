@@ -19,11 +19,13 @@ pub view Counts() {
   })
 
   live columns = [
-    column("name", "Color", width: 130),
-    column("knots", "Knots", width: 95, numeric: true),
-    column("grams", "Wool", width: 95, numeric: true),
+    column("name", "Color"),
+    column("knots", "Knots", numeric: true),
+    column("grams", "Wool", numeric: true),
   ]
-  live table = data_table.table(@lines, line => "{line.color}", @columns, is_paged: false)
+
+  // A page of the table has 25 rows, which is more than a chart has colors.
+  live table = data_table.table(@lines, line => "{line.color}", @columns)
 
   <section class="sheet counts">
     <h2>"Count the knots"</h2>
@@ -47,7 +49,9 @@ pub view Counts() {
 fn total(knots: Int) -> Text {
   rows = counting.rows
   weight = grams(yarn.grams_for(knots, desk.current.per_knot))
-  "Rows {row_number(rows.first)} to {row_number(rows.last)} have {counted(knots, "knot", "knots")}, which take {weight}."
+  (first, last) = (row_number(rows.first), row_number(rows.last))
+  subject = if rows.size() == 1 { "Row {first} has" } else { "Rows {first} to {last} have" }
+  "{subject} {counted(knots, "knot", "knots")}, which take {weight}."
 }
 
 view RangeFields() {

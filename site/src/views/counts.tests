@@ -11,6 +11,8 @@ test "at first the count is of the rows left to weave" {
   tab = open_order()
   expect cells(tab) == "Red|416|208 g|Blue|134|67 g|Gold|0|0 g"
   expect tab.texts(css(".total")) == ["Rows 6 to 60 have 550 knots, which take 275 g."]
+  enter(tab, "Rows woven", "60")
+  expect tab.texts(css(".total")) == ["Rows 1 to 60 have 600 knots, which take 300 g."]
 }
 
 test "both ends are counted, whichever comes first" {

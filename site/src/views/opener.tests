@@ -41,7 +41,7 @@ test "a smaller chart that comes back by Redo brings the row and the color withi
   enter(tab, "From row", "40")
   tab.click("Redo")
   expect tab.texts(css("#wool h2")) == ["Cream"] and tab.value("Row") == "2"
-  expect tab.texts(css(".total")) == ["Rows 2 to 2 have 3 knots, which take 2 g."]
+  expect tab.texts(css(".total")) == ["Row 2 has 3 knots, which take 2 g."]
 }
 
 test "a chart that can't be read is explained, and the order is kept" {

@@ -31,6 +31,7 @@
 
   li { margin: 0; }
   button { display: block; padding: 0.2rem 0.65rem 0.2rem 0.45rem; border-radius: 1rem; }
+  button :global(.swatch) { margin-inline-end: 0.15rem; }
   button:hover { border-color: var(--short); }
 }
 
