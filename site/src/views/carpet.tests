@@ -82,3 +82,11 @@ test "a color that has no batches yet can still be seen" {
   tab = open_order(striped_order(red: [], blue: [1]))
   expect [shade_of(tab, 15), shade_of(tab, 58)] == ["no wool", "red"]
 }
+
+// The shading of the pile changes the middle of a knot, which the chart leaves flat.
+test "only the rows that are woven look like pile" {
+  tab = open_order()
+  expect [shade_of(tab, 5), shade_of(tab, 6)] == ["other", "red"]
+  enter(tab, "Rows woven", "6")
+  expect [shade_of(tab, 6), shade_of(tab, 7)] == ["other", "red"]
+}

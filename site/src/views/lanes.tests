@@ -38,3 +38,16 @@ test "a click in a lane picks its color and the row" {
   tab.pointer_up()
   expect tab.texts(css(".lane.chosen .name")) == ["Blue"] and tab.value("Row") == "15"
 }
+
+test "a lane's bars are in its batches' shades, under the line of its own wool" {
+  tab = open_order()
+  bars = ".lane.chosen .bars"
+  expect tab.attribute(css("{bars}:nth-of-type(1)"), "fill") == "rgb(200 0 0)"
+  expect tab.attribute(css("{bars}:nth-of-type(2)"), "fill") == "rgb(176 0 0)"
+  expect tab.count(css("{bars}.no-wool:nth-of-type(3)")) == 1
+
+  // The second batch is two fifths of the first, and takes over four tenths of the way along
+  // row 44.
+  line = tab.attribute(css(".lane.chosen .level"), "d") else ""
+  expect line.starts_with("M0 8L") and line.contains("L43.40 100M43.40 63.20L")
+}

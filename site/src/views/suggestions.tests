@@ -25,6 +25,7 @@ test "planning a suggestion moves the change in the carpet, and clearing it move
   tab.click("Plan the change at row 34")
   expect tab.texts(css(".ending"))
     == ["To be changed at row 34, with 38 g put aside.", "Reaches the end with 78 g to spare."]
+  expect tab.texts(css(".as-planned")) == ["Faint 10% of nearby knots"]
   expect tab.texts(css(".pin p")) == ["change at 34"] and suggested(tab) == []
   expect [shade_of(tab, 33, knot: 1), shade_of(tab, 34, knot: 1)] == ["red", "darker red"]
 
