@@ -44,6 +44,8 @@ test "a drag along a lane picks the rows, until it's let go" {
   tab.point_at(css(red_lane), spot(tab, 50).0, 20.0)
   expect cells(tab) == "Red|20|10 g|Blue|70|35 g|Gold|0|0 g"
   expect tab.value("Row") == "6" and tab.count(css(".frame .counted")) == 1
+  band = tab.bounding_box(css(".frame .counted"))
+  expect (band.width - (spot(tab, 21).0 - spot(tab, 12).0)).abs() < 1.0
   expect tab.texts(css(".track .knots")) == ["20 knots", "70 knots", "0 knots"]
   tab.click(each("Reset", "Stop counting"))
   expect tab.value("From row") == "6" and tab.count(css(".frame .counted")) == 0

@@ -62,3 +62,23 @@ test "wool that ran out in woven rows is questioned" {
   enter(tab, "Rows woven", "56")
   expect tab.is_visible(warning)
 }
+
+test "each control acts on its own color and batch" {
+  tab = open_order(striped_order(blue: [20, 25]))
+  tab.press("c")
+  enter(tab, "Batch 2, in grams", "30")
+  expect tab.texts(css(".suggestion .link")) == ["Row 8", "Row 28"]
+  tab.click("Plan the change at row 28")
+  tab.click("Add a batch of 27 g")
+  enter(tab, "New batch, in grams", "9")
+  expect tab.texts(css(".ending")) == [
+    "Runs out in row 15.",
+    "To be changed at row 28, with 10 g put aside.",
+    "Reaches the end with 0 g to spare.",
+    "Isn't needed.",
+  ]
+  tab.click("Clear the change for batch 2")
+  tab.click("Remove batch 3")
+  expect tab.texts(css(".shortages li"))
+    == ["Blue 8 g short from row 35", "Red 23 g short from row 56"]
+}
