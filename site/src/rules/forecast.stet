@@ -55,6 +55,17 @@ pub fn predict(tally: Tally, supply: Supply) -> Forecast {
     supply.per_knot,
   )
 
+  // That holds without any batch that was changed before the weighing, or any batch before it.
+  claim every i, batch in supply.batches {
+    if batch.change_at is some(row) and row < supply.weighed_at {
+      yarn.is_enough(
+        supply.batches[i + 1..].sum(later => later.grams) + result.shortfall,
+        tally.between(supply.weighed_at, tally.rows()),
+        supply.per_knot,
+      )
+    }
+  }
+
   start = tally.before[supply.weighed_at]
   var laid = List<Stretch>(), reach = start
   for at, batch in supply.batches {

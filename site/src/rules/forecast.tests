@@ -65,3 +65,34 @@ test "matches weaving one knot at a time" (first: Count, rest: List<Count>, weig
   expect endings(forecast).filter(it => it is :runs_out(_)) == emptied_in.map(Ending.runs_out)
   expect forecast.shortfall == (untied * 700 + 999) / 1000
 }
+
+// The rows are few, so that changes often fall on either side of the weighing.
+type Counts = List<Count> where 1 <= it.size <= 8
+type NearRow = Int where 0 <= it <= 8
+data Entry { grams: Weight, change_at: NearRow? }
+
+fn batches_of(entries: [Entry]) -> List<Batch> {
+  entries.map(it => Batch { grams: it.grams, change_at: it.change_at.map(row => Row(row)) })
+}
+
+test "weighing what's left leaves the answer the same" (counts: Counts, entries: List<Entry>) {
+  tally = tally_of(counts.map(count => Int(count)))
+  batches = batches_of(entries)
+  before = predict(tally, Supply { batches, per_knot: 1000 })
+  for weighed_at in 0..=tally.rows() {
+    tied = tally.before[weighed_at]
+    if tied > before.reach { break }
+
+    // A batch that's used up is removed, unless it was changed. Just the changes that were kept
+    // are recorded.
+    var left = List<Batch>()
+    for i, stretch in before.stretches {
+      grams = batches[i].grams - (tied.clamp(stretch.from, stretch.to) - stretch.from)
+      change_at = if stretch.ending is :changed(row) { some(Row(row)) } else { none }
+      if grams > 0 or change_at is not none { left.push(Batch { grams: max(grams, 1), change_at }) }
+    }
+
+    after = predict(tally, Supply { batches: left, per_knot: 1000, weighed_at })
+    expect (after.shortfall, after.dry_row(tally)) == (before.shortfall, before.dry_row(tally))
+  }
+}
