@@ -40,20 +40,27 @@ colors and 2,000,000 knots, in up to 10,000 rows of up to 1,000. A new chart sta
 
 - **When the wool was weighed.** Weights are taken to be from before the first row, so the woven
   rows have used some of them. If you weigh what's left part of the way, set **Weighed after row**.
+- **A change at or before that row has been made,** whatever its batch weighs now, and the whole
+  weight is put aside. That batch and those before it tie no more knots, and get no suggestions and
+  no line on the ticket. An earlier one with no such change of its own "ended before the weighing",
+  and isn't in the total that's put aside. The next batch takes over at the first knot after the
+  weighing, and if there's none, the color is short from there.
 - **Running out.** A batch runs out in the first row that it can't finish. A change at a row means
   that the next batch ties that row's first knot.
-- **Wool that's put aside** by an early change isn't counted on again. For a color that's short
-  anyway, a suggestion says what the shortfall would become.
+- **Wool that's put aside** by an early change isn't counted on again, however late it's weighed. For
+  a color that's short anyway, a suggestion says what the shortfall would become. The weight that
+  the panel says a color "has" is that of all its batches, in use or not.
 - **Sparse enough.** A change is *hidden* if the color has no knots in the three rows on each side,
   and *faint* if it has at most one in ten. If no row within the look-back is that sparse, the least
   bad one is offered, and marked *visible*.
-- **A planned change that its batch can't reach,** as after a weight is corrected, is ignored, and
-  the batch says so. A row that's already woven can be typed, to record a change, but is never
-  suggested.
+- **A planned change that its batch can't reach,** as after a weight is corrected, is ignored if
+  its row comes after the weighing, and the batch says so. A row that's already woven can be typed,
+  to record a change, but is never suggested.
 - **Rounding.** Every color has the same yarn per knot. Wool that's needed is rounded up to whole
   grams, and wool that's left is rounded down.
 - **The picture** exaggerates the difference between batches, and hatches the knots that there's no
   wool for. A color that has no batches at all is drawn plainly, so that a new chart can be seen.
+  The rows before the weighing are all in one shade, so only the lane marks a change among them.
 
 ## The rules, and how they're checked
 
@@ -61,22 +68,25 @@ These are proved for every order, in site/src/rules. The proofs are about calls 
 
 - **Knot counts are exact.** A color's count between any two rows is what you'd get by looking at
   each knot of those rows (`count.stet`, `tally.stet`).
-- **Each batch ends where its wool does,** or at a planned change that it can reach, or at the
+- **A change at or before the weighing is never ignored,** and neither its batch nor an earlier one
+  ties a knot after the weighing (`forecast.stet`).
+- **Each other batch ends where its wool does,** or at a planned change that it can reach, or at the
   color's last knot. The next one takes over at that very knot (`forecast.stet`).
 - **A suggested change is never in a woven row, or after the row where its batch runs out,** and the
   batch has the wool for every row before it (`advice.stet`, `outlook.stet`).
 - **Planning a suggestion never leaves a color short that wasn't.** That holds because each row is
   tried out before it's suggested.
 - **Just the colors that can't reach the end are listed,** each with the fewest whole grams that
-  would tie its remaining knots. The wool that was weighed and the shortfall are together always
-  enough for the rows since the weighing (`outlook.stet`, `forecast.stet`).
+  would tie its remaining knots. The batches that were still in use at the weighing and the
+  shortfall are together always enough for the rows since (`outlook.stet`, `forecast.stet`).
 - **The first suggestion is the sparsest of the rows that could be used.** How sparseness is
   measured, and that no usable row is wrongly ruled out, are only tested.
 
-Everything else is only tested: the running use, what a suggestion costs, the ticket, reading and
-writing charts, the generated design, saving, Undo, and all that's drawn. The forecast is also
-compared with weaving one knot at a time. The page tests read the figures, the pins and the canvas
-back from a striped chart whose answers were worked out by hand (`pages.tests`).
+Everything else is only tested: the running use, what a suggestion costs, the total that's put
+aside, the ticket, reading and writing charts, the generated design, saving, Undo, and all that's
+drawn. The forecast is also compared with weaving one knot at a time, and with itself after weighing
+what's left at each row. The page tests read the figures, the pins and the canvas back from charts
+whose answers were worked out by hand (`pages.tests`, `weighing.tests`).
 
 ## The code
 

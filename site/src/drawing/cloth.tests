@@ -20,6 +20,15 @@ expect woven(Look {}) == [red, darker_red, blue, blue, darker_red, clear]
 expect woven(Look { shows_batches: false }) == [red, red, blue, blue, red, clear]
 expect woven(Look { only_color: 0 }) == [red, darker_red, faded_blue, faded_blue, darker_red, clear]
 
+test "a change that was made before the weighing leaves no seam at the weighing" {
+  var order = Order("Sample", chart_of("0 0 0 0"), 1000)
+  for grams in [9, 1] { order.add_batch(0, grams) }
+  order.set_change(0, 0, 1)
+  order.set_woven(2)
+  order.set_weighed_at(2)
+  expect weave(order.chart.value, review(order), Look {}) == red + red + red + clear
+}
+
 const navy = Rgb { red: 0, green: 0, blue: 100 }
 
 expect shade(navy, 1) == Rgb { red: 10, green: 10, blue: 128 } and shade(navy, 2) == navy

@@ -33,11 +33,12 @@ pub fn pieces(outlook: Outlook) -> List<Piece> {
   found
 }
 
-// How far along the carpet a batch gets, with the fraction of its last row.
+// How far along the carpet a batch is known to get, with the fraction of its last row.
 pub fn end_of(stretch: Stretch, tally: Tally) -> F64 {
   match stretch.ending {
     :runs_out(row) => F64(row) + F64(stretch.to - tally.before[row]) / F64(tally.in_row(row))
     :changed(row) => F64(row)
+    :ended => 0.0
     :finishes | :unused => F64(tally.rows())
   }
 }

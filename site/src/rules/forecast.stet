@@ -17,10 +17,12 @@ pub Batch is Json
 // One color's batches, in the order of their use, as they weighed after `weighed_at` rows.
 pub data Supply { batches: List<Batch>, per_knot: PerKnot, weighed_at: Row = 0 }
 
-// A batch runs out in the first row that it can't finish.
-pub type Ending = runs_out(row: Int) | changed(row: Int) | finishes | unused
+// A batch runs out in the first row that it can't finish. It has `ended` if a later batch was
+// changed before the weighing, and it wasn't changed by then itself.
+pub type Ending = runs_out(row: Int) | changed(row: Int) | ended | finishes | unused
 
-// The batch ties the knots `from..to`, and has the wool to go on until `limit`.
+// The batch ties the knots `from..to`, and has the wool to go on until `limit`. One that was off
+// the loom by the weighing has no wool to go on with, whatever it weighs.
 pub data Stretch { from: Int, to: Int, limit: Int, ending: Ending }
 
 // The batches tie the knots `start..reach`. `shortfall` is the grams that the rest would take.
@@ -37,7 +39,11 @@ pub fn predict(tally: Tally, supply: Supply) -> Forecast {
   claim stretches.size == supply.batches.size
   claim every i, stretch in stretches {
     stretch.from == (if i == 0 { result.start } else { stretches[i - 1].to })
-      and is_true_to(stretch, tally, supply.batches[i], supply.per_knot)
+      and if is_off_the_loom(supply, i) {
+        ties_nothing(stretch, supply.batches[i], supply.weighed_at)
+      } else {
+        is_true_to(stretch, tally, supply.batches[i], supply.per_knot)
+      }
   }
 
   claim result.reach == (stretches.last()?.to else result.start)
@@ -67,24 +73,55 @@ pub fn predict(tally: Tally, supply: Supply) -> Forecast {
   }
 
   start = tally.before[supply.weighed_at]
+  first_in_use = supply.first_in_use()
   var laid = List<Stretch>(), reach = start
   for at, batch in supply.batches {
-    invariant yarn.is_enough(
-      supply.batches[..at].sum(it => it.grams),
-      reach - start,
-      supply.per_knot,
-    )
+    invariant if at <= first_in_use {
+      reach == start
+    } else {
+      yarn.is_enough(
+        supply.batches[first_in_use..at].sum(it => it.grams),
+        reach - start,
+        supply.per_knot,
+      )
+    }
 
-    stretch = stretch_from(reach, tally, batch, supply.per_knot)
+    stretch = if at < first_in_use {
+      empty_stretch(reach, batch, supply.weighed_at)
+    } else {
+      stretch_from(reach, tally, batch, supply.per_knot)
+    }
+
     reach = stretch.to
     laid.push(stretch)
   }
 
   shortfall = yarn.grams_for(tally.total() - reach, supply.per_knot)
+
+  // The batches in use are enough with the shortfall, and they come after every change that's made.
+  spec in_use = supply.batches[first_in_use..].sum(it => it.grams)
+  prove yarn.is_enough(in_use + shortfall, tally.total() - start, supply.per_knot)
+  prove every i in 0..first_in_use { supply.batches[i + 1..].sum(it => it.grams) >= in_use }
   Forecast { stretches: laid, start, reach, shortfall }
 }
 
-// What a stretch has to mean, in terms of the chart and the scales.
+// A change before the weighing has been made, so its batch and all those before it are done with.
+pub spec fn is_off_the_loom(supply: Supply, batch: Int) -> Bool {
+  any later in batch..supply.batches.size {
+    supply.batches[later].change_at is some(row) and row < supply.weighed_at
+  }
+}
+
+// What the stretch of such a batch has to be. A change that has been made is never ignored.
+pub spec fn ties_nothing(stretch: Stretch, batch: Batch, weighed_at: Row) -> Bool {
+  stretch.from == stretch.to == stretch.limit and match batch.change_at {
+    some(row) if row < weighed_at => stretch.ending == :changed(row)
+    else => stretch.ending == :ended
+  }
+}
+
+// What the stretch of a batch that's still in use has to mean, in terms of the chart and the
+// scales.
 pub spec fn is_true_to(stretch: Stretch, tally: Tally, batch: Batch, per_knot: PerKnot) -> Bool {
   Stretch { from, to, limit, ending } = stretch
   0 <= from <= to <= min(limit, tally.total())
@@ -96,6 +133,7 @@ pub spec fn is_true_to(stretch: Stretch, tally: Tally, batch: Batch, per_knot: P
         to == limit and 0 <= row < tally.rows() and tally.before[row] <= to < tally.before[row + 1]
       :changed(row) =>
         batch.change_at == row and 0 <= row < tally.rows() and to == tally.before[row]
+      :ended => false
       :finishes => from < to == tally.total()
       :unused => from == tally.total()
     }
@@ -108,8 +146,30 @@ pub spec fn can_keep_plan(stretch: Stretch, tally: Tally, batch: Batch) -> Bool 
     and stretch.from <= tally.before[row] <= min(stretch.limit, tally.total() - 1)
 }
 
-// A change that's set for a row outside the batch's reach is ignored. That happens when a weight
-// is corrected after the change was planned.
+// The position of the batch that takes over at the weighing. It's past the end if there's none.
+fn Supply.first_in_use(self) -> Int {
+  claim 0 <= result <= @batches.size
+  claim every batch in 0..@batches.size { is_off_the_loom(self, batch) == (batch < result) }
+
+  last_changed =
+    @batches.find_last_where(it => it.changed_before(@weighed_at) is not none) else return 0
+  last_changed + 1
+}
+
+// The row of the batch's change, if that's one of the first `rows`.
+fn Batch.changed_before(self, rows: Int) -> Row? {
+  row = try @change_at
+  if row < rows { row } else { none }
+}
+
+// The stretch of a batch that was off the loom by the weighing.
+fn empty_stretch(at: Int, batch: Batch, weighed_at: Row) -> Stretch {
+  ending = batch.changed_before(weighed_at).map(row => Ending.changed(row)) else :ended
+  Stretch { from: at, to: at, limit: at, ending }
+}
+
+// The stretch of a batch that's still in use. A change that's set for a row outside its reach is
+// ignored. That happens when a weight is corrected after the change was planned.
 fn stretch_from(from: Int, tally: Tally, batch: Batch, per_knot: PerKnot) -> Stretch {
   total = tally.total()
   limit = from + yarn.knots_from(batch.grams, per_knot)
@@ -144,7 +204,7 @@ pub fn Stretch.handover(self) -> Int? {
   if @ending is :runs_out(row) | :changed(row) { row } else { none }
 }
 
-// How many batches have left knots in the carpet before this one.
+// How many batches have left knots in the carpet since the weighing, before this one.
 pub fn Forecast.changes_before(self, batch: Int) -> Int {
   @stretches[..batch].count(stretch => stretch.knots() > 0)
 }

@@ -46,25 +46,19 @@ test "a change that the batch can't reach is ignored" {
   expect endings(predict(tally_of([4, 4, 4, 4]), supply)) == [:runs_out(1), :runs_out(2), :finishes]
 }
 
-type Count = Int where 0 <= it <= 10
-type Weight = Int where 1 <= it <= 12
-
-test "matches weaving one knot at a time" (first: Count, rest: List<Count>, weights: List<Weight>) {
-  counts = [Int(first)] + rest.map(count => Int(count))
-  supply = Supply { ..supply_of(weights.map(grams => Int(grams))), per_knot: 700 }
-
-  var milligrams = weights.map(grams => grams * 1000), emptied_in = List<Int>(), untied = 0
-  for row, count in counts {
-    for _ in 0..count {
-      while milligrams.get(emptied_in.size) is some(left) and left < 700 { emptied_in.push(row) }
-      if emptied_in.size < weights.size { milligrams[emptied_in.size] -= 700 } else { untied += 1 }
-    }
+test "a change before the weighing has been made, though no knots of its color are left" {
+  supply = Supply {
+    batches: [Batch { grams: 3 }, Batch { grams: 5, change_at: 1 }],
+    per_knot: 1000,
+    weighed_at: 2,
   }
 
-  forecast = predict(tally_of(counts), supply)
-  expect endings(forecast).filter(it => it is :runs_out(_)) == emptied_in.map(Ending.runs_out)
-  expect forecast.shortfall == (untied * 700 + 999) / 1000
+  forecast = predict(tally_of([4, 4, 0]), supply)
+  expect (endings(forecast), forecast.shortfall) == ([:ended, :changed(1)], 0)
 }
+
+type Count = Int where 0 <= it <= 10
+type Weight = Int where 1 <= it <= 12
 
 // The rows are few, so that changes often fall on either side of the weighing.
 type Counts = List<Count> where 1 <= it.size <= 8
@@ -73,6 +67,47 @@ data Entry { grams: Weight, change_at: NearRow? }
 
 fn batches_of(entries: [Entry]) -> List<Batch> {
   entries.map(it => Batch { grams: it.grams, change_at: it.change_at.map(row => Row(row)) })
+}
+
+test "matches weaving one knot at a time" (
+  first: Count,
+  rest: List<Count>,
+  entries: List<Entry>,
+  weighing: NearRow,
+) {
+  counts = [Int(first)] + rest.map(count => Int(count))
+  weighed_at = Row(min(weighing, counts.size))
+
+  // How each batch came off the loom. The one in use is the first that hasn't.
+  var done = List<Ending>()
+  for i, entry in entries {
+    if entry.change_at is some(row) and row + 1 <= weighed_at {
+      while done.size < i { done.push(:ended) }
+      done.push(:changed(row))
+    }
+  }
+
+  var milligrams = entries.map(it => it.grams * 1000), untied = 0
+  for row in weighed_at..counts.size {
+    for knot in counts[..row].sum()..counts[..row + 1].sum() {
+      while entries.get(done.size) is some(entry) {
+        if entry.change_at is some(at) and at < counts.size and counts[..at].sum() == knot {
+          done.push(:changed(at))
+        } else if milligrams[done.size] < 700 {
+          done.push(:runs_out(row))
+        } else {
+          break
+        }
+      }
+
+      if done.size < entries.size { milligrams[done.size] -= 700 } else { untied += 1 }
+    }
+  }
+
+  supply = Supply { batches: batches_of(entries), per_knot: 700, weighed_at }
+  forecast = predict(tally_of(counts), supply)
+  expect endings(forecast).filter(it => it is not :finishes | :unused) == done
+  expect forecast.shortfall == (untied * 700 + 999) / 1000
 }
 
 test "weighing what's left leaves the answer the same" (counts: Counts, entries: List<Entry>) {

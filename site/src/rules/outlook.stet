@@ -97,6 +97,7 @@ pub fn Outlook.stock_after(self, row: Int) -> Stock {
   if row < @supply.weighed_at { return :not_yet_weighed }
   tied = @tally.before[row + 1]
   for batch, stretch in @forecast.stretches {
+    if stretch.ending == :ended { continue }
     if stretch.handover() is some(handover) and handover <= row { continue }
     return :left(batch, @grams_left(batch, tied - stretch.from))
   }

@@ -44,6 +44,7 @@ fn describe_ending(outlook: Outlook, batch: Int, woven: Int) -> Text {
     :runs_out(row) => "Runs out in row {row_number(row)}."
     :changed(row) if row < woven => "Changed at row {row_number(row)}, with {left} put aside."
     :changed(row) => "To be changed at row {row_number(row)}, with {left} put aside."
+    :ended => "Ended before the weighing."
     :finishes => "Reaches the end with {left} to spare."
     :unused => "Isn't needed."
   }

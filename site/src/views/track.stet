@@ -102,7 +102,7 @@ view Pin(outlook: Outlook, batch: Int) {
   <div
     class="pin"
     class.planned={is_planned}
-    class.last={is_last}
+    class.last={is_last and outlook.forecast.shortfall > 0}
     class.flipped={x > looking.camera.frame.width - label_room}
     style.left="{x}px"
   >
