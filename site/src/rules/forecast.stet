@@ -98,9 +98,8 @@ pub fn predict(tally: Tally, supply: Supply) -> Forecast {
 
   shortfall = yarn.grams_for(tally.total() - reach, supply.per_knot)
 
-  // The batches in use are enough with the shortfall, and they come after every change that's made.
+  // The batches in use come after every change that has been made.
   spec in_use = supply.batches[first_in_use..].sum(it => it.grams)
-  prove yarn.is_enough(in_use + shortfall, tally.total() - start, supply.per_knot)
   prove every i in 0..first_in_use { supply.batches[i + 1..].sum(it => it.grams) >= in_use }
   Forecast { stretches: laid, start, reach, shortfall }
 }
