@@ -1,7 +1,7 @@
 // Suggesting an earlier row at which to change batch, so that the change shows less.
 
 import ./forecast { Forecast, Row, Supply, predict }
-import ./seam { Seam }
+import ./seam { Seam, color_near, knots_near }
 import ./tally { Tally }
 
 const most_suggestions = 3
@@ -39,13 +39,15 @@ pub fn suggest(tally: Tally, supply: Supply, question: Question) -> List<Suggest
   // No row that could be used is sparser than the first.
   claim every row in 0..tally.rows() {
     if is_open(tally, supply, question, row) {
-      result.size > 0 and result[0].seam.of_color <= Seam.at(tally, row).of_color
+      result.size > 0 and result[0].seam.of_color <= color_near(tally, row)
     }
   }
 
-  claim every i, it in result {
-    it.seam == Seam.at(tally, it.row) and (i == 0 or it.seam.grade() != :visible)
+  claim every it in result {
+    it.seam.of_color == color_near(tally, it.row) and it.seam.knots == knots_near(tally, it.row)
   }
+
+  claim every i, it in result { i == 0 or it.seam.grade() != :visible }
 
   shortlist(candidates(tally, supply, question))
 }

@@ -18,9 +18,26 @@ pub table Grade | label: Str {
 // Of the `knots` that are close to a change, `of_color` are the color that changes.
 pub data Seam { of_color: Int, knots: Int }
 
+// What a seam means: the three rows before `row` and the three from it on, as far as the carpet
+// has them. The claims here use the README's numbers, so that a slip in a constant is noticed.
+spec fn rows_near(row: Int) -> [Int] { [row - 3, row - 2, row - 1, row, row + 1, row + 2] }
+
+pub spec fn color_near(tally: Tally, row: Int) -> Int {
+  rows_near(row).sum(it => {
+    if 0 <= it < tally.rows() { tally.before[it + 1] - tally.before[it] } else { 0 }
+  })
+}
+
+pub spec fn knots_near(tally: Tally, row: Int) -> Int {
+  rows_near(row).count(it => 0 <= it < tally.rows()) * tally.width
+}
+
 // The seam that's left by starting this row with another batch.
 pub fn Seam.at(tally: Tally, row: Int) -> Seam {
   require 0 <= row < tally.rows()
+  claim never panics
+  claim result.of_color == color_near(tally, row) and result.knots == knots_near(tally, row)
+  claim result.knots > 0
 
   from = max(row - close_rows, 0)
   to = min(row + close_rows, tally.rows())
@@ -28,6 +45,9 @@ pub fn Seam.at(tally: Tally, row: Int) -> Seam {
 }
 
 pub fn Seam.grade(self) -> Grade {
+  claim (result == :hidden) == (@of_color == 0)
+  claim (result == :faint) == (@of_color != 0 and @of_color * 10 <= @knots)
+
   if @of_color == 0 { return :hidden }
   if @of_color * sparse_ratio <= @knots { :faint } else { :visible }
 }
