@@ -1,6 +1,6 @@
 // Suggesting an earlier row at which to change batch, so that the change shows less.
 
-import ./forecast { Forecast, Row, Supply, predict }
+import ./forecast { Forecast, Row, Supply, is_off_the_loom, later_batches_dont_matter, predict }
 import ./seam { Seam, color_near, knots_near }
 import ./tally { Tally }
 
@@ -20,7 +20,8 @@ pub data Suggestion { row: Row, seam: Seam, spare_knots: Int, shortfall: Int }
 // The first suggestion shows least. Any others are sparse too, and each puts less wool aside than
 // the one before.
 pub fn suggest(tally: Tally, supply: Supply, question: Question) -> List<Suggestion> {
-  require supply.weighed_at <= tally.rows() and 0 <= question.batch < supply.batches.size
+  require supply.weighed_at <= question.woven <= tally.rows()
+  require 0 <= question.batch < supply.batches.size
   spec now = predict(tally, supply)
   spec stretch = now.stretches[question.batch]
 
@@ -36,9 +37,10 @@ pub fn suggest(tally: Tally, supply: Supply, question: Question) -> List<Suggest
     }
   }
 
-  // No row that could be used is sparser than the first.
+  // Each could be used, and no row that could be used is sparser than the first.
+  claim every it in result { is_usable(tally, supply, question, it.row) }
   claim every row in 0..tally.rows() {
-    if is_open(tally, supply, question, row) {
+    if is_usable(tally, supply, question, row) {
       result.size > 0 and result[0].seam.of_color <= color_near(tally, row)
     }
   }
@@ -53,30 +55,72 @@ pub fn suggest(tally: Tally, supply: Supply, question: Question) -> List<Suggest
 }
 
 pub fn with_change(supply: Supply, batch: Int, row: Row) -> Supply {
+  require 0 <= batch < supply.batches.size
+  claim never panics
+  claim result.per_knot == supply.per_knot and result.weighed_at == supply.weighed_at
+  claim result.batches.size == supply.batches.size
+  claim every i, it in supply.batches {
+    result.batches[i].grams == it.grams
+      and result.batches[i].change_at == (if i == batch { some(row) } else { it.change_at })
+  }
+
   var changed = supply
   changed.batches[batch].change_at = row
   changed
 }
 
-// Whether the batch could be changed at this row, however much that would show.
-spec fn is_open(tally: Tally, supply: Supply, question: Question, row: Row) -> Bool {
+// Whether the batch could be changed at this row, however much that would show. This checks
+// `candidates` and `is_harmless`, so it mustn't call them.
+spec fn is_usable(tally: Tally, supply: Supply, question: Question, row: Row) -> Bool {
   now = predict(tally, supply)
-  now.stretches[question.batch].ending is :runs_out(last)
+  after = predict(tally, with_change(supply, question.batch, row))
+  stretch = now.stretches[question.batch]
+  has_begun = stretch.from <= tally.before[row]
+  makes_it_short = now.shortfall == 0 and after.shortfall > 0
+  plans_hold = every i, it in now.stretches {
+    if it.ending is :changed(_) { after.stretches[i].ending == it.ending }
+  }
+
+  stretch.ending is :runs_out(last)
     and question.woven <= row <= last
     and last - row <= question.look_back
-    and is_harmless(now, predict(tally, with_change(supply, question.batch, row)), question.batch)
+    and has_begun
+    and not makes_it_short
+    and plans_hold
+}
+
+// A change in a row that's still to be woven leaves its batch where it began, and is kept if the
+// batch gets that far.
+proof fn change_is_kept(tally: Tally, supply: Supply, batch: Int, row: Row) {
+  require supply.weighed_at <= row < tally.rows() and 0 <= batch < supply.batches.size
+
+  spec now = predict(tally, supply).stretches[batch]
+  spec after = predict(tally, with_change(supply, batch, row)).stretches[batch]
+
+  require now.ending is :runs_out(last) and row <= last
+
+  claim after.from == now.from
+  claim (after.ending is :changed(_)) == (now.from <= tally.before[row])
+
+  changed = with_change(supply, batch, row)
+  prove not is_off_the_loom(supply, batch)
+  prove every i in 0..=batch { is_off_the_loom(supply, i) == is_off_the_loom(changed, i) }
+  later_batches_dont_matter(tally, supply, changed, batch)
+  prove after.from == now.from
+  prove after.limit == now.limit
 }
 
 fn candidates(tally: Tally, supply: Supply, question: Question) -> List<Suggestion> {
-  proved require supply.weighed_at <= tally.rows() and 0 <= question.batch < supply.batches.size
+  proved require supply.weighed_at <= question.woven <= tally.rows()
+  proved require 0 <= question.batch < supply.batches.size
   claim every it in result {
     it.row < tally.rows()
-      and is_open(tally, supply, question, it.row)
+      and is_usable(tally, supply, question, it.row)
       and it.seam == Seam.at(tally, it.row)
   }
 
   claim every row in 0..tally.rows() {
-    if is_open(tally, supply, question, row) {
+    if is_usable(tally, supply, question, row) {
       any it in result { it.row == row }
     }
   }
@@ -87,7 +131,16 @@ fn candidates(tally: Tally, supply: Supply, question: Question) -> List<Suggesti
 
   var found = List<Suggestion>()
   for row in max(question.woven, last - question.look_back)..=last {
+    // No usable row has been passed over.
+    invariant every earlier in 0..row {
+      if is_usable(tally, supply, question, earlier) {
+        any it in found { it.row == earlier }
+      }
+    }
+
     after = predict(tally, with_change(supply, question.batch, row))
+    proof change_is_kept(tally, supply, question.batch, row)
+    prove is_harmless(now, after, question.batch) == is_usable(tally, supply, question, row)
     if not is_harmless(now, after, question.batch) { continue }
     spare_knots = stretch.limit - tally.before[row]
     found.push(Suggestion {
@@ -107,11 +160,15 @@ fn candidates(tally: Tally, supply: Supply, question: Question) -> List<Suggesti
 fn is_harmless(now: Forecast, after: Forecast, batch: Int) -> Bool {
   after.stretches[batch].ending is :changed(_)
     and (now.shortfall > 0 or after.shortfall == 0)
-    and planned_rows(now).all(row => planned_rows(after).has(row))
+    and keeps_plans(now, after)
 }
 
-fn planned_rows(forecast: Forecast) -> List<Int> {
-  forecast.stretches.filter_map(it => if it.ending is :changed(row) { some(row) } else { none })
+fn keeps_plans(now: Forecast, after: Forecast) -> Bool {
+  for i, it in now.stretches {
+    if it.ending is :changed(_) and after.stretches[i].ending != it.ending { return false }
+  }
+
+  true
 }
 
 fn shortlist(candidates: [Suggestion]) -> List<Suggestion> {

@@ -50,6 +50,11 @@ test "a change that's planned for a later batch stays within its reach" {
   expect rows_for(with_change(supply_of([300, 150, 900]), 1, 50)) == [33]
 }
 
+test "each batch keeps its own planned change, though another has one at the same row" {
+  planned = with_change(supply_of([300, 150, 200, 900]), 1, 50)
+  expect rows_for(with_change(planned, 2, 50)) == [33]
+}
+
 test "a batch isn't changed before it has begun" {
   expect rows_for(supply_of([150, 150, 900]), batch: 1) == [33]
 }

@@ -145,6 +145,38 @@ pub spec fn can_keep_plan(stretch: Stretch, tally: Tally, batch: Batch) -> Bool 
     and stretch.from <= tally.before[row] <= min(stretch.limit, tally.total() - 1)
 }
 
+// What becomes of the first `count` batches doesn't depend on those that follow them, unless one of
+// those was changed before the weighing.
+pub proof fn later_batches_dont_matter(tally: Tally, one: Supply, other: Supply, count: Int) {
+  require one.per_knot == other.per_knot and one.weighed_at == other.weighed_at <= tally.rows()
+  require 0 <= count <= min(one.batches.size, other.batches.size)
+  require every i in 0..count {
+    one.batches[i] == other.batches[i] and is_off_the_loom(one, i) == is_off_the_loom(other, i)
+  }
+
+  claim predict(tally, one).stretches[..count] == predict(tally, other).stretches[..count]
+
+  if count == 0 { return }
+  last = count - 1
+  later_batches_dont_matter(tally, one, other, last)
+  (a, b) = (predict(tally, one).stretches[last], predict(tally, other).stretches[last])
+  prove a.from == b.from
+  if not is_off_the_loom(one, last) {
+    has_one_stretch(a, b, tally, one.batches[last], one.per_knot)
+  }
+
+  prove a == b
+}
+
+// The claims leave a batch no choice of where to end, once it's known where it begins.
+proof fn has_one_stretch(a: Stretch, b: Stretch, tally: Tally, batch: Batch, per_knot: PerKnot) {
+  require a.from == b.from
+  require is_true_to(a, tally, batch, per_knot) and is_true_to(b, tally, batch, per_knot)
+  claim a == b
+
+  prove a.limit == b.limit
+}
+
 // The position of the batch that takes over at the weighing. It's past the end if there's none.
 fn Supply.first_in_use(self) -> Int {
   claim 0 <= result <= @batches.size
