@@ -37,11 +37,20 @@ pub fn suggest(tally: Tally, supply: Supply, question: Question) -> List<Suggest
     }
   }
 
-  // Each could be used, and no row that could be used is sparser than the first.
+  // Each could be used. No row that could be used has a smaller share of the color close to it than
+  // the first does, and no later one has the same share.
   claim every it in result { is_usable(tally, supply, question, it.row) }
   claim every row in 0..tally.rows() {
     if is_usable(tally, supply, question, row) {
-      result.size > 0 and result[0].seam.of_color <= color_near(tally, row)
+      result.size > 0 and beats(result[0], row, color_near(tally, row), knots_near(tally, row))
+    }
+  }
+
+  // The harm would be to be told that no row is sparse enough, when there's one that is.
+  claim every row in 0..tally.rows() {
+    if is_usable(tally, supply, question, row)
+        and color_near(tally, row) * 10 <= knots_near(tally, row) {
+      result.size > 0 and result[0].seam.grade() != :visible
     }
   }
 
@@ -87,6 +96,12 @@ spec fn is_usable(tally: Tally, supply: Supply, question: Question, row: Row) ->
     and has_begun
     and not makes_it_short
     and plans_hold
+}
+
+// Whether `first` is at least as good as a row that has `of_color` among the `knots` close to it.
+spec fn beats(first: Suggestion, row: Int, of_color: Int, knots: Int) -> Bool {
+  (mine, theirs) = (first.seam.of_color * knots, of_color * first.seam.knots)
+  mine < theirs or (mine == theirs and first.row >= row)
 }
 
 // A change in a row that's still to be woven leaves its batch where it began, and is kept if the
@@ -172,12 +187,13 @@ fn keeps_plans(now: Forecast, after: Forecast) -> Bool {
 }
 
 fn shortlist(candidates: [Suggestion]) -> List<Suggestion> {
+  proved require every it in candidates { it.seam.knots > 0 }
   claim every i, it in result {
     candidates.has(it) and (i == 0 or it.seam.grade() != :visible)
   }
 
   claim every it in candidates {
-    result.size > 0 and result[0].seam.of_color <= it.seam.of_color
+    result.size > 0 and beats(result[0], it.row, it.seam.of_color, it.seam.knots)
   }
 
   var last = sparsest(candidates) else return []
@@ -198,5 +214,18 @@ fn is_alternative(later: Suggestion, earlier: Suggestion) -> Bool {
 
 // Of rows that are equally sparse, the latest wastes least.
 fn sparsest(candidates: [Suggestion]) -> Suggestion? {
-  candidates.min_by(it => (it.seam.of_color, -it.row))
+  proved require every it in candidates { it.seam.knots > 0 }
+  claim (result is none) == candidates.is_empty()
+  claim if result is some(best) {
+    candidates.has(best)
+      and every it in candidates { beats(best, it.row, it.seam.of_color, it.seam.knots) }
+  }
+
+  var best = try candidates.first()
+  for it in candidates {
+    if best.seam.is_sparser_than(it.seam) { continue }
+    if it.seam.is_sparser_than(best.seam) or it.row > best.row { best = it }
+  }
+
+  best
 }

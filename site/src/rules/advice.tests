@@ -1,4 +1,5 @@
 import ./samples { supply_of, tally_of }
+import ./seam { Grade }
 
 fn dense(rows: Int) -> List<Int> { List.filled(rows, 10) }
 fn empty(rows: Int) -> List<Int> { List.filled(rows, 0) }
@@ -62,6 +63,19 @@ test "a batch isn't changed before it has begun" {
 test "a batch that finishes, or has its change planned, needs no advice" {
   expect rows_for(supply_of([466])) == []
   expect rows_for(with_change(supply_of([300, 900]), 0, 20)) == []
+}
+
+test "a row isn't sparser just because the carpet ends close to it" {
+  // Row 7 has 6 of 60 knots close to it, and the last row has 5 of 40.
+  tally = tally_of(dense(4) + List.filled(6, 1) + dense(4) + [1, 1, 1, 2])
+  found = suggest(tally, supply_of([90, 900]), Question { batch: 0, woven: 0, look_back: 100 })
+  expect found.map(it => (Int(it.row), it.seam.grade())) == [(7, Grade.faint)]
+}
+
+test "a color that's dense throughout isn't changed in the first row, to waste its whole batch" {
+  question = Question { batch: 0, woven: 0, look_back: 100 }
+  found = suggest(tally_of(dense(20)), supply_of([105, 900]), question)
+  expect found.map(it => Int(it.row)) == [10]
 }
 
 test "only the rows that exist are close to a change at either end" {

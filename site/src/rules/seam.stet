@@ -51,3 +51,8 @@ pub fn Seam.grade(self) -> Grade {
   if @of_color == 0 { return :hidden }
   if @of_color * sparse_ratio <= @knots { :faint } else { :visible }
 }
+
+// Sparseness is a share and not a count, since fewer knots are close to a row at either end.
+pub fn Seam.is_sparser_than(self, other: Seam) -> Bool {
+  @of_color * other.knots < other.of_color * @knots
+}
