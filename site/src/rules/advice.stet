@@ -1,8 +1,11 @@
 // Suggesting an earlier row at which to change batch, so that the change shows less.
 
-import ./forecast { Forecast, Row, Supply, is_off_the_loom, later_batches_dont_matter, predict }
+import ./forecast {
+  Forecast, Row, Stretch, Supply, is_off_the_loom, later_batches_dont_matter, predict,
+}
 import ./seam { Seam, color_near, knots_near }
 import ./tally { Tally }
+import ./yarn
 
 const most_suggestions = 3
 
@@ -13,9 +16,9 @@ const least_rows_apart = 12
 // from where the batch runs out.
 pub data Question { batch: Int, woven: Row, look_back: Row }
 
-// The next batch would start `row`. That puts aside the wool for `spare_knots`, and leaves the
-// color with this `shortfall`.
-pub data Suggestion { row: Row, seam: Seam, spare_knots: Int, shortfall: Int }
+// The next batch would start `row`. That puts aside the wool for `spare_knots`, which weighs
+// `put_aside` grams, and leaves the color with this `shortfall`.
+pub data Suggestion { row: Row, seam: Seam, spare_knots: Int, put_aside: Int, shortfall: Int }
 
 // The first suggestion shows least. Any others are sparse too, and each puts less wool aside than
 // the one before.
@@ -58,7 +61,17 @@ pub fn suggest(tally: Tally, supply: Supply, question: Question) -> List<Suggest
     it.seam.of_color == color_near(tally, it.row) and it.seam.knots == knots_near(tally, it.row)
   }
 
-  claim every i, it in result { i == 0 or it.seam.grade() != :visible }
+  claim every it in result { is_priced(it, tally, supply, question.batch) }
+
+  // The harm would be to plan one, and find that it costs something other than it said.
+  claim every it in result { comes_true(it, tally, supply, question.batch) }
+
+  // Any others are sparse too, and each is later and puts less wool aside than the one before.
+  claim every i in 1..result.size {
+    result[i].seam.grade() != :visible
+      and result[i].row > result[i - 1].row
+      and result[i].spare_knots < result[i - 1].spare_knots
+  }
 
   shortlist(candidates(tally, supply, question))
 }
@@ -98,6 +111,27 @@ spec fn is_usable(tally: Tally, supply: Supply, question: Question, row: Row) ->
     and plans_hold
 }
 
+// It puts aside what's left of the batch once that has tied its knots of the rows before. Its
+// shortfall is the color's, with the change made.
+spec fn is_priced(it: Suggestion, tally: Tally, supply: Supply, batch: Int) -> Bool {
+  stretch = predict(tally, supply).stretches[batch]
+  grams = supply.batches[batch].grams
+  it.spare_knots == stretch.limit - tally.before[it.row]
+    and it.put_aside
+      == yarn.on_the_scales(grams, tally.before[it.row] - stretch.from, supply.per_knot)
+    and 0 <= it.put_aside <= grams
+    and it.shortfall == predict(tally, with_change(supply, batch, it.row)).shortfall
+}
+
+// Once it's planned, the batch is changed at its row, and both of its figures are the forecast's.
+pub spec fn comes_true(it: Suggestion, tally: Tally, supply: Supply, batch: Int) -> Bool {
+  after = predict(tally, with_change(supply, batch, it.row))
+  Stretch { from, to, ending, .. } = after.stretches[batch]
+  ending == :changed(it.row)
+    and it.put_aside == yarn.on_the_scales(supply.batches[batch].grams, to - from, supply.per_knot)
+    and it.shortfall == after.shortfall
+}
+
 // Whether `first` is at least as good as a row that has `of_color` among the `knots` close to it.
 spec fn beats(first: Suggestion, row: Int, of_color: Int, knots: Int) -> Bool {
   (mine, theirs) = (first.seam.of_color * knots, of_color * first.seam.knots)
@@ -132,6 +166,8 @@ fn candidates(tally: Tally, supply: Supply, question: Question) -> List<Suggesti
     it.row < tally.rows()
       and is_usable(tally, supply, question, it.row)
       and it.seam == Seam.at(tally, it.row)
+      and is_priced(it, tally, supply, question.batch)
+      and comes_true(it, tally, supply, question.batch)
   }
 
   claim every row in 0..tally.rows() {
@@ -143,6 +179,7 @@ fn candidates(tally: Tally, supply: Supply, question: Question) -> List<Suggesti
   now = predict(tally, supply)
   stretch = now.stretches[question.batch]
   :runs_out(last) = stretch.ending else return []
+  grams = supply.batches[question.batch].grams
 
   var found = List<Suggestion>()
   for row in max(question.woven, last - question.look_back)..=last {
@@ -157,11 +194,12 @@ fn candidates(tally: Tally, supply: Supply, question: Question) -> List<Suggesti
     proof change_is_kept(tally, supply, question.batch, row)
     prove is_harmless(now, after, question.batch) == is_usable(tally, supply, question, row)
     if not is_harmless(now, after, question.batch) { continue }
-    spare_knots = stretch.limit - tally.before[row]
+    tied = tally.before[row]
     found.push(Suggestion {
       row,
       seam: Seam.at(tally, row),
-      spare_knots,
+      spare_knots: stretch.limit - tied,
+      put_aside: yarn.grams_left(grams, tied - stretch.from, supply.per_knot),
       shortfall: after.shortfall,
     })
   }
@@ -188,9 +226,8 @@ fn keeps_plans(now: Forecast, after: Forecast) -> Bool {
 
 fn shortlist(candidates: [Suggestion]) -> List<Suggestion> {
   proved require every it in candidates { it.seam.knots > 0 }
-  claim every i, it in result {
-    candidates.has(it) and (i == 0 or it.seam.grade() != :visible)
-  }
+  claim every it in result { candidates.has(it) }
+  claim every i in 1..result.size { is_alternative(result[i], result[i - 1]) }
 
   claim every it in candidates {
     result.size > 0 and beats(result[0], it.row, it.seam.of_color, it.seam.knots)

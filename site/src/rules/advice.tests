@@ -17,8 +17,20 @@ fn rows_for(supply: Supply, woven: Int = 0, look_back: Int = 100, batch: Int = 0
 test "the sparsest row comes first, and then one that wastes less" {
   found = suggest(striped(), supply_of([300, 900]), Question { batch: 0, woven: 0, look_back: 100 })
   expect found == [
-    Suggestion { row: 15, seam: Seam { of_color: 0, knots: 60 }, spare_knots: 200, shortfall: 0 },
-    Suggestion { row: 33, seam: Seam { of_color: 6, knots: 60 }, spare_knots: 77, shortfall: 0 },
+    Suggestion {
+      row: 15,
+      seam: Seam { of_color: 0, knots: 60 },
+      spare_knots: 200,
+      put_aside: 200,
+      shortfall: 0,
+    },
+    Suggestion {
+      row: 33,
+      seam: Seam { of_color: 6, knots: 60 },
+      spare_knots: 77,
+      put_aside: 77,
+      shortfall: 0,
+    },
   ]
   expect found.map(it => it.seam.grade()) == [:hidden, :faint]
 }
@@ -45,6 +57,13 @@ test "a change is only suggested if there's the wool to spare for it" {
 test "a color that's short anyway is told what each change adds" {
   found = suggest(striped(), supply_of([300]), Question { batch: 0, woven: 0, look_back: 100 })
   expect found.map(it => it.shortfall) == [366, 243]
+}
+
+test "a later batch puts aside what's left of its own wool, rounded down" {
+  // The batches tie 142 and 157 knots. By row 33 the second has tied 81, which take 56.7 g.
+  supply = Supply { ..supply_of([100, 110]), per_knot: 700 }
+  found = suggest(striped(), supply, Question { batch: 1, woven: 0, look_back: 100 })
+  expect found.map(it => (Int(it.row), it.put_aside, it.shortfall)) == [(33, 53, 171)]
 }
 
 test "a change that's planned for a later batch stays within its reach" {

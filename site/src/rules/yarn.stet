@@ -18,6 +18,11 @@ pub spec fn is_enough(grams: Int, knots: Int, per_knot: PerKnot) -> Bool {
   knots * per_knot.units <= grams * 1000 * 100
 }
 
+// What the scales would show for a batch that has tied this many knots, rounded down.
+pub spec fn on_the_scales(grams: Int, knots: Int, per_knot: PerKnot) -> Int {
+  (grams * 1000 * 100 - knots * per_knot.units).floor_div(1000 * 100)
+}
+
 // How many whole knots this much wool ties.
 pub fn knots_from(grams: Grams, per_knot: PerKnot) -> Int {
   claim result >= 1
@@ -36,6 +41,10 @@ pub fn grams_for(knots: Int, per_knot: PerKnot) -> Int {
 
 // The whole grams that are left of a batch once it has tied this many knots.
 pub fn grams_left(grams: Grams, knots: Int, per_knot: PerKnot) -> Int {
+  require knots >= 0
+  claim result == on_the_scales(grams, knots, per_knot)
+  claim result <= grams and (result >= 0) == is_enough(grams, knots, per_knot)
+
   grams - grams_for(knots, per_knot)
 }
 

@@ -30,28 +30,26 @@ pub view Suggestions(outlook: Outlook, batch: Int) {
     </h4>
     <ul>
       for it in suggestions key it.row {
-        <Choice outlook={outlook} batch={batch} suggestion={it}/>
+        <Choice color={outlook.color} batch={batch} suggestion={it}/>
       }
     </ul>
   }
 }
 
-view Choice(outlook: Outlook, batch: Int, suggestion: Suggestion) {
-  stretch = outlook.forecast.stretches.get(batch) else return
+view Choice(color: Int, batch: Int, suggestion: Suggestion) {
   row = suggestion.row
-  put_aside = outlook.grams_left(batch, stretch.knots() - suggestion.spare_knots)
 
   <li class="suggestion">
     <button class="link" on.click={looking.go_to(row)}>"Row {row_number(row)}"</button>
     <p class="muted"><SeamGrade seam={suggestion.seam}/></p>
     <p class="cost">
-      "Puts {grams(put_aside)} aside"
+      "Puts {grams(suggestion.put_aside)} aside"
       if suggestion.shortfall > 0 { ", so {grams(suggestion.shortfall)} short" }
     </p>
     <button
       class="small use"
       aria-label="Plan the change at row {row_number(row)}"
-      on.click={plan(outlook.color, batch, row)}
+      on.click={plan(color, batch, row)}
     >
       "Plan"
     </button>
