@@ -47,6 +47,7 @@ pub fn predict(tally: Tally, supply: Supply) -> Forecast {
   }
 
   claim result.reach == (stretches.last()?.to else result.start)
+  claim every stretch in stretches { result.start <= stretch.from <= stretch.to <= result.reach }
 
   // There's a shortfall just when knots are left over, and it's the least that would tie them.
   spec missing = tally.total() - result.reach
@@ -143,6 +144,15 @@ pub spec fn can_keep_plan(stretch: Stretch, tally: Tally, batch: Batch) -> Bool 
   batch.change_at is some(row)
     and row < tally.rows()
     and stretch.from <= tally.before[row] <= min(stretch.limit, tally.total() - 1)
+}
+
+// Whether the batch's own ending comes in this row or an earlier one.
+pub spec fn is_done_by(stretch: Stretch, row: Int) -> Bool {
+  match stretch.ending {
+    :runs_out(last) | :changed(last) => last <= row
+    :ended => true
+    :finishes | :unused => false
+  }
 }
 
 // What becomes of the first `count` batches doesn't depend on those that follow them, unless one of

@@ -2,20 +2,21 @@
 
 import ./advice { Question, Suggestion, suggest }
 import ./chart { Dye }
-import ./forecast { Forecast, Supply, predict }
+import ./forecast { Forecast, Supply, is_done_by, is_off_the_loom, predict }
 import ./order { Order }
 import ./tally { Tally }
 import ./yarn
 
 // `advice` has the suggestions for each batch.
-pub data Outlook {
-  key color: Int,
-  dye: Dye,
-  tally: Tally,
-  supply: Supply,
-  forecast: Forecast,
-  advice: List<List<Suggestion>>,
+pub type Outlook {
+  pub readonly key color: Int,
+  pub readonly dye: Dye,
+  pub readonly tally: Tally,
+  pub readonly supply: Supply,
+  pub readonly forecast: Forecast,
+  pub readonly advice: List<List<Suggestion>>,
 }
+  claim @supply.weighed_at <= @tally.rows() and @forecast == predict(@tally, @supply)
 
 pub fn review(order: Order) -> List<Outlook> {
   claim result.size == order.chart.dyes.size
@@ -31,7 +32,6 @@ fn outlook_for(order: Order, color: Int) -> Outlook {
   claim result.tally == Tally(order.chart.value, color)
   claim result.supply
     == Supply { batches: order.wool[color], per_knot: order.per_knot, weighed_at: order.weighed_at }
-  claim result.forecast == predict(result.tally, result.supply)
   claim result.advice.size == order.wool[color].size
   claim every batch, suggestions in result.advice {
     every it in suggestions {
@@ -94,15 +94,67 @@ pub fn shortages(outlooks: [Outlook]) -> List<Shortage> {
 pub type Stock = not_yet_weighed | left(batch: Int, grams: Int) | short(grams: Int)
 
 pub fn Outlook.stock_after(self, row: Int) -> Stock {
+  require 0 <= row < @tally.rows()
+  spec stretches = @forecast.stretches
+  spec so_far = @tally.before[row + 1]
+  claim never panics
+  claim (result == :not_yet_weighed) == (row < @supply.weighed_at)
+
+  // It names the first batch that hasn't given way, with what that would weigh.
+  claim if result is :left(batch, grams) {
+    0 <= batch < stretches.size
+      and not is_done_by(stretches[batch], row)
+      and (every earlier in stretches[..batch] { is_done_by(earlier, row) })
+      and grams == yarn.on_the_scales(
+        @supply.batches[batch].grams,
+        so_far - stretches[batch].from,
+        @supply.per_knot,
+      )
+  }
+
+  // Once they all have, it gives the fewest grams that would have tied the knots since.
+  claim if result is :short(grams) {
+    (every stretch in stretches { is_done_by(stretch, row) })
+      and yarn.is_enough(grams, so_far - @forecast.reach, @supply.per_knot)
+      and not yarn.is_enough(grams - 1, so_far - @forecast.reach, @supply.per_knot)
+  }
+
+  // The harm would be to show wool that's used up or put aside, or to disagree with the verdict.
+  claim if result is :left(batch, grams) {
+    0 <= grams <= @supply.batches[batch].grams
+      and not is_off_the_loom(@supply, batch)
+      and stretches[batch].from <= so_far <= stretches[batch].to
+  }
+
+  claim if row >= @supply.weighed_at {
+    (result is :short(grams) and grams > 0) == (so_far > @forecast.reach)
+  }
+
+  claim if result is :short(grams) {
+    0 <= grams <= @forecast.shortfall and (row + 1 < @tally.rows() or grams == @forecast.shortfall)
+  }
+
   if row < @supply.weighed_at { return :not_yet_weighed }
   tied = @tally.before[row + 1]
   for batch, stretch in @forecast.stretches {
+    // The batches that have been passed over stop within the knots that are tied.
+    invariant (if batch == 0 { @forecast.start } else { @forecast.stretches[batch - 1].to }) <= tied
+
     if stretch.ending == :ended { continue }
     if stretch.handover() is some(handover) and handover <= row { continue }
     return :left(batch, @grams_left(batch, tied - stretch.from))
   }
 
   :short(@grams_for(tied - @forecast.reach))
+}
+
+// The grams that the color takes from the first row to the end of this one.
+pub fn Outlook.used_after(self, row: Int) -> Int {
+  require 0 <= row < @tally.rows()
+  claim yarn.is_enough(result, @tally.before[row + 1], @supply.per_knot)
+  claim not yarn.is_enough(result - 1, @tally.before[row + 1], @supply.per_knot)
+
+  @grams_for(@tally.between(0, row + 1))
 }
 
 pub fn Outlook.grams_for(self, knots: Int) -> Int { yarn.grams_for(knots, @supply.per_knot) }

@@ -22,6 +22,14 @@ test "the stock runs down through each batch, and then goes short" {
     == [:left(0, 1), :left(1, 0), :short(1), :short(1)]
 }
 
+test "the wool that's left is rounded down, and what's used or short is rounded up" {
+  var order = order_with([], [2], [])
+  order.per_knot = 400
+  blue = review(order)[1]
+  expect [0, 1, 2].map(row => blue.stock_after(row)) == [:left(0, 1), :short(1), :short(1)]
+  expect [0, 1, 2].map(row => blue.used_after(row)) == [1, 3, 3]
+}
+
 test "a planned change brings in the next batch, even in a row that has none of the color" {
   var order = order_with([9, 20], [], [])
   order.set_change(0, 0, 1)

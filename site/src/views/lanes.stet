@@ -17,9 +17,9 @@ pub view Lanes() {
 }
 
 view LaneHead(outlook: Outlook) {
-  live used =
-    outlook.grams_for(outlook.tally.between(0, min(looking.row + 1, outlook.tally.rows())))
-  live stock = outlook.stock_after(min(looking.row, outlook.tally.rows() - 1))
+  live row = min(looking.row, outlook.tally.rows() - 1)
+  live used = outlook.used_after(@row)
+  live stock = outlook.stock_after(@row)
 
   <button
     class="plain head"
