@@ -159,16 +159,53 @@ pub fn Outlook.used_after(self, row: Int) -> Int {
 
 pub fn Outlook.grams_for(self, knots: Int) -> Int { yarn.grams_for(knots, @supply.per_knot) }
 
-pub fn Outlook.grams_left(self, batch: Int, knots: Int) -> Int {
+fn Outlook.grams_left(self, batch: Int, knots: Int) -> Int {
   yarn.grams_left(@supply.batches[batch].grams, knots, @supply.per_knot)
+}
+
+// The grams that are left of a batch once it has tied its last knot.
+pub fn Outlook.left_over(self, batch: Int) -> Int {
+  require 0 <= batch < @supply.batches.size
+  claim never panics
+  claim result == remnant(@supply, @forecast, batch)
+  claim 0 <= result <= @supply.batches[batch].grams
+  claim if is_off_the_loom(@supply, batch) { result == @supply.batches[batch].grams }
+
+  @grams_left(batch, @forecast.stretches[batch].knots())
 }
 
 // The grams that are left in the batches that are changed early.
 pub fn Outlook.put_aside(self) -> Int {
+  claim result == range_list(0, @supply.batches.size).sum(batch => aside(@supply, @forecast, batch))
+
+  // The harm would be to count the same wool both as put aside and as woven.
+  claim result >= 0
+  claim yarn.is_enough(
+    @supply.batches.sum(batch => batch.grams) - result,
+    @forecast.reach - @forecast.start,
+    @supply.per_knot,
+  )
+
   var grams = 0
   for batch, stretch in @forecast.stretches {
-    if stretch.ending is :changed(_) { grams += @grams_left(batch, stretch.knots()) }
+    invariant yarn.is_enough(
+      @supply.batches[..batch].sum(it => it.grams) - grams,
+      (if batch == 0 { @forecast.start } else { @forecast.stretches[batch - 1].to })
+        - @forecast.start,
+      @supply.per_knot,
+    )
+
+    if stretch.ending is :changed(_) { grams += @left_over(batch) }
   }
 
   grams
+}
+
+spec fn remnant(supply: Supply, forecast: Forecast, batch: Int) -> Int {
+  stretch = forecast.stretches[batch]
+  yarn.on_the_scales(supply.batches[batch].grams, stretch.to - stretch.from, supply.per_knot)
+}
+
+spec fn aside(supply: Supply, forecast: Forecast, batch: Int) -> Int {
+  if forecast.stretches[batch].ending is :changed(_) { remnant(supply, forecast, batch) } else { 0 }
 }

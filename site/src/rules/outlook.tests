@@ -44,3 +44,15 @@ test "the stock isn't known for the rows before the weighing" {
   red = review(order)[0]
   expect [1, 2].map(row => red.stock_after(row)) == [:not_yet_weighed, :left(0, 7)]
 }
+
+test "the total that's put aside has each changed batch's remnant, and no other" {
+  // At 0.7 g a knot, blue's batches tie 2, 1, 3 and 1 knots. The second runs out, and the last
+  // finishes.
+  var order = order_with([], [9, 1, 20, 5], [])
+  order.per_knot = 700
+  order.set_change(1, 0, 1)
+  order.set_change(1, 2, 2)
+  blue = review(order)[1]
+  expect [0, 1, 2, 3].map(batch => blue.left_over(batch)) == [7, 0, 17, 4]
+  expect blue.put_aside() == 24
+}

@@ -38,7 +38,7 @@ pub view BatchCard(outlook: Outlook, batch: Int) {
 
 fn describe_ending(outlook: Outlook, batch: Int, woven: Int) -> Text {
   stretch = outlook.forecast.stretches[batch]
-  left = grams(outlook.grams_left(batch, stretch.knots()))
+  left = grams(outlook.left_over(batch))
   match stretch.ending {
     :runs_out(row) if row < woven => "Ran out in row {row_number(row)}, which is already woven."
     :runs_out(row) => "Runs out in row {row_number(row)}."
