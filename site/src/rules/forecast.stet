@@ -139,11 +139,16 @@ pub spec fn is_true_to(stretch: Stretch, tally: Tally, batch: Batch, per_knot: P
     }
 }
 
-// A planned change is kept if the batch is the one in use when its row begins.
+// A planned change is kept if its row begins at a knot that the batch would get to.
 pub spec fn can_keep_plan(stretch: Stretch, tally: Tally, batch: Batch) -> Bool {
   batch.change_at is some(row)
     and row < tally.rows()
     and stretch.from <= tally.before[row] <= min(stretch.limit, tally.total() - 1)
+}
+
+// The knot at which this batch takes over, or at which the last one stops.
+pub spec fn reach_before(forecast: Forecast, batch: Int) -> Int {
+  if batch == 0 { forecast.start } else { forecast.stretches[batch - 1].to }
 }
 
 // Whether the batch's own ending comes in this row or an earlier one.

@@ -2,7 +2,7 @@
 
 import ./advice { Question, Suggestion, suggest }
 import ./chart { Dye }
-import ./forecast { Forecast, Supply, is_done_by, is_off_the_loom, predict }
+import ./forecast { Forecast, Supply, is_done_by, is_off_the_loom, predict, reach_before }
 import ./order { Order }
 import ./tally { Tally }
 import ./yarn
@@ -138,7 +138,7 @@ pub fn Outlook.stock_after(self, row: Int) -> Stock {
   tied = @tally.before[row + 1]
   for batch, stretch in @forecast.stretches {
     // The batches that have been passed over stop within the knots that are tied.
-    invariant (if batch == 0 { @forecast.start } else { @forecast.stretches[batch - 1].to }) <= tied
+    invariant reach_before(@forecast, batch) <= tied
 
     if stretch.ending == :ended { continue }
     if stretch.handover() is some(handover) and handover <= row { continue }
@@ -190,8 +190,7 @@ pub fn Outlook.put_aside(self) -> Int {
   for batch, stretch in @forecast.stretches {
     invariant yarn.is_enough(
       @supply.batches[..batch].sum(it => it.grams) - grams,
-      (if batch == 0 { @forecast.start } else { @forecast.stretches[batch - 1].to })
-        - @forecast.start,
+      reach_before(@forecast, batch) - @forecast.start,
       @supply.per_knot,
     )
 

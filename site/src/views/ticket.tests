@@ -30,3 +30,16 @@ test "the copy has the planned changes, and the wool to dye" {
     To dye: 105 g of Red.
     """
 }
+
+test "a change that's suggested for a batch before it's on the loom follows the line for that" {
+  tab = open_order(striped_order(red: [150, 100, 400]))
+  enter(tab, "Change at row, for batch 1", "18")
+  tab.click("Plan the change at row 16")
+  enter(tab, "Rows woven", each("5", "17"))
+  expect tab.texts(css(".ticket li")) == [
+    "Row 18 Red: put batch 1 aside, and start this row with batch 2.",
+    "Row 18 Red: put batch 2 aside, and start this row with batch 3.",
+  ]
+  enter(tab, "Row", "19")
+  expect tab.texts(css(".lane.chosen .stock")) == ["395 g left in batch 3"]
+}

@@ -1,0 +1,36 @@
+import ./order { Order }
+import ./outlook { review }
+import ./samples { chart_of }
+
+// Red has 4, 0, 0, 4 and 4 knots in the five rows, at a gram each.
+fn order_with(red: [Int]) -> Order {
+  var order = Order("Sample", chart_of("0000 1111 1111 0000 0000"), 1000)
+  for grams in red { order.add_batch(0, grams) }
+  order
+}
+
+// Each line's row, color and batch.
+fn lines(order: Order, woven: Int = 0) -> List<(Int, Int, Int)> {
+  ahead(review(order), woven).map(it => (it.row, it.color, it.batch))
+}
+
+test "a planned change comes before a batch that runs out along the same row" {
+  var order = Order("Sample", chart_of("0011 0011"), 1000)
+  for (color, grams) in [(0, 3), (0, 9), (1, 9), (1, 9)] { order.add_batch(color, grams) }
+  order.set_change(1, 0, 1)
+  expect lines(order) == [(1, 1, 0), (1, 0, 0)]
+}
+
+test "a batch isn't put aside before the line that brings it on" {
+  var order = order_with([9, 9, 99])
+  order.set_change(0, 0, 3)
+  order.set_change(0, 1, 1)
+  expect lines(order, woven: each(0..=3)) == [(3, 0, 0), (3, 0, 1)]
+  expect lines(order, woven: 4) == []
+}
+
+test "a batch that's used up exactly is listed before the next one is put aside" {
+  var order = order_with([4, 9, 99])
+  order.set_change(0, 1, each(1, 3))
+  expect lines(order) == [(3, 0, 0), (3, 0, 1)]
+}
