@@ -105,6 +105,28 @@ pub fn predict(tally: Tally, supply: Supply) -> Forecast {
   Forecast { stretches: laid, start, reach, shortfall }
 }
 
+// The harm would be to dye the shortfall and still be short, or to dye more than was needed.
+pub proof fn dyeing_the_shortfall_finishes(
+  tally: Tally,
+  supply: Supply,
+  more: Supply,
+  grams: Grams,
+) {
+  require supply.weighed_at <= tally.rows() and adds_a_batch(supply, more, grams)
+  claim (predict(tally, more).shortfall == 0) == (grams >= predict(tally, supply).shortfall)
+
+  count = supply.batches.size
+  prove every i in 0..count { is_off_the_loom(supply, i) == is_off_the_loom(more, i) }
+  later_batches_dont_matter(tally, supply, more, count)
+  prove predict(tally, more).stretches[count].from == predict(tally, supply).reach
+}
+
+pub spec fn adds_a_batch(supply: Supply, more: Supply, grams: Grams) -> Bool {
+  more.batches == supply.batches + [Batch { grams }]
+    and more.per_knot == supply.per_knot
+    and more.weighed_at == supply.weighed_at
+}
+
 // A change before the weighing has been made, so its batch and all those before it are done with.
 pub spec fn is_off_the_loom(supply: Supply, batch: Int) -> Bool {
   any later in batch..supply.batches.size {
@@ -233,6 +255,7 @@ fn stretch_from(from: Int, tally: Tally, batch: Batch, per_knot: PerKnot) -> Str
 
 // The row in which the color has no wool left, or none if it reaches the end.
 pub fn Forecast.dry_row(self, tally: Tally) -> Int? {
+  claim (result is none) == (@reach >= tally.total())
   claim if result is some(row) { tally.before[row] <= @reach < tally.before[row + 1] }
 
   if @reach < tally.total() { tally.row_after(@reach) } else { none }

@@ -3,7 +3,7 @@
 import json { Json }
 import ./advice { with_change }
 import ./chart { Chart }
-import ./forecast { Batch, Row, Supply }
+import ./forecast { Batch, Row, Supply, adds_a_batch }
 import ./yarn { Grams, PerKnot }
 
 pub const max_batches = 20
@@ -59,6 +59,11 @@ pub fn Order.set_weighed_at(edit self, rows: Int) {
 }
 
 pub fn Order.add_batch(edit self, color: Int, grams: Grams) {
+  claim fails == (old @wool[color].size >= max_batches)
+  claim if succeeds {
+    adds_a_batch((old self).supply(color), @supply(color), grams)
+  }
+
   if @wool[color].size >= max_batches { fail Refusal.too_many_batches }
   @wool[color].push(Batch { grams })
 }

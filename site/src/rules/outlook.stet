@@ -79,6 +79,7 @@ pub fn shortages(outlooks: [Outlook]) -> List<Shortage> {
   }
 
   claim result.size == outlooks.count(it => it.forecast.reach < it.tally.total())
+  claim every i in 1..result.size { result[i - 1].row <= result[i].row }
 
   var found = List<Shortage>()
   for it in outlooks {
