@@ -34,6 +34,16 @@ pub type Flaw = empty | too_large | too_many_colors | uneven_row(Int) | unknown_
 pub fn Chart.new(take dyes: List<Dye>, take rows: List<List<u8>>) -> Chart {
   claim if succeeds { result.dyes == dyes and result.rows == rows }
 
+  // Just the charts that are within the README's limits, and could be woven, are accepted.
+  claim succeeds
+    == (1 <= dyes.size <= 24
+      and 1 <= rows.size <= 10_000
+      and 1 <= rows[0].size <= 1_000
+      and rows[0].size * rows.size <= 2_000_000
+      and every row in rows {
+        row.size == rows[0].size and row.all(knot => knot < dyes.size)
+      })
+
   width = rows.first()?.size else 0
   if width == 0 or dyes.is_empty() { fail Flaw.empty }
   if not is_within_limits(width, rows.size) { fail Flaw.too_large }

@@ -28,6 +28,9 @@ pub type Refusal = no_such_row | woven_before_weighing | too_many_batches
 
 // An order that has no wool yet, and no rows woven.
 pub fn Order.new(title: Str, take chart: Chart, per_knot: PerKnot) -> Order {
+  claim result.chart.value == chart and result.per_knot == per_knot
+  claim result.woven == 0 and every batches in result.wool { batches.is_empty() }
+
   wool = List.filled(chart.dyes.size, List<Batch>())
   Order {
     title,
@@ -47,12 +50,21 @@ pub fn Order.supply(self, color: Int) -> Supply {
 }
 
 pub fn Order.set_woven(edit self, rows: Int) {
+  claim succeeds == (old @weighed_at <= rows <= old @rows())
+  claim identical(self, Order { ..old self, woven: if fails { old @woven } else { rows } })
+
   if not (0 <= rows <= @rows()) { fail Refusal.no_such_row }
   if rows < @weighed_at { fail Refusal.woven_before_weighing }
   @woven = rows
 }
 
 pub fn Order.set_weighed_at(edit self, rows: Int) {
+  claim succeeds == (0 <= rows <= old @woven)
+  claim identical(self, Order {
+    ..old self,
+    weighed_at: if fails { old @weighed_at } else { rows },
+  })
+
   if not (0 <= rows <= @rows()) { fail Refusal.no_such_row }
   if rows > @woven { fail Refusal.woven_before_weighing }
   @weighed_at = rows
@@ -60,6 +72,7 @@ pub fn Order.set_weighed_at(edit self, rows: Int) {
 
 pub fn Order.add_batch(edit self, color: Int, grams: Grams) {
   claim fails == (old @wool[color].size >= max_batches)
+  claim if fails { identical(self, old self) } else { differs_only_in(color, self, old self) }
   claim if succeeds {
     adds_a_batch((old self).supply(color), @supply(color), grams)
   }
@@ -68,14 +81,29 @@ pub fn Order.add_batch(edit self, color: Int, grams: Grams) {
   @wool[color].push(Batch { grams })
 }
 
-pub fn Order.remove_batch(edit self, color: Int, batch: Int) { _ = @wool[color].remove(batch) }
+pub fn Order.remove_batch(edit self, color: Int, batch: Int) {
+  claim @wool[color] == (old @wool[color]).without(batch) and differs_only_in(color, self, old self)
+
+  _ = @wool[color].remove(batch)
+}
 
 pub fn Order.set_weight(edit self, color: Int, batch: Int, grams: Grams) {
+  spec before = old @wool[color]
+  claim @wool[color] == before[..batch] + [Batch { ..before[batch], grams }] + before[batch + 1..]
+  claim differs_only_in(color, self, old self)
+
   @wool[color][batch].grams = grams
 }
 
 // A row that's already woven is allowed, so that the desk can record a change that has been made.
 pub fn Order.set_change(edit self, color: Int, batch: Int, row: Int?) {
+  spec before = old @wool[color]
+  claim fails == (row is some(at) and not (0 <= at < old @rows()))
+  claim if fails { identical(self, old self) } else { differs_only_in(color, self, old self) }
+  claim if row is none {
+    @wool[color] == before[..batch] + [Batch { grams: before[batch].grams }] + before[batch + 1..]
+  }
+
   // Planning a suggestion does just what the advice supposed that it would.
   claim if succeeds and row is some(at) {
     @supply(color) == with_change((old self).supply(color), batch, at)
@@ -83,4 +111,12 @@ pub fn Order.set_change(edit self, color: Int, batch: Int, row: Int?) {
 
   if row is some(at) and not (0 <= at < @rows()) { fail Refusal.no_such_row }
   @wool[color][batch].change_at = row.map(at => Row(at))
+}
+
+// Nothing has changed but one color's batches.
+spec fn differs_only_in(color: Int, order: Order, before: Order) -> Bool {
+  (order.title, order.chart, order.per_knot) == (before.title, before.chart, before.per_knot)
+    and (order.woven, order.weighed_at, order.look_back)
+      == (before.woven, before.weighed_at, before.look_back)
+    and every other, batches in before.wool { other == color or order.wool[other] == batches }
 }
