@@ -1,0 +1,149 @@
+// Generated orders, against a weaver who ties one knot at a time and a desk that tries every row.
+// These check that the claims mean what the README says, so they share no arithmetic with the
+// rules.
+import ./order { Order }
+import ./outlook { Outlook, Stock, review }
+import ./samples { chart_of }
+import ./ticket { ahead }
+
+const milligrams_per_knot = 700
+const width = 5
+
+// Rows without the color are common, since that's where several changes fall on one knot.
+table Stripe | reds: Int {
+  bare       | 0
+  plain      | 0
+  dotted     | 1
+  solid      | 5
+}
+
+type Stripes = List<Stripe> where 4 <= it.size <= 16
+type Weight = Int where 1 <= it <= 12
+type NearRow = Int where 0 <= it <= 15
+data Entry { grams: Weight, change_at: NearRow? }
+type Entries = List<Entry> where it.size <= 5
+
+data Job {
+  stripes: Stripes,
+  entries: Entries,
+  weighed_at: NearRow,
+  woven_since: NearRow,
+  look_back: NearRow,
+}
+
+fn Job.order(self) -> Order {
+  rows = @stripes.map(it => "1".repeat(width - it.reds) + "0".repeat(it.reds))
+  var order = Order("Sample", chart_of(rows.join(" ")), 700)
+  order.set_woven((@weighed_at + @woven_since) % rows.size)
+  order.set_weighed_at(min(@weighed_at, order.woven))
+  order.look_back = @look_back
+  for batch, entry in @entries {
+    order.add_batch(0, entry.grams)
+    order.set_change(0, batch, entry.change_at.map(row => row % rows.size))
+  }
+
+  order
+}
+
+fn rounded_up(milligrams: Int) -> Int { (milligrams + 999) / 1000 }
+
+test "a weaver who follows the ticket has the wool that the lane says, in every row" (job: Job) {
+  order = job.order()
+  outlooks = review(order)
+  red = outlooks[0]
+  lines = ahead(outlooks, order.weighed_at)
+  expect ahead(outlooks, order.woven) == lines.filter(line => line.row >= order.woven)
+
+  var milligrams = job.entries.map(it => it.grams * 1000), on_loom = 0, put_aside = 0
+  for batch, it in order.wool[0] {
+    if it.change_at is some(row) and row < order.weighed_at {
+      on_loom = batch + 1
+      put_aside += it.grams
+    }
+  }
+
+  var read = 0, used = 0, missing = 0
+  for row, stripe in job.stripes {
+    used += stripe.reds * milligrams_per_knot
+    expect red.used_after(row) == rounded_up(used)
+    if row < order.weighed_at {
+      expect red.stock_after(row) == :not_yet_weighed
+      continue
+    }
+
+    for knot in 0..max(stripe.reds, 1) {
+      while lines.get(read) is some(line) and line.row == row {
+        is_due = if line.is_planned { knot == 0 } else { milligrams[on_loom] < milligrams_per_knot }
+        if not is_due { break }
+        expect (line.batch, line.is_last) == (on_loom, on_loom + 1 == milligrams.size)
+        if line.is_planned { put_aside += milligrams[on_loom] / 1000 }
+        on_loom += 1
+        read += 1
+      }
+
+      if stripe.reds == 0 { break }
+      if on_loom == milligrams.size {
+        missing += milligrams_per_knot
+      } else {
+        milligrams[on_loom] -= milligrams_per_knot
+        expect milligrams[on_loom] >= 0
+      }
+    }
+
+    expected: Stock = match milligrams.get(on_loom) {
+      some(left) => :left(on_loom, left / 1000)
+      none => :short(rounded_up(missing))
+    }
+
+    expect red.stock_after(row) == expected
+  }
+
+  expect read == lines.size
+  expect (red.put_aside(), red.forecast.shortfall) == (put_aside, rounded_up(missing))
+  for batch, left in milligrams { expect red.left_over(batch) == left / 1000 }
+}
+
+test "the suggestions are what the desk would find by planning each row in turn" (job: Job) {
+  order = job.order()
+  now = review(order)[0]
+  for batch, suggestions in now.advice {
+    :runs_out(last) = now.forecast.stretches[batch].ending else {
+      expect suggestions == []
+      continue
+    }
+
+    // Each usable row, with the average of the reds in the rows close to it, in sixtieths.
+    var usable = List<(Int, Int)>()
+    for row in order.woven..=last {
+      var planned = copy order
+      planned.set_change(0, batch, row)
+      after = review(planned)[0]
+      if last - row > job.look_back or after.forecast.stretches[batch].ending != :changed(row) {
+        continue
+      }
+
+      if now.forecast.shortfall == 0 and after.forecast.shortfall > 0 { continue }
+      if loses_a_plan(now, after) { continue }
+
+      close = job.stripes[max(row - 3, 0)..min(row + 3, job.stripes.size)]
+      usable.push((row, close.sum(it => it.reds) * 60 / close.size))
+      if suggestions.first_where(it => it.row == row) is some(it) {
+        expect (it.put_aside, it.shortfall) == (after.left_over(batch), after.forecast.shortfall)
+      }
+    }
+
+    expect suggestions.all(it => usable.any(((row, _)) => row == it.row))
+    best = usable.min_by(((row, reds)) => (reds, -row))
+    expect suggestions.first().map(it => Int(it.row)) == best.map(((row, _)) => row)
+  }
+}
+
+fn loses_a_plan(now: Outlook, after: Outlook) -> Bool {
+  for batch, it in now.forecast.stretches {
+    if it.ending is :changed(_) and after.forecast.stretches[batch].ending is not :changed(_) {
+      return true
+    }
+  }
+
+  false
+}
