@@ -27,6 +27,21 @@ test "a chart that's written reads back" {
   expect read(write(chart)) == chart
 }
 
+type Width = Int where 1 <= it <= 5
+type Palette = List<Rgb> where 1 <= it.size <= 24
+
+test "any chart that's written reads back, knot for knot" (
+  palette: Palette,
+  width: Width,
+  knots: List<u8>,
+) {
+  dyes = List.filled_by(palette.size, i => Dye { name: "Dye no. {i}", rgb: palette[i] })
+  colors = (knots + List.filled(width, u8(0))).map(knot => knot % u8(dyes.size))
+  rows = List.filled_by(colors.size / width, row => colors[row * width..(row + 1) * width].list())
+  chart = Chart(dyes, rows)
+  expect read(write(chart)) == chart
+}
+
 test "a mistake is reported with its line" {
   expect reason("{key}\nrbr\nrb") == "Line 6 has 2 knots, but the first row has 3."
   expect reason("{key}rxr").starts_with("Line 4 has “x”, which has no color.")

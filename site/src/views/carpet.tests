@@ -65,6 +65,16 @@ test "the knot under the pointer is named, with its batch" {
   }
 }
 
+test "a knot from before the weighing isn't said to be from any batch" {
+  tab = open_order()
+  enter(tab, "Weighed after row", "4")
+  for (row, knot, source) in [(4, 10, "before the weighing"), (5, 1, "batch 1")] {
+    (x, y) = spot(tab, row, knot)
+    tab.point_at(carpet(), x, y)
+    expect tab.texts(css(".caption")) == ["Row {row}, knot {knot}: Red, {source}"]
+  }
+}
+
 test "a pinch zooms, and a touch that's interrupted picks no row" {
   tab = open_order()
   tab.finger_down(carpet(), 300.0, 100.0)

@@ -51,3 +51,16 @@ test "a lane's bars are in its batches' shades, under the line of its own wool" 
   line = tab.attribute(css(".lane.chosen .level"), "d") else ""
   expect line.starts_with("M0 8L") and line.contains("L43.40 100M43.40 63.20L")
 }
+
+test "a lane shows no stock before the weighing, but its use is still from the first row" {
+  tab = open_order()
+  enter(tab, "Weighed after row", "4")
+  for (row, used, stock) in [
+    ("4", "20 g used", "before the weighing"),
+    ("5", "25 g used", "145 g left in batch 1"),
+  ] {
+    enter(tab, "Row", row)
+    expect tab.texts(css(".lane.chosen .used")) == [used]
+    expect tab.texts(css(".lane.chosen .stock")) == [stock]
+  }
+}

@@ -60,6 +60,20 @@ test "a color that's short is told the shortfall that a change would leave" {
   expect tab.is_visible("That doesn't count on the 38 g that early changes put aside.")
 }
 
+test "dyeing what a suggestion said finishes the carpet, and a gram less doesn't" {
+  // At 0.45 g a knot, the 223 knots before row 34 take 100.35 g, and the other 243 take 109.35 g.
+  tab = open_order(striped_order(red: [150]))
+  enter(tab, "Yarn per knot, mg", "450")
+  expect tab.texts(css(".cost"))[1] == "Puts 49 g aside, so 110 g short"
+  tab.click("Plan the change at row 34")
+  enter(tab, "New batch, in grams", "110")
+  expect tab.texts(css(".ending"))
+    == ["To be changed at row 34, with 49 g put aside.", "Reaches the end with 0 g to spare."]
+  expect tab.is_visible("The wool will finish this carpet")
+  enter(tab, "Batch 2, in grams", "109")
+  expect tab.texts(css(".shortages li")) == ["Red 1 g short from row 60"]
+}
+
 test "a change can be typed, and is ignored while its batch can't reach it" {
   tab = open_order(striped_order(red: [150, 200]))
   field = "Change at row, for batch 1"

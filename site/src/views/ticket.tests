@@ -43,3 +43,17 @@ test "a change that's suggested for a batch before it's on the loom follows the 
   enter(tab, "Row", "19")
   expect tab.texts(css(".lane.chosen .stock")) == ["395 g left in batch 3"]
 }
+
+test "the copy names each line's own color, and each color that's to be dyed" {
+  tab = open_order(striped_order(blue: [20]))
+  tab.click("Copy")
+  expect becomes_true(2s, () => tab.is_visible("The ticket is copied."))
+  expect tab.copied() == """
+    Stripes, with 5 rows woven
+    Row 15. Blue: batch 1 runs out, and there's no more.
+    Row 44. Red: batch 1 runs out. Go on with batch 2.
+    Row 56. Red: batch 2 runs out, and there's no more.
+    To dye: 47 g of Blue.
+    To dye: 23 g of Red.
+    """
+}

@@ -32,6 +32,23 @@ test "batches are weighed again, added and removed" {
   expect tab.texts(css(".shortages li")) == ["Red 138 g short from row 28"]
 }
 
+test "the wool that a color has includes what's put aside, though its shortfall doesn't" {
+  tab = open_order()
+  enter(tab, "Change at row, for batch 1", "16")
+  expect tab.texts(css(".balance")) == ["Needs 233 g for 466 knots, and has 210 g."]
+  expect tab.texts(css(".shortfall p")) == [
+    "123 g short. There's no wool for 246 knots, from row 31.",
+    "That doesn't count on the 100 g that early changes put aside.",
+  ]
+}
+
+test "a batch too many is turned down, and the color stays short" {
+  tab = open_order(striped_order(red: List.filled(20, 10)))
+  tab.click("Add a batch of 33 g")
+  expect tab.is_visible("A color can have up to 20 batches.")
+  expect tab.texts(css(".shortages li")) == ["Red 33 g short from row 54"]
+}
+
 test "a weight that isn't whole grams changes nothing" {
   tab = open_order()
   for field in ["Batch 1, in grams", "New batch, in grams"] {
