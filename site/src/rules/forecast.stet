@@ -116,7 +116,6 @@ pub proof fn dyeing_the_shortfall_finishes(
   claim (predict(tally, more).shortfall == 0) == (grams >= predict(tally, supply).shortfall)
 
   count = supply.batches.size
-  prove every i in 0..count { is_off_the_loom(supply, i) == is_off_the_loom(more, i) }
   later_batches_dont_matter(tally, supply, more, count)
   prove predict(tally, more).stretches[count].from == predict(tally, supply).reach
 }
@@ -197,12 +196,9 @@ pub proof fn later_batches_dont_matter(tally: Tally, one: Supply, other: Supply,
   last = count - 1
   later_batches_dont_matter(tally, one, other, last)
   (a, b) = (predict(tally, one).stretches[last], predict(tally, other).stretches[last])
-  prove a.from == b.from
   if not is_off_the_loom(one, last) {
     has_one_stretch(a, b, tally, one.batches[last], one.per_knot)
   }
-
-  prove a == b
 }
 
 // The claims leave a batch no choice of where to end, once it's known where it begins.
@@ -210,8 +206,6 @@ proof fn has_one_stretch(a: Stretch, b: Stretch, tally: Tally, batch: Batch, per
   require a.from == b.from
   require is_true_to(a, tally, batch, per_knot) and is_true_to(b, tally, batch, per_knot)
   claim a == b
-
-  prove a.limit == b.limit
 }
 
 // The position of the batch that takes over at the weighing. It's past the end if there's none.

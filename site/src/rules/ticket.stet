@@ -55,15 +55,11 @@ pub fn ahead(outlooks: [Outlook], woven: Int) -> List<Handover> {
       }
     }
 
+    // The colors that are done keep their lines.
     invariant every done in outlooks[..color] { has_every_change(found, done, woven) }
 
     lines = ahead_for(outlook, woven)
-    spec before = found
     found.extend(lines)
-    prove every done in outlooks[..color] { has_every_change(found, done, woven) } by {
-      more_lines(before, found, done, woven)
-    }
-
     proof more_lines(lines, found, outlook, woven)
   }
 
@@ -138,6 +134,7 @@ fn ahead_for(outlook: Outlook, woven: Int) -> List<Handover> {
   stretches = outlook.forecast.stretches
   var found = List<Handover>(), row = 0
   for batch, stretch in stretches {
+    // `row` is where the batch before this one gave way.
     invariant is_latest_end(outlook, batch, row)
     invariant every it in found {
       it.row >= woven
@@ -146,10 +143,6 @@ fn ahead_for(outlook: Outlook, woven: Int) -> List<Handover> {
         and it.row <= row
         and stretches[it.batch].to <= reach_before(outlook.forecast, batch)
         and if is_off_the_loom(outlook.supply, it.batch) { it.row < outlook.supply.weighed_at }
-    }
-
-    invariant every later in 0..found.size {
-      every earlier in 0..later { precedes(found[earlier], found[later]) }
     }
 
     invariant every earlier in 0..batch {
