@@ -66,10 +66,12 @@ pub fn suggest(tally: Tally, supply: Supply, question: Question) -> List<Suggest
   // The harm would be to plan one, and find that it costs something other than it said.
   claim every it in result { comes_true(it, tally, supply, question.batch) }
 
-  // Any others are sparse too, and each is later and puts less wool aside than the one before.
+  // Up to two others are sparse too. Each is 12 rows or more after the one before, and puts less
+  // wool aside.
+  claim result.size <= 3
   claim every i in 1..result.size {
     result[i].seam.grade() != :visible
-      and result[i].row > result[i - 1].row
+      and result[i].row >= result[i - 1].row + 12
       and result[i].spare_knots < result[i - 1].spare_knots
   }
 
@@ -226,7 +228,7 @@ fn keeps_plans(now: Forecast, after: Forecast) -> Bool {
 
 fn shortlist(candidates: [Suggestion]) -> List<Suggestion> {
   proved require every it in candidates { it.seam.knots > 0 }
-  claim every it in result { candidates.has(it) }
+  claim result.size <= most_suggestions and every it in result { candidates.has(it) }
   claim every i in 1..result.size { is_alternative(result[i], result[i - 1]) }
 
   claim every it in candidates {

@@ -35,6 +35,14 @@ test "the sparsest row comes first, and then one that wastes less" {
   expect found.map(it => it.seam.grade()) == [:hidden, :faint]
 }
 
+test "there are at most three, each the sparsest that's far enough after the last" {
+  // The gaps have 0, 1, 2, 3 and 4 knots, and their middles are 8, 12, 12 and 12 rows apart.
+  gaps = [(2, 0), (2, 1), (6, 2), (6, 3), (6, 4)]
+  tally = tally_of(gaps.flat_map(((lead, knots)) => dense(lead) + [knots] + empty(5)) + dense(9))
+  found = suggest(tally, supply_of([300, 900]), Question { batch: 0, woven: 0, look_back: 100 })
+  expect found.map(it => Int(it.row)) == [5, 25, 37]
+}
+
 test "the next row to weave can be suggested, but not the last one woven" {
   expect rows_for(supply_of([300, 900]), woven: 33) == [33]
   expect rows_for(supply_of([300, 900]), woven: 34) == [34]
