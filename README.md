@@ -52,10 +52,17 @@ colors and 2,000,000 knots, in up to 10,000 rows of up to 1,000. A new chart sta
   the panel says a color "has" is that of all its batches, in use or not.
 - **Sparse enough.** A change is *hidden* if the color has no knots in the three rows on each side,
   and *faint* if it has at most one in ten. If no row within the look-back is that sparse, the least
-  bad one is offered, and marked *visible*.
+  bad one is offered, and marked *visible*. Rows are ranked by the color's share of those knots, and
+  the latest wins a tie. Up to two later ones follow if they're sparse too and put less aside, each
+  at least 12 rows after the last.
+- **A usable row** isn't woven, is within the look-back, and is one that the batch gets to. A change
+  there mustn't make the color short, or put another batch's planned change out of its reach.
 - **A planned change that its batch can't reach,** as after a weight is corrected, is ignored if
   its row comes after the weighing, and the batch says so. A row that's already woven can be typed,
   to record a change, but is never suggested.
+- **A change for a batch that isn't on the loom yet** is kept if the color has no knots between its
+  row and the one that brings the batch on. The whole batch is put aside. Its card and pin show the
+  row that was planned, but the ticket and the lane's figures wait for the batch before it.
 - **Rounding.** Every color has the same yarn per knot. Wool that's needed is rounded up to whole
   grams, and wool that's left is rounded down.
 - **The picture** exaggerates the difference between batches, and hatches the knots that there's no
@@ -64,7 +71,9 @@ colors and 2,000,000 knots, in up to 10,000 rows of up to 1,000. A new chart sta
 
 ## The rules, and how they're checked
 
-These are proved for every order, in site/src/rules. The proofs are about calls that return.
+These are proved for every order, in site/src/rules.
+
+**Counts and the forecast**
 
 - **Knot counts are exact.** A color's count between any two rows is what you'd get by looking at
   each knot of those rows (`count.stet`, `tally.stet`).
@@ -72,27 +81,69 @@ These are proved for every order, in site/src/rules. The proofs are about calls 
   ties a knot after the weighing (`forecast.stet`).
 - **Each other batch ends where its wool does,** or at a planned change that it can reach, or at the
   color's last knot. The next one takes over at that very knot (`forecast.stet`).
-- **A suggested change is never in a woven row, or after the row where its batch runs out,** and the
-  batch has the wool for every row before it (`advice.stet`, `outlook.stet`).
-- **Planning a suggestion never leaves a color short that wasn't.** That holds because each row is
-  tried out before it's suggested.
-- **Just the colors that can't reach the end are listed,** each with the fewest whole grams that
-  would tie its remaining knots. The batches that were still in use at the weighing and the
-  shortfall are together always enough for the rows since (`outlook.stet`, `forecast.stet`).
-- **The first suggestion is the sparsest of the rows that could be used.** How sparseness is
-  measured, and that no usable row is wrongly ruled out, are only tested.
+- **Just the colors that can't reach the end are listed,** with the first to run out first, and each
+  with the fewest whole grams that would tie its remaining knots. The batches that were still in use
+  at the weighing and the shortfall are together always enough for the rows since (`outlook.stet`,
+  `forecast.stet`).
+- **One more batch finishes a color if it weighs at least the shortfall,** and otherwise doesn't
+  (`forecast.stet`). A color that has 20 batches can't be given another.
 
-Everything else is only tested: the running use, what a suggestion costs, the total that's put
-aside, the ticket, reading and writing charts, the generated design, saving, Undo, and all that's
-drawn. The forecast is also compared with weaving one knot at a time, and with itself after weighing
-what's left at each row. The page tests read the figures, the pins and the canvas back from charts
-whose answers were worked out by hand (`pages.tests`, `weighing.tests`).
+**Suggestions** (`advice.stet`, `seam.stet`)
+
+- **A suggested change is never in a woven row, or after the row where its batch runs out,** and the
+  batch has the wool for every row before it.
+- **Every suggestion is a usable row, and the first is the sparsest of all the usable rows.** So
+  there's one whenever a row is usable, and it's only *visible* if none is sparse enough. The claims
+  have their own definitions of a usable row and of the rows around a seam, which the code doesn't
+  use. That the second and third are the best of the rest, and are offered at all, is only tested.
+- **Planning a suggestion never leaves a color short that wasn't,** or undoes another planned
+  change. That holds because each row is tried out before it's suggested.
+- **A suggestion costs what it says.** It puts aside what's left of its own batch after the rows
+  before it, and once it's planned, that batch's remnant and the color's shortfall are its two
+  figures. If it brings a later batch's ignored change within reach, the wool which that puts aside
+  is only in the shortfall.
+
+**The lanes and the panel** (`outlook.stet`, `yarn.stet`)
+
+- **A lane's figures at a row are exact,** as rounded above: the wool that's used, the batch on the
+  loom and what's left of it, or else what's short by there. It never shows wool that's used up or
+  put aside. After the weighing, it's short by a gram or more just when a knot so far had no wool,
+  and in the last row that's the color's shortfall.
+- **The total that's put aside** is the sum of the changed batches' remnants, each rounded down. No
+  wool is counted both as put aside and as woven.
+
+**The ticket** (`ticket.stet`)
+
+- **It has every change of batch that's still to come, once, and no other.** Each line has the row
+  where its batch's knots stop, whether that's planned, and whether the batch is the color's last.
+- **Its lines are in the order of their rows,** and a color's are in the order of its batches.
+
+**What's entered** (`order.stet`, `chart.stet`)
+
+- **Setting the rows woven, the weighing or a batch changes nothing else,** and nothing at all if
+  it's refused. A new order has no wool. A chart's knots are accepted just when they're within the
+  limits above, in even rows, and all have a color.
+
+**Where the proofs stop.** They're about calls that return, and end at the values that the rules
+hand to the views. That a row or a batch which a view asks about exists is checked at run time.
+
+Everything else is only tested: that the views pass the right values and print the right figures,
+the wording of the ticket and its copy, the panel's "Needs … and has …", the batch that's named
+under the pointer, reading and writing charts, the generated design, saving, Undo, and all that's
+drawn.
+
+The claims could share a misreading with the code, so generated orders are also compared with plain
+models. The forecast is compared with weaving one knot at a time, and with itself after weighing
+what's left at each row (`forecast.tests`). The lanes and the ticket are compared with a weaver who
+follows that ticket, and the suggestions with planning every row in turn (`weaver.tests`). The page
+tests read the figures, the pins and the canvas back from charts whose answers were worked out by
+hand (`pages.tests`, `weighing.tests`).
 
 ## The code
 
-In site/src, `rules/` has the arithmetic, `design/` generates the runner, `files/` reads charts,
-`drawing/` has the geometry and the painting, and `views/` has the markup. The state is in
-`desk.stet`, which is saved, and in `looking.stet` and `counting.stet`, which aren't.
+In site/src, `rules/` has the arithmetic and its proofs, `design/` generates the runner, `files/`
+reads charts, `drawing/` has the geometry and the painting, and `views/` has the markup. The state
+is in `desk.stet`, which is saved, and in `looking.stet` and `counting.stet`, which aren't.
 
 It uses Stet's look, data table, dialog, menus, toasts, tooltips, shortcuts, uploads, icons, undo
 and gestures. These parts were left:

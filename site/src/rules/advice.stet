@@ -126,7 +126,7 @@ spec fn is_priced(it: Suggestion, tally: Tally, supply: Supply, batch: Int) -> B
 }
 
 // Once it's planned, the batch is changed at its row, and both of its figures are the forecast's.
-pub spec fn comes_true(it: Suggestion, tally: Tally, supply: Supply, batch: Int) -> Bool {
+spec fn comes_true(it: Suggestion, tally: Tally, supply: Supply, batch: Int) -> Bool {
   after = predict(tally, with_change(supply, batch, it.row))
   Stretch { from, to, ending, .. } = after.stretches[batch]
   ending == :changed(it.row)
