@@ -75,7 +75,19 @@ pub fn suggest(tally: Tally, supply: Supply, question: Question) -> List<Suggest
       and result[i].spare_knots < result[i - 1].spare_knots
   }
 
-  shortlist(candidates(tally, supply, question))
+  picked = shortlist(candidates(tally, supply, question))
+
+  // A row that beats a sparse one is sparse too.
+  prove every row in 0..tally.rows() {
+    if is_usable(tally, supply, question, row)
+        and color_near(tally, row) * 10 <= knots_near(tally, row) {
+      picked.size > 0 and picked[0].seam.of_color * 10 <= picked[0].seam.knots
+    }
+  } by {
+    stays_sparse(picked[0].seam, Seam.at(tally, row))
+  }
+
+  picked
 }
 
 pub fn with_change(supply: Supply, batch: Int, row: Row) -> Supply {
@@ -138,6 +150,12 @@ spec fn comes_true(it: Suggestion, tally: Tally, supply: Supply, batch: Int) -> 
 spec fn beats(first: Suggestion, row: Int, of_color: Int, knots: Int) -> Bool {
   (mine, theirs) = (first.seam.of_color * knots, of_color * first.seam.knots)
   mine < theirs or (mine == theirs and first.row >= row)
+}
+
+proof fn stays_sparse(best: Seam, other: Seam) {
+  require best.knots > 0 and other.knots > 0 and other.of_color * 10 <= other.knots
+  require best.of_color * other.knots <= other.of_color * best.knots
+  claim best.of_color * 10 <= best.knots
 }
 
 // A change in a row that's still to be woven leaves its batch where it began, and is kept if the

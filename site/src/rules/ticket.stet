@@ -145,11 +145,19 @@ fn ahead_for(outlook: Outlook, woven: Int) -> List<Handover> {
         and if is_off_the_loom(outlook.supply, it.batch) { it.row < outlook.supply.weighed_at }
     }
 
+    // Each batch so far that's still to give way has its line.
     invariant every earlier in 0..batch {
       every at in woven..outlook.tally.rows() {
         if gives_way_in(stretches, earlier, at) {
           any it in found { it.batch == earlier and it.row == at }
         }
+      }
+    }
+
+    // So has each one whose own row is still to be woven.
+    invariant every earlier in 0..batch {
+      if stretches[earlier].ending is :runs_out(own) | :changed(own) and own >= woven {
+        any it in found { it.batch == earlier }
       }
     }
 
