@@ -94,3 +94,16 @@ test "a batch that begins and ends in one row has nothing to suggest" {
   tab = open_order(striped_order(red: [150, 1, 200]))
   expect tab.is_visible("It begins in that row too, so there's no earlier one to change at.")
 }
+
+test "a batch isn't changed before it's on the loom, so a weighing keeps the ticket's lines" {
+  // Red has no knots in rows 11 to 18, so row 16 would hide a change better than any other.
+  tab = open_order(striped_order(red: [150, 100, 400]))
+  enter(tab, "Change at row, for batch 1", "18")
+  tab.click(css(".suggestion:first-child .use"))
+  enter(tab, "Rows woven", "17")
+  enter(tab, "Weighed after row", "17")
+  expect tab.texts(css(".ticket li")) == [
+    "Row 18 Red: put batch 1 aside, and start this row with batch 2.",
+    "Row 34 Red: put batch 2 aside, and start this row with batch 3.",
+  ]
+}
