@@ -32,6 +32,13 @@ pub fn suggest(tally: Tally, supply: Supply, question: Question) -> List<Suggest
   claim every it in result { it.row >= question.woven }
   claim every it in result { stretch.ending is :runs_out(last) and it.row <= last }
 
+  // The harm would be to be told to change a batch while an earlier one is still on the loom.
+  claim every it in result {
+    every earlier in now.stretches[..question.batch] {
+      if earlier.ending is :runs_out(end) | :changed(end) { end <= it.row }
+    }
+  }
+
   // The harm would be to follow one, and have the batch give out first or the carpet go unfinished.
   claim every it in result { tally.before[it.row] <= stretch.limit }
   claim every it in result {

@@ -115,9 +115,8 @@ test "the suggestions are what the desk would find by planning each row in turn"
     // Each usable row, with the average of the reds in the rows close to it, in sixtieths.
     var usable = List<(Int, Int)>()
     for row in order.woven..=last {
-      var planned = copy order
-      planned.set_change(0, batch, row)
-      after = review(planned)[0]
+      changed = planned(order, batch, row)
+      after = review(changed)[0]
       if last - row > job.look_back or after.forecast.stretches[batch].ending != :changed(row) {
         continue
       }
@@ -136,6 +135,26 @@ test "the suggestions are what the desk would find by planning each row in turn"
     best = usable.min_by(((row, reds)) => (reds, -row))
     expect suggestions.first().map(it => Int(it.row)) == best.map(((row, _)) => row)
   }
+}
+
+test "a suggestion that's planned is on the ticket at its own row" (job: Job) {
+  order = job.order()
+  for batch, suggestions in review(order)[0].advice {
+    for it in suggestions {
+      expect is_on_ticket(planned(order, batch, it.row), batch, it.row)
+    }
+  }
+}
+
+fn planned(take order: Order, batch: Int, row: Int) -> Order {
+  order.set_change(0, batch, row)
+  order
+}
+
+fn is_on_ticket(order: Order, batch: Int, row: Int) -> Bool {
+  ahead(review(order), order.woven).any(line => {
+    line.is_planned and (line.color, line.batch, line.row) == (0, batch, row)
+  })
 }
 
 fn loses_a_plan(now: Outlook, after: Outlook) -> Bool {
