@@ -55,14 +55,16 @@ colors and 2,000,000 knots, in up to 10,000 rows of up to 1,000. A new chart sta
   bad one is offered, and marked *visible*. Rows are ranked by the color's share of those knots, and
   the latest wins a tie. Up to two later ones follow if they're sparse too and put less aside, each
   at least 12 rows after the last.
-- **A usable row** isn't woven, is within the look-back, and is one that the batch gets to. A change
-  there mustn't make the color short, or put another batch's planned change out of its reach.
+- **A usable row** isn't woven, is within the look-back, and is one that the batch is on the loom
+  for. A change there mustn't make the color short, or put another batch's planned change out of its
+  reach.
 - **A planned change that its batch can't reach,** as after a weight is corrected, is ignored if
   its row comes after the weighing, and the batch says so. A row that's already woven can be typed,
   to record a change, but is never suggested.
-- **A change for a batch that isn't on the loom yet** is kept if the color has no knots between its
-  row and the one that brings the batch on. The whole batch is put aside. Its card and pin show the
-  row that was planned, but the ticket and the lane's figures wait for the batch before it.
+- **A change for a batch that isn't on the loom yet** is never suggested. If it's typed, it's kept
+  where the color has no knots between its row and the one that brings the batch on. The whole batch
+  is put aside. Its card and pin show the row that was typed, but the ticket and the lane's figures
+  wait for the batch before it.
 - **Rounding.** Every color has the same yarn per knot. Wool that's needed is rounded up to whole
   grams, and wool that's left is rounded down.
 - **The picture** exaggerates the difference between batches, and hatches the knots that there's no
@@ -90,8 +92,8 @@ These are proved for every order, in site/src/rules.
 
 **Suggestions** (`advice.stet`, `seam.stet`)
 
-- **A suggested change is never in a woven row, or after the row where its batch runs out,** and the
-  batch has the wool for every row before it.
+- **A suggested change is never in a woven row, or after the row where its batch runs out,** or
+  before the row where an earlier batch gives way. The batch has the wool for every row before it.
 - **Every suggestion is a usable row, and the first is the sparsest of all the usable rows.** So
   there's one whenever a row is usable, and it's only *visible* if none is sparse enough. The claims
   have their own definitions of a usable row and of the rows around a seam, which the code doesn't

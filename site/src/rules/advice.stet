@@ -1,7 +1,8 @@
 // Suggesting an earlier row at which to change batch, so that the change shows less.
 
 import ./forecast {
-  Forecast, Row, Stretch, Supply, is_off_the_loom, later_batches_dont_matter, predict,
+  Forecast, Row, Stretch, Supply, have_given_way, is_off_the_loom, later_batches_dont_matter,
+  predict,
 }
 import ./seam { Seam, color_near, knots_near }
 import ./tally { Tally }
@@ -33,11 +34,7 @@ pub fn suggest(tally: Tally, supply: Supply, question: Question) -> List<Suggest
   claim every it in result { stretch.ending is :runs_out(last) and it.row <= last }
 
   // The harm would be to be told to change a batch while an earlier one is still on the loom.
-  claim every it in result {
-    every earlier in now.stretches[..question.batch] {
-      if earlier.ending is :runs_out(end) | :changed(end) { end <= it.row }
-    }
-  }
+  claim every it in result { have_given_way(now.stretches[..question.batch], it.row) }
 
   // The harm would be to follow one, and have the batch give out first or the carpet go unfinished.
   claim every it in result { tally.before[it.row] <= stretch.limit }
@@ -118,7 +115,8 @@ spec fn is_usable(tally: Tally, supply: Supply, question: Question, row: Row) ->
   now = predict(tally, supply)
   after = predict(tally, with_change(supply, question.batch, row))
   stretch = now.stretches[question.batch]
-  has_begun = stretch.from <= tally.before[row]
+  has_begun =
+    have_given_way(now.stretches[..question.batch], row) and stretch.from <= tally.before[row]
   makes_it_short = now.shortfall == 0 and after.shortfall > 0
   plans_hold = every i, it in now.stretches {
     if it.ending is :changed(_) { after.stretches[i].ending == it.ending }
@@ -209,7 +207,7 @@ fn candidates(tally: Tally, supply: Supply, question: Question) -> List<Suggesti
   grams = supply.batches[question.batch].grams
 
   var found = List<Suggestion>()
-  for row in max(question.woven, last - question.look_back)..=last {
+  for row in question.first_row(now, last)..=last {
     // No usable row has been passed over.
     invariant every earlier in 0..row {
       if is_usable(tally, supply, question, earlier) {
@@ -232,6 +230,11 @@ fn candidates(tally: Tally, supply: Supply, question: Question) -> List<Suggesti
   }
 
   found
+}
+
+// Where the search begins, for a batch that runs out in the row `last`.
+fn Question.first_row(self, now: Forecast, last: Int) -> Int {
+  max(max(@woven, last - @look_back), now.comes_on(@batch))
 }
 
 // Wool that's put aside brings every later batch forward. That mustn't leave the color short, or

@@ -267,6 +267,24 @@ pub fn Stretch.handover(self) -> Int? {
   if @ending is :runs_out(row) | :changed(row) { row } else { none }
 }
 
+// The row by which every batch before this one has given way.
+pub fn Forecast.comes_on(self, batch: Int) -> Int {
+  require 0 <= batch < @stretches.size
+  claim result >= 0
+  claim every row in 0..=max_rows { (row >= result) == have_given_way(@stretches[..batch], row) }
+
+  var row = 0
+  for stretch in @stretches[..batch] { row = max(row, stretch.handover() else 0) }
+  row
+}
+
+// None of these batches runs out, or is changed, in a later row than this.
+pub spec fn have_given_way(stretches: [Stretch], row: Int) -> Bool {
+  every it in stretches {
+    if it.ending is :runs_out(end) | :changed(end) { end <= row }
+  }
+}
+
 // How many batches have left knots in the carpet since the weighing, before this one.
 pub fn Forecast.changes_before(self, batch: Int) -> Int {
   @stretches[..batch].count(stretch => stretch.knots() > 0)

@@ -117,10 +117,7 @@ test "the suggestions are what the desk would find by planning each row in turn"
     for row in order.woven..=last {
       changed = planned(order, batch, row)
       after = review(changed)[0]
-      if last - row > job.look_back or after.forecast.stretches[batch].ending != :changed(row) {
-        continue
-      }
-
+      if last - row > job.look_back or not is_on_ticket(changed, batch, row) { continue }
       if now.forecast.shortfall == 0 and after.forecast.shortfall > 0 { continue }
       if loses_a_plan(now, after) { continue }
 

@@ -31,10 +31,10 @@ test "the copy has the planned changes, and the wool to dye" {
     """
 }
 
-test "a change that's suggested for a batch before it's on the loom follows the line for that" {
+test "a change that's typed for a batch before it's on the loom follows the line for that" {
   tab = open_order(striped_order(red: [150, 100, 400]))
   enter(tab, "Change at row, for batch 1", "18")
-  tab.click("Plan the change at row 16")
+  enter(tab, "Change at row, for batch 2", "16")
   enter(tab, "Rows woven", each("5", "17"))
   expect tab.texts(css(".ticket li")) == [
     "Row 18 Red: put batch 1 aside, and start this row with batch 2.",
