@@ -107,3 +107,25 @@ test "a batch isn't changed before it's on the loom, so a weighing keeps the tic
     "Row 34 Red: put batch 2 aside, and start this row with batch 3.",
   ]
 }
+
+test "a sparse row that can't be used isn't said not to exist, and the real reason is given" {
+  none_is_sparse = "No row within reach is sparse enough."
+
+  // Row 34 is faint, but the 243 knots from there take 121.5 g.
+  tab = open_order(striped_order(red: [150, 90]))
+  expect not tab.has_text(css("#wool"), none_is_sparse) and suggested(tab) == ["Row 44"]
+  expect tab.texts(css(".obstacle"))
+    == ["Row 34 is sparse enough, but a change there would leave this color 32 g short."]
+
+  // There's wool to spare, but batch 2 only just gets to row 56.
+  enter(tab, "Batch 2, in grams", "58")
+  enter(tab, "New batch, in grams", "5000")
+  enter(tab, "Change at row, for batch 2", "56")
+  expect suggested(tab) == []
+  expect tab.texts(css(".obstacle")) == [
+    "Row 34 is sparse enough, but a change there would put a later batch's planned change out of reach.",
+  ]
+
+  enter(tab, "Rows woven", "34")
+  expect tab.texts(css(".obstacle")) == [none_is_sparse]
+}
