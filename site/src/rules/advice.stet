@@ -55,8 +55,7 @@ pub fn suggest(tally: Tally, supply: Supply, question: Question) -> List<Suggest
 
   // The harm would be to be told that no row is sparse enough, when there's one that is.
   claim every row in 0..tally.rows() {
-    if is_usable(tally, supply, question, row)
-        and color_near(tally, row) * 10 <= knots_near(tally, row) {
+    if is_usable(tally, supply, question, row) and is_sparse(tally, row) {
       result.size > 0 and result[0].seam.grade() != :visible
     }
   }
@@ -83,8 +82,7 @@ pub fn suggest(tally: Tally, supply: Supply, question: Question) -> List<Suggest
 
   // A row that beats a sparse one is sparse too.
   prove every row in 0..tally.rows() {
-    if is_usable(tally, supply, question, row)
-        and color_near(tally, row) * 10 <= knots_near(tally, row) {
+    if is_usable(tally, supply, question, row) and is_sparse(tally, row) {
       picked.size > 0 and picked[0].seam.of_color * 10 <= picked[0].seam.knots
     }
   } by {
@@ -92,6 +90,50 @@ pub fn suggest(tally: Tally, supply: Supply, question: Question) -> List<Suggest
   }
 
   picked
+}
+
+// Why a batch can't be changed at a sparse row: there's none, or a change at the latest of them
+// would leave the color short, or would undo a change that's planned.
+pub type Obstacle = no_sparse_row | too_little_wool(row: Row, shortfall: Int) | later_plan(row: Row)
+
+pub fn obstacle(tally: Tally, supply: Supply, question: Question) -> Obstacle? {
+  require supply.weighed_at <= question.woven <= tally.rows()
+  require 0 <= question.batch < supply.batches.size
+  spec now = predict(tally, supply)
+
+  // The harm would be to put up with a stripe, when more wool or another plan would hide it.
+  claim (result == some(:no_sparse_row))
+    == (now.stretches[question.batch].ending is :runs_out(_) and every row in 0..tally.rows() {
+      not (is_within_reach(tally, now, question, row) and is_sparse(tally, row))
+    })
+
+  // Or to be given a reason that isn't so.
+  claim if result is some(:too_little_wool(row, _) | :later_plan(row)) {
+    is_within_reach(tally, now, question, row) and is_sparse(tally, row)
+  }
+
+  claim if result is some(:too_little_wool(row, shortfall)) {
+    now.shortfall == 0 < shortfall
+      and shortfall == predict(tally, with_change(supply, question.batch, row)).shortfall
+  }
+
+  claim if result is some(:later_plan(row)) {
+    not plans_hold(now, predict(tally, with_change(supply, question.batch, row)))
+  }
+
+  // A batch that runs out has either a sparse row to use, or a reason.
+  claim if result is none and now.stretches[question.batch].ending is :runs_out(_) {
+    any row in 0..tally.rows() {
+      is_usable(tally, supply, question, row) and is_sparse(tally, row)
+    }
+  }
+
+  forecast = predict(tally, supply)
+  :runs_out(last) = forecast.stretches[question.batch].ending else return none
+  best =
+    suggest(tally, supply, question).first() else return :too_little_wool(last, forecast.shortfall)
+
+  if best.seam.grade() == :visible { :no_sparse_row } else { none }
 }
 
 pub fn with_change(supply: Supply, batch: Int, row: Row) -> Supply {
@@ -114,20 +156,28 @@ pub fn with_change(supply: Supply, batch: Int, row: Row) -> Supply {
 spec fn is_usable(tally: Tally, supply: Supply, question: Question, row: Row) -> Bool {
   now = predict(tally, supply)
   after = predict(tally, with_change(supply, question.batch, row))
-  stretch = now.stretches[question.batch]
-  has_begun =
-    have_given_way(now.stretches[..question.batch], row) and stretch.from <= tally.before[row]
   makes_it_short = now.shortfall == 0 and after.shortfall > 0
-  plans_hold = every i, it in now.stretches {
-    if it.ending is :changed(_) { after.stretches[i].ending == it.ending }
-  }
+  is_within_reach(tally, now, question, row) and not makes_it_short and plans_hold(now, after)
+}
 
+// The row isn't woven, is within the look-back, and is one that the batch is on the loom for.
+spec fn is_within_reach(tally: Tally, now: Forecast, question: Question, row: Int) -> Bool {
+  stretch = now.stretches[question.batch]
   stretch.ending is :runs_out(last)
     and question.woven <= row <= last
     and last - row <= question.look_back
-    and has_begun
-    and not makes_it_short
-    and plans_hold
+    and have_given_way(now.stretches[..question.batch], row)
+    and stretch.from <= tally.before[row]
+}
+
+spec fn plans_hold(now: Forecast, after: Forecast) -> Bool {
+  every i, it in now.stretches {
+    if it.ending is :changed(_) { after.stretches[i].ending == it.ending }
+  }
+}
+
+spec fn is_sparse(tally: Tally, row: Int) -> Bool {
+  color_near(tally, row) * 10 <= knots_near(tally, row)
 }
 
 // It puts aside what's left of the batch once that has tied its knots of the rows before. Its

@@ -1,13 +1,14 @@
 // All that the page says about an order's colors, worked out from its chart and its wool.
 
-import ./advice { Question, Suggestion, suggest }
+import ./advice { Obstacle, Question, Suggestion, obstacle, suggest }
 import ./chart { Dye }
 import ./forecast { Forecast, Supply, is_done_by, is_off_the_loom, predict, reach_before }
 import ./order { Order }
 import ./tally { Tally }
 import ./yarn
 
-// `advice` has the suggestions for each batch.
+// `advice` has the suggestions for each batch, and `obstacles` has why a sparse row isn't among
+// them.
 pub type Outlook {
   pub readonly key color: Int,
   pub readonly dye: Dye,
@@ -15,6 +16,7 @@ pub type Outlook {
   pub readonly supply: Supply,
   pub readonly forecast: Forecast,
   pub readonly advice: List<List<Suggestion>>,
+  pub readonly obstacles: List<Obstacle?>,
 }
   claim @supply.weighed_at <= @tally.rows() and @forecast == predict(@tally, @supply)
 
@@ -39,18 +41,17 @@ fn outlook_for(order: Order, color: Int) -> Outlook {
     }
   }
 
+  claim result.obstacles.size == result.advice.size
   claim every batch, suggestions in result.advice {
-    suggestions == suggest(result.tally, result.supply, Question {
-      batch,
-      woven: order.woven,
-      look_back: order.look_back,
-    })
+    question = Question { batch, woven: order.woven, look_back: order.look_back }
+    suggestions == suggest(result.tally, result.supply, question)
+      and result.obstacles[batch] == obstacle(result.tally, result.supply, question)
   }
 
   tally = Tally(order.chart.value, color)
   supply = order.supply(color)
-  advice = List.filled_by(supply.batches.size, batch => {
-    suggest(tally, supply, Question { batch, woven: order.woven, look_back: order.look_back })
+  questions = List.filled_by(supply.batches.size, batch => {
+    Question { batch, woven: order.woven, look_back: order.look_back }
   })
 
   Outlook {
@@ -59,7 +60,8 @@ fn outlook_for(order: Order, color: Int) -> Outlook {
     tally,
     supply,
     forecast: predict(tally, supply),
-    advice,
+    advice: questions.map(it => suggest(tally, supply, it)),
+    obstacles: questions.map(it => obstacle(tally, supply, it)),
   }
 }
 

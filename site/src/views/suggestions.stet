@@ -2,7 +2,7 @@
 
 import ../desk
 import ../looking
-import ../rules/advice { Suggestion }
+import ../rules/advice { Obstacle, Suggestion }
 import ../rules/outlook { Outlook }
 import ../rules/seam { Seam, close_rows }
 import ./words { grams, row_number }
@@ -18,12 +18,13 @@ pub view Suggestions(outlook: Outlook, batch: Int) {
   <p class="as-is muted"><SeamGrade seam={Seam.at(outlook.tally, last_row)}/></p>
   if outlook.tally.before[last_row] < stretch.from {
     <p class="muted">"It begins in that row too, so there's no earlier one to change at."</p>
-  } else if suggestions.is_empty() {
-    <p class="muted">"There's no wool to spare for an earlier change."</p>
-  } else {
+  } else if outlook.obstacles[batch] is some(obstacle) {
+    <p class="obstacle muted">{explain(obstacle)}</p>
+  }
+  if not suggestions.is_empty() {
     <h4>
-      if suggestions[0].seam.grade() == :visible {
-        "No row within reach is sparse enough. It would show least at"
+      if outlook.obstacles[batch] is some(:too_little_wool(_, _) | :later_plan(_)) {
+        "Of the other rows, it would show least at"
       } else {
         "Where a change would show least"
       }
@@ -34,6 +35,16 @@ pub view Suggestions(outlook: Outlook, batch: Int) {
       }
     </ul>
   }
+}
+
+fn explain(obstacle: Obstacle) -> Text {
+  (row, harm) = match obstacle {
+    :no_sparse_row => return "No row within reach is sparse enough."
+    :too_little_wool(row, shortfall) => (row, "leave this color {grams(shortfall)} short")
+    :later_plan(row) => (row, Text("put a later batch's planned change out of reach"))
+  }
+
+  "Row {row_number(row)} is sparse enough, but a change there would {harm}."
 }
 
 view Choice(color: Int, batch: Int, suggestion: Suggestion) {

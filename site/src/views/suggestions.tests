@@ -39,7 +39,7 @@ test "suggestions go as their rows are woven" {
   expect suggested(tab) == ["Row 34"] and tab.is_visible("Where a change would show least")
   enter(tab, "Rows woven", "34")
   expect suggested(tab) == ["Row 35"]
-  expect tab.is_visible("No row within reach is sparse enough. It would show least at")
+  expect tab.is_visible("No row within reach is sparse enough.")
   enter(tab, "Rows woven", "44")
   expect suggested(tab) == []
 }
@@ -49,7 +49,9 @@ test "suggestions keep to the look-back, and to the wool that can be spared" {
   enter(tab, "Look back, rows", "10")
   expect suggested(tab) == ["Row 34"]
   enter(tab, "Batch 2, in grams", "83")
-  expect tab.is_visible("There's no wool to spare for an earlier change.")
+  expect suggested(tab) == []
+  expect tab.texts(css(".obstacle"))
+    == ["Row 34 is sparse enough, but a change there would leave this color 39 g short."]
 }
 
 test "a color that's short is told the shortfall that a change would leave" {
