@@ -51,13 +51,13 @@ colors and 2,000,000 knots, in up to 10,000 rows of up to 1,000. A new chart sta
   a color that's short anyway, a suggestion says what the shortfall would become. The weight that
   the panel says a color "has" is that of all its batches, in use or not.
 - **Sparse enough.** A change is *hidden* if the color has no knots in the three rows on each side,
-  and *faint* if it has at most one in ten. If no row within the look-back is that sparse, the least
-  bad one is offered, and marked *visible*. Rows are ranked by the color's share of those knots, and
-  the latest wins a tie. Up to two later ones follow if they're sparse too and put less aside, each
-  at least 12 rows after the last.
+  and *faint* if it has at most one in ten. If no usable row is that sparse, the least bad one is
+  offered, and marked *visible*. Rows are ranked by the color's share of those knots, and the latest
+  wins a tie. Up to two later ones follow if they're sparse too and put less aside, each at least 12
+  rows after the last.
 - **A usable row** isn't woven, is within the look-back, and is one that the batch is on the loom
   for. A change there mustn't make the color short, or put another batch's planned change out of its
-  reach.
+  reach. If one of those rules out the latest sparse row, the batch says which.
 - **A planned change that its batch can't reach,** as after a weight is corrected, is ignored if
   its row comes after the weighing, and the batch says so. A row that's already woven can be typed,
   to record a change, but is never suggested.
@@ -98,6 +98,8 @@ These are proved for every order, in site/src/rules.
   there's one whenever a row is usable, and it's only *visible* if none is sparse enough. The claims
   have their own definitions of a usable row and of the rows around a seam, which the code doesn't
   use. That the second and third are the best of the rest, and are offered at all, is only tested.
+- **A batch says that no row is sparse enough just when none within its reach is.** If it names a
+  sparse row that can't be used, its reason and the shortfall are true.
 - **Planning a suggestion never leaves a color short that wasn't,** or undoes another planned
   change. That holds because each row is tried out before it's suggested.
 - **A suggestion costs what it says.** It puts aside what's left of its own batch after the rows

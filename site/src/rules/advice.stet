@@ -129,11 +129,17 @@ pub fn obstacle(tally: Tally, supply: Supply, question: Question) -> Obstacle? {
   }
 
   forecast = predict(tally, supply)
-  :runs_out(last) = forecast.stretches[question.batch].ending else return none
-  best =
-    suggest(tally, supply, question).first() else return :too_little_wool(last, forecast.shortfall)
+  stretch = forecast.stretches[question.batch]
+  :runs_out(last) = stretch.ending else return none
+  for row in reverse question.first_row(forecast, last)..=last {
+    if tally.before[row] < stretch.from or Seam.at(tally, row).grade() == :visible { continue }
+    after = predict(tally, with_change(supply, question.batch, row))
+    if not keeps_plans(forecast, after) { return :later_plan(row) }
+    if forecast.shortfall == 0 < after.shortfall { return :too_little_wool(row, after.shortfall) }
+    return none
+  }
 
-  if best.seam.grade() == :visible { :no_sparse_row } else { none }
+  :no_sparse_row
 }
 
 pub fn with_change(supply: Supply, batch: Int, row: Row) -> Supply {
