@@ -99,3 +99,9 @@ test "each control acts on its own color and batch" {
   expect tab.texts(css(".shortages li"))
     == ["Blue 8 g short from row 35", "Red 23 g short from row 56"]
 }
+
+test "a double click removes one batch, and not the next as well" {
+  tab = open_order(striped_order(red: [150, 60, 70]))
+  tab.double_click("Remove batch 1")
+  expect tab.texts(css(".balance")) == ["Needs 233 g for 466 knots, and has 130 g."]
+}
