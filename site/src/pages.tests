@@ -29,8 +29,8 @@ pub fn striped_order(red: [Int] = [150, 60], blue: [Int] = [80]) -> Order {
   order
 }
 
-pub fn open_order(order: Order = striped_order()) -> BrowserTab {
-  tab = open_blank_tab()
+pub fn open_order(order: Order = striped_order(), browser: Str = "tab") -> BrowserTab {
+  tab = open_blank_tab(browser)
   tab.store(:local, "order", json.encode(order))
   tab.visit("/")
   tab

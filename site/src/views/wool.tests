@@ -105,3 +105,21 @@ test "a double click removes one batch, and not the next as well" {
   tab.double_click("Remove batch 1")
   expect tab.texts(css(".balance")) == ["Needs 233 g for 466 knots, and has 130 g."]
 }
+
+test "each button in the panel does the same for a double click as for one" {
+  set_time_limit(2m)
+  order = striped_order(red: [40, 110, 60])
+  (once, twice) = (open_order(order, browser: "once"), open_order(order, browser: "twice"))
+  for tab in [once, twice] { enter(tab, "Change at row, for batch 1", "8") }
+  button = each(
+    "Remove batch 1",
+    "Remove batch 2",
+    "Remove batch 3",
+    "Clear the change for batch 1",
+    "Plan the change at row 34",
+    "Add a batch of 28 g",
+  )
+  once.click(button)
+  twice.double_click(button)
+  expect twice.stored(:local, "order") == once.stored(:local, "order")
+}
