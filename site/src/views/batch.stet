@@ -22,7 +22,10 @@ pub view BatchCard(outlook: Outlook, batch: Int) {
         />
         <span>"g"</span>
       </span>
+      // The next batch moves up into this card. A new key makes its button a new one, so the page
+      // drops the second half of a double click.
       <button
+        key={outlook.supply.batches.size}
         class="icon ghost"
         aria-label="Remove batch {number}"
         on.click={desk.remove_batch(outlook.color, batch)}
