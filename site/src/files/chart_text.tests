@@ -62,3 +62,14 @@ test "no text makes the reader panic" (text: Text) {
   _ = reason(text)
   _ = reason(key + text)
 }
+
+test "a spreadsheet's empty cells aren't closed up" {
+  expect reason("{key}r,b,,,r\nr,,b,,r").starts_with("Line 4 has an empty cell")
+  expect reason("{key}r;b;\n;r;b").starts_with("Line 5 has an empty cell")
+  expect reason("{key}r\tb\n\t\nr\tb").starts_with("Line 5 has an empty cell")
+}
+
+test "a spreadsheet's quotes aren't part of its cells" {
+  expect read(`"r","#c80000","Red"` + "\n" + `"r","r"`) == read("r #c80000 Red\nrr")
+  expect read(`r;#c80000;"Red, ""dark"""` + "\nr;r").dyes[0].name == `Red "dark"`
+}
