@@ -73,3 +73,40 @@ test "a spreadsheet's quotes aren't part of its cells" {
   expect read(`"r","#c80000","Red"` + "\n" + `"r","r"`) == read("r #c80000 Red\nrr")
   expect read(`r;#c80000;"Red, ""dark"""` + "\nr;r").dyes[0].name == `Red "dark"`
 }
+
+type Side = Int where 1 <= it <= 4
+type Margin = Int where 0 <= it <= 2
+type Cell = red | blue | empty
+
+test "a sheet is read cell for cell, or is refused for an empty cell among its knots" (
+  cells: [Cell; 16],
+  width: Side,
+  height: Side,
+  margin: Margin,
+  is_quoted: Bool,
+) {
+  separator = each(",", ";", "\t")
+  grid = List.filled_by(height, row => cells[row * 4..row * 4 + width].list())
+  var sheet: List<List<Text>> = [["r", "#c80000", "Red"], ["b", "#0000c8", "Blue"]]
+  for row in grid {
+    symbols = row.map(cell => Text(if cell == :empty { "" } else { cell.name[..1] }))
+    sheet.push(List.filled(margin, Text("")) + symbols + [""])
+  }
+
+  quote = if is_quoted { "\"" } else { "" }
+  text = sheet.map(line => line.map(cell => "{quote}{cell}{quote}").join(separator)).join("\r\n")
+
+  // The chart is the smallest block of cells that has all the knots.
+  rows = List.filled_by(height, row => row).filter(row => grid[row].any(it => it != :empty))
+  columns = List.filled_by(width, at => at).filter(at => grid.any(row => row[at] != :empty))
+  if rows.is_empty() { return }
+  block = grid[rows[0]..rows[rows.size - 1] + 1].map(row => {
+    row[columns[0]..columns[columns.size - 1] + 1].list()
+  })
+
+  if block.any(row => row.has(:empty)) {
+    expect read(text) fails Unreadable { .. }
+  } else {
+    expect read(text).rows == block.map(row => row.map(cell => u8(Int(cell))))
+  }
+}
