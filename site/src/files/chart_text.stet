@@ -2,13 +2,15 @@
 // its meaning. Every other line is a row of those symbols, starting with the first to be woven.
 //
 // Spaces, commas, semicolons and tabs between symbols are skipped, so that a chart can come from a
-// spreadsheet that has a knot in each cell.
+// spreadsheet that has a knot in each cell. There the knots have to fill a block of cells.
 
 import codec
+import csv
 import ../rules/chart { Chart, Dye, Flaw, Rgb, max_colors, max_knots, max_rows, max_width }
 
 pub data Unreadable { reason: Text }
 
+const separators: List<csv.Separator> = [',', ';', '\t']
 const symbols_to_write = "ABCDEFGHIJKLMNOPQRSTUVWX"
 
 pub fn write(chart: Chart) -> Text {
@@ -26,8 +28,12 @@ pub fn write(chart: Chart) -> Text {
 }
 
 pub fn read(text: Str) -> Chart {
-  lines = text.lines()
+  lines = text.lines().map(unquoted)
   key = read_key(lines)
+  if find_empty_cell(lines) is some(index) {
+    fail Unreadable { reason: "Line {index + 1} has an empty cell, and every knot needs a color." }
+  }
+
   symbols = key.keys()
   var rows = List<List<u8>>()
   for index, line in lines {
@@ -46,7 +52,46 @@ pub fn read(text: Str) -> Chart {
   Chart(key.values(), rows) catch flaw { fail Unreadable { reason: explain(flaw) } }
 }
 
-fn read_key(lines: [Str]) -> Map<Char, Dye> {
+// A spreadsheet may put its cells in quotes. In any other line, a quote is a symbol like the rest.
+fn unquoted(line: Str) -> Text {
+  if not line.has('"') { return line }
+  for separator in separators {
+    rows = csv.rows(line, separator) catch _ { continue }
+    if rows is [cells] and cells.size > 1 { return cells.join("{Char(separator)}") }
+  }
+
+  line
+}
+
+// The position of the first line that has an empty cell among the knots, or before them where
+// another row has a knot. A row that only stops early is reported by its width.
+fn find_empty_cell(lines: [Text]) -> Int? {
+  sheet = lines.map(line => if line.has('#') { [] } else { filled_cells(line) })
+  margin = try sheet.filter_map(cells => cells.find(true)).min()
+  first = try sheet.find_where(cells => cells.has(true))
+  last = try sheet.find_last_where(cells => cells.has(true))
+  for index in first..=last {
+    cells = sheet[index]
+    has_gap = match cells.find_last_where(it => it) {
+      some(end) => cells[margin..end].has(false)
+      none => cells.size > 1
+    }
+
+    if has_gap { return index }
+  }
+
+  none
+}
+
+// Whether each of the line's cells has anything in it. A plain line of symbols is one cell.
+fn filled_cells(line: Str) -> List<Bool> {
+  separator = separators.first_where(it => line.has(it)) else ','
+  var cells = List<Bool>()
+  for cell in line.split(separator) { cells.push(not cell.is_blank()) }
+  cells
+}
+
+fn read_key(lines: [Text]) -> Map<Char, Dye> {
   var key = Map<Char, Dye>()
   for index, line in lines {
     if not line.has('#') { continue }

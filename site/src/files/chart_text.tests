@@ -110,3 +110,7 @@ test "a sheet is read cell for cell, or is refused for an empty cell among its k
     expect read(text).rows == block.map(row => row.map(cell => u8(Int(cell))))
   }
 }
+
+test "outside a spreadsheet, a quote can be a symbol, and a tab can follow a comma" {
+  expect read("\" #c80000 Red\nb #0000c8 Blue\n\"b\"\nb,\tb,\t\"").rows == [[0, 1, 0], [1, 1, 0]]
+}
