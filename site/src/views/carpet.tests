@@ -100,3 +100,25 @@ test "only the rows that are woven look like pile" {
   enter(tab, "Rows woven", "6")
   expect [shade_of(tab, 6), shade_of(tab, 7)] == ["other", "red"]
 }
+
+test "the keys reach every knot of a row, close up, and name it as the pointer does" {
+  tab = open_order()
+  enter(tab, "Row", "44")
+  tab.focus("Zoom in")
+  for _ in 0..2 { tab.press("+") }
+  for _ in 0..10 { tab.press("shift+up") }
+  frame = tab.bounding_box(carpet())
+  for knot in 1..=10 {
+    (batch, shade) = if knot <= 4 { (1, "red") } else { (2, "darker red") }
+    expect tab.texts(css(".caption")) == ["Row 44, knot {knot}: Red, batch {batch}"]
+    mark = tab.bounding_box(css(".picked-knot"))
+    expect mark.height.round() == 36.0 and frame.y <= mark.y <= frame.y + frame.height - 36.0
+    expect shade_at(tab, mark.x + 18.0 - frame.x, mark.y + 18.0 - frame.y) == shade
+    tab.press("shift+down")
+  }
+
+  tab.press("right")
+  expect tab.texts(css(".caption")) == ["Row 45, knot 10: Red, batch 2"]
+  tab.hover(carpet())
+  expect tab.count(css(".picked-knot")) == 0
+}
