@@ -19,7 +19,8 @@ The page opens on a generated runner, and keeps one order in the browser.
 1. Give the **rows woven** and the **yarn per knot**. Click a color's lane, and enter its batches in
    the order that they'll be used. Any color that falls short is listed at the top.
 2. Scroll over the carpet, or use the arrow keys, to go row by row. Each lane shows its running use.
-   Double-click or pinch to zoom in as far as single knots, and drag to move.
+   Double-click or pinch to zoom in as far as single knots, and drag to move. By the keyboard, + zooms
+   in, and Shift with the up and down arrows goes through a row's knots.
 3. **Plan** a suggested change, or type a row of your own, and copy the ticket for the loom.
 4. To count the knots between two rows, drag along a lane or type the rows.
 
@@ -134,7 +135,7 @@ hand to the views. That a row or a batch which a view asks about exists is check
 
 Everything else is only tested: that the views pass the right values and print the right figures,
 the wording of the ticket and its copy, the panel's "Needs … and has …", the batch that's named
-under the pointer, reading and writing charts, the generated design, saving, Undo, and all that's
+for a knot, reading and writing charts, the generated design, saving, Undo, and all that's
 drawn.
 
 The claims could share a misreading with the code, so generated orders are also compared with plain

@@ -12,6 +12,7 @@ const time_per_row = 50ms
 var zoom = Zoom.new()
 var frame = Frame { width: 900.0, height: 240.0 }
 var picked_row: Int? = none
+var picked_column: Int? = none
 var chosen_color = 0
 var unspent_scroll = 0.0
 pub var is_playing = false
@@ -20,6 +21,9 @@ pub live last_row = desk.current.rows() - 1
 
 // The row that's being read. Until one is picked, it's the next to be woven.
 pub live row = (@picked_row else desk.current.woven).clamp(0, @last_row)
+
+// The knot of that row that the keys have picked, which they do in place of a pointer.
+pub live column = @picked_column.map(it => it.clamp(0, desk.current.chart.width - 1))
 
 pub live color = min(@chosen_color, desk.outlooks.size - 1)
 
@@ -32,11 +36,12 @@ pub live camera = Camera {
 
 pub fn start_over() {
   (@zoom, @picked_row, @chosen_color, @is_playing) = (Zoom.new(), none, 0, false)
+  drop_column()
 }
 
 pub fn resize(width: F64, height: F64) {
   @frame = Frame { width: max(width, 1.0), height: max(height, 1.0) }
-  @zoom = @camera.bringing_in(@row)
+  bring_into_view()
 }
 
 // The row that's being read stays in the frame, so the figures are always for something in view.
@@ -49,7 +54,7 @@ pub fn move(motion: Motion) {
 
 pub fn zoom_by(scale: F64) {
   @zoom = @camera.moved(Motion { x: @camera.x_of(F64(@row) + 0.5), y: @frame.height / 2.0, scale })
-  @zoom = @camera.bringing_in(@row)
+  bring_into_view()
 }
 
 pub fn choose(wanted: Int) { @chosen_color = wanted }
@@ -63,6 +68,14 @@ pub fn go_to(wanted: Int) {
   @is_playing = false
   read(wanted)
 }
+
+// The first step is from the knot in the middle of the frame.
+pub fn step_across(knots: Int) {
+  @picked_column = (@column else @camera.nearest_column(@frame.height / 2.0)) + knots
+  bring_into_view()
+}
+
+pub fn drop_column() { @picked_column = none }
 
 pub fn scroll(pixels: F64) {
   @unspent_scroll += pixels / max(@camera.knot_size(), least_wheel_step)
@@ -89,5 +102,7 @@ task play {
 
 fn read(wanted: Int) {
   @picked_row = wanted.clamp(0, @last_row)
-  @zoom = @camera.bringing_in(@row)
+  bring_into_view()
 }
+
+fn bring_into_view() { @zoom = @camera.bringing_in(@row, column: @column) }

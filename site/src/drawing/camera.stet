@@ -56,11 +56,12 @@ pub fn Camera.moved(self, motion: Motion) -> Zoom {
   moved
 }
 
-// Slides the carpet just far enough that the row is well inside the frame.
-pub fn Camera.bringing_in(self, row: Int) -> Zoom {
+// Slides the carpet just far enough that the row, and any column, is well inside the frame.
+pub fn Camera.bringing_in(self, row: Int, column: Int? = none) -> Zoom {
   x = @x_of(F64(row) + 0.5)
-  wanted = x.clamp(@frame.width * 0.2, @frame.width * 0.8)
-  @moved(Motion { x: wanted, y: 0.0, dx: wanted - x })
+  y = column.map(it => @y_of(F64(it) + 0.5)) else (@frame.height / 2.0)
+  (to_x, to_y) = (well_inside(x, @frame.width), well_inside(y, @frame.height))
+  @moved(Motion { x: to_x, y: to_y, dx: to_x - x, dy: to_y - y })
 }
 
 // The round row numbers that there's room to label.
@@ -81,6 +82,8 @@ fn Camera.along(self) -> Extent {
 fn Camera.across(self) -> Extent {
   Extent.new(@frame.height, with_margins(@columns) * @whole_knot_size())
 }
+
+fn well_inside(at: F64, length: F64) -> F64 { at.clamp(length * 0.2, length * 0.8) }
 
 fn with_margins(knots: Int) -> F64 { F64(knots) * (1.0 + 2.0 * margin) }
 

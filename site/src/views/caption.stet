@@ -1,11 +1,14 @@
-// The line at the foot of the carpet's frame, which names the knot under the pointer.
+// The line at the foot of the carpet's frame, which names the knot that the keys have picked, or
+// else the one under the pointer.
 
 import ../desk
 import ../looking
 import ./words { row_number }
 
 pub view Caption(pointer: (F64, F64)?) {
-  if pointer is some((x, y)) and looking.camera.knot_at(x, y) is some((row, column)) {
+  if looking.column is some(picked) {
+    <p class="caption" role="status">{describe_knot(looking.row, picked)}</p>
+  } else if pointer is some((x, y)) and looking.camera.knot_at(x, y) is some((row, column)) {
     <p class="caption">{describe_knot(row, column)}</p>
   } else if looking.camera.zoom.scale == 1.0 {
     <p class="caption">

@@ -7,7 +7,7 @@ import ../drawing/cloth { Look, weave }
 import ../drawing/painter
 import ../looking
 import ./caption { Caption }
-import ./marks { RowMarks }
+import ./marks { PickedKnot, RowMarks }
 
 pub view Carpet(look: Look) {
   var picture: OffscreenCanvas? = none
@@ -32,14 +32,19 @@ pub view Carpet(look: Look) {
     }
   }
 
-  fn move(event: PointerEvent) {
+  fn point(event: PointerEvent) {
     @pointer = (event.x, event.y)
+    looking.drop_column()
+  }
+
+  fn move(event: PointerEvent) {
+    point(event)
     if @pointers.move(event) is some(motion) { looking.move(motion) }
   }
 
   fn lift(event: PointerEvent) {
     if not @pointers.lift(event) { return }
-    @pointer = (event.x, event.y)
+    point(event)
     looking.pick_row_at(event.x)
     if @taps.is_double(event) { looking.move(Motion { x: event.x, y: event.y, scale: 3.0 }) }
   }
@@ -65,6 +70,7 @@ pub view Carpet(look: Look) {
       on.wheel.prevent={turn_wheel(event)}
     ></canvas>
     <RowMarks/>
+    <PickedKnot/>
     <Caption pointer={@pointer}/>
   </div>
 }

@@ -1,4 +1,4 @@
-.woven-edge, .reading, .woven, .counted {
+.woven-edge, .reading, .picked-knot, .woven, .counted {
   position: absolute;
   inset-block: 0;
   pointer-events: none;
@@ -6,6 +6,7 @@
 
 .woven-edge { margin-left: -1px; border-left: 2px dotted var(--woven); }
 .reading { min-width: 1px; box-shadow: 0 0 0 1px var(--reading-inner, #111), 0 0 0 2px var(--reading-outer, #fffa); }
+.picked-knot { box-shadow: 0 0 0 2px #111, 0 0 0 4px #fff; }
 .counted { background: #3d8bfd2e; box-shadow: 0 0 0 1px #3d8bfd; }
 
 .ruler {

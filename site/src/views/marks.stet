@@ -19,6 +19,18 @@ pub view RowMarks() {
   <Span class="reading" from={looking.row} to={looking.row + 1}/>
 }
 
+pub view PickedKnot() {
+  column = looking.column else return
+
+  <Span
+    class="picked-knot"
+    from={looking.row}
+    to={looking.row + 1}
+    style.top="{looking.camera.y_of(F64(column))}px"
+    style.height="{looking.camera.knot_size()}px"
+  />
+}
+
 pub view Span(from: Int, to: Int, ...div) {
   <div style.left="{x_of(from)}px" style.width="{x_of(to) - x_of(from)}px" ...></div>
 }
