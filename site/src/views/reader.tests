@@ -1,4 +1,4 @@
-import test_tabs { css, wait }
+import test_tabs { BrowserTab, css, wait }
 import ../pages { carpet, enter, open_order, shade_at, spot }
 
 with test_tabs
@@ -68,4 +68,16 @@ test "the ruler's numbers, and the edge of the weaving, are over their own rows"
   edge = tab.bounding_box(css(".frame .woven-edge"))
   expect (label.x + label.width / 2.0 - left - spot(tab, 40).0).abs() < 1.0
   expect (edge.x + 1.0 - left - (spot(tab, 25).0 + spot(tab, 26).0) / 2.0).abs() < 1.0
+}
+
+fn is_in_view(tab: BrowserTab) -> Bool {
+  (mark, frame) = (tab.bounding_box(css(".frame .reading")), tab.bounding_box(carpet()))
+  mark.width.round() <= 36.0 and frame.x <= mark.x <= frame.x + frame.width - mark.width
+}
+
+test "close up, the chart follows the rows that are woven" {
+  tab = open_order()
+  for _ in 0..2 { tab.click("Zoom in") }
+  enter(tab, "Rows woven", "50")
+  expect tab.value("Row") == "51" and is_in_view(tab)
 }
