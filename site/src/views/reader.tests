@@ -1,4 +1,4 @@
-import test_tabs { BrowserTab, css, wait }
+import test_tabs { BrowserTab, css, open_tab, wait }
 import ../pages { carpet, enter, open_order, shade_at, spot }
 
 with test_tabs
@@ -80,4 +80,22 @@ test "close up, the chart follows the rows that are woven" {
   for _ in 0..2 { tab.click("Zoom in") }
   enter(tab, "Rows woven", "50")
   expect tab.value("Row") == "51" and is_in_view(tab)
+}
+
+test "however the order changes, the row that's being read is in view at a usable size" {
+  set_time_limit(2m)
+  tab = open_order()
+  tab.click("Chart")
+  tab.click("Generate another runner")
+  for _ in 0..6 { tab.press("+") }
+  match each("undo", "mark", "another tab's rows", "another tab's chart") {
+    "undo" => tab.click("Undo")
+    "mark" => {
+      for _ in 0..20 { tab.click("Mark woven to here") }
+    }
+    "another tab's rows" => enter(open_tab("/"), "Rows woven", "700")
+    else => _ = open_order()
+  }
+
+  expect is_in_view(tab)
 }
