@@ -89,6 +89,13 @@ pub fn toggle_playing() {
   @is_playing = not @is_playing
 }
 
+// Undo and other tabs change the order too, which can move the row or bring another chart.
+task follow_order {
+  restart on desk.current.woven, @last_row, desk.current.chart.width
+
+  bring_into_view()
+}
+
 task play {
   run while @is_playing
 
