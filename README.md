@@ -12,6 +12,26 @@ tried in Chromium.
     stet prove          # proves the claims
     stet release        # writes the site to site/dist
 
+## Questions for the owner
+
+The first two can make the page say that the wool will finish when it won't.
+
+1. **Should a change in a woven row always stand?** Only one at or before the weighing does. If a
+   weight or the yarn per knot is corrected so that the batch can't reach a later one, it's ignored,
+   and the wool that it put aside is counted on again. Only that batch's card says so.
+2. **Should removing a changed batch bring back those that ended before it?** It does, just as
+   clearing its change does, and their old weights count again. They could be removed with it.
+3. **Should an ignored change be dropped?** It's kept, and can come back. A weighing after its row
+   takes it as made, though it was never on the ticket, and ends the batches before it. Planning a
+   suggestion for an earlier batch can bring it within reach, which puts more aside than was said.
+4. **Should a change for a batch that isn't on the loom yet be refused?** If it's typed, its card
+   can say "Changed" while the ticket still has it ahead. A weighing between the two rows takes it,
+   and the change before it, off the ticket.
+5. **Should a suggestion ever put a whole batch aside unused?** It can be the first suggestion, if
+   the batch begins at a sparse row, as it does after a planned change. Its cost says so.
+6. **Should the page ask before it replaces an order?** Opening or generating a chart does so at
+   once. Undo is the only way back, and a reload, another tab's edit or 50 more edits ends that.
+
 ## Using it
 
 The page opens on a generated runner, and keeps one order in the browser.
@@ -19,8 +39,8 @@ The page opens on a generated runner, and keeps one order in the browser.
 1. Give the **rows woven** and the **yarn per knot**. Click a color's lane, and enter its batches in
    the order that they'll be used. Any color that falls short is listed at the top.
 2. Scroll over the carpet, or use the arrow keys, to go row by row. Each lane shows its running use.
-   Double-click or pinch to zoom in as far as single knots, and drag to move. By the keyboard, + zooms
-   in, and Shift with the up and down arrows goes through a row's knots.
+   Double-click, pinch or press + to zoom in as far as single knots, and drag to move. Shift with
+   the up and down arrows goes through a row's knots.
 3. **Plan** a suggested change, or type a row of your own, and copy the ticket for the loom.
 4. To count the knots between two rows, drag along a lane or type the rows.
 
@@ -49,9 +69,10 @@ colors and 2,000,000 knots, in up to 10,000 rows of up to 1,000. A new chart sta
   weighing, and if there's none, the color is short from there.
 - **Running out.** A batch runs out in the first row that it can't finish. A change at a row means
   that the next batch ties that row's first knot.
-- **Wool that's put aside** by an early change isn't counted on again, however late it's weighed. For
-  a color that's short anyway, a suggestion says what the shortfall would become. The weight that
-  the panel says a color "has" is that of all its batches, in use or not.
+- **Wool that's put aside** by an early change isn't counted on again, however late it's weighed,
+  unless that change is cleared or ignored. For a color that's short anyway, a suggestion says what
+  the shortfall would become. The weight that the panel says a color "has" is that of all its
+  batches, in use or not.
 - **Sparse enough.** A change is *hidden* if the color has no knots in the three rows on each side,
   and *faint* if it has at most one in ten. If no usable row is that sparse, the least bad one is
   offered, and marked *visible*. Rows are ranked by the color's share of those knots, and the latest
@@ -62,7 +83,7 @@ colors and 2,000,000 knots, in up to 10,000 rows of up to 1,000. A new chart sta
   reach. If one of those rules out the latest sparse row, the batch says which.
 - **A planned change that its batch can't reach,** as after a weight is corrected, is ignored if
   its row comes after the weighing, and the batch says so. A row that's already woven can be typed,
-  to record a change, but is never suggested.
+  to record a change, but is never suggested. A batch that reaches the end has no field for one.
 - **A change for a batch that isn't on the loom yet** is never suggested. If it's typed, it's kept
   where the color has no knots between its row and the one that brings the batch on. The whole batch
   is put aside. Its card and pin show the row that was typed, but the ticket and the lane's figures
@@ -100,7 +121,7 @@ These are proved for every order, in site/src/rules.
   there's one whenever a row is usable, and it's only *visible* if none is sparse enough. The claims
   have their own definitions of a usable row and of the rows around a seam, which the code doesn't
   use. That the second and third are the best of the rest, and are offered at all, is only tested.
-- **A batch says that no row is sparse enough just when none within its reach is.** If it names a
+- **A batch says that no row is sparse enough only when none within its reach is.** If it names a
   sparse row that can't be used, its reason and the shortfall are true.
 - **Planning a suggestion never leaves a color short that wasn't,** or undoes another planned
   change. That holds because each row is tried out before it's suggested.
@@ -120,7 +141,8 @@ These are proved for every order, in site/src/rules.
 
 **The ticket** (`ticket.stet`)
 
-- **It has every change of batch that's still to come, once, and no other.** Each line has the row
+- **It has every change of batch that's still to come, once, and no other.** That leaves out an
+  ignored change, and those of batches that were done with by the weighing. Each line has the row
   where its batch's knots stop, whether that's planned, and whether the batch is the color's last.
 - **Its lines are in the order of their rows,** and a color's are in the order of its batches.
 
@@ -135,8 +157,7 @@ hand to the views. That a row or a batch which a view asks about exists is check
 
 Everything else is only tested: that the views pass the right values and print the right figures,
 the wording of the ticket and its copy, the panel's "Needs … and has …", the batch that's named
-for a knot, reading and writing charts, the generated design, saving, Undo, and all that's
-drawn.
+for a knot, reading and writing charts, the generated design, saving, Undo, and all that's drawn.
 
 The claims could share a misreading with the code, so generated orders are also compared with plain
 models. The forecast is compared with weaving one knot at a time, and with itself after weighing
