@@ -264,6 +264,10 @@ fn candidates(tally: Tally, supply: Supply, question: Question) -> List<Suggesti
 
   var found = List<Suggestion>()
   for row in question.first_row(now, last)..=last {
+    invariant every it in found {
+      it.row < tally.rows() and is_usable(tally, supply, question, it.row)
+    }
+
     // No usable row has been passed over.
     invariant every earlier in 0..row {
       if is_usable(tally, supply, question, earlier) {
@@ -276,13 +280,18 @@ fn candidates(tally: Tally, supply: Supply, question: Question) -> List<Suggesti
     prove is_harmless(now, after, question.batch) == is_usable(tally, supply, question, row)
     if not is_harmless(now, after, question.batch) { continue }
     tied = tally.before[row]
-    found.push(Suggestion {
+    suggestion = Suggestion {
       row,
       seam: Seam.at(tally, row),
       spare_knots: stretch.limit - tied,
       put_aside: yarn.grams_left(grams, tied - stretch.from, supply.per_knot),
       shortfall: after.shortfall,
-    })
+    }
+
+    // Without these, the proof takes a long search.
+    prove is_priced(suggestion, tally, supply, question.batch)
+    prove comes_true(suggestion, tally, supply, question.batch)
+    found.push(suggestion)
   }
 
   found
