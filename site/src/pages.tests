@@ -41,6 +41,16 @@ pub fn enter(tab: BrowserTab, field: Str, text: Str) {
   tab.press("enter")
 }
 
+pub fn change_at(tab: BrowserTab, row: Int, batch: Int = 1) {
+  enter(tab, "Change at row, for batch {batch}", "{row}")
+}
+
+pub fn shortages(tab: BrowserTab) -> List<Text> { tab.texts(css(".shortages li")) }
+
+pub fn endings(tab: BrowserTab) -> List<Text> { tab.texts(css(".ending")) }
+
+pub fn ticket(tab: BrowserTab) -> List<Text> { tab.texts(css(".ticket li")) }
+
 pub fn carpet() -> Text { css("#carpet") }
 
 // Where the middle of a knot is drawn while the whole striped carpet is in view. Rows and knots are

@@ -1,20 +1,10 @@
 // Weighing the wool again, once a batch has been changed.
 import test_tabs { BrowserTab, css, open_tab }
-import ./pages { enter, open_order, shade_of }
+import ./pages { change_at, endings, enter, open_order, shade_of, shortages, ticket }
 import ./rules/order { Order }
 import ./rules/samples { chart_of }
 
 with test_tabs
-
-fn shortages(tab: BrowserTab) -> List<Text> { tab.texts(css(".shortages li")) }
-
-fn endings(tab: BrowserTab) -> List<Text> { tab.texts(css(".ending")) }
-
-fn ticket(tab: BrowserTab) -> List<Text> { tab.texts(css(".ticket li")) }
-
-fn change_at(tab: BrowserTab, row: Int, batch: Int = 1) {
-  enter(tab, "Change at row, for batch {batch}", "{row}")
-}
 
 // All 60 rows have 10 red knots of half a gram, and the wool was weighed after the 45 that are
 // woven. So 75 g are still needed.
