@@ -49,6 +49,13 @@ pub fn predict(tally: Tally, supply: Supply) -> Forecast {
   claim result.reach == (stretches.last()?.to else result.start)
   claim every stretch in stretches { result.start <= stretch.from <= stretch.to <= result.reach }
 
+  // The harm would be to take a batch off the loom before it has come on.
+  claim every i, stretch in stretches {
+    if stretch.ending is :runs_out(row) | :changed(row) and row >= supply.weighed_at {
+      every earlier in 0..i { is_done_by(stretches[earlier], row) }
+    }
+  }
+
   // There's a shortfall just when knots are left over, and it's the least that would tie them.
   spec missing = tally.total() - result.reach
   claim (result.shortfall > 0) == (missing > 0)
