@@ -24,9 +24,6 @@ The first two can make the page say that the wool will finish when it won't.
 3. **Should an ignored change be dropped?** It's kept, and can come back. A weighing after its row
    takes it as made, though it was never on the ticket, and ends the batches before it. Planning a
    suggestion for an earlier batch can bring it within reach, which puts more aside than was said.
-4. **Should a change for a batch that isn't on the loom yet be refused?** If it's typed, its card
-   can say "Changed" while the ticket still has it ahead. A weighing between the two rows takes it,
-   and the change before it, off the ticket.
 5. **Should a suggestion ever put a whole batch aside unused?** It can be the first suggestion, if
    the batch begins at a sparse row, as it does after a planned change. Its cost says so.
 6. **Should the page ask before it replaces an order?** Opening or generating a chart does so at
@@ -84,10 +81,8 @@ colors and 2,000,000 knots, in up to 10,000 rows of up to 1,000. A new chart sta
 - **A planned change that its batch can't reach,** as after a weight is corrected, is ignored if
   its row comes after the weighing, and the batch says so. A row that's already woven can be typed,
   to record a change, but is never suggested. A batch that reaches the end has no field for one.
-- **A change for a batch that isn't on the loom yet** is never suggested. If it's typed, it's kept
-  where the color has no knots between its row and the one that brings the batch on. The whole batch
-  is put aside. Its card and pin show the row that was typed, but the ticket and the lane's figures
-  wait for the batch before it.
+- **A change for a batch that isn't on the loom yet** is never suggested. If it's typed, it's
+  ignored, even where the color has no knots between its row and the one that brings the batch on.
 - **Rounding.** Every color has the same yarn per knot. Wool that's needed is rounded up to whole
   grams, and wool that's left is rounded down.
 - **The picture** exaggerates the difference between batches, and hatches the knots that there's no

@@ -131,7 +131,7 @@ pub fn obstacle(tally: Tally, supply: Supply, question: Question) -> Obstacle? {
   forecast = predict(tally, supply)
   stretch = forecast.stretches[question.batch]
   :runs_out(last) = stretch.ending else return none
-  for row in reverse question.first_row(forecast, last)..=last {
+  for row in reverse question.first_row(stretch, last)..=last {
     if tally.before[row] < stretch.from or Seam.at(tally, row).grade() == :visible { continue }
     after = predict(tally, with_change(supply, question.batch, row))
     if not keeps_plans(forecast, after) { return :later_plan(row) }
@@ -220,7 +220,7 @@ proof fn stays_sparse(best: Seam, other: Seam) {
 }
 
 // A change in a row that's still to be woven leaves its batch where it began, and is kept if the
-// batch gets that far.
+// batch is on the loom by then.
 proof fn change_is_kept(tally: Tally, supply: Supply, batch: Int, row: Row) {
   require supply.weighed_at <= row < tally.rows() and 0 <= batch < supply.batches.size
 
@@ -230,13 +230,13 @@ proof fn change_is_kept(tally: Tally, supply: Supply, batch: Int, row: Row) {
   require now.ending is :runs_out(last) and row <= last
 
   claim after.from == now.from
-  claim (after.ending is :changed(_)) == (now.from <= tally.before[row])
+  claim (after.ending is :changed(_)) == (now.comes_on <= row and now.from <= tally.before[row])
 
   changed = with_change(supply, batch, row)
   prove not is_off_the_loom(supply, batch)
   prove every i in 0..=batch { is_off_the_loom(supply, i) == is_off_the_loom(changed, i) }
   later_batches_dont_matter(tally, supply, changed, batch)
-  prove after.from == now.from
+  prove after.from == now.from and after.comes_on == now.comes_on
   prove after.limit == now.limit
 }
 
@@ -263,7 +263,7 @@ fn candidates(tally: Tally, supply: Supply, question: Question) -> List<Suggesti
   grams = supply.batches[question.batch].grams
 
   var found = List<Suggestion>()
-  for row in question.first_row(now, last)..=last {
+  for row in question.first_row(stretch, last)..=last {
     invariant every it in found {
       it.row < tally.rows() and is_usable(tally, supply, question, it.row)
     }
@@ -298,8 +298,8 @@ fn candidates(tally: Tally, supply: Supply, question: Question) -> List<Suggesti
 }
 
 // Where the search begins, for a batch that runs out in the row `last`.
-fn Question.first_row(self, now: Forecast, last: Int) -> Int {
-  max(max(@woven, last - @look_back), now.comes_on(@batch))
+fn Question.first_row(self, stretch: Stretch, last: Int) -> Int {
+  max(max(@woven, last - @look_back), stretch.comes_on)
 }
 
 // Wool that's put aside brings every later batch forward. That mustn't leave the color short, or

@@ -22,8 +22,9 @@ pub data Supply { batches: List<Batch>, per_knot: PerKnot, weighed_at: Row = 0 }
 pub type Ending = runs_out(row: Int) | changed(row: Int) | ended | finishes | unused
 
 // The batch ties the knots `from..to`, and has the wool to go on until `limit`. One that was off
-// the loom by the weighing has no wool to go on with, whatever it weighs.
-pub data Stretch { from: Int, to: Int, limit: Int, ending: Ending }
+// the loom by the weighing has no wool to go on with, whatever it weighs. `comes_on` is the first
+// row since the weighing by which the batches before it have given way.
+pub data Stretch { comes_on: Int, from: Int, to: Int, limit: Int, ending: Ending }
 
 // The batches tie the knots `start..reach`. `shortfall` is the grams that the rest would take.
 pub data Forecast { stretches: List<Stretch>, start: Int, reach: Int, shortfall: Int }
@@ -35,10 +36,11 @@ pub fn predict(tally: Tally, supply: Supply) -> Forecast {
   claim result.start == tally.before[supply.weighed_at]
   claim result.start <= result.reach <= tally.total()
 
-  // Each batch takes over at the very knot where the one before it stops.
+  // Each batch takes over at the very knot where the one before it stops, and in the same row.
   claim stretches.size == supply.batches.size
   claim every i, stretch in stretches {
     stretch.from == (if i == 0 { result.start } else { stretches[i - 1].to })
+      and stretch.comes_on == (if i == 0 { supply.weighed_at } else { stretches[i - 1].hands_on() })
       and if is_off_the_loom(supply, i) {
         ties_nothing(stretch, supply.batches[i], supply.weighed_at)
       } else {
@@ -48,6 +50,12 @@ pub fn predict(tally: Tally, supply: Supply) -> Forecast {
 
   claim result.reach == (stretches.last()?.to else result.start)
   claim every stretch in stretches { result.start <= stretch.from <= stretch.to <= result.reach }
+
+  claim every i, stretch in stretches {
+    stretch.comes_on >= supply.weighed_at and every row in supply.weighed_at..=max_rows {
+      (row >= stretch.comes_on) == have_given_way(stretches[..i], row)
+    }
+  }
 
   // The harm would be to take a batch off the loom before it has come on.
   claim every i, stretch in stretches {
@@ -82,7 +90,7 @@ pub fn predict(tally: Tally, supply: Supply) -> Forecast {
 
   start = tally.before[supply.weighed_at]
   first_in_use = supply.first_in_use()
-  var laid = List<Stretch>(), reach = start
+  var laid = List<Stretch>(), reach = start, comes_on = Int(supply.weighed_at)
   for at, batch in supply.batches {
     invariant if at <= first_in_use {
       reach == start
@@ -97,10 +105,10 @@ pub fn predict(tally: Tally, supply: Supply) -> Forecast {
     stretch = if at < first_in_use {
       empty_stretch(reach, batch, supply.weighed_at)
     } else {
-      stretch_from(reach, tally, batch, supply.per_knot)
+      stretch_from(comes_on, reach, tally, batch, supply.per_knot)
     }
 
-    reach = stretch.to
+    (comes_on, reach) = (stretch.hands_on(), stretch.to)
     laid.push(stretch)
   }
 
@@ -151,7 +159,7 @@ pub spec fn ties_nothing(stretch: Stretch, batch: Batch, weighed_at: Row) -> Boo
 // What the stretch of a batch that's still in use has to mean, in terms of the chart and the
 // scales.
 pub spec fn is_true_to(stretch: Stretch, tally: Tally, batch: Batch, per_knot: PerKnot) -> Bool {
-  Stretch { from, to, limit, ending } = stretch
+  Stretch { from, to, limit, ending, .. } = stretch
   0 <= from <= to <= min(limit, tally.total())
     and yarn.is_enough(batch.grams, limit - from, per_knot)
     and not yarn.is_enough(batch.grams, limit - from + 1, per_knot)
@@ -167,10 +175,11 @@ pub spec fn is_true_to(stretch: Stretch, tally: Tally, batch: Batch, per_knot: P
     }
 }
 
-// A planned change is kept if its row begins at a knot that the batch would get to.
+// A planned change is kept if the batch is on the loom by its row, and that row begins at a knot
+// that the batch would get to.
 pub spec fn can_keep_plan(stretch: Stretch, tally: Tally, batch: Batch) -> Bool {
   batch.change_at is some(row)
-    and row < tally.rows()
+    and stretch.comes_on <= row < tally.rows()
     and stretch.from <= tally.before[row] <= min(stretch.limit, tally.total() - 1)
 }
 
@@ -210,7 +219,7 @@ pub proof fn later_batches_dont_matter(tally: Tally, one: Supply, other: Supply,
 
 // The claims leave a batch no choice of where to end, once it's known where it begins.
 proof fn has_one_stretch(a: Stretch, b: Stretch, tally: Tally, batch: Batch, per_knot: PerKnot) {
-  require a.from == b.from
+  require a.comes_on == b.comes_on and a.from == b.from
   require is_true_to(a, tally, batch, per_knot) and is_true_to(b, tally, batch, per_knot)
   claim a == b
 }
@@ -234,24 +243,36 @@ fn Batch.changed_before(self, rows: Int) -> Row? {
 // The stretch of a batch that was off the loom by the weighing.
 fn empty_stretch(at: Int, batch: Batch, weighed_at: Row) -> Stretch {
   ending = batch.changed_before(weighed_at).map(row => Ending.changed(row)) else :ended
-  Stretch { from: at, to: at, limit: at, ending }
+  Stretch { comes_on: weighed_at, from: at, to: at, limit: at, ending }
 }
 
 // The stretch of a batch that's still in use. A change that's set for a row outside its reach is
 // ignored. That happens when a weight is corrected after the change was planned.
-fn stretch_from(from: Int, tally: Tally, batch: Batch, per_knot: PerKnot) -> Stretch {
+fn stretch_from(
+  comes_on: Int,
+  from: Int,
+  tally: Tally,
+  batch: Batch,
+  per_knot: PerKnot,
+) -> Stretch {
   total = tally.total()
   limit = from + yarn.knots_from(batch.grams, per_knot)
-  if from == total { return Stretch { from, to: from, limit, ending: :unused } }
-  if batch.change_at is some(row) and row < tally.rows() {
+  if from == total {
+    return Stretch { comes_on, from, to: from, limit, ending: :unused }
+  }
+
+  if batch.change_at is some(row) and comes_on <= row < tally.rows() {
     to = tally.before[row]
     if from <= to <= limit and to < total {
-      return Stretch { from, to, limit, ending: :changed(row) }
+      return Stretch { comes_on, from, to, limit, ending: :changed(row) }
     }
   }
 
-  if limit >= total { return Stretch { from, to: total, limit, ending: :finishes } }
-  Stretch { from, to: limit, limit, ending: :runs_out(tally.row_after(limit)) }
+  if limit >= total {
+    return Stretch { comes_on, from, to: total, limit, ending: :finishes }
+  }
+
+  Stretch { comes_on, from, to: limit, limit, ending: :runs_out(tally.row_after(limit)) }
 }
 
 // The row in which the color has no wool left, or none if it reaches the end.
@@ -274,16 +295,8 @@ pub fn Stretch.handover(self) -> Int? {
   if @ending is :runs_out(row) | :changed(row) { row } else { none }
 }
 
-// The row by which every batch before this one has given way.
-pub fn Forecast.comes_on(self, batch: Int) -> Int {
-  require 0 <= batch < @stretches.size
-  claim result >= 0
-  claim every row in 0..=max_rows { (row >= result) == have_given_way(@stretches[..batch], row) }
-
-  var row = 0
-  for stretch in @stretches[..batch] { row = max(row, stretch.handover() else 0) }
-  row
-}
+// The row that brings the next batch on.
+fn Stretch.hands_on(self) -> Int { max(@comes_on, @handover() else 0) }
 
 // None of these batches runs out, or is changed, in a later row than this.
 pub spec fn have_given_way(stretches: [Stretch], row: Int) -> Bool {

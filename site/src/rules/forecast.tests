@@ -89,17 +89,19 @@ test "matches weaving one knot at a time" (
 
   var milligrams = entries.map(it => it.grams * 1000), untied = 0
   for row in weighed_at..counts.size {
-    for knot in counts[..row].sum()..counts[..row + 1].sum() {
+    // A change is made before the row's first knot, if the color has any left to tie.
+    for knot in 0..max(counts[row], 1) {
       while entries.get(done.size) is some(entry) {
-        if entry.change_at is some(at) and at < counts.size and counts[..at].sum() == knot {
-          done.push(:changed(at))
-        } else if milligrams[done.size] < 700 {
+        if entry.change_at == row and knot == 0 and counts[row..].sum() > 0 {
+          done.push(:changed(row))
+        } else if counts[row] > 0 and milligrams[done.size] < 700 {
           done.push(:runs_out(row))
         } else {
           break
         }
       }
 
+      if counts[row] == 0 { break }
       if done.size < entries.size { milligrams[done.size] -= 700 } else { untied += 1 }
     }
   }

@@ -1,10 +1,8 @@
 // The changes of batch that are still ahead of the weaver.
 
-import ./forecast { Stretch, is_done_by, is_off_the_loom, reach_before }
+import ./forecast { Stretch, is_done_by, is_off_the_loom }
 import ./outlook { Outlook }
 import ./tally { Tally }
-
-part proofs/ticket
 
 // `batch` ends in `row`, and `is_mid_row` if some of the row's knots of its color come first. If
 // it's the color's last, there's no wool to go on with.
@@ -19,6 +17,7 @@ pub data Handover {
 
 pub fn ahead(outlooks: [Outlook], woven: Int) -> List<Handover> {
   require every color, outlook in outlooks { outlook.color == color }
+  require every outlook in outlooks { outlook.supply.weighed_at <= woven }
 
   // It has every change that's still to come, and no other.
   claim every outlook in outlooks { has_every_change(result, outlook, woven) }
@@ -41,10 +40,7 @@ pub fn ahead(outlooks: [Outlook], woven: Int) -> List<Handover> {
     }
   }
 
-  claim every it in result {
-    supply = outlooks[it.color].supply
-    if supply.weighed_at <= woven { not is_off_the_loom(supply, it.batch) }
-  }
+  claim every it in result { not is_off_the_loom(outlooks[it.color].supply, it.batch) }
 
   var found = List<Handover>()
   for color, outlook in outlooks {
@@ -72,41 +68,27 @@ pub fn ahead(outlooks: [Outlook], woven: Int) -> List<Handover> {
   found
 }
 
-// Each batch that gives way in a row that's still to be woven has a line for that row. So each one
-// that runs out or is changed in such a row has a line.
+// Each batch that runs out or is changed in a row that's still to be woven has a line for that row.
 spec fn has_every_change(lines: [Handover], outlook: Outlook, woven: Int) -> Bool {
-  stretches = outlook.forecast.stretches
-  every batch, stretch in stretches {
-    (every row in woven..outlook.tally.rows() {
-      if gives_way_in(stretches, batch, row) {
-        any it in lines {
-          it.color == outlook.color and it.batch == batch and it.row == row
-        }
+  every batch, stretch in outlook.forecast.stretches {
+    if stretch.ending is :runs_out(row) | :changed(row) and row >= woven {
+      any it in lines {
+        it.color == outlook.color and it.batch == batch and it.row == row
       }
-    })
-      and if stretch.ending is :runs_out(own_row) | :changed(own_row) and own_row >= woven {
-        any it in lines { it.color == outlook.color and it.batch == batch }
-      }
+    }
   }
 }
 
-// A batch gives way in the first row by which it and all those before it have come to their ends.
-spec fn gives_way_in(stretches: [Stretch], batch: Int, row: Int) -> Bool {
-  stretches[batch].ending is :runs_out(_) | :changed(_)
-    and (every i in 0..=batch { is_done_by(stretches[i], row) })
-    and (any i in 0..=batch { not is_done_by(stretches[i], row - 1) })
-}
-
-// What a line has to mean. Its row is the one in which the batch's knots stop, and a planned change
-// comes before any of that row's knots.
+// What a line has to mean. Its row is the one in which the batch's knots stop, by when the earlier
+// batches have ended. A planned change comes before any of that row's knots.
 spec fn is_true_of(it: Handover, outlook: Outlook) -> Bool {
   stretches = outlook.forecast.stretches
   it.color == outlook.color
     and 0 <= it.batch < stretches.size
     and 0 <= it.row < outlook.tally.rows()
-    and gives_way_in(stretches, it.batch, it.row)
-    and (is_off_the_loom(outlook.supply, it.batch)
-      or stops_in(stretches[it.batch], outlook.tally, it.row))
+    and (stretches[it.batch].ending is :runs_out(row) | :changed(row) and row == it.row)
+    and (every earlier in 0..it.batch { is_done_by(stretches[earlier], it.row) })
+    and stops_in(stretches[it.batch], outlook.tally, it.row)
     and it.is_planned == (stretches[it.batch].ending is :changed(_))
     and it.is_mid_row == (stretches[it.batch].to > outlook.tally.before[it.row])
     and it.is_last == (it.batch == outlook.supply.batches.size - 1)
@@ -120,53 +102,29 @@ spec fn stops_in(stretch: Stretch, tally: Tally, row: Int) -> Bool {
   }
 }
 
-fn ahead_for(outlook: Outlook, woven: Int) -> List<Handover> {
-  claim every it in result { it.row >= woven and is_true_of(it, outlook) }
-  claim every it in result {
-    if is_off_the_loom(outlook.supply, it.batch) { it.row < outlook.supply.weighed_at }
-  }
+// The order of two lines for one color.
+spec fn precedes(a: Handover, b: Handover) -> Bool {
+  a.batch < b.batch and (a.row < b.row or (a.row == b.row and (b.is_mid_row or not a.is_mid_row)))
+}
 
+proof fn more_lines(few: [Handover], many: [Handover], outlook: Outlook, woven: Int) {
+  require has_every_change(few, outlook, woven) and every it in few { many.has(it) }
+  claim has_every_change(many, outlook, woven)
+}
+
+fn ahead_for(outlook: Outlook, woven: Int) -> List<Handover> {
+  require outlook.supply.weighed_at <= woven
+  claim every it in result { it.row >= woven and is_true_of(it, outlook) }
+  claim every it in result { not is_off_the_loom(outlook.supply, it.batch) }
   claim has_every_change(result, outlook, woven)
   claim every later in 0..result.size {
     every earlier in 0..later { precedes(result[earlier], result[later]) }
   }
 
   stretches = outlook.forecast.stretches
-  var found = List<Handover>(), row = 0
+  var found = List<Handover>()
   for batch, stretch in stretches {
-    // `row` is where the batch before this one gave way.
-    invariant is_latest_end(outlook, batch, row)
-    invariant every it in found {
-      it.row >= woven
-        and is_true_of(it, outlook)
-        and it.batch < batch
-        and it.row <= row
-        and stretches[it.batch].to <= reach_before(outlook.forecast, batch)
-        and if is_off_the_loom(outlook.supply, it.batch) { it.row < outlook.supply.weighed_at }
-    }
-
-    // Each batch so far that's still to give way has its line.
-    invariant every earlier in 0..batch {
-      every at in woven..outlook.tally.rows() {
-        if gives_way_in(stretches, earlier, at) {
-          any it in found { it.batch == earlier and it.row == at }
-        }
-      }
-    }
-
-    // So has each one whose own row is still to be woven.
-    invariant every earlier in 0..batch {
-      if stretches[earlier].ending is :runs_out(own) | :changed(own) and own >= woven {
-        any it in found { it.batch == earlier }
-      }
-    }
-
-    proof next_batch(outlook, batch, row)
-    own_row = stretch.handover() else continue
-
-    // Where a color has no knots, a change can be planned for a batch that isn't on the loom yet.
-    // It waits for the line that brings that batch on.
-    row = max(row, own_row)
+    row = stretch.handover() else continue
     if row < woven { continue }
     found.push(Handover {
       row,

@@ -25,12 +25,16 @@ test "a batch isn't put aside before the line that brings it on" {
   var order = order_with([9, 9, 99])
   order.set_change(0, 0, 3)
   order.set_change(0, 1, 1)
-  expect lines(order, woven: each(0..=3)) == [(3, 0, 0), (3, 0, 1)]
+  expect lines(order, woven: each(0..=3)) == [(3, 0, 0)]
   expect lines(order, woven: 4) == []
 }
 
 test "a batch that's used up exactly is listed before the next one is put aside" {
   var order = order_with([4, 9, 99])
-  order.set_change(0, 1, each(1, 3))
+  order.set_change(0, 1, 3)
   expect lines(order) == [(3, 0, 0), (3, 0, 1)]
+
+  // The second batch isn't on the loom until the first runs out.
+  order.set_change(0, 1, 1)
+  expect lines(order) == [(3, 0, 0)]
 }

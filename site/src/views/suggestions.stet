@@ -124,5 +124,8 @@ pub view ChangeField(outlook: Outlook, batch: Int) {
     <p class="ignored">
       "This batch can't be changed at row {row_number(row)}, so that's ignored."
     </p>
+    if row < stretch.comes_on and stretch.ending is :runs_out(_) | :finishes {
+      <p class="muted">"It doesn't come on until row {row_number(stretch.comes_on)}."</p>
+    }
   }
 }

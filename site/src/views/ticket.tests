@@ -31,17 +31,17 @@ test "the copy has the planned changes, and the wool to dye" {
     """
 }
 
-test "a change that's typed for a batch before it's on the loom follows the line for that" {
+test "a change that's typed for a batch before it's on the loom has no line" {
   tab = open_order(striped_order(red: [150, 100, 400]))
   enter(tab, "Change at row, for batch 1", "18")
   enter(tab, "Change at row, for batch 2", "16")
   enter(tab, "Rows woven", each("5", "17"))
   expect tab.texts(css(".ticket li")) == [
     "Row 18 Red: put batch 1 aside, and start this row with batch 2.",
-    "Row 18 Red: put batch 2 aside, and start this row with batch 3.",
+    "Row 44 Red: batch 2 runs out. Go on with batch 3.",
   ]
   enter(tab, "Row", "19")
-  expect tab.texts(css(".lane.chosen .stock")) == ["395 g left in batch 3"]
+  expect tab.texts(css(".lane.chosen .stock")) == ["95 g left in batch 2"]
 }
 
 test "the copy names each line's own color, and each color that's to be dyed" {
