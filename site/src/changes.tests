@@ -1,8 +1,16 @@
 // Which changes stand and which are ignored, as rows are woven and figures are corrected.
-import test_tabs { css }
-import ./pages { change_at, endings, enter, open_order, striped_order, ticket }
+import test_tabs { BrowserTab, css }
+import ./pages { change_at, endings, enter, open_order, shade_of, shortages, striped_order, ticket }
 
 with test_tabs
+
+// The striped order, with 40 rows woven and one batch's change recorded at row 34.
+fn open_changed(red: [Int], batch: Int) -> BrowserTab {
+  tab = open_order(striped_order(red))
+  enter(tab, "Rows woven", "40")
+  change_at(tab, 34, batch)
+  tab
+}
 
 test "a change that's typed before its batch comes on is ignored" {
   // Red has no knots in rows 11 to 18.
@@ -20,4 +28,54 @@ test "a change that's typed before its batch comes on is ignored" {
     "Row 18 Red: put batch 1 aside, and start this row with batch 2.",
     "Row 31 Red: batch 2 runs out. Go on with batch 3.",
   ]
+}
+
+test "a correction doesn't undo a change that's woven" {
+  tab = open_changed([110, 110], batch: 2)
+  expect shortages(tab) == ["Red 122 g short from row 34"]
+  enter(tab, "Yarn per knot, mg", "470")
+  for woven in ["40", "34"] {
+    enter(tab, "Rows woven", woven)
+    expect shortages(tab) == ["Red 115 g short from row 34"]
+    expect endings(tab)
+      == ["Ended before the change at row 34.", "Changed at row 34, with 110 g put aside."]
+    expect tab.is_visible("That doesn't count on the 110 g that early changes put aside.")
+    expect ticket(tab) == [] and tab.count(css(".suggestion, .ignored")) == 0
+  }
+
+  enter(tab, "Rows woven", "33")
+  expect endings(tab)[0] == "Runs out in row 37." and tab.count(css(".ignored")) == 1
+  expect tab.is_visible("The wool will finish this carpet")
+}
+
+test "the lane and the picture follow a batch that ended before a change" {
+  tab = open_changed([150, 60, 50], batch: 2)
+  expect tab.texts(css(".pin p")) == ["change at 34", "runs out in 46"]
+  expect [33, 34, 45, 47].map(row => shade_of(tab, row, knot: 1))
+    == ["red", "darker red", "darker red", "no wool"]
+  for (row, stock) in [("33", "38 g left in batch 1"), ("34", "49 g left in batch 3")] {
+    enter(tab, "Row", row)
+    expect tab.texts(css(".lane.chosen .stock")) == [stock]
+  }
+
+  expect ticket(tab) == ["Row 46 Red: batch 3 runs out, and there's no more."]
+}
+
+test "a batch whose wool ends before its woven change runs out there" {
+  tab = open_changed([150, 60], batch: 1)
+  expect shortages(tab) == ["Red 62 g short from row 48"]
+  enter(tab, "Batch 1, in grams", "100")
+  expect endings(tab)[0] == "Ran out in row 29, which is already woven."
+  expect tab.texts(css(".ignored")) == ["This batch can't be changed at row 34, so that's ignored."]
+  expect shortages(tab) == ["Red 73 g short from row 46"]
+}
+
+test "a woven change after the weighing and the color's last knot is ignored" {
+  var order = striped_order(blue: [80, 9])
+  order.set_woven(40)
+  order.set_change(1, 0, 36)
+  tab = open_order(order)
+  tab.press("c")
+  expect endings(tab) == ["Reaches the end with 13 g to spare.", "Isn't needed."]
+  expect tab.count(css(".ignored")) == 1
 }
