@@ -34,6 +34,17 @@ fn outlook_for(order: Order, color: Int) -> Outlook {
   claim result.tally == Tally(order.chart.value, color)
   claim result.supply
     == Supply { batches: order.wool[color], per_knot: order.per_knot, weighed_at: order.weighed_at }
+
+  // The harm would be to count on wool that the weaver has put aside, whatever it's said to weigh.
+  claim every batch, it in order.wool[color] {
+    if it.change_at is some(row) and row < order.woven {
+      every earlier in 0..=batch {
+        stretch = result.forecast.stretches[earlier]
+        stretch.from == stretch.to or stretch.to <= result.tally.before[row]
+      }
+    }
+  }
+
   claim result.advice.size == order.wool[color].size
   claim every batch, suggestions in result.advice {
     every it in suggestions {
