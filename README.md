@@ -16,9 +16,6 @@ tried in Chromium.
 
 The first two can make the page say that the wool will finish when it won't.
 
-1. **Should a change in a woven row always stand?** Only one at or before the weighing does. If a
-   weight or the yarn per knot is corrected so that the batch can't reach a later one, it's ignored,
-   and the wool that it put aside is counted on again. Only that batch's card says so.
 2. **Should removing a changed batch bring back those that ended before it?** It does, just as
    clearing its change does, and their old weights count again. They could be removed with it.
 3. **Should an ignored change be dropped?** It's kept, and can come back. A weighing after its row
@@ -64,6 +61,13 @@ colors and 2,000,000 knots, in up to 10,000 rows of up to 1,000. A new chart sta
   no line on the ticket. An earlier one with no such change of its own "ended before the weighing",
   and isn't in the total that's put aside. The next batch takes over at the first knot after the
   weighing, and if there's none, the color is short from there.
+- **A change in a woven row after the weighing stands too.** Neither its batch nor an earlier one
+  ties a knot from that row on, and they get no suggestions and no line on the ticket. An earlier
+  one that hadn't given way by then "ended before the change". What's left of it isn't counted on,
+  and isn't in the total that's put aside. If it has a change of its own at a later row, that's
+  ignored. There are two limits. A batch whose wool ends before its change runs out there, and its
+  card says that the change is ignored. A change after both the weighing and the color's last knot
+  is ignored.
 - **Running out.** A batch runs out in the first row that it can't finish. A change at a row means
   that the next batch ties that row's first knot.
 - **Wool that's put aside** by an early change isn't counted on again, however late it's weighed,
@@ -79,10 +83,11 @@ colors and 2,000,000 knots, in up to 10,000 rows of up to 1,000. A new chart sta
   for. A change there mustn't make the color short, or put another batch's planned change out of its
   reach. If one of those rules out the latest sparse row, the batch says which.
 - **A planned change that its batch can't reach,** as after a weight is corrected, is ignored if
-  its row comes after the weighing, and the batch says so. A row that's already woven can be typed,
-  to record a change, but is never suggested. A batch that reaches the end has no field for one.
-- **A change for a batch that isn't on the loom yet** is never suggested. If it's typed, it's
-  ignored, even where the color has no knots between its row and the one that brings the batch on.
+  its row is still to weave, and the batch says so. A row that's already woven can be typed, to
+  record a change, but is never suggested. A batch that reaches the end has no field for one.
+- **A change for a batch that isn't on the loom yet** is never suggested. If it's typed for a row
+  that's still to weave, it's ignored, even where the color has no knots between that row and the
+  one that brings the batch on.
 - **Rounding.** Every color has the same yarn per knot. Wool that's needed is rounded up to whole
   grams, and wool that's left is rounded down.
 - **The picture** exaggerates the difference between batches, and hatches the knots that there's no

@@ -51,8 +51,7 @@ test "a correction doesn't undo a change that's woven" {
 test "the lane and the picture follow a batch that ended before a change" {
   tab = open_changed([150, 60, 50], batch: 2)
   expect tab.texts(css(".pin p")) == ["change at 34", "runs out in 46"]
-  expect [33, 34, 45, 47].map(row => shade_of(tab, row, knot: 1))
-    == ["red", "darker red", "darker red", "no wool"]
+  expect [41, 45, 47].map(row => shade_of(tab, row)) == ["darker red", "darker red", "no wool"]
   for (row, stock) in [("33", "38 g left in batch 1"), ("34", "49 g left in batch 3")] {
     enter(tab, "Row", row)
     expect tab.texts(css(".lane.chosen .stock")) == [stock]

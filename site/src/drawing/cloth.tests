@@ -29,6 +29,14 @@ test "a change that was made before the weighing leaves no seam at the weighing"
   expect weave(order.chart.value, review(order), Look {}) == red + red + red + clear
 }
 
+test "a batch that ended before a woven change is drawn as far as that row" {
+  var order = Order("Sample", chart_of("0 0 0 0"), 1000)
+  for grams in [9, 9, 1] { order.add_batch(0, grams) }
+  order.set_woven(3)
+  order.set_change(0, 1, 2)
+  expect weave(order.chart.value, review(order), Look {}) == red + red + darker_red + clear
+}
+
 const navy = Rgb { red: 0, green: 0, blue: 100 }
 
 expect shade(navy, 1) == Rgb { red: 10, green: 10, blue: 128 } and shade(navy, 2) == navy

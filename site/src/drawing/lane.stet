@@ -37,7 +37,7 @@ pub fn pieces(outlook: Outlook) -> List<Piece> {
 pub fn end_of(stretch: Stretch, tally: Tally) -> F64 {
   match stretch.ending {
     :runs_out(row) => F64(row) + F64(stretch.to - tally.before[row]) / F64(tally.in_row(row))
-    :changed(row) => F64(row)
+    :changed(row) | :ended_before(row) => F64(row)
     :ended => 0.0
     :finishes | :unused => F64(tally.rows())
   }

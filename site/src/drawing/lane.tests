@@ -29,6 +29,15 @@ test "the line starts at the weighing, and stops above the foot at a planned cha
   expect level_line(red) == "M1 8L2 54M2 8L3 8L4 100"
 }
 
+test "a batch that ended before a woven change stops at that row" {
+  var order = order_with([8, 8, 4])
+  order.set_woven(2)
+  order.set_change(0, 1, 1)
+  red = review(order)[0]
+  expect pieces(red).map(it => it.source) == [:batch(0), :batch(2), :no_wool]
+  expect level_line(red) == "M0 8L1 54M1 54L2 77L3 77L3.50 100"
+}
+
 test "a color with no batches has no line" {
   red = review(order_with([]))[0]
   expect (pieces(red).map(it => it.source), level_line(red)) == ([:no_wool], "")

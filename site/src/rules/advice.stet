@@ -13,9 +13,8 @@ const most_suggestions = 3
 // Rows that are closer together than this are much the same suggestion.
 const least_rows_apart = 12
 
-// Where to change `batch`, given the rows that are `woven`. The search goes back `look_back` rows
-// from where the batch runs out.
-pub data Question { batch: Int, woven: Row, look_back: Row }
+// Where to change `batch`. The search goes back `look_back` rows from where the batch runs out.
+pub data Question { batch: Int, look_back: Row }
 
 // The next batch would start `row`. That puts aside the wool for `spare_knots`, which weighs
 // `put_aside` grams, and leaves the color with this `shortfall`.
@@ -24,13 +23,13 @@ pub data Suggestion { row: Row, seam: Seam, spare_knots: Int, put_aside: Int, sh
 // The first suggestion shows least. Any others are sparse too, and each puts less wool aside than
 // the one before.
 pub fn suggest(tally: Tally, supply: Supply, question: Question) -> List<Suggestion> {
-  require supply.weighed_at <= question.woven <= tally.rows()
+  require supply.woven <= tally.rows()
   require 0 <= question.batch < supply.batches.size
   spec now = predict(tally, supply)
   spec stretch = now.stretches[question.batch]
 
   // A change is never in a row that's woven, or after the row where the batch runs out.
-  claim every it in result { it.row >= question.woven }
+  claim every it in result { it.row >= supply.woven }
   claim every it in result { stretch.ending is :runs_out(last) and it.row <= last }
 
   // The harm would be to be told to change a batch while an earlier one is still on the loom.
@@ -97,19 +96,19 @@ pub fn suggest(tally: Tally, supply: Supply, question: Question) -> List<Suggest
 pub type Obstacle = no_sparse_row | too_little_wool(row: Row, shortfall: Int) | later_plan(row: Row)
 
 pub fn obstacle(tally: Tally, supply: Supply, question: Question) -> Obstacle? {
-  require supply.weighed_at <= question.woven <= tally.rows()
+  require supply.woven <= tally.rows()
   require 0 <= question.batch < supply.batches.size
   spec now = predict(tally, supply)
 
   // The harm would be to put up with a stripe, when more wool or another plan would hide it.
   claim (result == some(:no_sparse_row))
     == (now.stretches[question.batch].ending is :runs_out(_) and every row in 0..tally.rows() {
-      not (is_within_reach(tally, now, question, row) and is_sparse(tally, row))
+      not (is_within_reach(tally, supply, question, row) and is_sparse(tally, row))
     })
 
   // Or to be given a reason that isn't so.
   claim if result is some(:too_little_wool(row, _) | :later_plan(row)) {
-    is_within_reach(tally, now, question, row) and is_sparse(tally, row)
+    is_within_reach(tally, supply, question, row) and is_sparse(tally, row)
   }
 
   claim if result is some(:too_little_wool(row, shortfall)) {
@@ -131,7 +130,7 @@ pub fn obstacle(tally: Tally, supply: Supply, question: Question) -> Obstacle? {
   forecast = predict(tally, supply)
   stretch = forecast.stretches[question.batch]
   :runs_out(last) = stretch.ending else return none
-  for row in reverse question.first_row(stretch, last)..=last {
+  for row in reverse question.first_row(supply, stretch, last)..=last {
     if tally.before[row] < stretch.from or Seam.at(tally, row).grade() == :visible { continue }
     after = predict(tally, with_change(supply, question.batch, row))
     if not keeps_plans(forecast, after) { return :later_plan(row) }
@@ -146,6 +145,7 @@ pub fn with_change(supply: Supply, batch: Int, row: Row) -> Supply {
   require 0 <= batch < supply.batches.size
   claim never panics
   claim result.per_knot == supply.per_knot and result.weighed_at == supply.weighed_at
+  claim result.woven == supply.woven
   claim result.batches.size == supply.batches.size
   claim every i, it in supply.batches {
     result.batches[i].grams == it.grams
@@ -163,14 +163,15 @@ spec fn is_usable(tally: Tally, supply: Supply, question: Question, row: Row) ->
   now = predict(tally, supply)
   after = predict(tally, with_change(supply, question.batch, row))
   makes_it_short = now.shortfall == 0 and after.shortfall > 0
-  is_within_reach(tally, now, question, row) and not makes_it_short and plans_hold(now, after)
+  is_within_reach(tally, supply, question, row) and not makes_it_short and plans_hold(now, after)
 }
 
 // The row isn't woven, is within the look-back, and is one that the batch is on the loom for.
-spec fn is_within_reach(tally: Tally, now: Forecast, question: Question, row: Int) -> Bool {
+spec fn is_within_reach(tally: Tally, supply: Supply, question: Question, row: Int) -> Bool {
+  now = predict(tally, supply)
   stretch = now.stretches[question.batch]
   stretch.ending is :runs_out(last)
-    and question.woven <= row <= last
+    and supply.woven <= row <= last
     and last - row <= question.look_back
     and have_given_way(now.stretches[..question.batch], row)
     and stretch.from <= tally.before[row]
@@ -222,7 +223,7 @@ proof fn stays_sparse(best: Seam, other: Seam) {
 // A change in a row that's still to be woven leaves its batch where it began, and is kept if the
 // batch is on the loom by then.
 proof fn change_is_kept(tally: Tally, supply: Supply, batch: Int, row: Row) {
-  require supply.weighed_at <= row < tally.rows() and 0 <= batch < supply.batches.size
+  require supply.woven <= row < tally.rows() and 0 <= batch < supply.batches.size
 
   spec now = predict(tally, supply).stretches[batch]
   spec after = predict(tally, with_change(supply, batch, row)).stretches[batch]
@@ -241,7 +242,7 @@ proof fn change_is_kept(tally: Tally, supply: Supply, batch: Int, row: Row) {
 }
 
 fn candidates(tally: Tally, supply: Supply, question: Question) -> List<Suggestion> {
-  proved require supply.weighed_at <= question.woven <= tally.rows()
+  proved require supply.woven <= tally.rows()
   proved require 0 <= question.batch < supply.batches.size
   claim every it in result {
     it.row < tally.rows()
@@ -263,7 +264,7 @@ fn candidates(tally: Tally, supply: Supply, question: Question) -> List<Suggesti
   grams = supply.batches[question.batch].grams
 
   var found = List<Suggestion>()
-  for row in question.first_row(stretch, last)..=last {
+  for row in question.first_row(supply, stretch, last)..=last {
     invariant every it in found {
       it.row < tally.rows() and is_usable(tally, supply, question, it.row)
     }
@@ -298,8 +299,8 @@ fn candidates(tally: Tally, supply: Supply, question: Question) -> List<Suggesti
 }
 
 // Where the search begins, for a batch that runs out in the row `last`.
-fn Question.first_row(self, stretch: Stretch, last: Int) -> Int {
-  max(max(@woven, last - @look_back), stretch.comes_on)
+fn Question.first_row(self, supply: Supply, stretch: Stretch, last: Int) -> Int {
+  max(max(supply.woven, last - @look_back), stretch.comes_on)
 }
 
 // Wool that's put aside brings every later batch forward. That mustn't leave the color short, or

@@ -11,11 +11,12 @@ fn striped() -> Tally {
 }
 
 fn rows_for(supply: Supply, woven: Int = 0, look_back: Int = 100, batch: Int = 0) -> List<Int> {
-  suggest(striped(), supply, Question { batch, woven, look_back }).map(it => Int(it.row))
+  suggest(striped(), Supply { ..supply, woven }, Question { batch, look_back })
+    .map(it => Int(it.row))
 }
 
 test "the sparsest row comes first, and then one that wastes less" {
-  found = suggest(striped(), supply_of([300, 900]), Question { batch: 0, woven: 0, look_back: 100 })
+  found = suggest(striped(), supply_of([300, 900]), Question { batch: 0, look_back: 100 })
   expect found == [
     Suggestion {
       row: 15,
@@ -39,7 +40,7 @@ test "there are at most three, each the sparsest that's far enough after the las
   // The gaps have 0, 1, 2, 3 and 4 knots, and their middles are 8, 12, 12 and 12 rows apart.
   gaps = [(2, 0), (2, 1), (6, 2), (6, 3), (6, 4)]
   tally = tally_of(gaps.flat_map(((lead, knots)) => dense(lead) + [knots] + empty(5)) + dense(9))
-  found = suggest(tally, supply_of([300, 900]), Question { batch: 0, woven: 0, look_back: 100 })
+  found = suggest(tally, supply_of([300, 900]), Question { batch: 0, look_back: 100 })
   expect found.map(it => Int(it.row)) == [5, 25, 37]
 }
 
@@ -63,14 +64,14 @@ test "a change is only suggested if there's the wool to spare for it" {
 }
 
 test "a color that's short anyway is told what each change adds" {
-  found = suggest(striped(), supply_of([300]), Question { batch: 0, woven: 0, look_back: 100 })
+  found = suggest(striped(), supply_of([300]), Question { batch: 0, look_back: 100 })
   expect found.map(it => it.shortfall) == [366, 243]
 }
 
 test "a later batch puts aside what's left of its own wool, rounded down" {
   // The batches tie 142 and 157 knots. By row 33 the second has tied 81, which take 56.7 g.
   supply = Supply { ..supply_of([100, 110]), per_knot: 700 }
-  found = suggest(striped(), supply, Question { batch: 1, woven: 0, look_back: 100 })
+  found = suggest(striped(), supply, Question { batch: 1, look_back: 100 })
   expect found.map(it => (Int(it.row), it.put_aside, it.shortfall)) == [(33, 53, 171)]
 }
 
@@ -95,12 +96,12 @@ test "a batch that finishes, or has its change planned, needs no advice" {
 test "a row isn't sparser just because the carpet ends close to it" {
   // Row 7 has 6 of 60 knots close to it, and the last row has 5 of 40.
   tally = tally_of(dense(4) + List.filled(6, 1) + dense(4) + [1, 1, 1, 2])
-  found = suggest(tally, supply_of([90, 900]), Question { batch: 0, woven: 0, look_back: 100 })
+  found = suggest(tally, supply_of([90, 900]), Question { batch: 0, look_back: 100 })
   expect found.map(it => (Int(it.row), it.seam.grade())) == [(7, Grade.faint)]
 }
 
 test "a color that's dense throughout isn't changed in the first row, to waste its whole batch" {
-  question = Question { batch: 0, woven: 0, look_back: 100 }
+  question = Question { batch: 0, look_back: 100 }
   found = suggest(tally_of(dense(20)), supply_of([105, 900]), question)
   expect found.map(it => Int(it.row)) == [10]
 }

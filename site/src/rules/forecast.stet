@@ -14,12 +14,21 @@ pub type Row = Int where 0 <= it <= max_rows
 pub data Batch { grams: Grams, change_at: Row? = none }
 pub Batch is Json
 
-// One color's batches, in the order of their use, as they weighed after `weighed_at` rows.
-pub data Supply { batches: List<Batch>, per_knot: PerKnot, weighed_at: Row = 0 }
+// One color's batches, in the order of their use, as they weighed after `weighed_at` rows. A
+// change in one of the `woven` rows has been made.
+pub data Supply { batches: List<Batch>, per_knot: PerKnot, weighed_at: Row = 0, woven: Row = 0 }
+  where weighed_at <= woven
 
 // A batch runs out in the first row that it can't finish. It has `ended` if a later batch was
-// changed before the weighing, and it wasn't changed by then itself.
-pub type Ending = runs_out(row: Int) | changed(row: Int) | ended | finishes | unused
+// changed before the weighing, and it wasn't changed by then itself. It has `ended_before` a woven
+// row since the weighing if a later batch was changed there, and it hadn't given way by then.
+pub type Ending =
+  | runs_out(row: Int)
+  | changed(row: Int)
+  | ended
+  | ended_before(row: Int)
+  | finishes
+  | unused
 
 // The batch ties the knots `from..to`, and has the wool to go on until `limit`. One that was off
 // the loom by the weighing has no wool to go on with, whatever it weighs. `comes_on` is the first
@@ -30,7 +39,7 @@ pub data Stretch { comes_on: Int, from: Int, to: Int, limit: Int, ending: Ending
 pub data Forecast { stretches: List<Stretch>, start: Int, reach: Int, shortfall: Int }
 
 pub fn predict(tally: Tally, supply: Supply) -> Forecast {
-  require supply.weighed_at <= tally.rows()
+  require supply.woven <= tally.rows()
   spec stretches = result.stretches
   claim never panics
   claim result.start == tally.before[supply.weighed_at]
@@ -44,7 +53,7 @@ pub fn predict(tally: Tally, supply: Supply) -> Forecast {
       and if is_off_the_loom(supply, i) {
         ties_nothing(stretch, supply.batches[i], supply.weighed_at)
       } else {
-        is_true_to(stretch, tally, supply.batches[i], supply.per_knot)
+        is_true_to(stretch, tally, supply.batches[i], supply.per_knot, supply.cut_off(tally, i))
       }
   }
 
@@ -64,6 +73,16 @@ pub fn predict(tally: Tally, supply: Supply) -> Forecast {
     }
   }
 
+  // Or to go on with a batch once it, or a later one, has been changed in a woven row.
+  claim every i, stretch in stretches {
+    every later in i..stretches.size {
+      if supply.batches[later].change_at is some(row) and row < supply.woven {
+        stretch.to <= max(result.start, tally.before[row])
+          and (is_done_by(stretch, supply.woven - 1) or tally.before[row] == tally.total())
+      }
+    }
+  }
+
   // There's a shortfall just when knots are left over, and it's the least that would tie them.
   spec missing = tally.total() - result.reach
   claim (result.shortfall > 0) == (missing > 0)
@@ -77,12 +96,13 @@ pub fn predict(tally: Tally, supply: Supply) -> Forecast {
     supply.per_knot,
   )
 
-  // That holds without any batch that was changed before the weighing, or any batch before it.
+  // That holds without any batch that was changed in a woven row, or any batch before it, for the
+  // rows since both the change and the weighing.
   claim every i, batch in supply.batches {
-    if batch.change_at is some(row) and row < supply.weighed_at {
+    if batch.change_at is some(row) and row < supply.woven {
       yarn.is_enough(
         supply.batches[i + 1..].sum(later => later.grams) + result.shortfall,
-        tally.between(supply.weighed_at, tally.rows()),
+        tally.between(max(row, supply.weighed_at), tally.rows()),
         supply.per_knot,
       )
     }
@@ -105,7 +125,7 @@ pub fn predict(tally: Tally, supply: Supply) -> Forecast {
     stretch = if at < first_in_use {
       empty_stretch(reach, batch, supply.weighed_at)
     } else {
-      stretch_from(comes_on, reach, tally, batch, supply.per_knot)
+      stretch_from(comes_on, reach, tally, batch, supply.per_knot, supply.cut_off(tally, at))
     }
 
     (comes_on, reach) = (stretch.hands_on(), stretch.to)
@@ -127,7 +147,7 @@ pub proof fn dyeing_the_shortfall_finishes(
   more: Supply,
   grams: Grams,
 ) {
-  require supply.weighed_at <= tally.rows() and adds_a_batch(supply, more, grams)
+  require supply.woven <= tally.rows() and adds_a_batch(supply, more, grams)
   claim (predict(tally, more).shortfall == 0) == (grams >= predict(tally, supply).shortfall)
 
   count = supply.batches.size
@@ -139,6 +159,7 @@ pub spec fn adds_a_batch(supply: Supply, more: Supply, grams: Grams) -> Bool {
   more.batches == supply.batches + [Batch { grams }]
     and more.per_knot == supply.per_knot
     and more.weighed_at == supply.weighed_at
+    and more.woven == supply.woven
 }
 
 // A change before the weighing has been made, so its batch and all those before it are done with.
@@ -157,29 +178,39 @@ pub spec fn ties_nothing(stretch: Stretch, batch: Batch, weighed_at: Row) -> Boo
 }
 
 // What the stretch of a batch that's still in use has to mean, in terms of the chart and the
-// scales.
-pub spec fn is_true_to(stretch: Stretch, tally: Tally, batch: Batch, per_knot: PerKnot) -> Bool {
+// scales. It has to be off the loom by the row `cut_off`.
+pub spec fn is_true_to(
+  stretch: Stretch,
+  tally: Tally,
+  batch: Batch,
+  per_knot: PerKnot,
+  cut_off: Int?,
+) -> Bool {
   Stretch { from, to, limit, ending, .. } = stretch
   0 <= from <= to <= min(limit, tally.total())
     and yarn.is_enough(batch.grams, limit - from, per_knot)
     and not yarn.is_enough(batch.grams, limit - from + 1, per_knot)
-    and (ending is :changed(_)) == can_keep_plan(stretch, tally, batch)
+    and (ending is :changed(_)) == can_keep_plan(stretch, tally, batch, cut_off)
+    and (if cut_off is some(row) { to <= tally.before[row] and is_done_by(stretch, row) })
     and match ending {
       :runs_out(row) =>
         to == limit and 0 <= row < tally.rows() and tally.before[row] <= to < tally.before[row + 1]
       :changed(row) =>
         batch.change_at == row and 0 <= row < tally.rows() and to == tally.before[row]
       :ended => false
+      :ended_before(row) =>
+        cut_off == row and to == tally.before[row] and (to < limit or to == tally.before[row + 1])
       :finishes => from < to == tally.total()
       :unused => from == tally.total()
     }
 }
 
-// A planned change is kept if the batch is on the loom by its row, and that row begins at a knot
+// A planned change is kept if the batch is on the loom at its row, and that row begins at a knot
 // that the batch would get to.
-pub spec fn can_keep_plan(stretch: Stretch, tally: Tally, batch: Batch) -> Bool {
+pub spec fn can_keep_plan(stretch: Stretch, tally: Tally, batch: Batch, cut_off: Int?) -> Bool {
   batch.change_at is some(row)
     and stretch.comes_on <= row < tally.rows()
+    and row <= (cut_off else row)
     and stretch.from <= tally.before[row] <= min(stretch.limit, tally.total() - 1)
 }
 
@@ -191,19 +222,22 @@ pub spec fn reach_before(forecast: Forecast, batch: Int) -> Int {
 // Whether the batch's own ending comes in this row or an earlier one.
 pub spec fn is_done_by(stretch: Stretch, row: Int) -> Bool {
   match stretch.ending {
-    :runs_out(last) | :changed(last) => last <= row
+    :runs_out(last) | :changed(last) | :ended_before(last) => last <= row
     :ended => true
     :finishes | :unused => false
   }
 }
 
 // What becomes of the first `count` batches doesn't depend on those that follow them, unless one of
-// those was changed before the weighing.
+// those was changed in a woven row.
 pub proof fn later_batches_dont_matter(tally: Tally, one: Supply, other: Supply, count: Int) {
-  require one.per_knot == other.per_knot and one.weighed_at == other.weighed_at <= tally.rows()
+  require one.per_knot == other.per_knot and one.weighed_at == other.weighed_at
+  require one.woven == other.woven <= tally.rows()
   require 0 <= count <= min(one.batches.size, other.batches.size)
   require every i in 0..count {
-    one.batches[i] == other.batches[i] and is_off_the_loom(one, i) == is_off_the_loom(other, i)
+    one.batches[i] == other.batches[i]
+      and is_off_the_loom(one, i) == is_off_the_loom(other, i)
+      and one.cut_off(tally, i) == other.cut_off(tally, i)
   }
 
   claim predict(tally, one).stretches[..count] == predict(tally, other).stretches[..count]
@@ -213,14 +247,22 @@ pub proof fn later_batches_dont_matter(tally: Tally, one: Supply, other: Supply,
   later_batches_dont_matter(tally, one, other, last)
   (a, b) = (predict(tally, one).stretches[last], predict(tally, other).stretches[last])
   if not is_off_the_loom(one, last) {
-    has_one_stretch(a, b, tally, one.batches[last], one.per_knot)
+    has_one_stretch(a, b, tally, one.batches[last], one.per_knot, one.cut_off(tally, last))
   }
 }
 
 // The claims leave a batch no choice of where to end, once it's known where it begins.
-proof fn has_one_stretch(a: Stretch, b: Stretch, tally: Tally, batch: Batch, per_knot: PerKnot) {
+proof fn has_one_stretch(
+  a: Stretch,
+  b: Stretch,
+  tally: Tally,
+  batch: Batch,
+  per_knot: PerKnot,
+  cut_off: Int?,
+) {
   require a.comes_on == b.comes_on and a.from == b.from
-  require is_true_to(a, tally, batch, per_knot) and is_true_to(b, tally, batch, per_knot)
+  require is_true_to(a, tally, batch, per_knot, cut_off)
+  require is_true_to(b, tally, batch, per_knot, cut_off)
   claim a == b
 }
 
@@ -232,6 +274,33 @@ fn Supply.first_in_use(self) -> Int {
   last_changed =
     @batches.find_last_where(it => it.changed_before(@weighed_at) is not none) else return 0
   last_changed + 1
+}
+
+// The earliest woven row at which this batch or a later one was changed. A change after the color's
+// last knot doesn't count.
+pub fn Supply.cut_off(self, tally: Tally, batch: Int) -> Int? {
+  require @woven <= tally.rows() and 0 <= batch <= @batches.size
+  claim never panics
+  claim if result is some(row) {
+    0 <= row < @woven
+      and tally.before[row] < tally.total()
+      and any later in batch..@batches.size { @batches[later].change_at == row }
+  }
+
+  claim every later in batch..@batches.size {
+    if @batches[later].change_at is some(row)
+        and row < @woven
+        and tally.before[row] < tally.total() {
+      result is some(earliest) and earliest <= row
+    }
+  }
+
+  var earliest = Int(@woven)
+  for later in batch..@batches.size {
+    if @batches[later].change_at is some(row) and row < earliest { earliest = row }
+  }
+
+  if earliest < @woven and tally.before[earliest] < tally.total() { earliest } else { none }
 }
 
 // The row of the batch's change, if that's one of the first `rows`.
@@ -254,6 +323,7 @@ fn stretch_from(
   tally: Tally,
   batch: Batch,
   per_knot: PerKnot,
+  cut_off: Int?,
 ) -> Stretch {
   total = tally.total()
   limit = from + yarn.knots_from(batch.grams, per_knot)
@@ -261,11 +331,16 @@ fn stretch_from(
     return Stretch { comes_on, from, to: from, limit, ending: :unused }
   }
 
-  if batch.change_at is some(row) and comes_on <= row < tally.rows() {
+  if batch.change_at is some(row) and comes_on <= row <= (cut_off else tally.rows() - 1) {
     to = tally.before[row]
     if from <= to <= limit and to < total {
       return Stretch { comes_on, from, to, limit, ending: :changed(row) }
     }
+  }
+
+  // It's cut off unless its wool ends before that row, or would run out at the row's first knot.
+  if cut_off is some(row) and (limit > tally.before[row] or limit == tally.before[row + 1]) {
+    return Stretch { comes_on, from, to: tally.before[row], limit, ending: :ended_before(row) }
   }
 
   if limit >= total {
@@ -290,18 +365,24 @@ pub fn Forecast.batch_of(self, knot: Int) -> Int? {
 
 pub fn Stretch.knots(self) -> Int { @to - @from }
 
-// The row in which the batch gives way to the next, if it does.
+// The row in which the batch runs out or is changed, if it does either.
 pub fn Stretch.handover(self) -> Int? {
   if @ending is :runs_out(row) | :changed(row) { row } else { none }
 }
 
 // The row that brings the next batch on.
-fn Stretch.hands_on(self) -> Int { max(@comes_on, @handover() else 0) }
+fn Stretch.hands_on(self) -> Int {
+  if @ending is :runs_out(row) | :changed(row) | :ended_before(row) {
+    max(@comes_on, row)
+  } else {
+    @comes_on
+  }
+}
 
-// None of these batches runs out, or is changed, in a later row than this.
+// None of these batches comes to its end in a later row than this.
 pub spec fn have_given_way(stretches: [Stretch], row: Int) -> Bool {
   every it in stretches {
-    if it.ending is :runs_out(end) | :changed(end) { end <= row }
+    if it.ending is :runs_out(end) | :changed(end) | :ended_before(end) { end <= row }
   }
 }
 

@@ -28,7 +28,7 @@ test "scraps too short for a knot don't add up across batches" {
 }
 
 test "wool that was weighed part of the way isn't charged for the rows before" {
-  supply = Supply { ..supply_of([5]), weighed_at: 2 }
+  supply = Supply { ..supply_of([5]), weighed_at: 2, woven: 2 }
   forecast = predict(tally_of([9, 9, 4, 4]), supply)
   expect (endings(forecast), forecast.shortfall) == ([:runs_out(3)], 3)
 }
@@ -51,10 +51,35 @@ test "a change before the weighing has been made, though no knots of its color a
     batches: [Batch { grams: 3 }, Batch { grams: 5, change_at: 1 }],
     per_knot: 1000,
     weighed_at: 2,
+    woven: 2,
   }
 
   forecast = predict(tally_of([4, 4, 0]), supply)
   expect (endings(forecast), forecast.shortfall) == ([:ended, :changed(1)], 0)
+}
+
+test "a batch ends at the earliest woven change that follows it, unless it has given way" {
+  tally = tally_of([4, 0, 4, 4, 4])
+  cases: List<(Grams, Row?, Row, Ending)> = [
+    (9, none, 2, :ended_before(2)),
+    (9, some(1), 2, :changed(1)),
+    (9, some(2), 2, :changed(2)),
+    (9, some(3), 2, :ended_before(2)),
+    (3, none, 2, :runs_out(0)),
+    (4, none, 2, :runs_out(2)),
+    (4, none, 1, :ended_before(1)),
+  ]
+  for (grams, own, later, ending) in cases {
+    batches: List<Batch> = [
+      Batch { grams, change_at: own },
+      Batch { grams: 9, change_at: 3 },
+      Batch { grams: 9, change_at: later },
+    ]
+
+    forecast = predict(tally, Supply { batches, per_knot: 1000, woven: 4 })
+    expect endings(forecast) == [ending, :ended_before(later), :changed(later)]
+    expect forecast.shortfall == 12
+  }
 }
 
 type Count = Int where 0 <= it <= 10
@@ -74,9 +99,11 @@ test "matches weaving one knot at a time" (
   rest: List<Count>,
   entries: List<Entry>,
   weighing: NearRow,
+  woven_since: NearRow,
 ) {
   counts = [Int(first)] + rest.map(count => Int(count))
   weighed_at = Row(min(weighing, counts.size))
+  woven = Row(min(weighing + woven_since, counts.size))
 
   // How each batch came off the loom. The one in use is the first that hasn't.
   var done = List<Ending>()
@@ -91,11 +118,16 @@ test "matches weaving one knot at a time" (
   for row in weighed_at..counts.size {
     // A change is made before the row's first knot, if the color has any left to tie.
     for knot in 0..max(counts[row], 1) {
+      can_change = knot == 0 and counts[row..].sum() > 0
       while entries.get(done.size) is some(entry) {
-        if entry.change_at == row and knot == 0 and counts[row..].sum() > 0 {
+        if can_change and entry.change_at == row {
           done.push(:changed(row))
         } else if counts[row] > 0 and milligrams[done.size] < 700 {
           done.push(:runs_out(row))
+        } else if can_change
+            and row < woven
+            and entries[done.size..].any(it => it.change_at == row) {
+          done.push(:ended_before(row))
         } else {
           break
         }
@@ -106,7 +138,7 @@ test "matches weaving one knot at a time" (
     }
   }
 
-  supply = Supply { batches: batches_of(entries), per_knot: 700, weighed_at }
+  supply = Supply { batches: batches_of(entries), per_knot: 700, weighed_at, woven }
   forecast = predict(tally_of(counts), supply)
   expect endings(forecast).filter(it => it is not :finishes | :unused) == done
   expect forecast.shortfall == (untied * 700 + 999) / 1000
@@ -129,7 +161,7 @@ test "weighing what's left leaves the answer the same" (counts: Counts, entries:
       if grams > 0 or change_at is not none { left.push(Batch { grams: max(grams, 1), change_at }) }
     }
 
-    after = predict(tally, Supply { batches: left, per_knot: 1000, weighed_at })
+    after = predict(tally, Supply { batches: left, per_knot: 1000, weighed_at, woven: weighed_at })
     expect (after.shortfall, after.dry_row(tally)) == (before.shortfall, before.dry_row(tally))
   }
 }

@@ -46,7 +46,7 @@ pub fn Order.new(title: Str, take chart: Chart, per_knot: PerKnot) -> Order {
 pub fn Order.rows(self) -> Int { @chart.rows.size }
 
 pub fn Order.supply(self, color: Int) -> Supply {
-  Supply { batches: @wool[color], per_knot: @per_knot, weighed_at: @weighed_at }
+  Supply { batches: @wool[color], per_knot: @per_knot, weighed_at: @weighed_at, woven: @woven }
 }
 
 pub fn Order.set_woven(edit self, rows: Int) {

@@ -18,7 +18,7 @@ pub type Outlook {
   pub readonly advice: List<List<Suggestion>>,
   pub readonly obstacles: List<Obstacle?>,
 }
-  claim @supply.weighed_at <= @tally.rows() and @forecast == predict(@tally, @supply)
+  claim @supply.woven <= @tally.rows() and @forecast == predict(@tally, @supply)
 
 pub fn review(order: Order) -> List<Outlook> {
   claim result.size == order.chart.dyes.size
@@ -32,8 +32,12 @@ fn outlook_for(order: Order, color: Int) -> Outlook {
   require 0 <= color < order.chart.dyes.size
   claim result.color == color and result.dye == order.chart.dyes[color]
   claim result.tally == Tally(order.chart.value, color)
-  claim result.supply
-    == Supply { batches: order.wool[color], per_knot: order.per_knot, weighed_at: order.weighed_at }
+  claim result.supply == Supply {
+    batches: order.wool[color],
+    per_knot: order.per_knot,
+    weighed_at: order.weighed_at,
+    woven: order.woven,
+  }
 
   // The harm would be to count on wool that the weaver has put aside, whatever it's said to weigh.
   claim every batch, it in order.wool[color] {
@@ -54,16 +58,15 @@ fn outlook_for(order: Order, color: Int) -> Outlook {
 
   claim result.obstacles.size == result.advice.size
   claim every batch, suggestions in result.advice {
-    question = Question { batch, woven: order.woven, look_back: order.look_back }
+    question = Question { batch, look_back: order.look_back }
     suggestions == suggest(result.tally, result.supply, question)
       and result.obstacles[batch] == obstacle(result.tally, result.supply, question)
   }
 
   tally = Tally(order.chart.value, color)
   supply = order.supply(color)
-  questions = List.filled_by(supply.batches.size, batch => {
-    Question { batch, woven: order.woven, look_back: order.look_back }
-  })
+  questions =
+    List.filled_by(supply.batches.size, batch => { Question { batch, look_back: order.look_back } })
 
   Outlook {
     color,
@@ -154,9 +157,11 @@ pub fn Outlook.stock_after(self, row: Int) -> Stock {
     // The batches that have been passed over stop within the knots that are tied.
     invariant reach_before(@forecast, batch) <= tied
 
-    if stretch.ending == :ended { continue }
-    if stretch.handover() is some(handover) and handover <= row { continue }
-    return :left(batch, @grams_left(batch, tied - stretch.from))
+    match stretch.ending {
+      :runs_out(last) | :changed(last) | :ended_before(last) if last <= row => continue
+      :ended => continue
+      else => return :left(batch, @grams_left(batch, tied - stretch.from))
+    }
   }
 
   :short(@grams_for(tied - @forecast.reach))

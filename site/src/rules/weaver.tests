@@ -72,13 +72,27 @@ test "a weaver who follows the ticket has the wool that the lane says, in every 
     }
 
     for knot in 0..max(stripe.reds, 1) {
-      while lines.get(read) is some(line) and line.row == row {
-        is_due = if line.is_planned { knot == 0 } else { milligrams[on_loom] < milligrams_per_knot }
-        if not is_due { break }
-        expect (line.batch, line.is_last) == (on_loom, on_loom + 1 == milligrams.size)
-        if line.is_planned { put_aside += milligrams[on_loom] / 1000 }
+      while on_loom < milligrams.size {
+        if lines.get(read) is some(line) and (line.row, line.batch) == (row, on_loom) {
+          is_due = if line.is_planned {
+            knot == 0
+          } else {
+            milligrams[on_loom] < milligrams_per_knot
+          }
+
+          if not is_due { break }
+          expect line.is_last == (on_loom + 1 == milligrams.size)
+          if line.is_planned { put_aside += milligrams[on_loom] / 1000 }
+          read += 1
+        } else {
+          // A batch only comes off without a line where a later one is known to have been changed.
+          is_known = row < order.woven and job.stripes[row..].any(it => it.reds > 0)
+          if not (is_known and order.wool[0][on_loom + 1..].any(it => it.change_at == row)) {
+            break
+          }
+        }
+
         on_loom += 1
-        read += 1
       }
 
       if stripe.reds == 0 { break }
