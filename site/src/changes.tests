@@ -78,3 +78,42 @@ test "a woven change after the weighing and the color's last knot is ignored" {
   expect endings(tab) == ["Reaches the end with 13 g to spare.", "Isn't needed."]
   expect tab.count(css(".ignored")) == 1
 }
+
+test "an ignored change is kept while its row is ahead, and dropped once that's woven" {
+  field = "Change at row, for batch 2"
+  tab = open_order()
+  change_at(tab, 34, batch: 2)
+  enter(tab, "Rows woven", "33")
+  expect (tab.value(field), tab.count(css(".ignored"))) == ("34", 1)
+  expect not tab.screen().contains("dropped")
+
+  enter(tab, "Rows woven", "40")
+  expect tab.value(field) == "" and shortages(tab) == ["Red 23 g short from row 56"]
+  expect tab.is_visible("Red: batch 2's ignored change at row 34 was dropped.")
+  tab.click("Undo")
+  expect (tab.value("Rows woven"), tab.value(field), tab.count(css(".ignored"))) == ("33", "34", 1)
+
+  tab.click("Redo")
+  enter(tab, "Weighed after row", "40")
+  enter(tab, "Batch 1, in grams", "17")
+  expect shortages(tab) == ["Red 23 g short from row 56"]
+}
+
+test "marking rows woven drops each color's ignored changes, and leaves the ticket as it was" {
+  var order = striped_order(red: [150, 60, 200], blue: [80, 9])
+  for (color, batch, row) in [(0, 0, 17), (0, 1, 15), (1, 1, 16)] {
+    order.set_change(color, batch, row)
+  }
+
+  tab = open_order(order)
+  lines = ticket(tab)
+  enter(tab, "Row", "17")
+  tab.click("Mark woven to here")
+  expect tab.is_visible(
+    "Red: batch 2's ignored change at row 16 was dropped. Blue: batch 2's ignored change at row 17 was dropped."
+  )
+  expect tab.value("Change at row, for batch 2") == ""
+  enter(tab, "Weighed after row", "17")
+  enter(tab, "Batch 1, in grams", "100")
+  expect ticket(tab) == lines and lines.size == 2
+}
