@@ -3,7 +3,8 @@
 import json { Json }
 import ./advice { with_change }
 import ./chart { Chart }
-import ./forecast { Batch, Row, Supply, adds_a_batch }
+import ./forecast { Batch, Forecast, Row, Supply, adds_a_batch, predict }
+import ./tally { Tally }
 import ./yarn { Grams, PerKnot }
 
 pub const max_batches = 20
@@ -49,9 +50,16 @@ pub fn Order.supply(self, color: Int) -> Supply {
   Supply { batches: @wool[color], per_knot: @per_knot, weighed_at: @weighed_at, woven: @woven }
 }
 
+fn Order.forecast(self, color: Int) -> Forecast { predict(Tally(@chart.value, color), @supply(color)) }
+
 pub fn Order.set_woven(edit self, rows: Int) {
   claim succeeds == (old @weighed_at <= rows <= old @rows())
   claim identical(self, Order { ..old self, woven: if fails { old @woven } else { rows } })
+
+  // The harm would be for the answer to change just because the weaver has followed the ticket.
+  claim if succeeds and rows >= old @woven {
+    every color in 0..@wool.size { @forecast(color) == (old self).forecast(color) }
+  }
 
   if not (0 <= rows <= @rows()) { fail Refusal.no_such_row }
   if rows < @weighed_at { fail Refusal.woven_before_weighing }

@@ -157,6 +157,21 @@ test "a suggestion that's planned is on the ticket at its own row" (job: Job) {
   }
 }
 
+test "weaving on changes no answer, and leaves no ignored change in the new rows" (job: Job) {
+  order = job.order()
+  now = review(order)[0]
+  for rows in order.woven..=order.rows() {
+    var later = copy order
+    later.set_woven(rows)
+    expect review(later)[0].forecast == now.forecast
+    for batch, it in order.wool[0] {
+      is_kept = now.forecast.stretches[batch].ending is :changed(_)
+      is_dropped = it.change_at is some(row) and order.woven <= row < rows and not is_kept
+      expect later.wool[0][batch].change_at == (if is_dropped { none } else { it.change_at })
+    }
+  }
+}
+
 fn planned(take order: Order, batch: Int, row: Int) -> Order {
   order.set_change(0, batch, row)
   order
