@@ -85,6 +85,8 @@ colors and 2,000,000 knots, in up to 10,000 rows of up to 1,000. A new chart sta
 - **A planned change that its batch can't reach,** as after a weight is corrected, is ignored if
   its row is still to weave, and the batch says so. A row that's already woven can be typed, to
   record a change, but is never suggested. A batch that reaches the end has no field for one.
+- **An ignored change is kept while its row is ahead.** When the rows woven are raised to take in
+  that row, it's dropped, and the page says so. One Undo restores both.
 - **A change for a batch that isn't on the loom yet** is never suggested. If it's typed for a row
   that's still to weave, it's ignored, even where the color has no knots between that row and the
   one that brings the batch on.

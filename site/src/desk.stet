@@ -6,9 +6,10 @@ import widgets/toasts
 import ./design/sample { sample_order }
 import ./rules/chart { max_rows }
 import ./rules/forecast { Row }
-import ./rules/order { Order, Refusal, max_batches }
+import ./rules/order { Dropped, Order, Refusal, max_batches }
 import ./rules/outlook { review }
 import ./rules/yarn { Grams, PerKnot }
+import ./views/words { row_number }
 
 const undo_steps = 50
 
@@ -24,7 +25,11 @@ pub live is_unreadable = @store.is_unreadable
 pub live can_undo = @history.can_undo()
 pub live can_redo = @history.can_redo()
 
-pub fn set_woven(rows: Int) { change(it => it.set_woven(rows)) }
+pub fn set_woven(rows: Int) {
+  dropped = change(it => it.set_woven(rows)) else return
+  if dropped.is_empty() { return }
+  toasts.show(dropped.map(it => announce(it)).join(" "), kind: :warning, duration: 15s)
+}
 
 pub fn set_weighed_at(rows: Int) { change(it => it.set_weighed_at(rows)) }
 
@@ -59,16 +64,23 @@ pub fn redo_change() {
   if @history.redo(edit restored) { @store.set(restored) }
 }
 
-fn change(make_change: pure fn(edit Order) fails Refusal) {
-  before = @store.change(it => {
+// Returns none if the change is refused.
+fn change<R: Owned>(make_change: pure fn(edit Order) -> R fails Refusal) -> ignorable R? {
+  (before, outcome) = @store.change(it => {
     before = copy it
-    make_change(edit it)
-    before
+    (before, make_change(edit it))
   }) catch refusal {
-    return toasts.show(explain(refusal), kind: :error)
+    toasts.show(explain(refusal), kind: :error)
+    return none
   }
 
   if before != @current { @history.record(before) }
+  outcome
+}
+
+fn announce(dropped: Dropped) -> Text {
+  Dropped { color, batch, row } = dropped
+  "{@current.chart.dyes[color].name}: batch {batch + 1}'s ignored change at row {row_number(row)} was dropped."
 }
 
 fn explain(refusal: Refusal) -> Text {

@@ -162,6 +162,13 @@ pub spec fn adds_a_batch(supply: Supply, more: Supply, grams: Grams) -> Bool {
     and more.woven == supply.woven
 }
 
+// Whether weaving on until `rows` takes in a change of this batch's that's being ignored.
+pub spec fn is_dropped(supply: Supply, forecast: Forecast, batch: Int, rows: Int) -> Bool {
+  supply.batches[batch].change_at is some(row)
+    and supply.woven <= row < rows
+    and forecast.stretches[batch].ending is not :changed(_)
+}
+
 // A change before the weighing has been made, so its batch and all those before it are done with.
 pub spec fn is_off_the_loom(supply: Supply, batch: Int) -> Bool {
   any later in batch..supply.batches.size {

@@ -3,7 +3,7 @@
 import json { Json }
 import ./advice { with_change }
 import ./chart { Chart }
-import ./forecast { Batch, Forecast, Row, Supply, adds_a_batch, predict }
+import ./forecast { Batch, Forecast, Row, Supply, adds_a_batch, is_dropped, predict }
 import ./tally { Tally }
 import ./yarn { Grams, PerKnot }
 
@@ -50,11 +50,36 @@ pub fn Order.supply(self, color: Int) -> Supply {
   Supply { batches: @wool[color], per_knot: @per_knot, weighed_at: @weighed_at, woven: @woven }
 }
 
-fn Order.forecast(self, color: Int) -> Forecast { predict(Tally(@chart.value, color), @supply(color)) }
+fn Order.forecast(self, color: Int) -> Forecast {
+  predict(Tally(@chart.value, color), @supply(color))
+}
 
-pub fn Order.set_woven(edit self, rows: Int) {
+// A change that was still being ignored when its row was woven.
+pub data Dropped { color: Int, batch: Int, row: Int }
+
+// An ignored change was never on the ticket, so it's dropped once its row is woven. Otherwise it
+// would be taken as made.
+pub fn Order.set_woven(edit self, rows: Int) -> ignorable List<Dropped> {
   claim succeeds == (old @weighed_at <= rows <= old @rows())
-  claim identical(self, Order { ..old self, woven: if fails { old @woven } else { rows } })
+  claim if fails {
+    identical(self, old self)
+  } else {
+    identical(self, Order { ..old self, woven: rows, wool: @wool })
+  }
+
+  claim if succeeds { lists_the_dropped(result, old self, rows) }
+  claim if succeeds {
+    every color, batches in old @wool {
+      @wool[color].size == batches.size and every batch, it in batches {
+        @wool[color][batch]
+          == if is_dropped((old self).supply(color), (old self).forecast(color), batch, rows) {
+            Batch { grams: it.grams }
+          } else {
+            it
+          }
+      }
+    }
+  }
 
   // The harm would be for the answer to change just because the weaver has followed the ticket.
   claim if succeeds and rows >= old @woven {
@@ -63,7 +88,46 @@ pub fn Order.set_woven(edit self, rows: Int) {
 
   if not (0 <= rows <= @rows()) { fail Refusal.no_such_row }
   if rows < @weighed_at { fail Refusal.woven_before_weighing }
+  dropped = @ignored_until(rows)
+  for it in dropped { @wool[it.color][it.batch].change_at = none }
   @woven = rows
+  dropped
+}
+
+// The ignored changes in the rows from the next to weave until `rows`.
+fn Order.ignored_until(self, rows: Int) -> List<Dropped> {
+  claim lists_the_dropped(result, self, rows)
+
+  var found = List<Dropped>()
+  for color, batches in @wool {
+    // A forecast counts the whole chart, so only a color with a change in those rows gets one.
+    if not batches.any(it => it.change_at is some(row) and @woven <= row < rows) { continue }
+    stretches = @forecast(color).stretches
+    for batch, it in batches {
+      row = it.change_at else continue
+      if @woven <= row < rows and stretches[batch].ending is not :changed(_) {
+        found.push(Dropped { color, batch, row })
+      }
+    }
+  }
+
+  found
+}
+
+spec fn lists_the_dropped(listed: [Dropped], order: Order, rows: Int) -> Bool {
+  (every it in listed {
+    0 <= it.color < order.wool.size
+      and 0 <= it.batch < order.wool[it.color].size
+      and order.wool[it.color][it.batch].change_at == it.row
+      and is_dropped(order.supply(it.color), order.forecast(it.color), it.batch, rows)
+  })
+    and every color, batches in order.wool {
+      every batch in 0..batches.size {
+        if is_dropped(order.supply(color), order.forecast(color), batch, rows) {
+          any it in listed { it.color == color and it.batch == batch }
+        }
+      }
+    }
 }
 
 pub fn Order.set_weighed_at(edit self, rows: Int) {
