@@ -131,3 +131,15 @@ test "a sparse row that can't be used isn't said not to exist, and the real reas
   enter(tab, "Rows woven", "34")
   expect tab.texts(css(".obstacle")) == [none_is_sparse]
 }
+
+test "a suggestion that brings an ignored change back says so, with what that puts aside" {
+  tab = open_order()
+  enter(tab, "Change at row, for batch 2", "34")
+  expect tab.texts(css(".cost"))[..2]
+    == ["Puts 100 g aside, so 123 g short", "Puts 38 g aside, so 122 g short"]
+  notice = "Brings back batch 2's change at row 34, which puts 60 g more aside."
+  expect tab.texts(css(".brings-back")) == [notice]
+  expect tab.texts(css(".suggestion:nth-child(2) .brings-back")) == [notice]
+  tab.click("Plan the change at row 34")
+  expect tab.is_visible("That doesn't count on the 98 g that early changes put aside.")
+}
