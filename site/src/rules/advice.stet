@@ -18,7 +18,10 @@ pub data Question { batch: Int, look_back: Row }
 
 // The next batch would start `row`. That puts aside the wool for `spare_knots`, which weighs
 // `put_aside` grams, and leaves the color with this `shortfall`.
-pub data Suggestion { row: Row, seam: Seam, spare_knots: Int, put_aside: Int, shortfall: Int }
+pub data Suggestion { row: Row, seam: Seam, spare_knots: Int, put_aside: Int, shortfall: Int, brings_back: List<Revival> = [] }
+
+// Another batch's change, which is ignored now, would be kept and would put these grams aside.
+pub data Revival { key batch: Int, row: Int, put_aside: Int }
 
 // The first suggestion shows least. Any others are sparse too, and each puts less wool aside than
 // the one before.
@@ -67,6 +70,10 @@ pub fn suggest(tally: Tally, supply: Supply, question: Question) -> List<Suggest
 
   // The harm would be to plan one, and find that it costs something other than it said.
   claim every it in result { comes_true(it, tally, supply, question.batch) }
+  claim every it in result {
+    after = predict(tally, with_change(supply, question.batch, it.row))
+    lists_revivals(it.brings_back, supply, now, after, question.batch)
+  }
 
   // Up to two others are sparse too. Each is 12 rows or more after the one before, and puts less
   // wool aside.
@@ -206,6 +213,23 @@ spec fn comes_true(it: Suggestion, tally: Tally, supply: Supply, batch: Int) -> 
   ending == :changed(it.row)
     and it.put_aside == yarn.on_the_scales(supply.batches[batch].grams, to - from, supply.per_knot)
     and it.shortfall == after.shortfall
+}
+
+// Just the other batches that are changed `after` the plan, and aren't `now`, are listed in order.
+spec fn lists_revivals(listed: [Revival], supply: Supply, now: Forecast, after: Forecast, batch: Int) -> Bool {
+  (every other, stretch in after.stretches {
+    if other != batch and stretch.ending is :changed(_) and now.stretches[other].ending is not :changed(_) {
+      any it in listed { it.batch == other }
+    }
+  })
+    and (every i in 1..listed.size { listed[i - 1].batch < listed[i].batch })
+    and every it in listed {
+      0 <= it.batch < after.stretches.size
+        and it.batch != batch
+        and now.stretches[it.batch].ending is not :changed(_)
+        and after.stretches[it.batch].ending == :changed(it.row)
+        and it.put_aside == yarn.on_the_scales(supply.batches[it.batch].grams, after.stretches[it.batch].to - after.stretches[it.batch].from, supply.per_knot)
+    }
 }
 
 // Whether `first` is at least as good as a row that has `of_color` among the `knots` close to it.

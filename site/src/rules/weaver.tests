@@ -4,7 +4,7 @@
 import ./order { Order }
 import ./outlook { Outlook, Stock, review }
 import ./samples { chart_of }
-import ./ticket { ahead }
+import ./ticket { Handover, ahead }
 
 const milligrams_per_knot = 700
 const width = 5
@@ -139,6 +139,10 @@ test "the suggestions are what the desk would find by planning each row in turn"
       usable.push((row, close.sum(it => it.reds) * 60 / close.size))
       if suggestions.first_where(it => it.row == row) is some(it) {
         expect (it.put_aside, it.shortfall) == (after.left_over(batch), after.forecast.shortfall)
+        expect it.brings_back.map(back => (back.batch, back.row, back.put_aside))
+          == new_plans(order, changed)
+            .filter(line => line.batch != batch)
+            .map(line => (line.batch, line.row, after.left_over(line.batch)))
       }
     }
 
@@ -181,6 +185,11 @@ fn is_on_ticket(order: Order, batch: Int, row: Int) -> Bool {
   ahead(review(order), order.woven).any(line => {
     line.is_planned and (line.color, line.batch, line.row) == (0, batch, row)
   })
+}
+
+fn new_plans(order: Order, changed: Order) -> List<Handover> {
+  known = ahead(review(order), order.woven).filter(line => line.is_planned).map(line => line.batch)
+  ahead(review(changed), order.woven).filter(line => line.is_planned and not known.has(line.batch))
 }
 
 fn loses_a_plan(now: Outlook, after: Outlook) -> Bool {
