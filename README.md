@@ -18,9 +18,6 @@ The first two can make the page say that the wool will finish when it won't.
 
 2. **Should removing a changed batch bring back those that ended before it?** It does, just as
    clearing its change does, and their old weights count again. They could be removed with it.
-3. **Should an ignored change be dropped?** It's kept, and can come back. A weighing after its row
-   takes it as made, though it was never on the ticket, and ends the batches before it. Planning a
-   suggestion for an earlier batch can bring it within reach, which puts more aside than was said.
 5. **Should a suggestion ever put a whole batch aside unused?** It can be the first suggestion, if
    the batch begins at a sparse row, as it does after a planned change. Its cost says so.
 6. **Should the page ask before it replaces an order?** Opening or generating a chart does so at
@@ -72,7 +69,8 @@ colors and 2,000,000 knots, in up to 10,000 rows of up to 1,000. A new chart sta
   that the next batch ties that row's first knot.
 - **Wool that's put aside** by an early change isn't counted on again, however late it's weighed,
   unless that change is cleared or ignored. For a color that's short anyway, a suggestion says what
-  the shortfall would become. The weight that the panel says a color "has" is that of all its
+  the shortfall would become. One that brings an ignored change back names its batch, its row and
+  the grams that it puts aside. The weight that the panel says a color "has" is that of all its
   batches, in use or not.
 - **Sparse enough.** A change is *hidden* if the color has no knots in the three rows on each side,
   and *faint* if it has at most one in ten. If no usable row is that sparse, the least bad one is

@@ -18,7 +18,14 @@ pub data Question { batch: Int, look_back: Row }
 
 // The next batch would start `row`. That puts aside the wool for `spare_knots`, which weighs
 // `put_aside` grams, and leaves the color with this `shortfall`.
-pub data Suggestion { row: Row, seam: Seam, spare_knots: Int, put_aside: Int, shortfall: Int, brings_back: List<Revival> = [] }
+pub data Suggestion {
+  row: Row,
+  seam: Seam,
+  spare_knots: Int,
+  put_aside: Int,
+  shortfall: Int,
+  brings_back: List<Revival>,
+}
 
 // Another batch's change, which is ignored now, would be kept and would put these grams aside.
 pub data Revival { key batch: Int, row: Int, put_aside: Int }
@@ -70,10 +77,6 @@ pub fn suggest(tally: Tally, supply: Supply, question: Question) -> List<Suggest
 
   // The harm would be to plan one, and find that it costs something other than it said.
   claim every it in result { comes_true(it, tally, supply, question.batch) }
-  claim every it in result {
-    after = predict(tally, with_change(supply, question.batch, it.row))
-    lists_revivals(it.brings_back, supply, now, after, question.batch)
-  }
 
   // Up to two others are sparse too. Each is 12 rows or more after the one before, and puts less
   // wool aside.
@@ -206,19 +209,29 @@ spec fn is_priced(it: Suggestion, tally: Tally, supply: Supply, batch: Int) -> B
     and it.shortfall == predict(tally, with_change(supply, batch, it.row)).shortfall
 }
 
-// Once it's planned, the batch is changed at its row, and both of its figures are the forecast's.
+// Once it's planned, the batch is changed at its row, both of its figures are the forecast's, and
+// it has brought back just the changes that it said it would.
 spec fn comes_true(it: Suggestion, tally: Tally, supply: Supply, batch: Int) -> Bool {
   after = predict(tally, with_change(supply, batch, it.row))
   Stretch { from, to, ending, .. } = after.stretches[batch]
   ending == :changed(it.row)
     and it.put_aside == yarn.on_the_scales(supply.batches[batch].grams, to - from, supply.per_knot)
     and it.shortfall == after.shortfall
+    and lists_revivals(it.brings_back, supply, predict(tally, supply), after, batch)
 }
 
 // Just the other batches that are changed `after` the plan, and aren't `now`, are listed in order.
-spec fn lists_revivals(listed: [Revival], supply: Supply, now: Forecast, after: Forecast, batch: Int) -> Bool {
+spec fn lists_revivals(
+  listed: [Revival],
+  supply: Supply,
+  now: Forecast,
+  after: Forecast,
+  batch: Int,
+) -> Bool {
   (every other, stretch in after.stretches {
-    if other != batch and stretch.ending is :changed(_) and now.stretches[other].ending is not :changed(_) {
+    if other != batch
+        and stretch.ending is :changed(_)
+        and now.stretches[other].ending is not :changed(_) {
       any it in listed { it.batch == other }
     }
   })
@@ -228,7 +241,11 @@ spec fn lists_revivals(listed: [Revival], supply: Supply, now: Forecast, after: 
         and it.batch != batch
         and now.stretches[it.batch].ending is not :changed(_)
         and after.stretches[it.batch].ending == :changed(it.row)
-        and it.put_aside == yarn.on_the_scales(supply.batches[it.batch].grams, after.stretches[it.batch].to - after.stretches[it.batch].from, supply.per_knot)
+        and it.put_aside == yarn.on_the_scales(
+          supply.batches[it.batch].grams,
+          after.stretches[it.batch].to - after.stretches[it.batch].from,
+          supply.per_knot,
+        )
     }
 }
 
@@ -311,12 +328,28 @@ fn candidates(tally: Tally, supply: Supply, question: Question) -> List<Suggesti
       spare_knots: stretch.limit - tied,
       put_aside: yarn.grams_left(grams, tied - stretch.from, supply.per_knot),
       shortfall: after.shortfall,
+      brings_back: revivals(supply, now, after, question.batch),
     }
 
     // Without these, the proof takes a long search.
     prove is_priced(suggestion, tally, supply, question.batch)
     prove comes_true(suggestion, tally, supply, question.batch)
     found.push(suggestion)
+  }
+
+  found
+}
+
+// The ignored changes that come back once `batch` is changed early.
+fn revivals(supply: Supply, now: Forecast, after: Forecast, batch: Int) -> List<Revival> {
+  claim lists_revivals(result, supply, now, after, batch)
+
+  var found = List<Revival>()
+  for other, stretch in after.stretches {
+    :changed(row) = stretch.ending else continue
+    if other == batch or now.stretches[other].ending is :changed(_) { continue }
+    put_aside = yarn.grams_left(supply.batches[other].grams, stretch.knots(), supply.per_knot)
+    found.push(Revival { batch: other, row, put_aside })
   }
 
   found

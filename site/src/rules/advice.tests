@@ -24,6 +24,7 @@ test "the sparsest row comes first, and then one that wastes less" {
       spare_knots: 200,
       put_aside: 200,
       shortfall: 0,
+      brings_back: [],
     },
     Suggestion {
       row: 33,
@@ -31,6 +32,7 @@ test "the sparsest row comes first, and then one that wastes less" {
       spare_knots: 77,
       put_aside: 77,
       shortfall: 0,
+      brings_back: [],
     },
   ]
   expect found.map(it => it.seam.grade()) == [:hidden, :faint]
@@ -82,6 +84,15 @@ test "a change that's planned for a later batch stays within its reach" {
 test "each batch keeps its own planned change, though another has one at the same row" {
   planned = with_change(supply_of([300, 150, 200, 900]), 1, 50)
   expect rows_for(with_change(planned, 2, 50)) == [33]
+}
+
+test "a suggestion lists every ignored change that it brings back, but not the one it replaces" {
+  var supply = supply_of([300, 50, 40])
+  for batch, row in [59, 33, 38] { supply = with_change(supply, batch, row) }
+  found = suggest(striped(), supply, Question { batch: 0, look_back: 10 })
+  expect found.map(it => it.brings_back) == [
+    [Revival { batch: 1, row: 33, put_aside: 50 }, Revival { batch: 2, row: 38, put_aside: 17 }],
+  ]
 }
 
 test "a batch isn't changed before it has begun" {

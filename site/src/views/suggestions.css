@@ -17,6 +17,7 @@ ul { display: grid; gap: 0.3rem; margin: 0; padding: 0; list-style: none; }
   .muted { grid-column: 2 / 4; justify-self: end; }
   .use { border: 1px solid var(--input); background: var(--sheet); }
   .cost { grid-column: 1 / 3; }
+  .brings-back { grid-column: 1 / 4; }
 }
 
 .change {

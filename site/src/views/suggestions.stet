@@ -64,6 +64,11 @@ view Choice(color: Int, batch: Int, suggestion: Suggestion) {
     >
       "Plan"
     </button>
+    for it in suggestion.brings_back {
+      <p class="brings-back">
+        "Brings back batch {it.batch + 1}'s change at row {row_number(it.row)}, which puts {grams(it.put_aside)} more aside."
+      </p>
+    }
   </li>
 }
 
