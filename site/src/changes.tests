@@ -1,5 +1,5 @@
 // Which changes stand and which are ignored, as rows are woven and figures are corrected.
-import test_tabs { BrowserTab, css }
+import test_tabs { BrowserTab, css, wait }
 import ./pages { change_at, endings, enter, open_order, shade_of, shortages, striped_order, ticket }
 
 with test_tabs
@@ -116,4 +116,30 @@ test "marking rows woven drops each color's ignored changes, and leaves the tick
   enter(tab, "Weighed after row", "17")
   enter(tab, "Batch 1, in grams", "100")
   expect ticket(tab) == lines and lines.size == 2
+}
+
+test "a changed batch can't be removed until the one that it ended has been" {
+  tab = open_changed([110, 60, 50], batch: 2)
+  enter(tab, "Weighed after row", "40")
+  expect shortages(tab) == ["Red 50 g short from row 51"]
+  saved = tab.stored(:local, "order")
+  tab.click("Remove batch 2")
+  expect tab.stored(:local, "order") == saved
+  expect tab.is_visible(
+    "That would let a batch that has ended tie more knots. Remove batch 1 first."
+  )
+
+  for cards in [2, 1] {
+    wait(1s)
+    tab.click("Remove batch 1")
+    expect endings(tab).size == cards and shortages(tab) == ["Red 50 g short from row 51"]
+  }
+}
+
+test "clearing a woven change brings back the batch that it ended, though a Remove can't" {
+  tab = open_changed([150, 60, 50], batch: 2)
+  tab.click("Remove batch 2")
+  expect endings(tab)[0] == "Ended before the change at row 34."
+  tab.click("Clear the change for batch 2")
+  expect endings(tab)[0] == "Runs out in row 44."
 }
