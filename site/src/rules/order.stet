@@ -156,6 +156,11 @@ pub fn Order.add_batch(edit self, color: Int, grams: Grams) {
 pub fn Order.remove_batch(edit self, color: Int, batch: Int) {
   claim @wool[color] == (old @wool[color]).without(batch) and differs_only_in(color, self, old self)
 
+  // The harm would be to count again on a batch that has ended.
+  claim if succeeds {
+    revives_none((old self).forecast(color), @forecast(color), batch)
+  }
+
   _ = @wool[color].remove(batch)
 }
 
@@ -183,6 +188,16 @@ pub fn Order.set_change(edit self, color: Int, batch: Int, row: Int?) {
 
   if row is some(at) and not (0 <= at < @rows()) { fail Refusal.no_such_row }
   @wool[color][batch].change_at = row.map(at => Row(at))
+}
+
+// No batch that had ended ties more knots `after` the one at `removed` has gone.
+spec fn revives_none(now: Forecast, after: Forecast, removed: Int) -> Bool {
+  every i, stretch in after.stretches {
+    before = now.stretches[if i < removed { i } else { i + 1 }]
+    if before.ending is :ended | :ended_before(_) {
+      stretch.to - stretch.from <= before.to - before.from
+    }
+  }
 }
 
 // Nothing has changed but one color's batches.
