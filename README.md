@@ -14,10 +14,6 @@ tried in Chromium.
 
 ## Questions for the owner
 
-The first two can make the page say that the wool will finish when it won't.
-
-2. **Should removing a changed batch bring back those that ended before it?** It does, just as
-   clearing its change does, and their old weights count again. They could be removed with it.
 5. **Should a suggestion ever put a whole batch aside unused?** It can be the first suggestion, if
    the batch begins at a sparse row, as it does after a planned change. Its cost says so.
 6. **Should the page ask before it replaces an order?** Opening or generating a chart does so at
@@ -65,6 +61,8 @@ colors and 2,000,000 knots, in up to 10,000 rows of up to 1,000. A new chart sta
   ignored. There are two limits. A batch whose wool ends before its change runs out there, and its
   card says that the change is ignored. A change after both the weighing and the color's last knot
   is ignored.
+- **A Remove is refused if it would let an ended batch tie more knots,** and the page names an ended
+  batch to remove first. Clearing the change that ended a batch still brings it back.
 - **Running out.** A batch runs out in the first row that it can't finish. A change at a row means
   that the next batch ties that row's first knot.
 - **Wool that's put aside** by an early change isn't counted on again, however late it's weighed,

@@ -88,5 +88,7 @@ fn explain(refusal: Refusal) -> Text {
     :no_such_row => "That row isn't in the chart, which has {@current.rows().with_commas()}."
     :woven_before_weighing => "The wool can't have been weighed after more rows than are woven."
     :too_many_batches => "A color can have up to {max_batches} batches."
+    :remove_first(batch) =>
+      "That would let a batch that has ended tie more knots. Remove batch {batch + 1} first."
   }
 }

@@ -25,7 +25,7 @@ pub type Order {
 
 pub Order is Json
 
-pub type Refusal = no_such_row | woven_before_weighing | too_many_batches
+pub type Refusal = no_such_row | woven_before_weighing | too_many_batches | remove_first(batch: Int)
 
 // An order that has no wool yet, and no rows woven.
 pub fn Order.new(title: Str, take chart: Chart, per_knot: PerKnot) -> Order {
@@ -153,15 +153,64 @@ pub fn Order.add_batch(edit self, color: Int, grams: Grams) {
   @wool[color].push(Batch { grams })
 }
 
+// It's refused if a batch that has ended would tie more knots.
 pub fn Order.remove_batch(edit self, color: Int, batch: Int) {
-  claim @wool[color] == (old @wool[color]).without(batch) and differs_only_in(color, self, old self)
+  require 0 <= color < @wool.size and 0 <= batch < @wool[color].size
+  spec tally = Tally(old @chart.value, color)
+  spec supply = (old self).supply(color)
+  claim succeeds
+    == revives_none(predict(tally, supply), predict(tally, without(supply, batch)), batch)
+  claim if fails { identical(self, old self) } else { differs_only_in(color, self, old self) }
+  claim if succeeds { @wool[color] == (old @wool[color]).without(batch) }
 
   // The harm would be to count again on a batch that has ended.
   claim if succeeds {
     revives_none((old self).forecast(color), @forecast(color), batch)
   }
 
+  if in_the_way(Tally(@chart.value, color), @supply(color), batch) is some(ended) {
+    fail Refusal.remove_first(ended)
+  }
+
   _ = @wool[color].remove(batch)
+}
+
+// An ended batch that has to be removed before this one is, and that can be.
+fn in_the_way(tally: Tally, supply: Supply, batch: Int) -> Int? {
+  require supply.woven <= tally.rows() and 0 <= batch < supply.batches.size
+  spec now = predict(tally, supply)
+  claim (result is none) == revives_none(now, predict(tally, without(supply, batch)), batch)
+
+  // The harm would be to be told to remove a batch that's in use, or to be refused that too.
+  claim if result is some(first) {
+    0 <= first < supply.batches.size
+      and now.stretches[first].ending is :ended | :ended_before(_)
+      and revives_none(now, predict(tally, without(supply, first)), first)
+  }
+
+  // Removing an ended batch only gives knots to those after it, so this comes to an end.
+  var found = try revived_by(tally, supply, batch)
+  while revived_by(tally, supply, found) is some(later) { found = later }
+  found
+}
+
+// The first ended batch that would tie more knots without this one.
+fn revived_by(tally: Tally, supply: Supply, removed: Int) -> Int? {
+  now = predict(tally, supply)
+  for i, stretch in predict(tally, without(supply, removed)).stretches {
+    batch = if i < removed { i } else { i + 1 }
+    before = now.stretches[batch]
+    if before.ending is :ended | :ended_before(_) and stretch.knots() > before.knots() {
+      return batch
+    }
+  }
+
+  none
+}
+
+fn without(take supply: Supply, batch: Int) -> Supply {
+  _ = supply.batches.remove(batch)
+  supply
 }
 
 pub fn Order.set_weight(edit self, color: Int, batch: Int, grams: Grams) {

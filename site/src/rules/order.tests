@@ -25,6 +25,44 @@ test "batches are added, weighed, changed and removed, each in its own color" {
   expect order.wool == [[], [Batch { grams: 6, change_at: 3 }, Batch { grams: 9 }], []]
 }
 
+// Blue has 2, 4, 1 and 0 knots. All but the last row are woven, and one batch was changed at the
+// third.
+fn changed_at_third_row(weights: [Int], changed: Int) -> Order {
+  var order = four_rows()
+  {
+    order.set_woven(3)
+    for grams in weights { order.add_batch(1, grams) }
+    order.set_change(1, changed, 2)
+  } catch _ {
+    panic("the order is valid")
+  }
+
+  order
+}
+
+test "a changed batch can be removed if no batch that it ended would tie more" {
+  // The first batch has run out.
+  var order = changed_at_third_row([5, 9, 9], changed: 1)
+  order.remove_batch(1, 1)
+
+  // Another change still ends it at that row.
+  order = changed_at_third_row([9, 9, 9], changed: 1)
+  expect order.remove_batch(1, 1) fails Refusal.remove_first(0)
+  order.set_change(1, 2, 2)
+  order.remove_batch(1, 1)
+  expect order.wool[1] == [Batch { grams: 9 }, Batch { grams: 9, change_at: 2 }]
+}
+
+test "a refusal names a batch that can be removed" {
+  // Without the first batch, the second would tie its knots.
+  var order = changed_at_third_row([9, 8, 7], changed: 2)
+  expect order.remove_batch(1, each(0, 2)) fails Refusal.remove_first(1)
+  order.remove_batch(1, 1)
+  expect order.remove_batch(1, 1) fails Refusal.remove_first(0)
+  for _ in 0..2 { order.remove_batch(1, 0) }
+  expect order.wool[1] == []
+}
+
 test "a color has only so many batches" {
   var order = four_rows()
   for _ in 0..max_batches { order.add_batch(0, 1) }

@@ -1,7 +1,7 @@
 // Generated orders, against a weaver who ties one knot at a time and a desk that tries every row.
 // These check that the claims mean what the README says, so they share no arithmetic with the
 // rules.
-import ./order { Order }
+import ./order { Order, Refusal }
 import ./outlook { Outlook, Stock, review }
 import ./samples { chart_of }
 import ./ticket { Handover, ahead }
@@ -174,6 +174,21 @@ test "weaving on changes no answer, and leaves no ignored change in the new rows
       expect later.wool[0][batch].change_at == (if is_dropped { none } else { it.change_at })
     }
   }
+}
+
+test "any batch can be removed, by first removing those that the refusals name" (job: Job) {
+  for wanted in 0..job.entries.size {
+    var order = job.order(), batch = wanted
+    while refusal(edit order, batch) is some(:remove_first(other)) {
+      expect other != batch and refusal(edit order, other) is none
+      if other < batch { batch -= 1 }
+    }
+  }
+}
+
+fn refusal(edit order: Order, batch: Int) -> Refusal? {
+  order.remove_batch(0, batch) catch refused { return refused }
+  none
 }
 
 fn planned(take order: Order, batch: Int, row: Int) -> Order {
