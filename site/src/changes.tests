@@ -41,6 +41,8 @@ test "a correction doesn't undo a change that's woven" {
       == ["Ended before the change at row 34.", "Changed at row 34, with 110 g put aside."]
     expect tab.is_visible("That doesn't count on the 110 g that early changes put aside.")
     expect ticket(tab) == [] and tab.count(css(".suggestion, .ignored")) == 0
+    expect tab.texts(css(".balance"))
+      == ["Needs 220 g for 466 knots, and has 105 g, besides 115 g that won't be used."]
   }
 
   enter(tab, "Rows woven", "33")
@@ -142,4 +144,14 @@ test "clearing a woven change brings back the batch that it ended, though a Remo
   expect endings(tab)[0] == "Ended before the change at row 34."
   tab.click("Clear the change for batch 2")
   expect endings(tab)[0] == "Runs out in row 44."
+}
+
+test "a change can be recorded for a batch that would reach the end" {
+  tab = open_order(striped_order(red: [240, 60]))
+  enter(tab, "Rows woven", "40")
+  expect endings(tab) == ["Reaches the end with 7 g to spare.", "Isn't needed."]
+  expect [1, 2].map(batch => tab.count("Change at row, for batch {batch}")) == [1, 1]
+  change_at(tab, 34)
+  expect endings(tab)[0] == "Changed at row 34, with 128 g put aside."
+  expect shortages(tab) == ["Red 62 g short from row 48"]
 }

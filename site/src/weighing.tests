@@ -80,6 +80,8 @@ test "the batches before a changed one have ended, and only their own changes pu
   ]
   expect shortages(tab) == ["Red 25 g short from row 56"]
   expect tab.is_visible("That doesn't count on the 38 g that early changes put aside.")
+  expect tab.texts(css(".balance"))
+    == ["Needs 75 g for 150 knots after row 45, and has 50 g, besides 48 g that won't be used."]
   expect tab.texts(css(".pin p")) == ["change at 34", "runs out in 56"]
   expect ticket(tab) == ["Row 56 Red: batch 3 runs out, and there's no more."]
   enter(tab, "Row", "46")

@@ -32,10 +32,11 @@ test "batches are weighed again, added and removed" {
   expect tab.texts(css(".shortages li")) == ["Red 138 g short from row 28"]
 }
 
-test "the wool that a color has includes what's put aside, though its shortfall doesn't" {
+test "the wool that a color has leaves out what's put aside, as its shortfall does" {
   tab = open_order()
   enter(tab, "Change at row, for batch 1", "16")
-  expect tab.texts(css(".balance")) == ["Needs 233 g for 466 knots, and has 210 g."]
+  expect tab.texts(css(".balance"))
+    == ["Needs 233 g for 466 knots, and has 110 g, besides 100 g that won't be used."]
   expect tab.texts(css(".shortfall p")) == [
     "123 g short. There's no wool for 246 knots, from row 31.",
     "That doesn't count on the 100 g that early changes put aside.",
