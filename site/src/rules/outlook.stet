@@ -219,6 +219,23 @@ pub fn Outlook.put_aside(self) -> Int {
   grams
 }
 
+// The grams that the color can use. What's left of a batch that's changed or has ended isn't among
+// them.
+pub fn Outlook.usable(self) -> Int {
+  claim result
+    == range_list(0, @supply.batches.size).sum(batch => usable_of(@supply, @forecast, batch))
+
+  // The harm would be to leave out wool that's woven.
+  claim yarn.is_enough(result, @forecast.reach - @forecast.start, @supply.per_knot)
+
+  @supply.batches.sum(batch => batch.grams)
+}
+
+spec fn usable_of(supply: Supply, forecast: Forecast, batch: Int) -> Int {
+  is_taken_off = forecast.stretches[batch].ending is :changed(_) | :ended | :ended_before(_)
+  supply.batches[batch].grams - if is_taken_off { remnant(supply, forecast, batch) } else { 0 }
+}
+
 spec fn remnant(supply: Supply, forecast: Forecast, batch: Int) -> Int {
   stretch = forecast.stretches[batch]
   yarn.on_the_scales(supply.batches[batch].grams, stretch.to - stretch.from, supply.per_knot)

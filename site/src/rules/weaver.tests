@@ -114,6 +114,13 @@ test "a weaver who follows the ticket has the wool that the lane says, in every 
 
   expect read == lines.size
   expect (red.put_aside(), red.forecast.shortfall) == (put_aside, rounded_up(missing))
+  ran_out = lines.filter(line => not line.is_planned).map(line => line.batch)
+  var usable = job.entries.sum(it => it.grams)
+  for batch in 0..on_loom {
+    if not ran_out.has(batch) { usable -= milligrams[batch] / 1000 }
+  }
+
+  expect red.usable() == usable
   for batch, left in milligrams { expect red.left_over(batch) == left / 1000 }
 }
 

@@ -29,8 +29,7 @@ fn balance(outlook: Outlook) -> Text {
     ""
   }
 
-  weighed = outlook.supply.batches.sum(batch => batch.grams)
-  "Needs {grams(outlook.grams_for(knots))} for {counted(knots, "knot", "knots")}{since}, and has {grams(weighed)}."
+  "Needs {grams(outlook.grams_for(knots))} for {counted(knots, "knot", "knots")}{since}, and has {grams(outlook.usable())}."
 }
 
 view Batches(outlook: Outlook) {

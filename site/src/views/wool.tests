@@ -43,6 +43,25 @@ test "the wool that a color has leaves out what's put aside, as its shortfall do
   ]
 }
 
+test "every batch has a field for its change, however it ends" {
+  var order = striped_order(red: [9, 9, 5, 99, 99, 400, 9])
+  order.set_woven(20)
+  order.set_weighed_at(2)
+  order.set_change(0, 1, 1)
+  order.set_change(0, 4, 19)
+  tab = open_order(order)
+  expect tab.texts(css(".ending")) == [
+    "Ended before the weighing.",
+    "Changed at row 2, with 9 g put aside.",
+    "Ran out in row 4, which is already woven.",
+    "Ended before the change at row 20.",
+    "Changed at row 20, with 99 g put aside.",
+    "Reaches the end with 222 g to spare.",
+    "Isn't needed.",
+  ]
+  expect tab.count(css(".change input")) == 7
+}
+
 test "a batch too many is turned down, and the color stays short" {
   tab = open_order(striped_order(red: List.filled(20, 10)))
   tab.click("Add a batch of 33 g")
