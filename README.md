@@ -14,8 +14,6 @@ tried in Chromium.
 
 ## Questions for the owner
 
-5. **Should a suggestion ever put a whole batch aside unused?** It can be the first suggestion, if
-   the batch begins at a sparse row, as it does after a planned change. Its cost says so.
 6. **Should the page ask before it replaces an order?** Opening or generating a chart does so at
    once. Undo is the only way back, and a reload, another tab's edit or 50 more edits ends that.
 
@@ -68,8 +66,9 @@ colors and 2,000,000 knots, in up to 10,000 rows of up to 1,000. A new chart sta
 - **Wool that's put aside** by an early change isn't counted on again, however late it's weighed,
   unless that change is cleared or ignored. For a color that's short anyway, a suggestion says what
   the shortfall would become. One that brings an ignored change back names its batch, its row and
-  the grams that it puts aside. The weight that the panel says a color "has" is that of all its
-  batches, in use or not.
+  the grams that it puts aside. A suggestion may put a whole batch aside, since its cost is shown.
+- **What a color "has"** leaves out what's left of its changed and ended batches, each rounded down.
+  The panel names that apart. A change counts from when it's planned.
 - **Sparse enough.** A change is *hidden* if the color has no knots in the three rows on each side,
   and *faint* if it has at most one in ten. If no usable row is that sparse, the least bad one is
   offered, and marked *visible*. Rows are ranked by the color's share of those knots, and the latest
@@ -80,7 +79,7 @@ colors and 2,000,000 knots, in up to 10,000 rows of up to 1,000. A new chart sta
   reach. If one of those rules out the latest sparse row, the batch says which.
 - **A planned change that its batch can't reach,** as after a weight is corrected, is ignored if
   its row is still to weave, and the batch says so. A row that's already woven can be typed, to
-  record a change, but is never suggested. A batch that reaches the end has no field for one.
+  record a change, but is never suggested. Every batch has a field for one.
 - **An ignored change is kept while its row is ahead.** When the rows woven are raised to take in
   that row, it's dropped, and the page says so. One Undo restores both.
 - **A change for a batch that isn't on the loom yet** is never suggested. If it's typed for a row

@@ -228,7 +228,13 @@ pub fn Outlook.usable(self) -> Int {
   // The harm would be to leave out wool that's woven.
   claim yarn.is_enough(result, @forecast.reach - @forecast.start, @supply.per_knot)
 
-  @supply.batches.sum(batch => batch.grams)
+  var grams = 0
+  for batch, stretch in @forecast.stretches {
+    grams += @supply.batches[batch].grams
+    if stretch.ending is :changed(_) | :ended | :ended_before(_) { grams -= @left_over(batch) }
+  }
+
+  grams
 }
 
 spec fn usable_of(supply: Supply, forecast: Forecast, batch: Int) -> Int {

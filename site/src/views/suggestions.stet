@@ -100,8 +100,6 @@ pub view ChangeField(outlook: Outlook, batch: Int) {
   stretch = outlook.forecast.stretches.get(batch) else return
   planned = outlook.supply.batches[batch].change_at
 
-  if planned is none and stretch.ending is :finishes | :unused { return }
-
   if stretch.ending is :changed(row) {
     <p class="as-planned muted"><SeamGrade seam={Seam.at(outlook.tally, row)}/></p>
   }

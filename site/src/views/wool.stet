@@ -29,7 +29,10 @@ fn balance(outlook: Outlook) -> Text {
     ""
   }
 
-  "Needs {grams(outlook.grams_for(knots))} for {counted(knots, "knot", "knots")}{since}, and has {grams(outlook.usable())}."
+  usable = outlook.usable()
+  rest = outlook.supply.batches.sum(batch => batch.grams) - usable
+  besides = if rest > 0 { ", besides {grams(rest)} that won't be used" } else { "" }
+  "Needs {grams(outlook.grams_for(knots))} for {counted(knots, "knot", "knots")}{since}, and has {grams(usable)}{besides}."
 }
 
 view Batches(outlook: Outlook) {
