@@ -114,3 +114,14 @@ test "a sheet is read cell for cell, or is refused for an empty cell among its k
 test "outside a spreadsheet, a quote can be a symbol, and a tab can follow a comma" {
   expect read("\" #c80000 Red\nb #0000c8 Blue\n\"b\"\nb,\tb,\t\"").rows == [[0, 1, 0], [1, 1, 0]]
 }
+
+test "a key beside the knots is refused, and doesn't take their rows for names" {
+  sheet = "R,#a32a26,Red,,R,R,R,R\nB,#0000c8,Blue,,B,B,B,B\n,,,,R,B,R,B\n,,,,B,R,B,R\n"
+  expect reason(sheet)
+    == "Line 1 has a color and more than three filled cells. The key goes above or below the knots."
+}
+
+test "lines can end in a carriage return alone" {
+  expect read("R,#a32a26,Red\rB,#0000c8,Blue\rR,B,R,B\rB,R,B,R\r").rows
+    == [[0, 1, 0, 1], [1, 0, 1, 0]]
+}
