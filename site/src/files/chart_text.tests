@@ -125,3 +125,45 @@ test "lines can end in a carriage return alone" {
   expect read("R,#a32a26,Red\rB,#0000c8,Blue\rR,B,R,B\rB,R,B,R\r").rows
     == [[0, 1, 0, 1], [1, 0, 1, 0]]
 }
+
+type Place = above | below | left | right
+type Name = plain | with_commas | with_semicolons
+
+test "wherever a sheet has its key, every row is read or the sheet is refused" (
+  width: Side,
+  height: Side,
+  gap: Margin,
+  place: Place,
+  kind: Name,
+  is_quoted: Bool,
+) {
+  separator = each(",", ";", "\t")
+  line_end = each("\n", "\r\n", "\r")
+  name = match kind {
+    :plain => "Deep old dark red"
+    :with_commas => "Deep, old, dark, red"
+    :with_semicolons => "Deep; old; dark; red"
+  }
+
+  entry: List<Text> = ["r", "#c80000", name]
+  row = List.filled(width, Text("r"))
+  (spacer, blank) = (List.filled(gap, Text("")), List.filled(3, Text("")))
+  sheet: List<List<Text>> = match place {
+    :above => [entry + spacer] + List.filled(height, row)
+    :below => List.filled(height, row) + [spacer + entry]
+    :left => [entry + spacer + row] + List.filled(height - 1, blank + spacer + row)
+    :right => [row + spacer + entry] + List.filled(height - 1, row + spacer + blank)
+  }
+
+  cells = sheet.map(line => {
+    line.map(cell => if is_quoted or cell.contains(separator) { "\"{cell}\"" } else { copy cell })
+  })
+
+  text = cells.map(line => line.join(separator) + line_end).join("")
+  if place is :left | :right {
+    expect reason(text).starts_with("Line 1 has a color and more than three filled cells.")
+  } else {
+    expect read(text).rows == List.filled(height, List.filled(width, u8(0)))
+    expect read(text).dyes.map(dye => dye.name) == ["Deep old dark red"]
+  }
+}
