@@ -39,8 +39,11 @@ with the first row to be woven at the top:
     RR...RR
     R..R..R
 
-In a spreadsheet, the key goes above or below the knots, which fill a block with no empty cell. An
-upright picture is woven from its foot, and one on its side from its left. A chart can have 24
+In a spreadsheet, the key goes above or below the knots, which fill a block with no empty cell. A
+line of the key can have up to three filled cells, and one with more is refused. Commas, semicolons
+or tabs part the cells, and lines can end in LF, CR LF or CR.
+
+An upright picture is woven from its foot, and one on its side from its left. A chart can have 24
 colors and 2,000,000 knots, in up to 10,000 rows of up to 1,000. A new chart starts with no wool.
 
 ## What the brief left open

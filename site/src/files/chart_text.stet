@@ -28,8 +28,10 @@ pub fn write(chart: Chart) -> Text {
 }
 
 pub fn read(text: Str) -> Chart {
-  lines = text.lines().map(unquoted)
-  key = read_key(lines)
+  with_newlines = text.replace("\r\n", "\n").replace("\r", "\n")
+  written = with_newlines.lines()
+  key = read_key(written)
+  lines = written.map(unquoted)
   if find_empty_cell(lines) is some(index) {
     fail Unreadable { reason: "Line {index + 1} has an empty cell, and every knot needs a color." }
   }
@@ -91,11 +93,30 @@ fn filled_cells(line: Str) -> List<Bool> {
   cells
 }
 
-fn read_key(lines: [Text]) -> Map<Char, Dye> {
+// How many of a key line's cells have anything in them. A name can have another separator in it, so
+// the sheet's own is taken to be one that comes before the color, if any does.
+fn key_cells(line: Str) -> Int {
+  before_color = separators.filter(it => line.cut('#').0.has(it))
+  var most = 0
+  for separator in if before_color.is_empty() { separators } else { before_color } {
+    rows = csv.rows(line, separator) catch _ { [line.split(separator).list().map(it => Text(it))] }
+    most = max(most, rows.sum(cells => cells.count(cell => not cell.is_blank())))
+  }
+
+  most
+}
+
+fn read_key(lines: [Str]) -> Map<Char, Dye> {
   var key = Map<Char, Dye>()
   for index, line in lines {
     if not line.has('#') { continue }
-    (symbol, dye) = read_dye(line) else fail Unreadable {
+    if key_cells(line) > 3 {
+      fail Unreadable {
+        reason: "Line {index + 1} has a color and more than three filled cells. The key goes above or below the knots.",
+      }
+    }
+
+    (symbol, dye) = read_dye(unquoted(line)) else fail Unreadable {
       reason: "Line {index + 1} should be one symbol, a color and a name, such as R #a32a26 Madder red.",
     }
 

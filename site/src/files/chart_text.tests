@@ -155,8 +155,11 @@ test "wherever a sheet has its key, every row is read or the sheet is refused" (
     :right => [row + spacer + entry] + List.filled(height - 1, row + spacer + blank)
   }
 
+  // A spreadsheet writes the same number of cells in every line.
+  columns = sheet.map(line => line.size).max() else 0
   cells = sheet.map(line => {
-    line.map(cell => if is_quoted or cell.contains(separator) { "\"{cell}\"" } else { copy cell })
+    padded = line + List.filled(columns - line.size, Text(""))
+    padded.map(cell => if is_quoted or cell.contains(separator) { "\"{cell}\"" } else { copy cell })
   })
 
   text = cells.map(line => line.join(separator) + line_end).join("")
