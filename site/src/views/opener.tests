@@ -1,4 +1,4 @@
-import test_tabs { BrowserTab, becomes_true, css }
+import test_tabs { BrowserTab, becomes_true, css, open_tab }
 import ../pages { enter, open_order }
 
 with test_tabs
@@ -87,4 +87,45 @@ test "a picture is opened with a knot for each pixel, unless it's damaged" {
   expect becomes_true(5s, () => tab.is_visible("rug.bmp · 3 rows of 2 knots"))
   expect tab.texts(css(".shortages li"))
     == ["Red 3 g short from row 1", "Blue 1 g short from row 3"]
+}
+
+fn paste(tab: BrowserTab) {
+  choose(tab, "Open a chart…")
+  tab.type(css("textarea"), small_chart)
+  tab.click("Open")
+}
+
+test "generating asks before it replaces an order that has been worked on" {
+  tab = open_tab("/")
+  choose(tab, "Generate another runner")
+  expect not tab.is_visible("Replace") and not tab.screen().contains("Sample runner no. 1 ·")
+  tab.click("Undo")
+  enter(tab, "Rows woven", "300")
+  tab.reload()
+  saved = tab.stored(:local, "order")
+  choose(tab, "Generate another runner")
+  expect tab.is_visible("Replace “Sample runner no. 1”?")
+  tab.click("Cancel")
+  expect tab.value("Rows woven") == "300" and tab.stored(:local, "order") == saved
+  expect tab.is_disabled("Undo")
+
+  choose(tab, "Generate another runner")
+  tab.click("Replace")
+  expect tab.value("Rows woven") == "212"
+  tab.click("Undo")
+  expect tab.stored(:local, "order") == saved
+}
+
+test "opening a chart asks too, and Cancel keeps the order and what was pasted" {
+  tab = open_order()
+  paste(tab)
+  expect tab.is_visible("Replace “Stripes”?")
+  tab.click("Cancel")
+  expect tab.value(css("textarea")) == small_chart
+  expect tab.screen().contains("Stripes · 60 rows")
+  tab.click("Open")
+  tab.click("Replace")
+  expect tab.is_visible("Pasted chart · 2 rows of 3 knots") and tab.count(css("dialog")) == 0
+  tab.click("Undo")
+  expect tab.texts(css(".shortages li")) == ["Red 23 g short from row 56"]
 }
