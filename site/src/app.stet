@@ -1,3 +1,4 @@
+import widgets/dialog
 import widgets/toasts
 import widgets/tooltips
 import ./commands
@@ -9,6 +10,11 @@ import ./views/masthead { Masthead }
 import ./views/summary { Summary }
 import ./views/ticket { Ticket }
 import ./views/wool { WoolPanel }
+
+// The harm would be to lose what the desk has entered without asking.
+claim before desk.replace_order(_) {
+  desk.has_entries returned false or dialog.confirm returned true
+}
 
 view Page() {
   <main on.keydown={commands.press(event)}>

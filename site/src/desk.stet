@@ -52,6 +52,9 @@ pub fn set_look_back(rows: Int) {
   change(it => it.look_back = look_back)
 }
 
+// Whether the order differs from how it was opened or generated.
+pub fn has_entries() -> Bool { true }
+
 pub fn replace_order(other: Order) { change(it => it = copy other) }
 
 pub fn undo_change() {

@@ -129,3 +129,27 @@ test "opening a chart asks too, and Cancel keeps the order and what was pasted" 
   tab.click("Undo")
   expect tab.texts(css(".shortages li")) == ["Red 23 g short from row 56"]
 }
+
+test "any entry is asked about after a reload, until it's put back as it was" {
+  set_time_limit(2m)
+  (field, typed, original) = each(
+    ("Rows woven", "213", "212"),
+    ("Yarn per knot, mg", "60", "62.5"),
+    ("Weighed after row", "1", "0"),
+    ("Look back, rows", "99", "120"),
+    ("Change at row, for batch 1", "251", ""),
+  )
+  tab = open_tab("/")
+  enter(tab, field, typed)
+  tab.reload()
+  choose(tab, "Generate another runner")
+  tab.click("Cancel")
+  enter(tab, field, original)
+  paste(tab)
+  expect tab.is_visible("Pasted chart · 2 rows of 3 knots")
+
+  // A chart that has just been opened has nothing to lose either.
+  tab.reload()
+  choose(tab, "Generate another runner")
+  expect tab.count(css(".lane")) == 7
+}
