@@ -12,11 +12,6 @@ tried in Chromium.
     stet prove          # proves the claims
     stet release        # writes the site to site/dist
 
-## Questions for the owner
-
-6. **Should the page ask before it replaces an order?** Opening or generating a chart does so at
-   once. Undo is the only way back, and a reload, another tab's edit or 50 more edits ends that.
-
 ## Using it
 
 The page opens on a generated runner, and keeps one order in the browser.
@@ -45,6 +40,9 @@ or tabs part the cells, and lines can end in LF, CR LF or CR.
 
 An upright picture is woven from its foot, and one on its side from its left. A chart can have 24
 colors and 2,000,000 knots, in up to 10,000 rows of up to 1,000. A new chart starts with no wool.
+
+Opening or generating a chart asks before it replaces the order, unless that's just as it was opened
+or generated. It always asks about an order that was saved before the page kept track of that.
 
 ## What the brief left open
 

@@ -34,6 +34,7 @@ view Page() {
       <Ticket/>
     </div>
     if commands.shows_help { <Help on.close={commands.close_help()}/> }
+    <dialog.ConfirmDialog/>
     <toasts.ToastList/>
     <tooltips.Tooltips/>
   </main>

@@ -1,5 +1,5 @@
 import test_tabs { becomes_true, css, open_tab }
-import ./pages { enter, open_order, striped_order }
+import ./pages { agree_to_replace, enter, open_order, striped_order }
 
 with test_tabs
 
@@ -81,6 +81,7 @@ test "the largest chart is opened, counted and saved" {
   tab.click("Open a chart…")
   tab.add_file("largest.txt", "text/plain", (key + rows).bytes)
   tab.drop_files(css(".drop-zone"), ["largest.txt"])
+  agree_to_replace(tab)
   expect becomes_true(60s, () => tab.is_visible("24 colors won't reach the end"))
   enter(tab, "New batch, in grams", "20000")
   enter(tab, "Look back, rows", "10000")

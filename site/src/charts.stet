@@ -1,6 +1,7 @@
 // Getting charts onto the desk, and off it.
 
 import browser
+import widgets/dialog
 import widgets/toasts
 import ./counting
 import ./design/sample { sample_order }
@@ -44,23 +45,40 @@ fn read_picture(file: File) -> Chart {
   chart_picture.read(pen.get_image_data(0, 0, width, height).data.list(), width, height)
 }
 
-// The wool that was entered belongs to the last carpet, so this one starts with none.
-pub fn open(title: Str, chart: Chart) {
-  start(Order(title, chart, desk.current.per_knot))
+// The wool that was entered belongs to the last carpet, so this one starts with none. Returns false
+// if the desk would rather keep the last order.
+pub fn open(title: Str, chart: Chart) -> Bool {
+  if not await start(Order(title, chart, desk.current.per_knot)) { return false }
   toasts.show("Now add each color's batches. Undo brings back the last order.")
+  true
 }
 
-pub fn generate() {
-  start(sample_order(2 + Random.below(998)))
-  toasts.show("This is a new sample. Undo brings back the last order.")
+pub action generate() {
+  skip if running
+
+  if await start(sample_order(2 + Random.below(998))) {
+    toasts.show("This is a new sample. Undo brings back the last order.")
+  }
 }
 
 pub fn download() {
   Files.download(File([chart_text.write(desk.current.chart.value)], "knot-chart.txt"))
 }
 
-fn start(order: Order) {
+fn start(order: Order) -> Bool {
+  if desk.has_entries() {
+    is_agreed = await dialog.confirm(
+      "Replace “{desk.current.title}”?",
+      detail: "Its batches and other entries go with it. Undo can bring it back, but not after a reload.",
+      accept: "Replace",
+      is_destructive: true,
+    )
+
+    if not is_agreed { return false }
+  }
+
   desk.replace_order(order)
   looking.start_over()
   counting.clear()
+  true
 }

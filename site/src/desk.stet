@@ -53,7 +53,7 @@ pub fn set_look_back(rows: Int) {
 }
 
 // Whether the order differs from how it was opened or generated.
-pub fn has_entries() -> Bool { true }
+pub fn has_entries() -> Bool { not @current.is_untouched() }
 
 pub fn replace_order(other: Order) { change(it => it = copy other) }
 

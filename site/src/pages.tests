@@ -8,7 +8,7 @@
 //
 // Gold is in the key, but has no knots. Red's batches of 150 g and 60 g run out in rows 44 and 56.
 import json
-import test_tabs { BrowserTab, css, open_blank_tab, wait }
+import test_tabs { BrowserTab, becomes_true, css, open_blank_tab, wait }
 import ./rules/order { Order }
 import ./rules/samples { chart_of }
 
@@ -43,6 +43,12 @@ pub fn enter(tab: BrowserTab, field: Str, text: Str) {
 
 pub fn change_at(tab: BrowserTab, row: Int, batch: Int = 1) {
   enter(tab, "Change at row, for batch {batch}", "{row}")
+}
+
+// A file takes a while to read, and the question comes after that.
+pub fn agree_to_replace(tab: BrowserTab) {
+  expect becomes_true(60s, () => tab.is_visible("Replace"))
+  tab.click("Replace")
 }
 
 pub fn shortages(tab: BrowserTab) -> List<Text> { tab.texts(css(".shortages li")) }

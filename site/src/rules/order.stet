@@ -10,7 +10,19 @@ import ./yarn { Grams, PerKnot }
 pub const max_batches = 20
 const usual_look_back = 120
 
-// `wool` has a list of batches for each of the chart's colors.
+// All of an order that can be edited.
+data Entries {
+  wool: List<List<Batch>>,
+  woven: Row,
+  weighed_at: Row,
+  per_knot: PerKnot,
+  look_back: Row,
+}
+
+Entries is Json
+
+// `wool` has a list of batches for each of the chart's colors. `at_start` has the entries as they
+// were when it was opened or generated, unless it was saved before those were kept.
 pub type Order {
   pub readonly title: Text,
   pub readonly chart: Frozen<Chart>,
@@ -19,6 +31,7 @@ pub type Order {
   pub readonly weighed_at: Row,
   pub per_knot: PerKnot,
   pub look_back: Row,
+  at_start: Entries? = none,
 }
   claim @wool.size == @chart.dyes.size
   claim @weighed_at <= @woven <= @chart.rows.size
@@ -31,9 +44,10 @@ pub type Refusal = no_such_row | woven_before_weighing | too_many_batches | remo
 pub fn Order.new(title: Str, take chart: Chart, per_knot: PerKnot) -> Order {
   claim result.chart.value == chart and result.per_knot == per_knot
   claim result.woven == 0 and every batches in result.wool { batches.is_empty() }
+  claim result.is_untouched()
 
   wool = List.filled(chart.dyes.size, List<Batch>())
-  Order {
+  var order = Order {
     title,
     chart: Frozen.of(chart),
     wool,
@@ -41,6 +55,28 @@ pub fn Order.new(title: Str, take chart: Chart, per_knot: PerKnot) -> Order {
     weighed_at: 0,
     per_knot,
     look_back: usual_look_back,
+  }
+
+  order.mark_start()
+  order
+}
+
+// Takes the order as it is now for the one that was opened or generated.
+pub fn Order.mark_start(edit self) {
+  claim @is_untouched() and identical(self, Order { ..old self, at_start: @at_start })
+
+  @at_start = @entries()
+}
+
+pub fn Order.is_untouched(self) -> Bool { @at_start == @entries() }
+
+fn Order.entries(self) -> Entries {
+  Entries {
+    wool: @wool,
+    woven: @woven,
+    weighed_at: @weighed_at,
+    per_knot: @per_knot,
+    look_back: @look_back,
   }
 }
 
@@ -254,5 +290,6 @@ spec fn differs_only_in(color: Int, order: Order, before: Order) -> Bool {
   (order.title, order.chart, order.per_knot) == (before.title, before.chart, before.per_knot)
     and (order.woven, order.weighed_at, order.look_back)
       == (before.woven, before.weighed_at, before.look_back)
+    and order.at_start == before.at_start
     and every other, batches in before.wool { other == color or order.wool[other] == batches }
 }

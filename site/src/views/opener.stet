@@ -28,18 +28,18 @@ pub view Opener(on.close) {
       return
     }
 
-    charts.open(Files.name(file), chart)
-    await on.close()
+    if await charts.open(Files.name(file), chart) { await on.close() }
   }
 
-  fn open_pasted() {
+  action open_pasted() {
+    skip if running
+
     chart = chart_text.read(@pasted) catch unreadable {
       @problem = unreadable.reason
       return
     }
 
-    charts.open("Pasted chart", chart)
-    on.close()
+    if await charts.open("Pasted chart", chart) { await on.close() }
   }
 
   <Dialog aria-label="Open a chart" on.close={on.close()}>

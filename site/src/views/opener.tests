@@ -1,5 +1,5 @@
 import test_tabs { BrowserTab, becomes_true, css, open_tab }
-import ../pages { enter, open_order }
+import ../pages { agree_to_replace, enter, open_order }
 
 with test_tabs
 
@@ -22,6 +22,7 @@ test "a pasted chart starts with no wool, and Undo brings back the last order" {
   choose(tab, "Open a chart…")
   tab.type(css("textarea"), small_chart)
   tab.click("Open")
+  tab.click("Replace")
   expect tab.is_visible("Pasted chart · 2 rows of 3 knots")
   expect tab.texts(css(".shortages li"))
     == ["Night 2 g short from row 1", "Cream 2 g short from row 1"]
@@ -34,6 +35,7 @@ test "a smaller chart that comes back by Redo brings the row and the color withi
   tab = open_order()
   choose(tab, "Open a chart…")
   drop(tab, "small.txt", "text/plain", small_chart.bytes)
+  agree_to_replace(tab)
   expect becomes_true(5s, () => tab.is_visible("small.txt · 2 rows of 3 knots"))
   tab.click("Undo")
   tab.click(css(".lane:nth-of-type(5) .head"))
@@ -64,6 +66,7 @@ test "the chart is downloaded, and another runner is generated" {
     .text()
     .starts_with("A #c80000 Red\nB #0000c8 Blue\nC #c8a000 Gold\n\nAAAAAAAAAA\n")
   choose(tab, "Generate another runner")
+  tab.click("Replace")
   expect tab.count(css(".lane")) == 7 and tab.value("Rows woven") == "212"
 }
 
@@ -84,6 +87,7 @@ test "a picture is opened with a knot for each pixel, unless it's damaged" {
   drop(tab, "torn.bmp", "image/bmp", small_bitmap()[..10])
   expect becomes_true(5s, () => tab.is_visible("This browser couldn't read that picture."))
   drop(tab, "rug.bmp", "image/bmp", small_bitmap())
+  agree_to_replace(tab)
   expect becomes_true(5s, () => tab.is_visible("rug.bmp · 3 rows of 2 knots"))
   expect tab.texts(css(".shortages li"))
     == ["Red 3 g short from row 1", "Blue 1 g short from row 3"]

@@ -87,6 +87,7 @@ test "however the order changes, the row that's being read is in view at a usabl
   tab = open_order()
   tab.click("Chart")
   tab.click("Generate another runner")
+  tab.click("Replace")
   for _ in 0..6 { tab.press("+") }
   match each("undo", "mark", "another tab's rows", "another tab's chart") {
     "undo" => tab.click("Undo")
