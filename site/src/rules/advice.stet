@@ -277,6 +277,7 @@ proof fn change_is_kept(tally: Tally, supply: Supply, batch: Int, row: Row) {
   changed = with_change(supply, batch, row)
   prove not is_off_the_loom(supply, batch)
   prove every i in 0..=batch { is_off_the_loom(supply, i) == is_off_the_loom(changed, i) }
+  prove every i in 0..=batch { supply.cut_off(tally, i) == changed.cut_off(tally, i) }
   later_batches_dont_matter(tally, supply, changed, batch)
   prove after.from == now.from and after.comes_on == now.comes_on
   prove after.limit == now.limit
@@ -342,6 +343,7 @@ fn candidates(tally: Tally, supply: Supply, question: Question) -> List<Suggesti
 
 // The ignored changes that come back once `batch` is changed early.
 fn revivals(supply: Supply, now: Forecast, after: Forecast, batch: Int) -> List<Revival> {
+  proved require now.stretches.size == after.stretches.size == supply.batches.size
   claim lists_revivals(result, supply, now, after, batch)
 
   var found = List<Revival>()

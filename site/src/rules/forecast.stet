@@ -59,9 +59,14 @@ pub fn predict(tally: Tally, supply: Supply) -> Forecast {
 
   claim result.reach == (stretches.last()?.to else result.start)
   claim every stretch in stretches { result.start <= stretch.from <= stretch.to <= result.reach }
-
   claim every i, stretch in stretches {
-    stretch.comes_on >= supply.weighed_at and every row in supply.weighed_at..=max_rows {
+    every earlier in 0..i { stretches[earlier].to <= stretch.from }
+  }
+
+  // A batch comes on in the first row since the weighing by which the earlier ones have given way.
+  claim every stretch in stretches { supply.weighed_at <= stretch.comes_on <= tally.rows() }
+  claim every i, stretch in stretches {
+    every row in supply.weighed_at..=max_rows {
       (row >= stretch.comes_on) == have_given_way(stretches[..i], row)
     }
   }
@@ -112,12 +117,23 @@ pub fn predict(tally: Tally, supply: Supply) -> Forecast {
   first_in_use = supply.first_in_use()
   var laid = List<Stretch>(), reach = start, comes_on = Int(supply.weighed_at)
   for at, batch in supply.batches {
-    invariant if at <= first_in_use {
-      reach == start
-    } else {
+    invariant laid.size == at and start <= reach <= tally.total()
+    invariant reach == (if at == 0 { start } else { laid[at - 1].to })
+    invariant comes_on == (if at == 0 { supply.weighed_at } else { laid[at - 1].hands_on() })
+    invariant if at <= first_in_use { reach == start and comes_on == supply.weighed_at }
+    invariant supply.weighed_at <= comes_on <= tally.rows() and tally.before[comes_on] <= reach
+    invariant reach == tally.total() or every it in laid { is_done_by(it, comes_on) }
+
+    // No batch is cut off before it has come on.
+    invariant if at >= first_in_use and supply.cut_off(tally, at) is some(row) {
+      comes_on <= row and reach <= tally.before[row]
+    }
+
+    // The batches from any one on have the wool for the knots that they've tied.
+    invariant every i, earlier in laid {
       yarn.is_enough(
-        supply.batches[first_in_use..at].sum(it => it.grams),
-        reach - start,
+        supply.batches[i..at].sum(it => it.grams),
+        reach - earlier.from,
         supply.per_knot,
       )
     }
@@ -134,9 +150,6 @@ pub fn predict(tally: Tally, supply: Supply) -> Forecast {
 
   shortfall = yarn.grams_for(tally.total() - reach, supply.per_knot)
 
-  // The batches in use come after every change that has been made.
-  spec in_use = supply.batches[first_in_use..].sum(it => it.grams)
-  prove every i in 0..first_in_use { supply.batches[i + 1..].sum(it => it.grams) >= in_use }
   Forecast { stretches: laid, start, reach, shortfall }
 }
 
@@ -198,7 +211,11 @@ pub spec fn is_true_to(
     and yarn.is_enough(batch.grams, limit - from, per_knot)
     and not yarn.is_enough(batch.grams, limit - from + 1, per_knot)
     and (ending is :changed(_)) == can_keep_plan(stretch, tally, batch, cut_off)
-    and (if cut_off is some(row) { to <= tally.before[row] and is_done_by(stretch, row) })
+    and (if cut_off is some(row) {
+      0 <= row < tally.rows()
+        and to <= tally.before[row] < tally.total()
+        and is_done_by(stretch, row)
+    })
     and match ending {
       :runs_out(row) =>
         to == limit and 0 <= row < tally.rows() and tally.before[row] <= to < tally.before[row + 1]
@@ -233,6 +250,59 @@ pub spec fn is_done_by(stretch: Stretch, row: Int) -> Bool {
     :ended => true
     :finishes | :unused => false
   }
+}
+
+// The harm would be for the answer to change just because the weaver has followed the ticket.
+pub proof fn weaving_on_changes_nothing(tally: Tally, supply: Supply, later: Supply) {
+  require later.woven <= tally.rows() and is_woven_on(tally, supply, later)
+  claim predict(tally, later) == predict(tally, supply)
+
+  weaving_on_keeps_stretches(tally, supply, later, supply.batches.size)
+}
+
+// More rows are woven, and the ignored changes among them have been dropped.
+pub spec fn is_woven_on(tally: Tally, supply: Supply, later: Supply) -> Bool {
+  supply.woven <= later.woven
+    and supply.woven <= tally.rows()
+    and later.per_knot == supply.per_knot
+    and later.weighed_at == supply.weighed_at
+    and later.batches.size == supply.batches.size
+    and every i, it in supply.batches {
+      later.batches[i]
+        == if is_dropped(supply, predict(tally, supply), i, later.woven) {
+          Batch { grams: it.grams }
+        } else {
+          it
+        }
+    }
+}
+
+proof fn weaving_on_keeps_stretches(tally: Tally, supply: Supply, later: Supply, count: Int) {
+  require later.woven <= tally.rows() and is_woven_on(tally, supply, later)
+  require 0 <= count <= supply.batches.size
+  claim predict(tally, later).stretches[..count] == predict(tally, supply).stretches[..count]
+
+  if count == 0 { return }
+  last = count - 1
+  weaving_on_keeps_stretches(tally, supply, later, last)
+  (a, b) = (predict(tally, supply).stretches[last], predict(tally, later).stretches[last])
+  prove is_off_the_loom(supply, last) == is_off_the_loom(later, last)
+  if is_off_the_loom(supply, last) { return }
+
+  // A change that has just been woven was a kept one, so this batch had given way by its row.
+  cut_off = later.cut_off(tally, last)
+  prove if supply.cut_off(tally, last) is some(row) { cut_off == row }
+  prove every i in last..supply.batches.size {
+    if later.batches[i].change_at is some(row) and supply.woven <= row < later.woven {
+      predict(tally, supply).stretches[i].ending == :changed(row)
+        and a.to <= tally.before[row]
+        and is_done_by(a, row)
+    }
+  }
+
+  prove if cut_off is some(row) { a.to <= tally.before[row] and is_done_by(a, row) }
+  prove is_true_to(a, tally, later.batches[last], later.per_knot, cut_off)
+  has_one_stretch(a, b, tally, later.batches[last], later.per_knot, cut_off)
 }
 
 // What becomes of the first `count` batches doesn't depend on those that follow them, unless one of
@@ -332,6 +402,15 @@ fn stretch_from(
   per_knot: PerKnot,
   cut_off: Int?,
 ) -> Stretch {
+  proved require 0 <= comes_on <= tally.rows() and tally.before[comes_on] <= from <= tally.total()
+  proved require if cut_off is some(row) {
+    comes_on <= row < tally.rows() and from <= tally.before[row] < tally.total()
+  }
+
+  claim never panics
+  claim result.comes_on == comes_on and result.from == from
+  claim is_true_to(result, tally, batch, per_knot, cut_off)
+
   total = tally.total()
   limit = from + yarn.knots_from(batch.grams, per_knot)
   if from == total {

@@ -3,7 +3,9 @@
 import json { Json }
 import ./advice { with_change }
 import ./chart { Chart }
-import ./forecast { Batch, Forecast, Row, Supply, adds_a_batch, is_dropped, predict }
+import ./forecast {
+  Batch, Forecast, Row, Supply, adds_a_batch, is_dropped, predict, weaving_on_changes_nothing,
+}
 import ./tally { Tally }
 import ./yarn { Grams, PerKnot }
 
@@ -125,8 +127,24 @@ pub fn Order.set_woven(edit self, rows: Int) -> ignorable List<Dropped> {
   if not (0 <= rows <= @rows()) { fail Refusal.no_such_row }
   if rows < @weighed_at { fail Refusal.woven_before_weighing }
   dropped = @ignored_until(rows)
-  for it in dropped { @wool[it.color][it.batch].change_at = none }
+  for at, it in dropped {
+    invariant every color, batches in old @wool {
+      every batch, entry in batches {
+        is_cleared = any done in dropped[..at] { done.color == color and done.batch == batch }
+        @wool[color][batch].change_at == if is_cleared { none } else { entry.change_at }
+      }
+    }
+
+    @wool[it.color][it.batch].change_at = none
+  }
+
   @woven = rows
+  prove every color in 0..@wool.size {
+    if rows >= old @woven { @forecast(color) == (old self).forecast(color) }
+  } by {
+    weaving_on_changes_nothing(Tally(@chart.value, color), (old self).supply(color), @supply(color))
+  }
+
   dropped
 }
 

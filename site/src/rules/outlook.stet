@@ -230,6 +230,12 @@ pub fn Outlook.usable(self) -> Int {
 
   var grams = 0
   for batch, stretch in @forecast.stretches {
+    invariant yarn.is_enough(
+      grams,
+      reach_before(@forecast, batch) - @forecast.start,
+      @supply.per_knot,
+    )
+
     grams += @supply.batches[batch].grams
     if stretch.ending is :changed(_) | :ended | :ended_before(_) { grams -= @left_over(batch) }
   }

@@ -124,6 +124,18 @@ fn ahead_for(outlook: Outlook, woven: Int) -> List<Handover> {
   stretches = outlook.forecast.stretches
   var found = List<Handover>()
   for batch, stretch in stretches {
+    invariant every it in found { it.batch < batch and is_true_of(it, outlook) }
+    invariant every later in 0..found.size {
+      every earlier in 0..later { precedes(found[earlier], found[later]) }
+    }
+
+    // Each batch so far that's still to give way has its line.
+    invariant every earlier in 0..batch {
+      if stretches[earlier].handover() is some(own) and own >= woven {
+        any it in found { it.batch == earlier }
+      }
+    }
+
     row = stretch.handover() else continue
     if row < woven { continue }
     found.push(Handover {
