@@ -56,7 +56,6 @@ pub fn ahead(outlooks: [Outlook], woven: Int) -> List<Handover> {
 
     lines = ahead_for(outlook, woven)
     found.extend(lines)
-    proof more_lines(lines, found, outlook, woven)
   }
 
   spec unsorted = found
