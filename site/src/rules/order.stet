@@ -263,6 +263,9 @@ fn revived_by(tally: Tally, supply: Supply, removed: Int) -> Int? {
 }
 
 fn without(take supply: Supply, batch: Int) -> Supply {
+  claim result == Supply { ..old supply, batches: result.batches }
+  claim result.batches == (old supply.batches).without(batch)
+
   _ = supply.batches.remove(batch)
   supply
 }
