@@ -12,6 +12,12 @@ tried in Chromium.
     stet prove          # proves the claims
     stet release        # writes the site to site/dist
 
+## A question for the owner
+
+**Should only a changed batch's Remove be refused?** Removing any batch ahead of one that "ended
+before the change" can hand it more of the knots before that row, so that's refused too. It couldn't
+make a shortfall smaller, so it would be safe to allow.
+
 ## Using it
 
 The page opens on a generated runner, and keeps one order in the browser.
@@ -82,7 +88,8 @@ or generated. It always asks about an order that was saved before the page kept 
   its row is still to weave, and the batch says so. A row that's already woven can be typed, to
   record a change, but is never suggested. Every batch has a field for one.
 - **An ignored change is kept while its row is ahead.** When the rows woven are raised to take in
-  that row, it's dropped, and the page says so. One Undo restores both.
+  that row, it's dropped, and the page says so. One Undo restores both. Lowering the rows woven
+  makes a change a plan again, which may be ignored, and is then dropped if they're raised again.
 - **A change for a batch that isn't on the loom yet** is never suggested. If it's typed for a row
   that's still to weave, it's ignored, even where the color has no knots between that row and the
   one that brings the batch on.
@@ -102,12 +109,16 @@ These are proved for every order, in site/src/rules.
   each knot of those rows (`count.stet`, `tally.stet`).
 - **A change at or before the weighing is never ignored,** and neither its batch nor an earlier one
   ties a knot after the weighing (`forecast.stet`).
-- **Each other batch ends where its wool does,** or at a planned change that it can reach, or at the
-  color's last knot. The next one takes over at that very knot (`forecast.stet`).
+- **Once a change's row is woven, neither its batch nor an earlier one ties a knot from that row
+  on,** whatever the weights and the yarn per knot (`forecast.stet`, `outlook.stet`).
+- **Each batch that's in use at the weighing ends where its wool does,** or at a change of its own
+  that it can reach, or at a later batch's woven change, or at the color's last knot. The next one
+  takes over at that very knot, and doesn't give way in an earlier row (`forecast.stet`).
+- **Raising the rows woven never changes a shortfall, or where a batch ends** (`order.stet`).
 - **Just the colors that can't reach the end are listed,** with the first to run out first, and each
-  with the fewest whole grams that would tie its remaining knots. The batches that were still in use
-  at the weighing and the shortfall are together always enough for the rows since (`outlook.stet`,
-  `forecast.stet`).
+  with the fewest whole grams that would tie its remaining knots. The batches that follow a woven
+  change and the shortfall are together always enough for the rows since both that change and the
+  weighing (`outlook.stet`, `forecast.stet`).
 - **One more batch finishes a color if it weighs at least the shortfall,** and otherwise doesn't
   (`forecast.stet`). A color that has 20 batches can't be given another.
 
@@ -125,8 +136,8 @@ These are proved for every order, in site/src/rules.
   change. That holds because each row is tried out before it's suggested.
 - **A suggestion costs what it says.** It puts aside what's left of its own batch after the rows
   before it, and once it's planned, that batch's remnant and the color's shortfall are its two
-  figures. If it brings a later batch's ignored change within reach, the wool which that puts aside
-  is only in the shortfall.
+  figures. It lists just the ignored changes that it brings back, each with its row and the grams
+  that it puts aside.
 
 **The lanes and the panel** (`outlook.stet`, `yarn.stet`)
 
@@ -136,25 +147,33 @@ These are proved for every order, in site/src/rules.
   and in the last row that's the color's shortfall.
 - **The total that's put aside** is the sum of the changed batches' remnants, each rounded down. No
   wool is counted both as put aside and as woven.
+- **What a color "has"** is its batches' weight, less the remnants of those that are changed or have
+  ended, each rounded down. It's always enough for the knots that they tie.
 
 **The ticket** (`ticket.stet`)
 
 - **It has every change of batch that's still to come, once, and no other.** That leaves out an
-  ignored change, and those of batches that were done with by the weighing. Each line has the row
-  where its batch's knots stop, whether that's planned, and whether the batch is the color's last.
+  ignored change, and the batches that have ended. Each line has the row where its batch's knots
+  stop, whether that's planned, and whether the batch is the color's last.
 - **Its lines are in the order of their rows,** and a color's are in the order of its batches.
 
 **What's entered** (`order.stet`, `chart.stet`)
 
-- **Setting the rows woven, the weighing or a batch changes nothing else,** and nothing at all if
-  it's refused. A new order has no wool. A chart's knots are accepted just when they're within the
-  limits above, in even rows, and all have a color.
+- **Setting the weighing or a batch changes nothing else,** and nothing at all if it's refused. The
+  same goes for the rows woven, except that just the ignored changes in the newly woven rows are
+  dropped, and each is reported.
+- **A Remove is refused just when an ended batch would tie more knots.** That the message names an
+  ended batch which can be removed is only tested.
+- **A new order has no wool.** A chart's knots are accepted just when they're within the limits
+  above, in even rows, and all have a color.
+- **A chart replaces the order only after a yes,** or once the order has been found untouched
+  (site/src/app.stet). Telling whether it's untouched is only tested.
 
 **Where the proofs stop.** They're about calls that return, and end at the values that the rules
 hand to the views. That a row or a batch which a view asks about exists is checked at run time.
 
 Everything else is only tested: that the views pass the right values and print the right figures,
-the wording of the ticket and its copy, the panel's "Needs … and has …", the batch that's named
+the wording of the ticket and its copy, the panel's "Needs" and "besides", the batch that's named
 for a knot, reading and writing charts, the generated design, saving, Undo, and all that's drawn.
 
 The claims could share a misreading with the code, so generated orders are also compared with plain
@@ -162,7 +181,7 @@ models. The forecast is compared with weaving one knot at a time, and with itsel
 what's left at each row (`forecast.tests`). The lanes and the ticket are compared with a weaver who
 follows that ticket, and the suggestions with planning every row in turn (`weaver.tests`). The page
 tests read the figures, the pins and the canvas back from charts whose answers were worked out by
-hand (`pages.tests`, `weighing.tests`).
+hand (`pages.tests`, `weighing.tests`, `changes.tests`).
 
 ## The code
 
