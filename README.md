@@ -12,12 +12,6 @@ tried in Chromium.
     stet prove          # proves the claims
     stet release        # writes the site to site/dist
 
-## A question for the owner
-
-**Should only a changed batch's Remove be refused?** Removing any batch ahead of one that "ended
-before the change" can hand it more of the knots before that row, so that's refused too. It couldn't
-make a shortfall smaller, so it would be safe to allow.
-
 ## Using it
 
 The page opens on a generated runner, and keeps one order in the browser.
@@ -29,6 +23,8 @@ The page opens on a generated runner, and keeps one order in the browser.
    the up and down arrows goes through a row's knots.
 3. **Plan** a suggested change, or type a row of your own, and copy the ticket for the loom.
 4. To count the knots between two rows, drag along a lane or type the rows.
+5. To learn what a knot really takes, weigh the batch that's on the loom and **Record** it on its
+   color's panel. The panel gives the measured yarn per knot, which that color can take as its own.
 
 **Chart › Open a chart** takes a picture with one pixel for each knot, or text or CSV like this,
 with the first row to be woven at the top:
@@ -54,6 +50,7 @@ or generated. It always asks about an order that was saved before the page kept 
 
 - **When the wool was weighed.** Weights are taken to be from before the first row, so the woven
   rows have used some of them. If you weigh what's left part of the way, set **Weighed after row**.
+  The page then says that every card's weight is taken as from that row.
 - **A change at or before that row has been made,** whatever its batch weighs now, and the whole
   weight is put aside. That batch and those before it tie no more knots, and get no suggestions and
   no line on the ticket. An earlier one with no such change of its own "ended before the weighing",
@@ -93,11 +90,36 @@ or generated. It always asks about an order that was saved before the page kept 
 - **A change for a batch that isn't on the loom yet** is never suggested. If it's typed for a row
   that's still to weave, it's ignored, even where the color has no knots between that row and the
   one that brings the batch on.
-- **Rounding.** Every color has the same yarn per knot. Wool that's needed is rounded up to whole
-  grams, and wool that's left is rounded down.
+- **Rounding.** Wool that's needed is rounded up to whole grams, and wool that's left is rounded
+  down. A count's total is the exact sum of its colors, rounded up once.
 - **The picture** exaggerates the difference between batches, and hatches the knots that there's no
   wool for. A color that has no batches at all is drawn plainly, so that a new chart can be seen.
   The rows before the weighing are all in one shade, so only the lane marks a change among them.
+
+## Weighing one color
+
+- **A weighing** is a row, the batch on the loom after it, and its whole grams left, which may be 0.
+  A color keeps one. Its forecast starts after that row, with those grams and the later batches, so
+  all that's said above of "the weighing" goes by that row. The cards keep their weights.
+- **The earlier batches weren't weighed,** so they're left out of "has", "besides" and the total
+  that's put aside. They have ended, and a change of theirs after the weighing's row is ignored.
+- **What stays true of it.** Its row is woven, and later than Weighed after row. Its grams are at
+  most its batch's weight. Neither its batch nor a later one has a change at or before its row. An
+  entry that would break one of those is refused, naming the first such color and the reason. So is
+  removing the weighed batch or an earlier one. If a Remove would let the weighed batch tie more
+  knots after it has ended, the page says to clear the weighing first.
+- **The measured yarn** is the weight of the batches up to the weighed one, less what's left, over
+  the knots since Weighed after row, rounded up to 0.01 mg. If earlier batches were changed by the
+  weighing's row, it leaves out the last of those, the batches before it, and the knots before its
+  change. There's no figure with under 20 g used, with no knots, or outside 0.1 to 1,000 mg once
+  it's rounded. A color with no figure gets no warning.
+- **A color's own yarn per knot** applies to everything about it. Left blank, it follows the
+  order's. Only the panel's button applies the measured figure.
+- **A warning** is added to the verdict for each color whose shortfall would be larger at its
+  measured figure, in the key's order. While there's one, the page never says that the wool will
+  finish.
+- **A lane's labels** keep clear of each other and of the diamonds. One with no room on either side
+  of its pin moves down a line, and the lane grows.
 
 ## The rules, and how they're checked
 
