@@ -35,6 +35,8 @@ pub fn set_weighed_at(rows: Int) { change(it => it.set_weighed_at(rows)) }
 
 pub fn set_per_knot(weight: PerKnot) { change(it => it.per_knot = weight) }
 
+pub fn set_own_yarn(color: Int, weight: PerKnot?) { change(it => it.set_own_yarn(color, weight)) }
+
 pub fn add_batch(color: Int, grams: Grams) { change(it => it.add_batch(color, grams)) }
 
 pub fn remove_batch(color: Int, batch: Int) { change(it => it.remove_batch(color, batch)) }

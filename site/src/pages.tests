@@ -36,6 +36,13 @@ pub fn open_order(order: Order = striped_order(), browser: Str = "tab") -> Brows
   tab
 }
 
+// The order of the tests about weighing one color.
+pub fn open_woven(red: [Int], woven: Int = 40) -> BrowserTab {
+  var order = striped_order(red: red)
+  order.set_woven(woven) catch _ { panic("the chart has that row") }
+  open_order(order)
+}
+
 pub fn enter(tab: BrowserTab, field: Str, text: Str) {
   tab.type(field, text)
   tab.press("enter")
@@ -44,6 +51,8 @@ pub fn enter(tab: BrowserTab, field: Str, text: Str) {
 pub fn change_at(tab: BrowserTab, row: Int, batch: Int = 1) {
   enter(tab, "Change at row, for batch {batch}", "{row}")
 }
+
+pub const own_yarn = "This color's yarn per knot, mg"
 
 // A file takes a while to read, and the question comes after that.
 pub fn agree_to_replace(tab: BrowserTab) {

@@ -3,6 +3,7 @@
 import ./order { Order }
 import ./outlook { Outlook, review }
 import ./tally { counted_by_hand }
+import ./yarn { Knots }
 
 // The rows `first..=last`. Either end may be given first.
 pub type Rows { pub readonly first: Int, pub readonly last: Int }
@@ -26,6 +27,17 @@ pub fn Rows.size(self) -> Int { @last - @first + 1 }
 
 pub fn knots_in(outlook: Outlook, rows: Rows) -> Int {
   outlook.tally.between(rows.first, rows.last + 1)
+}
+
+// The wool that these rows take, with each color at its own yarn per knot.
+pub fn grams_in(outlooks: [Outlook], rows: Rows) -> Int {
+  spec exact = outlooks.sum(it => knots_in(it, rows) * it.supply.per_knot.units)
+  claim (result - 1) * 1000 * 100 < exact <= result * 1000 * 100
+
+  yarn.grams_for_all(outlooks.map(it => Knots {
+    count: knots_in(it, rows),
+    per_knot: it.supply.per_knot,
+  }))
 }
 
 // The figure that the page shows, from the order that was entered.

@@ -19,12 +19,14 @@ data Entries {
   weighed_at: Row,
   per_knot: PerKnot,
   look_back: Row,
+  own_yarn: Map<Int, PerKnot> = Map(),
 }
 
 Entries is Json
 
-// `wool` has a list of batches for each of the chart's colors. `at_start` has the entries as they
-// were when it was opened or generated, unless it was saved before those were kept.
+// `wool` has a list of batches for each of the chart's colors. A color that isn't in `own_yarn`
+// follows `per_knot`. `at_start` has the entries as they were when it was opened or generated,
+// unless it was saved before those were kept.
 pub type Order {
   pub readonly title: Text,
   pub readonly chart: Frozen<Chart>,
@@ -33,6 +35,7 @@ pub type Order {
   pub readonly weighed_at: Row,
   pub per_knot: PerKnot,
   pub look_back: Row,
+  pub readonly own_yarn: Map<Int, PerKnot> = Map(),
   at_start: Entries? = none,
 }
   claim @wool.size == @chart.dyes.size
@@ -46,6 +49,7 @@ pub type Refusal = no_such_row | woven_before_weighing | too_many_batches | remo
 pub fn Order.new(title: Str, take chart: Chart, per_knot: PerKnot) -> Order {
   claim result.chart.value == chart and result.per_knot == per_knot
   claim result.woven == 0 and every batches in result.wool { batches.is_empty() }
+  claim result.own_yarn.is_empty()
   claim result.is_untouched()
 
   wool = List.filled(chart.dyes.size, List<Batch>())
@@ -79,13 +83,15 @@ fn Order.entries(self) -> Entries {
     weighed_at: @weighed_at,
     per_knot: @per_knot,
     look_back: @look_back,
+    own_yarn: @own_yarn,
   }
 }
 
 pub fn Order.rows(self) -> Int { @chart.rows.size }
 
 pub fn Order.supply(self, color: Int) -> Supply {
-  Supply { batches: @wool[color], per_knot: @per_knot, weighed_at: @weighed_at, woven: @woven }
+  per_knot = @own_yarn.get(color) else @per_knot
+  Supply { batches: @wool[color], per_knot, weighed_at: @weighed_at, woven: @woven }
 }
 
 fn Order.forecast(self, color: Int) -> Forecast {
@@ -194,6 +200,16 @@ pub fn Order.set_weighed_at(edit self, rows: Int) {
   if not (0 <= rows <= @rows()) { fail Refusal.no_such_row }
   if rows > @woven { fail Refusal.woven_before_weighing }
   @weighed_at = rows
+}
+
+// With none, the color follows the order's yarn per knot again.
+pub fn Order.set_own_yarn(edit self, color: Int, per_knot: PerKnot?) {
+  claim identical(self, Order { ..old self, own_yarn: @own_yarn })
+  claim every it: Int {
+    @own_yarn.get(it) == if it == color { per_knot } else { (old @own_yarn).get(it) }
+  }
+
+  if per_knot is some(own) { @own_yarn[color] = own } else { _ = @own_yarn.swap_remove(color) }
 }
 
 pub fn Order.add_batch(edit self, color: Int, grams: Grams) {
@@ -311,6 +327,7 @@ spec fn differs_only_in(color: Int, order: Order, before: Order) -> Bool {
   (order.title, order.chart, order.per_knot) == (before.title, before.chart, before.per_knot)
     and (order.woven, order.weighed_at, order.look_back)
       == (before.woven, before.weighed_at, before.look_back)
+    and identical(order.own_yarn, before.own_yarn)
     and order.at_start == before.at_start
     and every other, batches in before.wool { other == color or order.wool[other] == batches }
 }

@@ -34,7 +34,7 @@ fn outlook_for(order: Order, color: Int) -> Outlook {
   claim result.tally == Tally(order.chart.value, color)
   claim result.supply == Supply {
     batches: order.wool[color],
-    per_knot: order.per_knot,
+    per_knot: order.own_yarn.get(color) else order.per_knot,
     weighed_at: order.weighed_at,
     woven: order.woven,
   }

@@ -39,6 +39,17 @@ pub fn grams_for(knots: Int, per_knot: PerKnot) -> Int {
   (knots * per_knot.units).ceil_div(units_per_gram)
 }
 
+// Some knots of one color.
+pub data Knots { count: Size, per_knot: PerKnot }
+
+// The fewest whole grams that tie them all, so the sum is only rounded once.
+pub fn grams_for_all(lots: [Knots]) -> Int {
+  spec exact = lots.sum(it => it.count * it.per_knot.units)
+  claim (result - 1) * 1000 * 100 < exact <= result * 1000 * 100
+
+  lots.sum(it => Int(it.count) * it.per_knot.units).ceil_div(units_per_gram)
+}
+
 // The whole grams that are left of a batch once it has tied this many knots.
 pub fn grams_left(grams: Grams, knots: Int, per_knot: PerKnot) -> Int {
   require knots >= 0
@@ -53,4 +64,6 @@ expect knots_from(9, 45) == 200
 expect grams_for(0, 45) == 0
 expect grams_for(200, 45) == 9
 expect grams_for(201, 45) == 10
+expect grams_for_all([Knots { count: 3, per_knot: 400 }, Knots { count: 1, per_knot: 800 }]) == 2
+expect grams_for_all([Knots { count: 3, per_knot: 400 }, Knots { count: 1, per_knot: 800.01 }]) == 3
 expect grams_left(100, 201, 45) == 90

@@ -4,8 +4,7 @@ import fields
 import extra/data_table { column }
 import ../counting
 import ../desk
-import ../rules/count { knots_in }
-import ../rules/yarn
+import ../rules/count { grams_in, knots_in }
 import ./swatch { Swatch }
 import ./words { counted, grams, row_number }
 
@@ -48,7 +47,7 @@ pub view Counts() {
 
 fn total(knots: Int) -> Text {
   rows = counting.rows
-  weight = grams(yarn.grams_for(knots, desk.current.per_knot))
+  weight = grams(grams_in(desk.outlooks, rows))
   (first, last) = (row_number(rows.first), row_number(rows.last))
   subject = if rows.size() == 1 { "Row {first} has" } else { "Rows {first} to {last} have" }
   "{subject} {counted(knots, "knot", "knots")}, which take {weight}."

@@ -142,6 +142,7 @@ test "any entry is asked about after a reload, until it's put back as it was" {
     ("Weighed after row", "1", "0"),
     ("Look back, rows", "99", "120"),
     ("Change at row, for batch 1", "251", ""),
+    ("This color's yarn per knot, mg", "62.5", ""),
   )
   tab = open_tab("/")
   enter(tab, field, typed)

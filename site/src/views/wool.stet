@@ -6,6 +6,7 @@ import ../looking
 import ../rules/outlook { Outlook }
 import ../rules/yarn { Grams }
 import ./batch { BatchCard }
+import ./scales { Scales }
 import ./swatch { Swatch }
 import ./words { counted, grams, row_number }
 
@@ -18,6 +19,7 @@ pub view WoolPanel() {
       <p class="muted balance">{balance(outlook)}</p>
     </header>
     <Batches key={outlook.color} outlook={outlook}/>
+    <Scales key={outlook.color} outlook={outlook}/>
   </aside>
 }
 

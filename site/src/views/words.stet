@@ -1,6 +1,19 @@
 // How the page writes its figures.
 
+import ../rules/yarn { Milligrams }
+
 pub fn grams(amount: Int) -> Text { "{amount.with_commas()} g" }
+
+// Zeros after the point are left off, as in 62.5 and 500.
+pub fn figure(amount: Milligrams) -> Text {
+  (whole, hundredths) = ((amount.units / 100).with_commas(), amount.units % 100)
+  if hundredths == 0 { return whole }
+  if hundredths % 10 == 0 {
+    "{whole}.{hundredths / 10}"
+  } else {
+    "{whole}.{hundredths.zero_pad(2)}"
+  }
+}
 
 // People count rows from 1.
 pub fn row_number(row: Int) -> Text { (row + 1).with_commas() }
@@ -8,3 +21,6 @@ pub fn row_number(row: Int) -> Text { (row + 1).with_commas() }
 pub fn counted(count: Int, one: Str, many: Str) -> Text {
   "{count.with_commas()} {if count == 1 { one } else { many }}"
 }
+
+expect figure(500) == "500" and figure(62.5) == "62.5" and figure(548.88) == "548.88"
+expect figure(0.1) == "0.1" and figure(7.05) == "7.05" and figure(1000) == "1,000"
