@@ -8,6 +8,7 @@ import ./rules/chart { max_rows }
 import ./rules/forecast { Row }
 import ./rules/order { Dropped, Order, Refusal, max_batches }
 import ./rules/outlook { review }
+import ./rules/weighing { Clash }
 import ./rules/yarn { Grams, PerKnot }
 import ./views/words { row_number }
 
@@ -95,5 +96,18 @@ fn explain(refusal: Refusal) -> Text {
     :too_many_batches => "A color can have up to {max_batches} batches."
     :remove_first(batch) =>
       "That would let a batch that has ended tie more knots. Remove batch {batch + 1} first."
+    :weighing(color, clash) => "{@current.chart.dyes[color].name}: {explain_clash(clash)}"
+  }
+}
+
+// Either of the two entries may be the new one.
+fn explain_clash(clash: Clash) -> Text {
+  match clash {
+    :not_woven(rows) => "a weighing after row {rows.with_commas()} needs that row to be woven."
+    :too_early(rows, weighed_at) => "a weighing's row has to be later than “Weighed after row”, and {rows.with_commas()} isn't later than {weighed_at.with_commas()}."
+    :too_heavy(batch, left, weight) => "batch {batch + 1} can't weigh {words.grams(weight)} and have {words.grams(left)} left at the weighing."
+    :changed(weighing, batch, row) => "batch {weighing.batch + 1} can't be on the loom for a weighing after row {weighing.rows.with_commas()} if batch {batch + 1} is changed at row {row_number(row)}."
+    :removed(weighed) => "batch {weighed + 1} was weighed, so neither it nor an earlier one can be removed. Clear the weighing first."
+    :revived(weighed) => "that would let batch {weighed + 1} tie more knots, though it has ended. It was weighed, so clear the weighing first."
   }
 }

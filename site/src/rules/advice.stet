@@ -155,7 +155,7 @@ pub fn with_change(supply: Supply, batch: Int, row: Row) -> Supply {
   require 0 <= batch < supply.batches.size
   claim never panics
   claim result.per_knot == supply.per_knot and result.weighed_at == supply.weighed_at
-  claim result.woven == supply.woven
+  claim result.woven == supply.woven and result.on_loom == supply.on_loom
   claim result.batches.size == supply.batches.size
   claim every i, it in supply.batches {
     result.batches[i].grams == it.grams

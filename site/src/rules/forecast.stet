@@ -3,25 +3,30 @@
 // A color's knots are numbered in the order that they're tied. Each batch ties a stretch of those
 // numbers, and the next one takes over from there.
 
-import json { Json }
 import ./chart { max_rows }
 import ./tally { Tally }
-import ./yarn { Grams, PerKnot }
+import ./yarn { Grams, GramsLeft, PerKnot }
 
 pub type Row = Int where 0 <= it <= max_rows
 
 // A batch is tied to its last knot, unless it's to be put aside just before the row `change_at`.
-pub data Batch { grams: Grams, change_at: Row? = none }
-pub Batch is Json
+pub data Batch { grams: GramsLeft, change_at: Row? = none }
 
 // One color's batches, in the order of their use, as they weighed after `weighed_at` rows. A
-// change in one of the `woven` rows has been made.
-pub data Supply { batches: List<Batch>, per_knot: PerKnot, weighed_at: Row = 0, woven: Row = 0 }
-  where weighed_at <= woven
+// change in one of the `woven` rows has been made. If the color was weighed by itself, `on_loom` is
+// the batch that was on the loom then.
+pub data Supply {
+  batches: List<Batch>,
+  per_knot: PerKnot,
+  weighed_at: Row = 0,
+  woven: Row = 0,
+  on_loom: Int? = none,
+} where weighed_at <= woven and (on_loom is none or on_loom is some(it) and 0 <= it < batches.size)
 
 // A batch runs out in the first row that it can't finish. It has `ended` if a later batch was
-// changed before the weighing, and it wasn't changed by then itself. It has `ended_before` a woven
-// row since the weighing if a later batch was changed there, and it hadn't given way by then.
+// changed before the weighing or was on the loom at it, and it wasn't changed by then itself. It
+// has `ended_before` a woven row since the weighing if a later batch was changed there, and it
+// hadn't given way by then.
 pub type Ending =
   | runs_out(row: Int)
   | changed(row: Int)
@@ -173,6 +178,7 @@ pub spec fn adds_a_batch(supply: Supply, more: Supply, grams: Grams) -> Bool {
     and more.per_knot == supply.per_knot
     and more.weighed_at == supply.weighed_at
     and more.woven == supply.woven
+    and more.on_loom == supply.on_loom
 }
 
 // Whether weaving on until `rows` takes in a change of this batch's that's being ignored.
@@ -183,8 +189,9 @@ pub spec fn is_dropped(supply: Supply, forecast: Forecast, batch: Int, rows: Int
 }
 
 // A change before the weighing has been made, so its batch and all those before it are done with.
+// So are those before the one that was on the loom.
 pub spec fn is_off_the_loom(supply: Supply, batch: Int) -> Bool {
-  any later in batch..supply.batches.size {
+  (supply.on_loom is some(weighed) and batch < weighed) or any later in batch..supply.batches.size {
     supply.batches[later].change_at is some(row) and row < supply.weighed_at
   }
 }
@@ -266,6 +273,7 @@ pub spec fn is_woven_on(tally: Tally, supply: Supply, later: Supply) -> Bool {
     and supply.woven <= tally.rows()
     and later.per_knot == supply.per_knot
     and later.weighed_at == supply.weighed_at
+    and later.on_loom == supply.on_loom
     and later.batches.size == supply.batches.size
     and every i, it in supply.batches {
       later.batches[i]
@@ -348,9 +356,10 @@ fn Supply.first_in_use(self) -> Int {
   claim 0 <= result <= @batches.size
   claim every batch in 0..@batches.size { is_off_the_loom(self, batch) == (batch < result) }
 
+  first = @on_loom else 0
   last_changed =
-    @batches.find_last_where(it => it.changed_before(@weighed_at) is not none) else return 0
-  last_changed + 1
+    @batches.find_last_where(it => it.changed_before(@weighed_at) is not none) else return first
+  max(first, last_changed + 1)
 }
 
 // The earliest woven row at which this batch or a later one was changed. A change after the color's

@@ -90,6 +90,8 @@ type Counts = List<Count> where 1 <= it.size <= 8
 type NearRow = Int where 0 <= it <= 8
 data Entry { grams: Weight, change_at: NearRow? }
 
+data Weighed { batch: NearRow, grams: Count }
+
 fn batches_of(entries: [Entry]) -> List<Batch> {
   entries.map(it => Batch { grams: it.grams, change_at: it.change_at.map(row => Row(row)) })
 }
@@ -100,6 +102,7 @@ test "matches weaving one knot at a time" (
   entries: List<Entry>,
   weighing: NearRow,
   woven_since: NearRow,
+  weighed: Weighed?,
 ) {
   counts = [Int(first)] + rest.map(count => Int(count))
   weighed_at = Row(min(weighing, counts.size))
@@ -114,7 +117,15 @@ test "matches weaving one knot at a time" (
     }
   }
 
-  var milligrams = entries.map(it => it.grams * 1000), untied = 0
+  // If one batch was weighed by itself, those before it are off the loom too.
+  var batches = batches_of(entries), on_loom: Int? = none
+  if weighed is some(it) and done.size < entries.size {
+    batch = done.size + it.batch % (entries.size - done.size)
+    while done.size < batch { done.push(:ended) }
+    (batches[batch].grams, on_loom) = (it.grams, some(batch))
+  }
+
+  var milligrams = batches.map(it => it.grams * 1000), untied = 0
   for row in weighed_at..counts.size {
     // A change is made before the row's first knot, if the color has any left to tie.
     for knot in 0..max(counts[row], 1) {
@@ -138,7 +149,7 @@ test "matches weaving one knot at a time" (
     }
   }
 
-  supply = Supply { batches: batches_of(entries), per_knot: 700, weighed_at, woven }
+  supply = Supply { batches, per_knot: 700, weighed_at, woven, on_loom }
   forecast = predict(tally_of(counts), supply)
   expect endings(forecast).filter(it => it is not :finishes | :unused) == done
   expect forecast.shortfall == (untied * 700 + 999) / 1000

@@ -4,55 +4,66 @@ import json { Json }
 import ./advice { with_change }
 import ./chart { Chart }
 import ./forecast {
-  Batch, Forecast, Row, Supply, adds_a_batch, is_dropped, predict, weaving_on_changes_nothing,
+  Forecast, Row, Supply, adds_a_batch, is_dropped, predict, weaving_on_changes_nothing,
 }
 import ./tally { Tally }
-import ./yarn { Grams, PerKnot }
+import ./weighing { Card, Clash, Weighing, batches_of, fits }
+import ./yarn { Grams, GramsLeft, PerKnot }
 
 pub const max_batches = 20
 const usual_look_back = 120
 
 // All of an order that can be edited.
 data Entries {
-  wool: List<List<Batch>>,
+  wool: List<List<Card>>,
   woven: Row,
   weighed_at: Row,
   per_knot: PerKnot,
   look_back: Row,
   own_yarn: Map<Int, PerKnot> = Map(),
+  weighings: Map<Int, Weighing> = Map(),
 }
 
 Entries is Json
 
-// `wool` has a list of batches for each of the chart's colors. A color that isn't in `own_yarn`
-// follows `per_knot`. `at_start` has the entries as they were when it was opened or generated,
-// unless it was saved before those were kept.
+// `wool` has a list of batches for each of the chart's colors. `own_yarn` and `weighings` have the
+// colors that don't follow `per_knot` and `weighed_at`. `at_start` has the entries as they were
+// when it was opened or generated, unless it was saved before those were kept.
 pub type Order {
   pub readonly title: Text,
   pub readonly chart: Frozen<Chart>,
-  pub readonly wool: List<List<Batch>>,
+  pub readonly wool: List<List<Card>>,
   pub readonly woven: Row,
   pub readonly weighed_at: Row,
   pub per_knot: PerKnot,
   pub look_back: Row,
   pub readonly own_yarn: Map<Int, PerKnot> = Map(),
+  pub readonly weighings: Map<Int, Weighing> = Map(),
   at_start: Entries? = none,
 }
   claim @wool.size == @chart.dyes.size
   claim @weighed_at <= @woven <= @chart.rows.size
+  claim every color, it in @weighings {
+    0 <= color < @wool.size and fits(it, @wool[color], @weighed_at, @woven)
+  }
 
 pub Order is Json
 
-pub type Refusal = no_such_row | woven_before_weighing | too_many_batches | remove_first(batch: Int)
+pub type Refusal =
+  | no_such_row
+  | woven_before_weighing
+  | too_many_batches
+  | remove_first(batch: Int)
+  | weighing(color: Int, clash: Clash)
 
 // An order that has no wool yet, and no rows woven.
 pub fn Order.new(title: Str, take chart: Chart, per_knot: PerKnot) -> Order {
   claim result.chart.value == chart and result.per_knot == per_knot
   claim result.woven == 0 and every batches in result.wool { batches.is_empty() }
-  claim result.own_yarn.is_empty()
+  claim result.own_yarn.is_empty() and result.weighings.is_empty()
   claim result.is_untouched()
 
-  wool = List.filled(chart.dyes.size, List<Batch>())
+  wool = List.filled(chart.dyes.size, List<Card>())
   var order = Order {
     title,
     chart: Frozen.of(chart),
@@ -84,14 +95,21 @@ fn Order.entries(self) -> Entries {
     per_knot: @per_knot,
     look_back: @look_back,
     own_yarn: @own_yarn,
+    weighings: @weighings,
   }
 }
 
 pub fn Order.rows(self) -> Int { @chart.rows.size }
 
 pub fn Order.supply(self, color: Int) -> Supply {
-  per_knot = @own_yarn.get(color) else @per_knot
-  Supply { batches: @wool[color], per_knot, weighed_at: @weighed_at, woven: @woven }
+  weighing = @weighings.get(color)
+  Supply {
+    batches: batches_of(@wool[color], weighing),
+    per_knot: @own_yarn.get(color) else @per_knot,
+    weighed_at: weighing?.rows else @weighed_at,
+    woven: @woven,
+    on_loom: weighing?.batch,
+  }
 }
 
 fn Order.forecast(self, color: Int) -> Forecast {
@@ -104,7 +122,9 @@ pub data Dropped { color: Int, batch: Int, row: Int }
 // An ignored change was never on the ticket, so it's dropped once its row is woven. Otherwise it
 // would be taken as made.
 pub fn Order.set_woven(edit self, rows: Int) -> ignorable List<Dropped> {
-  claim succeeds == (old @weighed_at <= rows <= old @rows())
+  claim succeeds
+    == (old @weighed_at <= rows <= old @rows()
+      and every _, it in old @weighings { it.rows <= rows })
   claim if fails {
     identical(self, old self)
   } else {
@@ -117,7 +137,7 @@ pub fn Order.set_woven(edit self, rows: Int) -> ignorable List<Dropped> {
       @wool[color].size == batches.size and every batch, it in batches {
         @wool[color][batch]
           == if is_dropped((old self).supply(color), (old self).forecast(color), batch, rows) {
-            Batch { grams: it.grams }
+            Card { grams: it.grams }
           } else {
             it
           }
@@ -131,6 +151,12 @@ pub fn Order.set_woven(edit self, rows: Int) -> ignorable List<Dropped> {
   }
 
   if not (0 <= rows <= @rows()) { fail Refusal.no_such_row }
+  for color in 0..@wool.size {
+    if @weighings.get(color) is some(it) and rows < it.rows {
+      fail Refusal.weighing(color, :not_woven(it.rows))
+    }
+  }
+
   if rows < @weighed_at { fail Refusal.woven_before_weighing }
   dropped = @ignored_until(rows)
   for at, it in dropped {
@@ -191,15 +217,63 @@ spec fn lists_the_dropped(listed: [Dropped], order: Order, rows: Int) -> Bool {
 }
 
 pub fn Order.set_weighed_at(edit self, rows: Int) {
-  claim succeeds == (0 <= rows <= old @woven)
+  claim succeeds == (0 <= rows <= old @woven and every _, it in old @weighings { rows < it.rows })
   claim identical(self, Order {
     ..old self,
     weighed_at: if fails { old @weighed_at } else { rows },
   })
 
   if not (0 <= rows <= @rows()) { fail Refusal.no_such_row }
+  for color in 0..@wool.size {
+    if @weighings.get(color) is some(it) and rows >= it.rows {
+      fail Refusal.weighing(color, :too_early(it.rows, rows))
+    }
+  }
+
   if rows > @woven { fail Refusal.woven_before_weighing }
   @weighed_at = rows
+}
+
+// Records that `batch` was on the loom after `rows`, in place of any weighing that the color has.
+pub fn Order.weigh(edit self, color: Int, rows: Int, batch: Int, grams: GramsLeft) {
+  require 0 <= color < @wool.size and 0 <= batch < @wool[color].size
+  claim succeeds
+    == (0 <= rows <= old @rows()
+      and fits(Weighing { rows, batch, grams }, old @wool[color], old @weighed_at, old @woven))
+  claim if fails {
+    identical(self, old self)
+  } else {
+    differs_only_in_weighing(color, self, old self)
+  }
+
+  claim if succeeds { @weighings.get(color) == Weighing { rows, batch, grams } }
+
+  if rows > @woven { fail Refusal.weighing(color, :not_woven(rows)) }
+  if rows <= @weighed_at { fail Refusal.weighing(color, :too_early(rows, @weighed_at)) }
+  weight = @wool[color][batch].grams
+  if grams > weight {
+    fail Refusal.weighing(color, :too_heavy(batch, grams, weight))
+  }
+
+  weighing = Weighing { rows, batch, grams }
+  for later in batch..@wool[color].size {
+    if @wool[color][later].change_at is some(row) and row < rows {
+      fail Refusal.weighing(color, :changed(weighing, later, row))
+    }
+  }
+
+  @weighings[color] = weighing
+}
+
+pub fn Order.clear_weighing(edit self, color: Int) {
+  claim not @weighings.has(color) and differs_only_in_weighing(color, self, old self)
+
+  _ = @weighings.swap_remove(color)
+}
+
+// Whether this batch, or a later one, is the one that its color's weighing is of.
+spec fn is_weighed_from(order: Order, color: Int, batch: Int) -> Bool {
+  order.weighings.get(color) is some(it) and batch <= it.batch
 }
 
 // With none, the color follows the order's yarn per knot again.
@@ -220,16 +294,17 @@ pub fn Order.add_batch(edit self, color: Int, grams: Grams) {
   }
 
   if @wool[color].size >= max_batches { fail Refusal.too_many_batches }
-  @wool[color].push(Batch { grams })
+  @wool[color].push(Card { grams })
 }
 
-// It's refused if a batch that has ended would tie more knots.
+// It's refused if a batch that has ended would tie more knots, or if the weighing rests on it.
 pub fn Order.remove_batch(edit self, color: Int, batch: Int) {
   require 0 <= color < @wool.size and 0 <= batch < @wool[color].size
   spec tally = Tally(old @chart.value, color)
   spec supply = (old self).supply(color)
   claim succeeds
-    == revives_none(predict(tally, supply), predict(tally, without(supply, batch)), batch)
+    == (not is_weighed_from(old self, color, batch)
+      and revives_none(predict(tally, supply), predict(tally, without(supply, batch)), batch))
   claim if fails { identical(self, old self) } else { differs_only_in(color, self, old self) }
   claim if succeeds { @wool[color] == (old @wool[color]).without(batch) }
 
@@ -238,29 +313,38 @@ pub fn Order.remove_batch(edit self, color: Int, batch: Int) {
     revives_none((old self).forecast(color), @forecast(color), batch)
   }
 
+  weighed = @weighings.get(color)?.batch
+  if weighed is some(it) and batch <= it { fail Refusal.weighing(color, :removed(it)) }
   if in_the_way(Tally(@chart.value, color), @supply(color), batch) is some(ended) {
+    if weighed == ended { fail Refusal.weighing(color, :revived(ended)) }
     fail Refusal.remove_first(ended)
   }
 
   _ = @wool[color].remove(batch)
 }
 
-// An ended batch that has to be removed before this one is, and that can be.
+// An ended batch that has to be removed before this one is, and that can be unless it's the weighed
+// one.
 fn in_the_way(tally: Tally, supply: Supply, batch: Int) -> Int? {
   require supply.woven <= tally.rows() and 0 <= batch < supply.batches.size
+  require batch > (supply.on_loom else -1)
   spec now = predict(tally, supply)
   claim (result is none) == revives_none(now, predict(tally, without(supply, batch)), batch)
 
   // The harm would be to be told to remove a batch that's in use, or to be refused that too.
   claim if result is some(first) {
-    0 <= first < supply.batches.size
+    (supply.on_loom else 0) <= first < supply.batches.size
       and now.stretches[first].ending is :ended | :ended_before(_)
-      and revives_none(now, predict(tally, without(supply, first)), first)
+      and (supply.on_loom == first
+        or revives_none(now, predict(tally, without(supply, first)), first))
   }
 
   // Removing an ended batch only gives knots to those after it, so this comes to an end.
   var found = try revived_by(tally, supply, batch)
-  while revived_by(tally, supply, found) is some(later) { found = later }
+  while supply.on_loom != found and revived_by(tally, supply, found) is some(later) {
+    found = later
+  }
+
   found
 }
 
@@ -288,8 +372,21 @@ fn without(take supply: Supply, batch: Int) -> Supply {
 
 pub fn Order.set_weight(edit self, color: Int, batch: Int, grams: Grams) {
   spec before = old @wool[color]
-  claim @wool[color] == before[..batch] + [Batch { ..before[batch], grams }] + before[batch + 1..]
-  claim differs_only_in(color, self, old self)
+  claim fails
+    == ((old @weighings).get(color) is some(it) and it.batch == batch and grams < it.grams)
+  claim if fails { identical(self, old self) } else { differs_only_in(color, self, old self) }
+  claim if succeeds {
+    @wool[color] == before[..batch] + [Card { ..before[batch], grams }] + before[batch + 1..]
+  }
+
+  // The harm would be for a guess about the wool that's gone to overrule the scales.
+  claim if is_weighed_from(old self, color, batch) {
+    @supply(color) == (old self).supply(color) and @forecast(color) == (old self).forecast(color)
+  }
+
+  if @weighings.get(color) is some(it) and it.batch == batch and grams < it.grams {
+    fail Refusal.weighing(color, :too_heavy(batch, it.grams, grams))
+  }
 
   @wool[color][batch].grams = grams
 }
@@ -297,10 +394,15 @@ pub fn Order.set_weight(edit self, color: Int, batch: Int, grams: Grams) {
 // A row that's already woven is allowed, so that the desk can record a change that has been made.
 pub fn Order.set_change(edit self, color: Int, batch: Int, row: Int?) {
   spec before = old @wool[color]
-  claim fails == (row is some(at) and not (0 <= at < old @rows()))
+  spec first_row = match (old @weighings).get(color) {
+    some(it) if batch >= it.batch => Int(it.rows)
+    else => 0
+  }
+
+  claim fails == (row is some(at) and not (first_row <= at < old @rows()))
   claim if fails { identical(self, old self) } else { differs_only_in(color, self, old self) }
   claim if row is none {
-    @wool[color] == before[..batch] + [Batch { grams: before[batch].grams }] + before[batch + 1..]
+    @wool[color] == before[..batch] + [Card { grams: before[batch].grams }] + before[batch + 1..]
   }
 
   // Planning a suggestion does just what the advice supposed that it would.
@@ -309,6 +411,10 @@ pub fn Order.set_change(edit self, color: Int, batch: Int, row: Int?) {
   }
 
   if row is some(at) and not (0 <= at < @rows()) { fail Refusal.no_such_row }
+  if row is some(at) and @weighings.get(color) is some(it) and batch >= it.batch and at < it.rows {
+    fail Refusal.weighing(color, :changed(it, batch, at))
+  }
+
   @wool[color][batch].change_at = row.map(at => Row(at))
 }
 
@@ -328,6 +434,13 @@ spec fn differs_only_in(color: Int, order: Order, before: Order) -> Bool {
     and (order.woven, order.weighed_at, order.look_back)
       == (before.woven, before.weighed_at, before.look_back)
     and identical(order.own_yarn, before.own_yarn)
+    and identical(order.weighings, before.weighings)
     and order.at_start == before.at_start
     and every other, batches in before.wool { other == color or order.wool[other] == batches }
+}
+
+spec fn differs_only_in_weighing(color: Int, order: Order, before: Order) -> Bool {
+  identical(order, Order { ..before, weighings: order.weighings }) and every other: Int {
+    other == color or order.weighings.get(other) == before.weighings.get(other)
+  }
 }

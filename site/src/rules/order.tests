@@ -22,7 +22,7 @@ test "batches are added, weighed, changed and removed, each in its own color" {
   order.set_change(1, 1, 3)
   order.remove_batch(1, 0)
   expect order.set_change(1, 0, 4) fails Refusal.no_such_row
-  expect order.wool == [[], [Batch { grams: 6, change_at: 3 }, Batch { grams: 9 }], []]
+  expect order.wool == [[], [Card { grams: 6, change_at: 3 }, Card { grams: 9 }], []]
 }
 
 // Blue has 2, 4, 1 and 0 knots. All but the last row are woven, and one batch was changed at the
@@ -50,7 +50,7 @@ test "a changed batch can be removed if no batch that it ended would tie more" {
   expect order.remove_batch(1, 1) fails Refusal.remove_first(0)
   order.set_change(1, 2, 2)
   order.remove_batch(1, 1)
-  expect order.wool[1] == [Batch { grams: 9 }, Batch { grams: 9, change_at: 2 }]
+  expect order.wool[1] == [Card { grams: 9 }, Card { grams: 9, change_at: 2 }]
 }
 
 test "a refusal names a batch that can be removed" {
@@ -92,4 +92,75 @@ test "a change to a batch counts as work on the order, until it's taken back" {
   expect not order.is_untouched()
   order.set_weight(0, 0, 5)
   expect order.is_untouched()
+}
+
+// Blue has three batches of 9 g, and the second had 4 g left after the second of three woven rows.
+fn weighed() -> Order {
+  var order = four_rows()
+  {
+    order.set_woven(3)
+    for _ in 0..3 { order.add_batch(1, 9) }
+    order.weigh(1, 2, 1, 4)
+  } catch _ {
+    panic("the order is valid")
+  }
+
+  order
+}
+
+test "a weighing is taken up to each of its limits, and replaces the last" {
+  var order = weighed()
+  order.set_weighed_at(1)
+  order.set_change(1, 2, 2)
+  expect order.weigh(1, 4, 0, 0) fails Refusal.weighing(1, :not_woven(4))
+  expect order.weigh(1, 1, 0, 0) fails Refusal.weighing(1, :too_early(1, 1))
+  expect order.weigh(1, 2, 0, 10) fails Refusal.weighing(1, :too_heavy(0, 10, 9))
+  expect order.weigh(1, 3, each(0..3), 0) fails Refusal.weighing(1, :changed(_, 2, 2))
+  order.weigh(1, 2, 0, 9)
+  expect order.weighings.values() == [Weighing { rows: 2, batch: 0, grams: 9 }]
+}
+
+test "no other entry can break a weighing" {
+  var order = weighed()
+  expect order.set_woven(1) fails Refusal.weighing(1, :not_woven(2))
+  expect order.set_weighed_at(2) fails Refusal.weighing(1, :too_early(2, 2))
+  expect order.set_weight(1, 1, 3) fails Refusal.weighing(1, :too_heavy(1, 4, 3))
+  expect order.set_change(1, each(1, 2), 1) fails Refusal.weighing(1, :changed(_, _, 1))
+  expect order.remove_batch(1, each(0, 1)) fails Refusal.weighing(1, :removed(1))
+  expect order == weighed()
+
+  order.set_woven(2)
+  order.set_weighed_at(1)
+  for (batch, grams) in [(0, 1), (1, 4), (2, 1)] { order.set_weight(1, batch, grams) }
+  for (batch, row) in [(0, 1), (1, 2)] { order.set_change(1, batch, row) }
+  order.remove_batch(1, 2)
+}
+
+test "a Remove that would revive the weighed batch doesn't say to remove that" {
+  var order = weighed()
+  order.weigh(1, 1, 0, 9)
+  order.set_change(1, 2, 2)
+  expect order.remove_batch(1, 2) fails Refusal.weighing(1, :revived(0))
+  order.weigh(1, 1, 0, 0)
+  expect order.remove_batch(1, 2) fails Refusal.remove_first(1)
+}
+
+test "a saved weighing reads back, unless it doesn't fit its order" {
+  saved = json.encode(weighed())
+  expect json.try_decode<Order>(saved) == weighed()
+  for (right, wrong) in [
+    (`"rows":2`, `"rows":4`),
+    (`"batch":1`, `"batch":3`),
+    (`"grams":4`, `"grams":10`),
+  ] {
+    expect json.try_decode<Order>(saved.replace(right, wrong)) is none
+  }
+}
+
+test "an untouched order that was saved before there were weighings is still untouched" {
+  entries = `"wool":[[{"grams":5}]],"woven":1,"weighed_at":0,"per_knot":500.00,"look_back":120`
+  chart = `{"dyes":[{"name":"Red","rgb":{"red":200,"green":0,"blue":0}}],"width":1,"rows":["AA==","AA=="]}`
+  order =
+    json.decode<Order>(`{"title":"Old","chart":` + chart + ",{entries},\"at_start\":\{{entries}}}")
+  expect order.is_untouched() and order.supply(0).per_knot == 500 and order.weighings.is_empty()
 }

@@ -5,6 +5,7 @@ import ./chart { Dye }
 import ./forecast { Forecast, Supply, is_done_by, is_off_the_loom, predict, reach_before }
 import ./order { Order }
 import ./tally { Tally }
+import ./weighing { Card, batches_of }
 import ./yarn
 
 // `advice` has the suggestions for each batch, and `obstacles` has why a sparse row isn't among
@@ -13,6 +14,7 @@ pub type Outlook {
   pub readonly key color: Int,
   pub readonly dye: Dye,
   pub readonly tally: Tally,
+  pub readonly cards: List<Card>,
   pub readonly supply: Supply,
   pub readonly forecast: Forecast,
   pub readonly advice: List<List<Suggestion>>,
@@ -32,11 +34,13 @@ fn outlook_for(order: Order, color: Int) -> Outlook {
   require 0 <= color < order.chart.dyes.size
   claim result.color == color and result.dye == order.chart.dyes[color]
   claim result.tally == Tally(order.chart.value, color)
+  claim result.cards == order.wool[color]
   claim result.supply == Supply {
-    batches: order.wool[color],
+    batches: batches_of(order.wool[color], order.weighings.get(color)),
     per_knot: order.own_yarn.get(color) else order.per_knot,
-    weighed_at: order.weighed_at,
+    weighed_at: order.weighings.get(color)?.rows else order.weighed_at,
     woven: order.woven,
+    on_loom: order.weighings.get(color)?.batch,
   }
 
   // The harm would be to count on wool that the weaver has put aside, whatever it's said to weigh.
@@ -72,6 +76,7 @@ fn outlook_for(order: Order, color: Int) -> Outlook {
     color,
     dye: order.chart.dyes[color],
     tally,
+    cards: order.wool[color],
     supply,
     forecast: predict(tally, supply),
     advice: questions.map(it => suggest(tally, supply, it)),

@@ -29,7 +29,10 @@ data Job {
   weighed_at: NearRow,
   woven_since: NearRow,
   look_back: NearRow,
+  weighed: Weighed?,
 }
+
+data Weighed { rows_back: NearRow, batch: NearRow, grams: NearRow }
 
 fn Job.order(self) -> Order {
   rows = @stripes.map(it => "1".repeat(width - it.reds) + "0".repeat(it.reds))
@@ -42,6 +45,17 @@ fn Job.order(self) -> Order {
     order.set_change(0, batch, entry.change_at.map(row => row % rows.size))
   }
 
+  // A weighing is of a row since the cards' weights, and of a batch that could be on the loom then.
+  if @weighed is some(it) and order.weighed_at < order.woven {
+    row = order.woven - it.rows_back % (order.woven - order.weighed_at)
+    cards = order.wool[0]
+    first = (cards.find_last_where(card => card.change_at is some(at) and at < row) else -1) + 1
+    if first < cards.size {
+      batch = first + it.batch % (cards.size - first)
+      order.weigh(0, row, batch, it.grams % (cards[batch].grams + 1))
+    }
+  }
+
   order
 }
 
@@ -51,22 +65,32 @@ test "a weaver who follows the ticket has the wool that the lane says, in every 
   order = job.order()
   outlooks = review(order)
   red = outlooks[0]
-  lines = ahead(outlooks, order.weighed_at)
+  weighing = order.weighings.get(0)
+  weighed_at = weighing?.rows else order.weighed_at
+  lines = ahead(outlooks, weighed_at)
   expect ahead(outlooks, order.woven) == lines.filter(line => line.row >= order.woven)
 
   var milligrams = job.entries.map(it => it.grams * 1000), on_loom = 0, put_aside = 0
-  for batch, it in order.wool[0] {
-    if it.change_at is some(row) and row < order.weighed_at {
-      on_loom = batch + 1
-      put_aside += it.grams
+  if weighing is some(it) {
+    on_loom = it.batch
+    milligrams[..on_loom].fill(0)
+    milligrams[on_loom] = it.grams * 1000
+  } else {
+    for batch, it in order.wool[0] {
+      if it.change_at is some(row) and row < weighed_at {
+        on_loom = batch + 1
+        put_aside += it.grams
+      }
     }
   }
+
+  var usable = milligrams.sum() / 1000
 
   var read = 0, used = 0, missing = 0
   for row, stripe in job.stripes {
     used += stripe.reds * milligrams_per_knot
     expect red.used_after(row) == rounded_up(used)
-    if row < order.weighed_at {
+    if row < weighed_at {
       expect red.stock_after(row) == :not_yet_weighed
       continue
     }
@@ -115,7 +139,6 @@ test "a weaver who follows the ticket has the wool that the lane says, in every 
   expect read == lines.size
   expect (red.put_aside(), red.forecast.shortfall) == (put_aside, rounded_up(missing))
   ran_out = lines.filter(line => not line.is_planned).map(line => line.batch)
-  var usable = job.entries.sum(it => it.grams)
   for batch in 0..on_loom {
     if not ran_out.has(batch) { usable -= milligrams[batch] / 1000 }
   }
@@ -190,6 +213,19 @@ test "any batch can be removed, by first removing those that the refusals name" 
       expect other != batch and refusal(edit order, other) is none
       if other < batch { batch -= 1 }
     }
+  }
+}
+
+test "once a color is weighed, the weights up to that batch make no difference" (
+  job: Job,
+  correction: Weight,
+) {
+  order = job.order()
+  weighing = order.weighings.get(0) else return
+  for batch in 0..=weighing.batch {
+    var corrected = copy order
+    corrected.set_weight(0, batch, weighing.grams + correction)
+    expect review(corrected)[0].forecast == review(order)[0].forecast
   }
 }
 

@@ -11,6 +11,8 @@ pub const max_grams = 2_000_000
 
 pub type Grams = Int where 1 <= it <= max_grams, "Give whole grams, from 1 to 2,000,000."
 
+pub type GramsLeft = Int where 0 <= it <= max_grams, "Give whole grams, from 0 to 2,000,000."
+
 // A PerKnot's units are hundredths of a milligram.
 const units_per_gram = 100_000
 
@@ -24,8 +26,8 @@ pub spec fn on_the_scales(grams: Int, knots: Int, per_knot: PerKnot) -> Int {
 }
 
 // How many whole knots this much wool ties.
-pub fn knots_from(grams: Grams, per_knot: PerKnot) -> Int {
-  claim result >= 1
+pub fn knots_from(grams: GramsLeft, per_knot: PerKnot) -> Int {
+  claim result >= 0 and (result >= 1) == (grams >= 1)
   claim is_enough(grams, result, per_knot) and not is_enough(grams, result + 1, per_knot)
 
   grams * units_per_gram / per_knot.units
@@ -51,7 +53,7 @@ pub fn grams_for_all(lots: [Knots]) -> Int {
 }
 
 // The whole grams that are left of a batch once it has tied this many knots.
-pub fn grams_left(grams: Grams, knots: Int, per_knot: PerKnot) -> Int {
+pub fn grams_left(grams: GramsLeft, knots: Int, per_knot: PerKnot) -> Int {
   require knots >= 0
   claim result == on_the_scales(grams, knots, per_knot)
   claim result <= grams and (result >= 0) == is_enough(grams, knots, per_knot)

@@ -7,7 +7,7 @@ import ./suggestions { ChangeField, Suggestions }
 import ./words { grams, row_number }
 
 pub view BatchCard(outlook: Outlook, batch: Int) {
-  entry = outlook.supply.batches.get(batch) else return
+  entry = outlook.cards.get(batch) else return
   number = batch + 1
 
   <li>
