@@ -9,7 +9,7 @@ import ./rules/forecast { Row }
 import ./rules/order { Dropped, Order, Refusal, max_batches }
 import ./rules/outlook { review }
 import ./rules/weighing { Clash }
-import ./rules/yarn { Grams, PerKnot }
+import ./rules/yarn { Grams, GramsLeft, PerKnot }
 import ./views/words { row_number }
 
 const undo_steps = 50
@@ -37,6 +37,13 @@ pub fn set_weighed_at(rows: Int) { change(it => it.set_weighed_at(rows)) }
 pub fn set_per_knot(weight: PerKnot) { change(it => it.per_knot = weight) }
 
 pub fn set_own_yarn(color: Int, weight: PerKnot?) { change(it => it.set_own_yarn(color, weight)) }
+
+// Returns false if it's refused.
+pub fn weigh(color: Int, rows: Int, batch: Int, grams: GramsLeft) -> Bool {
+  change(it => it.weigh(color, rows, batch, grams)) is not none
+}
+
+pub fn clear_weighing(color: Int) { change(it => it.clear_weighing(color)) }
 
 pub fn add_batch(color: Int, grams: Grams) { change(it => it.add_batch(color, grams)) }
 

@@ -52,6 +52,13 @@ pub fn change_at(tab: BrowserTab, row: Int, batch: Int = 1) {
   enter(tab, "Change at row, for batch {batch}", "{row}")
 }
 
+pub fn weigh(tab: BrowserTab, grams: Int, batch: Int? = none, row: Int? = none) {
+  if row is some(it) { tab.type("After row", "{it}") }
+  if batch is some(it) { tab.type("Batch", "{it}") }
+  tab.type("Grams left", "{grams}")
+  tab.click("Record")
+}
+
 pub const own_yarn = "This color's yarn per knot, mg"
 
 // A file takes a while to read, and the question comes after that.

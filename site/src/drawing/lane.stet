@@ -61,6 +61,9 @@ pub fn level_line(outlook: Outlook) -> Text {
   tally = outlook.tally
   largest = outlook.forecast.stretches.map(it => it.limit - it.from).max() else return ""
 
+  // The only batch may have been weighed empty.
+  if largest == 0 { return "" }
+
   var path = "", from = F64(outlook.supply.weighed_at)
   for stretch in outlook.forecast.stretches {
     to = end_of(stretch, tally)

@@ -42,3 +42,12 @@ test "a color with no batches has no line" {
   red = review(order_with([]))[0]
   expect (pieces(red).map(it => it.source), level_line(red)) == ([:no_wool], "")
 }
+
+test "nor has one whose only batch was weighed empty, before rows that don't need it" {
+  var order = order_with([6])
+  order.set_woven(2)
+  order.weigh(0, 2, 0, 0)
+  red = review(order)[0]
+  expect pieces(red).map(it => it.source) == [:earlier_wool, :batch(0), :no_wool]
+  expect level_line(red) == ""
+}

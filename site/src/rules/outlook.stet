@@ -172,6 +172,17 @@ pub fn Outlook.stock_after(self, row: Int) -> Stock {
   :short(@grams_for(tied - @forecast.reach))
 }
 
+// The batch that should be on the loom after the woven rows, or else the last, if there are any.
+pub fn Outlook.likely_on_loom(self) -> Int? {
+  stretches = @forecast.stretches
+  if stretches.is_empty() { return none }
+  stretches.find_where(it => match it.ending {
+    :runs_out(row) | :changed(row) | :ended_before(row) => row >= @supply.woven
+    :ended => false
+    :finishes | :unused => true
+  }) else stretches.size - 1
+}
+
 // The grams that the color takes from the first row to the end of this one.
 pub fn Outlook.used_after(self, row: Int) -> Int {
   require 0 <= row < @tally.rows()

@@ -2,10 +2,16 @@
 
 import ../desk
 import ../rules/outlook { Outlook }
-import ./words { figure }
+import ../rules/yarn { GramsLeft }
+import ./words { figure, grams }
 
 pub view Scales(outlook: Outlook) {
   <section class="scales">
+    if outlook.likely_on_loom() is some(likely) {
+      <h3>"Weigh the batch on the loom"</h3>
+      <WeighingForm key={outlook.cards.size} outlook={outlook} likely={likely}/>
+    }
+    if outlook.supply.on_loom is some(batch) { <Recorded outlook={outlook} batch={batch}/> }
     <label class="own-yarn">
       "This color's yarn per knot, mg"
       <input
@@ -17,4 +23,51 @@ pub view Scales(outlook: Outlook) {
       />
     </label>
   </section>
+}
+
+// The row and the batch follow the order until they're set by hand.
+view WeighingForm(outlook: Outlook, likely: Int) {
+  var typed_rows: Int? = none
+  var picked_batch: Int? = none
+  var left: GramsLeft? = none
+  live rows = @typed_rows else Int(outlook.supply.woven)
+  live batch = @picked_batch else likely
+
+  fn record() {
+    if desk.weigh(outlook.color, @rows, @batch, @left else return) {
+      (@typed_rows, @picked_batch, @left) = (none, none, none)
+    }
+  }
+
+  <form on.submit={record()}>
+    <label>
+      "After row"
+      <input inputmode="numeric" required value={@rows} on.change={@typed_rows = value}/>
+    </label>
+    <label>
+      "Batch"
+      <select value={@batch} on.change={@picked_batch = value}>
+        for it in 0..outlook.cards.size { <option value={it}>"{it + 1}"</option> }
+      </select>
+    </label>
+    <label>"Grams left" <input inputmode="numeric" required value={edit @left}/></label>
+    <button>"Record"</button>
+  </form>
+}
+
+view Recorded(outlook: Outlook, batch: Int) {
+  left = outlook.supply.batches.get(batch)?.grams else return
+
+  // The button goes away once it's pressed, so the focus needs somewhere to be.
+  fn clear() {
+    desk.clear_weighing(outlook.color)
+    Window.focus("wool")
+  }
+
+  <div class="recorded">
+    <p class="weighing">
+      "Batch {batch + 1} had {grams(left)} left after row {outlook.supply.weighed_at.with_commas()}."
+    </p>
+    <button class="small ghost" aria-label="Clear the weighing" on.click={clear()}>"Clear"</button>
+  </div>
 }
