@@ -5,11 +5,11 @@ import ./chart { Dye }
 import ./forecast { Forecast, Supply, is_done_by, is_off_the_loom, predict, reach_before }
 import ./order { Order }
 import ./tally { Tally }
-import ./weighing { Card, batches_of }
+import ./weighing { Card, Measure, batches_of, measure }
 import ./yarn
 
 // `advice` has the suggestions for each batch, and `obstacles` has why a sparse row isn't among
-// them.
+// them. Only a color that has been weighed has anything `measured`.
 pub type Outlook {
   pub readonly key color: Int,
   pub readonly dye: Dye,
@@ -19,6 +19,7 @@ pub type Outlook {
   pub readonly forecast: Forecast,
   pub readonly advice: List<List<Suggestion>>,
   pub readonly obstacles: List<Obstacle?>,
+  pub readonly measured: Measure?,
 }
   claim @supply.woven <= @tally.rows() and @forecast == predict(@tally, @supply)
 
@@ -41,6 +42,11 @@ fn outlook_for(order: Order, color: Int) -> Outlook {
     weighed_at: order.weighings.get(color)?.rows else order.weighed_at,
     woven: order.woven,
     on_loom: order.weighings.get(color)?.batch,
+  }
+
+  claim result.measured == match order.weighings.get(color) {
+    some(it) => some(measure(result.tally, order.wool[color], order.weighed_at, it))
+    none => none
   }
 
   // The harm would be to count on wool that the weaver has put aside, whatever it's said to weigh.
@@ -81,6 +87,8 @@ fn outlook_for(order: Order, color: Int) -> Outlook {
     forecast: predict(tally, supply),
     advice: questions.map(it => suggest(tally, supply, it)),
     obstacles: questions.map(it => obstacle(tally, supply, it)),
+    measured: order.weighings.get(color)
+      .map(it => measure(tally, order.wool[color], order.weighed_at, it)),
   }
 }
 

@@ -1,8 +1,12 @@
-// Weighing one color's batch at the loom.
+// Weighing one color's batch at the loom, and what that says about the yarn that a knot takes.
 
 import json { Json }
 import ./forecast { Batch, Row }
-import ./yarn { Grams, GramsLeft }
+import ./tally { Tally }
+import ./yarn { Grams, GramsLeft, PerKnot }
+
+// With less than this used, the scales' whole grams are too coarse to go by.
+pub const least_used = 20
 
 // A batch as the desk entered it. It keeps this weight, whatever the scales show later.
 pub data Card { grams: Grams, change_at: Row? = none }
@@ -51,4 +55,70 @@ pub fn batches_of(cards: [Card], weighing: Weighing?) -> List<Batch> {
   }
 
   batches
+}
+
+// These grams were used for these knots.
+pub data Measure { grams: Int, knots: Int, figure: Figure }
+
+pub type Figure = per_knot(PerKnot) | too_little_used | no_knots | out_of_range
+
+pub fn measure(tally: Tally, cards: [Card], weighed_at: Row, weighing: Weighing) -> Measure {
+  proved require fits(weighing, cards, weighed_at, tally.rows())
+  spec grams = result.grams
+  spec knots = result.knots
+  spec earlier = cards[..weighing.batch]
+  claim grams >= 0 and knots >= 0
+
+  // It's all the wool and the knots since the cards' weights, unless a batch was put aside.
+  claim if (every card in earlier { not is_changed_by(card, weighing.rows) }) {
+    grams == cards[..=weighing.batch].sum(it => it.grams) - weighing.grams
+      and knots == tally.between(weighed_at, weighing.rows)
+  }
+
+  // Then it's just those since the last such batch.
+  claim every last, card in earlier {
+    if card.change_at is some(row)
+        and is_changed_by(card, weighing.rows)
+        and (every later in last + 1..earlier.size {
+          not is_changed_by(cards[later], weighing.rows)
+        }) {
+      grams == cards[last + 1..=weighing.batch].sum(it => it.grams) - weighing.grams
+        and knots == tally.between(max(row, weighed_at), weighing.rows)
+    }
+  }
+
+  // The figure is rounded up to 0.01 mg, and is only missing for the reason that's given.
+  claim match result.figure {
+    :per_knot(it) => grams >= 20 and (it.units - 1) * knots < grams * 100_000 <= it.units * knots
+    :too_little_used => grams < 20
+    :no_knots => knots == 0
+    :out_of_range => knots > 0 and (grams * 100_000 <= 9 * knots or grams > knots)
+  }
+
+  (first, from) = counted_from(cards, weighed_at, weighing)
+  used = cards[first..=weighing.batch].sum(it => it.grams) - weighing.grams
+  tied = tally.between(from, weighing.rows)
+  Measure { grams: used, knots: tied, figure: figure_for(used, tied) }
+}
+
+spec fn is_changed_by(card: Card, rows: Int) -> Bool {
+  card.change_at is some(row) and row + 1 <= rows
+}
+
+// The first batch and the first row to count. Nobody knows how much an early change put aside, so
+// the count starts again there.
+fn counted_from(cards: [Card], weighed_at: Row, weighing: Weighing) -> (Int, Row) {
+  for batch in reverse 0..weighing.batch {
+    if cards[batch].change_at is some(row) and row < weighing.rows {
+      return (batch + 1, max(row, weighed_at))
+    }
+  }
+
+  (0, weighed_at)
+}
+
+fn figure_for(grams: Int, knots: Int) -> Figure {
+  if knots == 0 { return :no_knots }
+  if grams < least_used { return :too_little_used }
+  :per_knot(PerKnot.of(yarn.per_knot_from(grams, knots)) else return :out_of_range)
 }

@@ -41,6 +41,14 @@ pub fn grams_for(knots: Int, per_knot: PerKnot) -> Int {
   (knots * per_knot.units).ceil_div(units_per_gram)
 }
 
+// The least yarn per knot at which these knots take all of this wool, whatever its limits.
+pub fn per_knot_from(grams: Int, knots: Int) -> Milligrams {
+  require grams >= 0 and knots >= 1
+  claim (result.units - 1) * knots < grams * 1000 * 100 <= result.units * knots
+
+  Milligrams.units((grams * units_per_gram).ceil_div(knots))
+}
+
 // Some knots of one color.
 pub data Knots { count: Size, per_knot: PerKnot }
 

@@ -22,3 +22,5 @@ form { display: grid; grid-template-columns: repeat(3, minmax(0, 1fr)) auto; gap
 
   input { text-align: end; }
 }
+.measured, .use { grid-column: 1 / 3; }
+.use { justify-self: start; border: 1px solid var(--input); background: var(--sheet); }

@@ -2,8 +2,9 @@
 
 import ../desk
 import ../rules/outlook { Outlook }
+import ../rules/weighing { Measure, least_used }
 import ../rules/yarn { GramsLeft }
-import ./words { figure, grams }
+import ./words { counted, figure, grams }
 
 pub view Scales(outlook: Outlook) {
   <section class="scales">
@@ -69,5 +70,23 @@ view Recorded(outlook: Outlook, batch: Int) {
       "Batch {batch + 1} had {grams(left)} left after row {outlook.supply.weighed_at.with_commas()}."
     </p>
     <button class="small ghost" aria-label="Clear the weighing" on.click={clear()}>"Clear"</button>
+    if outlook.measured is some(measured) {
+      <p class="measured">{describe(measured)}</p>
+      if measured.figure is :per_knot(weight) {
+        <button class="small use" on.click={desk.set_own_yarn(outlook.color, weight)}>
+          "Use {figure(weight)} mg for this color"
+        </button>
+      }
+    }
   </div>
+}
+
+fn describe(measured: Measure) -> Text {
+  used = "Used {grams(measured.grams)} for {counted(measured.knots, "knot", "knots")}"
+  match measured.figure {
+    :per_knot(weight) => "{used}, which is {figure(weight)} mg a knot."
+    :too_little_used => "{used}. There's no figure until {grams(least_used)} have been used."
+    :no_knots => "{used}. There's no figure without any knots."
+    :out_of_range => "{used}. There's no figure, since it would be outside 0.1 to 1,000 mg a knot."
+  }
 }
