@@ -8,6 +8,7 @@ import ./rules/chart { max_rows }
 import ./rules/forecast { Row }
 import ./rules/order { Dropped, Order, Refusal, max_batches }
 import ./rules/outlook { review }
+import ./rules/verdict { judge }
 import ./rules/weighing { Clash }
 import ./rules/yarn { Grams, GramsLeft, PerKnot }
 import ./views/words { row_number }
@@ -22,6 +23,8 @@ live store = storage.slot("order", sample_order(1), on.outside_change: @history.
 pub live current = @store.value
 pub live outlooks = review(@current)
 pub live shortages = outlook.shortages(@outlooks)
+pub live warnings = verdict.warnings(@outlooks)
+pub live judgment = judge(@outlooks)
 pub live is_unreadable = @store.is_unreadable
 pub live can_undo = @history.can_undo()
 pub live can_redo = @history.can_redo()

@@ -5,6 +5,7 @@ import ./order { Order, Refusal }
 import ./outlook { Outlook, Stock, review }
 import ./samples { chart_of }
 import ./ticket { Handover, ahead }
+import ./yarn { PerKnot }
 
 const milligrams_per_knot = 700
 const width = 5
@@ -227,6 +228,16 @@ test "once a color is weighed, the weights up to that batch make no difference" 
     corrected.set_weight(0, batch, weighing.grams + correction)
     expect review(corrected)[0].forecast == review(order)[0].forecast
   }
+}
+
+test "one color's weighing and own yarn leave the others as they were" (job: Job, own: PerKnot) {
+  var order = job.order()
+  order.add_batch(1, 20)
+  order.set_own_yarn(0, own)
+  with_them = review(order)[1..].list()
+  order.clear_weighing(0)
+  order.set_own_yarn(0, none)
+  expect review(order)[1..] == with_them
 }
 
 fn refusal(edit order: Order, batch: Int) -> Refusal? {

@@ -5,7 +5,7 @@ import ../desk
 import ../looking
 import ../rules/outlook { Shortage }
 import ./swatch { Swatch }
-import ./words { counted, grams, row_number }
+import ./words { counted, figure, grams, row_number }
 
 pub view Summary() {
   <div class="summary">
@@ -15,24 +15,37 @@ pub view Summary() {
 }
 
 view Verdict() {
-  <section class="verdict" class.is-short={not desk.shortages.is_empty()} aria-label="Verdict">
+  <section
+    class="verdict"
+    class.is-short={desk.judgment == :wont_finish}
+    class.is-doubtful={desk.judgment == :may_not_finish}
+    aria-label="Verdict"
+  >
     <h2 aria-live="polite">
-      if desk.shortages.is_empty() {
-        <Icon name={icons.circle_check}/>
-        "The wool will finish this carpet"
-      } else {
-        <Icon name={icons.triangle_alert}/>
-        "{counted(desk.shortages.size, "color", "colors")} won't reach the end"
+      <Icon
+        name={if desk.judgment == :will_finish { icons.circle_check } else { icons.triangle_alert }}
+      />
+      match desk.judgment {
+        :will_finish => "The wool will finish this carpet"
+        :may_not_finish => "The wool may not finish this carpet"
+        :wont_finish => "{counted(desk.shortages.size, "color", "colors")} won't reach the end"
       }
     </h2>
-    if desk.shortages.is_empty() {
+    if desk.judgment == :will_finish {
       <p class="muted">
         "Every color has enough for all {counted(desk.current.rows(), "row", "rows")}."
       </p>
-    } else {
+    }
+    if not desk.shortages.is_empty() {
       <ul class="shortages">
         for shortage in desk.shortages { <ShortageItem shortage={shortage}/> }
       </ul>
+    }
+    for it in desk.warnings {
+      dye = desk.outlooks.get(it.color)?.dye else continue
+      <p class="doubt">
+        "{dye.name} would be {grams(it.grams)} short at the {figure(it.per_knot)} mg measured."
+      </p>
     }
   </section>
 }

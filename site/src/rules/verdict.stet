@@ -1,0 +1,66 @@
+// Whether the wool will finish the carpet, going by both the entries and the scales.
+
+import ./forecast { Supply, predict }
+import ./order { Order }
+import ./outlook { Outlook, review }
+import ./yarn { PerKnot }
+
+pub type Verdict = will_finish | may_not_finish | wont_finish
+
+pub fn judge(outlooks: [Outlook]) -> Verdict {
+  claim (result == :wont_finish) == outlooks.any(it => it.forecast.reach < it.tally.total())
+  claim (result == :will_finish)
+    == (every it in outlooks { it.forecast.shortfall == 0 and short_as_measured(it) == 0 })
+
+  if outlooks.any(it => it.forecast.shortfall > 0) { return :wont_finish }
+  if outlooks.any(it => warning_for(it) is not none) { :may_not_finish } else { :will_finish }
+}
+
+// The color would be short by `grams` at the `per_knot` that was measured.
+pub data Warning { key color: Int, grams: Int, per_knot: PerKnot }
+
+// The colors whose shortfall would be larger at their measured figure, in the order given.
+pub fn warnings(outlooks: [Outlook]) -> List<Warning> {
+  claim result == outlooks.filter_map(it => warning_for(it))
+
+  outlooks.filter_map(it => warning_for(it))
+}
+
+fn warning_for(outlook: Outlook) -> Warning? {
+  claim (result is not none) == (short_as_measured(outlook) > outlook.forecast.shortfall)
+  claim if result is some(it) {
+    it.color == outlook.color
+      and it.grams == short_as_measured(outlook)
+      and outlook.measured?.figure == some(:per_knot(it.per_knot))
+  }
+
+  :per_knot(per_knot) = (try outlook.measured).figure else return none
+  grams = predict(outlook.tally, Supply { ..outlook.supply, per_knot }).shortfall
+  if grams <= outlook.forecast.shortfall { return none }
+  Warning { color: outlook.color, grams, per_knot }
+}
+
+// The color's shortfall at its measured figure, or 0 if it has none.
+spec fn short_as_measured(outlook: Outlook) -> Int {
+  if outlook.measured?.figure is some(:per_knot(per_knot)) {
+    predict(outlook.tally, Supply { ..outlook.supply, per_knot }).shortfall
+  } else {
+    0
+  }
+}
+
+// The harm would be to be told that the wool will finish, and then to come up short just by using
+// a measured figure.
+pub proof fn using_a_figure_keeps_the_promise(order: Order, used: Order, color: Int) {
+  require 0 <= color < order.wool.size
+  require identical(used.chart, order.chart) and used.wool == order.wool
+  require (used.woven, used.weighed_at) == (order.woven, order.weighed_at)
+  require used.weighings.get(color) == order.weighings.get(color)
+  claim if review(order) returns before and review(used) returns after {
+    if judge(before) == :will_finish
+        and before[color].measured?.figure is some(:per_knot(figure))
+        and used.own_yarn.get(color) == figure {
+      after[color].forecast.shortfall == 0
+    }
+  }
+}
