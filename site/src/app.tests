@@ -29,6 +29,7 @@ test "wool that was weighed later has fewer rows to cover" {
   tab = open_order()
   enter(tab, "Weighed after row", "4")
   expect tab.texts(css(".shortages li")) == ["Red 3 g short from row 60"]
+  expect tab.is_visible("Every card's weight is taken as from row 4.")
 }
 
 test "rows that make no sense are turned down, with the reason" {
@@ -37,6 +38,7 @@ test "rows that make no sense are turned down, with the reason" {
   expect tab.is_visible("That row isn't in the chart, which has 60.")
   enter(tab, "Weighed after row", "6")
   expect tab.is_visible("The wool can't have been weighed after more rows than are woven.")
+  expect not tab.screen().contains("Every card's weight")
   expect (tab.value("Rows woven"), tab.value("Weighed after row")) == ("5", "0")
 }
 

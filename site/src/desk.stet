@@ -35,7 +35,12 @@ pub fn set_woven(rows: Int) {
   toasts.show(dropped.map(it => announce(it)).join(" "), kind: :warning, duration: 15s)
 }
 
-pub fn set_weighed_at(rows: Int) { change(it => it.set_weighed_at(rows)) }
+pub fn set_weighed_at(rows: Int) {
+  is_new = rows != @current.weighed_at
+  if change(it => it.set_weighed_at(rows)) is not none and is_new {
+    toasts.show("Every card's weight is taken as from row {rows.with_commas()}.")
+  }
+}
 
 pub fn set_per_knot(weight: PerKnot) { change(it => it.per_knot = weight) }
 

@@ -86,6 +86,7 @@ test "after an early change, just the wool and the knots since are measured" {
 test "the knots are counted from the row of the cards' weights" {
   tab = open_woven([100, 60])
   enter(tab, "Weighed after row", "20")
+  expect tab.is_visible("Every card's weight is taken as from row 20.")
   expect shortages(tab) == ["Red 13 g short from row 58"]
   weigh(tab, 27, batch: 1)
   expect measured(tab) == "Used 73 g for 146 knots, which is 500 mg a knot."
