@@ -1,5 +1,5 @@
-import test_tabs { css }
-import ../pages { carpet, enter, open_order, spot }
+import test_tabs { BrowserTab, css, open_tab, wait }
+import ../pages { carpet, enter, open_order, open_woven, spot, striped_order, weigh }
 
 with test_tabs
 
@@ -63,4 +63,69 @@ test "a lane shows no stock before the weighing, but its use is still from the f
     expect tab.texts(css(".lane.chosen .used")) == [used]
     expect tab.texts(css(".lane.chosen .stock")) == [stock]
   }
+}
+
+test "a weighing is marked in its own lane, at the end of its row" {
+  tab = open_woven([150, 100])
+  weigh(tab, 4)
+  expect tab.texts(css(".pin p")) == ["weighed after 40", "batch 1 ends in 41"]
+  edge = tab.bounding_box(carpet()).x + (spot(tab, 40).0 + spot(tab, 41).0) / 2.0
+  expect (tab.bounding_box(css(".lane.chosen .pin.weighed")).x + 1.0 - edge).abs() < 1.0
+  expect_clear_labels(tab)
+  tab.click("Clear the weighing")
+  expect tab.texts(css(".pin p")) == ["batch 1 ends in 44"]
+}
+
+test "the sample's labels are clear of each other and of the diamonds" {
+  tab = open_tab("/")
+  (width, height) = each((1280, 720), (1920, 1200), (390, 800))
+  tab.resize(width, height)
+  enter(tab, "From row", "600")
+  expect tab.texts(css(".lane.chosen .pin p")).last()?.ends_with("749") == true
+  expect tab.texts(css(".suggestion .link")).has("Row 693")
+  expect_clear_labels(tab)
+}
+
+test "every label shows, however many batches end close together" {
+  tab = open_order(striped_order(red: [each(5, 110, 210)] + List.filled(19, 1)))
+  tab.resize(each(1280, 390), 800)
+  expect tab.count(css(".pin p")) == 20
+  expect_clear_labels(tab)
+}
+
+// Each label is within a lane, and touches no other label and no diamond.
+fn expect_clear_labels(tab: BrowserTab) {
+  wait(100ms)
+  labels = areas(tab, ".pin p, .track .knots")
+
+  // A diamond is 13 pixels across, and is centered on the top of its line.
+  diamonds = areas(tab, ".track .suggested").map(it => {
+    Area { left: it.left - 5.5, top: it.top - 7.0, right: it.left + 7.5, bottom: it.top + 6.0 }
+  })
+
+  tracks = areas(tab, ".track")
+  for i, it in labels {
+    expect tracks.any(track => {
+      track.left - 1.5 <= it.left
+        and it.right <= track.right + 1.5
+        and track.top <= it.top
+        and it.bottom <= track.bottom
+    })
+
+    for other in labels[..i] + diamonds {
+      expect it.right <= other.left
+        or other.right <= it.left
+        or it.bottom <= other.top
+        or other.bottom <= it.top
+    }
+  }
+}
+
+data Area { left: F64, top: F64, right: F64, bottom: F64 }
+
+fn areas(tab: BrowserTab, selector: Str) -> List<Area> {
+  if tab.count(css(selector)) == 0 { return [] }
+  tab.bounding_boxes(css(selector)).map(it => {
+    Area { left: it.x, top: it.y, right: it.x + it.width, bottom: it.y + it.height }
+  })
 }

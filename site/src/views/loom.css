@@ -34,6 +34,7 @@
   .bars { background: currentColor; clip-path: polygon(0 100%, 0 50%, 33% 50%, 33% 0, 66% 0, 66% 70%, 100% 70%, 100% 100%); }
   .level { height: 0; border-top: 1.5px solid; rotate: 20deg; }
   .suggested { width: 8px; height: 8px; background: var(--enough); rotate: 45deg; }
+  .weighed { border-radius: 2px; background: var(--primary-text); }
   .no-wool { background: repeating-linear-gradient(135deg, #f0508c 0 1.5px, #fff 1.5px 4px); }
   .woven { border-bottom: 3px solid var(--woven); background: color-mix(in srgb, var(--woven) 22%, transparent); }
 }

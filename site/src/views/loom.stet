@@ -60,6 +60,7 @@ view Legend() {
     <li><i class="bars"></i>"Knots in each row"</li>
     <li><i class="level"></i>"Wool left in the batch"</li>
     <li><i class="suggested"></i>"Suggested change"</li>
+    <li><i class="weighed"></i>"Weighing"</li>
     <li><i class="no-wool"></i>"No wool"</li>
     <li><i class="woven"></i>"Woven so far"</li>
     if counting.is_picked {

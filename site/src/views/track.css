@@ -1,14 +1,16 @@
 .track {
   --reading-outer: transparent;
   --reading-inner: color-mix(in srgb, var(--foreground) 65%, transparent);
+  --height: clamp(3.1rem, 6.2vh, 4.5rem);
   position: relative;
+  isolation: isolate;
   container-type: inline-size;
-  height: clamp(3.1rem, 6.2vh, 4.5rem);
+  padding-bottom: var(--height);
   overflow: hidden;
   cursor: crosshair;
   user-select: none;
 
-  svg { position: absolute; width: 100%; height: 100%; }
+  svg { position: absolute; bottom: 0; width: 100%; height: var(--height); }
   path { vector-effect: non-scaling-stroke; }
 }
 
@@ -17,35 +19,12 @@
 .level { fill: none; stroke: var(--foreground); stroke-width: 1.25; opacity: 0.6; }
 .behind { position: absolute; inset-block: 0; background: var(--sheet); opacity: 0.5; }
 
-.pin {
-  --tone: var(--foreground);
-  position: absolute;
-  inset-block: 2px 0;
-  margin-left: -1px;
-  border-left: 2px solid var(--tone);
-  pointer-events: none;
-
-  &.planned { --tone: var(--enough); }
-  &.last { --tone: var(--short); }
-  &.flipped p { right: 0; border-radius: 3px 0 0 3px; }
-
-  p {
-    position: absolute;
-    margin: 0;
-    padding: 0 0.35rem 0 0.25rem;
-    border-radius: 0 3px 3px 0;
-    font-size: 0.75rem;
-    line-height: 1.35;
-    white-space: nowrap;
-    color: var(--sheet);
-    background: var(--tone);
-  }
-}
-
+/* The diamond lies between the pins' labels and the count's. */
 .suggested {
   --tone: var(--enough);
   position: absolute;
-  inset-block: 45% 0;
+  bottom: 0;
+  height: calc(var(--height) - 1.65rem);
   margin-left: -1px;
   border-left: 2px solid var(--tone);
   pointer-events: none;
@@ -66,18 +45,15 @@
 
 .knots {
   position: absolute;
-  bottom: 3px;
+  bottom: 1px;
   margin: 0;
   padding: 0 0.4rem;
   border-radius: 3px;
   font-size: 0.8rem;
+  line-height: 1.15;
   white-space: nowrap;
   color: white;
   background: #1f62c9;
   translate: -50%;
   pointer-events: none;
-}
-
-@container (width < 32rem) {
-  .event { display: none; }
 }

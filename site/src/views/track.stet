@@ -4,14 +4,15 @@ import extra/gestures
 import ../counting
 import ../desk
 import ../drawing/cloth { shade }
-import ../drawing/lane { Piece, end_of }
+import ../drawing/lane { Piece }
 import ../looking
 import ../rules/count { knots_in }
 import ../rules/outlook { Outlook }
 import ./marks { RowMarks, Span, x_of }
-import ./words { counted, row_number }
+import ./pins { Pins }
+import ./words { counted }
 
-// A label this close to the right of the frame goes on the other side of its pin.
+// The count's label keeps half of this from either end of the frame.
 const label_room = 120.0
 
 pub view Track(outlook: Outlook) {
@@ -58,7 +59,7 @@ pub view Track(outlook: Outlook) {
     </svg>
     <Span class="behind" from={0} to={desk.current.woven}/>
     <RowMarks/>
-    for batch in 0..outlook.forecast.stretches.size { <Pin outlook={outlook} batch={batch}/> }
+    <Pins outlook={outlook}/>
     for i, it in outlook.advice.flat_map(it => it) key i {
       <div
         class="suggested"
@@ -80,34 +81,6 @@ view Bars(outlook: Outlook, piece: Piece) {
     d={piece.path}
     fill="rgb({rgb.red} {rgb.green} {rgb.blue})"
   />
-}
-
-view Pin(outlook: Outlook, batch: Int) {
-  stretch = outlook.forecast.stretches.get(batch) else return
-  row = stretch.handover() else return
-  x = looking.camera.x_of(end_of(stretch, outlook.tally))
-
-  if not (0.0 <= x <= looking.camera.frame.width) { return }
-
-  is_planned = stretch.ending is :changed(_)
-  is_last = batch + 1 == outlook.forecast.stretches.size
-  what = if is_planned {
-    "change at"
-  } else if is_last {
-    "runs out in"
-  } else {
-    "batch {batch + 1} ends in"
-  }
-
-  <div
-    class="pin"
-    class.planned={is_planned}
-    class.last={is_last and outlook.forecast.shortfall > 0}
-    class.flipped={x > looking.camera.frame.width - label_room}
-    style.left="{x}px"
-  >
-    <p><span class="event">"{what} "</span>{row_number(row)}</p>
-  </div>
 }
 
 view CountedKnots(outlook: Outlook) {
