@@ -13,6 +13,7 @@ test "a color's forecast starts from its weighing, and the cards keep their weig
   expect offered(tab) == "row 40, batch 1"
   weigh(tab, 4)
   expect tab.texts(css(".weighing")) == ["Batch 1 had 4 g left after row 40."]
+  expect tab.is_focused(css("#recorded")) and tab.count(css(".scales :user-invalid")) == 0
   expect tab.value("Batch 1, in grams") == "150" and tab.value("Grams left") == ""
   expect endings(tab) == ["Runs out in row 41.", "Reaches the end with 4 g to spare."]
   expect tab.texts(css(".balance")) == ["Needs 100 g for 200 knots after row 40, and has 104 g."]
@@ -155,4 +156,16 @@ test "a weighing outlasts a reload, and is asked about until it's cleared" {
   tab.click("Chart")
   tab.click("Generate another runner")
   expect not tab.is_visible("Replace") and not tab.screen().contains("Sample runner no. 1 ·")
+}
+
+test "Enter records the row that has just been typed, and a double click records just once" {
+  tab = open_woven([150, 100])
+  tab.type("Grams left", "40")
+  enter(tab, "After row", "30")
+  expect tab.texts(css(".weighing")) == ["Batch 1 had 40 g left after row 30."]
+  tab.type("Grams left", "4")
+  tab.double_click("Record")
+  expect tab.texts(css(".weighing")) == ["Batch 1 had 4 g left after row 40."]
+  tab.click("Undo")
+  expect tab.texts(css(".weighing")) == ["Batch 1 had 40 g left after row 30."]
 }

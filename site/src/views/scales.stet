@@ -7,10 +7,18 @@ import ../rules/yarn { GramsLeft }
 import ./words { counted, figure, grams }
 
 pub view Scales(outlook: Outlook) {
+  var times_recorded = 0
+
+  // A new key starts the form afresh. The answer may be out of sight, until it has the focus.
+  fn show_answer() {
+    @times_recorded += 1
+    Window.focus("recorded")
+  }
+
   <section class="scales">
     if outlook.likely_on_loom() is some(likely) {
       <h3>"Weigh the batch on the loom"</h3>
-      <WeighingForm key={outlook.cards.size} outlook={outlook} likely={likely}/>
+      <WeighingForm key={(outlook.cards.size, @times_recorded)} outlook={outlook} likely={likely} on.record={show_answer()}/>
     }
     if outlook.supply.on_loom is some(batch) { <Recorded outlook={outlook} batch={batch}/> }
     <label class="own-yarn">
@@ -27,7 +35,7 @@ pub view Scales(outlook: Outlook) {
 }
 
 // The row and the batch follow the order until they're set by hand.
-view WeighingForm(outlook: Outlook, likely: Int) {
+view WeighingForm(outlook: Outlook, likely: Int, on.record) {
   var typed_rows: Int? = none
   var picked_batch: Int? = none
   var left: GramsLeft? = none
@@ -35,9 +43,7 @@ view WeighingForm(outlook: Outlook, likely: Int) {
   live batch = @picked_batch else likely
 
   fn record() {
-    if desk.weigh(outlook.color, @rows, @batch, @left else return) {
-      (@typed_rows, @picked_batch, @left) = (none, none, none)
-    }
+    if desk.weigh(outlook.color, @rows, @batch, @left else return) { on.record() }
   }
 
   <form on.submit={record()}>
@@ -65,7 +71,7 @@ view Recorded(outlook: Outlook, batch: Int) {
     Window.focus("wool")
   }
 
-  <div class="recorded">
+  <div id="recorded" class="recorded" tabindex="-1">
     <p class="weighing">
       "Batch {batch + 1} had {grams(left)} left after row {outlook.supply.weighed_at.with_commas()}."
     </p>
