@@ -102,6 +102,9 @@ fn Order.entries(self) -> Entries {
 pub fn Order.rows(self) -> Int { @chart.rows.size }
 
 pub fn Order.supply(self, color: Int) -> Supply {
+  require 0 <= color < @wool.size
+  claim never panics
+
   weighing = @weighings.get(color)
   Supply {
     batches: batches_of(@wool[color], weighing),
@@ -278,10 +281,8 @@ spec fn is_weighed_from(order: Order, color: Int, batch: Int) -> Bool {
 
 // With none, the color follows the order's yarn per knot again.
 pub fn Order.set_own_yarn(edit self, color: Int, per_knot: PerKnot?) {
-  claim identical(self, Order { ..old self, own_yarn: @own_yarn })
-  claim every it: Int {
-    @own_yarn.get(it) == if it == color { per_knot } else { (old @own_yarn).get(it) }
-  }
+  claim @own_yarn.get(color) == per_knot and identical(@weighings, old @weighings)
+  claim differs_only_at_the_scales(color, self, old self)
 
   if per_knot is some(own) { @own_yarn[color] = own } else { _ = @own_yarn.swap_remove(color) }
 }
@@ -440,7 +441,16 @@ spec fn differs_only_in(color: Int, order: Order, before: Order) -> Bool {
 }
 
 spec fn differs_only_in_weighing(color: Int, order: Order, before: Order) -> Bool {
-  identical(order, Order { ..before, weighings: order.weighings }) and every other: Int {
-    other == color or order.weighings.get(other) == before.weighings.get(other)
-  }
+  differs_only_at_the_scales(color, order, before) and identical(order.own_yarn, before.own_yarn)
+}
+
+// Nothing has changed but one color's weighing and its own yarn.
+pub spec fn differs_only_at_the_scales(color: Int, order: Order, before: Order) -> Bool {
+  identical(order, Order { ..before, weighings: order.weighings, own_yarn: order.own_yarn })
+    and every other: Int {
+      if other != color {
+        order.weighings.get(other) == before.weighings.get(other)
+          and order.own_yarn.get(other) == before.own_yarn.get(other)
+      }
+    }
 }

@@ -3,7 +3,7 @@
 import ./advice { Obstacle, Question, Suggestion, obstacle, suggest }
 import ./chart { Dye }
 import ./forecast { Forecast, Supply, is_done_by, is_off_the_loom, predict, reach_before }
-import ./order { Order }
+import ./order { Order, differs_only_at_the_scales }
 import ./tally { Tally }
 import ./weighing { Card, Measure, batches_of, measure }
 import ./yarn
@@ -90,6 +90,13 @@ fn outlook_for(order: Order, color: Int) -> Outlook {
     measured: order.weighings.get(color)
       .map(it => measure(tally, order.wool[color], order.weighed_at, it)),
   }
+}
+
+// The harm would be for one color's weighing or own yarn to change another's answers.
+pub proof fn other_colors_keep_their_answers(before: Order, after: Order, color: Int, other: Int) {
+  require differs_only_at_the_scales(color, after, before)
+  require 0 <= other < before.wool.size and other != color
+  claim if review(before) returns was and review(after) returns now { now[other] == was[other] }
 }
 
 // The color has no wool from somewhere in `row`, and needs `grams` more to reach the end.

@@ -1,7 +1,7 @@
 // Whether the wool will finish the carpet, going by both the entries and the scales.
 
 import ./forecast { Supply, predict }
-import ./order { Order }
+import ./order { Order, differs_only_at_the_scales }
 import ./outlook { Outlook, review }
 import ./yarn { PerKnot }
 
@@ -19,11 +19,25 @@ pub fn judge(outlooks: [Outlook]) -> Verdict {
 // The color would be short by `grams` at the `per_knot` that was measured.
 pub data Warning { key color: Int, grams: Int, per_knot: PerKnot }
 
-// The colors whose shortfall would be larger at their measured figure, in the order given.
+// The colors whose shortfall would be larger at their measured figure, in the key's order.
 pub fn warnings(outlooks: [Outlook]) -> List<Warning> {
-  claim result == outlooks.filter_map(it => warning_for(it))
+  require every color, it in outlooks { it.color == color }
+  claim every it in outlooks {
+    (short_as_measured(it) > it.forecast.shortfall)
+      == (any listed in result { listed.color == it.color })
+  }
 
-  outlooks.filter_map(it => warning_for(it))
+  claim every it in result {
+    0 <= it.color < outlooks.size
+      and it.grams == short_as_measured(outlooks[it.color])
+      and outlooks[it.color].measured?.figure == some(:per_knot(it.per_knot))
+  }
+
+  claim every i in 1..result.size { result[i - 1].color < result[i].color }
+
+  var found = List<Warning>()
+  for it in outlooks { found.push(warning_for(it) else continue) }
+  found
 }
 
 fn warning_for(outlook: Outlook) -> Warning? {
@@ -52,9 +66,7 @@ spec fn short_as_measured(outlook: Outlook) -> Int {
 // The harm would be to be told that the wool will finish, and then to come up short just by using
 // a measured figure.
 pub proof fn using_a_figure_keeps_the_promise(order: Order, used: Order, color: Int) {
-  require 0 <= color < order.wool.size
-  require identical(used.chart, order.chart) and used.wool == order.wool
-  require (used.woven, used.weighed_at) == (order.woven, order.weighed_at)
+  require 0 <= color < order.wool.size and differs_only_at_the_scales(color, used, order)
   require used.weighings.get(color) == order.weighings.get(color)
   claim if review(order) returns before and review(used) returns after {
     if judge(before) == :will_finish

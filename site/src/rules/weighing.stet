@@ -38,6 +38,8 @@ pub type Clash =
 // The batches that a color's forecast starts with. Those before the weighed one weren't weighed, so
 // they have no wool to count.
 pub fn batches_of(cards: [Card], weighing: Weighing?) -> List<Batch> {
+  require weighing is none or (weighing is some(it) and 0 <= it.batch < cards.size)
+  claim never panics
   claim result.size == cards.size
   claim every i, card in cards {
     result[i].change_at == card.change_at

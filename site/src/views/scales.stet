@@ -18,7 +18,12 @@ pub view Scales(outlook: Outlook) {
   <section class="scales">
     if outlook.likely_on_loom() is some(likely) {
       <h3>"Weigh the batch on the loom"</h3>
-      <WeighingForm key={(outlook.cards.size, @times_recorded)} outlook={outlook} likely={likely} on.record={show_answer()}/>
+      <WeighingForm
+        key={(outlook.cards.size, @times_recorded)}
+        outlook={outlook}
+        likely={likely}
+        on.record={show_answer()}
+      />
     }
     if outlook.supply.on_loom is some(batch) { <Recorded outlook={outlook} batch={batch}/> }
     <label class="own-yarn">
