@@ -123,12 +123,14 @@ or generated. It always asks about an order that was saved before the page kept 
 
 ## The rules, and how they're checked
 
-These are proved for every order, in site/src/rules.
+These are proved for every order, in site/src/rules. For a color that's been weighed by itself, "the
+weighing" is that one, its batch weighs what was left, and the earlier ones count for nothing.
 
 **Counts and the forecast**
 
 - **Knot counts are exact.** A color's count between any two rows is what you'd get by looking at
-  each knot of those rows (`count.stet`, `tally.stet`).
+  each knot of those rows. The wool for all the colors is their exact sum, each at its own yarn per
+  knot, rounded up once (`count.stet`, `tally.stet`).
 - **A change at or before the weighing is never ignored,** and neither its batch nor an earlier one
   ties a knot after the weighing (`forecast.stet`).
 - **Once a change's row is woven, neither its batch nor an earlier one ties a knot from that row
@@ -143,6 +145,22 @@ These are proved for every order, in site/src/rules.
   weighing (`outlook.stet`, `forecast.stet`).
 - **One more batch finishes a color if it weighs at least the shortfall,** and otherwise doesn't
   (`forecast.stet`). A color that has 20 batches can't be given another.
+
+**Weighing one color** (`weighing.stet`, `order.stet`, `outlook.stet`, `verdict.stet`)
+
+- **No order has a weighing that breaks its three conditions,** and an entry is refused for a
+  weighing's sake just when it would break one, or is one of the Removes below. Which color and
+  reason the message names is only tested.
+- **Once a color is weighed, no correction to that batch's weight, or an earlier one's, changes its
+  shortfall or where a batch ends.**
+- **A color's weighing or own yarn never changes another color's answers,** or any other entry.
+- **The measured wool, knots and figure are as described above,** and a figure is only missing for
+  a reason that's true.
+- **The verdict is that the wool will finish just when no color is short, either now or at its
+  measured figure.** So using a figure never makes a color short after that verdict. That the heading
+  follows the verdict is only tested.
+- **There's a warning just for the colors that would be shorter at their measured figure,** in the
+  key's order, each with that figure and that shortfall.
 
 **Suggestions** (`advice.stet`, `seam.stet`)
 
@@ -181,13 +199,14 @@ These are proved for every order, in site/src/rules.
 
 **What's entered** (`order.stet`, `chart.stet`)
 
-- **Setting the weighing or a batch changes nothing else,** and nothing at all if it's refused. The
+- **Setting Weighed after row or a batch changes nothing else,** and nothing at all if it's refused. The
   same goes for the rows woven, except that just the ignored changes in the newly woven rows are
   dropped, and each is reported.
-- **A Remove is refused just when an ended batch would tie more knots.** That the message names an
-  ended batch which can be removed is only tested.
-- **A new order has no wool.** A chart's knots are accepted just when they're within the limits
-  above, in even rows, and all have a color.
+- **A Remove is refused just when an ended batch would tie more knots,** or it's of the weighed
+  batch or an earlier one. That the message names an ended batch which can be removed, or else the
+  weighed one, is only tested.
+- **A new order has no wool, no weighings and no color's own yarn.** A chart's knots are accepted
+  just when they're within the limits above, in even rows, and all have a color.
 - **A chart replaces the order only after a yes,** or once the order has been found untouched
   (site/src/app.stet). Telling whether it's untouched is only tested.
 
@@ -196,14 +215,17 @@ hand to the views. That a row or a batch which a view asks about exists is check
 
 Everything else is only tested: that the views pass the right values and print the right figures,
 the wording of the ticket and its copy, the panel's "Needs" and "besides", the batch that's named
-for a knot, reading and writing charts, the generated design, saving, Undo, and all that's drawn.
+for a knot or offered for a weighing, reading and writing charts, the generated design, saving, Undo,
+and all that's drawn. The places that are worked out for a lane's pin labels are proved not to
+overlap (`drawing/labels.stet`), but that they're drawn there, clear of the diamonds, is only tested.
 
 The claims could share a misreading with the code, so generated orders are also compared with plain
 models. The forecast is compared with weaving one knot at a time, and with itself after weighing
 what's left at each row (`forecast.tests`). The lanes and the ticket are compared with a weaver who
 follows that ticket, and the suggestions with planning every row in turn (`weaver.tests`). The page
 tests read the figures, the pins and the canvas back from charts whose answers were worked out by
-hand (`pages.tests`, `weighing.tests`, `changes.tests`).
+hand (`pages.tests`, `weighing.tests`, `changes.tests`, `scales.tests`, `measuring.tests`,
+`own_yarn.tests`).
 
 ## The code
 
@@ -219,4 +241,6 @@ and gestures. These parts were left:
 - **extra/sortable** would reorder batches, but moving one that's partly woven would rewrite what's
   on the loom. Retype the weights instead.
 - **widgets/range_slider** can't pick an exact row out of thousands, so the count has two fields.
+- **widgets/combobox** searches a long list, but a weighing's batch is one of at most 20 numbers, so
+  that's a plain select.
 - **extra/panes** would divide the loom from the panel, but the two stack on a narrow screen.
