@@ -12,6 +12,12 @@ tried in Chromium.
     stet prove          # proves the claims
     stet release        # writes the site to site/dist
 
+## A question for the owner
+
+**Should "Plan the best rows" leave a change that would give its color a warning?** Putting wool
+aside can make a weighed color short at its measured figure, though it had no warning before. For
+now that change is planned, just as Plan would, and the page says that the color now has a warning.
+
 ## Using it
 
 The page opens on a generated runner, and keeps one order in the browser.
@@ -21,7 +27,8 @@ The page opens on a generated runner, and keeps one order in the browser.
 2. Scroll over the carpet, or use the arrow keys, to go row by row. Each lane shows its running use.
    Double-click, pinch or press + to zoom in as far as single knots, and drag to move. Shift with
    the up and down arrows goes through a row's knots.
-3. **Plan** a suggested change, or type a row of your own, and copy the ticket for the loom.
+3. **Plan** a suggested change, or type a row of your own, and copy the ticket for the loom. **Plan
+   the best rows**, on the ticket, plans each batch's first suggestion in every color at once.
 4. To count the knots between two rows, drag along a lane or type the rows.
 5. To learn what a knot really takes, weigh the batch that's on the loom and **Record** it on its
    color's panel. The panel gives the measured yarn per knot, which that color can take as its own.
@@ -120,6 +127,19 @@ or generated. It always asks about an order that was saved before the page kept 
   finish.
 - **A lane's labels** keep clear of each other and of the diamonds. One with no room on either side
   of its pin moves down a line, and the lane grows.
+
+## Planning the best rows
+
+- **It only fills change fields that were empty,** and alters no other entry. They're ordinary
+  planned changes, and one Undo puts the whole order back. A press that plans none isn't a step.
+- **It leaves for the desk** a color that's short or has a warning when it's pressed, a batch whose
+  first suggestion is visible or that has none, and a batch that has a row in its change field, even
+  an ignored one.
+- **A color's batches are taken in order,** and each gets what is its first suggestion once the
+  earlier ones are planned. So a batch that only runs out because of those is planned too, and a
+  second press finds nothing. As with Plan, a change may put a whole batch aside.
+- **The grams that it reports** are what the cards of the newly planned batches then say. As with
+  Plan, a change may bring an ignored one back, which isn't counted, nor are its grams.
 
 ## The rules, and how they're checked
 
