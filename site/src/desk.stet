@@ -8,6 +8,7 @@ import ./rules/chart { max_rows }
 import ./rules/forecast { Row }
 import ./rules/order { Dropped, Order, Refusal, max_batches }
 import ./rules/outlook { review }
+import ./rules/planning { Planned }
 import ./rules/verdict { judge }
 import ./rules/weighing { Clash }
 import ./rules/yarn { Grams, GramsLeft, PerKnot }
@@ -65,6 +66,11 @@ pub fn set_change(color: Int, batch: Int, row: Int?) {
   change(it => it.set_change(color, batch, row))
 }
 
+pub fn plan_best_rows() {
+  planned = change(it => planning.plan_best_rows(edit it)) else return
+  toasts.show(report(planned), kind: if planned.changes > 0 { :success } else { :info })
+}
+
 pub fn set_look_back(rows: Int) {
   look_back = Row(rows.clamp(0, max_rows))
   change(it => it.look_back = look_back)
@@ -102,6 +108,14 @@ fn change<R: Owned>(make_change: pure fn(edit Order) -> R fails Refusal) -> igno
 fn announce(dropped: Dropped) -> Text {
   Dropped { color, batch, row } = dropped
   "{@current.chart.dyes[color].name}: batch {batch + 1}'s ignored change at row {row_number(row)} was dropped."
+}
+
+fn report(planned: Planned) -> Text {
+  match planned.changes {
+    0 => "There's nothing to plan."
+    1 => "Planned 1 change, which puts {words.grams(planned.put_aside)} aside."
+    else => "Planned {planned.changes} changes, which put {words.grams(planned.put_aside)} aside."
+  }
 }
 
 fn explain(refusal: Refusal) -> Text {

@@ -19,6 +19,10 @@ pub view Help(on.close) {
       <b>"faint"</b>
       " if it has no more than one knot in {sparse_ratio} there. Changing early puts the rest of the batch aside, and that wool isn't counted on again."
     </p>
+    <p>
+      <b>"Plan the best rows"</b>
+      ", on the ticket, plans each batch's first suggestion in every color, and one Undo takes them all back. It leaves a color that's short or has a warning, a batch with no hidden or faint suggestion, and a batch that already has a row."
+    </p>
     <shortcuts.Sheet commands={commands.all}/>
     <footer><button on.click={on.close()}>"Close"</button></footer>
   </Dialog>

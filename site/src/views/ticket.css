@@ -1,5 +1,5 @@
 .ticket { padding: 0.8rem 0.9rem; }
-header { display: flex; align-items: start; justify-content: space-between; }
+header { display: flex; flex-wrap: wrap; gap: 0.2rem 0.5rem; align-items: start; justify-content: space-between; }
 h2 { font: 600 1.3rem var(--font-heading); }
 ol { margin: 0.4rem 0 0; padding: 0; list-style: none; }
 

@@ -13,9 +13,14 @@ pub view Ticket() {
   <section class="sheet ticket">
     <header>
       <h2>"Ticket for the loom"</h2>
-      <button class="ghost" on.click={copy_ticket()}>
-        <Icon name={icons.clipboard_copy}/>"Copy"
-      </button>
+      <div class="row">
+        <button class="ghost" on.click={desk.plan_best_rows()}>
+          <Icon name={icons.list_checks}/>"Plan the best rows"
+        </button>
+        <button class="ghost" on.click={copy_ticket()}>
+          <Icon name={icons.clipboard_copy}/>"Copy"
+        </button>
+      </div>
     </header>
     if @handovers.is_empty() { <p class="muted">"No change of batch lies ahead."</p> }
     <ol>
