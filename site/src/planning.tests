@@ -8,6 +8,7 @@ with test_tabs
 
 const button = "Plan the best rows"
 const nothing = "There's nothing to plan."
+const new_warning = "Red now has a warning about its measured figure."
 
 fn endings_of(tab: BrowserTab, color: Str) -> List<Text> {
   tab.click(css(".lane .name", text: color))
@@ -98,9 +99,19 @@ test "a color that has a warning is left" {
   expect tab.is_visible("Red would be 6 g short at the 633.34 mg measured.")
   before = saved(tab)
   tab.click(button)
-  expect tab.is_visible(nothing) and saved(tab) == before
+  expect tab.is_visible(nothing) and saved(tab) == before and not tab.is_visible(new_warning)
   expect tab.texts(css(".suggestion .link")) == ["Row 34"]
   expect tab.texts(css(".suggestion .badge")) == ["Faint"]
+}
+
+test "a color that only gets its warning from the press is planned, and the page says so" {
+  // At that figure the last batch ties 239 of the 243 knots from row 34, and the rest take 2.33 g.
+  tab = open_woven([150, 140], woven: 20)
+  weigh(tab, 80)
+  expect tab.is_visible("The wool will finish this carpet")
+  tab.click(button)
+  expect tab.is_visible("Planned 1 change, which puts 28 g aside.") and tab.is_visible(new_warning)
+  expect tab.is_visible("Red would be 3 g short at the 583.34 mg measured.")
 }
 
 test "the sample gets three changes, which are saved and count as entries" {
