@@ -75,7 +75,11 @@ pub fn plan_best_rows() {
   for it in @warnings {
     if warned.has(it.color) { continue }
     name = @current.chart.dyes[it.color].name
-    toasts.show("{name} now has a warning about its measured figure.", kind: :warning, duration: 15s)
+    toasts.show(
+      "{name} now has a warning about its measured figure.",
+      kind: :warning,
+      duration: 15s,
+    )
   }
 }
 

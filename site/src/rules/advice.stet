@@ -187,7 +187,7 @@ spec fn is_within_reach(tally: Tally, supply: Supply, question: Question, row: I
     and stretch.from <= tally.before[row]
 }
 
-spec fn plans_hold(now: Forecast, after: Forecast) -> Bool {
+pub spec fn plans_hold(now: Forecast, after: Forecast) -> Bool {
   every i, it in now.stretches {
     if it.ending is :changed(_) { after.stretches[i].ending == it.ending }
   }

@@ -440,6 +440,16 @@ spec fn differs_only_in(color: Int, order: Order, before: Order) -> Bool {
     and every other, batches in before.wool { other == color or order.wool[other] == batches }
 }
 
+// Nothing has changed but change fields that were empty.
+pub spec fn only_fills_changes(order: Order, before: Order) -> Bool {
+  identical(order, Order { ..before, wool: order.wool }) and every color, cards in before.wool {
+    order.wool[color].size == cards.size and every batch, it in cards {
+      order.wool[color][batch].grams == it.grams
+        and (it.change_at is none or order.wool[color][batch].change_at == it.change_at)
+    }
+  }
+}
+
 spec fn differs_only_in_weighing(color: Int, order: Order, before: Order) -> Bool {
   differs_only_at_the_scales(color, order, before) and identical(order.own_yarn, before.own_yarn)
 }

@@ -279,7 +279,7 @@ spec fn usable_of(supply: Supply, forecast: Forecast, batch: Int) -> Int {
   supply.batches[batch].grams - if is_taken_off { remnant(supply, forecast, batch) } else { 0 }
 }
 
-spec fn remnant(supply: Supply, forecast: Forecast, batch: Int) -> Int {
+pub spec fn remnant(supply: Supply, forecast: Forecast, batch: Int) -> Int {
   stretch = forecast.stretches[batch]
   yarn.on_the_scales(supply.batches[batch].grams, stretch.to - stretch.from, supply.per_knot)
 }

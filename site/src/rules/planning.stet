@@ -1,30 +1,98 @@
 // Planning the first suggestion of every batch at once.
 
-import ./advice { Question, Suggestion, suggest }
-import ./forecast { Row, Supply }
-import ./order { Order }
-import ./outlook { review }
+import ./advice { Question, Suggestion, plans_hold, suggest, with_change }
+import ./forecast { Row, Supply, is_off_the_loom, later_batches_dont_matter, predict }
+import ./order { Order, only_fills_changes }
+import ./outlook { Outlook, remnant, review }
+import ./seam { color_near, knots_near }
 import ./tally { Tally }
-import ./verdict { warnings }
+import ./verdict { short_as_measured, warnings }
 
 // This many changes were planned, and they put these grams aside.
 pub data Planned { changes: Int = 0, put_aside: Int = 0 }
 
 // A color that's short or has a warning is left for the desk to settle with the dyer.
 pub fn plan_best_rows(edit order: Order) -> Planned {
+  spec before = old order
+  claim succeeds
+  claim only_fills_changes(order, before)
+  claim every color in 0..before.wool.size {
+    if is_for_the_dyer(review(before)[color]) {
+      order.wool[color] == before.wool[color]
+    } else {
+      is_planned(color, order, before)
+    }
+  }
+
+  // The harm would be to leave a color short, or to lose a change that the desk had planned.
+  claim every color in 0..before.wool.size {
+    does_no_harm(Tally(before.chart.value, color), order.supply(color), before.supply(color))
+  }
+
+  // Or to be told of other changes, or other grams, than the cards then show.
+  claim if succeeds and review(order) returns now { adds_up(result, now, review(before)) }
+
   outlooks = review(order)
   doubts = warnings(outlooks)
-  var planned = Planned {}
+  var by_color = List<Planned>()
   for color, it in outlooks {
-    if it.forecast.shortfall > 0 or doubts.any(doubt => doubt.color == color) { continue }
-
-    // A change brings the later batches forward, so each one's advice is worked out in its turn.
-    for batch in 0..it.cards.size {
-      best = best_change(it.tally, order.supply(color), batch, order.look_back) else continue
-      order.set_change(color, batch, best.row)
-      planned.changes += 1
-      planned.put_aside += best.put_aside
+    invariant only_fills_changes(order, before)
+    invariant every other in 0..before.wool.size {
+      if other >= color or is_for_the_dyer(outlooks[other]) {
+        order.wool[other] == before.wool[other]
+      } else {
+        is_planned(other, order, before)
+      }
     }
+
+    invariant every other in 0..before.wool.size {
+      does_no_harm(Tally(before.chart.value, other), order.supply(other), before.supply(other))
+    }
+
+    invariant by_color.size == color and every other, planned in by_color {
+      planned.changes == new_changes(order.supply(other), before.supply(other))
+        and planned.put_aside
+          == newly_aside(outlooks[other].tally, order.supply(other), before.supply(other))
+    }
+
+    prove order.supply(color) == before.supply(color)
+    proof nothing_is_new(it.tally, before.supply(color))
+    is_left = it.forecast.shortfall > 0 or doubts.any(doubt => doubt.color == color)
+    by_color.push(if is_left { Planned {} } else { plan_color(edit order, color, it.tally) })
+  }
+
+  Planned { changes: by_color.sum(it => it.changes), put_aside: by_color.sum(it => it.put_aside) }
+}
+
+// A change brings the later batches forward, so each one's advice is worked out in its turn.
+fn plan_color(edit order: Order, color: Int, tally: Tally) -> Planned {
+  proved require 0 <= color < order.wool.size and tally == Tally(order.chart.value, color)
+  proved require predict(tally, order.supply(color)).shortfall == 0
+  spec before = old order
+  spec was = before.supply(color)
+  claim only_fills_changes(order, before)
+  claim every other, cards in before.wool { other == color or order.wool[other] == cards }
+  claim is_planned(color, order, before)
+  claim does_no_harm(tally, order.supply(color), was)
+  claim succeeds and result.changes == new_changes(order.supply(color), was)
+  claim succeeds and result.put_aside == newly_aside(tally, order.supply(color), was)
+
+  var planned = Planned {}
+  proof nothing_is_new(tally, was)
+  for batch in 0..order.wool[color].size {
+    invariant only_fills_changes(order, before)
+    invariant every other, cards in before.wool { other == color or order.wool[other] == cards }
+    invariant order.supply(color) == after_turns(tally, was, before.look_back, batch)
+    invariant does_no_harm(tally, order.supply(color), was)
+    invariant planned.changes == new_changes(order.supply(color), was)
+    invariant planned.put_aside == newly_aside(tally, order.supply(color), was)
+
+    best = best_change(tally, order.supply(color), batch, order.look_back) else continue
+    proof one_more_change(tally, order.supply(color), was, batch, best)
+    proof still_no_harm(tally, order.supply(color), was, batch, best.row)
+    order.set_change(color, batch, best.row)
+    planned.changes += 1
+    planned.put_aside += best.put_aside
   }
 
   planned
@@ -35,4 +103,120 @@ fn best_change(tally: Tally, supply: Supply, batch: Int, look_back: Row) -> Sugg
   if supply.batches[batch].change_at is not none { return none }
   first = try suggest(tally, supply, Question { batch, look_back }).first()
   if first.seam.grade() == :visible { none } else { first }
+}
+
+spec fn is_for_the_dyer(outlook: Outlook) -> Bool {
+  outlook.forecast.shortfall > 0 or short_as_measured(outlook) > 0
+}
+
+spec fn is_planned(color: Int, order: Order, before: Order) -> Bool {
+  tally = Tally(before.chart.value, color)
+  order.supply(color)
+    == after_turns(tally, before.supply(color), before.look_back, before.wool[color].size)
+}
+
+// What the desk would have, once it had come to each of the first `count` batches in turn. This
+// checks `best_change`, so it mustn't call that.
+spec fn after_turns(tally: Tally, supply: Supply, look_back: Row, count: Int) -> Supply {
+  require supply.woven <= tally.rows() and 0 <= count <= supply.batches.size
+  claim result.woven == supply.woven and result.batches.size == supply.batches.size
+  claim every later in count..supply.batches.size { result.batches[later] == supply.batches[later] }
+
+  if count == 0 { return supply }
+  batch = count - 1
+  so_far = after_turns(tally, supply, look_back, batch)
+  advice = suggest(tally, so_far, Question { batch, look_back })
+  if so_far.batches[batch].change_at is none
+      and advice.size > 0
+      and advice[0].seam.grade() is :hidden | :faint {
+    with_change(so_far, batch, advice[0].row)
+  } else {
+    so_far
+  }
+}
+
+// The shortfall is as it was, and so is each change that was kept. Each new one is kept too, and is
+// in a sparse row that's still to weave.
+spec fn does_no_harm(tally: Tally, supply: Supply, was: Supply) -> Bool {
+  (now, earlier) = (predict(tally, supply), predict(tally, was))
+  now.shortfall == earlier.shortfall and every batch, it in earlier.stretches {
+    (if it.ending is :changed(_) { now.stretches[batch].ending == it.ending })
+      and if is_new(supply, was, batch) {
+        supply.batches[batch].change_at is some(row)
+          and now.stretches[batch].ending == :changed(row)
+          and row >= was.woven
+          and color_near(tally, row) * 10 <= knots_near(tally, row)
+      }
+  }
+}
+
+// It counts the new changes, and what's now left of their batches.
+spec fn adds_up(planned: Planned, now: [Outlook], was: [Outlook]) -> Bool {
+  require now.size == was.size
+
+  colors = range_list(0, now.size)
+  planned.changes == colors.sum(it => new_changes(now[it].supply, was[it].supply))
+    and planned.put_aside
+      == colors.sum(it => newly_aside(now[it].tally, now[it].supply, was[it].supply))
+}
+
+spec fn is_new(supply: Supply, was: Supply, batch: Int) -> Bool {
+  supply.batches.get(batch) != was.batches.get(batch)
+}
+
+spec fn new_changes(supply: Supply, was: Supply) -> Int {
+  range_list(0, was.batches.size).count(batch => is_new(supply, was, batch))
+}
+
+spec fn newly_aside(tally: Tally, supply: Supply, was: Supply) -> Int {
+  require supply.woven <= tally.rows()
+
+  range_list(0, supply.batches.size).sum(batch => aside_if_new(tally, supply, was, batch))
+}
+
+spec fn aside_if_new(tally: Tally, supply: Supply, was: Supply, batch: Int) -> Int {
+  if is_new(supply, was, batch) { remnant(supply, predict(tally, supply), batch) } else { 0 }
+}
+
+proof fn nothing_is_new(tally: Tally, was: Supply) {
+  require was.woven <= tally.rows()
+  claim new_changes(was, was) == 0 and newly_aside(tally, was, was) == 0
+}
+
+// A change leaves the batches before it alone, so they still put aside what their suggestions said.
+proof fn one_more_change(tally: Tally, supply: Supply, was: Supply, batch: Int, best: Suggestion) {
+  require was.woven == supply.woven <= best.row < tally.rows()
+  require 0 <= batch < supply.batches.size == was.batches.size
+  require supply.batches[batch].change_at is none
+  require every later in batch..was.batches.size { not is_new(supply, was, later) }
+
+  spec changed = with_change(supply, batch, best.row)
+
+  require best.put_aside == remnant(changed, predict(tally, changed), batch)
+
+  claim new_changes(changed, was) == new_changes(supply, was) + 1
+  claim newly_aside(tally, changed, was) == newly_aside(tally, supply, was) + best.put_aside
+
+  prove every i in 0..batch { is_off_the_loom(supply, i) == is_off_the_loom(changed, i) }
+  prove every i in 0..batch { supply.cut_off(tally, i) == changed.cut_off(tally, i) }
+  later_batches_dont_matter(tally, supply, changed, batch)
+  prove every i in 0..was.batches.size {
+    aside_if_new(tally, changed, was, i)
+      == aside_if_new(tally, supply, was, i) + (if i == batch { best.put_aside } else { 0 })
+  }
+}
+
+proof fn still_no_harm(tally: Tally, supply: Supply, was: Supply, batch: Int, row: Row) {
+  require was.woven == supply.woven <= row < tally.rows()
+  require 0 <= batch < supply.batches.size == was.batches.size
+  require does_no_harm(tally, supply, was) and color_near(tally, row) * 10 <= knots_near(tally, row)
+
+  spec changed = with_change(supply, batch, row)
+  spec now = predict(tally, supply)
+  spec after = predict(tally, changed)
+
+  require after.shortfall == now.shortfall and after.stretches[batch].ending == :changed(row)
+  require plans_hold(now, after)
+
+  claim does_no_harm(tally, changed, was)
 }

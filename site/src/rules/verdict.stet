@@ -55,7 +55,7 @@ fn warning_for(outlook: Outlook) -> Warning? {
 }
 
 // The color's shortfall at its measured figure, or 0 if it has none.
-spec fn short_as_measured(outlook: Outlook) -> Int {
+pub spec fn short_as_measured(outlook: Outlook) -> Int {
   if outlook.measured?.figure is some(:per_knot(per_knot)) {
     predict(outlook.tally, Supply { ..outlook.supply, per_knot }).shortfall
   } else {
