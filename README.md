@@ -199,6 +199,18 @@ weighing" is that one, its batch weighs what was left, and the earlier ones coun
   figures. It lists just the ignored changes that it brings back, each with its row and the grams
   that it puts aside.
 
+**Planning the best rows** (`planning.stet`)
+
+- **It only fills change fields that were empty,** alters no other entry, and is never refused. That
+  one Undo puts the order back is only tested.
+- **It leaves a color that's short, now or at its measured figure.** In every other color, each
+  batch in turn gets its first suggestion just when that's hidden or faint and its field is empty.
+  That a second press finds nothing is only tested.
+- **It changes no color's shortfall, and undoes no planned change.** Each new change is in a sparse
+  row that's still to weave, and isn't ignored. A color can still get a warning from it.
+- **Its two figures are the number of new changes, and the sum of their batches' remnants** once
+  they're all planned. The message's wording is only tested.
+
 **The lanes and the panel** (`outlook.stet`, `yarn.stet`)
 
 - **A lane's figures at a row are exact,** as rounded above: the wool that's used, the batch on the
@@ -242,10 +254,11 @@ overlap (`drawing/labels.stet`), but that they're drawn there, clear of the diam
 The claims could share a misreading with the code, so generated orders are also compared with plain
 models. The forecast is compared with weaving one knot at a time, and with itself after weighing
 what's left at each row (`forecast.tests`). The lanes and the ticket are compared with a weaver who
-follows that ticket, and the suggestions with planning every row in turn (`weaver.tests`). The page
-tests read the figures, the pins and the canvas back from charts whose answers were worked out by
-hand (`pages.tests`, `weighing.tests`, `changes.tests`, `scales.tests`, `measuring.tests`,
-`own_yarn.tests`).
+follows that ticket, and the suggestions with planning every row in turn (`weaver.tests`). Planning
+the best rows is compared with pressing Plan by hand (`rules/planning.tests`). The page tests read
+the figures, the pins and the canvas back from charts whose answers were worked out by hand
+(`pages.tests`, `weighing.tests`, `changes.tests`, `scales.tests`, `measuring.tests`,
+`own_yarn.tests`, `planning.tests`).
 
 ## The code
 
