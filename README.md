@@ -146,6 +146,10 @@ or generated. It always asks about an order that was saved before the page kept 
 These are proved for every order, in site/src/rules. For a color that's been weighed by itself, "the
 weighing" is that one, its batch weighs what was left, and the earlier ones count for nothing.
 
+Unless a rule names the measured figure, it goes by the yarn per knot that's entered. So an entry
+that leaves a shortfall alone can still add or remove a warning. And if knots really take more, a
+batch can run out before its suggested or planned change, which gets no warning of its own.
+
 **Counts and the forecast**
 
 - **Knot counts are exact.** A color's count between any two rows is what you'd get by looking at
@@ -160,19 +164,17 @@ weighing" is that one, its batch weighs what was left, and the earlier ones coun
   takes over at that very knot, and doesn't give way in an earlier row (`forecast.stet`).
 - **Raising the rows woven never changes a shortfall, or where a batch ends** (`order.stet`).
 - **Just the colors that can't reach the end are listed,** with the first to run out first, and each
-  with the fewest whole grams that would tie its remaining knots. The batches that follow a woven
-  change and the shortfall are together always enough for the rows since both that change and the
-  weighing (`outlook.stet`, `forecast.stet`).
+  with the fewest whole grams that would tie its remaining knots. That shortfall never counts on
+  wool that a woven change put aside (`outlook.stet`, `forecast.stet`).
 - **One more batch finishes a color if it weighs at least the shortfall,** and otherwise doesn't
   (`forecast.stet`). A color that has 20 batches can't be given another.
 
 **Weighing one color** (`weighing.stet`, `order.stet`, `outlook.stet`, `verdict.stet`)
 
-- **No order has a weighing that breaks its three conditions,** and an entry is refused for a
-  weighing's sake just when it would break one, or is one of the Removes below. Which color and
-  reason the message names is only tested.
+- **A weighing always meets the three conditions under "What stays true of it",** and an entry that
+  would break one is refused. Which color and reason the message names is only tested.
 - **Once a color is weighed, no correction to that batch's weight, or an earlier one's, changes its
-  shortfall or where a batch ends.**
+  shortfall or where a batch ends.** It can change the measured figure.
 - **A color's weighing or own yarn never changes another color's answers,** or any other entry.
 - **The measured wool, knots and figure are as described above,** and a figure is only missing for
   a reason that's true.
@@ -187,17 +189,17 @@ weighing" is that one, its batch weighs what was left, and the earlier ones coun
 - **A suggested change is never in a woven row, or after the row where its batch runs out,** or
   before the row where an earlier batch gives way. The batch has the wool for every row before it.
 - **Every suggestion is a usable row, and the first is the sparsest of all the usable rows.** So
-  there's one whenever a row is usable, and it's only *visible* if none is sparse enough. The claims
-  have their own definitions of a usable row and of the rows around a seam, which the code doesn't
-  use. That the second and third are the best of the rest, and are offered at all, is only tested.
-- **A batch says that no row is sparse enough only when none within its reach is.** If it names a
-  sparse row that can't be used, its reason and the shortfall are true.
+  there's one whenever a row is usable, and it's only *visible* if none is sparse enough. That the
+  second and third are the best of the rest, and are offered at all, is only tested.
+- **A batch says that no row is sparse enough only when that's so** of all the unwoven rows within
+  the look-back that it's on the loom for. If it names a sparse row that can't be used, its reason
+  and the shortfall are true.
 - **Planning a suggestion never leaves a color short that wasn't,** or undoes another planned
-  change. That holds because each row is tried out before it's suggested.
-- **A suggestion costs what it says.** It puts aside what's left of its own batch after the rows
-  before it, and once it's planned, that batch's remnant and the color's shortfall are its two
-  figures. It lists just the ignored changes that it brings back, each with its row and the grams
-  that it puts aside.
+  change. Each row is checked for that before it's suggested. A color that's already short can get
+  shorter.
+- **A suggestion costs what it says.** Once it's planned, the grams that are put aside and the
+  color's shortfall are the ones that it showed. It lists just the ignored changes that it brings
+  back, each with its row and the grams that it puts aside.
 
 **Planning the best rows** (`planning.stet`)
 
@@ -207,19 +209,20 @@ weighing" is that one, its batch weighs what was left, and the earlier ones coun
   batch in turn gets its first suggestion just when that's hidden or faint and its field is empty.
   That a second press finds nothing is only tested.
 - **It changes no color's shortfall, and undoes no planned change.** Each new change is in a sparse
-  row that's still to weave, and isn't ignored. A color can still get a warning from it.
-- **Its two figures are the number of new changes, and the sum of their batches' remnants** once
-  they're all planned. The message's wording is only tested.
+  row that's still to weave, and isn't ignored.
+- **It reports the number of new changes, and the grams that their batches put aside.** An ignored
+  change that comes back puts more aside than that. The message's wording is only tested.
 
 **The lanes and the panel** (`outlook.stet`, `yarn.stet`)
 
 - **A lane's figures at a row are exact,** as rounded above: the wool that's used, the batch on the
   loom and what's left of it, or else what's short by there. It never shows wool that's used up or
   put aside. After the weighing, it's short by a gram or more just when a knot so far had no wool,
-  and in the last row that's the color's shortfall.
-- **The total that's put aside** is the sum of the changed batches' remnants, each rounded down. No
-  wool is counted both as put aside and as woven.
-- **What a color "has"** is its batches' weight, less the remnants of those that are changed or have
+  and in the last row that's the color's shortfall. "Used" is all the knots so far at the yarn per
+  knot, whatever a weighing showed.
+- **The total that's put aside** is the sum of what's left of the changed batches, each rounded
+  down. No wool is counted both as put aside and as woven.
+- **What a color "has"** is its batches' weight, less what's left of those that are changed or have
   ended, each rounded down. It's always enough for the knots that they tie.
 
 **The ticket** (`ticket.stet`)
@@ -231,19 +234,22 @@ weighing" is that one, its batch weighs what was left, and the earlier ones coun
 
 **What's entered** (`order.stet`, `chart.stet`)
 
-- **Setting Weighed after row or a batch changes nothing else,** and nothing at all if it's refused. The
-  same goes for the rows woven, except that just the ignored changes in the newly woven rows are
-  dropped, and each is reported.
+- **Setting Weighed after row, or adding or editing a batch, alters no other entry,** and none at
+  all if it's refused. One part isn't proved: that adding a batch or setting a change's row keeps
+  the weights on the cards of a weighed batch and those before it.
+- **Setting the rows woven alters no other entry,** except that it drops the ignored changes in the
+  newly woven rows, and reports each.
 - **A Remove is refused just when an ended batch would tie more knots,** or it's of the weighed
   batch or an earlier one. That the message names an ended batch which can be removed, or else the
   weighed one, is only tested.
 - **A new order has no wool, no weighings and no color's own yarn.** A chart's knots are accepted
   just when they're within the limits above, in even rows, and all have a color.
-- **A chart replaces the order only after a yes,** or once the order has been found untouched
-  (site/src/app.stet). Telling whether it's untouched is only tested.
+- **Opening or generating a chart replaces the order only after a yes,** or if the order is
+  untouched (site/src/app.stet). Telling whether it's untouched is only tested.
 
-**Where the proofs stop.** They're about calls that return, and end at the values that the rules
-hand to the views. That a row or a batch which a view asks about exists is checked at run time.
+**Where the proofs stop.** They go from the order that's been entered to the figures that are worked
+out from it. They don't show that what's typed reaches the order, or that working out a figure never
+fails. That a row or a batch exists is checked each time the page asks about it.
 
 Everything else is only tested: that the views pass the right values and print the right figures,
 the wording of the ticket and its copy, the panel's "Needs" and "besides", the batch that's named
