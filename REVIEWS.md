@@ -74,3 +74,81 @@ striped chart in site/src/pages.tests, at 500 mg a knot, with 80 g of Blue.
 7. **A double click on "Mark woven to here" marks two rows,** if no row has been picked. The sample
    goes from 212 to 214, and a change that's planned for row 214 is taken as made and leaves the
    ticket.
+
+## 2027-01-09, second review, at 1479316
+
+This one looked where the first didn't. Two bugs were found, and four more cases are left for the
+owner. No figure for the wool was wrong. The code hasn't changed, so the bug above still stands.
+
+**What was tried,** on the released site in Chromium:
+
+- 250 random orders with weighings, woven changes, own yarn and Weighed after row, against a
+  separate model that ties one knot at a time. Each was compared as it stood, after Plan the best
+  rows, and after weaving on. Endings, shortfalls, warnings and ticket rows all agreed.
+- 1,760 random clicks, keys and drags, with Undo and Redo between charts of different sizes.
+- Zooming to single knots, and counting, on charts from 1 × 1 to 10,000 × 200 and 2,000 × 1,000.
+- 22 chart files, including BMPs, 16-bit and turned PNGs, and Turkish names. Each one that opened
+  was the same once it was downloaded and opened again.
+- Pressing a button straight after typing, Ctrl+Z, grouped digits in every number field, a field
+  that another tab changes, pinching, and the print and dark layouts.
+- 55 edits to the largest chart, which take about 0.6 s each, and don't add up in memory.
+- All 998 runners that can be generated. That was a test of the code, with no browser.
+
+### Bug: Copy can do nothing straight after typing, which leaves the old ticket on the clipboard
+
+**Input.** On the opening sample, with a mouse at 1024 × 768, or with touch at 820 × 1180:
+
+1. Press Copy, as for an earlier ticket.
+2. Type 251 in "Change at row" for Madder red's batch 1. Don't press Enter.
+3. Scroll to the ticket, press Copy once, and paste.
+
+**The right answer** has "Row 251. Madder red: put batch 1 aside, and start this row with batch 2",
+and 268 g of Madder red to dye, as the page then shows. The README's step 3 is to type a row and
+copy the ticket. That works at 1366 × 768 and at 1440 × 1000.
+
+**The page** takes the row, but the button moves from under the press, and nothing is copied. What's
+pasted is the old ticket, with "Row 280. Madder red: batch 1 runs out" and "To dye: 188 g of Madder
+red". The only sign is that "The ticket is copied." doesn't appear. It's the same after typing 1200
+for batch 2's weight. Plan the best rows misses a press in the same way, and so do the panel's
+Remove, Plan and "Add a batch of…", even at 1440 × 1000.
+
+This shows it in `stet eval site/src/app.stet`, as one line:
+
+    tab = open_tab("/"); tab.resize(1024, 768); tab.click("Copy"); wait(10s);
+    tab.type("Change at row, for batch 1", "251"); tab.hover("Copy"); tab.pointer_down();
+    wait(100ms); tab.pointer_up(); (tab.texts(css(".ticket li"))[0], tab.copied())
+
+### Bug: zoomed in on a very narrow chart, the picture doesn't match the knot that's named
+
+This is a small one. The limits allow such a chart, but it would be a band and not a runner.
+
+**Input.** At 390 × 844, open 4,000 rows of `RBGRBGRB`, in red, blue and gold. Zoom all the way in,
+go to row 500, and go through its knots with Shift and the down arrow.
+
+**The right answer** is that the outline is on the knot that the caption names. SPEC.md says that
+the page zooms to single knots.
+
+**The page** has the outline on the right color for only 2 of the 8 knots, and its grid cuts through
+them. "Row 500, knot 8: Blue" is outlined on the empty background. The counts are right. It also
+happens with 10,000 rows of 20 there, and 10,000 of 8 at 1440 × 1000, but not at twice those widths.
+
+### For the owner to decide
+
+These go on from the seven above, with the worst first.
+
+8. **Plan the best rows can cause the stripe that it's there to prevent.** On the striped chart, Red
+   has 150 g, 125 g and 100 g, with 5 rows woven. The button plans row 16 and puts 100 g aside. Batch
+   2 would have reached the end, but now runs out in row 49, which is Visible, and has no sparse row
+   that can be used. The second suggestion, row 34, puts 38 g aside and leaves no visible change.
+   Should the button, or the suggestion's card, say so?
+9. **A weighing's Batch doesn't follow a row that's typed.** On the sample, weave 300 rows, and
+   record 20 g of Madder red after row 270. The form offers batch 2, though the page has batch 1 on
+   the loom until row 280. If that's missed, Madder red is 1,079 g short, against 199 g for batch 1.
+   Should the batch follow the typed row?
+10. **Ctrl+Z in a field is the browser's undo, though Help lists it as the page's.** Enter 900 for
+    Madder red's batch 1, and press Ctrl+Z. The field says 570, but until it's left, the verdict and
+    the saved order go by 900. Or enter 900, press Plan the best rows, click in Rows woven, and press
+    Ctrl+Z and Tab. The plan stays, and the weight goes back to 570, so its change is ignored.
+11. **A replaced order is gone after 50 more entries.** The question says "Undo can bring it back,
+    but not after a reload", and nothing mentions that Undo keeps 50 steps. Each batch is one, and so
+    is each press of an arrow in Rows woven. Should it say so, or keep that order for longer?
