@@ -114,6 +114,44 @@ test "a batch that was changed before the weighing isn't counted, even as put as
   expect shortages(tab) == ["Red 2 g short from row 60"]
 }
 
+test "weighing a batch as it goes on keeps the change that brought it on" {
+  tab = open_woven([150, 110], woven: 33)
+  change_at(tab, 34)
+  weigh(tab, 110, batch: 2)
+  expect endings(tab)[0] == "Changed at row 34, before the weighing."
+  expect tab.count(css(".ignored")) == 0 and tab.count(css(".doubt")) == 0
+  expect tab.texts(css(".measured"))
+    == ["Used 0 g for 0 knots. There's no figure without any knots."]
+  expect shortages(tab) == ["Red 12 g short from row 58"]
+  expect ticket(tab) == ["Row 58 Red: batch 2 runs out, and there's no more."]
+  expect offered(tab) == "row 33, batch 2"
+
+  enter(tab, "Rows woven", "40")
+  expect not tab.screen().contains("dropped")
+  tab.click("Clear the weighing")
+  expect endings(tab)[0] == "Changed at row 34, with 38 g put aside."
+  expect shortages(tab) == ["Red 12 g short from row 58"]
+}
+
+test "an earlier batch's change is ignored if it's two rows after the weighing" {
+  tab = open_woven([150, 110], woven: 32)
+  change_at(tab, 34)
+  weigh(tab, 110, batch: 2)
+  expect tab.is_visible("This batch can't be changed at row 34, so that's ignored.")
+  expect tab.texts(css(".measured")) == ["Used 150 g for 222 knots, which is 675.68 mg a knot."]
+}
+
+test "the sample's Madder red gets no figure from a batch that's weighed as it goes on" {
+  tab = open_tab("/")
+  change_at(tab, 251)
+  enter(tab, "Rows woven", "250")
+  weigh(tab, 880, batch: 2)
+  expect shortages(tab)[1] == "Madder red 268 g short from row 720"
+  expect tab.texts(css(".measured"))
+    == ["Used 0 g for 0 knots. There's no figure without any knots."]
+  expect tab.count(css(".doubt")) == 0
+}
+
 test "the form follows the order until it's set by hand, and offers the last batch if all are gone" {
   tab = open_woven([110, 60], woven: 30)
   expect offered(tab) == "row 30, batch 1"
