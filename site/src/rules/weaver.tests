@@ -230,6 +230,39 @@ test "once a color is weighed, the weights up to that batch make no difference" 
   }
 }
 
+test "a weighing that finds just what was forecast loses no change, and measures the same yarn" (
+  job: Job,
+) {
+  // At a gram a knot, the scales are exact. The weaver has only been told of the kept changes.
+  var order = Job { ..job, weighed_at: 0, woven_since: 0, weighed: none }.order()
+  order.per_knot = 1000
+  red = review(order)[0]
+  stretches = red.forecast.stretches
+  for batch, it in stretches {
+    if it.ending is not :changed(_) { order.set_change(0, batch, none) }
+  }
+
+  // Between two rows, a batch may be weighed before or after the changes that start the second.
+  for rows in 1..order.rows() {
+    for batch, it in stretches {
+      tied = red.tally.before[rows]
+      if it.comes_on > rows or tied < it.from or (it.handover() else rows) < rows { continue }
+      var weighed = copy order
+      weighed.set_woven(rows)
+      weighed.weigh(0, rows, batch, order.wool[0][batch].grams - (tied - it.from))
+      after = review(weighed)[0]
+      expect after.forecast.shortfall == red.forecast.shortfall
+      expect not loses_a_plan(red, after)
+      expect after.measured is some(measured) and measured.grams == measured.knots
+      expect ahead(review(weighed), rows).all(line => line.batch >= batch)
+      expect after.likely_on_loom() == batch
+
+      expect weighed.set_woven(order.rows()) == []
+      expect weighed.wool == order.wool
+    }
+  }
+}
+
 test "one color's weighing and own yarn leave the others as they were" (job: Job, own: PerKnot) {
   var order = job.order()
   order.add_batch(1, 20)
