@@ -109,7 +109,11 @@ or generated. It always asks about an order that was saved before the page kept 
   A color keeps one. Its forecast starts after that row, with those grams and the later batches, so
   all that's said above of "the weighing" goes by that row. The cards keep their weights.
 - **The earlier batches weren't weighed,** so they're left out of "has", "besides" and the total
-  that's put aside. They have ended, and a change of theirs after the weighing's row is ignored.
+  that's put aside. They have ended.
+- **An earlier batch's change at the very next row has been made,** since a batch can be weighed as
+  it goes on. It counts like one at the weighing's row, on its card and in the measured yarn. It has
+  no line on the ticket, and is never dropped. One at a later row is ignored, even if the color has
+  no knots in between, as the page can't tell why the batch came on early.
 - **What stays true of it.** Its row is woven, and later than Weighed after row. Its grams are at
   most its batch's weight. Neither its batch nor a later one has a change at or before its row. An
   entry that would break one of those is refused, naming the first such color and the reason. So is
@@ -117,9 +121,9 @@ or generated. It always asks about an order that was saved before the page kept 
   knots after it has ended, the page says to clear the weighing first.
 - **The measured yarn** is the weight of the batches up to the weighed one, less what's left, over
   the knots since Weighed after row, rounded up to 0.01 mg. If earlier batches were changed by the
-  weighing's row, it leaves out the last of those, the batches before it, and the knots before its
-  change. There's no figure with under 20 g used, with no knots, or outside 0.1 to 1,000 mg once
-  it's rounded. A color with no figure gets no warning.
+  weighing's row or at the very next, it leaves out the last of those, the batches before it, and
+  the knots before its change. There's no figure with under 20 g used, with no knots, or outside 0.1
+  to 1,000 mg once it's rounded. A color with no figure gets no warning.
 - **A color's own yarn per knot** applies to everything about it. Left blank, it follows the
   order's. Only the panel's button applies the measured figure.
 - **A warning** is added to the verdict for each color whose shortfall would be larger at its
@@ -173,6 +177,7 @@ batch can run out before its suggested or planned change, which gets no warning 
 
 - **A weighing always meets the three conditions under "What stays true of it",** and an entry that
   would break one is refused. Which color and reason the message names is only tested.
+- **An earlier batch's change at the very next row is never ignored or dropped** (`forecast.stet`).
 - **Once a color is weighed, no correction to that batch's weight, or an earlier one's, changes its
   shortfall or where a batch ends.** It can change the measured figure.
 - **A color's weighing or own yarn never changes another color's answers,** or any other entry.

@@ -56,7 +56,7 @@ pub fn predict(tally: Tally, supply: Supply) -> Forecast {
     stretch.from == (if i == 0 { result.start } else { stretches[i - 1].to })
       and stretch.comes_on == (if i == 0 { supply.weighed_at } else { stretches[i - 1].hands_on() })
       and if is_off_the_loom(supply, i) {
-        ties_nothing(stretch, supply.batches[i], supply.weighed_at)
+        ties_nothing(stretch, supply, i)
       } else {
         is_true_to(stretch, tally, supply.batches[i], supply.per_knot, supply.cut_off(tally, i))
       }
@@ -83,12 +83,15 @@ pub fn predict(tally: Tally, supply: Supply) -> Forecast {
     }
   }
 
-  // Or to go on with a batch once it, or a later one, has been changed in a woven row.
+  // Or to go on with a batch once it, or a later one, has been changed in a woven row. One that
+  // made way for the weighed batch has gone already, though its row may be the next to weave.
   claim every i, stretch in stretches {
     every later in i..stretches.size {
       if supply.batches[later].change_at is some(row) and row < supply.woven {
         stretch.to <= max(result.start, tally.before[row])
-          and (is_done_by(stretch, supply.woven - 1) or tally.before[row] == tally.total())
+          and (is_done_by(stretch, supply.woven - 1)
+            or tally.before[row] == tally.total()
+            or (i < (supply.on_loom else 0) and stretch.ending == :changed(supply.weighed_at)))
       }
     }
   }
@@ -144,13 +147,28 @@ pub fn predict(tally: Tally, supply: Supply) -> Forecast {
     }
 
     stretch = if at < first_in_use {
-      empty_stretch(reach, batch, supply.weighed_at)
+      empty_stretch(reach, supply, at)
     } else {
       stretch_from(comes_on, reach, tally, batch, supply.per_knot, supply.cut_off(tally, at))
     }
 
     (comes_on, reach) = (stretch.hands_on(), stretch.to)
     laid.push(stretch)
+  }
+
+  // A batch that was changed stops by its row, and those after it have the wool from there.
+  prove every i, it in laid {
+    yarn.is_enough(
+      supply.batches[i + 1..].sum(later => later.grams),
+      reach - it.to,
+      supply.per_knot,
+    )
+  }
+
+  prove every i, batch in supply.batches {
+    if batch.change_at is some(row) and row < supply.woven {
+      laid[i].to <= tally.before[max(row, supply.weighed_at)]
+    }
   }
 
   shortfall = yarn.grams_for(tally.total() - reach, supply.per_knot)
@@ -196,10 +214,13 @@ pub spec fn is_off_the_loom(supply: Supply, batch: Int) -> Bool {
   }
 }
 
-// What the stretch of such a batch has to be. A change that has been made is never ignored.
-pub spec fn ties_nothing(stretch: Stretch, batch: Batch, weighed_at: Row) -> Bool {
-  stretch.from == stretch.to == stretch.limit and match batch.change_at {
-    some(row) if row < weighed_at => stretch.ending == :changed(row)
+// What the stretch of such a batch has to be. A change that has been made is never ignored, and
+// one at the very next row has been made if a later batch was on the loom.
+pub spec fn ties_nothing(stretch: Stretch, supply: Supply, batch: Int) -> Bool {
+  is_replaced = supply.on_loom is some(weighed) and batch < weighed
+  stretch.from == stretch.to == stretch.limit and match supply.batches[batch].change_at {
+    some(row) if row < supply.weighed_at or (row == supply.weighed_at and is_replaced) =>
+      stretch.ending == :changed(row)
     else => stretch.ending == :ended
   }
 }
@@ -317,7 +338,7 @@ proof fn weaving_on_keeps_stretches(tally: Tally, supply: Supply, later: Supply,
 // those was changed in a woven row.
 pub proof fn later_batches_dont_matter(tally: Tally, one: Supply, other: Supply, count: Int) {
   require one.per_knot == other.per_knot and one.weighed_at == other.weighed_at
-  require one.woven == other.woven <= tally.rows()
+  require one.woven == other.woven <= tally.rows() and one.on_loom == other.on_loom
   require 0 <= count <= min(one.batches.size, other.batches.size)
   require every i in 0..count {
     one.batches[i] == other.batches[i]
@@ -352,7 +373,7 @@ proof fn has_one_stretch(
 }
 
 // The position of the batch that takes over at the weighing. It's past the end if there's none.
-fn Supply.first_in_use(self) -> Int {
+pub fn Supply.first_in_use(self) -> Int {
   claim 0 <= result <= @batches.size
   claim every batch in 0..@batches.size { is_off_the_loom(self, batch) == (batch < result) }
 
@@ -395,10 +416,12 @@ fn Batch.changed_before(self, rows: Int) -> Row? {
   if row < rows { row } else { none }
 }
 
-// The stretch of a batch that was off the loom by the weighing.
-fn empty_stretch(at: Int, batch: Batch, weighed_at: Row) -> Stretch {
-  ending = batch.changed_before(weighed_at).map(row => Ending.changed(row)) else :ended
-  Stretch { comes_on: weighed_at, from: at, to: at, limit: at, ending }
+// The stretch of a batch that was off the loom by the weighing. A batch can be weighed as it goes
+// on, which is after the change that starts the next row.
+fn empty_stretch(at: Int, supply: Supply, batch: Int) -> Stretch {
+  rows = if batch < (supply.on_loom else 0) { supply.weighed_at + 1 } else { supply.weighed_at }
+  ending = supply.batches[batch].changed_before(rows).map(row => Ending.changed(row)) else :ended
+  Stretch { comes_on: supply.weighed_at, from: at, to: at, limit: at, ending }
 }
 
 // The stretch of a batch that's still in use. A change that's set for a row outside its reach is

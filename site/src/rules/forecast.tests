@@ -117,11 +117,16 @@ test "matches weaving one knot at a time" (
     }
   }
 
-  // If one batch was weighed by itself, those before it are off the loom too.
+  // If one batch was weighed by itself, those before it are off the loom too. A change of theirs
+  // at the very next row has been made.
   var batches = batches_of(entries), on_loom: Int? = none
   if weighed is some(it) and done.size < entries.size {
     batch = done.size + it.batch % (entries.size - done.size)
     while done.size < batch { done.push(:ended) }
+    for earlier in 0..batch {
+      if entries[earlier].change_at == weighed_at { done[earlier] = :changed(weighed_at) }
+    }
+
     (batches[batch].grams, on_loom) = (it.grams, some(batch))
   }
 

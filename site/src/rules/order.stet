@@ -153,6 +153,13 @@ pub fn Order.set_woven(edit self, rows: Int) -> ignorable List<Dropped> {
     every color in 0..@wool.size { @forecast(color) == (old self).forecast(color) }
   }
 
+  // Or to lose the change that brought on a batch that was weighed.
+  claim every color, it in old @weighings {
+    every batch, card in (old @wool)[color][..it.batch] {
+      if card.change_at is some(row) and row <= it.rows { @wool[color][batch] == card }
+    }
+  }
+
   if not (0 <= rows <= @rows()) { fail Refusal.no_such_row }
   for color in 0..@wool.size {
     if @weighings.get(color) is some(it) and rows < it.rows {

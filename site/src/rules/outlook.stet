@@ -191,11 +191,14 @@ pub fn Outlook.stock_after(self, row: Int) -> Stock {
 pub fn Outlook.likely_on_loom(self) -> Int? {
   stretches = @forecast.stretches
   if stretches.is_empty() { return none }
-  stretches.find_where(it => match it.ending {
+  first = @supply.first_in_use()
+  gone = stretches[first..].find_where(it => match it.ending {
     :runs_out(row) | :changed(row) | :ended_before(row) => row >= @supply.woven
     :ended => false
     :finishes | :unused => true
-  }) else stretches.size - 1
+  }) else return stretches.size - 1
+
+  first + gone
 }
 
 // The grams that the color takes from the first row to the end of this one.

@@ -67,10 +67,13 @@ pub fn ahead(outlooks: [Outlook], woven: Int) -> List<Handover> {
   found
 }
 
-// Each batch that runs out or is changed in a row that's still to be woven has a line for that row.
+// Each batch that runs out or is changed in a row that's still to be woven has a line for that row,
+// unless the weighing found it off the loom already.
 spec fn has_every_change(lines: [Handover], outlook: Outlook, woven: Int) -> Bool {
   every batch, stretch in outlook.forecast.stretches {
-    if stretch.ending is :runs_out(row) | :changed(row) and row >= woven {
+    if stretch.ending is :runs_out(row) | :changed(row)
+        and row >= woven
+        and not is_off_the_loom(outlook.supply, batch) {
       any it in lines {
         it.color == outlook.color and it.batch == batch and it.row == row
       }
@@ -121,6 +124,7 @@ fn ahead_for(outlook: Outlook, woven: Int) -> List<Handover> {
   }
 
   stretches = outlook.forecast.stretches
+  first_in_use = outlook.supply.first_in_use()
   var found = List<Handover>()
   for batch, stretch in stretches {
     invariant every it in found { it.batch < batch and is_true_of(it, outlook) }
@@ -129,14 +133,14 @@ fn ahead_for(outlook: Outlook, woven: Int) -> List<Handover> {
     }
 
     // Each batch so far that's still to give way has its line.
-    invariant every earlier in 0..batch {
+    invariant every earlier in first_in_use..batch {
       if stretches[earlier].handover() is some(own) and own >= woven {
         any it in found { it.batch == earlier }
       }
     }
 
     row = stretch.handover() else continue
-    if row < woven { continue }
+    if row < woven or batch < first_in_use { continue }
     found.push(Handover {
       row,
       color: outlook.color,

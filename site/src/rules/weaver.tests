@@ -245,11 +245,12 @@ test "a weighing that finds just what was forecast loses no change, and measures
   // Between two rows, a batch may be weighed before or after the changes that start the second.
   for rows in 1..order.rows() {
     for batch, it in stretches {
-      tied = red.tally.before[rows]
-      if it.comes_on > rows or tied < it.from or (it.handover() else rows) < rows { continue }
+      tied = red.tally.before[rows] - it.from
+      has_come_on = it.comes_on <= rows and tied >= 0 and it.ending != :unused
+      if not has_come_on or (it.handover() else rows) < rows { continue }
       var weighed = copy order
       weighed.set_woven(rows)
-      weighed.weigh(0, rows, batch, order.wool[0][batch].grams - (tied - it.from))
+      weighed.weigh(0, rows, batch, order.wool[0][batch].grams - tied)
       after = review(weighed)[0]
       expect after.forecast.shortfall == red.forecast.shortfall
       expect not loses_a_plan(red, after)

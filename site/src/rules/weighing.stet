@@ -103,15 +103,16 @@ pub fn measure(tally: Tally, cards: [Card], weighed_at: Row, weighing: Weighing)
   Measure { grams: used, knots: tied, figure: figure_for(used, tied) }
 }
 
+// An earlier batch's change has been made if it's at the weighing's row, or at the very next.
 spec fn is_changed_by(card: Card, rows: Int) -> Bool {
-  card.change_at is some(row) and row + 1 <= rows
+  card.change_at is some(row) and row + 1 <= rows + 1
 }
 
 // The first batch and the first row to count. Nobody knows how much an early change put aside, so
 // the count starts again there.
 fn counted_from(cards: [Card], weighed_at: Row, weighing: Weighing) -> (Int, Row) {
   for batch in reverse 0..weighing.batch {
-    if cards[batch].change_at is some(row) and row < weighing.rows {
+    if cards[batch].change_at is some(row) and row <= weighing.rows {
       return (batch + 1, max(row, weighed_at))
     }
   }

@@ -5,7 +5,7 @@ fn cards_of(entries: [(Int, Int?)]) -> List<Card> {
 }
 
 test "the count starts again at the last earlier batch that was changed by the weighing" {
-  tally = tally_of([10, 9, 8, 7, 6, 5])
+  tally = tally_of([10, 9, 8, 7, 6, 5, 4])
   weighing = Weighing { rows: 5, batch: 3, grams: 2 }
 
   // The first two batches' changes, the cards' row, and the grams and the knots that are counted.
@@ -14,7 +14,8 @@ test "the count starts again at the last earlier batch that was changed by the w
     (none, none, 2, 148, 21),
     (some(1), none, 0, 68, 30),
     (some(1), some(4), 0, 28, 6),
-    (some(1), some(5), 0, 68, 30),
+    (some(1), some(5), 0, 28, 0),
+    (some(1), some(6), 0, 68, 30),
     (some(4), some(1), 0, 28, 30),
     (some(1), none, 3, 68, 13),
   ]
