@@ -240,8 +240,7 @@ batch can run out before its suggested or planned change, which gets no warning 
 **What's entered** (`order.stet`, `chart.stet`)
 
 - **Setting Weighed after row, or adding or editing a batch, alters no other entry,** and none at
-  all if it's refused. One part isn't proved: that adding a batch or setting a change's row keeps
-  the weights on the cards of a weighed batch and those before it.
+  all if it's refused.
 - **Setting the rows woven alters no other entry,** except that it drops the ignored changes in the
   newly woven rows, and reports each.
 - **A Remove is refused just when an ended batch would tie more knots,** or it's of the weighed

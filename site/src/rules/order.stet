@@ -297,6 +297,7 @@ pub fn Order.set_own_yarn(edit self, color: Int, per_knot: PerKnot?) {
 pub fn Order.add_batch(edit self, color: Int, grams: Grams) {
   claim fails == (old @wool[color].size >= max_batches)
   claim if fails { identical(self, old self) } else { differs_only_in(color, self, old self) }
+  claim if succeeds { @wool[color] == old @wool[color] + [Card { grams }] }
   claim if succeeds {
     adds_a_batch((old self).supply(color), @supply(color), grams)
   }
@@ -409,8 +410,9 @@ pub fn Order.set_change(edit self, color: Int, batch: Int, row: Int?) {
 
   claim fails == (row is some(at) and not (first_row <= at < old @rows()))
   claim if fails { identical(self, old self) } else { differs_only_in(color, self, old self) }
-  claim if row is none {
-    @wool[color] == before[..batch] + [Card { grams: before[batch].grams }] + before[batch + 1..]
+  claim if succeeds {
+    card = Card { ..before[batch], change_at: row.map(at => Row(at)) }
+    @wool[color] == before[..batch] + [card] + before[batch + 1..]
   }
 
   // Planning a suggestion does just what the advice supposed that it would.
