@@ -73,6 +73,13 @@ pub fn endings(tab: BrowserTab) -> List<Text> { tab.texts(css(".ending")) }
 
 pub fn ticket(tab: BrowserTab) -> List<Text> { tab.texts(css(".ticket li")) }
 
+// Presses Copy, and returns the lines that it copies.
+pub fn copy_lines(tab: BrowserTab) -> List<Text> {
+  tab.click("Copy")
+  expect becomes_true(2s, () => tab.is_visible("The ticket is copied."))
+  (tab.copied() else "").lines().map(line => Text(line))
+}
+
 pub fn carpet() -> Text { css("#carpet") }
 
 // Where the middle of a knot is drawn while the whole striped carpet is in view. Rows and knots are

@@ -1,5 +1,7 @@
 import test_tabs { becomes_true, css }
-import ../pages { enter, open_order, striped_order }
+import ../pages {
+  change_at, copy_lines, endings, enter, open_order, shortages, striped_order, ticket,
+}
 
 with test_tabs
 
@@ -56,4 +58,43 @@ test "the copy names each line's own color, and each color that's to be dyed" {
     To dye: 47 g of Blue.
     To dye: 23 g of Red.
     """
+}
+
+test "batches that are put aside whole are passed over in one line" {
+  (red, report, next, unused) = each(
+    ([150, 20, 400].list(), "2 changes, which put 120 g", 3, "batch 2"),
+    ([150, 20, 20, 400].list(), "3 changes, which put 140 g", 4, "batches 2 and 3"),
+    ([150, 20, 20, 20, 400].list(), "4 changes, which put 160 g", 5, "batches 2 to 4"),
+  )
+  tab = open_order(striped_order(red: red))
+  tab.click("Plan the best rows")
+  expect tab.is_visible("Planned {report} aside.")
+  line = "Red: put batch 1 aside, and start this row with batch {next}. Leave {unused} unused."
+  expect ticket(tab) == ["Row 16 {line}"]
+  expect copy_lines(tab) == ["Stripes, with 5 rows woven", "Row 16. {line}"]
+  expect endings(tab)[1] == "To be changed at row 16, with 20 g put aside."
+  expect endings(tab)[next - 1] == "Reaches the end with 217 g to spare."
+}
+
+test "a batch that runs out gives way to the one that really comes next, if there is one" {
+  tab = open_order(striped_order(red: [50, 20, 200]))
+  change_at(tab, 19, batch: 2)
+  expect ticket(tab) == ["Row 19 Red: batch 1 runs out. Go on with batch 3. Leave batch 2 unused."]
+  expect tab.count(css(".ticket .is-last")) == 0
+  tab.click("Remove batch 3")
+  expect ticket(tab) == ["Row 19 Red: batch 1 runs out, and there's no more. Leave batch 2 unused."]
+  expect tab.count(css(".ticket .is-last")) == 1
+}
+
+test "with every batch put aside in one row, it starts with wool that's still to be dyed" {
+  tab = open_order(striped_order(red: [150, 20]))
+  for batch in 1..=2 { change_at(tab, 16, batch: batch) }
+  expect ticket(tab) == [
+    "Row 16 Red: put batch 1 aside, and start this row with wool that's still to be dyed. Leave batch 2 unused.",
+  ]
+  expect shortages(tab) == ["Red 183 g short from row 19"]
+
+  // Changes in different rows keep their own lines, though no knots come between them.
+  change_at(tab, 17, batch: 2)
+  expect tab.texts(css(".ticket li b")) == ["Row 16", "Row 17"]
 }
