@@ -4,12 +4,13 @@ import ./forecast { Stretch, is_done_by, is_off_the_loom }
 import ./outlook { Outlook }
 import ./tally { Tally }
 
-// `batch` ends in `row`, and `is_mid_row` if some of the row's knots of its color come first. If
-// it's the color's last, there's no wool to go on with.
+// `batch` ends in `row`, and `is_mid_row` if some of the row's knots of its color come first. The
+// weaver goes on with the batch `next`, unless this `is_last` and the color has no such batch.
 pub data Handover {
   row: Int,
   color: Int,
   batch: Int,
+  next: Int,
   is_planned: Bool,
   is_mid_row: Bool,
   is_last: Bool,
@@ -41,6 +42,9 @@ pub fn ahead(outlooks: [Outlook], woven: Int) -> List<Handover> {
   }
 
   claim every it in result { not is_off_the_loom(outlooks[it.color].supply, it.batch) }
+
+  // Or to do as a line says, and tie a knot from another batch than the forecast has.
+  claim every it in result { brings_on_the_right_batch(it, outlooks[it.color]) }
 
   var found = List<Handover>()
   for color, outlook in outlooks {
@@ -96,6 +100,18 @@ spec fn is_true_of(it: Handover, outlook: Outlook) -> Bool {
     and it.is_last == (it.batch == outlook.supply.batches.size - 1)
 }
 
+// The batch that a line names takes over at that very knot, and isn't put aside in the same row.
+spec fn brings_on_the_right_batch(it: Handover, outlook: Outlook) -> Bool {
+  stretches = outlook.forecast.stretches
+  0 <= it.batch < it.next <= stretches.size and if it.is_last {
+    it.next == stretches.size and outlook.forecast.reach == stretches[it.batch].to
+  } else {
+    it.next < stretches.size
+      and stretches[it.next].from == stretches[it.batch].to
+      and stretches[it.next].ending != :changed(it.row)
+  }
+}
+
 spec fn stops_in(stretch: Stretch, tally: Tally, row: Int) -> Bool {
   if stretch.ending is :changed(_) {
     stretch.to == tally.before[row]
@@ -118,6 +134,7 @@ fn ahead_for(outlook: Outlook, woven: Int) -> List<Handover> {
   require outlook.supply.weighed_at <= woven
   claim every it in result { it.row >= woven and is_true_of(it, outlook) }
   claim every it in result { not is_off_the_loom(outlook.supply, it.batch) }
+  claim every it in result { brings_on_the_right_batch(it, outlook) }
   claim has_every_change(result, outlook, woven)
   claim every later in 0..result.size {
     every earlier in 0..later { precedes(result[earlier], result[later]) }
@@ -145,6 +162,7 @@ fn ahead_for(outlook: Outlook, woven: Int) -> List<Handover> {
       row,
       color: outlook.color,
       batch,
+      next: batch + 1,
       is_planned: stretch.ending is :changed(_),
       is_mid_row: stretch.to > outlook.tally.before[row],
       is_last: batch + 1 == stretches.size,

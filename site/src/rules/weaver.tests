@@ -148,6 +148,39 @@ test "a weaver who follows the ticket has the wool that the lane says, in every 
   for batch, left in milligrams { expect red.left_over(batch) == left / 1000 }
 }
 
+test "a weaver who does as each line says ties each knot from the batch that's forecast" (
+  job: Job,
+) {
+  order = job.order()
+  outlooks = review(order)
+  red = outlooks[0]
+  lines = ahead(outlooks, order.woven)
+  var on_loom = lines.first()?.batch else return
+  var knot = red.tally.before[order.woven]
+  for row in order.woven..order.rows() {
+    // A row is started just once, and other changes wait for a batch to run out.
+    var to_read = lines.filter(line => line.row == row).reversed()
+    if to_read.last() is some(line) and not line.is_mid_row {
+      expect line.batch == on_loom
+      on_loom = line.next
+      _ = to_read.pop()
+    }
+
+    for _ in 0..job.stripes[row].reds {
+      if to_read.last() is some(line) and red.forecast.stretches[on_loom].limit == knot {
+        expect line.batch == on_loom and not line.is_planned
+        on_loom = line.next
+        _ = to_read.pop()
+      }
+
+      expect (red.forecast.batch_of(knot) else job.entries.size) == on_loom
+      knot += 1
+    }
+
+    expect to_read == []
+  }
+}
+
 test "the suggestions are what the desk would find by planning each row in turn" (job: Job) {
   order = job.order()
   now = review(order)[0]

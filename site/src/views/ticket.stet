@@ -37,7 +37,7 @@ pub view Ticket() {
 }
 
 fn instruction(it: Handover) -> Text {
-  (this, next) = (it.batch + 1, it.batch + 2)
+  (this, next) = (it.batch + 1, it.next + 1)
   match (it.is_planned, it.is_last) {
     (true, false) => "put batch {this} aside, and start this row with batch {next}."
     (true, true) => "put batch {this} aside, and start this row with wool that's still to be dyed."
