@@ -145,6 +145,12 @@ or generated. It always asks about an order that was saved before the page kept 
 - **The grams that it reports** are what the cards of the newly planned batches then say. As with
   Plan, a change may bring an ignored one back, which isn't counted, nor are its grams.
 
+## The ticket
+
+- **A row is started once.** Where a line would bring on a batch that the color's next line puts
+  aside in the same row, one line names the batch that really comes next, if there is one. It ends
+  with the batches to leave unused. Their cards and the figures still count each change.
+
 ## The rules, and how they're checked
 
 These are proved for every order, in site/src/rules. For a color that's been weighed by itself, "the
@@ -233,8 +239,10 @@ batch can run out before its suggested or planned change, which gets no warning 
 **The ticket** (`ticket.stet`)
 
 - **It has every change of batch that's still to come, once, and no other.** That leaves out an
-  ignored change, and the batches that have ended. Each line has the row where its batch's knots
-  stop, whether that's planned, and whether the batch is the color's last.
+  ignored change, and the batches that were off the loom by the weighing. Each line has the row
+  where its batch's knots stop, whether that's planned, and whether any batch is left to go on with.
+- **The batch that a line brings on is the one that the forecast goes on with,** from that very
+  knot, and it isn't put aside in the same row. Those that it leaves unused are, and tie nothing.
 - **Its lines are in the order of their rows,** and a color's are in the order of its batches.
 
 **What's entered** (`order.stet`, `chart.stet`)

@@ -5,7 +5,8 @@ import ./outlook { Outlook }
 import ./tally { Tally }
 
 // `batch` ends in `row`, and `is_mid_row` if some of the row's knots of its color come first. The
-// weaver goes on with the batch `next`, unless this `is_last` and the color has no such batch.
+// weaver goes on with the batch `next`, unless this `is_last` and the color has no such batch. Any
+// batches between the two are put aside whole in the same row.
 pub data Handover {
   row: Int,
   color: Int,
@@ -36,7 +37,7 @@ pub fn ahead(outlooks: [Outlook], woven: Int) -> List<Handover> {
   claim every later in 0..result.size {
     every earlier in 0..later {
       if result[earlier].color == result[later].color {
-        result[earlier].batch < result[later].batch
+        result[earlier].batch < result[earlier].next <= result[later].batch
       }
     }
   }
@@ -79,14 +80,15 @@ spec fn has_every_change(lines: [Handover], outlook: Outlook, woven: Int) -> Boo
         and row >= woven
         and not is_off_the_loom(outlook.supply, batch) {
       any it in lines {
-        it.color == outlook.color and it.batch == batch and it.row == row
+        it.color == outlook.color and it.batch <= batch < it.next and it.row == row
       }
     }
   }
 }
 
 // What a line has to mean. Its row is the one in which the batch's knots stop, by when the earlier
-// batches have ended. A planned change comes before any of that row's knots.
+// batches have ended. A planned change comes before any of that row's knots. The batches that it
+// passes over are changed in that row, and tie nothing.
 spec fn is_true_of(it: Handover, outlook: Outlook) -> Bool {
   stretches = outlook.forecast.stretches
   it.color == outlook.color
@@ -97,19 +99,24 @@ spec fn is_true_of(it: Handover, outlook: Outlook) -> Bool {
     and stops_in(stretches[it.batch], outlook.tally, it.row)
     and it.is_planned == (stretches[it.batch].ending is :changed(_))
     and it.is_mid_row == (stretches[it.batch].to > outlook.tally.before[it.row])
-    and it.is_last == (it.batch == outlook.supply.batches.size - 1)
+    and it.batch < it.next <= stretches.size
+    and (every unused in it.batch + 1..it.next {
+      stretches[unused].ending == :changed(it.row) and stretches[unused].knots() == 0
+    })
+    and it.is_last == (it.next == outlook.supply.batches.size)
 }
 
 // The batch that a line names takes over at that very knot, and isn't put aside in the same row.
 spec fn brings_on_the_right_batch(it: Handover, outlook: Outlook) -> Bool {
   stretches = outlook.forecast.stretches
-  0 <= it.batch < it.next <= stretches.size and if it.is_last {
-    it.next == stretches.size and outlook.forecast.reach == stretches[it.batch].to
-  } else {
-    it.next < stretches.size
-      and stretches[it.next].from == stretches[it.batch].to
-      and stretches[it.next].ending != :changed(it.row)
-  }
+  0 <= it.batch < it.next <= stretches.size
+    and if it.is_last {
+      it.next == stretches.size and outlook.forecast.reach == stretches[it.batch].to
+    } else {
+      it.next < stretches.size
+        and stretches[it.next].from == stretches[it.batch].to
+        and stretches[it.next].ending != :changed(it.row)
+    }
 }
 
 spec fn stops_in(stretch: Stretch, tally: Tally, row: Int) -> Bool {
@@ -122,7 +129,8 @@ spec fn stops_in(stretch: Stretch, tally: Tally, row: Int) -> Bool {
 
 // The order of two lines for one color.
 spec fn precedes(a: Handover, b: Handover) -> Bool {
-  a.batch < b.batch and (a.row < b.row or (a.row == b.row and (b.is_mid_row or not a.is_mid_row)))
+  a.batch < a.next <= b.batch
+    and (a.row < b.row or (a.row == b.row and (b.is_mid_row or not a.is_mid_row)))
 }
 
 proof fn more_lines(few: [Handover], many: [Handover], outlook: Outlook, woven: Int) {
@@ -142,32 +150,44 @@ fn ahead_for(outlook: Outlook, woven: Int) -> List<Handover> {
 
   stretches = outlook.forecast.stretches
   first_in_use = outlook.supply.first_in_use()
-  var found = List<Handover>()
+  var found = List<Handover>(), next = first_in_use
   for batch, stretch in stretches {
-    invariant every it in found { it.batch < batch and is_true_of(it, outlook) }
+    invariant first_in_use <= next <= stretches.size
+    invariant every it in found {
+      first_in_use <= it.batch < batch and it.next <= next and is_true_of(it, outlook)
+    }
+
     invariant every later in 0..found.size {
       every earlier in 0..later { precedes(found[earlier], found[later]) }
     }
 
     // Each batch so far that's still to give way has its line.
-    invariant every earlier in first_in_use..batch {
+    invariant every earlier in first_in_use..max(batch, next) {
       if stretches[earlier].handover() is some(own) and own >= woven {
-        any it in found { it.batch == earlier }
+        any it in found { it.batch <= earlier < it.next and it.row == own }
       }
     }
 
     row = stretch.handover() else continue
-    if row < woven or batch < first_in_use { continue }
+    if row < woven or batch < next { continue }
+    next = next_after(stretches, batch, row)
     found.push(Handover {
       row,
       color: outlook.color,
       batch,
-      next: batch + 1,
+      next,
       is_planned: stretch.ending is :changed(_),
       is_mid_row: stretch.to > outlook.tally.before[row],
-      is_last: batch + 1 == stretches.size,
+      is_last: next == stretches.size,
     })
   }
 
   found
+}
+
+// The first later batch that isn't put aside in this row. It's past the end if there's none.
+fn next_after(stretches: [Stretch], batch: Int, row: Int) -> Int {
+  var next = batch + 1
+  while next < stretches.size and stretches[next].ending == :changed(row) { next += 1 }
+  next
 }

@@ -29,12 +29,12 @@ test "a batch isn't put aside before the line that brings it on" {
   expect lines(order, woven: 4) == []
 }
 
-test "a batch that's used up exactly is listed before the next one is put aside" {
+test "a batch that's used up exactly passes over one that's put aside in the same row" {
   var order = order_with([4, 9, 99])
   order.set_change(0, 1, 3)
-  expect lines(order) == [(3, 0, 0), (3, 0, 1)]
+  expect lines(order) == [(3, 0, 0)] and ahead(review(order), 0)[0].next == 2
 
   // The second batch isn't on the loom until the first runs out.
   order.set_change(0, 1, 1)
-  expect lines(order) == [(3, 0, 0)]
+  expect lines(order) == [(3, 0, 0)] and ahead(review(order), 0)[0].next == 1
 }

@@ -106,18 +106,19 @@ test "a weaver who follows the ticket has the wool that the lane says, in every 
           }
 
           if not is_due { break }
-          expect line.is_last == (on_loom + 1 == milligrams.size)
+          expect line.is_last == (line.next == milligrams.size)
           if line.is_planned { put_aside += milligrams[on_loom] / 1000 }
-          read += 1
+          put_aside += milligrams[on_loom + 1..line.next].sum() / 1000
+          (on_loom, read) = (line.next, read + 1)
         } else {
           // A batch only comes off without a line where a later one is known to have been changed.
           is_known = row < order.woven and job.stripes[row..].any(it => it.reds > 0)
           if not (is_known and order.wool[0][on_loom + 1..].any(it => it.change_at == row)) {
             break
           }
-        }
 
-        on_loom += 1
+          on_loom += 1
+        }
       }
 
       if stripe.reds == 0 { break }
@@ -205,8 +206,8 @@ test "the suggestions are what the desk would find by planning each row in turn"
         expect (it.put_aside, it.shortfall) == (after.left_over(batch), after.forecast.shortfall)
         expect it.brings_back.map(back => (back.batch, back.row, back.put_aside))
           == new_plans(order, changed)
-            .filter(line => line.batch != batch)
-            .map(line => (line.batch, line.row, after.left_over(line.batch)))
+            .filter(((other, _)) => other != batch)
+            .map(((other, at)) => (other, at, after.left_over(other)))
       }
     }
 
@@ -317,15 +318,24 @@ fn planned(take order: Order, batch: Int, row: Int) -> Order {
   order
 }
 
-fn is_on_ticket(order: Order, batch: Int, row: Int) -> Bool {
-  ahead(review(order), order.woven).any(line => {
-    line.is_planned and (line.color, line.batch, line.row) == (0, batch, row)
-  })
+// Each batch that the ticket puts aside or leaves unused, with its row.
+fn plans_on_ticket(order: Order) -> List<(Int, Int)> {
+  var plans = List<(Int, Int)>()
+  for line in ahead(review(order), order.woven) {
+    first = if line.is_planned { line.batch } else { line.batch + 1 }
+    for batch in first..line.next { plans.push((batch, line.row)) }
+  }
+
+  plans
 }
 
-fn new_plans(order: Order, changed: Order) -> List<Handover> {
-  known = ahead(review(order), order.woven).filter(line => line.is_planned).map(line => line.batch)
-  ahead(review(changed), order.woven).filter(line => line.is_planned and not known.has(line.batch))
+fn is_on_ticket(order: Order, batch: Int, row: Int) -> Bool {
+  plans_on_ticket(order).has((batch, row))
+}
+
+fn new_plans(order: Order, changed: Order) -> List<(Int, Int)> {
+  known = plans_on_ticket(order).map(((batch, _)) => batch)
+  plans_on_ticket(changed).filter(((batch, _)) => not known.has(batch))
 }
 
 fn loses_a_plan(now: Outlook, after: Outlook) -> Bool {

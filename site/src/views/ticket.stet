@@ -38,11 +38,19 @@ pub view Ticket() {
 
 fn instruction(it: Handover) -> Text {
   (this, next) = (it.batch + 1, it.next + 1)
-  match (it.is_planned, it.is_last) {
+  change = match (it.is_planned, it.is_last) {
     (true, false) => "put batch {this} aside, and start this row with batch {next}."
     (true, true) => "put batch {this} aside, and start this row with wool that's still to be dyed."
     (false, false) => "batch {this} runs out. Go on with batch {next}."
     (false, true) => "batch {this} runs out, and there's no more."
+  }
+
+  (first, last) = (this + 1, next - 1)
+  match next - first {
+    0 => change
+    1 => "{change} Leave batch {first} unused."
+    2 => "{change} Leave batches {first} and {last} unused."
+    else => "{change} Leave batches {first} to {last} unused."
   }
 }
 
