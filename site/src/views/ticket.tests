@@ -1,6 +1,7 @@
-import test_tabs { becomes_true, css }
+import test_tabs { becomes_true, css, open_tab }
 import ../pages {
-  change_at, copy_lines, endings, enter, open_order, shortages, striped_order, ticket,
+  change_at, copy_lines, endings, enter, open_order, open_woven, shortages, striped_order, ticket,
+  weigh,
 }
 
 with test_tabs
@@ -97,4 +98,26 @@ test "with every batch put aside in one row, it starts with wool that's still to
   // Changes in different rows keep their own lines, though no knots come between them.
   change_at(tab, 17, batch: 2)
   expect tab.texts(css(".ticket li b")) == ["Row 16", "Row 17"]
+}
+
+test "the copy ends with the warning, after the wool to dye" {
+  tab = open_tab("/")
+  enter(tab, "Rows woven", "300")
+  weigh(tab, 780, batch: 2)
+  lines = copy_lines(tab)
+  expect lines[lines.size - 3..] == [
+    "To dye: 106 g of Sky blue.",
+    "To dye: 227 g of Madder red.",
+    "Madder red would be 290 g short at the 66.39 mg measured.",
+  ]
+}
+
+test "the copy has the warning when there's nothing to dye" {
+  tab = open_woven([150, 100])
+  weigh(tab, 4)
+  expect copy_lines(tab) == [
+    "Stripes, with 40 rows woven",
+    "Row 41. Red: batch 1 runs out. Go on with batch 2.",
+    "Red would be 7 g short at the 548.88 mg measured.",
+  ]
 }
