@@ -121,3 +121,22 @@ test "the copy has the warning when there's nothing to dye" {
     "Red would be 7 g short at the 548.88 mg measured.",
   ]
 }
+
+test "the copy has all that the ticket and the verdict say, in their order" {
+  // Red is short or isn't, and each color is unweighed, weighed light or weighed heavy.
+  var order = striped_order(red: [150, each(100, 60)])
+  order.set_woven(40)
+  if each(none, some(4), some(20)) is some(grams) { order.weigh(0, 40, 0, grams) }
+  if each(none, some(30), some(42)) is some(grams) { order.weigh(1, 18, 0, grams) }
+  tab = open_order(order)
+
+  var expected: List<Text> = ["Stripes, with 40 rows woven"]
+  changes = tab.texts(css(".ticket li span:last-child"))
+  for i, row in tab.texts(css(".ticket li b")) { expected.push("{row}. {changes[i]}") }
+  for it in shortages(tab) {
+    [name, amount, ..] = it.words().list() else panic("a shortage has a color and its grams")
+    expected.push("To dye: {amount} g of {name}.")
+  }
+
+  expect copy_lines(tab) == expected + tab.texts(css(".verdict > :not(h2, ul, .muted)"))
+}
