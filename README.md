@@ -150,6 +150,7 @@ or generated. It always asks about an order that was saved before the page kept 
 - **A row is started once.** Where a line would bring on a batch that the color's next line puts
   aside in the same row, one line names the batch that really comes next, if there is one. It ends
   with the batches to leave unused. Their cards and the figures still count each change.
+- **The copy** has the ticket's lines, then the wool to dye, and then each of the verdict's warnings.
 
 ## The rules, and how they're checked
 

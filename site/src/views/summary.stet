@@ -5,7 +5,7 @@ import ../desk
 import ../looking
 import ../rules/outlook { Shortage }
 import ./swatch { Swatch }
-import ./words { counted, figure, grams, row_number }
+import ./words { counted, grams, row_number, warning }
 
 pub view Summary() {
   <div class="summary">
@@ -43,9 +43,7 @@ view Verdict() {
     }
     for it in desk.warnings {
       dye = desk.outlooks.get(it.color)?.dye else continue
-      <p class="doubt">
-        "{dye.name} would be {grams(it.grams)} short at the {figure(it.per_knot)} mg measured."
-      </p>
+      <p class="doubt">{warning(dye.name, it)}</p>
     }
   </section>
 }

@@ -5,7 +5,7 @@ import widgets/toasts
 import ../desk
 import ../rules/ticket { Handover, ahead }
 import ./swatch { Swatch }
-import ./words { counted, grams, row_number }
+import ./words { counted, grams, row_number, warning }
 
 live handovers = ahead(desk.outlooks, desk.current.woven)
 
@@ -67,6 +67,8 @@ action copy_ticket() {
   for it in desk.shortages {
     lines.push("To dye: {grams(it.grams)} of {desk.outlooks[it.color].dye.name}.")
   }
+
+  for it in desk.warnings { lines.push(warning(desk.outlooks[it.color].dye.name, it)) }
 
   if await Clipboard.write(lines.join("\n")) {
     toasts.show("The ticket is copied.", kind: :success)

@@ -1,5 +1,6 @@
 // How the page writes its figures.
 
+import ../rules/verdict { Warning }
 import ../rules/yarn { Milligrams }
 
 pub fn grams(amount: Int) -> Text { "{amount.with_commas()} g" }
@@ -20,6 +21,10 @@ pub fn row_number(row: Int) -> Text { (row + 1).with_commas() }
 
 pub fn counted(count: Int, one: Str, many: Str) -> Text {
   "{count.with_commas()} {if count == 1 { one } else { many }}"
+}
+
+pub fn warning(name: Str, it: Warning) -> Text {
+  "{name} would be {grams(it.grams)} short at the {figure(it.per_knot)} mg measured."
 }
 
 expect figure(500) == "500" and figure(62.5) == "62.5" and figure(548.88) == "548.88"
