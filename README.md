@@ -12,12 +12,6 @@ tried in Chromium.
     stet prove          # proves the claims
     stet release        # writes the site to site/dist
 
-## A question for the owner
-
-**Should "Plan the best rows" leave a change that would give its color a warning?** Putting wool
-aside can make a weighed color short at its measured figure, though it had no warning before. For
-now that change is planned, just as Plan would, and the page says that the color now has a warning.
-
 ## Using it
 
 The page opens on a generated runner, and keeps one order in the browser.
@@ -139,6 +133,8 @@ or generated. It always asks about an order that was saved before the page kept 
 - **It leaves for the desk** a color that's short or has a warning when it's pressed, a batch whose
   first suggestion is visible or that has none, and a batch that has a row in its change field, even
   an ignored one.
+- **It never gives a color a warning.** If a color's new changes would together do so, it leaves
+  that whole color alone, and says so. The desk can still press Plan.
 - **A color's batches are taken in order,** and each gets what is its first suggestion once the
   earlier ones are planned. So a batch that only runs out because of those is planned too, and a
   second press finds nothing. As with Plan, a change may put a whole batch aside.
@@ -217,9 +213,11 @@ batch can run out before its suggested or planned change, which gets no warning 
 
 - **It only fills change fields that were empty,** alters no other entry, and is never refused. That
   one Undo puts the order back is only tested.
-- **It leaves a color that's short, now or at its measured figure.** In every other color, each
+- **It leaves a color that's short, now or at its measured figure.** It also leaves, and names,
+  just the other colors that their new changes would make short at that figure. In the rest, each
   batch in turn gets its first suggestion just when that's hidden or faint and its field is empty.
   That a second press finds nothing is only tested.
+- **It never gives a color a warning.**
 - **It changes no color's shortfall, and undoes no planned change.** Each new change is in a sparse
   row that's still to weave, and isn't ignored.
 - **It reports the number of new changes, and the grams that their batches put aside.** An ignored

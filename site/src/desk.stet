@@ -67,16 +67,12 @@ pub fn set_change(color: Int, batch: Int, row: Int?) {
 }
 
 pub fn plan_best_rows() {
-  warned = @warnings.map(it => it.color)
   planned = change(it => planning.plan_best_rows(edit it)) else return
   toasts.show(report(planned), kind: if planned.changes > 0 { :success } else { :info })
-
-  // The verdict is far from the button, so a new warning there would be easy to miss.
-  for it in @warnings {
-    if warned.has(it.color) { continue }
-    name = @current.chart.dyes[it.color].name
+  for color in planned.would_warn {
+    name = @current.chart.dyes[color].name
     toasts.show(
-      "{name} now has a warning about its measured figure.",
+      "{name} is left, since its changes would give it a warning.",
       kind: :warning,
       duration: 15s,
     )

@@ -1,5 +1,5 @@
 // The button that plans the best rows.
-import test_tabs { BrowserTab, css, open_tab }
+import test_tabs { BrowserTab, css, open_tab, wait }
 import ./pages {
   change_at, endings, enter, open_order, open_woven, shortages, striped_order, ticket, weigh,
 }
@@ -8,7 +8,7 @@ with test_tabs
 
 const button = "Plan the best rows"
 const nothing = "There's nothing to plan."
-const new_warning = "Red now has a warning about its measured figure."
+const red_is_left = "Red is left, since its changes would give it a warning."
 
 fn endings_of(tab: BrowserTab, color: Str) -> List<Text> {
   tab.click(css(".lane .name", text: color))
@@ -99,19 +99,47 @@ test "a color that has a warning is left" {
   expect tab.is_visible("Red would be 6 g short at the 633.34 mg measured.")
   before = saved(tab)
   tab.click(button)
-  expect tab.is_visible(nothing) and saved(tab) == before and not tab.is_visible(new_warning)
+  expect tab.is_visible(nothing) and saved(tab) == before and not tab.is_visible(red_is_left)
   expect tab.texts(css(".suggestion .link")) == ["Row 34"]
   expect tab.texts(css(".suggestion .badge")) == ["Faint"]
 }
 
-test "a color that only gets its warning from the press is planned, and the page says so" {
-  // At that figure the last batch ties 239 of the 243 knots from row 34, and the rest take 2.33 g.
-  tab = open_woven([150, 140], woven: 20)
+test "a color that would get a warning is left, and the desk can still plan it" {
+  tab = open_order(striped_order(red: [150, 140], blue: [50, 40]))
+  enter(tab, "Rows woven", "20")
   weigh(tab, 80)
-  expect tab.is_visible("The wool will finish this carpet")
+  weighed = saved(tab)
   tab.click(button)
-  expect tab.is_visible("Planned 1 change, which puts 28 g aside.") and tab.is_visible(new_warning)
+  expect tab.is_visible("Planned 1 change, which puts 10 g aside.") and tab.is_visible(red_is_left)
+  expect ticket(tab) == [
+    "Row 28 Blue: put batch 1 aside, and start this row with batch 2.",
+    "Row 42 Red: batch 1 runs out. Go on with batch 2.",
+  ]
+  expect tab.is_visible("The wool will finish this carpet")
+
+  tab.hover("Help")
+  wait(20s)
+  expect not tab.is_visible(red_is_left)
+  tab.click(button)
+  expect tab.is_visible(nothing) and tab.is_visible(red_is_left)
+  tab.click("Undo")
+  expect saved(tab) == weighed
+
+  // At that figure the last batch ties 239 of the 243 knots from row 34, and the rest take 2.33 g.
+  tab.click("Plan the change at row 34")
   expect tab.is_visible("Red would be 3 g short at the 583.34 mg measured.")
+}
+
+test "a whole color is left, though just its second change would give it a warning" {
+  // At 600 mg, the 366 knots from row 16 fit in 100 g and 130 g, but the 243 from row 34 don't fit
+  // in the last.
+  tab = open_order(striped_order(red: [150, 100, 130]))
+  weigh(tab, 120)
+  before = saved(tab)
+  tab.click(button)
+  expect tab.is_visible(nothing) and tab.is_visible(red_is_left) and saved(tab) == before
+  tab.click("Plan the change at row 16")
+  expect tab.is_visible("The wool will finish this carpet")
 }
 
 test "the sample gets three changes, which are saved and count as entries" {

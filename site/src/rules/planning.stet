@@ -6,21 +6,31 @@ import ./order { Order, only_fills_changes }
 import ./outlook { Outlook, remnant, review }
 import ./seam { color_near, knots_near }
 import ./tally { Tally }
-import ./verdict { short_as_measured, warnings }
+import ./verdict { short_as_measured, warning_with, warnings }
+import ./weighing { later_changes_dont_matter }
 
-// This many changes were planned, and they put these grams aside.
-pub data Planned { changes: Int = 0, put_aside: Int = 0 }
+// This many changes were planned, and they put these grams aside. `would_warn` has the colors that
+// were left because their changes would have given them a warning.
+pub data Planned { changes: Int = 0, put_aside: Int = 0, would_warn: List<Int> = [] }
 
-// A color that's short or has a warning is left for the desk to settle with the dyer.
+// A color that's short, or has a warning or would get one, is left for the desk to settle with the
+// dyer.
 pub fn plan_best_rows(edit order: Order) -> Planned {
   spec before = old order
   claim succeeds
   claim only_fills_changes(order, before)
   claim every color in 0..before.wool.size {
-    if is_for_the_dyer(review(before)[color]) {
+    outlook = review(before)[color]
+    if is_for_the_dyer(outlook) or would_get_a_warning(outlook, before.look_back) {
       order.wool[color] == before.wool[color]
     } else {
       is_planned(color, order, before)
+    }
+  }
+
+  claim if succeeds {
+    every color, it in review(before) {
+      result.would_warn.has(color) == would_get_a_warning(it, before.look_back)
     }
   }
 
@@ -29,16 +39,23 @@ pub fn plan_best_rows(edit order: Order) -> Planned {
     does_no_harm(Tally(before.chart.value, color), order.supply(color), before.supply(color))
   }
 
+  // Or to give a color a warning.
+  claim if review(before) returns was and review(order) returns now {
+    every color, it in now {
+      if has_a_warning(it) { has_a_warning(was[color]) }
+    }
+  }
+
   // Or to be told of other changes, or other grams, than the cards then show.
   claim if succeeds and review(order) returns now { adds_up(result, now, review(before)) }
 
   outlooks = review(order)
   doubts = warnings(outlooks)
-  var by_color = List<Planned>()
+  var by_color = List<Planned>(), would_warn = List<Int>()
   for color, it in outlooks {
     invariant only_fills_changes(order, before)
     invariant every other in 0..before.wool.size {
-      if other >= color or is_for_the_dyer(outlooks[other]) {
+      if other >= color or is_for_the_dyer(outlooks[other]) or would_warn.has(other) {
         order.wool[other] == before.wool[other]
       } else {
         is_planned(other, order, before)
@@ -49,6 +66,10 @@ pub fn plan_best_rows(edit order: Order) -> Planned {
       does_no_harm(Tally(before.chart.value, other), order.supply(other), before.supply(other))
     }
 
+    invariant every other, outlook in outlooks {
+      would_warn.has(other) == (other < color and would_get_a_warning(outlook, before.look_back))
+    }
+
     invariant by_color.size == color and every other, planned in by_color {
       planned.changes == new_changes(order.supply(other), before.supply(other))
         and planned.put_aside
@@ -57,11 +78,33 @@ pub fn plan_best_rows(edit order: Order) -> Planned {
 
     prove order.supply(color) == before.supply(color)
     proof nothing_is_new(it.tally, before.supply(color))
-    is_left = it.forecast.shortfall > 0 or doubts.any(doubt => doubt.color == color)
-    by_color.push(if is_left { Planned {} } else { plan_color(edit order, color, it.tally) })
+    if it.forecast.shortfall > 0 or doubts.any(doubt => doubt.color == color) {
+      by_color.push(Planned {})
+      continue
+    }
+
+    var trial = order
+    planned = plan_color(edit trial, color, it.tally)
+    if warning_with(it, trial.supply(color)) is none {
+      order = trial
+      by_color.push(planned)
+    } else {
+      would_warn.push(color)
+      by_color.push(Planned {})
+    }
   }
 
-  Planned { changes: by_color.sum(it => it.changes), put_aside: by_color.sum(it => it.put_aside) }
+  prove every color in 0..before.wool.size {
+    if review(order) returns now { has_a_warning(now[color]) == has_a_warning(outlooks[color]) }
+  } by {
+    no_new_warning(color, order, before)
+  }
+
+  Planned {
+    changes: by_color.sum(it => it.changes),
+    put_aside: by_color.sum(it => it.put_aside),
+    would_warn,
+  }
 }
 
 // A change brings the later batches forward, so each one's advice is worked out in its turn.
@@ -109,6 +152,18 @@ spec fn is_for_the_dyer(outlook: Outlook) -> Bool {
   outlook.forecast.shortfall > 0 or short_as_measured(outlook) > 0
 }
 
+// It has the wool now, but wouldn't at its measured figure once all its batches were planned.
+spec fn would_get_a_warning(outlook: Outlook, look_back: Row) -> Bool {
+  planned = after_turns(outlook.tally, outlook.supply, look_back, outlook.supply.batches.size)
+  not is_for_the_dyer(outlook)
+    and outlook.measured?.figure is some(:per_knot(per_knot))
+    and predict(outlook.tally, Supply { ..planned, per_knot }).shortfall > 0
+}
+
+spec fn has_a_warning(outlook: Outlook) -> Bool {
+  short_as_measured(outlook) > outlook.forecast.shortfall
+}
+
 spec fn is_planned(color: Int, order: Order, before: Order) -> Bool {
   tally = Tally(before.chart.value, color)
   order.supply(color)
@@ -120,6 +175,8 @@ spec fn is_planned(color: Int, order: Order, before: Order) -> Bool {
 spec fn after_turns(tally: Tally, supply: Supply, look_back: Row, count: Int) -> Supply {
   require supply.woven <= tally.rows() and 0 <= count <= supply.batches.size
   claim result.woven == supply.woven and result.batches.size == supply.batches.size
+  claim result.on_loom == supply.on_loom
+  claim every gone in 0..(supply.on_loom else 0) { result.batches[gone] == supply.batches[gone] }
   claim every later in count..supply.batches.size { result.batches[later] == supply.batches[later] }
 
   if count == 0 { return supply }
@@ -176,6 +233,28 @@ spec fn newly_aside(tally: Tally, supply: Supply, was: Supply) -> Int {
 
 spec fn aside_if_new(tally: Tally, supply: Supply, was: Supply, batch: Int) -> Int {
   if is_new(supply, was, batch) { remnant(supply, predict(tally, supply), batch) } else { 0 }
+}
+
+// The new changes come after the weighing, so the measured figure is the one that they were tried
+// at.
+proof fn no_new_warning(color: Int, order: Order, before: Order) {
+  require 0 <= color < before.wool.size and only_fills_changes(order, before)
+
+  spec was = review(before)[color]
+  spec now = review(order)[color]
+
+  require order.wool[color] == before.wool[color]
+    or (is_planned(color, order, before)
+      and not is_for_the_dyer(was)
+      and not would_get_a_warning(was, before.look_back))
+
+  claim has_a_warning(now) == has_a_warning(was)
+
+  if before.weighings.get(color) is some(it) {
+    later_changes_dont_matter(was.tally, was.cards, now.cards, before.weighed_at, it)
+  }
+
+  prove now.measured == was.measured
 }
 
 proof fn nothing_is_new(tally: Tally, was: Supply) {

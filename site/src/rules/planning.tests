@@ -49,12 +49,13 @@ fn Job.order(self) -> Order {
   order
 }
 
-// It reads the page afresh after each Plan, and returns the colors and batches that it planned.
-fn plan_by_hand(edit order: Order) -> List<(Int, Int)> {
+// It reads the page afresh after each Plan, and clears a color's new changes if they end in a
+// warning. It returns the colors and batches that it planned, and the colors that it cleared.
+fn plan_by_hand(edit order: Order) -> (List<(Int, Int)>, List<Int>) {
   at_first = review(order)
   for_the_dyer =
     outlook.shortages(at_first).map(it => it.color) + warnings(at_first).map(it => it.color)
-  var pressed = List<(Int, Int)>()
+  var pressed = List<(Int, Int)>(), cleared = List<Int>()
   for color in 0..3 {
     if for_the_dyer.has(color) { continue }
     for batch in 0..order.wool[color].size {
@@ -64,20 +65,29 @@ fn plan_by_hand(edit order: Order) -> List<(Int, Int)> {
         pressed.push((color, batch))
       }
     }
+
+    if warnings(review(order)).any(it => it.color == color) {
+      for (other, batch) in pressed {
+        if other == color { order.set_change(color, batch, none) }
+      }
+
+      pressed.retain(((other, _)) => other != color)
+      cleared.push(color)
+    }
   }
 
-  pressed
+  (pressed, cleared)
 }
 
 test "it plans what the desk would by hand, and reports what those cards then say" (job: Job) {
   var order = job.order(), by_hand = job.order()
   planned = plan_best_rows(edit order)
-  pressed = plan_by_hand(edit by_hand)
+  (pressed, would_warn) = plan_by_hand(edit by_hand)
   expect order == by_hand
 
   cards = review(order)
   put_aside = pressed.sum(((color, batch)) => cards[color].left_over(batch))
-  expect planned == Planned { changes: pressed.size, put_aside }
+  expect planned == Planned { changes: pressed.size, put_aside, would_warn }
   for (color, batch) in pressed {
     expect cards[color].forecast.stretches[batch].ending is :changed(_)
   }
@@ -88,6 +98,7 @@ test "it makes no color shorter, and clearing its changes gives back the order" 
   var order = copy before
   _ = plan_best_rows(edit order)
   expect outlook.shortages(review(order)) == outlook.shortages(review(before))
+  expect warnings(review(order)) == warnings(review(before))
   for color, cards in before.wool {
     for batch, it in cards {
       if it.change_at is none { order.set_change(color, batch, none) }
@@ -99,6 +110,6 @@ test "it makes no color shorter, and clearing its changes gives back the order" 
 
 test "a second press finds nothing to plan" (job: Job) {
   var order = job.order()
-  _ = plan_best_rows(edit order)
-  expect plan_best_rows(edit order) == Planned {}
+  would_warn = plan_best_rows(edit order).would_warn
+  expect plan_best_rows(edit order) == Planned { would_warn }
 }

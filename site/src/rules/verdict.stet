@@ -48,8 +48,15 @@ fn warning_for(outlook: Outlook) -> Warning? {
       and outlook.measured?.figure == some(:per_knot(it.per_knot))
   }
 
+  warning_with(outlook, outlook.supply)
+}
+
+// The warning that the color would have with this supply, if that left its shortfall as it is.
+pub fn warning_with(outlook: Outlook, supply: Supply) -> Warning? {
+  require supply.woven <= outlook.tally.rows()
+
   :per_knot(per_knot) = (try outlook.measured).figure else return none
-  grams = predict(outlook.tally, Supply { ..outlook.supply, per_knot }).shortfall
+  grams = predict(outlook.tally, Supply { ..supply, per_knot }).shortfall
   if grams <= outlook.forecast.shortfall { return none }
   Warning { color: outlook.color, grams, per_knot }
 }

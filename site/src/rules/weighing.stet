@@ -103,6 +103,21 @@ pub fn measure(tally: Tally, cards: [Card], weighed_at: Row, weighing: Weighing)
   Measure { grams: used, knots: tied, figure: figure_for(used, tied) }
 }
 
+// A change of the weighed batch's, or of a later one's, makes no difference to what was measured.
+pub proof fn later_changes_dont_matter(
+  tally: Tally,
+  one: [Card],
+  other: [Card],
+  weighed_at: Row,
+  weighing: Weighing,
+) {
+  require fits(weighing, one, weighed_at, tally.rows())
+  require fits(weighing, other, weighed_at, tally.rows())
+  require every i in 0..=weighing.batch { one[i].grams == other[i].grams }
+  require every i in 0..weighing.batch { one[i].change_at == other[i].change_at }
+  claim measure(tally, one, weighed_at, weighing) == measure(tally, other, weighed_at, weighing)
+}
+
 // An earlier batch's change has been made if it's at the weighing's row, or at the very next.
 spec fn is_changed_by(card: Card, rows: Int) -> Bool {
   card.change_at is some(row) and row + 1 <= rows + 1

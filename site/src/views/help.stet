@@ -21,7 +21,7 @@ pub view Help(on.close) {
     </p>
     <p>
       <b>"Plan the best rows"</b>
-      ", on the ticket, plans each batch's first suggestion in every color, and one Undo takes them all back. It leaves a color that's short or has a warning, a batch with no hidden or faint suggestion, and a batch that already has a row."
+      ", on the ticket, plans each batch's first suggestion in every color, and one Undo takes them all back. It leaves a color that's short, has a warning or would get one, a batch with no hidden or faint suggestion, and a batch that already has a row."
     </p>
     <shortcuts.Sheet commands={commands.all}/>
     <footer><button on.click={on.close()}>"Close"</button></footer>
