@@ -1,6 +1,7 @@
 // Leaving a field without pressing Enter.
-import test_tabs { BrowserTab, css, open_blank_tab }
-import ./pages { own_yarn, shortages }
+import json
+import test_tabs { BrowserTab, css, open_blank_tab, wait }
+import ./pages { enter, open_order, own_yarn, shortages, striped_order }
 
 with test_tabs
 
@@ -42,4 +43,65 @@ test "it takes a change's row and a color's own yarn too" {
   tab.tap(track(2))
   expect panel(tab) == "Indigo" and tab.value(field) == ""
   expect shortages(tab)[1] == "Madder red {short}"
+}
+
+type Way =
+  | tab_key
+  | click_drawing
+  | tap_drawing
+  | hold_drawing
+  | tap_name
+  | tap_shortage
+  | tap_carpet
+  | reload
+
+fn leave(tab: BrowserTab, way: Way) {
+  match way {
+    :tab_key => tab.press("tab")
+    :click_drawing => tab.click(track(2))
+    :tap_drawing => tab.tap(track(2))
+    :hold_drawing => {
+      tab.finger_down(track(2), 40.0, 20.0)
+      wait(800ms)
+      tab.finger_up()
+    }
+    :tap_name => tab.tap(css(".lane .name", text: "Blue"))
+    :tap_shortage => tab.tap("Blue 47 g short from row 15")
+    :tap_carpet => tab.tap(css("#carpet"))
+    :reload => tab.reload()
+  }
+}
+
+// Red is on the panel, and Blue is short too.
+fn open_both_short() -> BrowserTab {
+  tab = open_order(striped_order(blue: [20]))
+  tab.resize(390, 844)
+  tab
+}
+
+test "however a field is left, its entry is taken for the color that it was typed for" {
+  var expected = striped_order(blue: [20])
+  (field, typed) = each((weight, "170"), (change, "34"), (own_yarn, "600"))
+  if field == weight { expected.set_weight(0, 0, 170) }
+  if field == change { expected.set_change(0, 0, 33) }
+  if field == own_yarn { expected.set_own_yarn(0, 600) }
+
+  tab = open_both_short()
+  tab.type(field, typed)
+  leave(tab, each(Way.all))
+  expect tab.stored(:local, "order") == json.encode(expected)
+}
+
+test "or else it's refused, with the message that Enter gives" {
+  (field, typed) = each((weight, "0"), (change, "61"), (own_yarn, "wool"))
+  tab = open_both_short()
+  (before, messages) = (tab.stored(:local, "order"), css(".toast, [role=alert]"))
+  enter(tab, field, typed)
+  usual = tab.texts(messages)
+
+  tab.reload()
+  tab.type(field, typed)
+  leave(tab, each(Way.tap_drawing, :tap_name, :click_drawing))
+  expect usual.size == 1 and tab.texts(messages) == usual
+  expect panel(tab) == "Blue" and tab.stored(:local, "order") == before
 }
