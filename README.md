@@ -97,6 +97,13 @@ or generated. It always asks about an order that was saved before the page kept 
   wool for. A color that has no batches at all is drawn plainly, so that a new chart can be seen.
   The rows before the weighing are all in one shade, so only the lane marks a change among them.
 
+## Typing an entry
+
+- **Enter isn't needed.** However a field is left, its entry is taken for the color that it was
+  typed for, or refused with its usual message. If the page is closed or reloaded first, the entry
+  is taken too, but there's nowhere to say that one was refused.
+- **A new batch and a weighing are forms,** so they're only entered by Add, Record or Enter.
+
 ## Weighing one color
 
 - **A weighing** is a row, the batch on the loom after it, and its whole grams left, which may be 0.

@@ -3,6 +3,7 @@ import widgets/toasts
 import widgets/tooltips
 import ./commands
 import ./desk
+import ./typing
 import ./views/counts { Counts }
 import ./views/help { Help }
 import ./views/loom { Loom }
@@ -17,7 +18,7 @@ claim before desk.replace_order(_) {
 }
 
 view Page() {
-  <main on.keydown={commands.press(event)}>
+  <main on.mount={typing.watch()} on.keydown={commands.press(event)}>
     <Masthead/>
     if desk.is_unreadable {
       <p class="alert warning" role="alert">

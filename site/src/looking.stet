@@ -4,6 +4,7 @@ import extra/gestures { Motion }
 import extra/zoomable/zoom { Zoom }
 import ./desk
 import ./drawing/camera { Camera, Frame }
+import ./typing
 
 // However small the knots are drawn, the wheel has to turn this many pixels to pass a row.
 const least_wheel_step = 20.0
@@ -57,7 +58,12 @@ pub fn zoom_by(scale: F64) {
   bring_into_view()
 }
 
-pub fn choose(wanted: Int) { @chosen_color = wanted }
+// The panel's fields go with their color, and a field that's removed loses what was typed in it.
+pub action choose(wanted: Int) {
+  restart if running
+
+  if await typing.finish() { @chosen_color = wanted }
+}
 
 pub fn pick_row_at(x: F64) {
   @is_playing = false
