@@ -1,7 +1,7 @@
 // Leaving a field without pressing Enter.
 import json
-import test_tabs { BrowserTab, css, open_blank_tab, wait }
-import ./pages { enter, open_order, own_yarn, shortages, striped_order }
+import test_tabs { BrowserTab, becomes_true, css, open_blank_tab, wait }
+import ./pages { endings, enter, open_order, own_yarn, shortages, striped_order }
 
 with test_tabs
 
@@ -104,4 +104,62 @@ test "or else it's refused, with the message that Enter gives" {
   leave(tab, each(Way.tap_drawing, :tap_name, :click_drawing))
   expect usual.size == 1 and tab.texts(messages) == usual
   expect panel(tab) == "Blue" and tab.stored(:local, "order") == before
+}
+
+// A press that's held for a tenth of a second, at the place where it began.
+fn hold(tab: BrowserTab, button: Str, is_touch: Bool = false) {
+  box = tab.bounding_box(button)
+  (x, y) = (box.width / 2.0, box.height / 2.0)
+  if is_touch {
+    tab.finger_down(button, x, y)
+    wait(100ms)
+    tab.finger_up()
+  } else {
+    tab.hover(button)
+    tab.pointer_down()
+    wait(100ms)
+    tab.pointer_up()
+  }
+}
+
+test "one press of Copy takes the row that was typed, and copies the new ticket" {
+  (width, height, is_touch) = each((1024, 768, false), (820, 1180, true))
+  tab = open_sample(width, height, is_touch: is_touch)
+  tab.type(change, "251")
+  hold(tab, "Copy", is_touch: is_touch)
+  expect becomes_true(2s, () => tab.is_visible("The ticket is copied."))
+  lines = (tab.copied() else "").lines().map(line => Text(line))
+  expect lines.has("Row 251. Madder red: put batch 1 aside, and start this row with batch 2.")
+  expect lines.has("To dye: 268 g of Madder red.")
+}
+
+test "one press of Plan the best rows takes the weight that was typed, and plans with it" {
+  (width, height, is_touch) = each((1024, 768, false), (820, 1180, true))
+  tab = open_sample(width, height, is_touch: is_touch)
+  tab.type("Batch 2, in grams", "1200")
+  hold(tab, "Plan the best rows", is_touch: is_touch)
+  expect tab.is_visible("Planned 4 changes, which put 254 g aside.")
+}
+
+test "one press of Remove takes the row that was typed, and each is a step to undo" {
+  tab = open_sample(1440, 1000)
+  tab.type(change, "251")
+  hold(tab, "Remove batch 2")
+  expect shortages(tab)[0] == "Madder red 1,148 g short from row 251"
+  tab.click("Undo")
+  expect shortages(tab)[1] == "Madder red 268 g short from row 720"
+}
+
+test "a press only takes the entry if that rewords its button, or takes it away" {
+  (typed, button, ending) = each(
+    ("155", "Add a batch of 23 g", "Runs out in row 45."),
+    ("200", "Add a batch of 23 g", "Runs out in row 54."),
+    ("100", "Plan the change at row 34", "Runs out in row 29."),
+  )
+  tab = open_order()
+  tab.type(weight, typed)
+  hold(tab, button, is_touch: each(false, true))
+  expect endings(tab).size == 2 and endings(tab)[0] == ending
+  tab.click("Undo")
+  expect tab.is_disabled("Undo")
 }
