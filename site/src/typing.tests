@@ -163,3 +163,47 @@ test "a press only takes the entry if that rewords its button, or takes it away"
   tab.click("Undo")
   expect tab.is_disabled("Undo")
 }
+
+// What a press could have changed.
+fn outcome(tab: BrowserTab) -> (Text, Text?, Text?) {
+  wait(1s)
+  (tab.screen(), tab.stored(:local, "order"), tab.copied())
+}
+
+test "any press straight after typing does just what it would have after Enter" {
+  target = each(
+    Text("Help"),
+    "Chart",
+    css("label", text: "Fade other colors"),
+    "Zoom in",
+    "Next row",
+    "Mark woven to here",
+    css(".lane .name", text: "Blue"),
+    track(2),
+    "Remove batch 2",
+    "Row 34",
+    "Plan the change at row 34",
+    "Clear the weighing",
+    "Use 583.34 mg for this color",
+    "Whole carpet",
+    "Plan the best rows",
+    "Copy",
+  )
+  is_touch = each(false, true)
+
+  // The entry makes Red short, which moves all that's below the verdict, and more below the panel.
+  var order = striped_order(red: [150, 140], blue: [50, 40])
+  order.set_woven(20)
+  order.weigh(0, 20, 0, 80)
+  var outcomes = List<(Text, Text?, Text?)>()
+  for has_enter in [true, false] {
+    tab = open_order(order, browser: "{has_enter}")
+    tab.resize(390, 844)
+    tab.type("Batch 2, in grams", "60")
+    if has_enter { tab.press("enter") }
+    hold(tab, target, is_touch: is_touch)
+    outcomes.push(outcome(tab))
+  }
+
+  expect outcomes[1] == outcomes[0]
+}
