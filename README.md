@@ -102,6 +102,9 @@ or generated. It always asks about an order that was saved before the page kept 
 - **Enter isn't needed.** However a field is left, its entry is taken for the color that it was
   typed for, or refused with its usual message. If the page is closed or reloaded first, the entry
   is taken too, but there's nowhere to say that one was refused.
+- **One press takes the entry and then does its button's job,** and each is a step to undo. If the
+  entry takes that button away, disables it or rewords it, the press only takes the entry. The
+  figures beside a lane's name aren't part of its wording.
 - **A new batch and a weighing are forms,** so they're only entered by Add, Record or Enter.
 
 ## Weighing one color

@@ -62,7 +62,8 @@ pub fn zoom_by(scale: F64) {
 pub action choose(wanted: Int) {
   restart if running
 
-  if await typing.finish() { @chosen_color = wanted }
+  await typing.finish()
+  @chosen_color = wanted
 }
 
 pub fn pick_row_at(x: F64) {

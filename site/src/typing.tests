@@ -49,7 +49,7 @@ type Way =
   | tab_key
   | click_drawing
   | tap_drawing
-  | hold_drawing
+  | two_fingers
   | tap_name
   | tap_shortage
   | tap_carpet
@@ -60,10 +60,13 @@ fn leave(tab: BrowserTab, way: Way) {
     :tab_key => tab.press("tab")
     :click_drawing => tab.click(track(2))
     :tap_drawing => tab.tap(track(2))
-    :hold_drawing => {
+    // As with a long press, the lane hears a tap that doesn't take the focus.
+    :two_fingers => {
+      tab.finger_down(track(3), 40.0, 20.0, finger: 2)
       tab.finger_down(track(2), 40.0, 20.0)
-      wait(800ms)
       tab.finger_up()
+      tab.cancel_touch()
+      wait(1s)
     }
     :tap_name => tab.tap(css(".lane .name", text: "Blue"))
     :tap_shortage => tab.tap("Blue 47 g short from row 15")
@@ -101,9 +104,17 @@ test "or else it's refused, with the message that Enter gives" {
 
   tab.reload()
   tab.type(field, typed)
-  leave(tab, each(Way.tap_drawing, :tap_name, :click_drawing))
+  leave(tab, each(Way.tap_drawing, :two_fingers, :tap_name, :click_drawing))
   expect usual.size == 1 and tab.texts(messages) == usual
   expect panel(tab) == "Blue" and tab.stored(:local, "order") == before
+}
+
+test "an entry is taken when it corrects one that couldn't be read" {
+  tab = open_both_short()
+  enter(tab, weight, "0")
+  tab.type(weight, "170")
+  leave(tab, each(Way.tap_drawing, :two_fingers, :reload))
+  expect shortages(tab)[1] == "Red 3 g short from row 60"
 }
 
 // A press that's held for a tenth of a second, at the place where it began.
@@ -164,6 +175,43 @@ test "a press only takes the entry if that rewords its button, or takes it away"
   expect tab.is_disabled("Undo")
 }
 
+test "or if the entry disables it" {
+  tab = open_order()
+  tab.type("Row", "2")
+  hold(tab, "Mark woven to here", is_touch: each(false, true))
+  expect (tab.value("Row"), tab.value("Rows woven")) == ("2", "5")
+}
+
+test "a lane is chosen though the entry changes the figures beside its name" {
+  tab = open_order()
+  tab.type("Rows woven", "20")
+  hold(tab, css(".lane .name", text: "Blue"))
+  expect panel(tab) == "Blue" and tab.texts(css(".lane.chosen .used")) == ["40 g used"]
+}
+
+test "a press that's dragged off its button only takes the entry" {
+  tab = open_order()
+  tab.type(weight, "170")
+  tab.hover("Remove batch 2")
+  tab.pointer_down()
+  tab.hover(css("#wool h2"))
+  tab.pointer_up()
+  expect endings(tab) == ["Runs out in row 48.", "Runs out in row 60."]
+}
+
+test "a double click straight after typing removes just one batch" {
+  tab = open_order(striped_order(red: [150, 60, 70]))
+  tab.type(weight, "151")
+  tab.double_click("Remove batch 2")
+  expect endings(tab).size == 2 and tab.value(weight) == "151"
+}
+
+test "Enter adds a batch, and leaves the focus there for the next" {
+  tab = open_order()
+  enter(tab, "New batch, in grams", "30")
+  expect endings(tab).size == 3 and tab.is_focused("New batch, in grams")
+}
+
 // What a press could have changed.
 fn outcome(tab: BrowserTab) -> (Text, Text?, Text?) {
   wait(1s)
@@ -183,6 +231,7 @@ test "any press straight after typing does just what it would have after Enter" 
     "Remove batch 2",
     "Row 34",
     "Plan the change at row 34",
+    "Add",
     "Clear the weighing",
     "Use 583.34 mg for this color",
     "Whole carpet",
@@ -199,6 +248,7 @@ test "any press straight after typing does just what it would have after Enter" 
   for has_enter in [true, false] {
     tab = open_order(order, browser: "{has_enter}")
     tab.resize(390, 844)
+    tab.type("New batch, in grams", "30")
     tab.type("Batch 2, in grams", "60")
     if has_enter { tab.press("enter") }
     hold(tab, target, is_touch: is_touch)

@@ -23,6 +23,7 @@ view LaneHead(outlook: Outlook) {
 
   <button
     class="plain head"
+    data-wording={outlook.dye.name}
     aria-pressed={outlook.color == looking.color}
     on.click={looking.choose(outlook.color)}
   >
