@@ -251,7 +251,8 @@ batch can run out before its suggested or planned change, which gets no warning 
   ignored change, and the batches that were off the loom by the weighing. Each line has the row
   where its batch's knots stop, whether that's planned, and whether any batch is left to go on with.
 - **The batch that a line brings on is the one that the forecast goes on with,** from that very
-  knot, and it isn't put aside in the same row. Those that it leaves unused are, and tie nothing.
+  knot, and it isn't put aside in the same row. Those that the line leaves unused are put aside in
+  that row, and tie nothing.
 - **Its lines are in the order of their rows,** and a color's are in the order of its batches.
 
 **What's entered** (`order.stet`, `chart.stet`)
@@ -269,8 +270,9 @@ batch can run out before its suggested or planned change, which gets no warning 
   untouched (site/src/app.stet). Telling whether it's untouched is only tested.
 
 **Where the proofs stop.** They go from the order that's been entered to the figures that are worked
-out from it. They don't show that what's typed reaches the order, or that working out a figure never
-fails. That a row or a batch exists is checked each time the page asks about it.
+out from it. They don't show that what's typed reaches the order, that a press reaches its button,
+or that working out a figure never fails. That a row or a batch exists is checked each time the page
+asks about it.
 
 Everything else is only tested: that the views pass the right values and print the right figures,
 the wording of the ticket and its copy, the panel's "Needs" and "besides", the batch that's named
@@ -281,17 +283,20 @@ overlap (`drawing/labels.stet`), but that they're drawn there, clear of the diam
 The claims could share a misreading with the code, so generated orders are also compared with plain
 models. The forecast is compared with weaving one knot at a time, and with itself after weighing
 what's left at each row (`forecast.tests`). The lanes and the ticket are compared with a weaver who
-follows that ticket, and the suggestions with planning every row in turn (`weaver.tests`). Planning
-the best rows is compared with pressing Plan by hand (`rules/planning.tests`). The page tests read
-the figures, the pins and the canvas back from charts whose answers were worked out by hand
-(`pages.tests`, `weighing.tests`, `changes.tests`, `scales.tests`, `measuring.tests`,
-`own_yarn.tests`, `planning.tests`).
+follows that ticket, and the suggestions with planning every row in turn. A weighing that finds just
+what was forecast has to lose no change (`weaver.tests`). Planning the best rows is compared with
+pressing Plan by hand (`rules/planning.tests`). The page tests read the figures, the pins and the
+canvas back from charts whose answers were worked out by hand (`pages.tests`, `weighing.tests`,
+`changes.tests`, `scales.tests`, `measuring.tests`, `own_yarn.tests`, `planning.tests`). They also
+leave a color's fields in each way, and compare a press straight after typing with one after Enter,
+by mouse and by touch (`typing.tests`).
 
 ## The code
 
 In site/src, `rules/` has the arithmetic and its proofs, `design/` generates the runner, `files/`
 reads charts, `drawing/` has the geometry and the painting, and `views/` has the markup. The state
 is in `desk.stet`, which is saved, and in `looking.stet` and `counting.stet`, which aren't.
+`typing.stet` sees that an entry is taken before a press elsewhere does its job.
 
 It uses Stet's look, data table, dialog, menus, toasts, tooltips, shortcuts, uploads, icons, undo
 and gestures. These parts were left:
