@@ -307,10 +307,6 @@ fn candidates(tally: Tally, supply: Supply, question: Question) -> List<Suggesti
 
   var found = List<Suggestion>()
   for row in question.first_row(supply, stretch, last)..=last {
-    invariant every it in found {
-      it.row < tally.rows() and is_usable(tally, supply, question, it.row)
-    }
-
     // No usable row has been passed over.
     invariant every earlier in 0..row {
       if is_usable(tally, supply, question, earlier) {

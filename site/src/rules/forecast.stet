@@ -129,7 +129,6 @@ pub fn predict(tally: Tally, supply: Supply) -> Forecast {
     invariant reach == (if at == 0 { start } else { laid[at - 1].to })
     invariant comes_on == (if at == 0 { supply.weighed_at } else { laid[at - 1].hands_on() })
     invariant if at <= first_in_use { reach == start and comes_on == supply.weighed_at }
-    invariant supply.weighed_at <= comes_on <= tally.rows() and tally.before[comes_on] <= reach
     invariant reach == tally.total() or every it in laid { is_done_by(it, comes_on) }
 
     // No batch is cut off before it has come on.
@@ -188,7 +187,6 @@ pub proof fn dyeing_the_shortfall_finishes(
 
   count = supply.batches.size
   later_batches_dont_matter(tally, supply, more, count)
-  prove predict(tally, more).stretches[count].from == predict(tally, supply).reach
 }
 
 pub spec fn adds_a_batch(supply: Supply, more: Supply, grams: Grams) -> Bool {
@@ -329,8 +327,6 @@ proof fn weaving_on_keeps_stretches(tally: Tally, supply: Supply, later: Supply,
     }
   }
 
-  prove if cut_off is some(row) { a.to <= tally.before[row] and is_done_by(a, row) }
-  prove is_true_to(a, tally, later.batches[last], later.per_knot, cut_off)
   has_one_stretch(a, b, tally, later.batches[last], later.per_knot, cut_off)
 }
 

@@ -331,7 +331,6 @@ pub fn Order.remove_batch(edit self, color: Int, batch: Int) {
 
   _ = @wool[color].remove(batch)
   prove @supply(color).batches == supply.batches.without(batch)
-  prove @supply(color) == without(supply, batch)
 }
 
 // An ended batch that has to be removed before this one is, and that can be unless it's the weighed

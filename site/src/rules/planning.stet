@@ -254,6 +254,7 @@ proof fn no_new_warning(color: Int, order: Order, before: Order) {
     later_changes_dont_matter(was.tally, was.cards, now.cards, before.weighed_at, it)
   }
 
+  // This is what carries the trial's answer over to the verdict.
   prove now.measured == was.measured
 }
 

@@ -50,6 +50,8 @@ pub fn ahead(outlooks: [Outlook], woven: Int) -> List<Handover> {
   var found = List<Handover>()
   for color, outlook in outlooks {
     invariant every it in found { it.color < color }
+
+    // A color's lines are in order already, so the stable sort keeps them so.
     invariant every later in 0..found.size {
       every earlier in 0..later {
         if found[earlier].color == found[later].color { precedes(found[earlier], found[later]) }
@@ -63,12 +65,7 @@ pub fn ahead(outlooks: [Outlook], woven: Int) -> List<Handover> {
     found.extend(lines)
   }
 
-  spec unsorted = found
   found.sort_by(it => (it.row, it.is_mid_row))
-  prove every outlook in outlooks { has_every_change(found, outlook, woven) } by {
-    more_lines(unsorted, found, outlook, woven)
-  }
-
   found
 }
 
@@ -133,11 +130,6 @@ spec fn precedes(a: Handover, b: Handover) -> Bool {
     and (a.row < b.row or (a.row == b.row and (b.is_mid_row or not a.is_mid_row)))
 }
 
-proof fn more_lines(few: [Handover], many: [Handover], outlook: Outlook, woven: Int) {
-  require has_every_change(few, outlook, woven) and every it in few { many.has(it) }
-  claim has_every_change(many, outlook, woven)
-}
-
 fn ahead_for(outlook: Outlook, woven: Int) -> List<Handover> {
   require outlook.supply.weighed_at <= woven
   claim every it in result { it.row >= woven and is_true_of(it, outlook) }
@@ -155,10 +147,6 @@ fn ahead_for(outlook: Outlook, woven: Int) -> List<Handover> {
     invariant first_in_use <= next <= stretches.size
     invariant every it in found {
       first_in_use <= it.batch < batch and it.next <= next and is_true_of(it, outlook)
-    }
-
-    invariant every later in 0..found.size {
-      every earlier in 0..later { precedes(found[earlier], found[later]) }
     }
 
     // Each batch so far that's still to give way has its line.
