@@ -102,9 +102,9 @@ or generated. It always asks about an order that was saved before the page kept 
 - **Enter isn't needed.** However a field is left, its entry is taken for the color that it was
   typed for, or refused with its usual message. If the page is closed or reloaded first, the entry
   is taken too, but there's nowhere to say that one was refused.
-- **One press takes the entry and then does its button's job,** and each is a step to undo. If the
-  entry takes that button away, disables it or rewords it, the press only takes the entry. The
-  figures beside a lane's name aren't part of its wording.
+- **One press takes the entry and then does its button's job,** just as if Enter had come first.
+  If the entry takes that button away, disables it or rewords it, the press only takes the entry.
+  The figures beside a lane's name aren't part of its wording.
 - **A new batch and a weighing are forms,** so they're only entered by Add, Record or Enter.
 
 ## Weighing one color
@@ -156,7 +156,7 @@ or generated. It always asks about an order that was saved before the page kept 
 - **A row is started once.** Where a line would bring on a batch that the color's next line puts
   aside in the same row, one line names the batch that really comes next, if there is one. It ends
   with the batches to leave unused. Their cards and the figures still count each change.
-- **The copy** has the ticket's lines, then the wool to dye, and then each of the verdict's warnings.
+- **The copy** has the ticket's lines, then the wool to dye, and then the verdict's warnings.
 
 ## The rules, and how they're checked
 
@@ -190,7 +190,8 @@ batch can run out before its suggested or planned change, which gets no warning 
 
 - **A weighing always meets the three conditions under "What stays true of it",** and an entry that
   would break one is refused. Which color and reason the message names is only tested.
-- **An earlier batch's change at the very next row is never ignored or dropped** (`forecast.stet`).
+- **An earlier batch's change at the very next row is never ignored or dropped** (`forecast.stet`),
+  and has no line on the ticket (`ticket.stet`).
 - **Once a color is weighed, no correction to that batch's weight, or an earlier one's, changes its
   shortfall or where a batch ends.** It can change the measured figure.
 - **A color's weighing or own yarn never changes another color's answers,** or any other entry.
@@ -248,8 +249,9 @@ batch can run out before its suggested or planned change, which gets no warning 
 **The ticket** (`ticket.stet`)
 
 - **It has every change of batch that's still to come, once, and no other.** That leaves out an
-  ignored change, and the batches that were off the loom by the weighing. Each line has the row
-  where its batch's knots stop, whether that's planned, and whether any batch is left to go on with.
+  ignored change, and the batches that have ended or were changed before the weighing. Each line has
+  the row where its batch's knots stop, whether that's planned, and whether any batch is left to go
+  on with.
 - **The batch that a line brings on is the one that the forecast goes on with,** from that very
   knot, and it isn't put aside in the same row. Those that the line leaves unused are put aside in
   that row, and tie nothing.
