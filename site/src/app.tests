@@ -1,5 +1,7 @@
 import test_tabs { becomes_true, css, open_tab }
-import ./pages { agree_to_replace, enter, open_order, striped_order }
+import ./helpers {
+  agree_to_replace, choose_from_chart_menu, enter, open_order, shortages, striped_order,
+}
 
 with test_tabs
 
@@ -11,8 +13,7 @@ test "the first visit has a sample runner" {
 
 test "each color that's short is listed with its shortfall" {
   tab = open_order(striped_order(blue: [20]))
-  expect tab.texts(css(".shortages li"))
-    == ["Blue 47 g short from row 15", "Red 23 g short from row 56"]
+  expect shortages(tab) == ["Blue 47 g short from row 15", "Red 23 g short from row 56"]
 }
 
 test "a lighter knot lets the same wool finish" {
@@ -22,13 +23,13 @@ test "a lighter knot lets the same wool finish" {
   expect tab.is_visible("The wool will finish this carpet")
   expect tab.count(css(".shortages li")) == 0
   enter(tab, "Yarn per knot, mg", "450.5")
-  expect tab.texts(css(".shortages li")) == ["Red 1 g short from row 60"]
+  expect shortages(tab) == ["Red 1 g short from row 60"]
 }
 
 test "wool that was weighed later has fewer rows to cover" {
   tab = open_order()
   enter(tab, "Weighed after row", "4")
-  expect tab.texts(css(".shortages li")) == ["Red 3 g short from row 60"]
+  expect shortages(tab) == ["Red 3 g short from row 60"]
   expect tab.is_visible("Every card's weight is taken as from row 4.")
 }
 
@@ -46,7 +47,7 @@ test "a knot that weighs nothing isn't taken" {
   tab = open_order()
   for typed in ["0", "-3", "", "wool"] {
     enter(tab, "Yarn per knot, mg", typed)
-    expect tab.texts(css(".shortages li")) == ["Red 23 g short from row 56"]
+    expect shortages(tab) == ["Red 23 g short from row 56"]
   }
 }
 
@@ -79,8 +80,7 @@ test "the largest chart is opened, counted and saved" {
   key = List.filled_by(24, i => "{symbols[i..i + 1]} #{(i * 10).hex(2)}4060 Dye {i + 1}\n").join("")
   rows = List.filled_by(10_000, row => symbols.repeat(10)[row % 24..row % 24 + 200] + "\n").join("")
   tab = open_order()
-  tab.click("Chart")
-  tab.click("Open a chart…")
+  choose_from_chart_menu(tab, "Open a chart…")
   tab.add_file("largest.txt", "text/plain", (key + rows).bytes)
   tab.drop_files(css(".drop-zone"), ["largest.txt"])
   agree_to_replace(tab)

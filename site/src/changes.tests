@@ -1,6 +1,9 @@
 // Which changes stand and which are ignored, as rows are woven and figures are corrected.
 import test_tabs { BrowserTab, css, wait }
-import ./pages { change_at, endings, enter, open_order, shade_of, shortages, striped_order, ticket }
+import ./helpers {
+  panel_balance, change_at, endings, enter, open_order, saved_order, shade_of, shortages,
+  striped_order, ticket,
+}
 
 with test_tabs
 
@@ -41,8 +44,8 @@ test "a correction doesn't undo a change that's woven" {
       == ["Ended before the change at row 34.", "Changed at row 34, with 110 g put aside."]
     expect tab.is_visible("That doesn't count on the 110 g that early changes put aside.")
     expect ticket(tab) == [] and tab.count(css(".suggestion, .ignored")) == 0
-    expect tab.texts(css(".balance"))
-      == ["Needs 220 g for 466 knots, and has 105 g, besides 115 g that won't be used."]
+    expect panel_balance(tab)
+      == "Needs 220 g for 466 knots, and has 105 g, besides 115 g that won't be used."
   }
 
   enter(tab, "Rows woven", "33")
@@ -124,9 +127,9 @@ test "a changed batch can't be removed until the one that it ended has been" {
   tab = open_changed([110, 60, 50], batch: 2)
   enter(tab, "Weighed after row", "40")
   expect shortages(tab) == ["Red 50 g short from row 51"]
-  saved = tab.stored(:local, "order")
+  saved = saved_order(tab)
   tab.click("Remove batch 2")
-  expect tab.stored(:local, "order") == saved
+  expect saved_order(tab) == saved
   expect tab.is_visible(
     "That would let a batch that has ended tie more knots. Remove batch 1 first."
   )

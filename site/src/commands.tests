@@ -1,12 +1,12 @@
-import test_tabs { css, open_tab }
-import ./pages { enter, open_order }
+import test_tabs { open_tab }
+import ./helpers { chosen_color, enter, open_order, shortages }
 
 with test_tabs
 
 test "the keys step through rows and colors, and zoom" {
   tab = open_order()
   for key in ["shift+right", "right", "right", "left", "c", "+"] { tab.press(key) }
-  expect tab.value("Row") == "17" and tab.texts(css("#wool h2")) == ["Blue"]
+  expect tab.value("Row") == "17" and chosen_color(tab) == "Blue"
   expect tab.is_enabled("Zoom out")
   tab.press("0")
   expect tab.is_disabled("Zoom out")
@@ -25,11 +25,10 @@ test "a change is undone and redone, and one that was refused isn't a step" {
   tab.click("Remove batch 2")
   enter(tab, "Rows woven", "99")
   tab.click("Undo")
-  expect tab.texts(css(".shortages li")) == ["Red 23 g short from row 56"]
-    and tab.is_disabled("Undo")
+  expect shortages(tab) == ["Red 23 g short from row 56"] and tab.is_disabled("Undo")
   tab.click("Redo")
   tab.reload()
-  expect tab.texts(css(".shortages li")) == ["Red 83 g short from row 44"]
+  expect shortages(tab) == ["Red 83 g short from row 44"]
 }
 
 test "Undo can't erase what another tab has done" {

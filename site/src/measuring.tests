@@ -1,12 +1,13 @@
 // The yarn per knot that a weighing measures.
 import test_tabs { BrowserTab, css, open_tab }
-import ./pages { change_at, endings, enter, open_woven, own_yarn, shortages, weigh }
+import ./helpers {
+  change_at, choose_lane, count_cells, endings, enter, open_woven, own_yarn, shortages, warnings,
+  weigh,
+}
 
 with test_tabs
 
 fn measured(tab: BrowserTab) -> Text { tab.texts(css(".measured")).join("") }
-
-fn warnings(tab: BrowserTab) -> List<Text> { tab.texts(css(".doubt")) }
 
 // The heading, and the lines under it that aren't shortages.
 fn verdict(tab: BrowserTab) -> List<Text> { tab.texts(css(".verdict > :is(h2, p)")) }
@@ -29,11 +30,11 @@ test "the measured figure only applies once it's used, and each entry is a step 
   expect tab.value(own_yarn) == "548.88" and shortages(tab) == ["Red 7 g short from row 59"]
   expect verdict(tab) == ["1 color won't reach the end"]
   tab.click("Whole carpet")
-  expect tab.texts(css(".counts tbody td")).join("|") == "Red|466|256 g|Blue|134|67 g|Gold|0|0 g"
+  expect count_cells(tab) == "Red|466|256 g|Blue|134|67 g|Gold|0|0 g"
   expect tab.texts(css(".total")) == ["Rows 1 to 60 have 600 knots, which take 323 g."]
-  tab.click(css(".lane .name", text: "Blue"))
+  choose_lane(tab, "Blue")
   expect endings(tab) == ["Reaches the end with 13 g to spare."]
-  tab.click(css(".lane .name", text: "Red"))
+  choose_lane(tab, "Red")
 
   tab.click("Undo")
   expect tab.value(own_yarn) == "" and tab.count(css(".weighing")) == 1
@@ -116,7 +117,7 @@ test "the warnings come in the key's order, whichever color was weighed or would
   tab = open_woven([150, 100])
   tab.press("c")
   weigh(tab, 30, row: 18)
-  tab.click(css(".lane .name", text: "Red"))
+  choose_lane(tab, "Red")
   weigh(tab, 4)
   expect warnings(tab) == [
     "Red would be 7 g short at the 548.88 mg measured.",

@@ -1,6 +1,8 @@
 // A color's own yarn per knot.
 import test_tabs { css }
-import ./pages { endings, enter, open_woven, own_yarn, shortages }
+import ./helpers {
+  panel_balance, choose_lane, count_cells, endings, enter, open_woven, own_yarn, shortages,
+}
 
 with test_tabs
 
@@ -9,9 +11,9 @@ test "a color with its own yarn doesn't follow the order's, until its field is e
   tab.press("c")
   enter(tab, own_yarn, "600")
   expect shortages(tab) == ["Blue 1 g short from row 36"]
-  expect tab.texts(css(".balance")) == ["Needs 81 g for 134 knots, and has 80 g."]
+  expect panel_balance(tab) == "Needs 81 g for 134 knots, and has 80 g."
   expect tab.texts(css(".lane .used")) == ["138 g used", "81 g used", "0 g used"]
-  tab.click(css(".lane .name", text: "Red"))
+  choose_lane(tab, "Red")
   expect tab.value(own_yarn) == "" and endings(tab)[0] == "Runs out in row 44."
 
   enter(tab, "Yarn per knot, mg", "400")
@@ -30,7 +32,7 @@ test "a count has each color at its own yarn, and its total is only rounded once
   enter(tab, own_yarn, "400")
   enter(tab, "From row", "33")
   enter(tab, "To row", "33")
-  expect tab.texts(css(".counts tbody td")).join("|") == "Red|1|1 g|Blue|9|5 g|Gold|0|0 g"
+  expect count_cells(tab) == "Red|1|1 g|Blue|9|5 g|Gold|0|0 g"
   expect tab.texts(css(".total")) == ["Row 33 has 10 knots, which take 5 g."]
   enter(tab, own_yarn, "500.01")
   expect tab.texts(css(".total")) == ["Row 33 has 10 knots, which take 6 g."]

@@ -1,7 +1,8 @@
 // The button that plans the best rows.
 import test_tabs { BrowserTab, css, open_tab, wait }
-import ./pages {
-  change_at, endings, enter, open_order, open_woven, shortages, striped_order, ticket, weigh,
+import ./helpers {
+  change_at, choose_from_chart_menu, choose_lane, chosen_color, endings, enter, open_order,
+  open_woven, saved_order, shortages, striped_order, suggested, ticket, weigh,
 }
 
 with test_tabs
@@ -11,17 +12,15 @@ const nothing = "There's nothing to plan."
 const red_is_left = "Red is left, since its changes would give it a warning."
 
 fn endings_of(tab: BrowserTab, color: Str) -> List<Text> {
-  tab.click(css(".lane .name", text: color))
+  choose_lane(tab, color)
   endings(tab)
 }
-
-fn saved(tab: BrowserTab) -> Text? { tab.stored(:local, "order") }
 
 fn open_two_to_plan() -> BrowserTab { open_order(striped_order(red: [150, 200], blue: [50, 40])) }
 
 test "every color is planned in one step, and a second press isn't another" {
   tab = open_two_to_plan()
-  before = saved(tab)
+  before = saved_order(tab)
   tab.click(button)
   expect tab.is_visible("Planned 2 changes, which put 110 g aside.")
   expect endings(tab)
@@ -29,16 +28,16 @@ test "every color is planned in one step, and a second press isn't another" {
   expect endings_of(tab, "Blue")
     == ["To be changed at row 28, with 10 g put aside.", "Reaches the end with 13 g to spare."]
   expect tab.texts(css(".pin p")) == ["change at 16", "change at 28"]
-  after = saved(tab)
+  after = saved_order(tab)
 
   tab.click(button)
   expect tab.is_visible(nothing)
   tab.click("Undo")
   expect endings_of(tab, "Red")[0] == "Runs out in row 44."
   expect endings_of(tab, "Blue")[0] == "Runs out in row 33."
-  expect saved(tab) == before and tab.is_disabled("Undo")
+  expect saved_order(tab) == before and tab.is_disabled("Undo")
   tab.click("Redo")
-  expect saved(tab) == after
+  expect saved_order(tab) == after
     and ticket(tab) == [
       "Row 16 Red: put batch 1 aside, and start this row with batch 2.",
       "Row 28 Blue: put batch 1 aside, and start this row with batch 2.",
@@ -59,18 +58,18 @@ test "a row that's already typed stays, even if it's ignored" {
     each((40, "To be changed at row 40, with 22 g put aside."), (50, "Runs out in row 44."))
   tab = open_two_to_plan()
   change_at(tab, row)
-  before = saved(tab)
+  before = saved_order(tab)
   tab.click(button)
   expect tab.is_visible("Planned 1 change, which puts 10 g aside.")
   expect tab.value("Change at row, for batch 1") == "{row}" and endings(tab)[0] == ending
   tab.click("Undo")
-  expect saved(tab) == before
+  expect saved_order(tab) == before
 }
 
 test "a visible suggestion is left, and a faint one is planned" {
   tab = open_order(striped_order(red: [150, 200]))
   enter(tab, "Look back, rows", "5")
-  expect tab.texts(css(".suggestion .link")) == ["Row 39"]
+  expect suggested(tab) == ["Row 39"]
   expect tab.texts(css(".suggestion .badge")) == ["Visible"]
   tab.click(button)
   expect tab.is_visible(nothing) and endings(tab)[0] == "Runs out in row 44."
@@ -97,10 +96,10 @@ test "a color that has a warning is left" {
   tab = open_woven([150, 140], woven: 20)
   weigh(tab, 74)
   expect tab.is_visible("Red would be 6 g short at the 633.34 mg measured.")
-  before = saved(tab)
+  before = saved_order(tab)
   tab.click(button)
-  expect tab.is_visible(nothing) and saved(tab) == before and not tab.is_visible(red_is_left)
-  expect tab.texts(css(".suggestion .link")) == ["Row 34"]
+  expect tab.is_visible(nothing) and saved_order(tab) == before and not tab.is_visible(red_is_left)
+  expect suggested(tab) == ["Row 34"]
   expect tab.texts(css(".suggestion .badge")) == ["Faint"]
 }
 
@@ -108,7 +107,7 @@ test "a color that would get a warning is left, and the desk can still plan it" 
   tab = open_order(striped_order(red: [150, 140], blue: [50, 40]))
   enter(tab, "Rows woven", "20")
   weigh(tab, 80)
-  weighed = saved(tab)
+  weighed = saved_order(tab)
   tab.click(button)
   expect tab.is_visible("Planned 1 change, which puts 10 g aside.") and tab.is_visible(red_is_left)
   expect ticket(tab) == [
@@ -123,7 +122,7 @@ test "a color that would get a warning is left, and the desk can still plan it" 
   tab.click(button)
   expect tab.is_visible(nothing) and tab.is_visible(red_is_left)
   tab.click("Undo")
-  expect saved(tab) == weighed
+  expect saved_order(tab) == weighed
 
   // At that figure the last batch ties 239 of the 243 knots from row 34, and the rest take 2.33 g.
   tab.click("Plan the change at row 34")
@@ -135,9 +134,9 @@ test "a whole color is left, though just its second change would give it a warni
   // in the last.
   tab = open_order(striped_order(red: [150, 100, 130]))
   weigh(tab, 120)
-  before = saved(tab)
+  before = saved_order(tab)
   tab.click(button)
-  expect tab.is_visible(nothing) and tab.is_visible(red_is_left) and saved(tab) == before
+  expect tab.is_visible(nothing) and tab.is_visible(red_is_left) and saved_order(tab) == before
   tab.click("Plan the change at row 16")
   expect tab.is_visible("The wool will finish this carpet")
 }
@@ -150,7 +149,7 @@ test "the sample gets three changes, which are saved and count as entries" {
   expect shortages(tab) == short and tab.value("Row") == row
   expect tab.texts(css(".shortages strong")) == ["106 g short", "188 g short"]
   expect short[0].starts_with("Sky blue") and short[1].starts_with("Madder red")
-  expect tab.texts(css("#wool h2")) == ["Madder red"]
+  expect chosen_color(tab) == "Madder red"
 
   tab.reload()
   expect tab.texts(css(".ticket li b"))
@@ -160,8 +159,7 @@ test "the sample gets three changes, which are saved and count as entries" {
     "Row 363 Indigo: put batch 1 aside, and start this row with batch 2.",
     "Row 592 Saffron: put batch 1 aside, and start this row with batch 2.",
   ]
-  tab.click("Chart")
-  tab.click("Generate another runner")
+  choose_from_chart_menu(tab, "Generate another runner")
   expect tab.is_visible("Replace “Sample runner no. 1”?")
 }
 
@@ -221,7 +219,7 @@ test "it works from the keyboard, and leaves the color, the row and the focus" {
   tab.press("shift+tab")
   tab.press(each("enter", "space"))
   expect tab.texts(css(".ticket li b")) == ["Row 16", "Row 28"] and tab.is_focused(button)
-  expect tab.texts(css("#wool h2")) == ["Blue"] and tab.value("Row") == "7"
+  expect chosen_color(tab) == "Blue" and tab.value("Row") == "7"
 }
 
 test "it's beside Copy on a phone, and in the help" {

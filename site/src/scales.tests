@@ -1,6 +1,9 @@
 // Weighing one color's batch at the loom.
 import test_tabs { BrowserTab, css, open_tab }
-import ./pages { change_at, endings, enter, open_woven, shade_of, shortages, ticket, weigh }
+import ./helpers {
+  panel_balance, change_at, choose_from_chart_menu, choose_lane, endings, enter, open_woven,
+  saved_order, shade_of, shortages, suggested, ticket, warnings, weigh,
+}
 
 with test_tabs
 
@@ -16,14 +19,14 @@ test "a color's forecast starts from its weighing, and the cards keep their weig
   expect tab.is_focused(css("#recorded")) and tab.count(css(".scales :user-invalid")) == 0
   expect tab.value("Batch 1, in grams") == "150" and tab.value("Grams left") == ""
   expect endings(tab) == ["Runs out in row 41.", "Reaches the end with 4 g to spare."]
-  expect tab.texts(css(".balance")) == ["Needs 100 g for 200 knots after row 40, and has 104 g."]
-  expect tab.texts(css(".suggestion .link")) == ["Row 41"]
+  expect panel_balance(tab) == "Needs 100 g for 200 knots after row 40, and has 104 g."
+  expect suggested(tab) == ["Row 41"]
   expect [41, 42].map(row => shade_of(tab, row)) == ["red", "darker red"]
   expect tab.texts(css(".lane .stock"))
     == ["99 g left in batch 2", "13 g left in batch 1", "no wool"]
 
   tab.press_in(css("#wool"), "c")
-  expect tab.texts(css(".balance")) == ["Needs 67 g for 134 knots, and has 80 g."]
+  expect panel_balance(tab) == "Needs 67 g for 134 knots, and has 80 g."
   expect tab.count(css(".weighing")) == 0
 }
 
@@ -32,7 +35,7 @@ test "an entry that would break a weighing is refused, with the color and the re
   weigh(tab, 4)
   enter(tab, "Batch 1, in grams", "137")
   expect endings(tab) == ["Runs out in row 41.", "Reaches the end with 4 g to spare."]
-  saved = tab.stored(:local, "order")
+  saved = saved_order(tab)
 
   too_early = "a weighing's row has to be later than “Weighed after row”, and"
   off_the_loom = "batch 1 can't be on the loom for a weighing after row 40 if"
@@ -63,7 +66,7 @@ test "an entry that would break a weighing is refused, with the color and the re
   expect tab.is_visible(
     "Red: batch 1 was weighed, so neither it nor an earlier one can be removed. Clear the weighing first."
   )
-  expect tab.stored(:local, "order") == saved
+  expect saved_order(tab) == saved
 
   change_at(tab, 41)
   expect endings(tab)[0] == "To be changed at row 41, with 4 g put aside."
@@ -83,7 +86,7 @@ test "a batch can be weighed empty, and a new weighing replaces that until it's 
   weigh(tab, 55, batch: 3)
   expect endings(tab)[..2] == ["Ended before the weighing.", "Ended before the weighing."]
   expect shortages(tab) == ["Red 45 g short from row 52"]
-  expect tab.texts(css(".balance")) == ["Needs 100 g for 200 knots after row 40, and has 55 g."]
+  expect panel_balance(tab) == "Needs 100 g for 200 knots after row 40, and has 55 g."
   expect [51, 52].map(row => shade_of(tab, row)) == ["red", "no wool"]
   for batch in 1..=2 { tab.click("Remove batch {batch}") }
   expect endings(tab).size == 3
@@ -105,7 +108,7 @@ test "a batch that was changed before the weighing isn't counted, even as put as
 
   weigh(tab, 96, batch: 2)
   expect endings(tab)[0] == "Changed at row 34, before the weighing."
-  expect tab.texts(css(".balance")) == ["Needs 100 g for 200 knots after row 40, and has 96 g."]
+  expect panel_balance(tab) == "Needs 100 g for 200 knots after row 40, and has 96 g."
   expect tab.texts(css(".shortfall p")) == ["4 g short. There's no wool for 8 knots, from row 60."]
   expect shortages(tab) == ["Red 4 g short from row 60"]
 
@@ -119,7 +122,7 @@ test "weighing a batch as it goes on keeps the change that brought it on" {
   change_at(tab, 34)
   weigh(tab, 110, batch: 2)
   expect endings(tab)[0] == "Changed at row 34, before the weighing."
-  expect tab.count(css(".ignored")) == 0 and tab.count(css(".doubt")) == 0
+  expect tab.count(css(".ignored")) == 0 and warnings(tab) == []
   expect tab.texts(css(".measured"))
     == ["Used 0 g for 0 knots. There's no figure without any knots."]
   expect shortages(tab) == ["Red 12 g short from row 58"]
@@ -149,7 +152,7 @@ test "the sample's Madder red gets no figure from a batch that's weighed as it g
   expect shortages(tab)[1] == "Madder red 268 g short from row 720"
   expect tab.texts(css(".measured"))
     == ["Used 0 g for 0 knots. There's no figure without any knots."]
-  expect tab.count(css(".doubt")) == 0
+  expect warnings(tab) == []
 }
 
 test "the form follows the order until it's set by hand, and offers the last batch if all are gone" {
@@ -165,7 +168,7 @@ test "the form follows the order until it's set by hand, and offers the last bat
   expect offered(tab) == "row 20, batch 1"
 
   // Gold has no batches to weigh.
-  tab.click(css(".lane .name", text: "Gold"))
+  choose_lane(tab, "Gold")
   expect not tab.is_visible("Record")
 }
 
@@ -184,15 +187,13 @@ test "a weighing outlasts a reload, and is asked about until it's cleared" {
   weigh(tab, 100)
   tab.reload()
   expect tab.texts(css(".weighing")) == ["Batch 1 had 100 g left after row 212."]
-  tab.click("Chart")
-  tab.click("Generate another runner")
+  choose_from_chart_menu(tab, "Generate another runner")
   tab.click("Replace")
   expect tab.count(css(".weighing")) == 0
 
   tab.click("Undo")
   tab.click("Clear the weighing")
-  tab.click("Chart")
-  tab.click("Generate another runner")
+  choose_from_chart_menu(tab, "Generate another runner")
   expect not tab.is_visible("Replace") and not tab.screen().contains("Sample runner no. 1 ·")
 }
 

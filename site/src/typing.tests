@@ -1,7 +1,10 @@
 // Leaving a field without pressing Enter.
 import json
 import test_tabs { BrowserTab, becomes_true, css, open_blank_tab, wait }
-import ./pages { endings, enter, open_order, own_yarn, shortages, striped_order }
+import ./helpers {
+  chosen_color, endings, enter, lane_name, open_order, own_yarn, saved_order, shortages,
+  striped_order, track,
+}
 
 with test_tabs
 
@@ -16,19 +19,15 @@ fn open_sample(width: Int, height: Int, is_touch: Bool = false) -> BrowserTab {
   tab
 }
 
-fn track(lane: Int) -> Text { css(".lane:nth-of-type({lane + 2}) .track") }
-
-fn panel(tab: BrowserTab) -> Text { tab.texts(css("#wool h2")).join("") }
-
 test "a tap on Indigo's drawing takes the weight that was typed for Ivory, as one step" {
   tab = open_sample(390, 844, is_touch: true)
-  tab.tap(track(2))
+  tab.tap(track("Indigo"))
   indigo = tab.texts(css("#wool"))
-  tab.tap(track(3))
-  expect panel(tab) == "Ivory"
+  tab.tap(track("Ivory"))
+  expect chosen_color(tab) == "Ivory"
   tab.type(weight, "1500")
-  tab.tap(track(2))
-  expect panel(tab) == "Indigo" and tab.texts(css("#wool")) == indigo
+  tab.tap(track("Indigo"))
+  expect chosen_color(tab) == "Indigo" and tab.texts(css("#wool")) == indigo
   expect tab.is_visible("3 colors won't reach the end")
   expect shortages(tab).has("Ivory 385 g short from row 670")
   tab.tap("Undo")
@@ -40,8 +39,8 @@ test "it takes a change's row and a color's own yarn too" {
     each((change, "251", "268 g short from row 720"), (own_yarn, "66", "280 g short from row 721"))
   tab = open_sample(390, 844, is_touch: true)
   tab.type(field, typed)
-  tab.tap(track(2))
-  expect panel(tab) == "Indigo" and tab.value(field) == ""
+  tab.tap(track("Indigo"))
+  expect chosen_color(tab) == "Indigo" and tab.value(field) == ""
   expect shortages(tab)[1] == "Madder red {short}"
 }
 
@@ -58,17 +57,17 @@ type Way =
 fn leave(tab: BrowserTab, way: Way) {
   match way {
     :tab_key => tab.press("tab")
-    :click_drawing => tab.click(track(2))
-    :tap_drawing => tab.tap(track(2))
+    :click_drawing => tab.click(track("Blue"))
+    :tap_drawing => tab.tap(track("Blue"))
     // As with a long press, the lane hears a tap that doesn't take the focus.
     :two_fingers => {
-      tab.finger_down(track(3), 40.0, 20.0, finger: 2)
-      tab.finger_down(track(2), 40.0, 20.0)
+      tab.finger_down(track("Gold"), 40.0, 20.0, finger: 2)
+      tab.finger_down(track("Blue"), 40.0, 20.0)
       tab.finger_up()
       tab.cancel_touch()
       wait(1s)
     }
-    :tap_name => tab.tap(css(".lane .name", text: "Blue"))
+    :tap_name => tab.tap(lane_name("Blue"))
     :tap_shortage => tab.tap("Blue 47 g short from row 15")
     :tap_carpet => tab.tap(css("#carpet"))
     :reload => tab.reload()
@@ -92,13 +91,13 @@ test "however a field is left, its entry is taken for the color that it was type
   tab = open_both_short()
   tab.type(field, typed)
   leave(tab, each(Way.all))
-  expect tab.stored(:local, "order") == json.encode(expected)
+  expect saved_order(tab) == json.encode(expected)
 }
 
 test "or else it's refused, with the message that Enter gives" {
   (field, typed) = each((weight, "0"), (change, "61"), (own_yarn, "wool"))
   tab = open_both_short()
-  (before, messages) = (tab.stored(:local, "order"), css(".toast, [role=alert]"))
+  (before, messages) = (saved_order(tab), css(".toast, [role=alert]"))
   enter(tab, field, typed)
   usual = tab.texts(messages)
 
@@ -106,7 +105,7 @@ test "or else it's refused, with the message that Enter gives" {
   tab.type(field, typed)
   leave(tab, each(Way.tap_drawing, :two_fingers, :tap_name, :click_drawing))
   expect usual.size == 1 and tab.texts(messages) == usual
-  expect panel(tab) == "Blue" and tab.stored(:local, "order") == before
+  expect chosen_color(tab) == "Blue" and saved_order(tab) == before
 }
 
 test "an entry is taken when it corrects one that couldn't be read" {
@@ -185,8 +184,8 @@ test "or if the entry disables it" {
 test "a lane is chosen though the entry changes the figures beside its name" {
   tab = open_order()
   tab.type("Rows woven", "20")
-  hold(tab, css(".lane .name", text: "Blue"))
-  expect panel(tab) == "Blue" and tab.texts(css(".lane.chosen .used")) == ["40 g used"]
+  hold(tab, lane_name("Blue"))
+  expect chosen_color(tab) == "Blue" and tab.texts(css(".lane.chosen .used")) == ["40 g used"]
 }
 
 test "a press that's dragged off its button only takes the entry" {
@@ -215,7 +214,7 @@ test "Enter adds a batch, and leaves the focus there for the next" {
 // What a press could have changed.
 fn outcome(tab: BrowserTab) -> (Text, Text?, Text?) {
   wait(1s)
-  (tab.screen(), tab.stored(:local, "order"), tab.copied())
+  (tab.screen(), saved_order(tab), tab.copied())
 }
 
 test "any press straight after typing does just what it would have after Enter" {
@@ -226,8 +225,8 @@ test "any press straight after typing does just what it would have after Enter" 
     "Zoom in",
     "Next row",
     "Mark woven to here",
-    css(".lane .name", text: "Blue"),
-    track(2),
+    lane_name("Blue"),
+    track("Blue"),
     "Remove batch 2",
     "Row 34",
     "Plan the change at row 34",

@@ -1,6 +1,8 @@
 // Weighing the wool again, once a batch has been changed.
 import test_tabs { BrowserTab, css, open_tab }
-import ./pages { change_at, endings, enter, open_order, shade_of, shortages, ticket }
+import ./helpers {
+  panel_balance, change_at, endings, enter, open_order, shade_of, shortages, suggested, ticket,
+}
 import ./rules/order { Order }
 import ./rules/samples { chart_of }
 
@@ -32,7 +34,7 @@ test "weighing the sample again, to the page's own figures, leaves its answer th
   enter(tab, "Batch 2, in grams", "739")
   expect shortages(tab).has("Madder red 268 g short from row 720")
   expect endings(tab) == ["Changed at row 251, with 80 g put aside.", "Runs out in row 720."]
-  expect tab.texts(css(".suggestion .link")) == ["Row 693"]
+  expect suggested(tab) == ["Row 693"]
   expect tab.texts(css(".cost")) == ["Puts 64 g aside, so 333 g short"]
   expect tab.texts(css(".lane.chosen .pin p")) == ["change at 251", "runs out in 720"]
   expect ticket(tab).filter(line => line.contains("Madder red"))
@@ -80,8 +82,8 @@ test "the batches before a changed one have ended, and only their own changes pu
   ]
   expect shortages(tab) == ["Red 25 g short from row 56"]
   expect tab.is_visible("That doesn't count on the 38 g that early changes put aside.")
-  expect tab.texts(css(".balance"))
-    == ["Needs 75 g for 150 knots after row 45, and has 50 g, besides 48 g that won't be used."]
+  expect panel_balance(tab)
+    == "Needs 75 g for 150 knots after row 45, and has 50 g, besides 48 g that won't be used."
   expect tab.texts(css(".pin p")) == ["change at 34", "runs out in 56"]
   expect ticket(tab) == ["Row 56 Red: batch 3 runs out, and there's no more."]
   enter(tab, "Row", "46")

@@ -1,5 +1,5 @@
 import test_tabs { css }
-import ../pages { carpet, enter, open_order, shade_at, shade_of, spot, striped_order }
+import ../helpers { carpet, enter, open_order, shade_at, shade_of, spot, striped_order }
 
 with test_tabs
 

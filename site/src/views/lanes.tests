@@ -1,5 +1,7 @@
 import test_tabs { BrowserTab, css, open_tab, wait }
-import ../pages { carpet, enter, open_order, open_woven, spot, striped_order, weigh }
+import ../helpers {
+  carpet, enter, open_order, open_woven, spot, striped_order, suggested, track, weigh,
+}
 
 with test_tabs
 
@@ -33,7 +35,7 @@ test "a batch's pin and bars end under the row of the carpet where it does" {
 
 test "a click in a lane picks its color and the row" {
   tab = open_order()
-  tab.point_at(css(".lane:nth-of-type(4) .track"), spot(tab, 15).0, 20.0)
+  tab.point_at(track("Blue"), spot(tab, 15).0, 20.0)
   tab.pointer_down()
   tab.pointer_up()
   expect tab.texts(css(".lane.chosen .name")) == ["Blue"] and tab.value("Row") == "15"
@@ -82,7 +84,7 @@ test "the sample's labels are clear of each other and of the diamonds" {
   tab.resize(width, height)
   enter(tab, "From row", "600")
   expect tab.texts(css(".lane.chosen .pin p")).last()?.ends_with("749") == true
-  expect tab.texts(css(".suggestion .link")).has("Row 693")
+  expect suggested(tab).has("Row 693")
   expect_clear_labels(tab)
 }
 

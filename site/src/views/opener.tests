@@ -1,14 +1,12 @@
 import test_tabs { BrowserTab, becomes_true, css, open_tab }
-import ../pages { agree_to_replace, enter, open_order }
+import ../helpers {
+  agree_to_replace, choose_from_chart_menu, choose_lane, chosen_color, enter, open_order,
+  saved_order, shortages,
+}
 
 with test_tabs
 
 const small_chart = "x #112233 Night\no #ffeedd Cream\nxxo\nxoo\n"
-
-fn choose(tab: BrowserTab, item: Str) {
-  tab.click("Chart")
-  tab.click(item)
-}
 
 fn drop(tab: BrowserTab, name: Str, content_type: Str, bytes: [u8]) {
   tab.add_file(name, content_type, bytes)
@@ -19,36 +17,35 @@ test "a pasted chart starts with no wool, and Undo brings back the last order" {
   tab = open_order()
   enter(tab, "Row", "50")
   enter(tab, "From row", "40")
-  choose(tab, "Open a chart…")
+  choose_from_chart_menu(tab, "Open a chart…")
   tab.type(css("textarea"), small_chart)
   tab.click("Open")
   tab.click("Replace")
   expect tab.is_visible("Pasted chart · 2 rows of 3 knots")
-  expect tab.texts(css(".shortages li"))
-    == ["Night 2 g short from row 1", "Cream 2 g short from row 1"]
+  expect shortages(tab) == ["Night 2 g short from row 1", "Cream 2 g short from row 1"]
   expect (tab.value("Row"), tab.value("From row"), tab.value("Rows woven")) == ("1", "1", "0")
   tab.click("Undo")
-  expect tab.texts(css(".shortages li")) == ["Red 23 g short from row 56"]
+  expect shortages(tab) == ["Red 23 g short from row 56"]
 }
 
 test "a smaller chart that comes back by Redo brings the row and the color within it" {
   tab = open_order()
-  choose(tab, "Open a chart…")
+  choose_from_chart_menu(tab, "Open a chart…")
   drop(tab, "small.txt", "text/plain", small_chart.bytes)
   agree_to_replace(tab)
   expect becomes_true(5s, () => tab.is_visible("small.txt · 2 rows of 3 knots"))
   tab.click("Undo")
-  tab.click(css(".lane:nth-of-type(5) .head"))
+  choose_lane(tab, "Gold")
   enter(tab, "Row", "50")
   enter(tab, "From row", "40")
   tab.click("Redo")
-  expect tab.texts(css("#wool h2")) == ["Cream"] and tab.value("Row") == "2"
+  expect chosen_color(tab) == "Cream" and tab.value("Row") == "2"
   expect tab.texts(css(".total")) == ["Row 2 has 3 knots, which take 2 g."]
 }
 
 test "a chart that can't be read is explained, and the order is kept" {
   tab = open_order()
-  choose(tab, "Open a chart…")
+  choose_from_chart_menu(tab, "Open a chart…")
   tab.type(css("textarea"), small_chart + "xo")
   tab.click("Open")
   expect tab.is_visible("Line 5 has 2 knots, but the first row has 3.")
@@ -60,12 +57,12 @@ test "a chart that can't be read is explained, and the order is kept" {
 
 test "the chart is downloaded, and another runner is generated" {
   tab = open_order()
-  choose(tab, "Download this chart")
+  choose_from_chart_menu(tab, "Download this chart")
   expect becomes_true(5s, () => tab.downloads().size == 1)
   expect tab.downloads()[0]
     .text()
     .starts_with("A #c80000 Red\nB #0000c8 Blue\nC #c8a000 Gold\n\nAAAAAAAAAA\n")
-  choose(tab, "Generate another runner")
+  choose_from_chart_menu(tab, "Generate another runner")
   tab.click("Replace")
   expect tab.count(css(".lane")) == 7 and tab.value("Rows woven") == "212"
 }
@@ -83,41 +80,40 @@ fn small_bitmap() -> List<u8> {
 
 test "a picture is opened with a knot for each pixel, unless it's damaged" {
   tab = open_order()
-  choose(tab, "Open a chart…")
+  choose_from_chart_menu(tab, "Open a chart…")
   drop(tab, "torn.bmp", "image/bmp", small_bitmap()[..10])
   expect becomes_true(5s, () => tab.is_visible("This browser couldn't read that picture."))
   drop(tab, "rug.bmp", "image/bmp", small_bitmap())
   agree_to_replace(tab)
   expect becomes_true(5s, () => tab.is_visible("rug.bmp · 3 rows of 2 knots"))
-  expect tab.texts(css(".shortages li"))
-    == ["Red 3 g short from row 1", "Blue 1 g short from row 3"]
+  expect shortages(tab) == ["Red 3 g short from row 1", "Blue 1 g short from row 3"]
 }
 
 fn paste(tab: BrowserTab) {
-  choose(tab, "Open a chart…")
+  choose_from_chart_menu(tab, "Open a chart…")
   tab.type(css("textarea"), small_chart)
   tab.click("Open")
 }
 
 test "generating asks before it replaces an order that has been worked on" {
   tab = open_tab("/")
-  choose(tab, "Generate another runner")
+  choose_from_chart_menu(tab, "Generate another runner")
   expect not tab.is_visible("Replace") and not tab.screen().contains("Sample runner no. 1 ·")
   tab.click("Undo")
   enter(tab, "Rows woven", "300")
   tab.reload()
-  saved = tab.stored(:local, "order")
-  choose(tab, "Generate another runner")
+  saved = saved_order(tab)
+  choose_from_chart_menu(tab, "Generate another runner")
   expect tab.is_visible("Replace “Sample runner no. 1”?")
   tab.click("Cancel")
-  expect tab.value("Rows woven") == "300" and tab.stored(:local, "order") == saved
+  expect tab.value("Rows woven") == "300" and saved_order(tab) == saved
   expect tab.is_disabled("Undo")
 
-  choose(tab, "Generate another runner")
+  choose_from_chart_menu(tab, "Generate another runner")
   tab.click("Replace")
   expect tab.value("Rows woven") == "212"
   tab.click("Undo")
-  expect tab.stored(:local, "order") == saved
+  expect saved_order(tab) == saved
 }
 
 test "opening a chart asks too, and Cancel keeps the order and what was pasted" {
@@ -131,7 +127,7 @@ test "opening a chart asks too, and Cancel keeps the order and what was pasted" 
   tab.click("Replace")
   expect tab.is_visible("Pasted chart · 2 rows of 3 knots") and tab.count(css("dialog")) == 0
   tab.click("Undo")
-  expect tab.texts(css(".shortages li")) == ["Red 23 g short from row 56"]
+  expect shortages(tab) == ["Red 23 g short from row 56"]
 }
 
 test "any entry is asked about after a reload, until it's put back as it was" {
@@ -147,7 +143,7 @@ test "any entry is asked about after a reload, until it's put back as it was" {
   tab = open_tab("/")
   enter(tab, field, typed)
   tab.reload()
-  choose(tab, "Generate another runner")
+  choose_from_chart_menu(tab, "Generate another runner")
   tab.click("Cancel")
   enter(tab, field, original)
   paste(tab)
@@ -155,6 +151,6 @@ test "any entry is asked about after a reload, until it's put back as it was" {
 
   // A chart that has just been opened has nothing to lose either.
   tab.reload()
-  choose(tab, "Generate another runner")
+  choose_from_chart_menu(tab, "Generate another runner")
   expect tab.count(css(".lane")) == 7
 }

@@ -1,5 +1,5 @@
 import test_tabs { BrowserTab, css, open_tab, wait }
-import ../pages { carpet, enter, open_order, shade_at, spot }
+import ../helpers { carpet, choose_from_chart_menu, enter, open_order, shade_at, spot }
 
 with test_tabs
 
@@ -85,8 +85,7 @@ test "close up, the chart follows the rows that are woven" {
 test "however the order changes, the row that's being read is in view at a usable size" {
   set_time_limit(2m)
   tab = open_order()
-  tab.click("Chart")
-  tab.click("Generate another runner")
+  choose_from_chart_menu(tab, "Generate another runner")
   tab.click("Replace")
   for _ in 0..6 { tab.press("+") }
   match each("undo", "mark", "another tab's rows", "another tab's chart") {

@@ -1,9 +1,9 @@
-import test_tabs { BrowserTab, css }
-import ../pages { carpet, enter, open_order, shade_of, spot, striped_order }
+import test_tabs { css }
+import ../helpers {
+  carpet, endings, enter, open_order, shade_of, shortages, spot, striped_order, suggested, ticket,
+}
 
 with test_tabs
-
-fn suggested(tab: BrowserTab) -> List<Text> { tab.texts(css(".suggestion .link")) }
 
 test "each suggestion says how much it shows and what it costs, and is marked in the lane" {
   tab = open_order(striped_order(red: [150, 200]))
@@ -23,7 +23,7 @@ test "each suggestion says how much it shows and what it costs, and is marked in
 test "planning a suggestion moves the change in the carpet, and clearing it moves it back" {
   tab = open_order(striped_order(red: [150, 200]))
   tab.click("Plan the change at row 34")
-  expect tab.texts(css(".ending"))
+  expect endings(tab)
     == ["To be changed at row 34, with 38 g put aside.", "Reaches the end with 78 g to spare."]
   expect tab.texts(css(".as-planned")) == ["Faint 10% of nearby knots"]
   expect tab.texts(css(".pin p")) == ["change at 34"] and suggested(tab) == []
@@ -58,7 +58,7 @@ test "a color that's short is told the shortfall that a change would leave" {
   tab = open_order(striped_order(red: [150]))
   expect tab.texts(css(".cost"))[1] == "Puts 38 g aside, so 122 g short"
   tab.click("Plan the change at row 34")
-  expect tab.texts(css(".shortages li")) == ["Red 122 g short from row 34"]
+  expect shortages(tab) == ["Red 122 g short from row 34"]
   expect tab.is_visible("That doesn't count on the 38 g that early changes put aside.")
 }
 
@@ -69,11 +69,11 @@ test "dyeing what a suggestion said finishes the carpet, and a gram less doesn't
   expect tab.texts(css(".cost"))[1] == "Puts 49 g aside, so 110 g short"
   tab.click("Plan the change at row 34")
   enter(tab, "New batch, in grams", "110")
-  expect tab.texts(css(".ending"))
+  expect endings(tab)
     == ["To be changed at row 34, with 49 g put aside.", "Reaches the end with 0 g to spare."]
   expect tab.is_visible("The wool will finish this carpet")
   enter(tab, "Batch 2, in grams", "109")
-  expect tab.texts(css(".shortages li")) == ["Red 1 g short from row 60"]
+  expect shortages(tab) == ["Red 1 g short from row 60"]
 }
 
 test "a change can be typed, and is ignored while its batch can't reach it" {
@@ -82,7 +82,7 @@ test "a change can be typed, and is ignored while its batch can't reach it" {
   warning = "This batch can't be changed at row 40, so that's ignored."
   enter(tab, field, "40")
   enter(tab, "Rows woven", "40")
-  expect tab.texts(css(".ending"))[0] == "Changed at row 40, with 22 g put aside."
+  expect endings(tab)[0] == "Changed at row 40, with 22 g put aside."
   expect not tab.is_visible(warning)
   enter(tab, "Batch 1, in grams", "100")
   expect tab.is_visible(warning)
@@ -104,7 +104,7 @@ test "a batch isn't changed before it's on the loom, so a weighing keeps the tic
   tab.click(css(".suggestion:first-child .use"))
   enter(tab, "Rows woven", "17")
   enter(tab, "Weighed after row", "17")
-  expect tab.texts(css(".ticket li")) == [
+  expect ticket(tab) == [
     "Row 18 Red: put batch 1 aside, and start this row with batch 2.",
     "Row 34 Red: put batch 2 aside, and start this row with batch 3.",
   ]

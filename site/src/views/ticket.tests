@@ -1,5 +1,5 @@
 import test_tabs { becomes_true, css, open_tab }
-import ../pages {
+import ../helpers {
   change_at, copy_lines, endings, enter, open_order, open_woven, shortages, striped_order, ticket,
   weigh,
 }
@@ -39,7 +39,7 @@ test "a change that's typed for a batch before it's on the loom has no line" {
   enter(tab, "Change at row, for batch 1", "18")
   enter(tab, "Change at row, for batch 2", "16")
   enter(tab, "Rows woven", each("5", "17"))
-  expect tab.texts(css(".ticket li")) == [
+  expect ticket(tab) == [
     "Row 18 Red: put batch 1 aside, and start this row with batch 2.",
     "Row 44 Red: batch 2 runs out. Go on with batch 3.",
   ]

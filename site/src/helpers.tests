@@ -1,4 +1,5 @@
-// A small order for the page tests, whose figures can be worked out by hand.
+// What the page tests share: the steps that they take, the figures that they read, and a small
+// order whose figures can be worked out by hand.
 //
 // Its chart has 60 rows of 10 knots, and each knot takes half a gram. Numbered as the page does:
 //
@@ -36,7 +37,7 @@ pub fn open_order(order: Order = striped_order(), browser: Str = "tab") -> Brows
   tab
 }
 
-// The order of the tests about weighing one color.
+// The striped order, with enough rows woven for a batch to be weighed.
 pub fn open_woven(red: [Int], woven: Int = 40) -> BrowserTab {
   var order = striped_order(red: red)
   order.set_woven(woven) catch _ { panic("the chart has that row") }
@@ -61,6 +62,18 @@ pub fn weigh(tab: BrowserTab, grams: Int, batch: Int? = none, row: Int? = none) 
 
 pub const own_yarn = "This color's yarn per knot, mg"
 
+pub fn lane_name(color: Str) -> Text { css(".lane .name", text: color) }
+
+// The drawing in a color's lane.
+pub fn track(color: Str) -> Text { css(".track:has([aria-label='{color} in each row'])") }
+
+pub fn choose_lane(tab: BrowserTab, color: Str) { tab.click(lane_name(color)) }
+
+pub fn choose_from_chart_menu(tab: BrowserTab, item: Str) {
+  tab.click("Chart")
+  tab.click(item)
+}
+
 // A file takes a while to read, and the question comes after that.
 pub fn agree_to_replace(tab: BrowserTab) {
   expect becomes_true(60s, () => tab.is_visible("Replace"))
@@ -69,9 +82,30 @@ pub fn agree_to_replace(tab: BrowserTab) {
 
 pub fn shortages(tab: BrowserTab) -> List<Text> { tab.texts(css(".shortages li")) }
 
+pub fn warnings(tab: BrowserTab) -> List<Text> { tab.texts(css(".doubt")) }
+
+// The color that the panel is showing.
+pub fn chosen_color(tab: BrowserTab) -> Text { only_text(tab, "#wool h2") }
+
+// The panel's line about what its color needs and has.
+pub fn panel_balance(tab: BrowserTab) -> Text { only_text(tab, ".balance") }
+
+fn only_text(tab: BrowserTab, selector: Str) -> Text {
+  texts = tab.texts(css(selector))
+  expect texts.size == 1
+  texts[0]
+}
+
+pub fn suggested(tab: BrowserTab) -> List<Text> { tab.texts(css(".suggestion .link")) }
+
 pub fn endings(tab: BrowserTab) -> List<Text> { tab.texts(css(".ending")) }
 
 pub fn ticket(tab: BrowserTab) -> List<Text> { tab.texts(css(".ticket li")) }
+
+// Each color's name, knots and wool in the table of counts.
+pub fn count_cells(tab: BrowserTab) -> Text { tab.texts(css(".counts tbody td")).join("|") }
+
+pub fn saved_order(tab: BrowserTab) -> Text? { tab.stored(:local, "order") }
 
 // Presses Copy, and returns the lines that it copies.
 pub fn copy_lines(tab: BrowserTab) -> List<Text> {
