@@ -1,11 +1,9 @@
-import ../rules/order { Order }
 import ../rules/outlook { review }
-import ../rules/samples { chart_of }
+import ../rules/samples { order_of }
 
 // The pixels in the order of weaving. Red's two batches tie one knot and two, out of four.
 fn woven(look: Look) -> List<List<u8>> {
-  var order = Order("Sample", chart_of("001 100"), 1000)
-  for (color, grams) in [(0, 1), (0, 2), (1, 9)] { order.add_batch(color, grams) }
+  order = order_of("001 100", red: [1, 2], blue: [9])
   pixels = weave(order.chart.value, review(order), look)
   [0, 2, 4, 1, 3, 5].map(at => pixels[at * 4..at * 4 + 4].list())
 }
@@ -21,8 +19,7 @@ expect woven(Look { shows_batches: false }) == [red, red, blue, blue, red, clear
 expect woven(Look { only_color: 0 }) == [red, darker_red, faded_blue, faded_blue, darker_red, clear]
 
 test "a change that was made before the weighing leaves no seam at the weighing" {
-  var order = Order("Sample", chart_of("0 0 0 0"), 1000)
-  for grams in [9, 1] { order.add_batch(0, grams) }
+  var order = order_of("0 0 0 0", red: [9, 1])
   order.set_change(0, 0, 1)
   order.set_woven(2)
   order.set_weighed_at(2)
@@ -30,8 +27,7 @@ test "a change that was made before the weighing leaves no seam at the weighing"
 }
 
 test "a batch that ended before a woven change is drawn as far as that row" {
-  var order = Order("Sample", chart_of("0 0 0 0"), 1000)
-  for grams in [9, 9, 1] { order.add_batch(0, grams) }
+  var order = order_of("0 0 0 0", red: [9, 9, 1])
   order.set_woven(3)
   order.set_change(0, 1, 2)
   expect weave(order.chart.value, review(order), Look {}) == red + red + darker_red + clear

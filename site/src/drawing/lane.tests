@@ -1,16 +1,11 @@
-import ../rules/order { Order }
 import ../rules/outlook { review }
-import ../rules/samples { chart_of }
+import ../rules/samples { order_of }
 
 // Red has 4, 2, 0 and 4 knots, at a gram each.
-fn order_with(weights: [Int]) -> Order {
-  var order = Order("Sample", chart_of("0000 0011 1111 0000"), 1000)
-  for grams in weights { order.add_batch(0, grams) }
-  order
-}
+const four_rows = "0000 0011 1111 0000"
 
 test "the bars change batch part of the way through a row" {
-  red = review(order_with([5, 2]))[0]
+  red = review(order_of(four_rows, red: [5, 2]))[0]
   expect pieces(red) == [
     Piece { source: :batch(0), path: "M0 100V34H1V67H1.50V100" },
     Piece { source: :batch(1), path: "M1.50 100V67H2V100H3V34H3.25V100" },
@@ -20,7 +15,7 @@ test "the bars change batch part of the way through a row" {
 }
 
 test "the line starts at the weighing, and stops above the foot at a planned change" {
-  var order = order_with([4, 4])
+  var order = order_of(four_rows, red: [4, 4])
   order.set_woven(1)
   order.set_weighed_at(1)
   order.set_change(0, 0, 2)
@@ -30,7 +25,7 @@ test "the line starts at the weighing, and stops above the foot at a planned cha
 }
 
 test "a batch that ended before a woven change stops at that row" {
-  var order = order_with([8, 8, 4])
+  var order = order_of(four_rows, red: [8, 8, 4])
   order.set_woven(2)
   order.set_change(0, 1, 1)
   red = review(order)[0]
@@ -39,12 +34,12 @@ test "a batch that ended before a woven change stops at that row" {
 }
 
 test "a color with no batches has no line" {
-  red = review(order_with([]))[0]
+  red = review(order_of(four_rows))[0]
   expect (pieces(red).map(it => it.source), level_line(red)) == ([:no_wool], "")
 }
 
 test "nor has one whose only batch was weighed empty, before rows that don't need it" {
-  var order = order_with([6])
+  var order = order_of(four_rows, red: [6])
   order.set_woven(2)
   order.weigh(0, 2, 0, 0)
   red = review(order)[0]

@@ -1,6 +1,7 @@
-// Small charts for the tests to share.
+// Small charts and orders for the tests to share.
 import ./chart { Chart, Dye, Rgb }
 import ./forecast { Batch, Supply }
+import ./order { Order }
 import ./tally { Tally }
 
 pub fn three_dyes() -> List<Dye> {
@@ -15,6 +16,16 @@ pub fn three_dyes() -> List<Dye> {
 pub fn chart_of(words: Str) -> Chart {
   rows = words.split(' ').list().map(word => word.bytes.map(digit => digit - '0'))
   Chart(three_dyes(), rows) catch _ { panic("the sample isn't a chart") }
+}
+
+// An order for such a chart, at a gram a knot, with batches of these weights.
+pub fn order_of(words: Str, red: [Int] = [], blue: [Int] = [], gold: [Int] = []) -> Order {
+  var order = Order("Sample", chart_of(words), 1000)
+  for color, weights in [red, blue, gold] {
+    for grams in weights { order.add_batch(color, grams) }
+  }
+
+  order
 }
 
 // Red's tally, in a chart ten knots wide that has this many red knots in each row.

@@ -1,13 +1,9 @@
 import ./order { Order }
 import ./outlook { review }
-import ./samples { chart_of }
+import ./samples { order_of }
 
 // Red has 4, 0, 0, 4 and 4 knots in the five rows, at a gram each.
-fn order_with(red: [Int]) -> Order {
-  var order = Order("Sample", chart_of("0000 1111 1111 0000 0000"), 1000)
-  for grams in red { order.add_batch(0, grams) }
-  order
-}
+const five_rows = "0000 1111 1111 0000 0000"
 
 // Each line's row, color and batch.
 fn lines(order: Order, woven: Int = 0) -> List<(Int, Int, Int)> {
@@ -15,14 +11,13 @@ fn lines(order: Order, woven: Int = 0) -> List<(Int, Int, Int)> {
 }
 
 test "a planned change comes before a batch that runs out along the same row" {
-  var order = Order("Sample", chart_of("0011 0011"), 1000)
-  for (color, grams) in [(0, 3), (0, 9), (1, 9), (1, 9)] { order.add_batch(color, grams) }
+  var order = order_of("0011 0011", red: [3, 9], blue: [9, 9])
   order.set_change(1, 0, 1)
   expect lines(order) == [(1, 1, 0), (1, 0, 0)]
 }
 
 test "a batch isn't put aside before the line that brings it on" {
-  var order = order_with([9, 9, 99])
+  var order = order_of(five_rows, red: [9, 9, 99])
   order.set_change(0, 0, 3)
   order.set_change(0, 1, 1)
   expect lines(order, woven: each(0..=3)) == [(3, 0, 0)]
@@ -30,7 +25,7 @@ test "a batch isn't put aside before the line that brings it on" {
 }
 
 test "a batch that's used up exactly passes over one that's put aside in the same row" {
-  var order = order_with([4, 9, 99])
+  var order = order_of(five_rows, red: [4, 9, 99])
   order.set_change(0, 1, 3)
   expect lines(order) == [(3, 0, 0)] and ahead(review(order), 0)[0].next == 2
 
