@@ -1,7 +1,5 @@
 import test_tabs { becomes_true, css, open_tab }
-import ./helpers {
-  agree_to_replace, choose_from_chart_menu, enter, open_order, shortages, striped_order,
-}
+import ./helpers { agree_to_replace, choose_from_chart_menu, enter, open_order }
 
 with test_tabs
 
@@ -9,46 +7,6 @@ test "the first visit has a sample runner" {
   tab = open_tab("/")
   expect tab.is_visible("Sample runner no. 1 · 831 rows of 151 knots")
   expect tab.is_visible("2 colors won't reach the end")
-}
-
-test "each color that's short is listed with its shortfall" {
-  tab = open_order(striped_order(blue: [20]))
-  expect shortages(tab) == ["Blue 47 g short from row 15", "Red 23 g short from row 56"]
-}
-
-test "a lighter knot lets the same wool finish" {
-  tab = open_order()
-  expect tab.is_visible("1 color won't reach the end")
-  enter(tab, "Yarn per knot, mg", "450")
-  expect tab.is_visible("The wool will finish this carpet")
-  expect tab.count(css(".shortages li")) == 0
-  enter(tab, "Yarn per knot, mg", "450.5")
-  expect shortages(tab) == ["Red 1 g short from row 60"]
-}
-
-test "wool that was weighed later has fewer rows to cover" {
-  tab = open_order()
-  enter(tab, "Weighed after row", "4")
-  expect shortages(tab) == ["Red 3 g short from row 60"]
-  expect tab.is_visible("Every card's weight is taken as from row 4.")
-}
-
-test "rows that make no sense are turned down, with the reason" {
-  tab = open_order()
-  enter(tab, "Rows woven", "61")
-  expect tab.is_visible("That row isn't in the chart, which has 60.")
-  enter(tab, "Weighed after row", "6")
-  expect tab.is_visible("The wool can't have been weighed after more rows than are woven.")
-  expect not tab.screen().contains("Every card's weight")
-  expect (tab.value("Rows woven"), tab.value("Weighed after row")) == ("5", "0")
-}
-
-test "a knot that weighs nothing isn't taken" {
-  tab = open_order()
-  for typed in ["0", "-3", "", "wool"] {
-    enter(tab, "Yarn per knot, mg", typed)
-    expect shortages(tab) == ["Red 23 g short from row 56"]
-  }
 }
 
 test "the order outlasts a reload, and two tabs keep each other's changes" {

@@ -1,7 +1,7 @@
 // Which changes stand and which are ignored, as rows are woven and figures are corrected.
 import test_tabs { BrowserTab, css, wait }
 import ./helpers {
-  panel_balance, change_at, endings, enter, open_order, saved_order, shade_of, shortages,
+  change_at, endings, enter, open_order, panel_balance, saved_order, shade_of, shortages,
   striped_order, ticket,
 }
 

@@ -60,6 +60,11 @@ pub fn weigh(tab: BrowserTab, grams: Int, batch: Int? = none, row: Int? = none) 
   tab.click("Record")
 }
 
+// The row and the batch that the weighing form has.
+pub fn offered(tab: BrowserTab) -> Text {
+  "row {tab.value("After row")}, batch {tab.texts(css(".scales option:checked")).join("")}"
+}
+
 pub const own_yarn = "This color's yarn per knot, mg"
 
 pub fn lane_name(color: Str) -> Text { css(".lane .name", text: color) }
@@ -90,7 +95,7 @@ pub fn chosen_color(tab: BrowserTab) -> Text { only_text(tab, "#wool h2") }
 // The panel's line about what its color needs and has.
 pub fn panel_balance(tab: BrowserTab) -> Text { only_text(tab, ".balance") }
 
-fn only_text(tab: BrowserTab, selector: Str) -> Text {
+pub fn only_text(tab: BrowserTab, selector: Str) -> Text {
   texts = tab.texts(css(selector))
   expect texts.size == 1
   texts[0]

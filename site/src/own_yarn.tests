@@ -1,7 +1,7 @@
 // A color's own yarn per knot.
 import test_tabs { css }
 import ./helpers {
-  panel_balance, choose_lane, count_cells, endings, enter, open_woven, own_yarn, shortages,
+  choose_lane, count_cells, endings, enter, open_woven, own_yarn, panel_balance, shortages,
 }
 
 with test_tabs

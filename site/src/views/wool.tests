@@ -1,6 +1,6 @@
 import test_tabs { css }
 import ../helpers {
-  panel_balance, chosen_color, endings, enter, open_order, saved_order, shortages, striped_order,
+  chosen_color, endings, enter, open_order, panel_balance, saved_order, shortages, striped_order,
   suggested,
 }
 
