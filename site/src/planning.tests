@@ -44,7 +44,7 @@ test "every color is planned in one step, and a second press isn't another" {
     ]
 }
 
-test "a color that's short is left" {
+test "a color that's short is left unplanned" {
   tab = open_order(striped_order(red: [150, 60], blue: [50, 40]))
   tab.click(button)
   expect tab.is_visible("Planned 1 change, which puts 10 g aside.")
@@ -53,7 +53,7 @@ test "a color that's short is left" {
   expect endings_of(tab, "Blue")[0] == "To be changed at row 28, with 10 g put aside."
 }
 
-test "a row that's already typed stays, even if it's ignored" {
+test "planning keeps a row that's already typed, even if it's ignored" {
   (row, ending) =
     each((40, "To be changed at row 40, with 22 g put aside."), (50, "Runs out in row 44."))
   tab = open_two_to_plan()
@@ -92,7 +92,7 @@ test "a weighed color is planned from its weighing, which stays" {
   expect weighing.size == 1 and tab.texts(css(".weighing")) == weighing
 }
 
-test "a color that has a warning is left" {
+test "a color that has a warning is left unplanned" {
   tab = open_woven([150, 140], woven: 20)
   weigh(tab, 74)
   expect tab.is_visible("Red would be 6 g short at the 633.34 mg measured.")
@@ -141,7 +141,7 @@ test "a whole color is left, though just its second change would give it a warni
   expect tab.is_visible("The wool will finish this carpet")
 }
 
-test "the sample gets three changes, which are saved and count as entries" {
+test "planning gives the sample three changes, which are saved and count as entries" {
   tab = open_tab("/")
   (short, row) = (shortages(tab), tab.value("Row"))
   tab.click(button)
@@ -177,7 +177,7 @@ test "a later batch is planned as it stands once the earlier one is" {
   ]
 }
 
-test "an ignored change that's brought back isn't counted" {
+test "an ignored change that planning brings back isn't counted in its message" {
   tab = open_order(striped_order(red: [150, 70, 200]))
   change_at(tab, 34, batch: 2)
   expect tab.count(css(".ignored")) == 1
@@ -186,7 +186,7 @@ test "an ignored change that's brought back isn't counted" {
   expect endings(tab)[1] == "To be changed at row 34, with 8 g put aside."
 }
 
-test "each change can be cleared or retyped by itself" {
+test "each of the best rows can be cleared or retyped by itself" {
   tab = open_two_to_plan()
   tab.click(button)
   change_at(tab, 34)
@@ -203,7 +203,7 @@ test "a press that plans nothing leaves Redo as it was" {
   expect tab.is_visible(nothing) and tab.is_disabled("Undo") and tab.is_enabled("Redo")
 }
 
-test "a row that another tab has typed stays" {
+test "planning keeps a row that another tab has typed" {
   tab = open_two_to_plan()
   other = open_tab("/")
   change_at(other, 40)
@@ -212,7 +212,7 @@ test "a row that another tab has typed stays" {
   expect other.texts(css(".ticket li b")) == ["Row 28", "Row 40"]
 }
 
-test "it works from the keyboard, and leaves the color, the row and the focus" {
+test "Plan the best rows works from the keyboard, and leaves the color, the row and the focus" {
   tab = open_two_to_plan()
   for key in ["c", "right"] { tab.press(key) }
   tab.focus("Copy")
@@ -222,7 +222,7 @@ test "it works from the keyboard, and leaves the color, the row and the focus" {
   expect chosen_color(tab) == "Blue" and tab.value("Row") == "7"
 }
 
-test "it's beside Copy on a phone, and in the help" {
+test "Plan the best rows is beside Copy on a phone, and in the help" {
   tab = open_two_to_plan()
   tab.resize(320, 640)
   (plan, next) = (tab.bounding_box(button), tab.bounding_box("Copy"))

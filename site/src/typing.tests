@@ -34,7 +34,7 @@ test "a tap on Indigo's drawing takes the weight that was typed for Ivory, as on
   expect tab.is_visible("2 colors won't reach the end") and tab.is_disabled("Undo")
 }
 
-test "it takes a change's row and a color's own yarn too" {
+test "a tap on another lane takes a change's row or a color's own yarn that was typed" {
   (field, typed, short) =
     each((change, "251", "268 g short from row 720"), (own_yarn, "66", "280 g short from row 721"))
   tab = open_sample(390, 844, is_touch: true)
@@ -94,7 +94,7 @@ test "however a field is left, its entry is taken for the color that it was type
   expect saved_order(tab) == json.encode(expected)
 }
 
-test "or else it's refused, with the message that Enter gives" {
+test "however a field is left, a bad entry is refused with the message that Enter gives" {
   (field, typed) = each((weight, "0"), (change, "61"), (own_yarn, "wool"))
   tab = open_both_short()
   (before, messages) = (saved_order(tab), css(".toast, [role=alert]"))
@@ -160,7 +160,7 @@ test "one press of Remove takes the row that was typed, and each is a step to un
   expect shortages(tab)[1] == "Madder red 268 g short from row 720"
 }
 
-test "a press only takes the entry if that rewords its button, or takes it away" {
+test "a press does no more than take an entry that rewords its button, or takes it away" {
   (typed, button, ending) = each(
     ("155", "Add a batch of 23 g", "Runs out in row 45."),
     ("200", "Add a batch of 23 g", "Runs out in row 54."),
@@ -174,7 +174,7 @@ test "a press only takes the entry if that rewords its button, or takes it away"
   expect tab.is_disabled("Undo")
 }
 
-test "or if the entry disables it" {
+test "a press does no more than take an entry that disables its button" {
   tab = open_order()
   tab.type("Row", "2")
   hold(tab, "Mark woven to here", is_touch: each(false, true))

@@ -38,7 +38,7 @@ test "a color with no batches has no line" {
   expect (pieces(red).map(it => it.source), level_line(red)) == ([:no_wool], "")
 }
 
-test "nor has one whose only batch was weighed empty, before rows that don't need it" {
+test "a color has no line if its only batch was weighed empty, before rows that don't need it" {
   var order = order_of(four_rows, red: [6])
   order.set_woven(2)
   order.weigh(0, 2, 0, 0)

@@ -38,7 +38,7 @@ test "the sparsest row comes first, and then one that wastes less" {
   expect found.map(it => it.seam.grade()) == [:hidden, :faint]
 }
 
-test "there are at most three, each the sparsest that's far enough after the last" {
+test "there are at most three suggestions, each the sparsest that's far enough after the last" {
   // The gaps have 0, 1, 2, 3 and 4 knots, and their middles are 8, 12, 12 and 12 rows apart.
   gaps = [(2, 0), (2, 1), (6, 2), (6, 3), (6, 4)]
   tally = tally_of(gaps.flat_map(((lead, knots)) => dense(lead) + [knots] + empty(5)) + dense(9))

@@ -79,7 +79,7 @@ fn plan_by_hand(edit order: Order) -> (List<(Int, Int)>, List<Int>) {
   (pressed, cleared)
 }
 
-test "it plans what the desk would by hand, and reports what those cards then say" (job: Job) {
+test "planning does what the desk would by hand, and reports what the cards then say" (job: Job) {
   var order = job.order(), by_hand = job.order()
   planned = plan_best_rows(edit order)
   (pressed, would_warn) = plan_by_hand(edit by_hand)
@@ -93,7 +93,7 @@ test "it plans what the desk would by hand, and reports what those cards then sa
   }
 }
 
-test "it makes no color shorter, and clearing its changes gives back the order" (job: Job) {
+test "planning makes no color shorter, and clearing its changes gives back the order" (job: Job) {
   before = job.order()
   var order = copy before
   _ = plan_best_rows(edit order)

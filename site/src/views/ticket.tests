@@ -87,7 +87,7 @@ test "a batch that runs out gives way to the one that really comes next, if ther
   expect tab.count(css(".ticket .is-last")) == 1
 }
 
-test "with every batch put aside in one row, it starts with wool that's still to be dyed" {
+test "a row in which every batch is put aside starts with wool that's still to be dyed" {
   tab = open_order(striped_order(red: [150, 20]))
   for batch in 1..=2 { change_at(tab, 16, batch: batch) }
   expect ticket(tab) == [
