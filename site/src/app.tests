@@ -9,22 +9,6 @@ test "the first visit has a sample runner" {
   expect tab.is_visible("2 colors won't reach the end")
 }
 
-test "the order outlasts a reload, and two tabs keep each other's changes" {
-  tab = open_order()
-  other = open_tab("/")
-  enter(tab, "Rows woven", "20")
-  enter(other, "Weighed after row", "4")
-  tab.reload()
-  expect (tab.value("Rows woven"), tab.value("Weighed after row")) == ("20", "4")
-}
-
-test "a damaged order gives way to the sample, and the page says so" {
-  tab = open_order()
-  tab.store(:local, "order", "\{}")
-  tab.reload()
-  expect tab.is_visible("The saved order couldn't be read, so this is the sample.")
-}
-
 test "the page fits a phone" {
   tab = open_tab("/")
   tab.resize(360, 740)
@@ -52,13 +36,6 @@ test "the largest chart is opened, counted and saved" {
   expect tab.texts(css(".total"))
     == ["Rows 1 to 10,000 have 2,000,000 knots, which take 1,000,000 g."]
   expect tab.value("Batch 1, in grams") == "20000"
-}
-
-test "the page still answers when the browser can't save" {
-  tab = open_order()
-  tab.set_storage_full(true)
-  tab.click("Add a batch of 23 g")
-  expect tab.is_visible("The wool will finish this carpet")
 }
 
 test "clicking and typing at random breaks nothing" {

@@ -1,9 +1,9 @@
 // Leaving a field without pressing Enter.
 import json
-import test_tabs { BrowserTab, becomes_true, css, open_blank_tab, wait }
+import test_tabs { BrowserTab, becomes_true, css, open_blank_tab, open_tab, wait }
 import ./helpers {
-  chosen_color, endings, enter, lane_name, open_order, own_yarn, saved_order, shortages,
-  striped_order, track,
+  choose_lane, chosen_color, endings, enter, lane_name, open_order, own_yarn, saved_order,
+  shortages, striped_order, track,
 }
 
 with test_tabs
@@ -114,6 +114,19 @@ test "an entry is taken when it corrects one that couldn't be read" {
   tab.type(weight, "170")
   leave(tab, each(Way.tap_drawing, :two_fingers, :reload))
   expect shortages(tab)[1] == "Red 3 g short from row 60"
+}
+
+test "a reload takes a weight that was typed, but another lane discards a new batch's" {
+  tab = open_tab("/")
+  tab.type("Batch 2, in grams", "1068")
+  tab.reload()
+  expect shortages(tab) == ["Sky blue 106 g short from row 512"]
+  expect endings(tab)[1] == "Reaches the end with 0 g to spare."
+
+  tab.type("New batch, in grams", "300")
+  choose_lane(tab, "Indigo")
+  choose_lane(tab, "Madder red")
+  expect tab.value("New batch, in grams") == "" and endings(tab).size == 2
 }
 
 // A press that's held for a tenth of a second, at the place where it began.
@@ -255,4 +268,16 @@ test "any press straight after typing does just what it would have after Enter" 
   }
 
   expect outcomes[1] == outcomes[0]
+}
+
+test "a row before the first is refused for a change, and is the first for reading or counting" {
+  typed = each("0", "-1", "{Int.min_value()}")
+  tab = open_order()
+  for field in ["Row", "From row", "To row"] {
+    enter(tab, field, typed)
+    expect tab.value(field) == "1"
+  }
+
+  enter(tab, change, typed)
+  expect tab.is_visible("That row isn't in the chart, which has 60.") and tab.value(change) == ""
 }

@@ -3,8 +3,8 @@
 import test_tabs { BrowserTab, css, open_tab }
 import ./helpers {
   change_at, choose_from_chart_menu, choose_lane, count_cells, endings, enter, offered, only_text,
-  open_woven, own_yarn, panel_balance, saved_order, shade_of, shortages, suggested, ticket,
-  warnings, weigh,
+  open_order, open_woven, own_yarn, panel_balance, saved_order, shade_of, shortages, striped_order,
+  suggested, ticket, warnings, weigh,
 }
 
 with test_tabs
@@ -143,6 +143,38 @@ test "weighing a batch as it goes on keeps the change that brought it on" {
   expect shortages(tab) == ["Red 12 g short from row 58"]
 }
 
+test "a weighing keeps two earlier changes, one in a woven row and one at the very next" {
+  tab = open_order(striped_order(red: [150, 60, 70, 100]))
+  change_at(tab, 20)
+  change_at(tab, 34, batch: 2)
+  enter(tab, "Rows woven", "33")
+  weigh(tab, 70, batch: 3)
+  expect endings(tab) == [
+    "Changed at row 20, before the weighing.",
+    "Changed at row 34, before the weighing.",
+    "Runs out in row 50.",
+    "Reaches the end with 48 g to spare.",
+  ]
+  expect panel_balance(tab) == "Needs 122 g for 243 knots after row 33, and has 170 g."
+  expect tab.texts(css(".ticket li b")) == ["Row 50"]
+}
+
+test "a Remove that would let the weighed batch tie more knots says to clear the weighing" {
+  tab = open_woven([150, 200, 200])
+  weigh(tab, 35, batch: 1, row: 30)
+  change_at(tab, 34, batch: 2)
+  expect endings(tab) == [
+    "Ended before the change at row 34.",
+    "Changed at row 34, with 200 g put aside.",
+    "Reaches the end with 78 g to spare.",
+  ]
+  tab.click("Remove batch 2")
+  expect endings(tab).size == 3
+  expect tab.is_visible(
+    "Red: that would let batch 1 tie more knots, though it has ended. It was weighed, so clear the weighing first."
+  )
+}
+
 test "an earlier batch's change is ignored if it's two rows after the weighing" {
   tab = open_woven([150, 110], woven: 32)
   change_at(tab, 34)
@@ -255,6 +287,19 @@ test "the knots are counted from the row of the cards' weights" {
   enter(tab, "Weighed after row", "10")
   weigh(tab, 27, row: 18)
   expect measured(tab) == "Used 73 g for 0 knots. There's no figure without any knots."
+}
+
+test "the cards' row stays before a weighing that's measured from it" {
+  tab = open_woven([100, 60, 200])
+  enter(tab, "Weighed after row", "20")
+  weigh(tab, 25, batch: 1)
+  expect measured(tab) == "Used 75 g for 146 knots, which is 513.7 mg a knot."
+  expect endings(tab)[2] == "Reaches the end with 185 g to spare."
+  enter(tab, "Weighed after row", "40")
+  expect tab.value("Weighed after row") == "20"
+  expect tab.is_visible(
+    "Red: a weighing's row has to be later than “Weighed after row”, and 40 isn't later than 40."
+  )
 }
 
 test "a change that a weighing puts out of reach is dropped when it's woven, and the figures stay" {

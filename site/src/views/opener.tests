@@ -28,6 +28,17 @@ test "a pasted chart starts with no wool, and Undo brings back the last order" {
   expect shortages(tab) == ["Red 23 g short from row 56"]
 }
 
+test "a pasted chart's colors are short of all their wool, until a batch is added" {
+  tab = open_tab("/")
+  choose_from_chart_menu(tab, "Open a chart…")
+  tab.type(css("textarea"), "R #a32a26 Madder red\n. #ecdebe Ivory\n\nRRRRRRR\nRR...RR\nR..R..R")
+  tab.click("Open")
+  enter(tab, "Yarn per knot, mg", "1000")
+  expect shortages(tab) == ["Madder red 14 g short from row 1", "Ivory 7 g short from row 2"]
+  enter(tab, "New batch, in grams", "10")
+  expect shortages(tab) == ["Madder red 4 g short from row 2", "Ivory 7 g short from row 2"]
+}
+
 test "a smaller chart that comes back by Redo brings the row and the color within it" {
   tab = open_order()
   choose_from_chart_menu(tab, "Open a chart…")

@@ -54,6 +54,18 @@ test "suggestions keep to the look-back, and to the wool that can be spared" {
     == ["Row 34 is sparse enough, but a change there would leave this color 39 g short."]
 }
 
+test "the least bad row is offered until the look-back reaches a sparse one" {
+  tab = open_order(striped_order(red: [150, 200]))
+  for (look_back, obstacles, offer) in [
+    ("5", 1, "Row 39 Visible 85% of nearby knots Puts 27 g aside Plan"),
+    ("10", 0, "Row 34 Faint 10% of nearby knots Puts 38 g aside Plan"),
+  ] {
+    enter(tab, "Look back, rows", look_back)
+    expect tab.texts(css(".suggestion")) == [offer]
+    expect tab.count(css(".obstacle", text: "No row within reach is sparse enough.")) == obstacles
+  }
+}
+
 test "a color that's short is told the shortfall that a change would leave" {
   tab = open_order(striped_order(red: [150]))
   expect tab.texts(css(".cost"))[1] == "Puts 38 g aside, so 122 g short"
