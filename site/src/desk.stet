@@ -36,9 +36,9 @@ pub fn set_woven(rows: Int) {
   toasts.show(dropped.map(it => announce(it)).join(" "), kind: :warning, duration: 15s)
 }
 
-pub fn set_weighed_at(rows: Int) {
-  is_new = rows != @current.weighed_at
-  if change(it => it.set_weighed_at(rows)) is not none and is_new {
+pub fn set_cards_row(rows: Int) {
+  is_new = rows != @current.cards_row
+  if change(it => it.set_cards_row(rows)) is not none and is_new {
     toasts.show("Every card's weight is taken as from row {rows.with_commas()}.")
   }
 }
@@ -129,7 +129,7 @@ fn report(planned: Planned) -> Text {
 fn explain(refusal: Refusal) -> Text {
   match refusal {
     :no_such_row => "That row isn't in the chart, which has {@current.rows().with_commas()}."
-    :woven_before_weighing => "The wool can't have been weighed after more rows than are woven."
+    :cards_row_not_woven => "The wool can't have been weighed after more rows than are woven."
     :too_many_batches => "A color can have up to {max_batches} batches."
     :remove_first(batch) =>
       "That would let a batch that has ended tie more knots. Remove batch {batch + 1} first."
@@ -141,7 +141,7 @@ fn explain(refusal: Refusal) -> Text {
 fn explain_clash(clash: Clash) -> Text {
   match clash {
     :not_woven(rows) => "a weighing after row {rows.with_commas()} needs that row to be woven."
-    :too_early(rows, weighed_at) => "a weighing's row has to be later than “Weighed after row”, and {rows.with_commas()} isn't later than {weighed_at.with_commas()}."
+    :too_early(rows, cards_row) => "a weighing's row has to be later than “Weighed after row”, and {rows.with_commas()} isn't later than {cards_row.with_commas()}."
     :too_heavy(batch, left, weight) => "batch {batch + 1} can't weigh {words.grams(weight)} and have {words.grams(left)} left at the weighing."
     :changed(weighing, batch, row) => "batch {weighing.batch + 1} can't be on the loom for a weighing after row {weighing.rows.with_commas()} if batch {batch + 1} is changed at row {row_number(row)}."
     :removed(weighed) => "batch {weighed + 1} was weighed, so neither it nor an earlier one can be removed. Clear the weighing first."

@@ -15,7 +15,7 @@ fn open_weighed_after_45(weights: [Int]) -> BrowserTab {
   var order = Order("Plain", chart_of(List.filled(60, "0000000000").join(" ")), 500)
   {
     order.set_woven(45)
-    order.set_weighed_at(45)
+    order.set_cards_row(45)
     for grams in weights { order.add_batch(0, grams) }
   } catch _ {
     panic("the order is valid")

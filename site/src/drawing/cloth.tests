@@ -18,11 +18,11 @@ expect woven(Look {}) == [red, darker_red, blue, blue, darker_red, clear]
 expect woven(Look { shows_batches: false }) == [red, red, blue, blue, red, clear]
 expect woven(Look { only_color: 0 }) == [red, darker_red, faded_blue, faded_blue, darker_red, clear]
 
-test "a change that was made before the weighing leaves no seam at the weighing" {
+test "a change that was made by the cards' row leaves no seam at that row" {
   var order = order_of("0 0 0 0", red: [9, 1])
   order.set_change(0, 0, 1)
   order.set_woven(2)
-  order.set_weighed_at(2)
+  order.set_cards_row(2)
   expect weave(order.chart.value, review(order), Look {}) == red + red + red + clear
 }
 

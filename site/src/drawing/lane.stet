@@ -16,7 +16,7 @@ pub data Piece { source: Source, path: Text }
 
 pub fn pieces(outlook: Outlook) -> List<Piece> {
   tally = outlook.tally
-  var ends = [(Source.earlier_wool, F64(outlook.supply.weighed_at))].list()
+  var ends = [(Source.earlier_wool, F64(outlook.supply.start_row))].list()
   for batch, stretch in outlook.forecast.stretches {
     ends.push((:batch(batch), end_of(stretch, tally)))
   }
@@ -64,7 +64,7 @@ pub fn level_line(outlook: Outlook) -> Text {
   // The only batch may have been weighed empty.
   if largest == 0 { return "" }
 
-  var path = "", from = F64(outlook.supply.weighed_at)
+  var path = "", from = F64(outlook.supply.start_row)
   for stretch in outlook.forecast.stretches {
     to = end_of(stretch, tally)
     if to <= from { continue }

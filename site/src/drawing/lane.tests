@@ -14,10 +14,10 @@ test "the bars change batch part of the way through a row" {
   expect level_line(red) == "M0 8L1 81.60L1.50 100M1.50 63.20L2 81.60L3 81.60L3.25 100"
 }
 
-test "the line starts at the weighing, and stops above the foot at a planned change" {
+test "the line starts where the forecast does, and stops above the foot at a planned change" {
   var order = order_of(four_rows, red: [4, 4])
   order.set_woven(1)
-  order.set_weighed_at(1)
+  order.set_cards_row(1)
   order.set_change(0, 0, 2)
   red = review(order)[0]
   expect pieces(red).map(it => it.source) == [:earlier_wool, :batch(0), :batch(1)]

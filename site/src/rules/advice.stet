@@ -154,8 +154,8 @@ pub fn obstacle(tally: Tally, supply: Supply, question: Question) -> Obstacle? {
 pub fn with_change(supply: Supply, batch: Int, row: Row) -> Supply {
   require 0 <= batch < supply.batches.size
   claim never panics
-  claim result.per_knot == supply.per_knot and result.weighed_at == supply.weighed_at
-  claim result.woven == supply.woven and result.on_loom == supply.on_loom
+  claim result.per_knot == supply.per_knot and result.start_row == supply.start_row
+  claim result.woven == supply.woven and result.weighed_batch == supply.weighed_batch
   claim result.batches.size == supply.batches.size
   claim every i, it in supply.batches {
     result.batches[i].grams == it.grams

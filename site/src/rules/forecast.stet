@@ -12,20 +12,23 @@ pub type Row = Int where 0 <= it <= max_rows
 // A batch is tied to its last knot, unless it's to be put aside just before the row `change_at`.
 pub data Batch { grams: GramsLeft, change_at: Row? = none }
 
-// One color's batches, in the order of their use, as they weighed after `weighed_at` rows. A
-// change in one of the `woven` rows has been made. If the color was weighed by itself, `on_loom` is
-// the batch that was on the loom then.
+// One color's batches, in the order of their use, with their weights at the start of its forecast.
+// The start is after `start_row` rows. That's the row of the color's weighing, which is of the
+// `weighed_batch`, or else the row of the cards' weights. A change in one of the `woven` rows has
+// been made.
 pub data Supply {
   batches: List<Batch>,
   per_knot: PerKnot,
-  weighed_at: Row = 0,
+  start_row: Row = 0,
   woven: Row = 0,
-  on_loom: Int? = none,
-} where weighed_at <= woven and (on_loom is none or on_loom is some(it) and 0 <= it < batches.size)
+  weighed_batch: Int? = none,
+}
+  where start_row <= woven
+    and (weighed_batch is none or weighed_batch is some(it) and 0 <= it < batches.size)
 
 // A batch runs out in the first row that it can't finish. It has `ended` if a later batch was
-// changed before the weighing or was on the loom at it, and it wasn't changed by then itself. It
-// has `ended_before` a woven row since the weighing if a later batch was changed there, and it
+// changed before the start or was weighed, and it wasn't changed by then itself. It
+// has `ended_before` a woven row since the start if a later batch was changed there, and it
 // hadn't given way by then.
 pub type Ending =
   | runs_out(row: Int)
@@ -36,8 +39,8 @@ pub type Ending =
   | unused
 
 // The batch ties the knots `from..to`, and has the wool to go on until `limit`. One that was off
-// the loom by the weighing has no wool to go on with, whatever it weighs. `comes_on` is the first
-// row since the weighing by which the batches before it have given way.
+// the loom by the start has no wool to go on with, whatever it weighs. `comes_on` is the first
+// row since the start by which the batches before it have given way.
 pub data Stretch { comes_on: Int, from: Int, to: Int, limit: Int, ending: Ending }
 
 // The batches tie the knots `start..reach`. `shortfall` is the grams that the rest would take.
@@ -47,14 +50,14 @@ pub fn predict(tally: Tally, supply: Supply) -> Forecast {
   require supply.woven <= tally.rows()
   spec stretches = result.stretches
   claim never panics
-  claim result.start == tally.before[supply.weighed_at]
+  claim result.start == tally.before[supply.start_row]
   claim result.start <= result.reach <= tally.total()
 
   // Each batch takes over at the very knot where the one before it stops, and in the same row.
   claim stretches.size == supply.batches.size
   claim every i, stretch in stretches {
     stretch.from == (if i == 0 { result.start } else { stretches[i - 1].to })
-      and stretch.comes_on == (if i == 0 { supply.weighed_at } else { stretches[i - 1].hands_on() })
+      and stretch.comes_on == (if i == 0 { supply.start_row } else { stretches[i - 1].hands_on() })
       and if is_off_the_loom(supply, i) {
         ties_nothing(stretch, supply, i)
       } else {
@@ -68,17 +71,17 @@ pub fn predict(tally: Tally, supply: Supply) -> Forecast {
     every earlier in 0..i { stretches[earlier].to <= stretch.from }
   }
 
-  // A batch comes on in the first row since the weighing by which the earlier ones have given way.
-  claim every stretch in stretches { supply.weighed_at <= stretch.comes_on <= tally.rows() }
+  // A batch comes on in the first row since the start by which the earlier ones have given way.
+  claim every stretch in stretches { supply.start_row <= stretch.comes_on <= tally.rows() }
   claim every i, stretch in stretches {
-    every row in supply.weighed_at..=max_rows {
+    every row in supply.start_row..=max_rows {
       (row >= stretch.comes_on) == have_given_way(stretches[..i], row)
     }
   }
 
   // The harm would be to take a batch off the loom before it has come on.
   claim every i, stretch in stretches {
-    if stretch.ending is :runs_out(row) | :changed(row) and row >= supply.weighed_at {
+    if stretch.ending is :runs_out(row) | :changed(row) and row >= supply.start_row {
       every earlier in 0..i { is_done_by(stretches[earlier], row) }
     }
   }
@@ -91,7 +94,7 @@ pub fn predict(tally: Tally, supply: Supply) -> Forecast {
         stretch.to <= max(result.start, tally.before[row])
           and (is_done_by(stretch, supply.woven - 1)
             or tally.before[row] == tally.total()
-            or (i < (supply.on_loom else 0) and stretch.ending == :changed(supply.weighed_at)))
+            or (i < (supply.weighed_batch else 0) and stretch.ending == :changed(supply.start_row)))
       }
     }
   }
@@ -105,30 +108,30 @@ pub fn predict(tally: Tally, supply: Supply) -> Forecast {
   // The harm would be to stop weaving for want of wool, with the shortfall already bought.
   claim yarn.is_enough(
     supply.batches.sum(batch => batch.grams) + result.shortfall,
-    tally.between(supply.weighed_at, tally.rows()),
+    tally.between(supply.start_row, tally.rows()),
     supply.per_knot,
   )
 
   // That holds without any batch that was changed in a woven row, or any batch before it, for the
-  // rows since both the change and the weighing.
+  // rows since both the change and the start.
   claim every i, batch in supply.batches {
     if batch.change_at is some(row) and row < supply.woven {
       yarn.is_enough(
         supply.batches[i + 1..].sum(later => later.grams) + result.shortfall,
-        tally.between(max(row, supply.weighed_at), tally.rows()),
+        tally.between(max(row, supply.start_row), tally.rows()),
         supply.per_knot,
       )
     }
   }
 
-  start = tally.before[supply.weighed_at]
+  start = tally.before[supply.start_row]
   first_in_use = supply.first_in_use()
-  var laid = List<Stretch>(), reach = start, comes_on = Int(supply.weighed_at)
+  var laid = List<Stretch>(), reach = start, comes_on = Int(supply.start_row)
   for at, batch in supply.batches {
     invariant laid.size == at and start <= reach <= tally.total()
     invariant reach == (if at == 0 { start } else { laid[at - 1].to })
-    invariant comes_on == (if at == 0 { supply.weighed_at } else { laid[at - 1].hands_on() })
-    invariant if at <= first_in_use { reach == start and comes_on == supply.weighed_at }
+    invariant comes_on == (if at == 0 { supply.start_row } else { laid[at - 1].hands_on() })
+    invariant if at <= first_in_use { reach == start and comes_on == supply.start_row }
     invariant reach == tally.total() or every it in laid { is_done_by(it, comes_on) }
 
     // No batch is cut off before it has come on.
@@ -166,7 +169,7 @@ pub fn predict(tally: Tally, supply: Supply) -> Forecast {
 
   prove every i, batch in supply.batches {
     if batch.change_at is some(row) and row < supply.woven {
-      laid[i].to <= tally.before[max(row, supply.weighed_at)]
+      laid[i].to <= tally.before[max(row, supply.start_row)]
     }
   }
 
@@ -192,9 +195,9 @@ pub proof fn dyeing_the_shortfall_finishes(
 pub spec fn adds_a_batch(supply: Supply, more: Supply, grams: Grams) -> Bool {
   more.batches == supply.batches + [Batch { grams }]
     and more.per_knot == supply.per_knot
-    and more.weighed_at == supply.weighed_at
+    and more.start_row == supply.start_row
     and more.woven == supply.woven
-    and more.on_loom == supply.on_loom
+    and more.weighed_batch == supply.weighed_batch
 }
 
 // Whether weaving on until `rows` takes in a change of this batch's that's being ignored.
@@ -204,20 +207,21 @@ pub spec fn is_dropped(supply: Supply, forecast: Forecast, batch: Int, rows: Int
     and forecast.stretches[batch].ending is not :changed(_)
 }
 
-// A change before the weighing has been made, so its batch and all those before it are done with.
-// So are those before the one that was on the loom.
+// A change before the start has been made, so its batch and all those before it are done with.
+// So are those before the weighed one.
 pub spec fn is_off_the_loom(supply: Supply, batch: Int) -> Bool {
-  (supply.on_loom is some(weighed) and batch < weighed) or any later in batch..supply.batches.size {
-    supply.batches[later].change_at is some(row) and row < supply.weighed_at
-  }
+  (supply.weighed_batch is some(weighed) and batch < weighed)
+    or any later in batch..supply.batches.size {
+      supply.batches[later].change_at is some(row) and row < supply.start_row
+    }
 }
 
 // What the stretch of such a batch has to be. A change that has been made is never ignored, and
-// one at the very next row has been made if a later batch was on the loom.
+// one at the very next row has been made if a later batch was weighed.
 pub spec fn ties_nothing(stretch: Stretch, supply: Supply, batch: Int) -> Bool {
-  is_replaced = supply.on_loom is some(weighed) and batch < weighed
+  is_replaced = supply.weighed_batch is some(weighed) and batch < weighed
   stretch.from == stretch.to == stretch.limit and match supply.batches[batch].change_at {
-    some(row) if row < supply.weighed_at or (row == supply.weighed_at and is_replaced) =>
+    some(row) if row < supply.start_row or (row == supply.start_row and is_replaced) =>
       stretch.ending == :changed(row)
     else => stretch.ending == :ended
   }
@@ -291,8 +295,8 @@ pub spec fn is_woven_on(tally: Tally, supply: Supply, later: Supply) -> Bool {
   supply.woven <= later.woven
     and supply.woven <= tally.rows()
     and later.per_knot == supply.per_knot
-    and later.weighed_at == supply.weighed_at
-    and later.on_loom == supply.on_loom
+    and later.start_row == supply.start_row
+    and later.weighed_batch == supply.weighed_batch
     and later.batches.size == supply.batches.size
     and every i, it in supply.batches {
       later.batches[i]
@@ -333,8 +337,8 @@ proof fn weaving_on_keeps_stretches(tally: Tally, supply: Supply, later: Supply,
 // What becomes of the first `count` batches doesn't depend on those that follow them, unless one of
 // those was changed in a woven row.
 pub proof fn later_batches_dont_matter(tally: Tally, one: Supply, other: Supply, count: Int) {
-  require one.per_knot == other.per_knot and one.weighed_at == other.weighed_at
-  require one.woven == other.woven <= tally.rows() and one.on_loom == other.on_loom
+  require one.per_knot == other.per_knot and one.start_row == other.start_row
+  require one.woven == other.woven <= tally.rows() and one.weighed_batch == other.weighed_batch
   require 0 <= count <= min(one.batches.size, other.batches.size)
   require every i in 0..count {
     one.batches[i] == other.batches[i]
@@ -368,14 +372,14 @@ proof fn has_one_stretch(
   claim a == b
 }
 
-// The position of the batch that takes over at the weighing. It's past the end if there's none.
+// The position of the batch that takes over at the start. It's past the end if there's none.
 pub fn Supply.first_in_use(self) -> Int {
   claim 0 <= result <= @batches.size
   claim every batch in 0..@batches.size { is_off_the_loom(self, batch) == (batch < result) }
 
-  first = @on_loom else 0
+  first = @weighed_batch else 0
   last_changed =
-    @batches.find_last_where(it => it.changed_before(@weighed_at) is not none) else return first
+    @batches.find_last_where(it => it.changed_before(@start_row) is not none) else return first
   max(first, last_changed + 1)
 }
 
@@ -412,12 +416,12 @@ fn Batch.changed_before(self, rows: Int) -> Row? {
   if row < rows { row } else { none }
 }
 
-// The stretch of a batch that was off the loom by the weighing. A batch can be weighed as it goes
+// The stretch of a batch that was off the loom by the start. A batch can be weighed as it goes
 // on, which is after the change that starts the next row.
 fn empty_stretch(at: Int, supply: Supply, batch: Int) -> Stretch {
-  rows = if batch < (supply.on_loom else 0) { supply.weighed_at + 1 } else { supply.weighed_at }
+  rows = if batch < (supply.weighed_batch else 0) { supply.start_row + 1 } else { supply.start_row }
   ending = supply.batches[batch].changed_before(rows).map(row => Ending.changed(row)) else :ended
-  Stretch { comes_on: supply.weighed_at, from: at, to: at, limit: at, ending }
+  Stretch { comes_on: supply.start_row, from: at, to: at, limit: at, ending }
 }
 
 // The stretch of a batch that's still in use. A change that's set for a row outside its reach is
@@ -500,7 +504,7 @@ pub spec fn have_given_way(stretches: [Stretch], row: Int) -> Bool {
   }
 }
 
-// How many batches have left knots in the carpet since the weighing, before this one.
+// How many batches have left knots in the carpet since the start, before this one.
 pub fn Forecast.changes_before(self, batch: Int) -> Int {
   @stretches[..batch].count(stretch => stretch.knots() > 0)
 }

@@ -28,7 +28,7 @@ test "scraps too short for a knot don't add up across batches" {
 }
 
 test "wool that was weighed part of the way isn't charged for the rows before" {
-  supply = Supply { ..supply_of([5]), weighed_at: 2, woven: 2 }
+  supply = Supply { ..supply_of([5]), start_row: 2, woven: 2 }
   forecast = predict(tally_of([9, 9, 4, 4]), supply)
   expect (endings(forecast), forecast.shortfall) == ([:runs_out(3)], 3)
 }
@@ -46,11 +46,11 @@ test "a change that the batch can't reach is ignored" {
   expect endings(predict(tally_of([4, 4, 4, 4]), supply)) == [:runs_out(1), :runs_out(2), :finishes]
 }
 
-test "a change before the weighing has been made, though no knots of its color are left" {
+test "a change before the start has been made, though no knots of its color are left" {
   supply = Supply {
     batches: [Batch { grams: 3 }, Batch { grams: 5, change_at: 1 }],
     per_knot: 1000,
-    weighed_at: 2,
+    start_row: 2,
     woven: 2,
   }
 
@@ -85,7 +85,7 @@ test "a batch ends at the earliest woven change that follows it, unless it has g
 type Count = Int where 0 <= it <= 10
 type Weight = Int where 1 <= it <= 12
 
-// The rows are few, so that changes often fall on either side of the weighing.
+// The rows are few, so that changes often fall on either side of the start.
 type Counts = List<Count> where 1 <= it.size <= 8
 type NearRow = Int where 0 <= it <= 8
 data Entry { grams: Weight, change_at: NearRow? }
@@ -100,18 +100,18 @@ test "matches weaving one knot at a time" (
   first: Count,
   rest: List<Count>,
   entries: List<Entry>,
-  weighing: NearRow,
+  start: NearRow,
   woven_since: NearRow,
   weighed: Weighed?,
 ) {
   counts = [Int(first)] + rest.map(count => Int(count))
-  weighed_at = Row(min(weighing, counts.size))
-  woven = Row(min(weighing + woven_since, counts.size))
+  start_row = Row(min(start, counts.size))
+  woven = Row(min(start + woven_since, counts.size))
 
   // How each batch came off the loom. The one in use is the first that hasn't.
   var done = List<Ending>()
   for i, entry in entries {
-    if entry.change_at is some(row) and row + 1 <= weighed_at {
+    if entry.change_at is some(row) and row + 1 <= start_row {
       while done.size < i { done.push(:ended) }
       done.push(:changed(row))
     }
@@ -119,19 +119,19 @@ test "matches weaving one knot at a time" (
 
   // If one batch was weighed by itself, those before it are off the loom too. A change of theirs
   // at the very next row has been made.
-  var batches = batches_of(entries), on_loom: Int? = none
+  var batches = batches_of(entries), weighed_batch: Int? = none
   if weighed is some(it) and done.size < entries.size {
     batch = done.size + it.batch % (entries.size - done.size)
     while done.size < batch { done.push(:ended) }
     for earlier in 0..batch {
-      if entries[earlier].change_at == weighed_at { done[earlier] = :changed(weighed_at) }
+      if entries[earlier].change_at == start_row { done[earlier] = :changed(start_row) }
     }
 
-    (batches[batch].grams, on_loom) = (it.grams, some(batch))
+    (batches[batch].grams, weighed_batch) = (it.grams, some(batch))
   }
 
   var milligrams = batches.map(it => it.grams * 1000), untied = 0
-  for row in weighed_at..counts.size {
+  for row in start_row..counts.size {
     // A change is made before the row's first knot, if the color has any left to tie.
     for knot in 0..max(counts[row], 1) {
       can_change = knot == 0 and counts[row..].sum() > 0
@@ -154,7 +154,7 @@ test "matches weaving one knot at a time" (
     }
   }
 
-  supply = Supply { batches, per_knot: 700, weighed_at, woven, on_loom }
+  supply = Supply { batches, per_knot: 700, start_row, woven, weighed_batch }
   forecast = predict(tally_of(counts), supply)
   expect endings(forecast).filter(it => it is not :finishes | :unused) == done
   expect forecast.shortfall == (untied * 700 + 999) / 1000
@@ -164,8 +164,8 @@ test "weighing what's left leaves the answer the same" (counts: Counts, entries:
   tally = tally_of(counts.map(count => Int(count)))
   batches = batches_of(entries)
   before = predict(tally, Supply { batches, per_knot: 1000 })
-  for weighed_at in 0..=tally.rows() {
-    tied = tally.before[weighed_at]
+  for start_row in 0..=tally.rows() {
+    tied = tally.before[start_row]
     if tied > before.reach { break }
 
     // A batch that's used up is removed, unless it was changed. Just the changes that were kept
@@ -177,7 +177,8 @@ test "weighing what's left leaves the answer the same" (counts: Counts, entries:
       if grams > 0 or change_at is not none { left.push(Batch { grams: max(grams, 1), change_at }) }
     }
 
-    after = predict(tally, Supply { batches: left, per_knot: 1000, weighed_at, woven: weighed_at })
+    after = predict(tally, Supply { batches: left, per_knot: 1000, start_row, woven: start_row })
+
     expect (after.shortfall, after.dry_row(tally)) == (before.shortfall, before.dry_row(tally))
   }
 }

@@ -17,24 +17,28 @@ const usual_look_back = 120
 data Entries {
   wool: List<List<Card>>,
   woven: Row,
-  weighed_at: Row,
+  cards_row: Row,
   per_knot: PerKnot,
   look_back: Row,
   own_yarn: Map<Int, PerKnot> = Map(),
   weighings: Map<Int, Weighing> = Map(),
 }
 
-Entries is Json
+Entries is Json { cards_row as "weighed_at" }
 
-// `wool` has a list of batches for each of the chart's colors. `own_yarn` and `weighings` have the
-// colors that don't follow `per_knot` and `weighed_at`. `at_start` has the entries as they were
-// when it was opened or generated, unless it was saved before those were kept.
+// `wool` has a card for each batch of each of the chart's colors. `cards_row` is the page's
+// "Weighed after row", which is how many rows were woven when the cards had their weights. A
+// "weighing" is always a single color's, at the loom.
+//
+// `own_yarn` and `weighings` have the colors that don't follow `per_knot` and `cards_row`.
+// `at_start` has the entries as they were when it was opened or generated, unless it was saved
+// before those were kept.
 pub type Order {
   pub readonly title: Text,
   pub readonly chart: Frozen<Chart>,
   pub readonly wool: List<List<Card>>,
   pub readonly woven: Row,
-  pub readonly weighed_at: Row,
+  pub readonly cards_row: Row,
   pub per_knot: PerKnot,
   pub look_back: Row,
   pub readonly own_yarn: Map<Int, PerKnot> = Map(),
@@ -42,16 +46,17 @@ pub type Order {
   at_start: Entries? = none,
 }
   claim @wool.size == @chart.dyes.size
-  claim @weighed_at <= @woven <= @chart.rows.size
+  claim @cards_row <= @woven <= @chart.rows.size
   claim every color, it in @weighings {
-    0 <= color < @wool.size and fits(it, @wool[color], @weighed_at, @woven)
+    0 <= color < @wool.size and fits(it, @wool[color], @cards_row, @woven)
   }
 
-pub Order is Json
+// Orders that are already saved have the older name.
+pub Order is Json { cards_row as "weighed_at" }
 
 pub type Refusal =
   | no_such_row
-  | woven_before_weighing
+  | cards_row_not_woven
   | too_many_batches
   | remove_first(batch: Int)
   | weighing(color: Int, clash: Clash)
@@ -69,7 +74,7 @@ pub fn Order.new(title: Str, take chart: Chart, per_knot: PerKnot) -> Order {
     chart: Frozen.of(chart),
     wool,
     woven: 0,
-    weighed_at: 0,
+    cards_row: 0,
     per_knot,
     look_back: usual_look_back,
   }
@@ -91,7 +96,7 @@ fn Order.entries(self) -> Entries {
   Entries {
     wool: @wool,
     woven: @woven,
-    weighed_at: @weighed_at,
+    cards_row: @cards_row,
     per_knot: @per_knot,
     look_back: @look_back,
     own_yarn: @own_yarn,
@@ -109,9 +114,9 @@ pub fn Order.supply(self, color: Int) -> Supply {
   Supply {
     batches: batches_of(@wool[color], weighing),
     per_knot: @own_yarn.get(color) else @per_knot,
-    weighed_at: weighing?.rows else @weighed_at,
+    start_row: weighing?.rows else @cards_row,
     woven: @woven,
-    on_loom: weighing?.batch,
+    weighed_batch: weighing?.batch,
   }
 }
 
@@ -126,8 +131,7 @@ pub data Dropped { color: Int, batch: Int, row: Int }
 // would be taken as made.
 pub fn Order.set_woven(edit self, rows: Int) -> ignorable List<Dropped> {
   claim succeeds
-    == (old @weighed_at <= rows <= old @rows()
-      and every _, it in old @weighings { it.rows <= rows })
+    == (old @cards_row <= rows <= old @rows() and every _, it in old @weighings { it.rows <= rows })
   claim if fails {
     identical(self, old self)
   } else {
@@ -167,7 +171,7 @@ pub fn Order.set_woven(edit self, rows: Int) -> ignorable List<Dropped> {
     }
   }
 
-  if rows < @weighed_at { fail Refusal.woven_before_weighing }
+  if rows < @cards_row { fail Refusal.cards_row_not_woven }
   dropped = @ignored_until(rows)
   for at, it in dropped {
     invariant every color, batches in old @wool {
@@ -226,12 +230,9 @@ spec fn lists_the_dropped(listed: [Dropped], order: Order, rows: Int) -> Bool {
     }
 }
 
-pub fn Order.set_weighed_at(edit self, rows: Int) {
+pub fn Order.set_cards_row(edit self, rows: Int) {
   claim succeeds == (0 <= rows <= old @woven and every _, it in old @weighings { rows < it.rows })
-  claim identical(self, Order {
-    ..old self,
-    weighed_at: if fails { old @weighed_at } else { rows },
-  })
+  claim identical(self, Order { ..old self, cards_row: if fails { old @cards_row } else { rows } })
 
   if not (0 <= rows <= @rows()) { fail Refusal.no_such_row }
   for color in 0..@wool.size {
@@ -240,8 +241,8 @@ pub fn Order.set_weighed_at(edit self, rows: Int) {
     }
   }
 
-  if rows > @woven { fail Refusal.woven_before_weighing }
-  @weighed_at = rows
+  if rows > @woven { fail Refusal.cards_row_not_woven }
+  @cards_row = rows
 }
 
 // Records that `batch` was on the loom after `rows`, in place of any weighing that the color has.
@@ -249,7 +250,7 @@ pub fn Order.weigh(edit self, color: Int, rows: Int, batch: Int, grams: GramsLef
   require 0 <= color < @wool.size and 0 <= batch < @wool[color].size
   claim succeeds
     == (0 <= rows <= old @rows()
-      and fits(Weighing { rows, batch, grams }, old @wool[color], old @weighed_at, old @woven))
+      and fits(Weighing { rows, batch, grams }, old @wool[color], old @cards_row, old @woven))
   claim if fails {
     identical(self, old self)
   } else {
@@ -259,7 +260,7 @@ pub fn Order.weigh(edit self, color: Int, rows: Int, batch: Int, grams: GramsLef
   claim if succeeds { @weighings.get(color) == Weighing { rows, batch, grams } }
 
   if rows > @woven { fail Refusal.weighing(color, :not_woven(rows)) }
-  if rows <= @weighed_at { fail Refusal.weighing(color, :too_early(rows, @weighed_at)) }
+  if rows <= @cards_row { fail Refusal.weighing(color, :too_early(rows, @cards_row)) }
   weight = @wool[color][batch].grams
   if grams > weight {
     fail Refusal.weighing(color, :too_heavy(batch, grams, weight))
@@ -337,21 +338,21 @@ pub fn Order.remove_batch(edit self, color: Int, batch: Int) {
 // one.
 fn in_the_way(tally: Tally, supply: Supply, batch: Int) -> Int? {
   require supply.woven <= tally.rows() and 0 <= batch < supply.batches.size
-  require batch > (supply.on_loom else -1)
+  require batch > (supply.weighed_batch else -1)
   spec now = predict(tally, supply)
   claim (result is none) == revives_none(now, predict(tally, without(supply, batch)), batch)
 
   // The harm would be to be told to remove a batch that's in use, or to be refused that too.
   claim if result is some(first) {
-    (supply.on_loom else 0) <= first < supply.batches.size
+    (supply.weighed_batch else 0) <= first < supply.batches.size
       and now.stretches[first].ending is :ended | :ended_before(_)
-      and (supply.on_loom == first
+      and (supply.weighed_batch == first
         or revives_none(now, predict(tally, without(supply, first)), first))
   }
 
   // Removing an ended batch only gives knots to those after it, so this comes to an end.
   var found = try revived_by(tally, supply, batch)
-  while supply.on_loom != found and revived_by(tally, supply, found) is some(later) {
+  while supply.weighed_batch != found and revived_by(tally, supply, found) is some(later) {
     found = later
   }
 
@@ -442,8 +443,8 @@ spec fn revives_none(now: Forecast, after: Forecast, removed: Int) -> Bool {
 // Nothing has changed but one color's batches.
 spec fn differs_only_in(color: Int, order: Order, before: Order) -> Bool {
   (order.title, order.chart, order.per_knot) == (before.title, before.chart, before.per_knot)
-    and (order.woven, order.weighed_at, order.look_back)
-      == (before.woven, before.weighed_at, before.look_back)
+    and (order.woven, order.cards_row, order.look_back)
+      == (before.woven, before.cards_row, before.look_back)
     and identical(order.own_yarn, before.own_yarn)
     and identical(order.weighings, before.weighings)
     and order.at_start == before.at_start

@@ -3,16 +3,16 @@ import ./samples { chart_of }
 
 fn four_rows() -> Order { Order("Sample", chart_of("0011 1111 0120 2220"), 1000) }
 
-test "the rows woven stay between the weighing and the end" {
+test "the rows woven stay between the cards' row and the end" {
   var order = four_rows()
   expect order.set_woven(5) fails Refusal.no_such_row
   expect order.set_woven(-1) fails Refusal.no_such_row
   order.set_woven(4)
-  order.set_weighed_at(2)
-  expect order.set_woven(1) fails Refusal.woven_before_weighing
+  order.set_cards_row(2)
+  expect order.set_woven(1) fails Refusal.cards_row_not_woven
   order.set_woven(2)
-  expect order.set_weighed_at(3) fails Refusal.woven_before_weighing
-  expect (order.woven, order.weighed_at) == (2, 2)
+  expect order.set_cards_row(3) fails Refusal.cards_row_not_woven
+  expect (order.woven, order.cards_row) == (2, 2)
 }
 
 test "batches are added, weighed, changed and removed, each in its own color" {
@@ -110,7 +110,7 @@ fn weighed() -> Order {
 
 test "a weighing is taken up to each of its limits, and replaces the last" {
   var order = weighed()
-  order.set_weighed_at(1)
+  order.set_cards_row(1)
   order.set_change(1, 2, 2)
   expect order.weigh(1, 4, 0, 0) fails Refusal.weighing(1, :not_woven(4))
   expect order.weigh(1, 1, 0, 0) fails Refusal.weighing(1, :too_early(1, 1))
@@ -123,14 +123,14 @@ test "a weighing is taken up to each of its limits, and replaces the last" {
 test "no other entry can break a weighing" {
   var order = weighed()
   expect order.set_woven(1) fails Refusal.weighing(1, :not_woven(2))
-  expect order.set_weighed_at(2) fails Refusal.weighing(1, :too_early(2, 2))
+  expect order.set_cards_row(2) fails Refusal.weighing(1, :too_early(2, 2))
   expect order.set_weight(1, 1, 3) fails Refusal.weighing(1, :too_heavy(1, 4, 3))
   expect order.set_change(1, each(1, 2), 1) fails Refusal.weighing(1, :changed(_, _, 1))
   expect order.remove_batch(1, each(0, 1)) fails Refusal.weighing(1, :removed(1))
   expect order == weighed()
 
   order.set_woven(2)
-  order.set_weighed_at(1)
+  order.set_cards_row(1)
   for (batch, grams) in [(0, 1), (1, 4), (2, 1)] { order.set_weight(1, batch, grams) }
   for (batch, row) in [(0, 1), (1, 2)] { order.set_change(1, batch, row) }
   order.remove_batch(1, 2)

@@ -39,13 +39,13 @@ fn outlook_for(order: Order, color: Int) -> Outlook {
   claim result.supply == Supply {
     batches: batches_of(order.wool[color], order.weighings.get(color)),
     per_knot: order.own_yarn.get(color) else order.per_knot,
-    weighed_at: order.weighings.get(color)?.rows else order.weighed_at,
+    start_row: order.weighings.get(color)?.rows else order.cards_row,
     woven: order.woven,
-    on_loom: order.weighings.get(color)?.batch,
+    weighed_batch: order.weighings.get(color)?.batch,
   }
 
   claim result.measured == match order.weighings.get(color) {
-    some(it) => some(measure(result.tally, order.wool[color], order.weighed_at, it))
+    some(it) => some(measure(result.tally, order.wool[color], order.cards_row, it))
     none => none
   }
 
@@ -88,7 +88,7 @@ fn outlook_for(order: Order, color: Int) -> Outlook {
     advice: questions.map(it => suggest(tally, supply, it)),
     obstacles: questions.map(it => obstacle(tally, supply, it)),
     measured: order.weighings.get(color)
-      .map(it => measure(tally, order.wool[color], order.weighed_at, it)),
+      .map(it => measure(tally, order.wool[color], order.cards_row, it)),
   }
 }
 
@@ -128,14 +128,14 @@ pub fn shortages(outlooks: [Outlook]) -> List<Shortage> {
 }
 
 // Where a color's wool stands at the end of a row.
-pub type Stock = not_yet_weighed | left(batch: Int, grams: Int) | short(grams: Int)
+pub type Stock = before_start | left(batch: Int, grams: Int) | short(grams: Int)
 
 pub fn Outlook.stock_after(self, row: Int) -> Stock {
   require 0 <= row < @tally.rows()
   spec stretches = @forecast.stretches
   spec so_far = @tally.before[row + 1]
   claim never panics
-  claim (result == :not_yet_weighed) == (row < @supply.weighed_at)
+  claim (result == :before_start) == (row < @supply.start_row)
 
   // It names the first batch that hasn't given way, with what that would weigh.
   claim if result is :left(batch, grams) {
@@ -163,7 +163,7 @@ pub fn Outlook.stock_after(self, row: Int) -> Stock {
       and stretches[batch].from <= so_far <= stretches[batch].to
   }
 
-  claim if row >= @supply.weighed_at {
+  claim if row >= @supply.start_row {
     (result is :short(grams) and grams > 0) == (so_far > @forecast.reach)
   }
 
@@ -171,7 +171,7 @@ pub fn Outlook.stock_after(self, row: Int) -> Stock {
     0 <= grams <= @forecast.shortfall and (row + 1 < @tally.rows() or grams == @forecast.shortfall)
   }
 
-  if row < @supply.weighed_at { return :not_yet_weighed }
+  if row < @supply.start_row { return :before_start }
   tied = @tally.before[row + 1]
   for batch, stretch in @forecast.stretches {
     // The batches that have been passed over stop within the knots that are tied.

@@ -30,12 +30,12 @@ test "a planned change brings in the next batch, even in a row that has none of 
   expect [0, 1, 2].map(row => red.stock_after(row)) == [:left(0, 7), :left(1, 20), :left(1, 18)]
 }
 
-test "the stock isn't known for the rows before the weighing" {
+test "the stock isn't known for the rows before the start" {
   var order = order_of(four_rows, red: [9])
   order.set_woven(2)
-  order.set_weighed_at(2)
+  order.set_cards_row(2)
   red = review(order)[0]
-  expect [1, 2].map(row => red.stock_after(row)) == [:not_yet_weighed, :left(0, 7)]
+  expect [1, 2].map(row => red.stock_after(row)) == [:before_start, :left(0, 7)]
 }
 
 test "the total that's put aside has each changed batch's remnant, and no other" {

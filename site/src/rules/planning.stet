@@ -175,8 +175,11 @@ spec fn is_planned(color: Int, order: Order, before: Order) -> Bool {
 spec fn after_turns(tally: Tally, supply: Supply, look_back: Row, count: Int) -> Supply {
   require supply.woven <= tally.rows() and 0 <= count <= supply.batches.size
   claim result.woven == supply.woven and result.batches.size == supply.batches.size
-  claim result.on_loom == supply.on_loom
-  claim every gone in 0..(supply.on_loom else 0) { result.batches[gone] == supply.batches[gone] }
+  claim result.weighed_batch == supply.weighed_batch
+  claim every gone in 0..(supply.weighed_batch else 0) {
+    result.batches[gone] == supply.batches[gone]
+  }
+
   claim every later in count..supply.batches.size { result.batches[later] == supply.batches[later] }
 
   if count == 0 { return supply }
@@ -251,7 +254,7 @@ proof fn no_new_warning(color: Int, order: Order, before: Order) {
   claim has_a_warning(now) == has_a_warning(was)
 
   if before.weighings.get(color) is some(it) {
-    later_changes_dont_matter(was.tally, was.cards, now.cards, before.weighed_at, it)
+    later_changes_dont_matter(was.tally, was.cards, now.cards, before.cards_row, it)
   }
 
   // This is what carries the trial's answer over to the verdict.

@@ -19,7 +19,7 @@ pub data Handover {
 
 pub fn ahead(outlooks: [Outlook], woven: Int) -> List<Handover> {
   require every color, outlook in outlooks { outlook.color == color }
-  require every outlook in outlooks { outlook.supply.weighed_at <= woven }
+  require every outlook in outlooks { outlook.supply.start_row <= woven }
 
   // It has every change that's still to come, and no other.
   claim every outlook in outlooks { has_every_change(result, outlook, woven) }
@@ -70,7 +70,7 @@ pub fn ahead(outlooks: [Outlook], woven: Int) -> List<Handover> {
 }
 
 // Each batch that runs out or is changed in a row that's still to be woven has a line for that row,
-// unless the weighing found it off the loom already.
+// unless it was off the loom by the start.
 spec fn has_every_change(lines: [Handover], outlook: Outlook, woven: Int) -> Bool {
   every batch, stretch in outlook.forecast.stretches {
     if stretch.ending is :runs_out(row) | :changed(row)
@@ -131,7 +131,7 @@ spec fn precedes(a: Handover, b: Handover) -> Bool {
 }
 
 fn ahead_for(outlook: Outlook, woven: Int) -> List<Handover> {
-  require outlook.supply.weighed_at <= woven
+  require outlook.supply.start_row <= woven
   claim every it in result { it.row >= woven and is_true_of(it, outlook) }
   claim every it in result { not is_off_the_loom(outlook.supply, it.batch) }
   claim every it in result { brings_on_the_right_batch(it, outlook) }

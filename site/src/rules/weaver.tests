@@ -27,7 +27,7 @@ type Entries = List<Entry> where it.size <= 5
 data Job {
   stripes: Stripes,
   entries: Entries,
-  weighed_at: NearRow,
+  cards_row: NearRow,
   woven_since: NearRow,
   look_back: NearRow,
   weighed: Weighed?,
@@ -38,8 +38,8 @@ data Weighed { rows_back: NearRow, batch: NearRow, grams: NearRow }
 fn Job.order(self) -> Order {
   rows = @stripes.map(it => "1".repeat(width - it.reds) + "0".repeat(it.reds))
   var order = Order("Sample", chart_of(rows.join(" ")), 700)
-  order.set_woven((@weighed_at + @woven_since) % rows.size)
-  order.set_weighed_at(min(@weighed_at, order.woven))
+  order.set_woven((@cards_row + @woven_since) % rows.size)
+  order.set_cards_row(min(@cards_row, order.woven))
   order.look_back = @look_back
   for batch, entry in @entries {
     order.add_batch(0, entry.grams)
@@ -47,8 +47,8 @@ fn Job.order(self) -> Order {
   }
 
   // A weighing is of a row since the cards' weights, and of a batch that could be on the loom then.
-  if @weighed is some(it) and order.weighed_at < order.woven {
-    row = order.woven - it.rows_back % (order.woven - order.weighed_at)
+  if @weighed is some(it) and order.cards_row < order.woven {
+    row = order.woven - it.rows_back % (order.woven - order.cards_row)
     cards = order.wool[0]
     first = (cards.find_last_where(card => card.change_at is some(at) and at < row) else -1) + 1
     if first < cards.size {
@@ -67,8 +67,8 @@ test "a weaver who follows the ticket has the wool that the lane says, in every 
   outlooks = review(order)
   red = outlooks[0]
   weighing = order.weighings.get(0)
-  weighed_at = weighing?.rows else order.weighed_at
-  lines = ahead(outlooks, weighed_at)
+  start_row = weighing?.rows else order.cards_row
+  lines = ahead(outlooks, start_row)
   expect ahead(outlooks, order.woven) == lines.filter(line => line.row >= order.woven)
 
   var milligrams = job.entries.map(it => it.grams * 1000), on_loom = 0, put_aside = 0
@@ -78,7 +78,7 @@ test "a weaver who follows the ticket has the wool that the lane says, in every 
     milligrams[on_loom] = it.grams * 1000
   } else {
     for batch, it in order.wool[0] {
-      if it.change_at is some(row) and row < weighed_at {
+      if it.change_at is some(row) and row < start_row {
         on_loom = batch + 1
         put_aside += it.grams
       }
@@ -91,8 +91,8 @@ test "a weaver who follows the ticket has the wool that the lane says, in every 
   for row, stripe in job.stripes {
     used += stripe.reds * milligrams_per_knot
     expect red.used_after(row) == rounded_up(used)
-    if row < weighed_at {
-      expect red.stock_after(row) == :not_yet_weighed
+    if row < start_row {
+      expect red.stock_after(row) == :before_start
       continue
     }
 
@@ -268,7 +268,7 @@ test "a weighing that finds just what was forecast loses no change, and measures
   job: Job,
 ) {
   // At a gram a knot, the scales are exact. The weaver has only been told of the kept changes.
-  var order = Job { ..job, weighed_at: 0, woven_since: 0, weighed: none }.order()
+  var order = Job { ..job, cards_row: 0, woven_since: 0, weighed: none }.order()
   order.per_knot = 1000
   red = review(order)[0]
   stretches = red.forecast.stretches

@@ -16,9 +16,9 @@ pub Card is Json
 pub data Weighing { rows: Row, batch: Int, grams: GramsLeft }
 pub Weighing is Json
 
-// What has to stay true of a weighing, where the cards' weights are from after `weighed_at` rows.
-pub spec fn fits(weighing: Weighing, cards: [Card], weighed_at: Int, woven: Int) -> Bool {
-  weighed_at < weighing.rows <= woven
+// What has to stay true of a weighing, where the cards' weights are from after `cards_row` rows.
+pub spec fn fits(weighing: Weighing, cards: [Card], cards_row: Int, woven: Int) -> Bool {
+  cards_row < weighing.rows <= woven
     and 0 <= weighing.batch < cards.size
     and weighing.grams <= cards[weighing.batch].grams
     and every later in weighing.batch..cards.size {
@@ -29,7 +29,7 @@ pub spec fn fits(weighing: Weighing, cards: [Card], weighed_at: Int, woven: Int)
 // Why a weighing and another entry can't both stand.
 pub type Clash =
   | not_woven(rows: Int)
-  | too_early(rows: Int, weighed_at: Int)
+  | too_early(rows: Int, cards_row: Int)
   | too_heavy(batch: Int, left: Int, weight: Int)
   | changed(weighing: Weighing, batch: Int, row: Int)
   | removed(weighed: Int)
@@ -64,8 +64,8 @@ pub data Measure { grams: Int, knots: Int, figure: Figure }
 
 pub type Figure = per_knot(PerKnot) | too_little_used | no_knots | out_of_range
 
-pub fn measure(tally: Tally, cards: [Card], weighed_at: Row, weighing: Weighing) -> Measure {
-  proved require fits(weighing, cards, weighed_at, tally.rows())
+pub fn measure(tally: Tally, cards: [Card], cards_row: Row, weighing: Weighing) -> Measure {
+  proved require fits(weighing, cards, cards_row, tally.rows())
   spec grams = result.grams
   spec knots = result.knots
   spec earlier = cards[..weighing.batch]
@@ -74,7 +74,7 @@ pub fn measure(tally: Tally, cards: [Card], weighed_at: Row, weighing: Weighing)
   // It's all the wool and the knots since the cards' weights, unless a batch was put aside.
   claim if (every card in earlier { not is_changed_by(card, weighing.rows) }) {
     grams == cards[..=weighing.batch].sum(it => it.grams) - weighing.grams
-      and knots == tally.between(weighed_at, weighing.rows)
+      and knots == tally.between(cards_row, weighing.rows)
   }
 
   // Then it's just those since the last such batch.
@@ -85,7 +85,7 @@ pub fn measure(tally: Tally, cards: [Card], weighed_at: Row, weighing: Weighing)
           not is_changed_by(cards[later], weighing.rows)
         }) {
       grams == cards[last + 1..=weighing.batch].sum(it => it.grams) - weighing.grams
-        and knots == tally.between(max(row, weighed_at), weighing.rows)
+        and knots == tally.between(max(row, cards_row), weighing.rows)
     }
   }
 
@@ -97,7 +97,7 @@ pub fn measure(tally: Tally, cards: [Card], weighed_at: Row, weighing: Weighing)
     :out_of_range => knots > 0 and (grams * 100_000 <= 9 * knots or grams > knots)
   }
 
-  (first, from) = counted_from(cards, weighed_at, weighing)
+  (first, from) = counted_from(cards, cards_row, weighing)
   used = cards[first..=weighing.batch].sum(it => it.grams) - weighing.grams
   tied = tally.between(from, weighing.rows)
   Measure { grams: used, knots: tied, figure: figure_for(used, tied) }
@@ -108,14 +108,14 @@ pub proof fn later_changes_dont_matter(
   tally: Tally,
   one: [Card],
   other: [Card],
-  weighed_at: Row,
+  cards_row: Row,
   weighing: Weighing,
 ) {
-  require fits(weighing, one, weighed_at, tally.rows())
-  require fits(weighing, other, weighed_at, tally.rows())
+  require fits(weighing, one, cards_row, tally.rows())
+  require fits(weighing, other, cards_row, tally.rows())
   require every i in 0..=weighing.batch { one[i].grams == other[i].grams }
   require every i in 0..weighing.batch { one[i].change_at == other[i].change_at }
-  claim measure(tally, one, weighed_at, weighing) == measure(tally, other, weighed_at, weighing)
+  claim measure(tally, one, cards_row, weighing) == measure(tally, other, cards_row, weighing)
 }
 
 // An earlier batch's change has been made if it's at the weighing's row, or at the very next.
@@ -125,14 +125,14 @@ spec fn is_changed_by(card: Card, rows: Int) -> Bool {
 
 // The first batch and the first row to count. Nobody knows how much an early change put aside, so
 // the count starts again there.
-fn counted_from(cards: [Card], weighed_at: Row, weighing: Weighing) -> (Int, Row) {
+fn counted_from(cards: [Card], cards_row: Row, weighing: Weighing) -> (Int, Row) {
   for batch in reverse 0..weighing.batch {
     if cards[batch].change_at is some(row) and row <= weighing.rows {
-      return (batch + 1, max(row, weighed_at))
+      return (batch + 1, max(row, cards_row))
     }
   }
 
-  (0, weighed_at)
+  (0, cards_row)
 }
 
 fn figure_for(grams: Int, knots: Int) -> Figure {

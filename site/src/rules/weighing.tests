@@ -19,9 +19,9 @@ test "the count starts again at the last earlier batch that was changed by the w
     (some(4), some(1), 0, 28, 30),
     (some(1), none, 3, 68, 13),
   ]
-  for (first, second, weighed_at, grams, knots) in cases {
+  for (first, second, cards_row, grams, knots) in cases {
     cards = cards_of([(80, first), (40, second), (20, none), (10, some(5)), (999, none)])
-    measured = measure(tally, cards, weighed_at, weighing)
+    measured = measure(tally, cards, cards_row, weighing)
     expect (measured.grams, measured.knots) == (grams, knots)
   }
 }

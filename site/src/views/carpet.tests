@@ -65,7 +65,7 @@ test "the knot under the pointer is named, with its batch" {
   }
 }
 
-test "a knot from before the weighing isn't said to be from any batch" {
+test "a knot that was tied by the cards' row isn't said to be from any batch" {
   tab = open_order()
   enter(tab, "Weighed after row", "4")
   for (row, knot, source) in [(4, 10, "before the weighing"), (5, 1, "batch 1")] {

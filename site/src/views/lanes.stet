@@ -36,7 +36,7 @@ view LaneHead(outlook: Outlook) {
 
 fn describe(stock: Stock) -> Text {
   match stock {
-    :not_yet_weighed => "before the weighing"
+    :before_start => "before the weighing"
     :left(batch, amount) => "{grams(amount)} left in batch {batch + 1}"
     :short(0) => "no wool"
     :short(amount) => "{grams(amount)} short by here"

@@ -54,7 +54,7 @@ test "a lane's bars are in its batches' shades, under the line of its own wool" 
   expect line.starts_with("M0 8L") and line.contains("L43.40 100M43.40 63.20L")
 }
 
-test "a lane shows no stock before the weighing, but its use is still from the first row" {
+test "a lane shows no stock until after the cards' row, but its use is still from the first row" {
   tab = open_order()
   enter(tab, "Weighed after row", "4")
   for (row, used, stock) in [

@@ -50,8 +50,8 @@ view Flag(pin: Pin, place: Place, on.measure: Int) {
 
 fn pins_of(outlook: Outlook) -> List<Pin> {
   var pins = List<Pin>()
-  if outlook.supply.on_loom is not none {
-    rows = outlook.supply.weighed_at
+  if outlook.supply.weighed_batch is not none {
+    rows = outlook.supply.start_row
     pins.push(Pin {
       batch: none,
       x: x_of(rows),

@@ -25,7 +25,7 @@ pub view Scales(outlook: Outlook) {
         on.record={show_answer()}
       />
     }
-    if outlook.supply.on_loom is some(batch) { <Recorded outlook={outlook} batch={batch}/> }
+    if outlook.supply.weighed_batch is some(batch) { <Recorded outlook={outlook} batch={batch}/> }
     <label class="own-yarn">
       "This color's yarn per knot, mg"
       <input
@@ -78,7 +78,7 @@ view Recorded(outlook: Outlook, batch: Int) {
 
   <div id="recorded" class="recorded" tabindex="-1">
     <p class="weighing">
-      "Batch {batch + 1} had {grams(left)} left after row {outlook.supply.weighed_at.with_commas()}."
+      "Batch {batch + 1} had {grams(left)} left after row {outlook.supply.start_row.with_commas()}."
     </p>
     <button class="small ghost" aria-label="Clear the weighing" on.click={clear()}>"Clear"</button>
     if outlook.measured is some(measured) {

@@ -109,7 +109,7 @@ test "a batch that begins and ends in one row has nothing to suggest" {
   expect tab.is_visible("It begins in that row too, so there's no earlier one to change at.")
 }
 
-test "a batch isn't changed before it's on the loom, so a weighing keeps the ticket's lines" {
+test "a batch isn't changed before it's on the loom, so weighing the wool again keeps the ticket's lines" {
   // Red has no knots in rows 11 to 18, so row 16 would hide a change better than any other.
   tab = open_order(striped_order(red: [150, 100, 400]))
   enter(tab, "Change at row, for batch 1", "18")

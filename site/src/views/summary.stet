@@ -92,8 +92,8 @@ view OrderFields() {
         type="number"
         min="0"
         data-tip="How many rows had been woven when the batches were weighed. Leave it at 0 for their weights as dyed."
-        value={Int(desk.current.weighed_at)}
-        on.change={desk.set_weighed_at(value)}
+        value={Int(desk.current.cards_row)}
+        on.change={desk.set_cards_row(value)}
       />
     </label>
     <label>

@@ -25,8 +25,8 @@ pub view WoolPanel() {
 
 fn balance(outlook: Outlook) -> Text {
   knots = outlook.tally.total() - outlook.forecast.start
-  since = if outlook.supply.weighed_at > 0 {
-    " after row {outlook.supply.weighed_at.with_commas()}"
+  since = if outlook.supply.start_row > 0 {
+    " after row {outlook.supply.start_row.with_commas()}"
   } else {
     ""
   }

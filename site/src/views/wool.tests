@@ -48,7 +48,7 @@ test "the wool that a color has leaves out what's put aside, as its shortfall do
 test "every batch has a field for its change, however it ends" {
   var order = striped_order(red: [9, 9, 5, 99, 99, 400, 9])
   order.set_woven(20)
-  order.set_weighed_at(2)
+  order.set_cards_row(2)
   order.set_change(0, 1, 1)
   order.set_change(0, 4, 19)
   tab = open_order(order)
