@@ -94,7 +94,7 @@ pub fn predict(tally: Tally, supply: Supply) -> Forecast {
         stretch.to <= max(result.start, tally.before[row])
           and (is_done_by(stretch, supply.woven - 1)
             or tally.before[row] == tally.total()
-            or (i < (supply.weighed_batch else 0) and stretch.ending == :changed(supply.start_row)))
+            or (is_replaced(supply, i) and stretch.ending == :changed(supply.start_row)))
       }
     }
   }
@@ -207,22 +207,26 @@ pub spec fn is_dropped(supply: Supply, forecast: Forecast, batch: Int, rows: Int
     and forecast.stretches[batch].ending is not :changed(_)
 }
 
+// A later batch was weighed, so this one had left the loom by then.
+pub spec fn is_replaced(supply: Supply, batch: Int) -> Bool {
+  supply.weighed_batch is some(weighed) and batch < weighed
+}
+
 // A change before the start has been made, so its batch and all those before it are done with.
 // So are those before the weighed one.
 pub spec fn is_off_the_loom(supply: Supply, batch: Int) -> Bool {
-  (supply.weighed_batch is some(weighed) and batch < weighed)
-    or any later in batch..supply.batches.size {
-      supply.batches[later].change_at is some(row) and row < supply.start_row
-    }
+  is_replaced(supply, batch) or any later in batch..supply.batches.size {
+    supply.batches[later].change_at is some(row) and row < supply.start_row
+  }
 }
 
 // What the stretch of such a batch has to be. A change that has been made is never ignored, and
 // one at the very next row has been made if a later batch was weighed.
 pub spec fn ties_nothing(stretch: Stretch, supply: Supply, batch: Int) -> Bool {
-  is_replaced = supply.weighed_batch is some(weighed) and batch < weighed
   stretch.from == stretch.to == stretch.limit and match supply.batches[batch].change_at {
-    some(row) if row < supply.start_row or (row == supply.start_row and is_replaced) =>
-      stretch.ending == :changed(row)
+    some(row)
+      if row < supply.start_row or (row == supply.start_row and is_replaced(supply, batch)) =>
+        stretch.ending == :changed(row)
     else => stretch.ending == :ended
   }
 }
@@ -377,11 +381,34 @@ pub fn Supply.first_in_use(self) -> Int {
   claim 0 <= result <= @batches.size
   claim every batch in 0..@batches.size { is_off_the_loom(self, batch) == (batch < result) }
 
-  first = @weighed_batch else 0
-  last_changed =
-    @batches.find_last_where(it => it.changed_before(@start_row) is not none) else return first
-  max(first, last_changed + 1)
+  for batch in reverse 0..@batches.size {
+    if @is_before_weighed(batch) or @change_by_start(batch) is not none { return batch + 1 }
+  }
+
+  0
 }
+
+// Whether a later batch was on the loom at the color's weighing.
+pub fn Supply.is_before_weighed(self, batch: Int) -> Bool {
+  @weighed_batch is some(weighed) and batch < weighed
+}
+
+// The row of the batch's change, if that had been made by the start.
+fn Supply.change_by_start(self, batch: Int) -> Row? {
+  row = try @batches[batch].change_at
+  is_made = if @is_before_weighed(batch) {
+    is_made_by_weighing(row, @start_row)
+  } else {
+    row < @start_row
+  }
+
+  if is_made { row } else { none }
+}
+
+// Whether an earlier batch's change had been made when a later batch was weighed after `rows` rows.
+// Rows count from 0, so `rows` is also the very next row. A change there has been made too, since a
+// batch can be weighed as it goes on.
+pub fn is_made_by_weighing(change_at: Row, rows: Row) -> Bool { change_at <= rows }
 
 // The earliest woven row at which this batch or a later one was changed. A change after the color's
 // last knot doesn't count.
@@ -410,17 +437,9 @@ pub fn Supply.cut_off(self, tally: Tally, batch: Int) -> Int? {
   if earliest < @woven and tally.before[earliest] < tally.total() { earliest } else { none }
 }
 
-// The row of the batch's change, if that's one of the first `rows`.
-fn Batch.changed_before(self, rows: Int) -> Row? {
-  row = try @change_at
-  if row < rows { row } else { none }
-}
-
-// The stretch of a batch that was off the loom by the start. A batch can be weighed as it goes
-// on, which is after the change that starts the next row.
+// The stretch of a batch that was off the loom by the start.
 fn empty_stretch(at: Int, supply: Supply, batch: Int) -> Stretch {
-  rows = if batch < (supply.weighed_batch else 0) { supply.start_row + 1 } else { supply.start_row }
-  ending = supply.batches[batch].changed_before(rows).map(row => Ending.changed(row)) else :ended
+  ending = supply.change_by_start(batch).map(row => Ending.changed(row)) else :ended
   Stretch { comes_on: supply.start_row, from: at, to: at, limit: at, ending }
 }
 

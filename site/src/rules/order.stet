@@ -4,7 +4,7 @@ import json { Json }
 import ./advice { with_change }
 import ./chart { Chart }
 import ./forecast {
-  Forecast, Row, Supply, adds_a_batch, is_dropped, predict, weaving_on_changes_nothing,
+  Forecast, Row, Supply, adds_a_batch, is_dropped, is_replaced, predict, weaving_on_changes_nothing,
 }
 import ./tally { Tally }
 import ./weighing { Card, Clash, Weighing, batches_of, fits }
@@ -338,13 +338,14 @@ pub fn Order.remove_batch(edit self, color: Int, batch: Int) {
 // one.
 fn in_the_way(tally: Tally, supply: Supply, batch: Int) -> Int? {
   require supply.woven <= tally.rows() and 0 <= batch < supply.batches.size
-  require batch > (supply.weighed_batch else -1)
+  require not supply.is_before_weighed(batch) and supply.weighed_batch != batch
   spec now = predict(tally, supply)
   claim (result is none) == revives_none(now, predict(tally, without(supply, batch)), batch)
 
   // The harm would be to be told to remove a batch that's in use, or to be refused that too.
   claim if result is some(first) {
-    (supply.weighed_batch else 0) <= first < supply.batches.size
+    0 <= first < supply.batches.size
+      and not is_replaced(supply, first)
       and now.stretches[first].ending is :ended | :ended_before(_)
       and (supply.weighed_batch == first
         or revives_none(now, predict(tally, without(supply, first)), first))

@@ -1,7 +1,7 @@
 // Planning the first suggestion of every batch at once.
 
 import ./advice { Question, Suggestion, plans_hold, suggest, with_change }
-import ./forecast { Row, Supply, is_off_the_loom, later_batches_dont_matter, predict }
+import ./forecast { Row, Supply, is_off_the_loom, is_replaced, later_batches_dont_matter, predict }
 import ./order { Order, only_fills_changes }
 import ./outlook { Outlook, remnant, review }
 import ./seam { color_near, knots_near }
@@ -176,8 +176,8 @@ spec fn after_turns(tally: Tally, supply: Supply, look_back: Row, count: Int) ->
   require supply.woven <= tally.rows() and 0 <= count <= supply.batches.size
   claim result.woven == supply.woven and result.batches.size == supply.batches.size
   claim result.weighed_batch == supply.weighed_batch
-  claim every gone in 0..(supply.weighed_batch else 0) {
-    result.batches[gone] == supply.batches[gone]
+  claim every i, it in supply.batches {
+    if is_replaced(supply, i) { result.batches[i] == it }
   }
 
   claim every later in count..supply.batches.size { result.batches[later] == supply.batches[later] }

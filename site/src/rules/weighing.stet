@@ -1,7 +1,7 @@
 // Weighing one color's batch at the loom, and what that says about the yarn that a knot takes.
 
 import json { Json }
-import ./forecast { Batch, Row }
+import ./forecast { Batch, Row, is_made_by_weighing }
 import ./tally { Tally }
 import ./yarn { Grams, GramsLeft, PerKnot }
 
@@ -22,7 +22,7 @@ pub spec fn fits(weighing: Weighing, cards: [Card], cards_row: Int, woven: Int) 
     and 0 <= weighing.batch < cards.size
     and weighing.grams <= cards[weighing.batch].grams
     and every later in weighing.batch..cards.size {
-      if cards[later].change_at is some(row) { row + 1 > weighing.rows }
+      if cards[later].change_at is some(row) { row >= weighing.rows }
     }
 }
 
@@ -118,16 +118,16 @@ pub proof fn later_changes_dont_matter(
   claim measure(tally, one, cards_row, weighing) == measure(tally, other, cards_row, weighing)
 }
 
-// An earlier batch's change has been made if it's at the weighing's row, or at the very next.
-spec fn is_changed_by(card: Card, rows: Int) -> Bool {
-  card.change_at is some(row) and row + 1 <= rows + 1
-}
+// An earlier batch's change has been made if it's in one of the weighing's `rows`, or in the very
+// next, which is row `rows` when they're counted from 0. This checks `is_made_by_weighing`, so it
+// mustn't call that.
+spec fn is_changed_by(card: Card, rows: Int) -> Bool { card.change_at is some(row) and row <= rows }
 
 // The first batch and the first row to count. Nobody knows how much an early change put aside, so
 // the count starts again there.
 fn counted_from(cards: [Card], cards_row: Row, weighing: Weighing) -> (Int, Row) {
   for batch in reverse 0..weighing.batch {
-    if cards[batch].change_at is some(row) and row <= weighing.rows {
+    if cards[batch].change_at is some(row) and is_made_by_weighing(row, weighing.rows) {
       return (batch + 1, max(row, cards_row))
     }
   }

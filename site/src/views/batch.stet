@@ -45,7 +45,7 @@ fn describe_ending(outlook: Outlook, batch: Int, woven: Int) -> Text {
   match stretch.ending {
     :runs_out(row) if row < woven => "Ran out in row {row_number(row)}, which is already woven."
     :runs_out(row) => "Runs out in row {row_number(row)}."
-    :changed(row) if outlook.supply.weighed_batch is some(weighed) and batch < weighed =>
+    :changed(row) if outlook.supply.is_before_weighed(batch) =>
       "Changed at row {row_number(row)}, before the weighing."
     :changed(row) if row < woven => "Changed at row {row_number(row)}, with {left} put aside."
     :changed(row) => "To be changed at row {row_number(row)}, with {left} put aside."
