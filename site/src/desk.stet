@@ -4,8 +4,7 @@ import storage
 import extra/undo { History }
 import widgets/toasts
 import ./design/sample { sample_order }
-import ./rules/chart { max_rows }
-import ./rules/forecast { Row }
+import ./rules/chart { Row, max_rows }
 import ./rules/order { Dropped, Order, Refusal, max_batches }
 import ./rules/outlook { review }
 import ./rules/planning { Planned }

@@ -1,8 +1,8 @@
 // The shapes in one color's lane. They're SVG paths in which x counts rows, and y runs from 0 at
 // the top of the lane to 100 at its foot, so that zooming only has to change a viewBox.
 
-import ../rules/forecast { Stretch }
 import ../rules/outlook { Outlook }
+import ../rules/stretch { Stretch }
 import ../rules/tally { Tally }
 
 // The bars leave room above them for the labels.

@@ -1,10 +1,11 @@
 // Suggesting an earlier row at which to change batch, so that the change shows less.
 
-import ./forecast {
-  Forecast, Row, Stretch, Supply, have_given_way, is_off_the_loom, later_batches_dont_matter,
-  predict,
-}
+import ./chart { Row }
+import ./forecast { Forecast, predict }
+import ./forecast_lemmas { later_batches_dont_matter }
 import ./seam { Seam, color_near, knots_near }
+import ./stretch { Stretch, have_given_way }
+import ./supply { Supply, is_off_the_loom, with_change }
 import ./tally { Tally }
 import ./yarn
 
@@ -149,22 +150,6 @@ pub fn obstacle(tally: Tally, supply: Supply, question: Question) -> Obstacle? {
   }
 
   :no_sparse_row
-}
-
-pub fn with_change(supply: Supply, batch: Int, row: Row) -> Supply {
-  require 0 <= batch < supply.batches.size
-  claim never panics
-  claim result.per_knot == supply.per_knot and result.start_row == supply.start_row
-  claim result.woven == supply.woven and result.weighed_batch == supply.weighed_batch
-  claim result.batches.size == supply.batches.size
-  claim every i, it in supply.batches {
-    result.batches[i].grams == it.grams
-      and result.batches[i].change_at == (if i == batch { some(row) } else { it.change_at })
-  }
-
-  var changed = supply
-  changed.batches[batch].change_at = row
-  changed
 }
 
 // Whether the batch could be changed at this row, however much that would show. This checks

@@ -11,6 +11,8 @@ pub const max_rows = 10_000
 pub const max_knots = 2_000_000
 pub const max_colors = 24
 
+pub type Row = Int where 0 <= it <= max_rows
+
 pub data Rgb { red: u8, green: u8, blue: u8 }
 pub data Dye { name: Text, rgb: Rgb }
 

@@ -1,4 +1,6 @@
+import ./chart { Row }
 import ./samples { supply_of, tally_of }
+import ./yarn { Grams }
 
 fn endings(forecast: Forecast) -> List<Ending> { forecast.stretches.map(it => it.ending) }
 

@@ -1,11 +1,10 @@
 // Everything that the desk has entered about one carpet. This is what the page saves.
 
 import json { Json }
-import ./advice { with_change }
-import ./chart { Chart }
-import ./forecast {
-  Forecast, Row, Supply, adds_a_batch, is_dropped, is_replaced, predict, weaving_on_changes_nothing,
-}
+import ./chart { Chart, Row }
+import ./forecast { Forecast, predict }
+import ./forecast_lemmas { is_dropped, weaving_on_changes_nothing }
+import ./supply { Supply, adds_a_batch, is_replaced, with_change }
 import ./tally { Tally }
 import ./weighing { Card, Clash, Weighing, batches_of, fits }
 import ./yarn { Grams, GramsLeft, PerKnot }

@@ -2,8 +2,10 @@
 
 import ./advice { Obstacle, Question, Suggestion, obstacle, suggest }
 import ./chart { Dye }
-import ./forecast { Forecast, Supply, is_done_by, is_off_the_loom, predict, reach_before }
+import ./forecast { Forecast, predict, reach_before }
 import ./order { Order, differs_only_at_the_scales }
+import ./stretch { is_done_by }
+import ./supply { Supply, is_off_the_loom }
 import ./tally { Tally }
 import ./weighing { Card, Measure, batches_of, measure }
 import ./yarn

@@ -1,10 +1,13 @@
 // Planning the first suggestion of every batch at once.
 
-import ./advice { Question, Suggestion, plans_hold, suggest, with_change }
-import ./forecast { Row, Supply, is_off_the_loom, is_replaced, later_batches_dont_matter, predict }
+import ./advice { Question, Suggestion, plans_hold, suggest }
+import ./chart { Row }
+import ./forecast { predict }
+import ./forecast_lemmas { later_batches_dont_matter }
 import ./order { Order, only_fills_changes }
 import ./outlook { Outlook, remnant, review }
 import ./seam { color_near, knots_near }
+import ./supply { Supply, is_off_the_loom, is_replaced, with_change }
 import ./tally { Tally }
 import ./verdict { short_as_measured, warning_with, warnings }
 import ./weighing { later_changes_dont_matter }

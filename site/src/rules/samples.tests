@@ -1,7 +1,7 @@
 // Small charts and orders for the tests to share.
 import ./chart { Chart, Dye, Rgb }
-import ./forecast { Batch, Supply }
 import ./order { Order }
+import ./supply { Batch, Supply }
 import ./tally { Tally }
 
 pub fn three_dyes() -> List<Dye> {

@@ -1,7 +1,8 @@
 // The changes of batch that are still ahead of the weaver.
 
-import ./forecast { Stretch, is_done_by, is_off_the_loom }
 import ./outlook { Outlook }
+import ./stretch { Stretch, is_done_by }
+import ./supply { is_off_the_loom }
 import ./tally { Tally }
 
 // `batch` ends in `row`, and `is_mid_row` if some of the row's knots of its color come first. The

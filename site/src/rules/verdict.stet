@@ -1,8 +1,9 @@
 // Whether the wool will finish the carpet, going by both the entries and the scales.
 
-import ./forecast { Supply, predict }
+import ./forecast { predict }
 import ./order { Order, differs_only_at_the_scales }
 import ./outlook { Outlook, review }
+import ./supply { Supply }
 import ./yarn { PerKnot }
 
 pub type Verdict = will_finish | may_not_finish | wont_finish

@@ -1,7 +1,8 @@
 // Weighing one color's batch at the loom, and what that says about the yarn that a knot takes.
 
 import json { Json }
-import ./forecast { Batch, Row, is_made_by_weighing }
+import ./chart { Row }
+import ./supply { Batch, is_made_by_weighing }
 import ./tally { Tally }
 import ./yarn { Grams, GramsLeft, PerKnot }
 
