@@ -3,7 +3,7 @@
 import ./advice { Obstacle, Question, Suggestion, obstacle, suggest }
 import ./chart { Dye }
 import ./forecast { Forecast, predict, reach_before }
-import ./order { Order, differs_only_at_the_scales }
+import ./order { Order, differs_only_in_weighing_or_yarn_of }
 import ./stretch { is_done_by }
 import ./supply { Supply, is_off_the_loom }
 import ./tally { Tally }
@@ -96,7 +96,7 @@ fn outlook_for(order: Order, color: Int) -> Outlook {
 
 // The harm would be for one color's weighing or own yarn to change another's answers.
 pub proof fn other_colors_keep_their_answers(before: Order, after: Order, color: Int, other: Int) {
-  require differs_only_at_the_scales(color, after, before)
+  require differs_only_in_weighing_or_yarn_of(color, after, before)
   require 0 <= other < before.wool.size and other != color
   claim if review(before) returns was and review(after) returns now { now[other] == was[other] }
 }

@@ -1,7 +1,7 @@
 // Whether the wool will finish the carpet, going by both the entries and the scales.
 
 import ./forecast { predict }
-import ./order { Order, differs_only_at_the_scales }
+import ./order { Order, differs_only_in_weighing_or_yarn_of }
 import ./outlook { Outlook, review }
 import ./supply { Supply }
 import ./yarn { PerKnot }
@@ -74,7 +74,7 @@ pub spec fn short_as_measured(outlook: Outlook) -> Int {
 // The harm would be to be told that the wool will finish, and then to come up short just by using
 // a measured figure.
 pub proof fn using_a_figure_keeps_the_promise(order: Order, used: Order, color: Int) {
-  require 0 <= color < order.wool.size and differs_only_at_the_scales(color, used, order)
+  require 0 <= color < order.wool.size and differs_only_in_weighing_or_yarn_of(color, used, order)
   require used.weighings.get(color) == order.weighings.get(color)
   claim if review(order) returns before and review(used) returns after {
     if judge(before) == :will_finish
