@@ -22,6 +22,6 @@ pub fn sample_order(seed: Int) -> Order {
     panic("the sample is a valid order")
   }
 
-  order.mark_start()
+  order.mark_opened()
   order
 }

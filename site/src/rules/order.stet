@@ -35,7 +35,7 @@ Entries is Json { cards_row as "weighed_at" }
 // "weighing" is always a single color's, at the loom.
 //
 // `own_yarn` and `weighings` have the colors that don't follow `per_knot` and `cards_row`.
-// `at_start` has the entries as they were when it was opened or generated, unless it was saved
+// `as_opened` has the entries as they were when it was opened or generated, unless it was saved
 // before those were kept.
 pub type Order {
   pub readonly title: Text,
@@ -47,7 +47,7 @@ pub type Order {
   pub look_back: Row,
   pub readonly own_yarn: Map<Int, PerKnot> = Map(),
   pub readonly weighings: Map<Int, Weighing> = Map(),
-  at_start: Entries? = none,
+  as_opened: Entries? = none,
 }
   claim @wool.size == @chart.dyes.size
   claim @cards_row <= @woven <= @chart.rows.size
@@ -55,8 +55,11 @@ pub type Order {
     0 <= color < @wool.size and fits(it, @wool[color], @cards_row, @woven)
   }
 
-// Orders that are already saved have the older name.
-pub Order is Json { cards_row as "weighed_at" }
+// Orders that are already saved have the older names.
+pub Order is Json {
+  cards_row as "weighed_at"
+  as_opened as "at_start"
+}
 
 pub type Refusal =
   | no_such_row
@@ -83,25 +86,25 @@ pub fn Order.new(title: Str, take chart: Chart, per_knot: PerKnot) -> Order {
     look_back: usual_look_back,
   }
 
-  order.mark_start()
+  order.mark_opened()
   order
 }
 
 // Takes the order as it is now for the one that was opened or generated.
-pub fn Order.mark_start(edit self) {
-  claim @is_untouched() and identical(self, Order { ..old self, at_start: @at_start })
+pub fn Order.mark_opened(edit self) {
+  claim @is_untouched() and identical(self, Order { ..old self, as_opened: @as_opened })
 
-  @at_start = @entries()
+  @as_opened = @entries()
 }
 
-pub fn Order.is_untouched(self) -> Bool { @at_start == @entries() }
+pub fn Order.is_untouched(self) -> Bool { @as_opened == @entries() }
 
 fn Order.entries(self) -> Entries {
   // Every field is named, so that this stops compiling when `Order` gets another.
   Order {
     title: _,
     chart: _,
-    at_start: _,
+    as_opened: _,
     wool,
     woven,
     cards_row,

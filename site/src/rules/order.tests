@@ -87,7 +87,7 @@ test "a change to a batch counts as work on the order, until it's taken back" {
   var order = four_rows()
   order.add_batch(0, 5)
   expect not order.is_untouched()
-  order.mark_start()
+  order.mark_opened()
   order.set_weight(0, 0, 6)
   expect not order.is_untouched()
   order.set_weight(0, 0, 5)

@@ -122,7 +122,7 @@ spec fn differs_only_in_cards_of(color: Int, order: Order, before: Order) -> Boo
       == (before.woven, before.cards_row, before.look_back)
     and identical(order.own_yarn, before.own_yarn)
     and identical(order.weighings, before.weighings)
-    and order.at_start == before.at_start
+    and order.as_opened == before.as_opened
     and every other, batches in before.wool { other == color or order.wool[other] == batches }
 }
 
