@@ -37,8 +37,8 @@ pub fn pieces(outlook: Outlook) -> List<Piece> {
 pub fn end_of(stretch: Stretch, tally: Tally) -> F64 {
   match stretch.ending {
     :runs_out(row) => F64(row) + F64(stretch.to - tally.before[row]) / F64(tally.in_row(row))
-    :changed(row) | :ended_before(row) => F64(row)
-    :ended => 0.0
+    :changed(row) | :ended_by_later_change(row) => F64(row)
+    :ended_before_start => 0.0
     :finishes | :unused => F64(tally.rows())
   }
 }

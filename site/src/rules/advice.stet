@@ -4,7 +4,7 @@ import ./chart { Row }
 import ./forecast { Forecast, predict }
 import ./forecast_lemmas { later_batches_dont_matter }
 import ./seam { Seam, color_near, knots_near }
-import ./stretch { Stretch, have_given_way }
+import ./stretch { Stretch, none_ends_after }
 import ./supply { Supply, is_off_the_loom, with_change }
 import ./tally { Tally }
 import ./yarn
@@ -44,7 +44,7 @@ pub fn suggest(tally: Tally, supply: Supply, question: Question) -> List<Suggest
   claim every it in result { stretch.ending is :runs_out(last) and it.row <= last }
 
   // The harm would be to be told to change a batch while an earlier one is still on the loom.
-  claim every it in result { have_given_way(now.stretches[..question.batch], it.row) }
+  claim every it in result { none_ends_after(now.stretches[..question.batch], it.row) }
 
   // The harm would be to follow one, and have the batch give out first or the carpet go unfinished.
   claim every it in result { tally.before[it.row] <= stretch.limit }
@@ -168,7 +168,7 @@ spec fn is_within_reach(tally: Tally, supply: Supply, question: Question, row: I
   stretch.ending is :runs_out(last)
     and supply.woven <= row <= last
     and last - row <= question.look_back
-    and have_given_way(now.stretches[..question.batch], row)
+    and none_ends_after(now.stretches[..question.batch], row)
     and stretch.from <= tally.before[row]
 }
 

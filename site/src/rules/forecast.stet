@@ -1,7 +1,7 @@
 // Where each batch of one color ends, and whether the batches reach the end of the carpet.
 
 import ./chart { max_rows }
-import ./stretch { Ending, Stretch, have_given_way, is_done_by }
+import ./stretch { Ending, Stretch, none_ends_after, is_done_by }
 import ./supply { Batch, Supply, is_off_the_loom, is_replaced }
 import ./tally { Tally }
 import ./yarn { PerKnot }
@@ -20,7 +20,8 @@ pub fn predict(tally: Tally, supply: Supply) -> Forecast {
   claim stretches.size == supply.batches.size
   claim every i, stretch in stretches {
     stretch.from == (if i == 0 { result.start } else { stretches[i - 1].to })
-      and stretch.comes_on == (if i == 0 { supply.start_row } else { stretches[i - 1].hands_on() })
+      and stretch.comes_on
+        == (if i == 0 { supply.start_row } else { stretches[i - 1].next_comes_on() })
       and if is_off_the_loom(supply, i) {
         ties_nothing(stretch, supply, i)
       } else {
@@ -38,7 +39,7 @@ pub fn predict(tally: Tally, supply: Supply) -> Forecast {
   claim every stretch in stretches { supply.start_row <= stretch.comes_on <= tally.rows() }
   claim every i, stretch in stretches {
     every row in supply.start_row..=max_rows {
-      (row >= stretch.comes_on) == have_given_way(stretches[..i], row)
+      (row >= stretch.comes_on) == none_ends_after(stretches[..i], row)
     }
   }
 
@@ -93,7 +94,7 @@ pub fn predict(tally: Tally, supply: Supply) -> Forecast {
   for at, batch in supply.batches {
     invariant laid.size == at and start <= reach <= tally.total()
     invariant reach == (if at == 0 { start } else { laid[at - 1].to })
-    invariant comes_on == (if at == 0 { supply.start_row } else { laid[at - 1].hands_on() })
+    invariant comes_on == (if at == 0 { supply.start_row } else { laid[at - 1].next_comes_on() })
     invariant if at <= first_in_use { reach == start and comes_on == supply.start_row }
     invariant reach == tally.total() or every it in laid { is_done_by(it, comes_on) }
 
@@ -117,7 +118,7 @@ pub fn predict(tally: Tally, supply: Supply) -> Forecast {
       stretch_from(comes_on, reach, tally, batch, supply.per_knot, supply.cut_off(tally, at))
     }
 
-    (comes_on, reach) = (stretch.hands_on(), stretch.to)
+    (comes_on, reach) = (stretch.next_comes_on(), stretch.to)
     laid.push(stretch)
   }
 
@@ -143,7 +144,7 @@ pub fn predict(tally: Tally, supply: Supply) -> Forecast {
 
 // The stretch of a batch that was off the loom by the start.
 fn empty_stretch(at: Int, supply: Supply, batch: Int) -> Stretch {
-  ending = supply.change_by_start(batch).map(row => Ending.changed(row)) else :ended
+  ending = supply.change_by_start(batch).map(row => Ending.changed(row)) else :ended_before_start
   Stretch { comes_on: supply.start_row, from: at, to: at, limit: at, ending }
 }
 
@@ -181,7 +182,13 @@ fn stretch_from(
 
   // It's cut off unless its wool ends before that row, or would run out at the row's first knot.
   if cut_off is some(row) and (limit > tally.before[row] or limit == tally.before[row + 1]) {
-    return Stretch { comes_on, from, to: tally.before[row], limit, ending: :ended_before(row) }
+    return Stretch {
+      comes_on,
+      from,
+      to: tally.before[row],
+      limit,
+      ending: :ended_by_later_change(row),
+    }
   }
 
   if limit >= total {
@@ -216,7 +223,7 @@ pub spec fn ties_nothing(stretch: Stretch, supply: Supply, batch: Int) -> Bool {
     some(row)
       if row < supply.start_row or (row == supply.start_row and is_replaced(supply, batch)) =>
         stretch.ending == :changed(row)
-    else => stretch.ending == :ended
+    else => stretch.ending == :ended_before_start
   }
 }
 
@@ -244,8 +251,8 @@ pub spec fn is_true_to(
         to == limit and 0 <= row < tally.rows() and tally.before[row] <= to < tally.before[row + 1]
       :changed(row) =>
         batch.change_at == row and 0 <= row < tally.rows() and to == tally.before[row]
-      :ended => false
-      :ended_before(row) =>
+      :ended_before_start => false
+      :ended_by_later_change(row) =>
         cut_off == row and to == tally.before[row] and (to < limit or to == tally.before[row + 1])
       :finishes => from < to == tally.total()
       :unused => from == tally.total()

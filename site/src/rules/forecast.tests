@@ -57,19 +57,19 @@ test "a change before the start has been made, though no knots of its color are 
   }
 
   forecast = predict(tally_of([4, 4, 0]), supply)
-  expect (endings(forecast), forecast.shortfall) == ([:ended, :changed(1)], 0)
+  expect (endings(forecast), forecast.shortfall) == ([:ended_before_start, :changed(1)], 0)
 }
 
 test "a batch ends at the earliest woven change that follows it, unless it has given way" {
   tally = tally_of([4, 0, 4, 4, 4])
   cases: List<(Grams, Row?, Row, Ending)> = [
-    (9, none, 2, :ended_before(2)),
+    (9, none, 2, :ended_by_later_change(2)),
     (9, some(1), 2, :changed(1)),
     (9, some(2), 2, :changed(2)),
-    (9, some(3), 2, :ended_before(2)),
+    (9, some(3), 2, :ended_by_later_change(2)),
     (3, none, 2, :runs_out(0)),
     (4, none, 2, :runs_out(2)),
-    (4, none, 1, :ended_before(1)),
+    (4, none, 1, :ended_by_later_change(1)),
   ]
   for (grams, own, later, ending) in cases {
     batches: List<Batch> = [
@@ -79,7 +79,7 @@ test "a batch ends at the earliest woven change that follows it, unless it has g
     ]
 
     forecast = predict(tally, Supply { batches, per_knot: 1000, woven: 4 })
-    expect endings(forecast) == [ending, :ended_before(later), :changed(later)]
+    expect endings(forecast) == [ending, :ended_by_later_change(later), :changed(later)]
     expect forecast.shortfall == 12
   }
 }
@@ -114,7 +114,7 @@ test "matches weaving one knot at a time" (
   var done = List<Ending>()
   for i, entry in entries {
     if entry.change_at is some(row) and row + 1 <= start_row {
-      while done.size < i { done.push(:ended) }
+      while done.size < i { done.push(:ended_before_start) }
       done.push(:changed(row))
     }
   }
@@ -124,7 +124,7 @@ test "matches weaving one knot at a time" (
   var batches = batches_of(entries), weighed_batch: Int? = none
   if weighed is some(it) and done.size < entries.size {
     batch = done.size + it.batch % (entries.size - done.size)
-    while done.size < batch { done.push(:ended) }
+    while done.size < batch { done.push(:ended_before_start) }
     for earlier in 0..batch {
       if entries[earlier].change_at == start_row { done[earlier] = :changed(start_row) }
     }
@@ -145,7 +145,7 @@ test "matches weaving one knot at a time" (
         } else if can_change
             and row < woven
             and entries[done.size..].any(it => it.change_at == row) {
-          done.push(:ended_before(row))
+          done.push(:ended_by_later_change(row))
         } else {
           break
         }

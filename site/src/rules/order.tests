@@ -80,7 +80,8 @@ test "an order that was saved without its first entries opens, and counts as wor
   saved = `{"title":"Old","chart":{"dyes":[{"name":"Red","rgb":{"red":200,"green":0,"blue":0}}],"width":1,"rows":["AA==","AA=="]},"wool":[[{"grams":5},{"grams":6,"change_at":1}]],"woven":2,"weighed_at":0,"per_knot":500.00,"look_back":120}`
   order = json.decode<Order>(saved)
   expect not order.is_untouched()
-  expect order.forecast(0).stretches.map(it => it.ending) == [:ended_before(1), :changed(1)]
+  expect order.forecast(0).stretches.map(it => it.ending)
+    == [:ended_by_later_change(1), :changed(1)]
 }
 
 test "a change to a batch counts as work on the order, until it's taken back" {

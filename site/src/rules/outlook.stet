@@ -179,10 +179,8 @@ pub fn Outlook.stock_after(self, row: Int) -> Stock {
     // The batches that have been passed over stop within the knots that are tied.
     invariant reach_before(@forecast, batch) <= tied
 
-    match stretch.ending {
-      :runs_out(last) | :changed(last) | :ended_before(last) if last <= row => continue
-      :ended => continue
-      else => return :left(batch, @grams_left(batch, tied - stretch.from))
+    if not stretch.gives_way_by(row) {
+      return :left(batch, @grams_left(batch, tied - stretch.from))
     }
   }
 
@@ -193,14 +191,11 @@ pub fn Outlook.stock_after(self, row: Int) -> Stock {
 pub fn Outlook.likely_on_loom(self) -> Int? {
   stretches = @forecast.stretches
   if stretches.is_empty() { return none }
-  first = @supply.first_in_use()
-  gone = stretches[first..].find_where(it => match it.ending {
-    :runs_out(row) | :changed(row) | :ended_before(row) => row >= @supply.woven
-    :ended => false
-    :finishes | :unused => true
-  }) else return stretches.size - 1
+  for batch in @supply.first_in_use()..stretches.size {
+    if not stretches[batch].gives_way_by(@supply.woven - 1) { return batch }
+  }
 
-  first + gone
+  stretches.size - 1
 }
 
 // The grams that the color takes from the first row to the end of this one.
@@ -273,14 +268,16 @@ pub fn Outlook.usable(self) -> Int {
     )
 
     grams += @supply.batches[batch].grams
-    if stretch.ending is :changed(_) | :ended | :ended_before(_) { grams -= @left_over(batch) }
+    if stretch.ending is :changed(_) or stretch.has_ended() { grams -= @left_over(batch) }
   }
 
   grams
 }
 
 spec fn usable_of(supply: Supply, forecast: Forecast, batch: Int) -> Int {
-  is_taken_off = forecast.stretches[batch].ending is :changed(_) | :ended | :ended_before(_)
+  is_taken_off = forecast.stretches[batch].ending is :changed(_)
+    | :ended_before_start
+    | :ended_by_later_change(_)
   supply.batches[batch].grams - if is_taken_off { remnant(supply, forecast, batch) } else { 0 }
 }
 

@@ -16,7 +16,7 @@ pub fn in_the_way(tally: Tally, supply: Supply, batch: Int) -> Int? {
   claim if result is some(first) {
     0 <= first < supply.batches.size
       and not is_replaced(supply, first)
-      and now.stretches[first].ending is :ended | :ended_before(_)
+      and now.stretches[first].ending is :ended_before_start | :ended_by_later_change(_)
       and (supply.weighed_batch == first
         or revives_none(now, predict(tally, without(supply, first)), first))
   }
@@ -36,9 +36,7 @@ fn revived_by(tally: Tally, supply: Supply, removed: Int) -> Int? {
   for i, stretch in predict(tally, without(supply, removed)).stretches {
     batch = if i < removed { i } else { i + 1 }
     before = now.stretches[batch]
-    if before.ending is :ended | :ended_before(_) and stretch.knots() > before.knots() {
-      return batch
-    }
+    if before.has_ended() and stretch.knots() > before.knots() { return batch }
   }
 
   none
@@ -56,7 +54,7 @@ pub fn without(take supply: Supply, batch: Int) -> Supply {
 pub spec fn revives_none(now: Forecast, after: Forecast, removed: Int) -> Bool {
   every i, stretch in after.stretches {
     before = now.stretches[if i < removed { i } else { i + 1 }]
-    if before.ending is :ended | :ended_before(_) {
+    if before.ending is :ended_before_start | :ended_by_later_change(_) {
       stretch.to - stretch.from <= before.to - before.from
     }
   }

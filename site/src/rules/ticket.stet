@@ -8,7 +8,7 @@ import ./tally { Tally }
 // `batch` ends in `row`, and `is_mid_row` if some of the row's knots of its color come first. The
 // weaver goes on with the batch `next`, unless this `is_last` and the color has no such batch. Any
 // batches between the two are put aside whole in the same row.
-pub data Handover {
+pub data TicketLine {
   row: Int,
   color: Int,
   batch: Int,
@@ -18,7 +18,7 @@ pub data Handover {
   is_last: Bool,
 }
 
-pub fn ahead(outlooks: [Outlook], woven: Int) -> List<Handover> {
+pub fn ahead(outlooks: [Outlook], woven: Int) -> List<TicketLine> {
   require every color, outlook in outlooks { outlook.color == color }
   require every outlook in outlooks { outlook.supply.start_row <= woven }
 
@@ -48,7 +48,7 @@ pub fn ahead(outlooks: [Outlook], woven: Int) -> List<Handover> {
   // Or to do as a line says, and tie a knot from another batch than the forecast has.
   claim every it in result { brings_on_the_right_batch(it, outlooks[it.color]) }
 
-  var found = List<Handover>()
+  var found = List<TicketLine>()
   for color, outlook in outlooks {
     invariant every it in found { it.color < color }
 
@@ -72,7 +72,7 @@ pub fn ahead(outlooks: [Outlook], woven: Int) -> List<Handover> {
 
 // Each batch that runs out or is changed in a row that's still to be woven has a line for that row,
 // unless it was off the loom by the start.
-spec fn has_every_change(lines: [Handover], outlook: Outlook, woven: Int) -> Bool {
+spec fn has_every_change(lines: [TicketLine], outlook: Outlook, woven: Int) -> Bool {
   every batch, stretch in outlook.forecast.stretches {
     if stretch.ending is :runs_out(row) | :changed(row)
         and row >= woven
@@ -87,7 +87,7 @@ spec fn has_every_change(lines: [Handover], outlook: Outlook, woven: Int) -> Boo
 // What a line has to mean. Its row is the one in which the batch's knots stop, by when the earlier
 // batches have ended. A planned change comes before any of that row's knots. The batches that it
 // passes over are changed in that row, and tie nothing.
-spec fn is_true_of(it: Handover, outlook: Outlook) -> Bool {
+spec fn is_true_of(it: TicketLine, outlook: Outlook) -> Bool {
   stretches = outlook.forecast.stretches
   it.color == outlook.color
     and 0 <= it.batch < stretches.size
@@ -105,7 +105,7 @@ spec fn is_true_of(it: Handover, outlook: Outlook) -> Bool {
 }
 
 // The batch that a line names takes over at that very knot, and isn't put aside in the same row.
-spec fn brings_on_the_right_batch(it: Handover, outlook: Outlook) -> Bool {
+spec fn brings_on_the_right_batch(it: TicketLine, outlook: Outlook) -> Bool {
   stretches = outlook.forecast.stretches
   0 <= it.batch < it.next <= stretches.size
     and if it.is_last {
@@ -126,12 +126,12 @@ spec fn stops_in(stretch: Stretch, tally: Tally, row: Int) -> Bool {
 }
 
 // The order of two lines for one color.
-spec fn precedes(a: Handover, b: Handover) -> Bool {
+spec fn precedes(a: TicketLine, b: TicketLine) -> Bool {
   a.batch < a.next <= b.batch
     and (a.row < b.row or (a.row == b.row and (b.is_mid_row or not a.is_mid_row)))
 }
 
-fn ahead_for(outlook: Outlook, woven: Int) -> List<Handover> {
+fn ahead_for(outlook: Outlook, woven: Int) -> List<TicketLine> {
   require outlook.supply.start_row <= woven
   claim every it in result { it.row >= woven and is_true_of(it, outlook) }
   claim every it in result { not is_off_the_loom(outlook.supply, it.batch) }
@@ -143,7 +143,7 @@ fn ahead_for(outlook: Outlook, woven: Int) -> List<Handover> {
 
   stretches = outlook.forecast.stretches
   first_in_use = outlook.supply.first_in_use()
-  var found = List<Handover>(), next = first_in_use
+  var found = List<TicketLine>(), next = first_in_use
   for batch, stretch in stretches {
     invariant first_in_use <= next <= stretches.size
     invariant every it in found {
@@ -152,15 +152,15 @@ fn ahead_for(outlook: Outlook, woven: Int) -> List<Handover> {
 
     // Each batch so far that's still to give way has its line.
     invariant every earlier in first_in_use..max(batch, next) {
-      if stretches[earlier].handover() is some(own) and own >= woven {
+      if stretches[earlier].own_end_row() is some(own) and own >= woven {
         any it in found { it.batch <= earlier < it.next and it.row == own }
       }
     }
 
-    row = stretch.handover() else continue
+    row = stretch.own_end_row() else continue
     if row < woven or batch < next { continue }
     next = next_after(stretches, batch, row)
-    found.push(Handover {
+    found.push(TicketLine {
       row,
       color: outlook.color,
       batch,

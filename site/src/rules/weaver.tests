@@ -4,7 +4,7 @@
 import ./order { Order, Refusal }
 import ./outlook { Outlook, Stock, review }
 import ./samples { chart_of }
-import ./ticket { Handover, ahead }
+import ./ticket { TicketLine, ahead }
 import ./yarn { PerKnot }
 
 const milligrams_per_knot = 700
@@ -281,7 +281,7 @@ test "a weighing that finds just what was forecast loses no change, and measures
     for batch, it in stretches {
       tied = red.tally.before[rows] - it.from
       has_come_on = it.comes_on <= rows and tied >= 0 and it.ending != :unused
-      if not has_come_on or (it.handover() else rows) < rows { continue }
+      if not has_come_on or (it.own_end_row() else rows) < rows { continue }
       var weighed = copy order
       weighed.set_woven(rows)
       weighed.weigh(0, rows, batch, order.wool[0][batch].grams - tied)

@@ -49,8 +49,8 @@ fn describe_ending(outlook: Outlook, batch: Int, woven: Int) -> Text {
       "Changed at row {row_number(row)}, before the weighing."
     :changed(row) if row < woven => "Changed at row {row_number(row)}, with {left} put aside."
     :changed(row) => "To be changed at row {row_number(row)}, with {left} put aside."
-    :ended => "Ended before the weighing."
-    :ended_before(row) => "Ended before the change at row {row_number(row)}."
+    :ended_before_start => "Ended before the weighing."
+    :ended_by_later_change(row) => "Ended before the change at row {row_number(row)}."
     :finishes => "Reaches the end with {left} to spare."
     :unused => "Isn't needed."
   }

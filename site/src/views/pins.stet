@@ -62,7 +62,7 @@ fn pins_of(outlook: Outlook) -> List<Pin> {
   }
 
   for batch, stretch in outlook.forecast.stretches {
-    row = stretch.handover() else continue
+    row = stretch.own_end_row() else continue
     is_planned = stretch.ending is :changed(_)
     is_last = batch + 1 == outlook.forecast.stretches.size
     event = if is_planned {

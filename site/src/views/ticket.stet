@@ -3,11 +3,11 @@
 import icons { Icon }
 import widgets/toasts
 import ../desk
-import ../rules/ticket { Handover, ahead }
+import ../rules/ticket { TicketLine, ahead }
 import ./swatch { Swatch }
 import ./words { counted, grams, row_number, warning }
 
-live handovers = ahead(desk.outlooks, desk.current.woven)
+live ticket_lines = ahead(desk.outlooks, desk.current.woven)
 
 pub view Ticket() {
   <section class="sheet ticket">
@@ -22,9 +22,9 @@ pub view Ticket() {
         </button>
       </div>
     </header>
-    if @handovers.is_empty() { <p class="muted">"No change of batch lies ahead."</p> }
+    if @ticket_lines.is_empty() { <p class="muted">"No change of batch lies ahead."</p> }
     <ol>
-      for it in @handovers key (it.color, it.batch) {
+      for it in @ticket_lines key (it.color, it.batch) {
         dye = desk.outlooks.get(it.color)?.dye else continue
         <li class.is-last={it.is_last}>
           <b>"Row {row_number(it.row)}"</b>
@@ -36,7 +36,7 @@ pub view Ticket() {
   </section>
 }
 
-fn instruction(it: Handover) -> Text {
+fn instruction(it: TicketLine) -> Text {
   (this, next) = (it.batch + 1, it.next + 1)
   change = match (it.is_planned, it.is_last) {
     (true, false) => "put batch {this} aside, and start this row with batch {next}."
@@ -60,7 +60,7 @@ action copy_ticket() {
   var lines: List<Text> = [
     "{desk.current.title}, with {counted(desk.current.woven, "row", "rows")} woven",
   ]
-  for it in @handovers {
+  for it in @ticket_lines {
     lines.push("Row {row_number(it.row)}. {desk.outlooks[it.color].dye.name}: {instruction(it)}")
   }
 
