@@ -87,7 +87,7 @@ pub fn agree_to_replace(tab: BrowserTab) {
 
 pub fn shortages(tab: BrowserTab) -> List<Text> { tab.texts(css(".shortages li")) }
 
-pub fn warnings(tab: BrowserTab) -> List<Text> { tab.texts(css(".doubt")) }
+pub fn warnings(tab: BrowserTab) -> List<Text> { tab.texts(css(".color-warning")) }
 
 // The color that the panel is showing.
 pub fn chosen_color(tab: BrowserTab) -> Text { only_text(tab, "#wool h2") }

@@ -9,15 +9,24 @@ import ./outlook { Outlook, remnant, review }
 import ./seam { color_near, knots_near }
 import ./supply { Supply, is_off_the_loom, is_replaced, with_change }
 import ./tally { Tally }
-import ./verdict { short_as_measured, warning_with, warnings }
+import ./verdict { has_a_warning, short_as_measured, warning_for }
 import ./weighing { later_changes_dont_matter }
 
-// This many changes were planned, and they put these grams aside. `would_warn` has the colors that
-// were left because their changes would have given them a warning.
+// What one press did. This many changes were planned, and they put these grams aside. `would_warn`
+// has the colors that were left because their changes would have given them a warning.
 pub data Planned { changes: Int = 0, put_aside: Int = 0, would_warn: List<Int> = [] }
 
-// A color that's short, or has a warning or would get one, is left for the desk to settle with the
-// dyer.
+// One color's new changes, and the grams that they put aside.
+data NewChanges { count: Int = 0, put_aside: Int = 0 }
+
+// What a press does with one color. One that's short, or has a warning or would get one, is left
+// for the desk to settle with the dyer.
+type Outcome = for_the_dyer | would_warn | planned(NewChanges)
+
+fn Outcome.added(self) -> NewChanges {
+  if self is :planned(added) { added } else { NewChanges {} }
+}
+
 pub fn plan_best_rows(edit order: Order) -> Planned {
   spec before = old order
   claim succeeds
@@ -53,15 +62,14 @@ pub fn plan_best_rows(edit order: Order) -> Planned {
   claim if succeeds and review(order) returns now { adds_up(result, now, review(before)) }
 
   outlooks = review(order)
-  doubts = warnings(outlooks)
-  var by_color = List<Planned>(), would_warn = List<Int>()
+  var outcomes = List<Outcome>()
   for color, it in outlooks {
-    invariant only_fills_changes(order, before)
+    invariant only_fills_changes(order, before) and outcomes.size == color
     invariant every other in 0..before.wool.size {
-      if other >= color or is_for_the_dyer(outlooks[other]) or would_warn.has(other) {
-        order.wool[other] == before.wool[other]
-      } else {
+      if other < color and outcomes[other] is :planned(_) {
         is_planned(other, order, before)
+      } else {
+        order.wool[other] == before.wool[other]
       }
     }
 
@@ -69,32 +77,15 @@ pub fn plan_best_rows(edit order: Order) -> Planned {
       does_no_harm(Tally(before.chart.value, other), order.supply(other), before.supply(other))
     }
 
-    invariant every other, outlook in outlooks {
-      would_warn.has(other) == (other < color and would_get_a_warning(outlook, before.look_back))
-    }
-
-    invariant by_color.size == color and every other, planned in by_color {
-      planned.changes == new_changes(order.supply(other), before.supply(other))
-        and planned.put_aside
+    invariant every other, outcome in outcomes {
+      is_right_for(outcome, outlooks[other], before.look_back)
+        and outcome.added().count == new_changes(order.supply(other), before.supply(other))
+        and outcome.added().put_aside
           == newly_aside(outlooks[other].tally, order.supply(other), before.supply(other))
     }
 
     prove order.supply(color) == before.supply(color)
-    proof nothing_is_new(it.tally, before.supply(color))
-    if it.forecast.shortfall > 0 or doubts.any(doubt => doubt.color == color) {
-      by_color.push(Planned {})
-      continue
-    }
-
-    var trial = order
-    planned = plan_color(edit trial, color, it.tally)
-    if warning_with(it, trial.supply(color)) is none {
-      order = trial
-      by_color.push(planned)
-    } else {
-      would_warn.push(color)
-      by_color.push(Planned {})
-    }
+    outcomes.push(plan_or_leave(edit order, color, it))
   }
 
   prove every color in 0..before.wool.size {
@@ -104,14 +95,48 @@ pub fn plan_best_rows(edit order: Order) -> Planned {
   }
 
   Planned {
-    changes: by_color.sum(it => it.changes),
-    put_aside: by_color.sum(it => it.put_aside),
-    would_warn,
+    changes: outcomes.sum(it => it.added().count),
+    put_aside: outcomes.sum(it => it.added().put_aside),
+    would_warn: outlooks.map(it => it.color).filter(color => outcomes[color] == :would_warn),
   }
 }
 
+fn plan_or_leave(edit order: Order, color: Int, outlook: Outlook) -> Outcome {
+  proved require 0 <= color < order.wool.size
+  proved require outlook.tally == Tally(order.chart.value, color)
+  proved require outlook.supply == order.supply(color)
+  spec before = old order
+  claim succeeds and is_right_for(result, outlook, before.look_back)
+  claim only_fills_changes(order, before)
+  claim every other, cards in before.wool {
+    if other == color and succeeds and result is :planned(_) {
+      is_planned(other, order, before)
+    } else {
+      order.wool[other] == cards
+    }
+  }
+
+  claim does_no_harm(outlook.tally, order.supply(color), outlook.supply)
+  claim succeeds and result.added().count == new_changes(order.supply(color), outlook.supply)
+  claim succeeds
+    and result.added().put_aside == newly_aside(outlook.tally, order.supply(color), outlook.supply)
+
+  proof nothing_is_new(outlook.tally, outlook.supply)
+  if outlook.forecast.shortfall > 0 or warning_for(outlook, outlook.supply) is not none {
+    return :for_the_dyer
+  }
+
+  // A color keeps all of its new changes or none, and whether they give it a warning is only known
+  // once they're all made. So they're made on a copy.
+  var trial = order
+  added = plan_color(edit trial, color, outlook.tally)
+  if warning_for(outlook, trial.supply(color)) is not none { return :would_warn }
+  order = trial
+  :planned(added)
+}
+
 // A change brings the later batches forward, so each one's advice is worked out in its turn.
-fn plan_color(edit order: Order, color: Int, tally: Tally) -> Planned {
+fn plan_color(edit order: Order, color: Int, tally: Tally) -> NewChanges {
   proved require 0 <= color < order.wool.size and tally == Tally(order.chart.value, color)
   proved require predict(tally, order.supply(color)).shortfall == 0
   spec before = old order
@@ -120,28 +145,28 @@ fn plan_color(edit order: Order, color: Int, tally: Tally) -> Planned {
   claim every other, cards in before.wool { other == color or order.wool[other] == cards }
   claim is_planned(color, order, before)
   claim does_no_harm(tally, order.supply(color), was)
-  claim succeeds and result.changes == new_changes(order.supply(color), was)
+  claim succeeds and result.count == new_changes(order.supply(color), was)
   claim succeeds and result.put_aside == newly_aside(tally, order.supply(color), was)
 
-  var planned = Planned {}
+  var added = NewChanges {}
   proof nothing_is_new(tally, was)
   for batch in 0..order.wool[color].size {
     invariant only_fills_changes(order, before)
     invariant every other, cards in before.wool { other == color or order.wool[other] == cards }
     invariant order.supply(color) == after_turns(tally, was, before.look_back, batch)
     invariant does_no_harm(tally, order.supply(color), was)
-    invariant planned.changes == new_changes(order.supply(color), was)
-    invariant planned.put_aside == newly_aside(tally, order.supply(color), was)
+    invariant added.count == new_changes(order.supply(color), was)
+    invariant added.put_aside == newly_aside(tally, order.supply(color), was)
 
     best = best_change(tally, order.supply(color), batch, order.look_back) else continue
     proof one_more_change(tally, order.supply(color), was, batch, best)
     proof still_no_harm(tally, order.supply(color), was, batch, best.row)
     order.set_change(color, batch, best.row)
-    planned.changes += 1
-    planned.put_aside += best.put_aside
+    added.count += 1
+    added.put_aside += best.put_aside
   }
 
-  planned
+  added
 }
 
 // The batch's first suggestion, unless that's visible or the batch already has a row.
@@ -149,6 +174,11 @@ fn best_change(tally: Tally, supply: Supply, batch: Int, look_back: Row) -> Sugg
   if supply.batches[batch].change_at is not none { return none }
   first = try suggest(tally, supply, Question { batch, look_back }).first()
   if first.seam.grade() == :visible { none } else { first }
+}
+
+spec fn is_right_for(outcome: Outcome, outlook: Outlook, look_back: Row) -> Bool {
+  (outcome == :for_the_dyer) == is_for_the_dyer(outlook)
+    and (outcome == :would_warn) == would_get_a_warning(outlook, look_back)
 }
 
 spec fn is_for_the_dyer(outlook: Outlook) -> Bool {
@@ -161,10 +191,6 @@ spec fn would_get_a_warning(outlook: Outlook, look_back: Row) -> Bool {
   not is_for_the_dyer(outlook)
     and outlook.measured?.figure is some(:per_knot(per_knot))
     and predict(outlook.tally, Supply { ..planned, per_knot }).shortfall > 0
-}
-
-spec fn has_a_warning(outlook: Outlook) -> Bool {
-  short_as_measured(outlook) > outlook.forecast.shortfall
 }
 
 spec fn is_planned(color: Int, order: Order, before: Order) -> Bool {

@@ -1,6 +1,6 @@
 // Generated orders, against a desk that goes through the lanes and presses Plan by hand.
 import ./samples { chart_of }
-import ./verdict
+import ./verdict { warnings }
 
 // Where a color is bare or dotted for a few rows together, a change is hidden or faint.
 table Stripe | knots: Str {

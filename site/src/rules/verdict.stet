@@ -14,7 +14,11 @@ pub fn judge(outlooks: [Outlook]) -> Verdict {
     == (every it in outlooks { it.forecast.shortfall == 0 and short_as_measured(it) == 0 })
 
   if outlooks.any(it => it.forecast.shortfall > 0) { return :wont_finish }
-  if outlooks.any(it => warning_for(it) is not none) { :may_not_finish } else { :will_finish }
+  if outlooks.any(it => warning_for(it, it.supply) is not none) {
+    :may_not_finish
+  } else {
+    :will_finish
+  }
 }
 
 // The color would be short by `grams` at the `per_knot` that was measured.
@@ -24,8 +28,7 @@ pub data Warning { key color: Int, grams: Int, per_knot: PerKnot }
 pub fn warnings(outlooks: [Outlook]) -> List<Warning> {
   require every color, it in outlooks { it.color == color }
   claim every it in outlooks {
-    (short_as_measured(it) > it.forecast.shortfall)
-      == (any listed in result { listed.color == it.color })
+    has_a_warning(it) == (any listed in result { listed.color == it.color })
   }
 
   claim every it in result {
@@ -37,29 +40,29 @@ pub fn warnings(outlooks: [Outlook]) -> List<Warning> {
   claim every i in 1..result.size { result[i - 1].color < result[i].color }
 
   var found = List<Warning>()
-  for it in outlooks { found.push(warning_for(it) else continue) }
+  for it in outlooks { found.push(warning_for(it, it.supply) else continue) }
   found
 }
 
-fn warning_for(outlook: Outlook) -> Warning? {
-  claim (result is not none) == (short_as_measured(outlook) > outlook.forecast.shortfall)
-  claim if result is some(it) {
+// The warning that the color would have with this supply, which is its own or else has changes that
+// leave its shortfall as it is.
+pub fn warning_for(outlook: Outlook, supply: Supply) -> Warning? {
+  require supply.woven <= outlook.tally.rows()
+  claim if supply == outlook.supply { (result is not none) == has_a_warning(outlook) }
+  claim if supply == outlook.supply and result is some(it) {
     it.color == outlook.color
       and it.grams == short_as_measured(outlook)
       and outlook.measured?.figure == some(:per_knot(it.per_knot))
   }
 
-  warning_with(outlook, outlook.supply)
-}
-
-// The warning that the color would have with this supply, if that left its shortfall as it is.
-pub fn warning_with(outlook: Outlook, supply: Supply) -> Warning? {
-  require supply.woven <= outlook.tally.rows()
-
   :per_knot(per_knot) = (try outlook.measured).figure else return none
   grams = predict(outlook.tally, Supply { ..supply, per_knot }).shortfall
   if grams <= outlook.forecast.shortfall { return none }
   Warning { color: outlook.color, grams, per_knot }
+}
+
+pub spec fn has_a_warning(outlook: Outlook) -> Bool {
+  short_as_measured(outlook) > outlook.forecast.shortfall
 }
 
 // The color's shortfall at its measured figure, or 0 if it has none.

@@ -17,12 +17,12 @@
   border-inline-start: 4px solid var(--tone);
 
   &.is-short { --tone: var(--short); }
-  &.is-doubtful { --tone: var(--woven); }
+  &.may-not-finish { --tone: var(--woven); }
   h2 { display: flex; gap: 0.45rem; align-items: center; font: 600 1.4rem var(--font-heading); color: var(--tone); }
   strong { color: var(--short); }
 }
 
-.doubt { margin: 0; overflow-wrap: anywhere; }
+.color-warning { margin: 0; overflow-wrap: anywhere; }
 
 .shortages {
   display: flex;

@@ -18,7 +18,7 @@ view Verdict() {
   <section
     class="verdict"
     class.is-short={desk.judgment == :wont_finish}
-    class.is-doubtful={desk.judgment == :may_not_finish}
+    class.may-not-finish={desk.judgment == :may_not_finish}
     aria-label="Verdict"
   >
     <h2 aria-live="polite">
@@ -43,7 +43,7 @@ view Verdict() {
     }
     for it in desk.warnings {
       dye = desk.outlooks.get(it.color)?.dye else continue
-      <p class="doubt">{warning(dye.name, it)}</p>
+      <p class="color-warning">{warning(dye.name, it)}</p>
     }
   </section>
 }
