@@ -5,13 +5,12 @@ import extra/undo { History }
 import widgets/toasts
 import ./design/sample { sample_order }
 import ./rules/chart { Row, max_rows }
-import ./rules/order { Dropped, Order, Refusal, max_batches }
+import ./rules/order { Order, Refusal }
 import ./rules/outlook { review }
-import ./rules/planning { Planned }
+import ./rules/planning
 import ./rules/verdict { judge }
-import ./rules/weighing { Clash }
 import ./rules/yarn { Grams, GramsLeft, PerKnot }
-import ./views/words { row_number }
+import ./views/messages
 
 const undo_steps = 50
 
@@ -32,13 +31,13 @@ pub live can_redo = @history.can_redo()
 pub fn set_woven(rows: Int) {
   dropped = change(it => it.set_woven(rows)) else return
   if dropped.is_empty() { return }
-  toasts.show(dropped.map(it => announce(it)).join(" "), kind: :warning, duration: 15s)
+  toasts.show(messages.dropped_changes(dropped, @current), kind: :warning, duration: 15s)
 }
 
 pub fn set_cards_row(rows: Int) {
   is_new = rows != @current.cards_row
   if change(it => it.set_cards_row(rows)) is not none and is_new {
-    toasts.show("Every card's weight is taken as from row {rows.with_commas()}.")
+    toasts.show(messages.new_cards_row(rows))
   }
 }
 
@@ -67,14 +66,12 @@ pub fn set_change(color: Int, batch: Int, row: Int?) {
 
 pub fn plan_best_rows() {
   planned = change(it => planning.plan_best_rows(edit it)) else return
-  toasts.show(report(planned), kind: if planned.changes > 0 { :success } else { :info })
+  toasts.show(
+    messages.planned_changes(planned),
+    kind: if planned.changes > 0 { :success } else { :info },
+  )
   for color in planned.would_warn {
-    name = @current.chart.dyes[color].name
-    toasts.show(
-      "{name} is left, since its changes would give it a warning.",
-      kind: :warning,
-      duration: 15s,
-    )
+    toasts.show(messages.left_unplanned(color, @current), kind: :warning, duration: 15s)
   }
 }
 
@@ -104,46 +101,10 @@ fn change<R: Owned>(make_change: pure fn(edit Order) -> R fails Refusal) -> igno
     before = copy it
     (before, make_change(edit it))
   }) catch refusal {
-    toasts.show(explain(refusal), kind: :error)
+    toasts.show(messages.refused(refusal, @current), kind: :error)
     return none
   }
 
   if before != @current { @history.record(before) }
   outcome
-}
-
-fn announce(dropped: Dropped) -> Text {
-  Dropped { color, batch, row } = dropped
-  "{@current.chart.dyes[color].name}: batch {batch + 1}'s ignored change at row {row_number(row)} was dropped."
-}
-
-fn report(planned: Planned) -> Text {
-  match planned.changes {
-    0 => "There's nothing to plan."
-    1 => "Planned 1 change, which puts {words.grams(planned.put_aside)} aside."
-    else => "Planned {planned.changes} changes, which put {words.grams(planned.put_aside)} aside."
-  }
-}
-
-fn explain(refusal: Refusal) -> Text {
-  match refusal {
-    :no_such_row => "That row isn't in the chart, which has {@current.rows().with_commas()}."
-    :cards_row_not_woven => "The wool can't have been weighed after more rows than are woven."
-    :too_many_batches => "A color can have up to {max_batches} batches."
-    :remove_first(batch) =>
-      "That would let a batch that has ended tie more knots. Remove batch {batch + 1} first."
-    :weighing(color, clash) => "{@current.chart.dyes[color].name}: {explain_clash(clash)}"
-  }
-}
-
-// Either of the two entries may be the new one.
-fn explain_clash(clash: Clash) -> Text {
-  match clash {
-    :not_woven(rows) => "a weighing after row {rows.with_commas()} needs that row to be woven."
-    :too_early(rows, cards_row) => "a weighing's row has to be later than “Weighed after row”, and {rows.with_commas()} isn't later than {cards_row.with_commas()}."
-    :too_heavy(batch, left, weight) => "batch {batch + 1} can't weigh {words.grams(weight)} and have {words.grams(left)} left at the weighing."
-    :changed(weighing, batch, row) => "batch {weighing.batch + 1} can't be on the loom for a weighing after row {weighing.rows.with_commas()} if batch {batch + 1} is changed at row {row_number(row)}."
-    :removed(weighed) => "batch {weighed + 1} was weighed, so neither it nor an earlier one can be removed. Clear the weighing first."
-    :revived(weighed) => "that would let batch {weighed + 1} tie more knots, though it has ended. It was weighed, so clear the weighing first."
-  }
 }
