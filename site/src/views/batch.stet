@@ -3,7 +3,8 @@
 import icons { Icon }
 import ../desk
 import ../rules/outlook { Outlook }
-import ./suggestions { ChangeField, Suggestions }
+import ./change_field { ChangeField }
+import ./suggestions { Suggestions }
 import ./words { grams, row_number }
 
 pub view BatchCard(outlook: Outlook, batch: Int) {

@@ -6,7 +6,7 @@ import ../counting
 import ../desk
 import ../rules/count { grams_in, knots_in }
 import ./swatch { Swatch }
-import ./words { counted, grams, row_number }
+import ./words { counted, grams, row_number, typed_row }
 
 data Line { color: Int, name: Text, knots: Int, grams: Int }
 Line is fields.Fields
@@ -64,7 +64,7 @@ view RangeFields() {
         type="number"
         min="1"
         value={min(from, last) + 1}
-        on.change={counting.pick(max(value, 1) - 1, to)}
+        on.change={counting.pick(typed_row(value), to)}
       />
     </label>
     <label>
@@ -73,7 +73,7 @@ view RangeFields() {
         type="number"
         min="1"
         value={min(to, last) + 1}
-        on.change={counting.pick(from, max(value, 1) - 1)}
+        on.change={counting.pick(from, typed_row(value))}
       />
     </label>
     <button class="ghost" on.click={counting.pick(0, last)}>"Whole carpet"</button>

@@ -8,6 +8,7 @@ import ./carpet { Carpet }
 import ./lanes { Lanes }
 import ./marks { Ruler }
 import ./reader { RowReader }
+import ./words { typed_row }
 
 var shows_batches = true
 var fades_others = false
@@ -37,7 +38,7 @@ view Toolbar() {
       min="1"
       max={looking.last_row + 1}
       value={looking.row + 1}
-      on.input={looking.go_to(value - 1)}
+      on.input={looking.go_to(typed_row(value))}
     />
     <label>
       <input type="checkbox" role="switch" checked={edit @shows_batches}/>"Tint the batches"

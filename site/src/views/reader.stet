@@ -3,7 +3,7 @@
 import icons { Icon }
 import ../desk
 import ../looking
-import ./words
+import ./words { counted, typed_row }
 
 pub view RowReader() {
   live is_woven = looking.row < desk.current.woven
@@ -16,7 +16,7 @@ pub view RowReader() {
         min="1"
         max={desk.current.rows()}
         value={looking.row + 1}
-        on.change={looking.go_to(max(value, 1) - 1)}
+        on.change={looking.go_to(typed_row(value))}
       />
     </label>
     <p class="muted">{progress(looking.row, desk.current.woven)}</p>
@@ -56,6 +56,6 @@ fn progress(row: Int, woven: Int) -> Text {
   if row == woven {
     "Next to weave"
   } else {
-    "{words.counted(row - woven, "row", "rows")} to weave first"
+    "{counted(row - woven, "row", "rows")} to weave first"
   }
 }

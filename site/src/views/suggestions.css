@@ -1,7 +1,6 @@
 p { margin: 0; font-size: 0.9rem; }
 h4 { margin: 0.15rem 0 0; font: 600 0.9rem var(--font-sans); }
 ul { display: grid; gap: 0.3rem; margin: 0; padding: 0; list-style: none; }
-.badge { margin-inline-end: 0.15rem; }
 
 .suggestion {
   display: grid;
@@ -19,14 +18,3 @@ ul { display: grid; gap: 0.3rem; margin: 0; padding: 0; list-style: none; }
   .cost { grid-column: 1 / 3; }
   .brings-back { grid-column: 1 / 4; }
 }
-
-.change {
-  display: flex;
-  gap: 0.4rem;
-  align-items: center;
-
-  label { display: flex; gap: 0.5rem; align-items: center; font-size: 0.9rem; font-weight: 400; }
-  input { width: 4.5rem; min-height: 0; height: 1.9rem; }
-}
-
-.ignored { color: var(--woven); }

@@ -1,10 +1,11 @@
-// Where to change a batch: the rows that are suggested, and the row that has been settled on.
+// The rows that are suggested for a batch's change.
 
 import ../desk
 import ../looking
 import ../rules/advice { Obstacle, Suggestion }
 import ../rules/outlook { Outlook }
-import ../rules/seam { Seam, close_rows }
+import ../rules/seam { Seam }
+import ./seam_grade { SeamGrade }
 import ./words { grams, row_number }
 
 pub view Suggestions(outlook: Outlook, batch: Int) {
@@ -77,58 +78,4 @@ fn plan(color: Int, batch: Int, row: Int) {
   desk.set_change(color, batch, row)
   looking.go_to(row)
   Window.focus("wool")
-}
-
-view SeamGrade(seam: Seam) {
-  grade = seam.grade()
-
-  <span
-    class="badge"
-    class.success={grade == :hidden}
-    class.primary={grade == :faint}
-    class.warning={grade == :visible}
-  >
-    {grade.label}
-  </span>
-  <span data-tip="Of the {seam.knots.with_commas()} knots within {close_rows} rows, {seam.of_color.with_commas()} are this color.">
-    " {(seam.of_color * 100).ceil_div(seam.knots)}% of nearby knots"
-  </span>
-}
-
-// The row can also be typed, to overrule the advice or to record a change that has been made.
-pub view ChangeField(outlook: Outlook, batch: Int) {
-  stretch = outlook.forecast.stretches.get(batch) else return
-  planned = outlook.supply.batches[batch].change_at
-
-  if stretch.ending is :changed(row) {
-    <p class="as-planned muted"><SeamGrade seam={Seam.at(outlook.tally, row)}/></p>
-  }
-  <div class="change">
-    <label>
-      "Change at row"
-      <input
-        inputmode="numeric"
-        aria-label="Change at row, for batch {batch + 1}"
-        value={planned.map(row => Int(row) + 1)}
-        on.change={desk.set_change(outlook.color, batch, value.map(number => max(number, 0) - 1))}
-      />
-    </label>
-    if planned is not none {
-      <button
-        class="small ghost"
-        aria-label="Clear the change for batch {batch + 1}"
-        on.click={desk.set_change(outlook.color, batch, none)}
-      >
-        "Clear"
-      </button>
-    }
-  </div>
-  if planned is some(row) and stretch.ending is not :changed(_) {
-    <p class="ignored">
-      "This batch can't be changed at row {row_number(row)}, so that's ignored."
-    </p>
-    if row < stretch.comes_on and stretch.ending is :runs_out(_) | :finishes {
-      <p class="muted">"It doesn't come on until row {row_number(stretch.comes_on)}."</p>
-    }
-  }
 }

@@ -1,4 +1,4 @@
-// How the page writes its figures.
+// How the page writes its figures, and reads a row's number.
 
 import ../rules/verdict { Warning }
 import ../rules/yarn { Milligrams }
@@ -18,6 +18,11 @@ pub fn figure(amount: Milligrams) -> Text {
 
 // People count rows from 1.
 pub fn row_number(row: Int) -> Text { (row + 1).with_commas() }
+
+// The row that someone means by this number. Any number below 1 gives -1, so the subtraction can't
+// overflow. That's off the chart, where a change is refused, and reading and counting stop at the
+// first row.
+pub fn typed_row(number: Int) -> Int { max(number, 0) - 1 }
 
 pub fn counted(count: Int, one: Str, many: Str) -> Text {
   "{count.with_commas()} {if count == 1 { one } else { many }}"

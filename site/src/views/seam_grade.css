@@ -1,0 +1,1 @@
+.badge { margin-inline-end: 0.15rem; }
