@@ -62,7 +62,7 @@ pub fn zoom_by(scale: F64) {
 pub action choose(wanted: Int) {
   restart if running
 
-  await typing.finish()
+  await typing.wait_for_entry()
   @chosen_color = wanted
 }
 

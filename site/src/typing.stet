@@ -18,12 +18,12 @@ pub fn watch() {
   window.on_change(_ => @pending = none, capture: true)
   window.on_focusout(_ => @pending = none, capture: true)
   window.on_mousedown(event => @press = press_of(event), capture: true)
-  window.on_click(event => steer(event), capture: true)
-  window.on_pagehide(_ => finish_now())
+  window.on_click(event => redirect_click(event), capture: true)
+  window.on_pagehide(_ => take_entry_now())
 }
 
 // Returns once the page has taken or refused what was being typed.
-pub fn finish() {
+pub fn wait_for_entry() {
   field = @pending else return
   if not field.is_connected { return }
   await race(() => await Window.wait_for(["focusout"]), () => await sleep(tap_delay))
@@ -38,7 +38,8 @@ pub fn finish() {
   await next_draw()
 }
 
-action finish_now() {
+// A page that's closing has no time to wait for the focus to leave.
+action take_entry_now() {
   skip if running
 
   await send_change(@pending else return)
@@ -55,8 +56,9 @@ fn press_of(event: MouseEvent) -> Press? {
   Press { button, wording: wording_of(button), place: button.get_bounding_client_rect() }
 }
 
-// The entry was taken as the press began, and may have moved its button or changed its job.
-fn steer(event: MouseEvent) {
+// The entry was taken as the press began, and may have moved its button or changed its job. The
+// click follows a button that has only moved, and is dropped if the job has changed.
+fn redirect_click(event: MouseEvent) {
   Press { button, wording, place } = @press else return
   @press = none
 
