@@ -6,7 +6,7 @@ part order/cards, order/rows, order/scales
 import json { Json }
 import ./chart { Chart, Row }
 import ./forecast { Forecast, predict }
-import ./forecast_lemmas { is_dropped, weaving_on_changes_nothing }
+import ./forecast_lemmas { is_dropped, is_woven_on, weaving_on_changes_nothing }
 import ./removal { in_the_way, revives_none, without }
 import ./supply { Supply, adds_a_batch, with_change }
 import ./tally { Tally }

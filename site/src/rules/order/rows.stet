@@ -63,6 +63,14 @@ pub fn Order.set_woven(edit self, rows: Int) -> ignorable List<Dropped> {
   }
 
   @woven = rows
+
+  // Without this, the proof takes a long search.
+  prove every color in 0..@wool.size {
+    if rows >= old @woven {
+      is_woven_on(Tally(@chart.value, color), (old self).supply(color), @supply(color))
+    }
+  }
+
   prove every color in 0..@wool.size {
     if rows >= old @woven { @forecast(color) == (old self).forecast(color) }
   } by {
